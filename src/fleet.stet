@@ -1,5 +1,6 @@
 // The department's stations, vehicles and workshop, as plain values.
 import json { Json }
+import time { Date }
 
 // The department's own short name for something, such as "E12", "bay-2" or "pump".
 pub type Name = Text where is_name(it), "must be 1 to 32 letters, digits, - or _"
@@ -7,6 +8,9 @@ pub type Name = Text where is_name(it), "must be 1 to 32 letters, digits, - or _
 fn is_name(text: Str) -> Bool {
   1 <= text.size <= 32 and text.bytes.all(b => b.is_letter() or b.is_digit() or b is '-' | '_')
 }
+
+// The range only keeps out slips of the keyboard, and keeps arithmetic on dates in range.
+pub type Day = Date where 1970 <= it.year <= 2999, "must be in the years 1970 to 2999"
 
 pub type Centimeters = Int where 1 <= it <= 10_000
 pub type Kilograms = Int where 1 <= it <= 1_000_000
@@ -19,4 +23,59 @@ pub data Dimensions is Json {
   weight_kg: Kilograms,
 }
 
+pub fn Dimensions.fits_in(self, room: Dimensions) -> Bool {
+  @length_cm <= room.length_cm
+    and @width_cm <= room.width_cm
+    and @height_cm <= room.height_cm
+    and @weight_kg <= room.weight_kg
+}
+
 pub data Station is Json { max_size: Dimensions }
+pub data Bay is Json { max_size: Dimensions }
+
+pub data Leave is Json { first: Day, last: Day } where first <= last
+pub type Leaves = List<Leave> where it.size <= 100
+pub data Mechanic is Json { leave: Leaves = [] }
+
+// The kinds of work that a vehicle can do, such as "pump" and "ladder".
+pub type Duties = List<Name> where 1 <= it.size <= 16
+
+pub type ChangeoverHours = Int where 1 <= it <= 24
+
+// Where a front-line vehicle serves, and how long it takes to move its equipment to another.
+pub data Posting is Json { station: Name, changeover_hours: ChangeoverHours }
+
+// A vehicle with no posting is a reserve.
+pub data Vehicle is Json { size: Dimensions, duties: Duties, posting: Posting? = none }
+
+pub fn Vehicle.is_reserve(self) -> Bool { @posting is none }
+
+// A reserve carries no equipment of its own, so there's none to move when it's serviced.
+pub fn Vehicle.changeover_hours(self) -> Int { @posting?.changeover_hours else 0 }
+
+pub data Fleet {
+  stations: Map<Text, Station> = Map(),
+  vehicles: Map<Text, Vehicle> = Map(),
+  bays: Map<Text, Bay> = Map(),
+  mechanics: Map<Text, Mechanic> = Map(),
+}
+
+// Whether `candidate` is a reserve that fits the vehicle's station and does all of its work.
+pub fn Fleet.can_stand_in(self, candidate: Vehicle, vehicle: Vehicle) -> Bool {
+  posting = vehicle.posting else return false
+  station = @stations.get(posting.station) else return false
+  candidate.is_reserve()
+    and candidate.size.fits_in(station.max_size)
+    and vehicle.duties.all(duty => candidate.duties.has(duty))
+}
+
+// The reserves that could stand in for a vehicle. The least capable come first, so that a rare one
+// stays free for the vehicle that needs it.
+pub fn Fleet.stand_ins_for(self, vehicle: Vehicle) -> List<Text> {
+  var found = List<(Int, Text)>()
+  for id, candidate in @vehicles {
+    if @can_stand_in(candidate, vehicle) { found.push((candidate.duties.size, id)) }
+  }
+
+  found.sorted().map(((_, id)) => id)
+}

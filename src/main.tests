@@ -23,3 +23,49 @@ test "the chief registers a station, and a stranger can't" {
     expect anonymous().put("/stations/north", roomy).status() == 401
   })
 }
+
+const pumper =
+  `"size":{"length_cm":900,"width_cm":250,"height_cm":300,"weight_kg":18000},"duties":["pump"]`
+
+fn engine_json(station: Str) -> Text {
+  "\{{pumper},\"posting\":\{\"station\":\"{station}\",\"changeover_hours\":2}}"
+}
+
+fn reserve_json() -> Text { "\{{pumper}}" }
+
+// Registers E1 at north, E2 at south, one reserve, two bays and two mechanics. Returns the chief.
+fn open_department() -> TestClient {
+  chief = log_in("chief")
+  for path in ["/stations/north", "/stations/south", "/bays/B1", "/bays/B2"] {
+    expect chief.put(path, roomy).status() == 200
+  }
+
+  for name in ["ada", "bo"] { expect chief.put("/mechanics/{name}", `{}`).status() == 200 }
+  expect chief.put("/vehicles/E1", engine_json("north")).status() == 200
+  expect chief.put("/vehicles/E2", engine_json("south")).status() == 200
+  expect chief.put("/vehicles/R1", reserve_json()).status() == 200
+  chief
+}
+
+test "a vehicle is never left at a station that doesn't exist" {
+  with_server(() => {
+    chief = open_department()
+    expect chief.put("/vehicles/E3", engine_json("west")).status() == 409
+    expect chief.delete("/stations/north").status() == 409
+    expect chief.get("/vehicles").text_at("E1.posting.station") == "north"
+
+    expect chief.delete("/vehicles/E1").status() == 204
+    expect chief.delete("/stations/north").status() == 204
+    expect chief.delete("/stations/north").status() == 404
+  })
+}
+
+test "a mechanic's leave can't end before it begins" {
+  with_server(() => {
+    chief = open_department()
+    leave = `{"leave":[{"first":"2027-03-08","last":"2027-03-12"}]}`
+    expect chief.put("/mechanics/ada", leave).status() == 200
+    expect chief.put("/mechanics/ada", leave.replace("03-12", "03-07")).status() == 400
+    expect chief.get("/mechanics").text_at("ada.leave.0.last") == "2027-03-12"
+  })
+}

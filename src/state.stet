@@ -1,29 +1,66 @@
 // The stored data, and the rules that every change to it has to pass.
 import server/saved_state { Tx }
 import server/store
-import ./fleet { Station }
+import ./fleet { Bay, Fleet, Mechanic, Station, Vehicle }
 
 // The shop chief's role. Station crews have role 0.
 pub const chief_role = 1
 
-pub data State { stations: store.Table<Text, Station> = store.Table() }
+pub data State {
+  stations: store.Table<Text, Station> = store.Table(),
+  vehicles: store.Table<Text, Vehicle> = store.Table(),
+  bays: store.Table<Text, Bay> = store.Table(),
+  mechanics: store.Table<Text, Mechanic> = store.Table(),
+}
+
 pub State is store.Tables
 
 pub const database = saved_state.Database<State>.new()
+
+pub fn State.fleet(self) -> Fleet {
+  Fleet {
+    stations: @stations.all().to_map(),
+    vehicles: @vehicles.all().to_map(),
+    bays: @bays.all().to_map(),
+    mechanics: @mechanics.all().to_map(),
+  }
+}
+
+fn is_unchanged<V: Copy + Owned + Equal>(
+  after: store.Table<Text, V>,
+  before: store.Table<Text, V>,
+) -> Bool {
+  after.all_changes(before, (_, was, now) => was == now)
+}
 
 pub State is saved_state.Stored {
   keeps_members = true
 
   fn rules(before: State, after: State, edit tx: Tx) {
-    State { stations } = after  // A new table won't compile until it's listed here.
+    // A new table won't compile until it's listed here.
+    State { stations, vehicles, bays, mechanics } = after
 
     is_chief = tx.role >= chief_role
-    same_registers = stations.all_changes(before.stations, (_, _, _) => false)
+    same_registers = is_unchanged(stations, before.stations)
+      and is_unchanged(vehicles, before.vehicles)
+      and is_unchanged(bays, before.bays)
+      and is_unchanged(mechanics, before.mechanics)
     tx.guard_rule("only the chief edits the registers", is_chief or same_registers)
 
     tx.guard_rule(
+      "a vehicle's station exists",
+      vehicles.all()
+        .values()
+        .all(it => it.posting is not some(posting) or stations.has(posting.station)),
+      message: "A vehicle would be left at a station that isn't registered.",
+    )
+
+    tx.guard_rule(
       "the registers stay within their quotas",
-      stations.size() <= 500,
+      stations.size() <= 500
+        and vehicles.size() <= 500
+        and bays.size() <= 50
+        and mechanics.size() <= 100,
       message: "That register is full.",
     )
   }

@@ -1,0 +1,27 @@
+// Values that the tests of several modules share.
+import time { Date }
+import ./fleet { Bay, Dimensions, Fleet, Mechanic, Name, Posting, Station, Vehicle }
+
+pub fn date(text: Str) -> Date { Date.read(text) else panic("that isn't a date") }
+
+pub const standard = Dimensions { length_cm: 900, width_cm: 250, height_cm: 300, weight_kg: 18_000 }
+pub const tall = Dimensions { ..standard, height_cm: 380 }
+
+pub fn engine(station: Name) -> Vehicle {
+  Vehicle { size: standard, duties: ["pump"], posting: Posting { station, changeover_hours: 2 } }
+}
+
+pub fn reserve() -> Vehicle { Vehicle { size: standard, duties: ["pump"] } }
+
+// Two engines share one reserve. Only the north station takes a tall vehicle.
+pub fn small_fleet() -> Fleet {
+  Fleet {
+    stations: Map.of_pairs([
+      ("north", Station { max_size: tall }),
+      ("south", Station { max_size: standard }),
+    ]),
+    vehicles: Map.of_pairs([("E1", engine("north")), ("E2", engine("south")), ("R1", reserve())]),
+    bays: Map.of_pairs([("B1", Bay { max_size: tall }), ("B2", Bay { max_size: standard })]),
+    mechanics: Map.of_pairs([("ada", Mechanic {}), ("bo", Mechanic {})]),
+  }
+}
