@@ -1,5 +1,6 @@
 // These tests run the real server on a simulated network, disk and clock. Each starts on Monday
 // 2027-03-01, just after 09:00.
+import json
 import server/scenarios { TestClient, anonymous, as_user }
 
 with scenarios
@@ -67,5 +68,45 @@ test "a mechanic's leave can't end before it begins" {
     expect chief.put("/mechanics/ada", leave).status() == 200
     expect chief.put("/mechanics/ada", leave.replace("03-12", "03-07")).status() == 400
     expect chief.get("/mechanics").text_at("ada.leave.0.last") == "2027-03-12"
+  })
+}
+
+// Gives a station's crew an account, and returns its id.
+fn add_crew(chief: TestClient, name: Str, station: Str) -> Text {
+  form = json.object().put("name", name).put("password", "{name} password").put("station", station)
+  chief.post("/crews", form.finish()).text_at("id")
+}
+
+test "a crew can read the registers but not edit them, until its account is removed" {
+  with_server(() => {
+    chief = open_department()
+    id = add_crew(chief, "ann", "north")
+    ann = log_in("ann")
+    expect ann.get("/vehicles").status() == 200
+    expect ann.put("/vehicles/R2", reserve_json()).status() == 403
+    expect chief.get("/crews").text_at("0.station") == "north"
+
+    expect chief.delete("/crews/{id}").status() == 204
+    expect ann.get("/vehicles").status() == 401
+  })
+}
+
+test "a crew belongs to a station that exists" {
+  with_server(() => {
+    chief = open_department()
+    form = `{"name":"ann","password":"ann password","station":"west"}`
+    expect chief.post("/crews", form).status() == 409
+    expect chief.put("/stations/west", roomy).status() == 200
+    expect chief.post("/crews", form).status() == 201
+    expect chief.delete("/stations/west").status() == 409
+  })
+}
+
+test "a new password replaces the old one" {
+  with_server(() => {
+    change = `{"old_password":"chief password","new_password":"a better one"}`
+    expect log_in("chief").post("/password", change).status() == 200
+    expect anonymous().post("/login", "name=chief&password=chief+password", :form).status() == 401
+    expect anonymous().post("/login", "name=chief&password=a+better+one", :form).status() == 200
   })
 }

@@ -6,11 +6,15 @@ import ./fleet { Bay, Fleet, Mechanic, Station, Vehicle }
 // The shop chief's role. Station crews have role 0.
 pub const chief_role = 1
 
+// The account of someone who reports for a station. Its key is their member id.
+pub data Crew { name: Text, station: Text }
+
 pub data State {
   stations: store.Table<Text, Station> = store.Table(),
   vehicles: store.Table<Text, Vehicle> = store.Table(),
   bays: store.Table<Text, Bay> = store.Table(),
   mechanics: store.Table<Text, Mechanic> = store.Table(),
+  crews: store.Table<Text, Crew> = store.Table(),
 }
 
 pub State is store.Tables
@@ -38,13 +42,14 @@ pub State is saved_state.Stored {
 
   fn rules(before: State, after: State, edit tx: Tx) {
     // A new table won't compile until it's listed here.
-    State { stations, vehicles, bays, mechanics } = after
+    State { stations, vehicles, bays, mechanics, crews } = after
 
     is_chief = tx.role >= chief_role
     same_registers = is_unchanged(stations, before.stations)
       and is_unchanged(vehicles, before.vehicles)
       and is_unchanged(bays, before.bays)
       and is_unchanged(mechanics, before.mechanics)
+      and is_unchanged(crews, before.crews)
     tx.guard_rule("only the chief edits the registers", is_chief or same_registers)
 
     tx.guard_rule(
@@ -56,11 +61,18 @@ pub State is saved_state.Stored {
     )
 
     tx.guard_rule(
+      "a crew's station exists",
+      crews.all().values().all(crew => stations.has(crew.station)),
+      message: "A crew would be left at a station that isn't registered.",
+    )
+
+    tx.guard_rule(
       "the registers stay within their quotas",
       stations.size() <= 500
         and vehicles.size() <= 500
         and bays.size() <= 50
-        and mechanics.size() <= 100,
+        and mechanics.size() <= 100
+        and crews.size() <= 5_000,
       message: "That register is full.",
     )
   }
