@@ -9,11 +9,13 @@ import server/members
 import server/saved_state
 import ./routes/accounts
 import ./routes/registers
+import ./routes/services
 import ./state { chief_role, database }
 
 fn add_routes(edit router: http.Router<Text>) {
   accounts.add_routes(edit router)
   registers.add_routes(edit router)
+  services.add_routes(edit router)
   router.health("/healthz", () => true)
 }
 

@@ -34,7 +34,14 @@ fn engine_json(station: Str) -> Text {
 
 fn reserve_json() -> Text { "\{{pumper}}" }
 
-// Registers E1 at north, E2 at south, one reserve, two bays and two mechanics. Returns the chief.
+const service_kinds = [
+  ("oil", `{"every_miles":5000,"every_pump_hours":200,"every_days":180,"work_hours":3}`),
+  ("pump", `{"every_pump_hours":500,"every_days":365,"work_hours":5}`),
+  ("major", `{"every_days":365,"work_hours":12,"includes":["oil"]}`),
+]
+
+// Registers E1 at north, E2 at south, one reserve, two bays, two mechanics and three services.
+// Returns the chief.
 fn open_department() -> TestClient {
   chief = log_in("chief")
   for path in ["/stations/north", "/stations/south", "/bays/B1", "/bays/B2"] {
@@ -45,6 +52,10 @@ fn open_department() -> TestClient {
   expect chief.put("/vehicles/E1", engine_json("north")).status() == 200
   expect chief.put("/vehicles/E2", engine_json("south")).status() == 200
   expect chief.put("/vehicles/R1", reserve_json()).status() == 200
+  for (name, service) in service_kinds {
+    expect chief.put("/services/{name}", service).status() == 200
+  }
+
   chief
 }
 
@@ -108,5 +119,16 @@ test "a new password replaces the old one" {
     expect log_in("chief").post("/password", change).status() == 200
     expect anonymous().post("/login", "name=chief&password=chief+password", :form).status() == 401
     expect anonymous().post("/login", "name=chief&password=a+better+one", :form).status() == 200
+  })
+}
+
+test "a service needs an interval, and stays while another includes it" {
+  with_server(() => {
+    chief = open_department()
+    expect chief.put("/services/wax", `{"work_hours":1}`).status() == 400
+    expect chief.delete("/services/oil").text_at("error") == "is_included"
+    expect chief.get("/services").json_at("major.includes") == `["oil"]`
+    expect chief.delete("/services/major").status() == 204
+    expect chief.delete("/services/oil").status() == 204
   })
 }

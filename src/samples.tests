@@ -1,6 +1,7 @@
 // Values that the tests of several modules share.
 import time { Date }
 import ./fleet { Bay, Dimensions, Fleet, Mechanic, Name, Posting, Station, Vehicle }
+import ./services { Catalog, Service }
 
 pub fn date(text: Str) -> Date { Date.read(text) else panic("that isn't a date") }
 
@@ -23,5 +24,19 @@ pub fn small_fleet() -> Fleet {
     vehicles: Map.of_pairs([("E1", engine("north")), ("E2", engine("south")), ("R1", reserve())]),
     bays: Map.of_pairs([("B1", Bay { max_size: tall }), ("B2", Bay { max_size: standard })]),
     mechanics: Map.of_pairs([("ada", Mechanic {}), ("bo", Mechanic {})]),
+  }
+}
+
+pub fn catalog() -> Catalog {
+  Catalog {
+    services: Map.of_pairs([
+      (
+        "oil",
+        Service { every_miles: 5_000, every_pump_hours: 200, every_days: 180, work_hours: 3 },
+      ),
+      ("brakes", Service { every_days: 180, work_hours: 4 }),
+      ("pump", Service { every_pump_hours: 500, every_days: 365, work_hours: 5 }),
+      ("major", Service { every_days: 365, work_hours: 12, includes: ["brakes", "oil"] }),
+    ]),
   }
 }

@@ -2,6 +2,7 @@
 import server/saved_state { Tx }
 import server/store
 import ./fleet { Bay, Fleet, Mechanic, Station, Vehicle }
+import ./services { Catalog, Service }
 
 // The shop chief's role. Station crews have role 0.
 pub const chief_role = 1
@@ -14,6 +15,7 @@ pub data State {
   vehicles: store.Table<Text, Vehicle> = store.Table(),
   bays: store.Table<Text, Bay> = store.Table(),
   mechanics: store.Table<Text, Mechanic> = store.Table(),
+  services: store.Table<Text, Service> = store.Table(),
   crews: store.Table<Text, Crew> = store.Table(),
 }
 
@@ -30,6 +32,8 @@ pub fn State.fleet(self) -> Fleet {
   }
 }
 
+pub fn State.catalog(self) -> Catalog { Catalog { services: @services.all().to_map() } }
+
 fn is_unchanged<V: Copy + Owned + Equal>(
   after: store.Table<Text, V>,
   before: store.Table<Text, V>,
@@ -42,13 +46,14 @@ pub State is saved_state.Stored {
 
   fn rules(before: State, after: State, edit tx: Tx) {
     // A new table won't compile until it's listed here.
-    State { stations, vehicles, bays, mechanics, crews } = after
+    State { stations, vehicles, bays, mechanics, services, crews } = after
 
     is_chief = tx.role >= chief_role
     same_registers = is_unchanged(stations, before.stations)
       and is_unchanged(vehicles, before.vehicles)
       and is_unchanged(bays, before.bays)
       and is_unchanged(mechanics, before.mechanics)
+      and is_unchanged(services, before.services)
       and is_unchanged(crews, before.crews)
     tx.guard_rule("only the chief edits the registers", is_chief or same_registers)
 
@@ -72,6 +77,7 @@ pub State is saved_state.Stored {
         and vehicles.size() <= 500
         and bays.size() <= 50
         and mechanics.size() <= 100
+        and services.size() <= 100
         and crews.size() <= 5_000,
       message: "That register is full.",
     )

@@ -1,0 +1,62 @@
+// The kinds of service, how often each is needed, and which smaller ones it includes.
+import json { Json }
+import ./fleet { Name }
+
+// Hours on a pump's meter, which shows tenths.
+pub type PumpHours = Decimal(1) where 0 <= it <= 1_000_000
+pub type Miles = Int where 0 <= it <= 10_000_000
+
+pub type MileInterval = Miles where it > 0
+pub type PumpInterval = PumpHours where it > 0
+pub type DayInterval = Int where 1 <= it <= 36_500
+pub type WorkHours = Int where 1 <= it <= 1_000
+
+// In a Catalog, `includes` lists everything that the service includes, directly or not.
+pub data Service {
+  every_miles: MileInterval? = none,
+  every_pump_hours: PumpInterval? = none,
+  every_days: DayInterval? = none,
+  work_hours: WorkHours,
+  includes: List<Name> = [],
+}
+  where every_miles is not none or every_pump_hours is not none or every_days is not none,
+    "needs every_miles, every_pump_hours or every_days"
+
+pub Service is Json
+
+pub data Catalog { services: Map<Text, Service> = Map() }
+
+pub fn Catalog.includes(self, major: Str, minor: Str) -> Bool {
+  @services.get(major) is some(service) and service.includes.any(name => name == minor)
+}
+
+pub fn Catalog.is_included(self, id: Str) -> Bool {
+  @services.any((major, _) => @includes(major, id))
+}
+
+// Whether doing the services in `performed` also does the service `id`.
+pub fn Catalog.resets(self, performed: [Text], id: Str) -> Bool {
+  performed.any(done => done == id or @includes(done, id))
+}
+
+pub type Refusal = unknown_service | includes_itself | is_included
+
+// Returns the service as the catalog would hold it, with all that it includes written out.
+//
+// What a service includes is fixed while another includes it. That keeps the other's list complete,
+// and rules out a cycle.
+pub fn Catalog.define(self, id: Str, given: Service) -> Service {
+  var includes = List<Name>()
+  for minor in given.includes {
+    if minor == id { fail Refusal.includes_itself }
+    included = @services.get(minor) else fail Refusal.unknown_service
+    includes.push(minor)
+    includes.extend(included.includes)
+  }
+
+  includes.sort()
+  includes.dedup()
+  if @is_included(id) and @services.get(id)?.includes != some(includes) { fail Refusal.is_included }
+
+  Service { ..given, includes }
+}
