@@ -1,9 +1,14 @@
 // Values that the tests of several modules share.
 import time { Date }
 import ./fleet { Bay, Dimensions, Fleet, Mechanic, Name, Posting, Station, Vehicle }
-import ./services { Catalog, Service }
+import ./logbook { Reading }
+import ./services { Catalog, Miles, PumpHours, Service }
 
 pub fn date(text: Str) -> Date { Date.read(text) else panic("that isn't a date") }
+
+pub fn reading(day: Str, miles: Miles, pump_hours: PumpHours) -> Reading {
+  Reading { date: date(day), miles, pump_hours }
+}
 
 pub const standard = Dimensions { length_cm: 900, width_cm: 250, height_cm: 300, weight_kg: 18_000 }
 pub const tall = Dimensions { ..standard, height_cm: 380 }

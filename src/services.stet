@@ -34,8 +34,17 @@ pub fn Catalog.is_included(self, id: Str) -> Bool {
   @services.any((major, _) => @includes(major, id))
 }
 
+// The service `id` is one of those performed, or is listed as part of one.
+pub spec fn Catalog.covers(self, performed: [Text], id: Str) -> Bool {
+  any major in performed {
+    major == id or (@services.get(major) is some(service) and any minor in service.includes { minor == id })
+  }
+}
+
 // Whether doing the services in `performed` also does the service `id`.
 pub fn Catalog.resets(self, performed: [Text], id: Str) -> Bool {
+  claim result == @covers(performed, id)
+
   performed.any(done => done == id or @includes(done, id))
 }
 

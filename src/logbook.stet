@@ -1,0 +1,75 @@
+// A vehicle's meter readings, and when it last had each of its services.
+import json { Json }
+import time { Date }
+import ./fleet { Day }
+import ./services { Catalog, Miles, PumpHours }
+
+// Wear is projected from this many days of readings.
+pub const recent_days = 90
+
+pub data Reading is Json { date: Day, miles: Miles, pump_hours: PumpHours }
+
+// Meters never run backward. Two readings from one day may have been taken in either order.
+fn Reading.contradicts(self, other: Reading) -> Bool {
+  if @date == other.date { return false }
+  (earlier, later) = if @date < other.date { (self, other) } else { (other, self) }
+  later.miles < earlier.miles or later.pump_hours < earlier.pump_hours
+}
+
+pub data Logbook {
+  // In order of date, one for each day. Only the recent ones are kept, and the one before those.
+  readings: List<Reading> = [],
+  // The services that the vehicle needs, each with its meters when that was last done.
+  last_done: Map<Text, Reading> = Map(),
+}
+
+pub type Refusal = in_the_future | runs_backward
+
+// Every reading that's known, in no order, including those that were taken at a service.
+pub fn Logbook.known_readings(self) -> List<Reading> { @readings + @last_done.values() }
+
+fn check_reading(reading: Reading, known: [Reading], today: Date) {
+  if reading.date > today { fail Refusal.in_the_future }
+  if known.any(other => reading.contradicts(other)) { fail Refusal.runs_backward }
+}
+
+// A second reading for a day replaces the first, which is how a mistake is corrected.
+fn with_reading(readings: [Reading], reading: Reading) -> List<Reading> {
+  all = (readings.filter(other => other.date != reading.date) + [reading]).sorted_by(it => it.date)
+  latest = all[all.size - 1].date
+  last_old = all.find_last_where(it => time.days_between(it.date, latest) > recent_days)
+  copy all[(last_old else 0)..]
+}
+
+pub fn Logbook.record(edit self, reading: Reading, today: Date) {
+  check_reading(reading, @known_readings(), today)
+  @readings = with_reading(@readings, reading)
+}
+
+// Puts the vehicle on a service's schedule, or corrects when it last had that service.
+pub fn Logbook.set_last_done(edit self, service: Str, reading: Reading, today: Date) {
+  others = @last_done.filter_map((id, done) => if id == service { none } else { some(done) })
+  check_reading(reading, @readings + others, today)
+  @last_done[service] = reading
+}
+
+// Records that the services in `performed` were done today, at this reading.
+pub fn Logbook.complete(edit self, catalog: Catalog, performed: [Text], reading: Reading) {
+  claim if succeeds {
+    every id: Text {
+      @last_done.get(id)
+        == if (old @last_done).has(id) and catalog.covers(performed, id) {
+          some(reading)
+        } else {
+          (old @last_done).get(id)
+        }
+    }
+  }
+
+  claim if fails { identical(self, old self) }
+
+  @record(reading, reading.date)
+  for id, edit done in @last_done {
+    if catalog.resets(performed, id) { done = reading }
+  }
+}
