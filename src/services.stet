@@ -26,6 +26,10 @@ pub Service is Json
 
 pub data Catalog { services: Map<Text, Service> = Map() }
 
+pub fn Catalog.service(self, id: Str) -> read Service {
+  @services.get(id) else panic("a service stays in the catalog while it's in use")
+}
+
 pub fn Catalog.includes(self, major: Str, minor: Str) -> Bool {
   @services.get(major) is some(service) and service.includes.any(name => name == minor)
 }
