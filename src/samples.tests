@@ -1,10 +1,17 @@
 // Values that the tests of several modules share.
 import time { Date }
+import zone { Zone }
 import ./fleet { Bay, Dimensions, Fleet, Mechanic, Name, Posting, Station, Vehicle }
 import ./logbook { Reading }
 import ./services { Catalog, Miles, PumpHours, Service }
+import ./shop_time { Now }
 
 pub fn date(text: Str) -> Date { Date.read(text) else panic("that isn't a date") }
+
+// Takes a time such as "2027-03-01T09:00", for a shop that keeps UTC.
+pub fn now_at(text: Str) -> Now {
+  Now(time.parse("{text}:00Z") else panic("that isn't a time"), Zone.new_utc())
+}
 
 pub fn reading(day: Str, miles: Miles, pump_hours: PumpHours) -> Reading {
   Reading { date: date(day), miles, pump_hours }

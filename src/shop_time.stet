@@ -1,0 +1,61 @@
+// The workshop's clock. It's open from 08:00 to 16:00 local time, Monday to Friday.
+import time { Date }
+import zone { LocalTime, Zone }
+
+const opens_at = 8
+pub const hours_a_day = 8
+const hours_a_week = 5 * hours_a_day
+
+// A count of the hours that the shop has been open since Monday 1969-12-29. Nights and weekends
+// take up none, so a job's end is its start plus its length.
+pub type ShopHour = Int
+
+// The shop hours from `start` up to `end`, and the nights and weekends between them.
+pub data Span { start: ShopHour, end: ShopHour }
+
+pub fn Span.overlaps(self, other: Span) -> Bool { @start < other.end and other.start < @end }
+
+// Day 0 was a Thursday.
+fn first_hour_of(day_number: Int) -> ShopHour {
+  days = day_number + 3
+  days.floor_div(7) * hours_a_week + min(days.floor_mod(7), 5) * hours_a_day
+}
+
+// The shop's hours on those dates and the ones between.
+pub fn days_from(first: Date, last: Date) -> Span {
+  Span { start: first_hour_of(first.day_number()), end: first_hour_of(last.day_number() + 1) }
+}
+
+pub fn hours_on(date: Date) -> Span { days_from(date, date) }
+
+fn date_of(hour: ShopHour) -> Date {
+  days = hour.floor_div(hours_a_week) * 7 + hour.floor_mod(hours_a_week) / hours_a_day
+  Date.from_day_number(days - 3)
+}
+
+fn local_time(date: Date, hour: Int) -> LocalTime {
+  LocalTime { date, time: time.TimeOfDay { hour, minute: 0, second: 0, ms: 0 } }
+}
+
+// When something starts that starts at `hour`. That's never at closing time.
+pub fn starts_at(hour: ShopHour) -> LocalTime {
+  local_time(date_of(hour), opens_at + hour.floor_mod(hours_a_day))
+}
+
+// When something ends that ends at `hour`. That's never at opening time.
+pub fn ends_at(hour: ShopHour) -> LocalTime {
+  local_time(date_of(hour - 1), opens_at + (hour - 1).floor_mod(hours_a_day) + 1)
+}
+
+// `hour` is the shop hour that's under way, or the next one if the shop is closed.
+pub data Now { at: Moment, today: Date, hour: ShopHour }
+
+pub fn Now.new(at: Moment, local: Zone) -> Now {
+  wall = local.to_local(at)
+  open = hours_on(wall.date)
+  Now {
+    at,
+    today: wall.date,
+    hour: (open.start + wall.time.hour - opens_at).clamp(open.start, open.end),
+  }
+}
