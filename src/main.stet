@@ -2,12 +2,14 @@
 import cores
 import settings
 import system
+import zone
 import server/auth
 import server/config
 import server/http
 import server/members
 import server/saved_state
 import ./routes/accounts
+import ./routes/logbooks
 import ./routes/registers
 import ./routes/services
 import ./state { chief_role, database }
@@ -16,6 +18,7 @@ fn add_routes(edit router: http.Router<Text>) {
   accounts.add_routes(edit router)
   registers.add_routes(edit router)
   services.add_routes(edit router)
+  logbooks.add_routes(edit router)
   router.health("/healthz", () => true)
 }
 
@@ -27,11 +30,12 @@ fn main() {
   system.private_file_modes()
   host = settings.host("HOST") else "127.0.0.1"
   port = settings.port("PORT") else 8080
+  shop_zone = zone.local(system.time_zone())
   http_config = http.Config { max_body: 65_536, staff_role: chief_role, logged_params: ["id"] }
 
   // Check the settings first, since opening the data may upgrade it, and that can't be undone.
   http_config.validate(host)
-  with saved_state.Store = database.open() {
+  with saved_state.Store = database.open(), settings.Given = settings.give(shop_zone) {
     members.add_admin_from_env("CHIEF_NAME", "CHIEF_PASSWORD", database, chief_role)
     cores.each(config.core_count(port), _ => {
       http.serve(

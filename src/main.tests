@@ -132,3 +132,46 @@ test "a service needs an interval, and stays while another includes it" {
     expect chief.delete("/services/oil").status() == 204
   })
 }
+
+// Says that a vehicle last had a service on `date`, at 1,000 miles and 10 pump hours.
+fn last_had(chief: TestClient, vehicle: Str, service: Str, date: Str) {
+  done = json.object().put("date", date).put("miles", 1_000).put("pump_hours", 10).finish()
+  expect chief.put("/vehicles/{vehicle}/services/{service}", done).status() == 200
+}
+
+test "a crew's reading moves its own engine's due date, and nobody else's" {
+  with_server(() => {
+    chief = open_department()
+    last_had(chief, "E1", "oil", "2027-02-19")
+    expect chief.get("/vehicles/E1/logbook").text_at("due.0.trigger") == "time"
+
+    _ = add_crew(chief, "ann", "north")
+    ann = log_in("ann")
+    reading = `{"miles":2000,"pump_hours":12.5}`
+    book = ann.post("/vehicles/E1/readings", reading)
+    expect book.text_at("due.0.due") == "2027-04-10" and book.text_at("due.0.trigger") == "mileage"
+    expect ann.post(each("/vehicles/E2/readings", "/vehicles/R1/readings"), reading).status() == 403
+    expect ann.post("/vehicles/E9/readings", reading).status() == 404
+  })
+}
+
+test "a reading that can't be right is refused" {
+  with_server(() => {
+    chief = open_department()
+    last_had(chief, "E1", "oil", "2027-02-19")
+    path = "/vehicles/E1/readings"
+    expect chief.post(path, `{"miles":999,"pump_hours":10}`).text_at("error") == "runs_backward"
+    expect chief.post(path, `{"date":"2027-03-02","miles":1000,"pump_hours":10}`).status() == 400
+    expect chief.post(path, `{"miles":1000,"pump_hours":-1}`).status() == 400
+  })
+}
+
+test "a service stays while a vehicle needs it" {
+  with_server(() => {
+    chief = open_department()
+    last_had(chief, "E1", "pump", "2027-02-19")
+    expect chief.delete("/services/pump").text_at("error") == "in_use"
+    expect chief.delete("/vehicles/E1/services/pump").status() == 204
+    expect chief.delete("/services/pump").status() == 204
+  })
+}

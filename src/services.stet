@@ -41,7 +41,8 @@ pub fn Catalog.is_included(self, id: Str) -> Bool {
 // The service `id` is one of those performed, or is listed as part of one.
 pub spec fn Catalog.covers(self, performed: [Text], id: Str) -> Bool {
   any major in performed {
-    major == id or (@services.get(major) is some(service) and any minor in service.includes { minor == id })
+    major == id
+      or (@services.get(major) is some(service) and any minor in service.includes { minor == id })
   }
 }
 

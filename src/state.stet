@@ -2,6 +2,7 @@
 import server/saved_state { Tx }
 import server/store
 import ./fleet { Bay, Fleet, Mechanic, Station, Vehicle }
+import ./logbook { Logbook }
 import ./services { Catalog, Service }
 
 // The shop chief's role. Station crews have role 0.
@@ -17,6 +18,7 @@ pub data State {
   mechanics: store.Table<Text, Mechanic> = store.Table(),
   services: store.Table<Text, Service> = store.Table(),
   crews: store.Table<Text, Crew> = store.Table(),
+  logbooks: store.Table<Text, Logbook> = store.Table(),  // One for each vehicle.
 }
 
 pub State is store.Tables
@@ -34,6 +36,17 @@ pub fn State.fleet(self) -> Fleet {
 
 pub fn State.catalog(self) -> Catalog { Catalog { services: @services.all().to_map() } }
 
+pub fn State.logbook(self, vehicle: Str) -> Logbook {
+  @logbooks.get(vehicle) else panic("every vehicle has a logbook")
+}
+
+// Whether the caller may send in a vehicle's readings.
+pub fn State.may_report(self, tx: Tx, vehicle: Str) -> Bool {
+  if tx.role >= chief_role { return true }
+  crew = @crews.get(tx.user_id) else return false
+  @vehicles.get(vehicle)?.posting?.station == some(crew.station)
+}
+
 fn is_unchanged<V: Copy + Owned + Equal>(
   after: store.Table<Text, V>,
   before: store.Table<Text, V>,
@@ -46,7 +59,7 @@ pub State is saved_state.Stored {
 
   fn rules(before: State, after: State, edit tx: Tx) {
     // A new table won't compile until it's listed here.
-    State { stations, vehicles, bays, mechanics, services, crews } = after
+    State { stations, vehicles, bays, mechanics, services, crews, logbooks } = after
 
     is_chief = tx.role >= chief_role
     same_registers = is_unchanged(stations, before.stations)
@@ -56,6 +69,18 @@ pub State is saved_state.Stored {
       and is_unchanged(services, before.services)
       and is_unchanged(crews, before.crews)
     tx.guard_rule("only the chief edits the registers", is_chief or same_registers)
+
+    only_own_readings = logbooks.all_changes(before.logbooks, (id, was, now) => {
+      before.may_report(tx, id) and was?.last_done == now?.last_done
+    })
+
+    tx.guard_rule("a crew only adds readings, for its own vehicles", is_chief or only_own_readings)
+
+    tx.guard_rule(
+      "a vehicle needs at most 32 services",
+      logbooks.all_new_values(before.logbooks, book => book.last_done.size, count => count <= 32),
+      message: "A vehicle can be on the schedules of 32 services at most.",
+    )
 
     tx.guard_rule(
       "a vehicle's station exists",

@@ -4,6 +4,7 @@ import server/http { Request, Response, SignedIn, Staff }
 import server/store
 import server/verbs { Verbs }
 import /src/fleet { Bay, Mechanic, Name, Station, Vehicle }
+import /src/logbook { Logbook }
 import /src/state { database }
 
 pub fn add_routes(edit router: http.Router<Text>) {
@@ -54,6 +55,7 @@ fn delete_station(chief: Staff<Text>, request: Request, id: Name) -> Response {
 fn put_vehicle(chief: Staff<Text>, request: Request, id: Name, vehicle: Vehicle) -> Response {
   database.write(request, chief, (state, _) => {
     state.vehicles.put(id, vehicle)
+    if not state.logbooks.has(id) { state.logbooks.insert(id, Logbook {}) }
     http.json_of(200, vehicle)
   })
 }
@@ -61,6 +63,7 @@ fn put_vehicle(chief: Staff<Text>, request: Request, id: Name, vehicle: Vehicle)
 fn delete_vehicle(chief: Staff<Text>, request: Request, id: Name) -> Response {
   database.write(request, chief, (state, _) => {
     remove_existing(edit state.vehicles, id)
+    state.logbooks.remove(id)
     http.empty(204)
   })
 }

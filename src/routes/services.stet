@@ -35,6 +35,10 @@ fn delete_service(chief: Staff<Text>, request: Request, id: Name) -> Response {
   database.write(request, chief, (state, _) => {
     if not state.services.has(id) { fail error.not_found() }
     if state.catalog().is_included(id) { fail explain(:is_included) }
+    if state.logbooks.all().values().any(book => book.last_done.has(id)) {
+      fail error.conflict("A vehicle still needs this service.", "in_use")
+    }
+
     state.services.remove(id)
     http.empty(204)
   })

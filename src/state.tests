@@ -1,0 +1,43 @@
+// These tests break the rules in `State.rules` on purpose. The routes never do, so nothing else
+// would notice if one were weakened.
+import ./samples { reading, small_fleet }
+
+// The small fleet, where Ann is on the north station's crew.
+fn department() -> State {
+  var state = State {}
+  sample = small_fleet()
+  for id, station in sample.stations { state.stations.put(id, station) }
+  for id, bay in sample.bays { state.bays.put(id, bay) }
+  for id, mechanic in sample.mechanics { state.mechanics.put(id, mechanic) }
+  for id, vehicle in sample.vehicles {
+    state.vehicles.put(id, vehicle)
+    state.logbooks.put(id, Logbook {})
+  }
+
+  state.crews.put("ann", Crew { name: "ann", station: "north" })
+  state
+}
+
+// The name of the rule that stops Ann from making this edit, or "" if none does.
+fn broken_rule(make_edit: fn(edit State)) -> Text {
+  before = department()
+  var after = copy before, tx = saved_state.fake_tx("ann", Moment.epoch())
+  make_edit(edit after)
+  saved_state.run_rules(before, after, edit tx)
+  if tx.broken_rule is some(rule) { "{rule.text()}" } else { "" }
+}
+
+test "only the chief edits the registers" {
+  expect broken_rule(state => state.bays.remove("B1")).contains("only the chief")
+  expect broken_rule(state => state.crews.put("ann", Crew { name: "ann", station: "south" }))
+    .contains("only the chief")
+}
+
+test "a crew only adds readings, for its own vehicles" {
+  taken = reading("2027-03-01", 1, 1)
+  with_reading = Logbook { readings: [taken] }
+  with_service = Logbook { last_done: Map.of_pairs([("oil", taken)]) }
+  expect broken_rule(state => state.logbooks.put("E1", with_reading)) == ""
+  expect broken_rule(state => state.logbooks.put("E2", with_reading)).contains("only adds readings")
+  expect broken_rule(state => state.logbooks.put("E1", with_service)).contains("only adds readings")
+}
