@@ -1,0 +1,72 @@
+// Folds a vehicle's jobs into visits to the workshop, and says when a visit is late.
+import time { Date }
+import ./services { Catalog }
+import ./shop_time { Span }
+import ./wear { Job }
+
+// A visit is on the calendar once its first job is due within this many days.
+pub const horizon_days = 90
+
+// `work` is the time in the bay. `away` is that and the changeover of equipment on each side of it,
+// and the stand-in is at the station for all of `away`. Only a reserve's visit has no stand-in.
+pub data Booking { bay: Text, mechanic: Text, stand_in: Text?, work: Span, away: Span }
+
+pub type Jobs = List<Job> where it.size > 0
+
+// `jobs` are all that the visit takes care of, soonest first. `perform` are the services that the
+// mechanic does for them, which leaves out any that another one includes.
+pub data Visit {
+  vehicle: Text,
+  jobs: Jobs,
+  perform: List<Text>,
+  work_hours: Int,
+  booking: Booking? = none,
+}
+
+pub fn Visit.first_job(self) -> read Job { @jobs[0] }
+
+// Doing a job early wastes the rest of its interval. So it's brought forward by 30 days at most,
+// and by no more than a quarter of its cycle.
+pub fn days_early_allowed(job: Job) -> Int {
+  (time.days_between(job.last_done, job.due) / 4).clamp(0, 30)
+}
+
+// The services among `jobs` that none of the others includes.
+fn largest_of(catalog: Catalog, jobs: [Job]) -> List<Text> {
+  ids = jobs.map(job => job.service)
+  ids.filter(id => not ids.any(other => catalog.includes(other, id)))
+}
+
+// Groups a vehicle's jobs, which are in order of their due dates, into visits that aren't booked
+// yet.
+pub fn fold(catalog: Catalog, vehicle: Str, jobs: [Job], today: Date) -> List<Visit> {
+  var visits = List<Visit>(), left = copy jobs
+  while left.first() is some(first) and time.days_between(today, first.due) <= horizon_days {
+    day = max(first.due, today)
+    nearby = left.filter(job => time.days_between(day, job.due) <= days_early_allowed(job))
+    perform = largest_of(catalog, nearby)
+    visits.push(Visit {
+      vehicle,
+      jobs: left.filter(job => catalog.resets(perform, job.service)),
+      work_hours: perform.sum(id => catalog.service(id).work_hours),
+      perform,
+    })
+
+    left.retain(job => not catalog.resets(perform, job.service))
+  }
+
+  visits
+}
+
+// Whether the work won't be done by the due date, as things stand. That includes a visit that can't
+// be booked, and one whose due date has gone by while it waited.
+pub fn Visit.is_late(self, today: Date) -> Bool {
+  claim result
+    == not (@booking is some(booking) and every job in @jobs {
+      today <= job.due and shop_time.ends_at(booking.work.end).date <= job.due
+    })
+
+  booking = @booking else return true
+  done_on = max(today, shop_time.ends_at(booking.work.end).date)
+  @jobs.any(job => job.due < done_on)
+}
