@@ -1,6 +1,7 @@
 // The department's stations, vehicles and workshop, as plain values.
 import json { Json }
 import time { Date }
+import ./shop_time { Span }
 
 // The department's own short name for something, such as "E12", "bay-2" or "pump".
 pub type Name = Text where is_name(it), "must be 1 to 32 letters, digits, - or _"
@@ -34,6 +35,9 @@ pub data Station is Json { max_size: Dimensions }
 pub data Bay is Json { max_size: Dimensions }
 
 pub data Leave is Json { first: Day, last: Day } where first <= last
+
+pub fn Leave.hours(self) -> Span { shop_time.days_from(@first, @last) }
+
 pub type Leaves = List<Leave> where it.size <= 100
 pub data Mechanic is Json { leave: Leaves = [] }
 

@@ -15,6 +15,8 @@ pub data Span { start: ShopHour, end: ShopHour }
 
 pub fn Span.overlaps(self, other: Span) -> Bool { @start < other.end and other.start < @end }
 
+pub fn Span.widened(self, hours: Int) -> Span { Span { start: @start - hours, end: @end + hours } }
+
 // Day 0 was a Thursday.
 fn first_hour_of(day_number: Int) -> ShopHour {
   days = day_number + 3

@@ -1,0 +1,70 @@
+import ./fleet { Leave, Mechanic }
+import ./samples { date, job, now_at, reserve, small_fleet, tall }
+
+// A booking for three hours' work, `after` shop hours from Monday's opening.
+fn booking(after: Int) -> Booking {
+  start = now_at("2027-03-01T08:00").hour + after
+  work = Span { start, end: start + 3 }
+  Booking { bay: "B1", mechanic: "ada", stand_in: "R1", work, away: work.widened(2) }
+}
+
+fn visit(vehicle: Str, booking: Booking) -> Visit {
+  Visit { vehicle, jobs: [job("oil", "2027-03-31")], perform: ["oil"], work_hours: 3, booking }
+}
+
+test "a reserve isn't free until the equipment has been moved back, and across again" {
+  first = visit("E1", booking(2))
+  expect is_safe(small_fleet(), [first, visit("E2", booking(9))])
+  expect not is_safe(small_fleet(), [first, visit("E2", booking(8))])
+}
+
+test "an engine needs a suitable stand-in for the work and both changeovers" {
+  var fleet = small_fleet()
+  fleet.vehicles["tall"] = Vehicle { ..reserve(), size: tall }
+  fleet.vehicles["van"] = Vehicle { ..reserve(), duties: ["rescue"] }
+  good = booking(2)
+  bad = each(
+    Booking { ..good, stand_in: none },
+    Booking { ..good, stand_in: each("tall", "van", "E1", "gone") },
+    Booking { ..good, away: Span { ..good.away, start: good.work.start } },
+    Booking { ..good, away: Span { ..good.away, end: good.work.end } },
+  )
+
+  expect is_safe(fleet, [visit("E2", good)]) and not is_safe(fleet, [visit("E2", bad)])
+}
+
+test "a reserve can't stand in while it's being serviced" {
+  serviced = Booking {
+    ..booking(5),
+    bay: "B2",
+    mechanic: "bo",
+    stand_in: none,
+    away: booking(5).work,
+  }
+
+  expect is_safe(small_fleet(), [visit("R1", serviced)])
+  expect not is_safe(small_fleet(), [visit("R1", serviced), visit("E1", booking(2))])
+}
+
+test "a bay, a mechanic and an engine each take one visit at a time" {
+  var fleet = small_fleet()
+  fleet.vehicles["R2"] = reserve()
+  first = visit("E1", booking(2))
+  other = Booking { ..booking(4), bay: "B2", mechanic: "bo", stand_in: "R2" }
+  expect is_safe(fleet, [first, visit("E2", other)])
+  expect not is_safe(fleet, [first, visit("E2", Booking { ..other, bay: "B1" })])
+  expect not is_safe(fleet, [first, visit("E2", Booking { ..other, mechanic: "ada" })])
+  expect not is_safe(fleet, [first, visit("E1", other)])
+}
+
+test "the bay has to be large enough, and the mechanic at work" {
+  var fleet = small_fleet()
+  fleet.vehicles["E1"].size = tall
+  fleet.mechanics["bo"] = Mechanic {
+    leave: [Leave { first: date("2027-03-02"), last: date("2027-03-02") }],
+  }
+
+  expect is_safe(fleet, [visit("E1", Booking { ..booking(5), mechanic: "bo" })])
+  expect not is_safe(fleet, [visit("E1", Booking { ..booking(6), mechanic: "bo" })])
+  expect not is_safe(fleet, [visit("E1", Booking { ..booking(2), bay: "B2" })])
+}
