@@ -83,3 +83,14 @@ pub fn Fleet.stand_ins_for(self, vehicle: Vehicle) -> List<Text> {
 
   found.sorted().map(((_, id)) => id)
 }
+
+// The bays that a vehicle fits in, smallest first.
+pub fn Fleet.bays_for(self, vehicle: Vehicle) -> List<Text> {
+  var found = List<(Int, Text)>()
+  for id, bay in @bays {
+    room = bay.max_size
+    if vehicle.size.fits_in(room) { found.push((room.length_cm * room.height_cm, id)) }
+  }
+
+  found.sorted().map(((_, id)) => id)
+}

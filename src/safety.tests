@@ -1,5 +1,5 @@
 import ./fleet { Leave, Mechanic }
-import ./samples { date, job, now_at, reserve, small_fleet, tall }
+import ./samples { date, now_at, oil_visit, reserve, small_fleet, tall }
 
 // A booking for three hours' work, `after` shop hours from Monday's opening.
 fn booking(after: Int) -> Booking {
@@ -9,7 +9,7 @@ fn booking(after: Int) -> Booking {
 }
 
 fn visit(vehicle: Str, booking: Booking) -> Visit {
-  Visit { vehicle, jobs: [job("oil", "2027-03-31")], perform: ["oil"], work_hours: 3, booking }
+  Visit { ..oil_visit(vehicle, "2027-03-31"), booking }
 }
 
 test "a reserve isn't free until the equipment has been moved back, and across again" {

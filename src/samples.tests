@@ -5,6 +5,7 @@ import ./fleet { Bay, Dimensions, Fleet, Mechanic, Name, Posting, Station, Vehic
 import ./logbook { Reading }
 import ./services { Catalog, Miles, PumpHours, Service }
 import ./shop_time { Now }
+import ./visits { Visit }
 import ./wear { Job }
 
 pub fn date(text: Str) -> Date { Date.read(text) else panic("that isn't a date") }
@@ -21,6 +22,10 @@ pub fn reading(day: Str, miles: Miles, pump_hours: PumpHours) -> Reading {
 // A job with a cycle that's long enough to bring it forward by the full 30 days.
 pub fn job(service: Str, due: Str) -> Job {
   Job { service, due: date(due), trigger: :time, last_done: date("2026-03-01") }
+}
+
+pub fn oil_visit(vehicle: Str, due: Str) -> Visit {
+  Visit { vehicle, jobs: [job("oil", due)], perform: ["oil"], work_hours: 3 }
 }
 
 pub const standard = Dimensions { length_cm: 900, width_cm: 250, height_cm: 300, weight_kg: 18_000 }

@@ -11,6 +11,9 @@ pub const horizon_days = 90
 // and the stand-in is at the station for all of `away`. Only a reserve's visit has no stand-in.
 pub data Booking { bay: Text, mechanic: Text, stand_in: Text?, work: Span, away: Span }
 
+// What a visit lacks, if it can't be booked at all.
+pub type Shortage = bay | mechanic | reserve
+
 pub type Jobs = List<Job> where it.size > 0
 
 // `jobs` are all that the visit takes care of, soonest first. `perform` are the services that the

@@ -1,0 +1,105 @@
+// What's busy when, while a calendar is being planned, and the search for a time that suits
+// everyone.
+import ./fleet { Fleet }
+import ./shop_time { ShopHour, Span }
+import ./timeline { Timeline }
+import ./visits { Booking, Shortage, Visit }
+
+pub type Diary {
+  vehicles: Map<Text, Timeline>,
+  bays: Map<Text, Timeline>,
+  mechanics: Map<Text, Timeline>,
+}
+
+pub fn Diary.new(fleet: Fleet) -> Diary {
+  var diary = Diary {
+    vehicles: Map.of(fleet.vehicles.keys(), id => (id, Timeline())),
+    bays: Map.of(fleet.bays.keys(), id => (id, Timeline())),
+    mechanics: Map.of(fleet.mechanics.keys(), id => (id, Timeline())),
+  }
+
+  for id, mechanic in fleet.mechanics {
+    for leave in mechanic.leave { diary.mechanics[id].block(leave.hours()) }
+  }
+
+  diary
+}
+
+pub fn Diary.has_room_for(self, vehicle: Str, booking: Booking) -> Bool {
+  @vehicles[vehicle].is_free(booking.away)
+    and @bays[booking.bay].is_free(booking.work)
+    and @mechanics[booking.mechanic].is_free(booking.work)
+    and (booking.stand_in is not some(id) or @vehicles[id].is_free(booking.away))
+}
+
+pub fn Diary.book(edit self, vehicle: Str, booking: Booking) {
+  @vehicles[vehicle].block(booking.away)
+  @bays[booking.bay].block(booking.work)
+  @mechanics[booking.mechanic].block(booking.work)
+  if booking.stand_in is some(id) { @vehicles[id].block(booking.away) }
+}
+
+// What could serve a vehicle's visit, in order of preference. A reserve has no `stand_ins`.
+pub data Choices {
+  changeover_hours: Int,
+  bays: List<Text>,
+  mechanics: List<Text>,
+  stand_ins: List<Text>?,
+}
+
+pub fn Choices.new(fleet: Fleet, id: Str) -> Choices {
+  vehicle = fleet.vehicles[id]
+  Choices {
+    changeover_hours: vehicle.changeover_hours(),
+    bays: fleet.bays_for(vehicle),
+    mechanics: fleet.mechanics.keys(),
+    stand_ins: if vehicle.is_reserve() { none } else { some(fleet.stand_ins_for(vehicle)) },
+  }
+}
+
+// The one that `ids[index]` names is free `delay` hours later than was asked.
+data Offer { index: Int, delay: Int }
+
+// Which of `ids` can first be had for as long as `wanted` lasts.
+fn best_offer(timelines: Map<Text, Timeline>, ids: [Text], wanted: Span) -> Offer? {
+  var best: Offer? = none
+  for index, id in ids {
+    start = timelines[id].first_gap(wanted.start, wanted.end - wanted.start)
+    offer = Offer { index, delay: start - wanted.start }
+    if offer.delay == 0 { return offer }
+    if best is not some(so_far) or offer.delay < so_far.delay { best = offer }
+  }
+
+  best
+}
+
+// The first booking for which the vehicle leaves its station at `from` or later.
+pub fn Diary.first_booking(self, visit: Visit, choices: Choices, from: ShopHour) -> Booking {
+  var start = from + choices.changeover_hours
+  loop {
+    work = Span { start, end: start + visit.work_hours }
+    away = work.widened(choices.changeover_hours)
+    own = best_offer(@vehicles, [visit.vehicle], away) else panic("the vehicle is in the diary")
+    bay = best_offer(@bays, choices.bays, work) else fail Shortage.bay
+    mechanic = best_offer(@mechanics, choices.mechanics, work) else fail Shortage.mechanic
+    var delay = max(own.delay, max(bay.delay, mechanic.delay)), stand_in: Text? = none
+    if choices.stand_ins is some(ids) {
+      reserve = best_offer(@vehicles, ids, away) else fail Shortage.reserve
+      delay = max(delay, reserve.delay)
+      stand_in = ids[reserve.index]
+    }
+
+    if delay == 0 {
+      return Booking {
+        bay: choices.bays[bay.index],
+        mechanic: choices.mechanics[mechanic.index],
+        stand_in,
+        work,
+        away,
+      }
+    }
+
+    // Nothing before the longest of the delays can suit them all.
+    start += delay
+  }
+}

@@ -1,0 +1,20 @@
+type Hour = Int where 0 <= it < 40
+type Length = Int where 0 <= it <= 6
+
+test "a timeline agrees with a plain set of busy hours" (
+  spans: List<(Hour, Length)>,
+  from: Hour,
+  length: Length,
+) {
+  var timeline = Timeline(), busy = Set<Int>()
+  for (start, hours) in spans {
+    timeline.block(Span { start, end: start + hours })
+    for hour in start..start + hours { busy.add(hour) }
+  }
+
+  wanted = length + 1
+  var gap: Int = from
+  while busy.any(hour => gap <= hour < gap + wanted) { gap += 1 }
+  expect timeline.first_gap(from, wanted) == gap
+  expect timeline.is_free(Span { start: from, end: from + wanted }) == (gap == from)
+}
