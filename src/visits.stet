@@ -6,6 +6,7 @@ import ./wear { Job }
 
 // A visit is on the calendar once its first job is due within this many days.
 pub const horizon_days = 90
+pub const max_days_early = 30
 
 // `work` is the time in the bay. `away` is that and the changeover of equipment on each side of it,
 // and the stand-in is at the station for all of `away`. Only a reserve's visit has no stand-in.
@@ -24,14 +25,20 @@ pub data Visit {
   perform: List<Text>,
   work_hours: Int,
   booking: Booking? = none,
+  waiting_for: Shortage? = none,
 }
 
 pub fn Visit.first_job(self) -> read Job { @jobs[0] }
 
+// Whether this visit, from one calendar, is the one that `other` is on another.
+pub fn Visit.is_same_as(self, other: Visit) -> Bool {
+  @vehicle == other.vehicle and @jobs.any(job => job.service == other.first_job().service)
+}
+
 // Doing a job early wastes the rest of its interval. So it's brought forward by 30 days at most,
 // and by no more than a quarter of its cycle.
 pub fn days_early_allowed(job: Job) -> Int {
-  (time.days_between(job.last_done, job.due) / 4).clamp(0, 30)
+  (time.days_between(job.last_done, job.due) / 4).clamp(0, max_days_early)
 }
 
 // The services among `jobs` that none of the others includes.
@@ -72,4 +79,9 @@ pub fn Visit.is_late(self, today: Date) -> Bool {
   booking = @booking else return true
   done_on = max(today, shop_time.ends_at(booking.work.end).date)
   @jobs.any(job => job.due < done_on)
+}
+
+// Those that can't be booked come first, since they need attention.
+pub fn in_time_order(visits: [Visit]) -> List<Visit> {
+  visits.sorted_by(it => (it.booking is not none, it.booking?.away.start else 0, it.vehicle[..]))
 }

@@ -1,0 +1,96 @@
+// Gives each visit a time. It's a heuristic: safety.stet decides whether what it proposes is saved.
+import ./diary { Choices, Diary }
+import ./fleet { Fleet }
+import ./safety
+import ./shop_time { Now, ShopHour, hours_a_day }
+import ./visits { Booking, Visit, days_early_allowed, max_days_early }
+
+// A visit aims to be done this many days before it's due, so that it can slip without being late.
+const margin_days = 7
+
+// If there's no room at that time, it looks this many shop days earlier, and then from now on.
+const look_back_days = [0, 5, 20]
+
+// The end of the shop's hours, `days` before the visit is due.
+fn days_before_due(visit: Visit, days: Int) -> ShopHour {
+  day = visit.first_job().due.plus_days(-days) else panic("a due date is after the year 1")
+  shop_time.hours_on(day).end
+}
+
+fn hours_late(visit: Visit, booking: Booking) -> Int {
+  max(booking.work.end - days_before_due(visit, 0), 0)
+}
+
+// A time shortly before the due date if there's one, or else the first that's free.
+fn find_booking(diary: Diary, visit: Visit, choices: Choices, now: Now) -> Booking {
+  aim = days_before_due(visit, min(margin_days, days_early_allowed(visit.first_job())))
+  morning = (aim - visit.work_hours - choices.changeover_hours).floor_div(hours_a_day) * hours_a_day
+  for days in look_back_days {
+    from = morning - days * hours_a_day
+    if from <= now.hour { break }
+    booking = diary.first_booking(visit, choices, from)
+    if hours_late(visit, booking) == 0 { return booking }
+  }
+
+  diary.first_booking(visit, choices, now.hour)
+}
+
+// The booking that a visit had on the last calendar, if it's still a good one.
+fn booking_to_keep(fleet: Fleet, visit: Visit, earlier: [Visit], now: Now) -> Booking? {
+  booking = try (try earlier.first_where(other => other.is_same_as(visit))).booking
+  is_good = booking.away.start >= now.hour
+    and hours_late(visit, booking) == 0
+    and booking.work.end >= days_before_due(visit, max_days_early)
+    and safety.is_suitable(fleet, visit, booking)
+  if is_good { booking } else { none }
+}
+
+// A visit that's waiting for its time. `kept` is the one that it would rather have.
+data Request { visit: Visit, choices: Choices, kept: Booking? }
+
+// Books the visits one after another, so the earlier ones have first choice.
+fn book_in_order(take diary: Diary, requests: [Request], now: Now) -> List<Visit> {
+  var booked = List<Visit>()
+  for Request { visit, choices, kept } in requests {
+    booking = if kept is some(same) and diary.has_room_for(visit.vehicle, same) {
+      same
+    } else {
+      find_booking(diary, visit, choices, now) catch shortage {
+        booked.push(Visit { ..visit, waiting_for: shortage })
+        continue
+      }
+    }
+
+    diary.book(visit.vehicle, booking)
+    booked.push(Visit { ..visit, booking })
+  }
+
+  booked
+}
+
+fn total_hours_late(visits: [Visit]) -> Int {
+  visits.sum(visit => if visit.booking is some(booking) { hours_late(visit, booking) } else { 0 })
+}
+
+// Returns each of `wanted` with a booking, or else with what it's waiting for.
+//
+// People plan around the calendar, so the good bookings of `earlier` stand. They give way to more
+// urgent visits only if that makes the calendar less late.
+pub fn plan(fleet: Fleet, wanted: [Visit], earlier: [Visit], now: Now) -> List<Visit> {
+  var requests = wanted.map(visit => Request {
+    visit,
+    choices: Choices(fleet, visit.vehicle),
+    kept: booking_to_keep(fleet, visit, earlier, now),
+  })
+
+  diary = Diary(fleet)
+  requests.sort_by(it => (it.kept is none, it.visit.first_job().due))
+  var best = book_in_order(diary, requests, now)
+  if total_hours_late(best) > 0 {
+    requests.sort_by(it => it.visit.first_job().due)
+    urgent_first = book_in_order(diary, requests, now)
+    if total_hours_late(urgent_first) < total_hours_late(best) { best = urgent_first }
+  }
+
+  best
+}
