@@ -6,3 +6,5 @@ limits src/main.stet
   may read $BACKUP_SENT, /etc/localtime, /usr/share/zoneinfo
   // `including` lets an operator link a subfolder to another disk, which they name in MORE_DATA.
   may edit ($DATA or data) including $MORE_DATA
+  // Every other change goes through src/workshop, which plans the calendar again.
+  only src/workshop, src/routes/accounts may use saved_state.Database.write

@@ -9,16 +9,20 @@ import server/http
 import server/members
 import server/saved_state
 import ./routes/accounts
+import ./routes/calendar
 import ./routes/logbooks
 import ./routes/registers
 import ./routes/services
 import ./state { chief_role, database }
+import ./workshop
 
 fn add_routes(edit router: http.Router<Text>) {
   accounts.add_routes(edit router)
   registers.add_routes(edit router)
   services.add_routes(edit router)
   logbooks.add_routes(edit router)
+  calendar.add_routes(edit router)
+  router.background(() => workshop.replan_regularly())
   router.health("/healthz", () => true)
 }
 

@@ -1,7 +1,7 @@
 // These tests run the real server on a simulated network, disk and clock. Each starts on Monday
 // 2027-03-01, just after 09:00.
 import json
-import server/scenarios { TestClient, anonymous, as_user }
+import server/scenarios { TestClient, anonymous, as_user, wait }
 
 with scenarios
 
@@ -173,5 +173,67 @@ test "a service stays while a vehicle needs it" {
     expect chief.delete("/services/pump").text_at("error") == "in_use"
     expect chief.delete("/vehicles/E1/services/pump").status() == 204
     expect chief.delete("/services/pump").status() == 204
+  })
+}
+
+test "nearby jobs become one visit, with a bay, a mechanic and a stand-in" {
+  with_server(() => {
+    chief = open_department()
+    last_had(chief, "E1", "oil", "2026-09-18")
+    last_had(chief, "E1", "major", "2026-04-01")
+    calendar = chief.get("/calendar")
+    expect calendar.int_at("planned.size") == 1
+    expect calendar.text_at("planned.0.due") == "2027-03-17"
+    expect calendar.json_at("planned.0.late") == "false"
+    expect calendar.json_at("planned.0.perform") == `["major"]`
+    expect calendar.json_at("planned.0.booking")
+      == json.object()
+        .put("bay", "B1")
+        .put("mechanic", "ada")
+        .put("stand_in", "R1")
+        .put("changeover_starts", "2027-03-09T08:00:00")
+        .put("work_starts", "2027-03-09T10:00:00")
+        .put("work_ends", "2027-03-10T14:00:00")
+        .put("back_in_service", "2027-03-10T16:00:00")
+        .finish()
+  })
+}
+
+test "a reading that's over an interval brings the visit forward, and flags it" {
+  with_server(() => {
+    chief = open_department()
+    last_had(chief, "E1", "oil", "2027-01-01")
+    expect chief.get("/calendar").int_at("planned.size") == 0
+
+    expect chief.post("/vehicles/E1/readings", `{"miles":6001,"pump_hours":10}`).status() == 200
+    calendar = chief.get("/calendar")
+    expect calendar.text_at("planned.0.booking.changeover_starts") == "2027-03-01T09:00:00"
+    expect calendar.json_at("planned.0.late") == "true"
+  })
+}
+
+test "a visit is unbooked and flagged while there's no reserve" {
+  with_server(() => {
+    chief = open_department()
+    last_had(chief, "E1", "oil", "2026-09-18")
+    expect chief.delete("/vehicles/R1").status() == 204
+    expect chief.get("/calendar").text_at("planned.0.waiting_for") == "reserve"
+    expect chief.get("/calendar").json_at("planned.0.late") == "true"
+
+    expect chief.put("/vehicles/R2", reserve_json()).status() == 200
+    expect chief.get("/calendar").text_at("planned.0.booking.stand_in") == "R2"
+  })
+}
+
+test "a visit that nobody starts is booked again, and is flagged once it's past due" {
+  with_server(() => {
+    chief = open_department()
+    last_had(chief, "E1", "oil", "2026-09-02")
+    expect chief.get("/calendar").json_at("planned.0.late") == "false"
+
+    wait(3h + 5m)
+    calendar = chief.get("/calendar")
+    expect calendar.text_at("planned.0.booking.changeover_starts") == "2027-03-01T12:00:00"
+    expect calendar.json_at("planned.0.late") == "true"
   })
 }

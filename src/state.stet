@@ -3,7 +3,9 @@ import server/saved_state { Tx }
 import server/store
 import ./fleet { Bay, Fleet, Mechanic, Station, Vehicle }
 import ./logbook { Logbook }
+import ./safety
 import ./services { Catalog, Service }
+import ./visits { Visit }
 
 // The shop chief's role. Station crews have role 0.
 pub const chief_role = 1
@@ -19,6 +21,8 @@ pub data State {
   services: store.Table<Text, Service> = store.Table(),
   crews: store.Table<Text, Crew> = store.Table(),
   logbooks: store.Table<Text, Logbook> = store.Table(),  // One for each vehicle.
+  // The visits that haven't started, by vehicle.
+  plans: store.Table<Text, List<Visit>> = store.Table(),
 }
 
 pub State is store.Tables
@@ -40,6 +44,20 @@ pub fn State.logbook(self, vehicle: Str) -> Logbook {
   @logbooks.get(vehicle) else panic("every vehicle has a logbook")
 }
 
+pub fn State.planned(self) -> List<Visit> { @plans.all().values().flat_map(plan => plan) }
+
+// Writes only the vehicles whose plans have changed.
+pub fn State.set_planned(edit self, planned: [Visit]) {
+  by_vehicle = planned.sorted_by(it => it.first_job().due).group_by(it => it.vehicle)
+  for vehicle in @plans.all().keys() {
+    if not by_vehicle.has(vehicle) { @plans.remove(vehicle) }
+  }
+
+  for vehicle, plan in by_vehicle {
+    if @plans.get(vehicle) != some(plan) { @plans.put(vehicle, plan) }
+  }
+}
+
 // Whether the caller may send in a vehicle's readings.
 pub fn State.may_report(self, tx: Tx, vehicle: Str) -> Bool {
   if tx.role >= chief_role { return true }
@@ -56,10 +74,16 @@ fn is_unchanged<V: Copy + Owned + Equal>(
 
 pub State is saved_state.Stored {
   keeps_members = true
+  keeps_jobs = true
 
   fn rules(before: State, after: State, edit tx: Tx) {
     // A new table won't compile until it's listed here.
-    State { stations, vehicles, bays, mechanics, services, crews, logbooks } = after
+    State { stations, vehicles, bays, mechanics, services, crews, logbooks, plans: _ } = after
+
+    tx.guard_rule(
+      "no visit leaves a station uncovered, and nothing is booked twice",
+      safety.is_safe(after.fleet(), after.planned()),
+    )
 
     is_chief = tx.role >= chief_role
     same_registers = is_unchanged(stations, before.stations)

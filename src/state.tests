@@ -1,6 +1,8 @@
 // These tests break the rules in `State.rules` on purpose. The routes never do, so nothing else
 // would notice if one were weakened.
-import ./samples { reading, small_fleet }
+import ./samples { oil_visit, reading, small_fleet }
+import ./shop_time { Span }
+import ./visits { Booking }
 
 // The small fleet, where Ann is on the north station's crew.
 fn department() -> State {
@@ -40,4 +42,13 @@ test "a crew only adds readings, for its own vehicles" {
   expect broken_rule(state => state.logbooks.put("E1", with_reading)) == ""
   expect broken_rule(state => state.logbooks.put("E2", with_reading)).contains("only adds readings")
   expect broken_rule(state => state.logbooks.put("E1", with_service)).contains("only adds readings")
+}
+
+test "a visit that leaves its station uncovered isn't saved" {
+  work = Span { start: 10, end: 13 }
+  booking = Booking { bay: "B1", mechanic: "ada", stand_in: "R1", work, away: work.widened(2) }
+  covered = Visit { ..oil_visit("E1", "2027-03-31"), booking }
+  uncovered = Visit { ..covered, booking: Booking { ..booking, stand_in: none } }
+  expect broken_rule(state => state.set_planned([covered])) == ""
+  expect broken_rule(state => state.set_planned([uncovered])).contains("uncovered")
 }

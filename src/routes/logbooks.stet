@@ -4,12 +4,12 @@ import json { Json }
 import server/http { Request, Response, SignedIn, Staff }
 import server/saved_state { Tx }
 import server/verbs { Verbs }
-import /src/clock
 import /src/fleet { Day, Name }
 import /src/logbook { Reading, Refusal }
 import /src/services { Miles, PumpHours }
 import /src/state { State, database }
 import /src/wear { Job }
+import /src/workshop
 
 pub fn add_routes(edit router: http.Router<Text>) {
   router.read("GET /vehicles/:id/logbook", show_logbook)
@@ -55,12 +55,16 @@ fn show_logbook(_: SignedIn<Text>, id: Name) -> LogbookView { view(database.stat
 data NewReading is Json { date: Day? = none, miles: Miles, pump_hours: PumpHours }
 
 fn add_reading(caller: SignedIn<Text>, request: Request, id: Name, new: NewReading) -> Response {
-  database.write(request, caller, (state, tx) => {
+  workshop.write(request, caller, (state, tx, now) => {
     check_reporter(state, tx, id)
-    today = clock.at(tx.now).today
-    reading = Reading { date: new.date else today, miles: new.miles, pump_hours: new.pump_hours }
+    reading = Reading {
+      date: new.date else now.today,
+      miles: new.miles,
+      pump_hours: new.pump_hours,
+    }
+
     var book = state.logbook(id)
-    book.record(reading, today) catch refusal { fail explain(refusal) }
+    book.record(reading, now.today) catch refusal { fail explain(refusal) }
     state.logbooks.put(id, book)
     http.json_of(200, view(state, id))
   })
@@ -73,12 +77,10 @@ fn put_last_done(
   service: Name,
   done: Reading,
 ) -> Response {
-  database.write(request, chief, (state, tx) => {
+  workshop.write(request, chief, (state, _, now) => {
     var book = error.found(state.logbooks.get(id))
     if not state.services.has(service) { fail error.not_found() }
-    book.set_last_done(service, done, clock.at(tx.now).today) catch refusal {
-      fail explain(refusal)
-    }
+    book.set_last_done(service, done, now.today) catch refusal { fail explain(refusal) }
 
     state.logbooks.put(id, book)
     http.json_of(200, view(state, id))
@@ -86,7 +88,7 @@ fn put_last_done(
 }
 
 fn delete_last_done(chief: Staff<Text>, request: Request, id: Name, service: Name) -> Response {
-  database.write(request, chief, (state, _) => {
+  workshop.write(request, chief, (state, _, _) => {
     var book = error.found(state.logbooks.get(id))
     if not book.last_done.has(service) { fail error.not_found() }
     book.last_done.retain((other, _) => other != service)

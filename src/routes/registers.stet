@@ -6,6 +6,7 @@ import server/verbs { Verbs }
 import /src/fleet { Bay, Mechanic, Name, Station, Vehicle }
 import /src/logbook { Logbook }
 import /src/state { database }
+import /src/workshop
 
 pub fn add_routes(edit router: http.Router<Text>) {
   router.read("GET /stations", (_: SignedIn<Text>) => database.state().stations.all().to_map())
@@ -39,21 +40,21 @@ fn remove_existing<V: Copy + Owned>(edit register: store.Table<Text, V>, id: Str
 }
 
 fn put_station(chief: Staff<Text>, request: Request, id: Name, station: Station) -> Response {
-  database.write(request, chief, (state, _) => {
+  workshop.write(request, chief, (state, _, _) => {
     state.stations.put(id, station)
     http.json_of(200, station)
   })
 }
 
 fn delete_station(chief: Staff<Text>, request: Request, id: Name) -> Response {
-  database.write(request, chief, (state, _) => {
+  workshop.write(request, chief, (state, _, _) => {
     remove_existing(edit state.stations, id)
     http.empty(204)
   })
 }
 
 fn put_vehicle(chief: Staff<Text>, request: Request, id: Name, vehicle: Vehicle) -> Response {
-  database.write(request, chief, (state, _) => {
+  workshop.write(request, chief, (state, _, _) => {
     state.vehicles.put(id, vehicle)
     if not state.logbooks.has(id) { state.logbooks.insert(id, Logbook {}) }
     http.json_of(200, vehicle)
@@ -61,7 +62,7 @@ fn put_vehicle(chief: Staff<Text>, request: Request, id: Name, vehicle: Vehicle)
 }
 
 fn delete_vehicle(chief: Staff<Text>, request: Request, id: Name) -> Response {
-  database.write(request, chief, (state, _) => {
+  workshop.write(request, chief, (state, _, _) => {
     remove_existing(edit state.vehicles, id)
     state.logbooks.remove(id)
     http.empty(204)
@@ -69,28 +70,28 @@ fn delete_vehicle(chief: Staff<Text>, request: Request, id: Name) -> Response {
 }
 
 fn put_bay(chief: Staff<Text>, request: Request, id: Name, bay: Bay) -> Response {
-  database.write(request, chief, (state, _) => {
+  workshop.write(request, chief, (state, _, _) => {
     state.bays.put(id, bay)
     http.json_of(200, bay)
   })
 }
 
 fn delete_bay(chief: Staff<Text>, request: Request, id: Name) -> Response {
-  database.write(request, chief, (state, _) => {
+  workshop.write(request, chief, (state, _, _) => {
     remove_existing(edit state.bays, id)
     http.empty(204)
   })
 }
 
 fn put_mechanic(chief: Staff<Text>, request: Request, id: Name, mechanic: Mechanic) -> Response {
-  database.write(request, chief, (state, _) => {
+  workshop.write(request, chief, (state, _, _) => {
     state.mechanics.put(id, mechanic)
     http.json_of(200, mechanic)
   })
 }
 
 fn delete_mechanic(chief: Staff<Text>, request: Request, id: Name) -> Response {
-  database.write(request, chief, (state, _) => {
+  workshop.write(request, chief, (state, _, _) => {
     remove_existing(edit state.mechanics, id)
     http.empty(204)
   })

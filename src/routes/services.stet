@@ -5,6 +5,7 @@ import server/verbs { Verbs }
 import /src/fleet { Name }
 import /src/services { Refusal, Service }
 import /src/state { database }
+import /src/workshop
 
 pub fn add_routes(edit router: http.Router<Text>) {
   router.read("GET /services", (_: SignedIn<Text>) => database.state().catalog().services)
@@ -24,7 +25,7 @@ fn explain(refusal: Refusal) -> error.Error {
 }
 
 fn put_service(chief: Staff<Text>, request: Request, id: Name, given: Service) -> Response {
-  database.write(request, chief, (state, _) => {
+  workshop.write(request, chief, (state, _, _) => {
     service = state.catalog().define(id, given) catch refusal { fail explain(refusal) }
     state.services.put(id, service)
     http.json_of(200, service)
@@ -32,7 +33,7 @@ fn put_service(chief: Staff<Text>, request: Request, id: Name, given: Service) -
 }
 
 fn delete_service(chief: Staff<Text>, request: Request, id: Name) -> Response {
-  database.write(request, chief, (state, _) => {
+  workshop.write(request, chief, (state, _, _) => {
     if not state.services.has(id) { fail error.not_found() }
     if state.catalog().is_included(id) { fail explain(:is_included) }
     if state.logbooks.all().values().any(book => book.last_done.has(id)) {

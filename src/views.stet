@@ -1,0 +1,69 @@
+// The calendar as clients see it. Times are the shop's local ones.
+import json { Json }
+import time { Date }
+import zone { LocalTime }
+import ./shop_time { ends_at, starts_at }
+import ./visits { Booking, Shortage, Visit }
+import ./wear { Job }
+
+pub data BookingView is Json {
+  bay: Text,
+  mechanic: Text,
+  stand_in: Text?,
+  changeover_starts: LocalTime,
+  work_starts: LocalTime,
+  work_ends: LocalTime,
+  back_in_service: LocalTime,
+}
+
+fn booking_view(booking: Booking) -> BookingView {
+  BookingView {
+    bay: booking.bay,
+    mechanic: booking.mechanic,
+    stand_in: booking.stand_in,
+    changeover_starts: starts_at(booking.away.start),
+    work_starts: starts_at(booking.work.start),
+    work_ends: ends_at(booking.work.end),
+    back_in_service: ends_at(booking.away.end),
+  }
+}
+
+// The fields are private, so that no route can send a visit without working out its flag.
+pub type VisitView {
+  vehicle: Text,
+  due: Date,
+  late: Bool,
+  perform: List<Text>,
+  jobs: List<Job>,
+  booking: BookingView?,
+  waiting_for: Shortage?,
+}
+
+pub VisitView is Json
+
+pub fn visit_view(visit: Visit, today: Date) -> VisitView {
+  // What the client is shown bears out the flag, for every job in the visit.
+  claim result.jobs == visit.jobs
+  claim result.late
+    == not (result.booking is some(shown)
+      and every job in result.jobs { today <= job.due and shown.work_ends.date <= job.due })
+
+  VisitView {
+    vehicle: visit.vehicle,
+    due: visit.first_job().due,
+    late: visit.is_late(today),
+    perform: visit.perform,
+    jobs: visit.jobs,
+    booking: visit.booking.map(booking => booking_view(booking)),
+    waiting_for: visit.waiting_for,
+  }
+}
+
+pub data CalendarView is Json { today: Date, planned: List<VisitView> }
+
+pub fn calendar_view(planned: [Visit], today: Date) -> CalendarView {
+  CalendarView {
+    today,
+    planned: visits.in_time_order(planned).map(visit => visit_view(visit, today)),
+  }
+}
