@@ -1,6 +1,7 @@
 // The department's stations, vehicles and workshop, as plain values.
 import json { Json }
 import time { Date }
+import ./outages { Outage }
 import ./shop_time { Span }
 
 // The department's own short name for something, such as "E12", "bay-2" or "pump".
@@ -41,6 +42,8 @@ pub fn Leave.hours(self) -> Span { shop_time.days_from(@first, @last) }
 pub type Leaves = List<Leave> where it.size <= 100
 pub data Mechanic is Json { leave: Leaves = [] }
 
+pub fn Mechanic.is_on_leave(self, span: Span) -> Bool { @leave.any(it => it.hours().overlaps(span)) }
+
 // The kinds of work that a vehicle can do, such as "pump" and "ladder".
 pub type Duties = List<Name> where 1 <= it.size <= 16
 
@@ -62,6 +65,20 @@ pub data Fleet {
   vehicles: Map<Text, Vehicle> = Map(),
   bays: Map<Text, Bay> = Map(),
   mechanics: Map<Text, Mechanic> = Map(),
+  outages: Map<Text, Outage> = Map(),  // By the vehicle that's out.
+}
+
+// The vehicle that a reserve is standing in for.
+pub fn Fleet.borrower_of(self, reserve: Str) -> Text? {
+  for vehicle, outage in @outages {
+    if outage.stand_in is some(id) and id == reserve { return vehicle }
+  }
+
+  none
+}
+
+pub fn Fleet.is_idle(self, vehicle: Str) -> Bool {
+  not @outages.has(vehicle) and @borrower_of(vehicle) is none
 }
 
 // Whether `candidate` is a reserve that fits the vehicle's station and does all of its work.

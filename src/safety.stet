@@ -15,7 +15,7 @@ pub fn is_suitable(fleet: Fleet, visit: Visit, booking: Booking) -> Bool {
 
   has_stand_in
     and vehicle.size.fits_in(bay.max_size)
-    and not mechanic.leave.any(leave => leave.hours().overlaps(booking.work))
+    and not mechanic.is_on_leave(booking.work)
     and booking.work.end - booking.work.start == visit.work_hours
     and booking.away == booking.work.widened(vehicle.changeover_hours())
 }

@@ -1,0 +1,89 @@
+// Vehicles that are out of service right now. Planned visits can move, but these are facts.
+import ./fleet { Fleet }
+import ./shop_time { Now, ShopHour, Span }
+import ./visits { Booking, Jobs, Visit }
+
+// A visit that has started. `work` grows if it runs over.
+pub data InShop { jobs: Jobs, perform: List<Text>, bay: Text, mechanic: Text, work: Span }
+
+// A vehicle is `returning` while its equipment is moved back, which the crew does at any hour.
+pub type Cause = service(InShop) | returning(until: Moment)
+
+// The vehicle and its stand-in are expected to be free again at `free_from`.
+pub data Outage { cause: Cause, since: Now, stand_in: Text?, free_from: ShopHour }
+
+pub fn Outage.in_shop(self) -> InShop? {
+  if @cause is :service(work) { work } else { none }
+}
+
+// The visit that's under way, as it now stands.
+pub fn Outage.visit(self, vehicle: Str) -> Visit? {
+  InShop { jobs, perform, bay, mechanic, work } = try @in_shop()
+  away = Span { start: @since.hour, end: @free_from }
+  booking = Booking { bay, mechanic, stand_in: @stand_in, work, away }
+  Visit { vehicle, jobs, perform, work_hours: work.end - work.start, booking }
+}
+
+pub type Refusal = already_out | lent_out | stand_in_busy | bay_busy | mechanic_busy | not_in_shop
+
+// Brings the outages up to date with the time.
+pub fn settle(edit fleet: Fleet, now: Now) {
+  fleet.outages.retain((_, outage) => outage.cause is not :returning(until) or now.at < until)
+  for _, edit outage in fleet.outages {
+    // Work that has run over is taken to need the rest of this hour.
+    if edit outage.cause is :service(in_shop) and in_shop.work.end <= now.hour {
+      overrun = now.hour + 1 - in_shop.work.end
+      in_shop.work.end += overrun
+      outage.free_from += overrun
+    }
+  }
+}
+
+// Starts a visit now, whenever it was booked for, if all that was booked for it is really free.
+pub fn start_visit(edit fleet: Fleet, visit: Visit, booked: Booking, now: Now) {
+  settle(edit fleet, now)
+  if fleet.outages.has(visit.vehicle) { fail Refusal.already_out }
+  if fleet.borrower_of(visit.vehicle) is not none { fail Refusal.lent_out }
+  if booked.stand_in is some(id) and not fleet.is_idle(id) { fail Refusal.stand_in_busy }
+
+  changeover = fleet.vehicles[visit.vehicle].changeover_hours()
+  work = Span { start: now.hour + changeover, end: now.hour + changeover + visit.work_hours }
+  others = fleet.outages.filter_map((_, outage) => outage.in_shop())
+  if others.any(other => other.bay == booked.bay) { fail Refusal.bay_busy }
+  if others.any(other => other.mechanic == booked.mechanic)
+      or fleet.mechanics[booked.mechanic].is_on_leave(work) {
+    fail Refusal.mechanic_busy
+  }
+
+  in_shop = InShop {
+    jobs: visit.jobs,
+    perform: visit.perform,
+    bay: booked.bay,
+    mechanic: booked.mechanic,
+    work,
+  }
+
+  fleet.outages[visit.vehicle] = Outage {
+    cause: :service(in_shop),
+    since: now,
+    stand_in: booked.stand_in,
+    free_from: work.end + changeover,
+  }
+}
+
+// Frees the bay and the mechanic, and returns what was being done.
+pub fn finish_visit(edit fleet: Fleet, vehicle: Str, now: Now) -> InShop {
+  in_shop = fleet.outages.get(vehicle)?.in_shop() else fail Refusal.not_in_shop
+  hand_back(edit fleet, vehicle, now)
+  in_shop
+}
+
+// The stand-in stays at the station until the equipment is back on the vehicle.
+fn hand_back(edit fleet: Fleet, vehicle: Str, now: Now) {
+  changeover = fleet.vehicles[vehicle].changeover_hours()
+  edit outage = fleet.outages[vehicle]
+  hours = if outage.stand_in is none { 0 } else { changeover }
+  outage.cause = :returning(now.at + 1h * hours)
+  outage.free_from = now.hour + 1 + hours  // Part of this hour has gone already.
+  settle(edit fleet, now)
+}

@@ -1,0 +1,64 @@
+import ./fleet { Leave, Mechanic }
+import ./samples { date, now_at, oil_visit, reserve, small_fleet }
+
+const monday = now_at("2027-03-01T08:00")
+
+// Starts an oil service on Monday morning. When it was booked for doesn't matter.
+fn start(edit fleet: Fleet, vehicle: Str, bay: Str, mechanic: Str, stand_in: Text?) {
+  sometime = Span { start: 0, end: 1 }
+  booking = Booking { bay, mechanic, stand_in, work: sometime, away: sometime }
+  start_visit(edit fleet, oil_visit(vehicle, "2027-03-31"), booking, monday)
+}
+
+fn with_e1_in_shop() -> Fleet {
+  var fleet = small_fleet()
+  start(edit fleet, "E1", "B1", "ada", "R1")
+  fleet
+}
+
+test "a visit can't start with anything that another is using" {
+  var fleet = with_e1_in_shop()
+  fleet.vehicles["R2"] = reserve()
+  expect start(edit fleet, "E1", "B2", "bo", "R2") fails :already_out
+  expect start(edit fleet, "R1", "B2", "bo", none) fails :lent_out
+  expect start(edit fleet, "E2", "B2", "bo", "R1") fails :stand_in_busy
+  expect start(edit fleet, "E2", "B1", "bo", "R2") fails :bay_busy
+  expect start(edit fleet, "E2", "B2", "ada", "R2") fails :mechanic_busy
+  start(edit fleet, "E2", "B2", "bo", "R2")
+  expect fleet.outages.size == 2
+}
+
+test "a visit can't start early in its mechanic's leave" {
+  var fleet = small_fleet()
+  fleet.mechanics["ada"] = Mechanic { leave: [Leave { first: monday.today, last: monday.today }] }
+  expect start(edit fleet, "E1", "B1", "ada", "R1") fails :mechanic_busy
+}
+
+test "work that runs over keeps its stand-in for longer" {
+  var fleet = with_e1_in_shop()
+  settle(edit fleet, now_at("2027-03-01T12:59"))
+  expect fleet.outages["E1"].free_from == monday.hour + 7
+
+  settle(edit fleet, now_at("2027-03-02T09:30"))
+  expect fleet.outages["E1"].in_shop()?.work.end == monday.hour + 10
+  expect fleet.outages["E1"].free_from == monday.hour + 12
+}
+
+test "the stand-in stays until the equipment is back, even after closing time" {
+  var fleet = with_e1_in_shop()
+  expect finish_visit(edit fleet, "E1", now_at("2027-03-01T15:30")).perform == ["oil"]
+  expect finish_visit(edit fleet, "E1", now_at("2027-03-01T15:31")) fails :not_in_shop
+
+  settle(edit fleet, now_at("2027-03-01T17:29"))
+  expect fleet.borrower_of("R1") == "E1"
+  settle(edit fleet, now_at("2027-03-01T17:30"))
+  expect fleet.is_idle("R1") and fleet.is_idle("E1")
+}
+
+test "a reserve is free as soon as its own service is done" {
+  var fleet = small_fleet()
+  start(edit fleet, "R1", "B1", "ada", none)
+  expect not fleet.is_idle("R1")
+  _ = finish_visit(edit fleet, "R1", now_at("2027-03-01T10:30"))
+  expect fleet.is_idle("R1")
+}
