@@ -22,6 +22,18 @@ pub fn Diary.new(fleet: Fleet) -> Diary {
     for leave in mechanic.leave { diary.mechanics[id].block(leave.hours()) }
   }
 
+  // An outage holds things from the start of time, in case the clock is set back.
+  for id, outage in fleet.outages {
+    held = Span { start: 0, end: outage.free_from }
+    diary.vehicles[id].block(held)
+    if outage.stand_in is some(lent) { diary.vehicles[lent].block(held) }
+    if outage.in_shop() is some(in_shop) {
+      in_use = Span { start: 0, end: in_shop.work.end }
+      diary.bays[in_shop.bay].block(in_use)
+      diary.mechanics[in_shop.mechanic].block(in_use)
+    }
+  }
+
   diary
 }
 

@@ -1,4 +1,5 @@
 import ./samples { now_at, oil_visit, small_fleet }
+import ./outages
 
 const now = now_at("2027-03-01T08:00")
 
@@ -71,4 +72,20 @@ test "a visit that wasn't started on time is booked again" {
     == ["E1 03-01T08:00"]
   expect times(plan(small_fleet(), wanted, earlier, now_at("2027-03-01T09:00")))
     == ["E1 03-01T09:00"]
+}
+
+test "work that runs over pushes back the next visit that needs its reserve" {
+  var fleet = small_fleet()
+  [first, second] = plan(
+    fleet,
+    [oil_visit("E1", "2027-03-01"), oil_visit("E2", "2027-03-02")],
+    [],
+    now,
+  ) else panic("there are two visits")
+  outages.start_visit(edit fleet, first, first.booking else panic("it's booked"), now)
+
+  later = now_at("2027-03-02T11:00")
+  outages.settle(edit fleet, later)
+  expect times(plan(fleet, [oil_visit("E2", "2027-03-02")], [second], later))
+    == ["E2 03-02T14:00 late"]
 }

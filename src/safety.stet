@@ -1,5 +1,6 @@
 // Decides whether a calendar may be saved. The planner only proposes one, so it needs no proof.
 import ./fleet { Fleet, Vehicle }
+import ./outages { Outage }
 import ./shop_time { ShopHour, Span }
 import ./visits { Booking, Visit }
 
@@ -35,13 +36,56 @@ fn clash(a: Visit, b: Visit) -> Bool {
     and (involves(b, other, a.vehicle) or (one.stand_in is some(id) and involves(b, other, id)))
 }
 
+// Whether a booking needs something before an outage has finished with it.
+fn cuts_short(visit: Visit, booking: Booking, vehicle: Text, outage: Outage) -> Bool {
+  if outage.in_shop() is some(other) and booking.work.start < other.work.end {
+    if booking.bay == other.bay or booking.mechanic == other.mechanic { return true }
+  }
+
+  booking.away.start < outage.free_from
+    and (involves(visit, booking, vehicle)
+      or (outage.stand_in is some(id) and involves(visit, booking, id)))
+}
+
+// Whether all that the outages are using exists, suits them, and is used by only one of them.
+pub fn can_support_outages(fleet: Fleet) -> Bool {
+  fleet.outages.all((id, outage) => {
+    vehicle = fleet.vehicles.get(id) else return false
+    if outage.stand_in is some(stand_in) {
+      reserve = fleet.vehicles.get(stand_in) else return false
+      if not fleet.can_stand_in(reserve, vehicle) or fleet.outages.has(stand_in) { return false }
+    }
+
+    if outage.in_shop() is some(work) {
+      bay = fleet.bays.get(work.bay) else return false
+      if not vehicle.size.fits_in(bay.max_size) or not fleet.mechanics.has(work.mechanic) {
+        return false
+      }
+    }
+
+    fleet.outages.all((other_id, other) => other_id == id or not share(outage, other))
+  })
+}
+
+fn share(a: Outage, b: Outage) -> Bool {
+  if a.stand_in is not none and a.stand_in == b.stand_in { return true }
+  a.cause is :service(one)
+    and b.cause is :service(other)
+    and (one.bay == other.bay or one.mechanic == other.mechanic)
+}
+
 pub fn is_safe(fleet: Fleet, visits: [Visit]) -> Bool {
   claim if result { keeps_stations_covered(fleet, visits) }
   claim if result { books_nothing_twice(visits) }
+  claim if result {
+    every visit in visits { waits_for_outages(fleet, visit) }
+  }
 
+  if not can_support_outages(fleet) { return false }
   for i, visit in visits {
     booking = visit.booking else continue
     if not is_suitable(fleet, visit, booking) { return false }
+    if fleet.outages.any((id, outage) => cuts_short(visit, booking, id, outage)) { return false }
     for j in 0..i {
       if clash(visit, visits[j]) { return false }
     }
@@ -73,7 +117,8 @@ spec fn suits(fleet: Fleet, reserve: Vehicle, engine: Vehicle, station: Text) ->
 }
 
 // From when an engine's equipment starts to be moved until it's all back, its station has a
-// suitable reserve. `books_nothing_twice` says that the reserve is nowhere else meanwhile.
+// suitable reserve. `books_nothing_twice` and `waits_for_outages` say that the reserve is nowhere
+// else meanwhile.
 spec fn keeps_stations_covered(fleet: Fleet, visits: [Visit]) -> Bool {
   every visit in visits { is_covered(fleet, visit) }
 }
@@ -106,6 +151,23 @@ spec fn are_apart(a: Visit, b: Visit) -> Bool {
     })
       and if is_during(one.work, hour) and is_during(other.work, hour) {
         one.bay != other.bay and one.mechanic != other.mechanic
+      }
+  }
+}
+
+// A visit doesn't count on a vehicle that's out or lent, or on a bay or a mechanic that's in use,
+// before it's expected to be free.
+spec fn waits_for_outages(fleet: Fleet, visit: Visit) -> Bool {
+  booking = visit.booking else return true
+  every id, outage in fleet.outages {
+    (every hour: ShopHour {
+      if hour < outage.free_from {
+        not occupies(visit, id, hour)
+          and (outage.stand_in is not some(lent) or not occupies(visit, lent, hour))
+      }
+    })
+      and if outage.cause is :service(other) and booking.work.start < other.work.end {
+        booking.bay != other.bay and booking.mechanic != other.mechanic
       }
   }
 }

@@ -68,3 +68,41 @@ test "the bay has to be large enough, and the mechanic at work" {
   expect not is_safe(fleet, [visit("E1", Booking { ..booking(6), mechanic: "bo" })])
   expect not is_safe(fleet, [visit("E1", Booking { ..booking(2), bay: "B2" })])
 }
+
+// E1 is in bay B1 with Ada until 13:00 on Monday, and has R1 until 15:00.
+fn with_e1_in_shop() -> Fleet {
+  var fleet = small_fleet()
+  outages.start_visit(edit fleet, visit("E1", booking(2)), booking(2), now_at("2027-03-01T08:00"))
+  fleet
+}
+
+test "a visit waits for what a visit that's under way is using" {
+  var fleet = with_e1_in_shop()
+  expect is_safe(fleet, [visit("E2", booking(9))])
+  expect not is_safe(fleet, [visit("E2", booking(8))])
+
+  fleet.vehicles["R2"] = reserve()
+  expect is_safe(fleet, [visit("E2", Booking { ..booking(5), stand_in: "R2" })])
+  expect not is_safe(fleet, [visit("E1", Booking { ..booking(5), stand_in: "R2" })])
+  expect not is_safe(fleet, [visit("E2", Booking { ..booking(4), stand_in: "R2", bay: "B2" })])
+  expect not is_safe(fleet, [visit("E2", Booking { ..booking(4), stand_in: "R2", mechanic: "bo" })])
+}
+
+test "what a visit under way is using has to exist and suit it, and be its alone" {
+  var fleet = with_e1_in_shop()
+  expect is_safe(fleet, [])
+  match each(0..6) {
+    0 => fleet.vehicles["R1"].duties = ["rescue"]
+    1 => fleet.bays.clear()
+    2 => fleet.mechanics.clear()
+    3 => fleet.outages["E2"] = Outage { ..fleet.outages["E1"], stand_in: none }
+    4 => fleet.outages["E2"] = Outage { ..fleet.outages["E1"], cause: :returning(Moment.epoch()) }
+    else => fleet.outages["R1"] = Outage {
+      ..fleet.outages["E1"],
+      cause: :returning(Moment.epoch()),
+      stand_in: none,
+    }
+  }
+
+  expect not is_safe(fleet, [])
+}
