@@ -42,7 +42,9 @@ pub fn Leave.hours(self) -> Span { shop_time.days_from(@first, @last) }
 pub type Leaves = List<Leave> where it.size <= 100
 pub data Mechanic is Json { leave: Leaves = [] }
 
-pub fn Mechanic.is_on_leave(self, span: Span) -> Bool { @leave.any(it => it.hours().overlaps(span)) }
+pub fn Mechanic.is_on_leave(self, span: Span) -> Bool {
+  @leave.any(it => it.hours().overlaps(span))
+}
 
 // The kinds of work that a vehicle can do, such as "pump" and "ladder".
 pub type Duties = List<Name> where 1 <= it.size <= 16

@@ -13,6 +13,7 @@ import ./routes/calendar
 import ./routes/logbooks
 import ./routes/registers
 import ./routes/services
+import ./routes/visits
 import ./state { chief_role, database }
 import ./workshop
 
@@ -22,6 +23,7 @@ fn add_routes(edit router: http.Router<Text>) {
   services.add_routes(edit router)
   logbooks.add_routes(edit router)
   calendar.add_routes(edit router)
+  visits.add_routes(edit router)
   router.background(() => workshop.replan_regularly())
   router.health("/healthz", () => true)
 }

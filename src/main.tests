@@ -1,7 +1,7 @@
 // These tests run the real server on a simulated network, disk and clock. Each starts on Monday
 // 2027-03-01, just after 09:00.
 import json
-import server/scenarios { TestClient, anonymous, as_user, wait }
+import server/scenarios { TestClient, anonymous, as_user, day, wait }
 
 with scenarios
 
@@ -235,5 +235,99 @@ test "a visit that nobody starts is booked again, and is flagged once it's past 
     calendar = chief.get("/calendar")
     expect calendar.text_at("planned.0.booking.changeover_starts") == "2027-03-01T12:00:00"
     expect calendar.json_at("planned.0.late") == "true"
+  })
+}
+
+const meters = `{"miles":1500,"pump_hours":20}`
+
+test "completing a major service resets the oil service but not the pump's" {
+  with_server(() => {
+    chief = open_department()
+    last_had(chief, "E1", "major", "2026-03-10")
+    last_had(chief, "E1", "oil", "2027-01-01")
+    last_had(chief, "E1", "pump", "2026-12-01")
+    expect chief.post("/vehicles/E1/complete", meters).text_at("error") == "not_in_shop"
+    expect chief.post("/vehicles/E1/start", "").json_at("perform") == `["major"]`
+    expect chief.get("/calendar").int_at("planned.size") == 0
+
+    wait(day)
+    done = chief.post("/vehicles/E1/complete", meters)
+    expect done.json_at("reset") == `["major","oil"]` and done.json_at("late") == "false"
+    expect chief.get("/vehicles/E1/history").json_at("visits.0") == done.body.trim()
+
+    book = chief.get("/vehicles/E1/logbook")
+    expect book.text_at("last_done.oil.date") == "2027-03-02"
+    expect book.int_at("last_done.major.miles") == 1_500
+    expect book.text_at("last_done.pump.date") == "2026-12-01"
+  })
+}
+
+// E1 and E2 are each due an oil service on Tuesday, and E1 has just gone in for its own.
+fn with_e1_in_shop() -> TestClient {
+  chief = open_department()
+  for engine in ["E1", "E2"] { last_had(chief, engine, "oil", "2026-09-03") }
+  expect chief.post("/vehicles/E1/start", "").text_at("booking.stand_in") == "R1"
+  chief
+}
+
+test "the next engine can't go in until the reserve has been unloaded" {
+  with_server(() => {
+    chief = with_e1_in_shop()
+    expect chief.post("/vehicles/E2/start", "").text_at("error") == "stand_in_busy"
+    expect chief.post("/vehicles/E1/complete", meters).status() == 200
+
+    wait(119m)
+    expect chief.get("/calendar").text_at("out_of_service.0.status") == "returning"
+    expect chief.post("/vehicles/E2/start", "").text_at("error") == "stand_in_busy"
+    wait(2m)
+    expect chief.post("/vehicles/E2/start", "").status() == 200
+  })
+}
+
+test "a visit that runs over is flagged, and so is the one that it holds up" {
+  with_server(() => {
+    chief = with_e1_in_shop()
+    expect not chief.get("/calendar").contains(`"late":true`)
+
+    wait(2 * day)
+    calendar = chief.get("/calendar")
+    expect calendar.json_at("in_shop.0.late") == "true"
+      and calendar.json_at("planned.0.late") == "true"
+    expect chief.post("/vehicles/E1/complete", meters).json_at("late") == "true"
+  })
+}
+
+test "a visit in which nothing was performed resets nothing, and is planned again" {
+  with_server(() => {
+    chief = with_e1_in_shop()
+    unknown = `{"miles":1500,"pump_hours":20,"performed":["wax"]}`
+    expect chief.post("/vehicles/E1/complete", unknown).text_at("error") == "unknown_service"
+    expect chief.post("/vehicles/E1/complete", unknown.replace(`"wax"`, "")).json_at("reset")
+      == "[]"
+    expect chief.get("/calendar").int_at("planned.size") == 2
+  })
+}
+
+test "what a visit is using can't be taken from it by an edit" {
+  with_server(() => {
+    chief = with_e1_in_shop()
+    for path in ["/vehicles/R1", "/vehicles/E1", "/bays/B1", "/mechanics/ada"] {
+      expect chief.delete(path).text_at("error") == "in_use"
+    }
+
+    expect chief.put("/vehicles/R1", engine_json("south")).text_at("error") == "in_use"
+    expect chief.put("/vehicles/E1", engine_json("south")).text_at("error") == "in_use"
+    expect chief.put("/stations/north", roomy.replace("400", "299")).text_at("error") == "in_use"
+    expect chief.put("/stations/north", roomy.replace("400", "300")).status() == 200
+  })
+}
+
+test "a crew sends in the readings of the reserve that it has" {
+  with_server(() => {
+    chief = with_e1_in_shop()
+    _ = add_crew(chief, "ann", "north")
+    _ = add_crew(chief, "sam", "south")
+    expect log_in("ann").post("/vehicles/R1/readings", meters).status() == 200
+    expect log_in("sam").post("/vehicles/R1/readings", meters).status() == 403
   })
 }

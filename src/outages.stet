@@ -1,16 +1,27 @@
 // Vehicles that are out of service right now. Planned visits can move, but these are facts.
 import ./fleet { Fleet }
+import ./services { Catalog }
 import ./shop_time { Now, ShopHour, Span }
 import ./visits { Booking, Jobs, Visit }
+import ./wear { Job }
 
 // A visit that has started. `work` grows if it runs over.
 pub data InShop { jobs: Jobs, perform: List<Text>, bay: Text, mechanic: Text, work: Span }
 
+// Takes the jobs that this work will reset out of `jobs`, with their due dates as they now stand.
+// If the vehicle no longer needs any of them, the visit is still shown with those that it had.
+pub fn InShop.take_on(edit self, catalog: Catalog, edit jobs: List<Job>) {
+  mine = jobs.filter(job => catalog.resets(@perform, job.service))
+  jobs.retain(job => not catalog.resets(@perform, job.service))
+  if not mine.is_empty() { @jobs = mine }
+}
+
 // A vehicle is `returning` while its equipment is moved back, which the crew does at any hour.
 pub type Cause = service(InShop) | returning(until: Moment)
 
-// The vehicle and its stand-in are expected to be free again at `free_from`.
-pub data Outage { cause: Cause, since: Now, stand_in: Text?, free_from: ShopHour }
+// The vehicle and its stand-in are expected to be free again at `free_from`. `station` is the one
+// that the vehicle is missing from, which is none for a reserve.
+pub data Outage { cause: Cause, since: Now, station: Text?, stand_in: Text?, free_from: ShopHour }
 
 pub fn Outage.in_shop(self) -> InShop? {
   if @cause is :service(work) { work } else { none }
@@ -66,6 +77,7 @@ pub fn start_visit(edit fleet: Fleet, visit: Visit, booked: Booking, now: Now) {
   fleet.outages[visit.vehicle] = Outage {
     cause: :service(in_shop),
     since: now,
+    station: fleet.vehicles[visit.vehicle].posting?.station,
     stand_in: booked.stand_in,
     free_from: work.end + changeover,
   }

@@ -1,8 +1,12 @@
 // The stored data, and the rules that every change to it has to pass.
+import json { Json }
+import time { Date }
 import server/saved_state { Tx }
 import server/store
+import ./calendar { Calendar }
 import ./fleet { Bay, Fleet, Mechanic, Station, Vehicle }
-import ./logbook { Logbook }
+import ./logbook { Logbook, Reading }
+import ./outages { Outage }
 import ./safety
 import ./services { Catalog, Service }
 import ./visits { Visit }
@@ -12,6 +16,16 @@ pub const chief_role = 1
 
 // The account of someone who reports for a station. Its key is their member id.
 pub data Crew { name: Text, station: Text }
+
+// A visit that's over. `reset` are the vehicle's services that `performed` took care of.
+pub data Completed is Json {
+  reading: Reading,
+  performed: List<Text>,
+  reset: List<Text>,
+  late: Bool,
+  bay: Text,
+  mechanic: Text,
+}
 
 pub data State {
   stations: store.Table<Text, Station> = store.Table(),
@@ -23,6 +37,8 @@ pub data State {
   logbooks: store.Table<Text, Logbook> = store.Table(),  // One for each vehicle.
   // The visits that haven't started, by vehicle.
   plans: store.Table<Text, List<Visit>> = store.Table(),
+  outages: store.Table<Text, Outage> = store.Table(),
+  history: store.Table<(Text, Int), Completed> = store.Table(),  // By vehicle, in order.
 }
 
 pub State is store.Tables
@@ -35,6 +51,7 @@ pub fn State.fleet(self) -> Fleet {
     vehicles: @vehicles.all().to_map(),
     bays: @bays.all().to_map(),
     mechanics: @mechanics.all().to_map(),
+    outages: @outages.all().to_map(),
   }
 }
 
@@ -46,23 +63,34 @@ pub fn State.logbook(self, vehicle: Str) -> Logbook {
 
 pub fn State.planned(self) -> List<Visit> { @plans.all().values().flat_map(plan => plan) }
 
-// Writes only the vehicles whose plans have changed.
-pub fn State.set_planned(edit self, planned: [Visit]) {
-  by_vehicle = planned.sorted_by(it => it.first_job().due).group_by(it => it.vehicle)
-  for vehicle in @plans.all().keys() {
-    if not by_vehicle.has(vehicle) { @plans.remove(vehicle) }
+pub fn State.calendar(self, today: Date) -> Calendar {
+  Calendar { today, outages: @outages.all().to_map(), planned: visits.in_time_order(@planned()) }
+}
+
+// Writes only the rows that have changed.
+fn set_rows<V: Copy + Owned + Equal>(edit stored: store.Table<Text, V>, rows: Map<Text, V>) {
+  for key in stored.all().keys() {
+    if not rows.has(key) { stored.remove(key) }
   }
 
-  for vehicle, plan in by_vehicle {
-    if @plans.get(vehicle) != some(plan) { @plans.put(vehicle, plan) }
+  for key, row in rows {
+    if stored.get(key) != some(row) { stored.put(key, row) }
   }
 }
 
-// Whether the caller may send in a vehicle's readings.
+pub fn State.set_planned(edit self, planned: [Visit]) {
+  set_rows(edit @plans, planned.sorted_by(it => it.first_job().due).group_by(it => it.vehicle))
+}
+
+pub fn State.set_outages(edit self, outages: Map<Text, Outage>) { set_rows(edit @outages, outages) }
+
+// Whether the caller may report on a vehicle. A crew may on its station's own, and on a reserve
+// that's standing in there.
 pub fn State.may_report(self, tx: Tx, vehicle: Str) -> Bool {
   if tx.role >= chief_role { return true }
   crew = @crews.get(tx.user_id) else return false
-  @vehicles.get(vehicle)?.posting?.station == some(crew.station)
+  serving = @fleet().borrower_of(vehicle) else vehicle
+  @vehicles.get(serving)?.posting?.station == some(crew.station)
 }
 
 fn is_unchanged<V: Copy + Owned + Equal>(
@@ -78,7 +106,18 @@ pub State is saved_state.Stored {
 
   fn rules(before: State, after: State, edit tx: Tx) {
     // A new table won't compile until it's listed here.
-    State { stations, vehicles, bays, mechanics, services, crews, logbooks, plans: _ } = after
+    State {
+      stations,
+      vehicles,
+      bays,
+      mechanics,
+      services,
+      crews,
+      logbooks,
+      plans: _,
+      outages,
+      history,
+    } = after
 
     tx.guard_rule(
       "no visit leaves a station uncovered, and nothing is booked twice",
@@ -99,6 +138,20 @@ pub State is saved_state.Stored {
     })
 
     tx.guard_rule("a crew only adds readings, for its own vehicles", is_chief or only_own_readings)
+
+    // Any change may find that time has moved an outage on, or ended a changeover.
+    only_time_passed = outages.all_changes(
+      before.outages,
+      (_, was, now) => match (was?.cause, now?.cause) {
+        (some(:service(_)), some(:service(_)))
+          | (some(:returning(_)), none | some(:returning(_))) => true
+        else => false
+      },
+    )
+    tx.guard_rule(
+      "only the chief starts and completes visits",
+      is_chief or (only_time_passed and history.all_changes(before.history, (_, _, _) => false)),
+    )
 
     tx.guard_rule(
       "a vehicle needs at most 32 services",

@@ -1,6 +1,6 @@
 // These tests break the rules in `State.rules` on purpose. The routes never do, so nothing else
 // would notice if one were weakened.
-import ./samples { oil_visit, reading, small_fleet }
+import ./samples { now_at, oil_visit, reading, small_fleet }
 import ./shop_time { Span }
 import ./visits { Booking }
 
@@ -51,4 +51,17 @@ test "a visit that leaves its station uncovered isn't saved" {
   uncovered = Visit { ..covered, booking: Booking { ..booking, stand_in: none } }
   expect broken_rule(state => state.set_planned([covered])) == ""
   expect broken_rule(state => state.set_planned([uncovered])).contains("uncovered")
+}
+
+test "only the chief starts and completes visits" {
+  now = now_at("2027-03-01T08:00")
+  outage = Outage {
+    cause: :returning(now.at),
+    since: now,
+    station: "north",
+    stand_in: "R1",
+    free_from: now.hour,
+  }
+
+  expect broken_rule(state => state.outages.put("E1", outage)).contains("only the chief starts")
 }

@@ -2,6 +2,8 @@
 import json { Json }
 import time { Date }
 import zone { LocalTime }
+import ./calendar { Calendar }
+import ./outages { Outage }
 import ./shop_time { ends_at, starts_at }
 import ./visits { Booking, Shortage, Visit }
 import ./wear { Job }
@@ -59,11 +61,45 @@ pub fn visit_view(visit: Visit, today: Date) -> VisitView {
   }
 }
 
-pub data CalendarView is Json { today: Date, planned: List<VisitView> }
+pub type Status = in_shop | returning
 
-pub fn calendar_view(planned: [Visit], today: Date) -> CalendarView {
+// `uncovered` means that the station has no vehicle in this one's place.
+pub data OutageView is Json {
+  vehicle: Text,
+  status: Status,
+  since: Moment,
+  station: Text?,
+  stand_in: Text?,
+  uncovered: Bool,
+}
+
+pub fn outage_view(vehicle: Str, outage: Outage) -> OutageView {
+  OutageView {
+    vehicle,
+    status: match outage.cause {
+      :service(_) => :in_shop
+      :returning(_) => :returning
+    },
+    since: outage.since.at,
+    station: outage.station,
+    stand_in: outage.stand_in,
+    uncovered: outage.station is not none and outage.stand_in is none,
+  }
+}
+
+pub data CalendarView is Json {
+  today: Date,
+  out_of_service: List<OutageView>,
+  in_shop: List<VisitView>,
+  planned: List<VisitView>,
+}
+
+pub fn calendar_view(calendar: Calendar) -> CalendarView {
+  Calendar { today, outages, planned } = calendar
   CalendarView {
     today,
-    planned: visits.in_time_order(planned).map(visit => visit_view(visit, today)),
+    out_of_service: outages.map((vehicle, outage) => outage_view(vehicle, outage)),
+    in_shop: outages.filter_map((vehicle, outage) => visit_view(try outage.visit(vehicle), today)),
+    planned: planned.map(visit => visit_view(visit, today)),
   }
 }

@@ -5,10 +5,12 @@ import zone { Zone }
 import server/http { Request, Response }
 import server/jobs
 import server/saved_state { Author, Tx }
+import ./outages
 import ./planner
+import ./safety
 import ./shop_time { Now }
 import ./state { State, database }
-import ./visits
+import ./visits { Visit }
 import ./wear
 
 // The time at the shop, in the zone that main read.
@@ -23,6 +25,10 @@ pub fn write(
   database.write(request, caller, (state, tx) => {
     now = local(tx.now)
     response = make_edit(edit state, tx, now)
+    if not safety.can_support_outages(state.fleet()) {
+      fail error.conflict("That's needed as it is until a vehicle is back in service.", "in_use")
+    }
+
     replan(edit state, now)
     response
   })
@@ -34,10 +40,19 @@ pub fn replan_regularly() {
 }
 
 pub fn replan(edit state: State, now: Now) {
+  var fleet = state.fleet(), wanted = List<Visit>()
+  outages.settle(edit fleet, now)
   catalog = state.catalog()
-  wanted = state.logbooks.all().to_list().flat_map(((vehicle, book)) => {
-    visits.fold(catalog, vehicle, wear.project(catalog, book), now.today)
-  })
+  for row in state.logbooks.all() {
+    vehicle = row.key()
+    var jobs = wear.project(catalog, row.value())
+    if edit fleet.outages.get(vehicle) is some(outage) and edit outage.cause is :service(in_shop) {
+      in_shop.take_on(catalog, edit jobs)
+    }
 
-  state.set_planned(planner.plan(state.fleet(), wanted, state.planned(), now))
+    wanted.append(visits.fold(catalog, vehicle, jobs, now.today))
+  }
+
+  state.set_outages(fleet.outages)
+  state.set_planned(planner.plan(fleet, wanted, state.planned(), now))
 }

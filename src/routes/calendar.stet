@@ -9,5 +9,5 @@ pub fn add_routes(edit router: http.Router<Text>) { router.read("GET /calendar",
 
 fn show_calendar(_: SignedIn<Text>, request: Request) -> CalendarView {
   today = workshop.local(Clock.now()).today
-  database.read(request, state => views.calendar_view(state.planned(), today))
+  database.read(request, state => views.calendar_view(state.calendar(today)))
 }

@@ -55,6 +55,10 @@ fn delete_station(chief: Staff<Text>, request: Request, id: Name) -> Response {
 
 fn put_vehicle(chief: Staff<Text>, request: Request, id: Name, vehicle: Vehicle) -> Response {
   workshop.write(request, chief, (state, _, _) => {
+    if state.outages.has(id) and state.vehicles.get(id)?.posting != vehicle.posting {
+      fail error.conflict("A vehicle keeps its posting until it's back in service.", "in_use")
+    }
+
     state.vehicles.put(id, vehicle)
     if not state.logbooks.has(id) { state.logbooks.insert(id, Logbook {}) }
     http.json_of(200, vehicle)
@@ -65,6 +69,7 @@ fn delete_vehicle(chief: Staff<Text>, request: Request, id: Name) -> Response {
   workshop.write(request, chief, (state, _, _) => {
     remove_existing(edit state.vehicles, id)
     state.logbooks.remove(id)
+    _ = state.history.remove_range(:under(id))
     http.empty(204)
   })
 }

@@ -36,7 +36,10 @@ fn delete_service(chief: Staff<Text>, request: Request, id: Name) -> Response {
   workshop.write(request, chief, (state, _, _) => {
     if not state.services.has(id) { fail error.not_found() }
     if state.catalog().is_included(id) { fail explain(:is_included) }
-    if state.logbooks.all().values().any(book => book.last_done.has(id)) {
+    is_scheduled = state.logbooks.all().values().any(book => book.last_done.has(id))
+    is_under_way =
+      state.outages.all().values().any(it => it.in_shop() is some(work) and work.perform.has(id))
+    if is_scheduled or is_under_way {
       fail error.conflict("A vehicle still needs this service.", "in_use")
     }
 

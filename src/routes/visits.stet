@@ -1,0 +1,107 @@
+// The routes by which the chief starts and completes a vehicle's visit.
+import error
+import json { Json }
+import server/http { Request, Response, SignedIn, Staff }
+import server/verbs { Verbs }
+import /src/fleet { Name }
+import /src/logbook { Reading }
+import /src/outages { Refusal }
+import /src/services { Miles, PumpHours }
+import /src/state { Completed, database }
+import /src/views
+import /src/visits as planned
+import /src/wear
+import /src/workshop
+import ./logbooks
+
+pub fn add_routes(edit router: http.Router<Text>) {
+  router.write("POST /vehicles/:id/start", start)
+  router.write("POST /vehicles/:id/complete", complete)
+  router.read("GET /vehicles/:id/history", show_history)
+}
+
+pub fn explain(refusal: Refusal) -> error.Error {
+  match refusal {
+    :already_out => error.conflict("That vehicle is out of service already.", "already_out")
+    :lent_out => error.conflict("That reserve is standing in at a station.", "lent_out")
+    :stand_in_busy => error.conflict("The stand-in isn't free yet.", "stand_in_busy")
+    :bay_busy => error.conflict("The bay isn't free yet.", "bay_busy")
+    :mechanic_busy => error.conflict("The mechanic is busy or on leave.", "mechanic_busy")
+    :not_in_shop => error.conflict("That vehicle isn't in the shop.", "not_in_shop")
+  }
+}
+
+// Starts the vehicle's next visit, beginning with its changeover.
+fn start(chief: Staff<Text>, request: Request, id: Name) -> Response {
+  workshop.write(request, chief, (state, _, now) => {
+    if not state.vehicles.has(id) { fail error.not_found() }
+    if state.outages.has(id) { fail explain(:already_out) }
+    plan = planned.in_time_order(state.plans.get(id) else [])
+    visit = plan.first() else fail error.conflict("No visit is planned.", "not_planned")
+    booking = visit.booking else fail error.conflict("The visit couldn't be booked.", "not_booked")
+
+    var fleet = state.fleet()
+    outages.start_visit(edit fleet, visit, booking, now) catch refusal { fail explain(refusal) }
+    state.set_outages(fleet.outages)
+    started = fleet.outages[id].visit(id) else panic("the visit has just started")
+    http.json_of(200, views.visit_view(started, now.today))
+  })
+}
+
+// The meters as the vehicle leaves the bay. `performed` is for when the work wasn't what was
+// planned.
+data Completion is Json { miles: Miles, pump_hours: PumpHours, performed: List<Name>? = none }
+
+fn complete(chief: Staff<Text>, request: Request, id: Name, completion: Completion) -> Response {
+  workshop.write(request, chief, (state, _, now) => {
+    var book = error.found(state.logbooks.get(id)), fleet = state.fleet()
+    in_shop = outages.finish_visit(edit fleet, id, now) catch refusal { fail explain(refusal) }
+    performed: List<Text> =
+      completion.performed.map(names => names.map(name => Text(name))) else in_shop.perform
+    catalog = state.catalog()
+    if not performed.all(service => catalog.services.has(service)) {
+      fail error.conflict("One of those services doesn't exist.", "unknown_service")
+    }
+
+    // The last reading may be what shows that an interval was overrun.
+    reading = Reading {
+      date: now.today,
+      miles: completion.miles,
+      pump_hours: completion.pump_hours,
+    }
+
+    book.record(reading, now.today) catch refusal { fail logbooks.explain(refusal) }
+    late = wear.project(catalog, book)
+      .any(job => catalog.resets(performed, job.service) and job.due < now.today)
+
+    book.complete(catalog, performed, reading) catch refusal { fail logbooks.explain(refusal) }
+    reset = book.last_done.keys().filter(service => catalog.resets(performed, service))
+    completed = Completed {
+      reading,
+      performed,
+      reset,
+      late,
+      bay: in_shop.bay,
+      mechanic: in_shop.mechanic,
+    }
+
+    state.logbooks.put(id, book)
+    state.set_outages(fleet.outages)
+    state.history.insert((id, state.history.count_under(id)), completed)
+    http.json_of(200, completed)
+  })
+}
+
+pub type PageSize = Int where 1 <= it <= 200
+pub data Paging is http.Query { from: Text = "", limit: PageSize = 50 }
+
+data History is Json { visits: List<Completed>, next: Text? }
+
+fn show_history(_: SignedIn<Text>, request: Request, id: Name, paging: Paging) -> History {
+  database.read(request, state => {
+    if not state.vehicles.has(id) { fail error.not_found() }
+    page =
+      state.history.all().under(id).reversed().page(paging.from, paging.limit, (_, visit) => visit)
+    History { visits: page.items, next: page.next }
+  })
+}
