@@ -1,7 +1,8 @@
 // What's busy when, while a calendar is being planned, and the search for a time that suits
 // everyone.
 import ./fleet { Fleet }
-import ./shop_time { ShopHour, Span }
+import ./outages
+import ./shop_time { ShopHour, Span, no_end }
 import ./timeline { Timeline }
 import ./visits { Booking, Shortage, Visit }
 
@@ -32,6 +33,13 @@ pub fn Diary.new(fleet: Fleet) -> Diary {
       diary.bays[in_shop.bay].block(in_use)
       diary.mechanics[in_shop.mechanic].block(in_use)
     }
+  }
+
+  // A station that's waiting for a stand-in will take the first suitable one to come free.
+  for vehicle in outages.uncovered(fleet) {
+    ids = fleet.stand_ins_for(fleet.vehicles[vehicle])
+    offer = best_offer(diary.vehicles, ids, Span { start: 0, end: 1 }) else continue
+    diary.vehicles[ids[offer.index]].block(Span { start: 0, end: fleet.outages[vehicle].free_from })
   }
 
   diary
@@ -72,11 +80,13 @@ pub fn Choices.new(fleet: Fleet, id: Str) -> Choices {
 // The one that `ids[index]` names is free `delay` hours later than was asked.
 data Offer { index: Int, delay: Int }
 
-// Which of `ids` can first be had for as long as `wanted` lasts.
+// Which of `ids` can first be had for as long as `wanted` lasts, or none if they're all held for
+// good.
 fn best_offer(timelines: Map<Text, Timeline>, ids: [Text], wanted: Span) -> Offer? {
   var best: Offer? = none
   for index, id in ids {
     start = timelines[id].first_gap(wanted.start, wanted.end - wanted.start)
+    if start >= no_end { continue }
     offer = Offer { index, delay: start - wanted.start }
     if offer.delay == 0 { return offer }
     if best is not some(so_far) or offer.delay < so_far.delay { best = offer }
@@ -91,7 +101,7 @@ pub fn Diary.first_booking(self, visit: Visit, choices: Choices, from: ShopHour)
   loop {
     work = Span { start, end: start + visit.work_hours }
     away = work.widened(choices.changeover_hours)
-    own = best_offer(@vehicles, [visit.vehicle], away) else panic("the vehicle is in the diary")
+    own = best_offer(@vehicles, [visit.vehicle], away) else fail Shortage.repair
     bay = best_offer(@bays, choices.bays, work) else fail Shortage.bay
     mechanic = best_offer(@mechanics, choices.mechanics, work) else fail Shortage.mechanic
     var delay = max(own.delay, max(bay.delay, mechanic.delay)), stand_in: Text? = none

@@ -9,6 +9,7 @@ import server/http
 import server/members
 import server/saved_state
 import ./routes/accounts
+import ./routes/breakdowns
 import ./routes/calendar
 import ./routes/logbooks
 import ./routes/registers
@@ -24,6 +25,7 @@ fn add_routes(edit router: http.Router<Text>) {
   logbooks.add_routes(edit router)
   calendar.add_routes(edit router)
   visits.add_routes(edit router)
+  breakdowns.add_routes(edit router)
   router.background(() => workshop.replan_regularly())
   router.health("/healthz", () => true)
 }

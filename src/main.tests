@@ -331,3 +331,41 @@ test "a crew sends in the readings of the reserve that it has" {
     expect log_in("sam").post("/vehicles/R1/readings", meters).status() == 403
   })
 }
+
+const no_start = `{"problem":"won't start"}`
+
+test "a breakdown takes the reserve from planned visits, until it's repaired" {
+  with_server(() => {
+    chief = open_department()
+    for engine in ["E1", "E2"] { last_had(chief, engine, "oil", "2026-09-18") }
+    _ = add_crew(chief, "ann", "north")
+    ann = log_in("ann")
+    expect ann.post("/vehicles/E2/breakdown", no_start).status() == 403
+    expect ann.post("/vehicles/E1/breakdown", no_start).text_at("stand_in") == "R1"
+    expect ann.post("/vehicles/E1/breakdown", no_start).text_at("error") == "already_out"
+    expect chief.get("/calendar").text_at("planned.0.waiting_for") == "repair"
+    expect chief.get("/calendar").text_at("planned.1.waiting_for") == "reserve"
+
+    expect chief.patch("/vehicles/E1/breakdown", `{"expected_back":"2027-03-18"}`).status() == 200
+    calendar = chief.get("/calendar")
+    expect calendar.text_at("planned.0.booking.changeover_starts") == "2027-03-19T10:00:00"
+    expect not calendar.contains(`"late":false`)
+
+    expect ann.delete("/vehicles/E1/breakdown").status() == 403
+    expect chief.delete("/vehicles/E1/breakdown").status() == 204
+    expect not chief.get("/calendar").contains(`"late":true`)
+  })
+}
+
+test "a stranded station is shown, and gets the reserve without anyone asking" {
+  with_server(() => {
+    chief = with_e1_in_shop()
+    expect chief.post("/vehicles/E2/breakdown", no_start).json_at("uncovered") == "true"
+    expect chief.post("/vehicles/E1/complete", meters).status() == 200
+
+    wait(2h + 15m)
+    calendar = chief.get("/calendar")
+    expect calendar.int_at("out_of_service.size") == 1
+    expect calendar.text_at("out_of_service.0.stand_in") == "R1"
+  })
+}

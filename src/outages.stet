@@ -1,7 +1,8 @@
 // Vehicles that are out of service right now. Planned visits can move, but these are facts.
-import ./fleet { Fleet }
+import time { Date }
+import ./fleet { Fleet, Vehicle }
 import ./services { Catalog }
-import ./shop_time { Now, ShopHour, Span }
+import ./shop_time { Now, ShopHour, Span, no_end }
 import ./visits { Booking, Jobs, Visit }
 import ./wear { Job }
 
@@ -16,8 +17,10 @@ pub fn InShop.take_on(edit self, catalog: Catalog, edit jobs: List<Job>) {
   if not mine.is_empty() { @jobs = mine }
 }
 
+pub data Breakdown { problem: Text, expected_back: Date? }
+
 // A vehicle is `returning` while its equipment is moved back, which the crew does at any hour.
-pub type Cause = service(InShop) | returning(until: Moment)
+pub type Cause = service(InShop) | breakdown(Breakdown) | returning(until: Moment)
 
 // The vehicle and its stand-in are expected to be free again at `free_from`. `station` is the one
 // that the vehicle is missing from, which is none for a reserve.
@@ -27,6 +30,12 @@ pub fn Outage.in_shop(self) -> InShop? {
   if @cause is :service(work) { work } else { none }
 }
 
+pub fn Outage.breakdown(self) -> Breakdown? {
+  if @cause is :breakdown(it) { it } else { none }
+}
+
+pub fn Outage.leaves_station_uncovered(self) -> Bool { @station is not none and @stand_in is none }
+
 // The visit that's under way, as it now stands.
 pub fn Outage.visit(self, vehicle: Str) -> Visit? {
   InShop { jobs, perform, bay, mechanic, work } = try @in_shop()
@@ -35,9 +44,18 @@ pub fn Outage.visit(self, vehicle: Str) -> Visit? {
   Visit { vehicle, jobs, perform, work_hours: work.end - work.start, booking }
 }
 
-pub type Refusal = already_out | lent_out | stand_in_busy | bay_busy | mechanic_busy | not_in_shop
+pub type Refusal =
+  | already_out
+  | lent_out
+  | stand_in_busy
+  | bay_busy
+  | mechanic_busy
+  | not_in_shop
+  | not_broken_down
+  | in_the_past
 
-// Brings the outages up to date with the time.
+// Brings the outages up to date with the time, and lends idle reserves to the stations that need
+// one.
 pub fn settle(edit fleet: Fleet, now: Now) {
   fleet.outages.retain((_, outage) => outage.cause is not :returning(until) or now.at < until)
   for _, edit outage in fleet.outages {
@@ -47,7 +65,30 @@ pub fn settle(edit fleet: Fleet, now: Now) {
       in_shop.work.end += overrun
       outage.free_from += overrun
     }
+
+    // Once an estimate has passed, nothing says when the stand-in will be free.
+    if edit outage.cause is :breakdown(breakdown)
+        and breakdown.expected_back is some(date)
+        and date < now.today {
+      breakdown.expected_back = none
+      outage.free_from = no_end
+    }
   }
+
+  // A station that has nothing comes before any planned visit.
+  for vehicle in uncovered(fleet) {
+    stand_ins = fleet.stand_ins_for(fleet.vehicles[vehicle])
+    fleet.outages[vehicle].stand_in = stand_ins.first_where(id => fleet.is_idle(id))
+  }
+}
+
+// The vehicles whose stations have no stand-in for them, with the longest wait first.
+pub fn uncovered(fleet: Fleet) -> List<Text> {
+  waiting = fleet.outages.filter_map((vehicle, outage) => {
+    if outage.leaves_station_uncovered() { some((outage.since.at, vehicle)) } else { none }
+  })
+
+  waiting.sorted().map(((_, vehicle)) => vehicle)
 }
 
 // Starts a visit now, whenever it was booked for, if all that was booked for it is really free.
@@ -88,6 +129,40 @@ pub fn finish_visit(edit fleet: Fleet, vehicle: Str, now: Now) -> InShop {
   in_shop = fleet.outages.get(vehicle)?.in_shop() else fail Refusal.not_in_shop
   hand_back(edit fleet, vehicle, now)
   in_shop
+}
+
+// Takes a vehicle out of service. Its station gets a suitable reserve, if one is idle.
+pub fn break_down(edit fleet: Fleet, vehicle: Str, breakdown: Breakdown, now: Now) {
+  earlier = copy fleet.outages.get(vehicle)
+  if earlier is some(outage) and outage.cause is not :returning(_) { fail Refusal.already_out }
+  outage = Outage {
+    cause: :breakdown(breakdown),
+    since: now,
+    station: fleet.vehicles[vehicle].posting?.station,
+    stand_in: earlier?.stand_in,  // One that was about to leave stays.
+    free_from: free_after_repair(fleet.vehicles[vehicle], breakdown.expected_back, now),
+  }
+
+  if fleet.borrower_of(vehicle) is some(borrower) { fleet.outages[borrower].stand_in = none }
+  fleet.outages[vehicle] = outage
+  settle(edit fleet, now)
+}
+
+fn free_after_repair(vehicle: Vehicle, expected_back: Date?, now: Now) -> ShopHour {
+  date = expected_back else return no_end
+  if date < now.today { fail Refusal.in_the_past }
+  shop_time.hours_on(date).end + vehicle.changeover_hours()
+}
+
+pub fn expect_back(edit fleet: Fleet, vehicle: Str, date: Date?, now: Now) {
+  breakdown = fleet.outages.get(vehicle)?.breakdown() else fail Refusal.not_broken_down
+  fleet.outages[vehicle].free_from = free_after_repair(fleet.vehicles[vehicle], date, now)
+  fleet.outages[vehicle].cause = :breakdown(Breakdown { ..breakdown, expected_back: date })
+}
+
+pub fn repair(edit fleet: Fleet, vehicle: Str, now: Now) {
+  if fleet.outages.get(vehicle)?.breakdown() is none { fail Refusal.not_broken_down }
+  hand_back(edit fleet, vehicle, now)
 }
 
 // The stand-in stays at the station until the equipment is back on the vehicle.

@@ -62,3 +62,63 @@ test "a reserve is free as soon as its own service is done" {
   _ = finish_visit(edit fleet, "R1", now_at("2027-03-01T10:30"))
   expect fleet.is_idle("R1")
 }
+
+fn breaks(edit fleet: Fleet, vehicle: Str, time: Str) {
+  break_down(
+    edit fleet,
+    vehicle,
+    Breakdown { problem: "no start", expected_back: none },
+    now_at(time),
+  )
+}
+
+test "a breakdown doesn't take a reserve from another station, but gets it next" {
+  var fleet = with_e1_in_shop()
+  breaks(edit fleet, "E2", "2027-03-01T09:00")
+  expect fleet.borrower_of("R1") == "E1" and uncovered(fleet) == ["E2"]
+
+  _ = finish_visit(edit fleet, "E1", now_at("2027-03-01T13:00"))
+  expect fleet.borrower_of("R1") == "E1"
+  settle(edit fleet, now_at("2027-03-01T15:00"))
+  expect fleet.borrower_of("R1") == "E2"
+}
+
+test "when a stand-in breaks down, its station gets another if there's one" {
+  var fleet = with_e1_in_shop()
+  fleet.vehicles["R2"] = reserve()
+  breaks(edit fleet, "R1", "2027-03-01T09:00")
+  expect fleet.borrower_of("R2") == "E1" and fleet.borrower_of("R1") is none
+
+  breaks(edit fleet, "R2", "2027-03-01T10:00")
+  expect uncovered(fleet) == ["E1"]
+}
+
+test "the station that has waited longest gets the next reserve" {
+  var fleet = small_fleet()
+  breaks(edit fleet, "R1", "2027-03-01T09:00")
+  breaks(edit fleet, "E2", "2027-03-01T10:00")
+  breaks(edit fleet, "E1", "2027-03-01T11:00")
+  repair(edit fleet, "R1", now_at("2027-03-06T12:00"))
+  expect fleet.borrower_of("R1") == "E2"
+}
+
+test "an engine that breaks down on its way back keeps its stand-in" {
+  var fleet = with_e1_in_shop()
+  expect breaks(edit fleet, "E1", "2027-03-01T09:00") fails :already_out
+  breaks(edit fleet, "E2", "2027-03-01T09:00")
+  _ = finish_visit(edit fleet, "E1", now_at("2027-03-01T13:00"))
+  breaks(edit fleet, "E1", "2027-03-01T14:00")
+  expect fleet.borrower_of("R1") == "E1"
+}
+
+test "an estimate frees the stand-in for planning, until it passes" {
+  var fleet = small_fleet()
+  breaks(edit fleet, "E1", "2027-03-01T09:00")
+  expect expect_back(edit fleet, "E1", date("2027-02-28"), monday) fails :in_the_past
+  expect_back(edit fleet, "E1", date("2027-03-02"), monday)
+  settle(edit fleet, now_at("2027-03-02T23:00"))
+  expect fleet.outages["E1"].free_from == monday.hour + 18
+
+  settle(edit fleet, now_at("2027-03-03T00:00"))
+  expect fleet.outages["E1"].free_from == no_end
+}

@@ -89,3 +89,14 @@ test "work that runs over pushes back the next visit that needs its reserve" {
   expect times(plan(fleet, [oil_visit("E2", "2027-03-02")], [second], later))
     == ["E2 03-02T14:00 late"]
 }
+
+test "a reserve that a stranded station is waiting for isn't promised to a visit" {
+  var fleet = small_fleet()
+  fleet.vehicles["E3"] = fleet.vehicles["E1"]
+  for (vehicle, back) in [("E1", "2027-03-02"), ("E3", "2027-03-10")] {
+    breakdown = outages.Breakdown { problem: "no start", expected_back: samples.date(back) }
+    outages.break_down(edit fleet, vehicle, breakdown, now)
+  }
+
+  expect times(plan(fleet, [oil_visit("E2", "2027-03-05")], [], now)) == ["E2 03-11T10:00 late"]
+}

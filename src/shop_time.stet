@@ -10,6 +10,9 @@ const hours_a_week = 5 * hours_a_day
 // take up none, so a job's end is its start plus its length.
 pub type ShopHour = Int
 
+// Later than any date that can be given, for something with no end in sight.
+pub const no_end: ShopHour = 10_000_000
+
 // The shop hours from `start` up to `end`, and the nights and weekends between them.
 pub data Span { start: ShopHour, end: ShopHour }
 

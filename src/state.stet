@@ -139,18 +139,20 @@ pub State is saved_state.Stored {
 
     tx.guard_rule("a crew only adds readings, for its own vehicles", is_chief or only_own_readings)
 
-    // Any change may find that time has moved an outage on, or ended a changeover.
-    only_time_passed = outages.all_changes(
+    // Any change may find that time has moved an outage on, or has ended a changeover.
+    only_own_breakdowns = outages.all_changes(
       before.outages,
-      (_, was, now) => match (was?.cause, now?.cause) {
-        (some(:service(_)), some(:service(_)))
-          | (some(:returning(_)), none | some(:returning(_))) => true
+      (id, was, now) => match (was?.cause, now?.cause) {
+        (some(:service(_)), some(:service(_))) => true
+        (some(:breakdown(_)), some(:breakdown(_))) => true
+        (some(:returning(_)), none | some(:returning(_))) => true
+        (none | some(:returning(_)), some(:breakdown(_))) => before.may_report(tx, id)
         else => false
       },
     )
     tx.guard_rule(
-      "only the chief starts and completes visits",
-      is_chief or (only_time_passed and history.all_changes(before.history, (_, _, _) => false)),
+      "only the chief takes vehicles in and out of service, apart from a crew's own breakdowns",
+      is_chief or (only_own_breakdowns and history.all_changes(before.history, (_, _, _) => false)),
     )
 
     tx.guard_rule(

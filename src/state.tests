@@ -1,7 +1,8 @@
 // These tests break the rules in `State.rules` on purpose. The routes never do, so nothing else
 // would notice if one were weakened.
+import ./outages { Breakdown, Cause }
 import ./samples { now_at, oil_visit, reading, small_fleet }
-import ./shop_time { Span }
+import ./shop_time { Span, no_end }
 import ./visits { Booking }
 
 // The small fleet, where Ann is on the north station's crew.
@@ -63,5 +64,16 @@ test "only the chief starts and completes visits" {
     free_from: now.hour,
   }
 
-  expect broken_rule(state => state.outages.put("E1", outage)).contains("only the chief starts")
+  expect broken_rule(state => state.outages.put("E1", outage)).contains("only the chief takes")
+}
+
+fn broken_down(station: Str) -> Outage {
+  cause: Cause = :breakdown(Breakdown { problem: "no start", expected_back: none })
+  Outage { cause, since: now_at("2027-03-01T08:00"), station, stand_in: "R1", free_from: no_end }
+}
+
+test "a crew reports only its own breakdowns" {
+  expect broken_rule(state => state.outages.put("E2", broken_down("south")))
+    .contains("own breakdowns")
+  expect broken_rule(state => state.outages.put("E1", broken_down("north"))) == ""
 }

@@ -61,7 +61,7 @@ pub fn visit_view(visit: Visit, today: Date) -> VisitView {
   }
 }
 
-pub type Status = in_shop | returning
+pub type Status = in_shop | broken_down | returning
 
 // `uncovered` means that the station has no vehicle in this one's place.
 pub data OutageView is Json {
@@ -71,6 +71,8 @@ pub data OutageView is Json {
   station: Text?,
   stand_in: Text?,
   uncovered: Bool,
+  problem: Text?,
+  expected_back: Date?,
 }
 
 pub fn outage_view(vehicle: Str, outage: Outage) -> OutageView {
@@ -78,12 +80,15 @@ pub fn outage_view(vehicle: Str, outage: Outage) -> OutageView {
     vehicle,
     status: match outage.cause {
       :service(_) => :in_shop
+      :breakdown(_) => :broken_down
       :returning(_) => :returning
     },
     since: outage.since.at,
     station: outage.station,
     stand_in: outage.stand_in,
-    uncovered: outage.station is not none and outage.stand_in is none,
+    uncovered: outage.leaves_station_uncovered(),
+    problem: outage.breakdown()?.problem,
+    expected_back: outage.breakdown()?.expected_back,
   }
 }
 

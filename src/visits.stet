@@ -13,7 +13,7 @@ pub const max_days_early = 30
 pub data Booking { bay: Text, mechanic: Text, stand_in: Text?, work: Span, away: Span }
 
 // What a visit lacks, if it can't be booked at all.
-pub type Shortage = bay | mechanic | reserve
+pub type Shortage = bay | mechanic | reserve | repair
 
 pub type Jobs = List<Job> where it.size > 0
 

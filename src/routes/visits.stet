@@ -28,6 +28,8 @@ pub fn explain(refusal: Refusal) -> error.Error {
     :bay_busy => error.conflict("The bay isn't free yet.", "bay_busy")
     :mechanic_busy => error.conflict("The mechanic is busy or on leave.", "mechanic_busy")
     :not_in_shop => error.conflict("That vehicle isn't in the shop.", "not_in_shop")
+    :not_broken_down => error.conflict("That vehicle isn't broken down.", "not_broken_down")
+    :in_the_past => error.bad_request("That date has passed.", "in_the_past")
   }
 }
 
