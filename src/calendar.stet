@@ -1,7 +1,51 @@
-// The calendar as it stands on one day.
+// The calendar as it stands on one day, and the revision of it that the chief gets after a
+// breakdown.
 import time { Date }
 import ./outages { Outage }
+import ./shop_time { ShopHour }
 import ./visits { Visit }
 
 // `planned` is in order of time.
 pub data Calendar { today: Date, outages: Map<Text, Outage>, planned: List<Visit> }
+
+// What a broken-down vehicle takes from the calendar, or none if it isn't broken down.
+fn Calendar.taken_by(self, vehicle: Text) -> (Text?, ShopHour)? {
+  outage = try @outages.get(vehicle)
+  if outage.cause is :breakdown(_) { (outage.stand_in, outage.free_from) } else { none }
+}
+
+pub data Move { was: Visit, now: Visit }
+
+// `because_of` are the vehicles that broke down, were repaired, or got another stand-in or
+// estimate.
+pub data Revision { at: Moment, because_of: List<Text>, moves: List<Move>, calendar: Calendar }
+
+// Returns none if no breakdown has changed.
+pub fn revise(before: Calendar, after: Calendar, at: Moment) -> Revision? {
+  claim every vehicle, outage in after.outages {
+    if outage.cause is :breakdown(_)
+        and outage.stand_in is some(reserve)
+        and not lends(before, reserve, vehicle) {
+      result is some(revision)
+        and revision.because_of.has(vehicle)
+        and identical(revision.calendar, after)
+    }
+  }
+
+  gone = before.outages.keys().filter(vehicle => not after.outages.has(vehicle))
+  because_of = (after.outages.keys() + gone).filter(it => before.taken_by(it) != after.taken_by(it))
+  if because_of.is_empty() { return none }
+
+  moves = before.planned.filter_map(was => {
+    now = try after.planned.first_where(it => it.is_same_as(was))
+    if now.booking == was.booking { none } else { some(Move { was, now }) }
+  })
+
+  Revision { at, because_of, moves, calendar: after }
+}
+
+spec fn lends(calendar: Calendar, reserve: Text, broken: Text) -> Bool {
+  calendar.outages.get(broken) is some(outage)
+    and outage.cause is :breakdown(_)
+    and outage.stand_in == some(reserve)
+}

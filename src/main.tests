@@ -369,3 +369,42 @@ test "a stranded station is shown, and gets the reserve without anyone asking" {
     expect calendar.text_at("out_of_service.0.stand_in") == "R1"
   })
 }
+
+test "the chief gets a revised calendar that shows what a breakdown moved, and what's now late" {
+  with_server(() => {
+    chief = open_department()
+    last_had(chief, "E2", "oil", "2026-09-18")
+    last_had(chief, "R1", "oil", "2026-11-01")
+    _ = add_crew(chief, "ann", "north")
+    ann = log_in("ann")
+    expect chief.get("/revisions").body == "[]"
+
+    report = `{"problem":"gearbox","expected_back":"2027-03-18"}`
+    expect ann.post("/vehicles/E1/breakdown", report).status() == 201
+    expect ann.get("/revisions").status() == 403
+    expect chief.get("/revisions").int_at("0.visits_moved") == 1
+
+    revision = chief.get("/revisions/1")
+    expect revision.json_at("because_of") == `["E1"]`
+    expect revision.text_at("moved.0.was.booking.work_starts") == "2027-03-10T10:00:00"
+    expect revision.text_at("moved.0.now.booking.work_starts") == "2027-03-19T12:00:00"
+    expect revision.json_at("moved.0.was.late") == "false"
+      and revision.json_at("moved.0.now.late") == "true"
+    expect revision.json_at("calendar") == chief.get("/calendar").body
+
+    expect ann.post("/vehicles/E1/readings", meters).status() == 200
+    expect chief.get("/revisions?after=1").body == "[]"
+    expect chief.delete("/vehicles/E1/breakdown").status() == 204
+    expect chief.get("/revisions/2").json_at("moved.0.now.late") == "false"
+  })
+}
+
+test "the chief also gets one when a waiting breakdown takes a reserve later" {
+  with_server(() => {
+    chief = with_e1_in_shop()
+    expect chief.post("/vehicles/E2/breakdown", no_start).status() == 201
+    expect chief.post("/vehicles/E1/complete", meters).status() == 200
+    wait(2h + 15m)
+    expect chief.get("/revisions/2").text_at("calendar.out_of_service.0.stand_in") == "R1"
+  })
+}

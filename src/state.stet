@@ -3,7 +3,7 @@ import json { Json }
 import time { Date }
 import server/saved_state { Tx }
 import server/store
-import ./calendar { Calendar }
+import ./calendar { Calendar, Revision }
 import ./fleet { Bay, Fleet, Mechanic, Station, Vehicle }
 import ./logbook { Logbook, Reading }
 import ./outages { Outage }
@@ -13,6 +13,9 @@ import ./visits { Visit }
 
 // The shop chief's role. Station crews have role 0.
 pub const chief_role = 1
+
+// A breakdown is never refused for lack of room, so the oldest revision makes way for a new one.
+const revisions_kept = 100
 
 // The account of someone who reports for a station. Its key is their member id.
 pub data Crew { name: Text, station: Text }
@@ -39,6 +42,7 @@ pub data State {
   plans: store.Table<Text, List<Visit>> = store.Table(),
   outages: store.Table<Text, Outage> = store.Table(),
   history: store.Table<(Text, Int), Completed> = store.Table(),  // By vehicle, in order.
+  revisions: store.Table<Int, Revision> = store.Table(),         // Numbered from 1.
 }
 
 pub State is store.Tables
@@ -84,6 +88,15 @@ pub fn State.set_planned(edit self, planned: [Visit]) {
 
 pub fn State.set_outages(edit self, outages: Map<Text, Outage>) { set_rows(edit @outages, outages) }
 
+// The number of the latest revision, or 0 if there has been none.
+fn State.last_revision(self) -> Int { @revisions.all().reversed().limit(1).keys().first() else 0 }
+
+pub fn State.add_revision(edit self, take revision: Revision) {
+  number = @last_revision() + 1
+  @revisions.insert(number, revision)
+  @revisions.remove(number - revisions_kept)
+}
+
 // Whether the caller may report on a vehicle. A crew may on its station's own, and on a reserve
 // that's standing in there.
 pub fn State.may_report(self, tx: Tx, vehicle: Str) -> Bool {
@@ -117,11 +130,21 @@ pub State is saved_state.Stored {
       plans: _,
       outages,
       history,
+      revisions: _,
     } = after
 
     tx.guard_rule(
       "no visit leaves a station uncovered, and nothing is booked twice",
       safety.is_safe(after.fleet(), after.planned()),
+    )
+
+    no_reserve_taken = outages.all_changes(before.outages, (_, was, now) => {
+      now?.breakdown() is none or (was?.breakdown() is not none and was?.stand_in == now?.stand_in)
+    })
+
+    tx.guard_rule(
+      "the chief gets a revised calendar when a breakdown takes a reserve",
+      no_reserve_taken or after.last_revision() > before.last_revision(),
     )
 
     is_chief = tx.role >= chief_role

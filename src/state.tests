@@ -1,8 +1,8 @@
 // These tests break the rules in `State.rules` on purpose. The routes never do, so nothing else
 // would notice if one were weakened.
-import ./outages { Breakdown, Cause }
+import ./outages { Breakdown }
 import ./samples { now_at, oil_visit, reading, small_fleet }
-import ./shop_time { Span, no_end }
+import ./shop_time { Span }
 import ./visits { Booking }
 
 // The small fleet, where Ann is on the north station's crew.
@@ -67,13 +67,38 @@ test "only the chief starts and completes visits" {
   expect broken_rule(state => state.outages.put("E1", outage)).contains("only the chief takes")
 }
 
-fn broken_down(station: Str) -> Outage {
-  cause: Cause = :breakdown(Breakdown { problem: "no start", expected_back: none })
-  Outage { cause, since: now_at("2027-03-01T08:00"), station, stand_in: "R1", free_from: no_end }
+fn break_down(edit state: State, vehicle: Str, tells_chief: Bool) {
+  now = now_at("2027-03-01T08:00")
+  before = state.calendar(now.today)
+  breakdown = Breakdown { problem: "no start", expected_back: none }
+  var fleet = state.fleet()
+  outages.break_down(edit fleet, vehicle, breakdown, now) catch _ { panic("it's in service") }
+  state.set_outages(fleet.outages)
+  if tells_chief and calendar.revise(before, state.calendar(now.today), now.at) is some(revision) {
+    state.add_revision(revision)
+  }
 }
 
 test "a crew reports only its own breakdowns" {
-  expect broken_rule(state => state.outages.put("E2", broken_down("south")))
-    .contains("own breakdowns")
-  expect broken_rule(state => state.outages.put("E1", broken_down("north"))) == ""
+  expect broken_rule(state => break_down(edit state, "E2", true)).contains("own breakdowns")
+  expect broken_rule(state => break_down(edit state, "E1", true)) == ""
+}
+
+test "a breakdown isn't saved without a revised calendar" {
+  expect broken_rule(state => break_down(edit state, "E1", false)).contains("revised calendar")
+}
+
+test "the latest 100 revisions are kept" {
+  var state = State {}
+  now = now_at("2027-03-01T08:00")
+  for _ in 0..102 {
+    state.add_revision(Revision {
+      at: now.at,
+      because_of: [],
+      moves: [],
+      calendar: state.calendar(now.today),
+    })
+  }
+
+  expect state.revisions.size() == 100 and state.revisions.has(3) and state.last_revision() == 102
 }

@@ -2,7 +2,7 @@
 import json { Json }
 import time { Date }
 import zone { LocalTime }
-import ./calendar { Calendar }
+import ./calendar { Calendar, Revision }
 import ./outages { Outage }
 import ./shop_time { ends_at, starts_at }
 import ./visits { Booking, Shortage, Visit }
@@ -106,5 +106,29 @@ pub fn calendar_view(calendar: Calendar) -> CalendarView {
     out_of_service: outages.map((vehicle, outage) => outage_view(vehicle, outage)),
     in_shop: outages.filter_map((vehicle, outage) => visit_view(try outage.visit(vehicle), today)),
     planned: planned.map(visit => visit_view(visit, today)),
+  }
+}
+
+pub data MoveView is Json { was: VisitView, now: VisitView }
+
+pub data RevisionView is Json {
+  id: Int,
+  at: Moment,
+  because_of: List<Text>,
+  moved: List<MoveView>,
+  calendar: CalendarView,
+}
+
+pub fn revision_view(id: Int, revision: Revision) -> RevisionView {
+  today = revision.calendar.today
+  RevisionView {
+    id,
+    at: revision.at,
+    because_of: revision.because_of,
+    moved: revision.moves.map(move => MoveView {
+      was: visit_view(move.was, today),
+      now: visit_view(move.now, today),
+    }),
+    calendar: calendar_view(revision.calendar),
   }
 }

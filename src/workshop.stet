@@ -5,6 +5,7 @@ import zone { Zone }
 import server/http { Request, Response }
 import server/jobs
 import server/saved_state { Author, Tx }
+import ./calendar { Calendar }
 import ./outages
 import ./planner
 import ./safety
@@ -24,22 +25,28 @@ pub fn write(
 ) -> Response {
   database.write(request, caller, (state, tx) => {
     now = local(tx.now)
+    before = state.calendar(now.today)
     response = make_edit(edit state, tx, now)
     if not safety.can_support_outages(state.fleet()) {
       fail error.conflict("That's needed as it is until a vehicle is back in service.", "in_use")
     }
 
-    replan(edit state, now)
+    replan(edit state, before, now)
     response
   })
 }
 
 // Time alone changes the calendar too, as when a job comes into view or a visit isn't started.
 pub fn replan_regularly() {
-  jobs.every(database, "replan", 15m, (state, tx) => replan(edit state, local(tx.now)))
+  jobs.every(database, "replan", 15m, (state, tx) => {
+    now = local(tx.now)
+    before = state.calendar(now.today)
+    replan(edit state, before, now)
+  })
 }
 
-pub fn replan(edit state: State, now: Now) {
+// `before` is the calendar as it was when this change began.
+fn replan(edit state: State, before: Calendar, now: Now) {
   var fleet = state.fleet(), wanted = List<Visit>()
   outages.settle(edit fleet, now)
   catalog = state.catalog()
@@ -54,5 +61,8 @@ pub fn replan(edit state: State, now: Now) {
   }
 
   state.set_outages(fleet.outages)
-  state.set_planned(planner.plan(fleet, wanted, state.planned(), now))
+  state.set_planned(planner.plan(fleet, wanted, before.planned, now))
+  if calendar.revise(before, state.calendar(now.today), now.at) is some(revision) {
+    state.add_revision(revision)
+  }
 }

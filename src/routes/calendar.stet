@@ -1,13 +1,44 @@
-// The routes that show the calendar.
-import server/http { Request, SignedIn }
+// The routes that show the calendar, and the chief's inbox of revised ones.
+import error
+import json { Json }
+import server/http { Request, SignedIn, Staff }
 import server/verbs { Verbs }
 import /src/state { database }
-import /src/views { CalendarView }
+import /src/views { CalendarView, RevisionView }
 import /src/workshop
 
-pub fn add_routes(edit router: http.Router<Text>) { router.read("GET /calendar", show_calendar) }
+pub fn add_routes(edit router: http.Router<Text>) {
+  router.read("GET /calendar", show_calendar)
+  router.read("GET /revisions", list_revisions)
+  router.read("GET /revisions/:id", show_revision)
+}
 
 fn show_calendar(_: SignedIn<Text>, request: Request) -> CalendarView {
   today = workshop.local(Clock.now()).today
   database.read(request, state => views.calendar_view(state.calendar(today)))
+}
+
+// A client that polls passes the last id that it has seen.
+data Unseen is http.Query { after: Int = 0 }
+data Summary is Json { id: Int, at: Moment, because_of: List<Text>, visits_moved: Int }
+
+fn list_revisions(_: Staff<Text>, request: Request, unseen: Unseen) -> List<Summary> {
+  database.read(request, state => {
+    var found = List<Summary>()
+    for row in state.revisions.all().after(unseen.after) {
+      revision = row.value()
+      found.push(Summary {
+        id: row.key(),
+        at: revision.at,
+        because_of: revision.because_of,
+        visits_moved: revision.moves.size,
+      })
+    }
+
+    found
+  })
+}
+
+fn show_revision(_: Staff<Text>, request: Request, id: Int) -> RevisionView {
+  database.read(request, state => views.revision_view(id, error.found(state.revisions.get(id))))
 }
