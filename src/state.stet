@@ -67,6 +67,11 @@ pub fn State.logbook(self, vehicle: Str) -> Logbook {
 
 pub fn State.planned(self) -> List<Visit> { @plans.all().values().flat_map(plan => plan) }
 
+// The vehicle's first visit on the calendar. One that couldn't be booked comes before any that was.
+pub fn State.next_visit(self, vehicle: Str) -> Visit? {
+  visits.in_time_order(try @plans.get(vehicle)).first()
+}
+
 pub fn State.calendar(self, today: Date) -> Calendar {
   Calendar { today, outages: @outages.all().to_map(), planned: visits.in_time_order(@planned()) }
 }

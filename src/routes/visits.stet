@@ -9,7 +9,6 @@ import /src/outages { Refusal }
 import /src/services { Miles, PumpHours }
 import /src/state { Completed, database }
 import /src/views
-import /src/visits as planned
 import /src/wear
 import /src/workshop
 import ./logbooks
@@ -38,8 +37,7 @@ fn start(chief: Staff<Text>, request: Request, id: Name) -> Response {
   workshop.write(request, chief, (state, _, now) => {
     if not state.vehicles.has(id) { fail error.not_found() }
     if state.outages.has(id) { fail explain(:already_out) }
-    plan = planned.in_time_order(state.plans.get(id) else [])
-    visit = plan.first() else fail error.conflict("No visit is planned.", "not_planned")
+    visit = state.next_visit(id) else fail error.conflict("No visit is planned.", "not_planned")
     booking = visit.booking else fail error.conflict("The visit couldn't be booked.", "not_booked")
 
     var fleet = state.fleet()

@@ -1,0 +1,141 @@
+// Runs a small, busy department through generated days, and checks the whole calendar at each step.
+import time
+import ./fleet { Leave, Mechanic, Vehicle }
+import ./logbook { Logbook, Reading }
+import ./outages { Breakdown }
+import ./samples { engine, now_at, small_fleet, tall }
+
+table Unit     | id: Str {
+  north_engine | "E1"
+  south_engine | "E2"
+  ladder       | "L1"
+  reserve      | "R1"
+  quint        | "Q1"
+}
+
+type Days = Int where 0 <= it <= 12
+
+type Step =
+  | drive(Unit, u8)
+  | start(Unit)
+  | complete(Unit)
+  | break_down(Unit, Days?)
+  | repair(Unit)
+  | take_leave(Days)
+  | wait_hours(Days)
+  | wait_days(Days)
+
+fn days_after(now: Now, days: Int) -> time.Date {
+  now.today.plus_days(days) else panic("that's a date")
+}
+
+// Two engines and a ladder share two reserves, of which only the tall one has a ladder. The
+// services were last done so long ago that most are due within weeks.
+fn department(now: Now, stagger: Days) -> State {
+  var state = State {}, sample = small_fleet()
+  sample.vehicles["L1"] = Vehicle { ..engine("north"), size: tall, duties: ["ladder"] }
+  sample.vehicles["Q1"] = Vehicle { size: tall, duties: ["pump", "ladder"] }
+  for id, station in sample.stations { state.stations.put(id, station) }
+  for id, bay in sample.bays { state.bays.put(id, bay) }
+  for id, mechanic in sample.mechanics { state.mechanics.put(id, mechanic) }
+  for id, service in samples.catalog().services { state.services.put(id, service) }
+  for i, unit in Unit.all {
+    var book = Logbook {}
+    for (service, age) in [("oil", 178), ("brakes", 140), ("pump", 360), ("major", 330)] {
+      book.last_done[service] = Reading {
+        date: days_after(now, i * stagger - age),
+        miles: 0,
+        pump_hours: 0,
+      }
+    }
+
+    state.vehicles.put(unit.id, sample.vehicles[unit.id])
+    state.logbooks.put(unit.id, book)
+  }
+
+  state
+}
+
+fn next_reading(book: Logbook, miles: Int, now: Now) -> Reading {
+  so_far = book.known_readings().map(it => it.miles).max() else 0
+  Reading { date: now.today, miles: so_far + miles, pump_hours: 0 }
+}
+
+// Does what the step's route does. A step that's refused fails, and changes nothing.
+fn take_step(edit state: State, step: Step, edit now: Now) {
+  var fleet = state.fleet()
+  match step {
+    :drive(unit, miles) => {
+      var book = state.logbook(unit.id)
+      book.record(next_reading(book, Int(miles) * 20, now), now.today)
+      state.logbooks.put(unit.id, book)
+    }
+    :start(unit) => {
+      visit = state.next_visit(unit.id) else return
+      outages.start_visit(edit fleet, visit, visit.booking else return, now)
+    }
+    :complete(unit) => {
+      in_shop = outages.finish_visit(edit fleet, unit.id, now)
+      var book = state.logbook(unit.id)
+      book.complete(state.catalog(), in_shop.perform, next_reading(book, 0, now))
+      state.logbooks.put(unit.id, book)
+    }
+    :break_down(unit, days) => {
+      breakdown = Breakdown {
+        problem: "no start",
+        expected_back: days.map(it => days_after(now, it)),
+      }
+
+      outages.break_down(edit fleet, unit.id, breakdown, now)
+    }
+    :repair(unit) => outages.repair(edit fleet, unit.id, now)
+    :take_leave(days) => state.mechanics.put("ada", Mechanic {
+      leave: [Leave { first: now.today, last: days_after(now, days) }],
+    })
+    :wait_hours(hours) => now = Now(now.at + 50m * hours, Zone.new_utc())
+    :wait_days(days) => now = Now(now.at + 24h * days, Zone.new_utc())
+  }
+
+  state.set_outages(fleet.outages)
+}
+
+fn expect_no_job_is_missing(state: State, now: Now) {
+  shown = state.planned() + state.fleet().outages.filter_map((id, outage) => outage.visit(id))
+  for unit in Unit.all {
+    for job in wear.project(state.catalog(), state.logbook(unit.id)) {
+      holders = shown.filter(visit => visit.vehicle == unit.id and visit.jobs.has(job))
+      expect holders.size == 1 or (holders.is_empty() and job.due > days_after(now, 90))
+      expect job.due >= now.today or holders.all(visit => visit.is_late(now.today))
+    }
+  }
+}
+
+fn expect_nothing_is_held_back(state: State, now: Now) {
+  fleet = state.fleet()
+  for id, outage in fleet.outages {
+    if outage.stand_in is none {
+      expect not fleet.stand_ins_for(fleet.vehicles[id]).any(reserve => fleet.is_idle(reserve))
+    }
+  }
+
+  // Everything here has a bay and a reserve, so only a repair with no date can stop a booking.
+  is_held_up =
+    fleet.outages.any((_, outage) => outage.breakdown() is some(it) and it.expected_back is none)
+  for visit in state.planned() {
+    expect if visit.booking is some(booking) { booking.away.start >= now.hour } else { is_held_up }
+  }
+}
+
+test "whatever happens, the calendar is safe and complete" (stagger: Days, steps: List<Step>) {
+  set_time_limit(120s)
+  var now = now_at("2027-03-01T08:00"), state = department(now, stagger)
+  replan(edit state, Calendar { today: now.today, outages: Map(), planned: [] }, now)
+  for step in steps {
+    before = state.calendar(now.today)
+    take_step(edit state, step, edit now) catch _ { continue }
+    replan(edit state, before, now)
+    expect safety.is_safe(state.fleet(), state.planned())
+    expect_no_job_is_missing(state, now)
+    expect_nothing_is_held_back(state, now)
+  }
+}
