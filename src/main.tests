@@ -1,7 +1,10 @@
 // These tests run the real server on a simulated network, disk and clock. Each starts on Monday
 // 2027-03-01, just after 09:00.
 import json
-import server/scenarios { TestClient, anonymous, as_user, day, wait }
+import tasks
+import server/access_test { Customer }
+import server/request_search
+import server/scenarios { TestClient, anonymous, as_user, day, kill, power_loss, start, wait }
 
 with scenarios
 
@@ -407,4 +410,129 @@ test "the chief also gets one when a waiting breakdown takes a reserve later" {
     wait(2h + 15m)
     expect chief.get("/revisions/2").text_at("calendar.out_of_service.0.stand_in") == "R1"
   })
+}
+
+// `simulate` runs these many times. With `only: []`, just the order of the server's tasks changes.
+test "when a visit and a breakdown want the one reserve at once, only one gets it" {
+  with_server(() => {
+    chief = open_department()
+    last_had(chief, "E1", "oil", "2026-09-03")
+    calls = [("/vehicles/E1/start", ""), ("/vehicles/E2/breakdown", no_start)]
+    replies = simulate(only: [], () => tasks.map(calls, ((path, body)) => chief.post(path, body)))
+    expect replies[1].status() == 201
+    expect replies[0].status() == if replies[1].json_at("uncovered") == "true" { 200 } else { 409 }
+    expect replies.count(reply => reply.contains(`"stand_in":"R1"`)) == 1
+  })
+}
+
+test "when a visit is completed twice at once, it's recorded once" {
+  with_server(() => {
+    chief = with_e1_in_shop()
+    statuses = simulate(
+      only: [],
+      () => tasks.map_index(2, _ => chief.post("/vehicles/E1/complete", meters).status()),
+    )
+    expect statuses.sorted() == [200, 409]
+    expect chief.get("/vehicles/E1/history").int_at("visits.size") == 1
+  })
+}
+
+// This runs with a crash, a power loss, a full disk or a failed sync at each write in turn.
+test "whatever fails, a breakdown is saved together with its revised calendar, and only once" {
+  set_time_limit(120s)
+  with_server(() => {
+    chief = open_department()
+    last_had(chief, "E2", "oil", "2026-09-18")
+    reporter = chief.with_header("idempotency-key", "k")
+    reply = simulate(() => reporter.post("/vehicles/E1/breakdown", no_start))
+
+    is_saved = chief.get("/calendar").int_at("out_of_service.size") == 1
+    expect is_saved or reply.end is not :status(201)
+    expect chief.get("/revisions").int_at("size") == if is_saved { 1 } else { 0 }
+    expect chief.get("/calendar").contains("waiting_for") == is_saved
+
+    expect reporter.post("/vehicles/E1/breakdown", no_start).status() == 201
+    expect chief.get("/revisions").int_at("size") == 1
+  })
+}
+
+test "the calendar survives a power cut, and catches up with the time that was lost" {
+  with_server(() => {
+    chief = with_e1_in_shop()
+    saved = chief.get("/calendar").body
+    power_loss()
+    start([])
+    expect chief.get("/calendar").body == saved
+
+    kill()
+    wait(7 * day)
+    start([])
+    wait(1m)
+    expect chief.get("/calendar").text_at("in_shop.0.booking.work_ends") == "2027-03-08T10:00:00"
+  })
+}
+
+// Sends each kind of request once, for a station of its own, so that the next two tests can vary
+// them.
+fn set_up_station(name: Str) -> Customer {
+  chief = open_department()
+  (engine, spare) = ("/vehicles/{name}-engine", "/vehicles/{name}-reserve")
+  expect chief.put("/stations/{name}", roomy).status() == 200
+  expect chief.put(engine, engine_json(name)).status() == 200
+  expect chief.put(spare, reserve_json()).status() == 200
+  _ = add_crew(chief, name, name)
+  leaver = add_crew(chief, "{name}-leaver", name)
+  crew = log_in(name)
+
+  last_had(chief, "{name}-engine", "oil", "2026-09-03")
+  expect crew.post("{engine}/readings", meters).status() == 200
+  expect chief.post("{engine}/start", "").status() == 200
+  expect chief.post("{engine}/complete", meters).status() == 200
+  expect crew.post("{engine}/breakdown", no_start).status() == 201
+  expect chief.patch("{engine}/breakdown", `{"expected_back":"2027-03-18"}`).status() == 200
+  expect chief.delete("{engine}/breakdown").status() == 204
+  last_had(chief, "{name}-engine", "pump", "2026-03-10")
+
+  expect crew.post("{engine}/breakdown", no_start).status() == 201
+
+  wax = `{"every_days":30,"work_hours":1}`
+  for (path, body) in [
+    ("/services/wax", wax),
+    ("/bays/{name}", roomy),
+    ("/mechanics/{name}", `{}`),
+  ] {
+    expect chief.put(path, body).status() == 200
+    expect chief.delete(path).status() == 204
+    expect chief.put(path, body).status() == 200
+  }
+
+  change =
+    json.object().put("old_password", "{name}-leaver password").put("new_password", "a better one")
+  former =
+    as_user("{name}-leaver").with_login(log_in("{name}-leaver").post("/password", change.finish()))
+  expect chief.delete("/crews/{leaver}").status() == 204
+  Customer {
+    people: [chief, crew],
+    refused: [
+      (former, "/* except /login /healthz"),
+      (crew, "PUT PATCH DELETE /*"),
+      (crew, "/crews/*"),
+      (crew, "/revisions/*"),
+      (crew, "/mechanics/*"),
+      (crew, "/vehicles/:id/start"),
+      (crew, "/vehicles/:id/complete"),
+    ],
+  }
+}
+
+// It's one department, so everything is shared among those who may use a route.
+test "each route refuses those who may not use it" {
+  set_time_limit(5m)
+  access_test.run(with_server, set_up_station, [:shared("/*")])
+}
+
+// This sends thousands of generated requests, and fails if one breaks a rule, panics or gets a 500.
+test "no sequence of requests breaks a rule" (seed: request_search.Seed) {
+  set_time_limit(5m)
+  request_search.run(with_server, seed, set_up_station)
 }
