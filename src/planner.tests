@@ -1,4 +1,5 @@
 import ./samples { now_at, oil_visit, small_fleet }
+import ./fleet { Leave }
 import ./outages
 
 const now = now_at("2027-03-01T08:00")
@@ -99,4 +100,15 @@ test "a reserve that a stranded station is waiting for isn't promised to a visit
   }
 
   expect times(plan(fleet, [oil_visit("E2", "2027-03-05")], [], now)) == ["E2 03-11T10:00 late"]
+}
+
+test "leave on a weekend doesn't get in the way of work that spans it" {
+  var fleet = small_fleet()
+  saturday = samples.date("2027-03-06")
+  for _, edit mechanic in fleet.mechanics {
+    mechanic.leave = [Leave { first: saturday, last: saturday }]
+  }
+
+  planned = plan(fleet, [long_visit("E1", "2027-03-09", 7)], [], now)
+  expect safety.is_safe(fleet, planned) and times(planned) == ["E1 03-01T08:00"]
 }

@@ -16,7 +16,8 @@ pub const no_end: ShopHour = 10_000_000
 // The shop hours from `start` up to `end`, and the nights and weekends between them.
 pub data Span { start: ShopHour, end: ShopHour }
 
-pub fn Span.overlaps(self, other: Span) -> Bool { @start < other.end and other.start < @end }
+// Whether they have an hour in common. An empty span, such as a weekend, overlaps nothing.
+pub fn Span.overlaps(self, other: Span) -> Bool { max(@start, other.start) < min(@end, other.end) }
 
 pub fn Span.widened(self, hours: Int) -> Span { Span { start: @start - hours, end: @end + hours } }
 

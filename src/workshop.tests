@@ -21,7 +21,7 @@ type Step =
   | complete(Unit)
   | break_down(Unit, Days?)
   | repair(Unit)
-  | take_leave(Days)
+  | take_leave(Days, Days)
   | wait_hours(Days)
   | wait_days(Days)
 
@@ -89,8 +89,8 @@ fn take_step(edit state: State, step: Step, edit now: Now) {
       outages.break_down(edit fleet, unit.id, breakdown, now)
     }
     :repair(unit) => outages.repair(edit fleet, unit.id, now)
-    :take_leave(days) => state.mechanics.put("ada", Mechanic {
-      leave: [Leave { first: now.today, last: days_after(now, days) }],
+    :take_leave(after, days) => state.mechanics.put("ada", Mechanic {
+      leave: [Leave { first: days_after(now, after), last: days_after(now, after + days) }],
     })
     :wait_hours(hours) => now = Now(now.at + 50m * hours, Zone.new_utc())
     :wait_days(days) => now = Now(now.at + 24h * days, Zone.new_utc())
