@@ -3,7 +3,7 @@
 import time { Date }
 import ./outages { Outage }
 import ./shop_time { ShopHour }
-import ./visits { Visit }
+import ./visits { Booking, Shortage, Visit }
 
 // `planned` is in order of time.
 pub data Calendar { today: Date, outages: Map<Text, Outage>, planned: List<Visit> }
@@ -14,7 +14,9 @@ fn Calendar.taken_by(self, vehicle: Text) -> (Text?, ShopHour)? {
   if outage.cause is :breakdown(_) { (outage.stand_in, outage.free_from) } else { none }
 }
 
-pub data Move { was: Visit, now: Visit }
+// The visit at `index` in the revised calendar, with the booking or the shortage that it had
+// before.
+pub data Move { index: Size, was_booked: Booking?, was_waiting_for: Shortage? }
 
 // `because_of` are the vehicles that broke down, were repaired, or got another stand-in or
 // estimate.
@@ -37,8 +39,9 @@ pub fn revise(before: Calendar, after: Calendar, at: Moment) -> Revision? {
   if because_of.is_empty() { return none }
 
   moves = before.planned.filter_map(was => {
-    now = try after.planned.first_where(it => it.is_same_as(was))
-    if now.booking == was.booking { none } else { some(Move { was, now }) }
+    index = try after.planned.find_where(it => it.is_same_as(was))
+    if after.planned[index].booking == was.booking { return none }
+    Move { index, was_booked: was.booking, was_waiting_for: was.waiting_for }
   })
 
   Revision { at, because_of, moves, calendar: after }

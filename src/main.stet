@@ -39,7 +39,12 @@ fn main() {
   host = settings.host("HOST") else "127.0.0.1"
   port = settings.port("PORT") else 8080
   shop_zone = zone.local(system.time_zone())
-  http_config = http.Config { max_body: 65_536, staff_role: chief_role, logged_params: ["id"] }
+  http_config = http.Config {
+    max_body: 65_536,
+    cpu: 1s,  // Every change plans the calendar, which takes a quarter of this at the quotas.
+    staff_role: chief_role,
+    logged_params: ["id"],
+  }
 
   // Check the settings first, since opening the data may upgrade it, and that can't be undone.
   http_config.validate(host)

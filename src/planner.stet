@@ -46,7 +46,7 @@ fn booking_to_keep(fleet: Fleet, visit: Visit, earlier: [Visit], now: Now) -> Bo
 }
 
 // A visit that's waiting for its time. `kept` is the one that it would rather have.
-data Request { visit: Visit, choices: Choices, kept: Booking? }
+data Request { visit: Visit, choices: Frozen<Choices>, kept: Booking? }
 
 // Books the visits one after another, so the earlier ones have first choice.
 fn book_in_order(take diary: Diary, requests: [Request], now: Now) -> List<Visit> {
@@ -77,11 +77,19 @@ fn total_hours_late(visits: [Visit]) -> Int {
 // People plan around the calendar, so the good bookings of `earlier` stand. They give way to more
 // urgent visits only if that makes the calendar less late.
 pub fn plan(fleet: Fleet, wanted: [Visit], earlier: [Visit], now: Now) -> List<Visit> {
-  var requests = wanted.map(visit => Request {
-    visit,
-    choices: Choices(fleet, visit.vehicle),
-    kept: booking_to_keep(fleet, visit, earlier, now),
-  })
+  earlier_by_vehicle = earlier.group_by(it => it.vehicle)
+  var requests = List<Request>()
+  for vehicle, its_visits in wanted.group_by(it => it.vehicle) {
+    choices = Frozen.of(Choices(fleet, vehicle))
+    its_earlier = earlier_by_vehicle.get(vehicle) else []
+    for visit in its_visits {
+      requests.push(Request {
+        visit,
+        choices,
+        kept: booking_to_keep(fleet, visit, its_earlier, now),
+      })
+    }
+  }
 
   diary = Diary(fleet)
   requests.sort_by(it => (it.kept is none, it.visit.first_job().due))

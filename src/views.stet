@@ -125,9 +125,12 @@ pub fn revision_view(id: Int, revision: Revision) -> RevisionView {
     id,
     at: revision.at,
     because_of: revision.because_of,
-    moved: revision.moves.map(move => MoveView {
-      was: visit_view(move.was, today),
-      now: visit_view(move.now, today),
+    moved: revision.moves.map(move => {
+      now = revision.calendar.planned[move.index]
+      var was = copy now
+      was.booking = move.was_booked
+      was.waiting_for = move.was_waiting_for
+      MoveView { was: visit_view(was, today), now: visit_view(now, today) }
     }),
     calendar: calendar_view(revision.calendar),
   }
