@@ -60,6 +60,15 @@ pub type Refusal = unknown_service | includes_itself | is_included
 // What a service includes is fixed while another includes it. That keeps the other's list complete,
 // and rules out a cycle.
 pub fn Catalog.define(self, id: Str, given: Service) -> Service {
+  // It includes what was listed and all that those include, and nothing else.
+  claim if succeeds {
+    every name: Name {
+      result.includes.has(name) == any minor in given.includes {
+        minor == name or (@services.get(minor) is some(service) and service.includes.has(name))
+      }
+    }
+  }
+
   var includes = List<Name>()
   for minor in given.includes {
     if minor == id { fail Refusal.includes_itself }

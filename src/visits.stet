@@ -50,8 +50,25 @@ fn largest_of(catalog: Catalog, jobs: [Job]) -> List<Text> {
 // Groups a vehicle's jobs, which are in order of their due dates, into visits that aren't booked
 // yet.
 pub fn fold(catalog: Catalog, vehicle: Str, jobs: [Job], today: Date) -> List<Visit> {
+  // No job that's coming due is left out, and no visit lists a job that its work won't reset.
+  claim every job in jobs {
+    if time.days_between(today, job.due) <= horizon_days {
+      any visit in result { visit.jobs.has(job) }
+    }
+  }
+
+  claim every visit in result {
+    visit.vehicle == vehicle
+      and every job in visit.jobs { catalog.covers(visit.perform, job.service) }
+  }
+
   var visits = List<Visit>(), left = copy jobs
-  while left.first() is some(first) and time.days_between(today, first.due) <= horizon_days {
+  while left.min_by(job => job.due) is some(first)
+      and time.days_between(today, first.due) <= horizon_days {
+    invariant every job in jobs {
+      left.has(job) or any visit in visits { visit.jobs.has(job) }
+    }
+
     day = max(first.due, today)
     nearby = left.filter(job => time.days_between(day, job.due) <= days_early_allowed(job))
     perform = largest_of(catalog, nearby)
