@@ -536,3 +536,25 @@ test "no sequence of requests breaks a rule" (seed: request_search.Seed) {
   set_time_limit(5m)
   request_search.run(with_server, seed, set_up_station)
 }
+
+test "dates are those of the shop's time zone" {
+  in_hawaii = ["CHIEF_NAME=chief", "CHIEF_PASSWORD=chief password", "TZ=HST10"]
+  scenarios.run(main, settings: in_hawaii, () => {
+    expect log_in("chief").get("/calendar").text_at("today") == "2027-02-28"
+  })
+}
+
+test "a full register refuses another entry, and so does a vehicle's full schedule" {
+  with_server(() => {
+    chief = open_department()
+    for i in 3..=50 { expect chief.put("/bays/B{i}", roomy).status() == 200 }
+    expect chief.put("/bays/B51", roomy).status() == 409
+
+    done = `{"date":"2027-03-01","miles":0,"pump_hours":0}`
+    for i in 1..=33 {
+      expect chief.put("/services/S{i}", `{"every_days":365,"work_hours":1}`).status() == 200
+      expect chief.put("/vehicles/E1/services/S{i}", done).status()
+        == if i <= 32 { 200 } else { 409 }
+    }
+  })
+}
