@@ -7,6 +7,10 @@
   late unless the work ends by the due date.
 - **May a breakdown take a reserve that's already standing in at another station?** It may not, since
   that would only move the gap. It takes reserves from visits that haven't started.
+- **Is a station covered while its equipment is being moved?** It counts as covered, since the reserve
+  is there for the whole of both changeovers. No third vehicle is booked for those hours.
+- **What if a meter is replaced?** The spec doesn't say. Readings can't run backward, so the station
+  has to add the old meter's total.
 
 ## What must always hold
 1. No planned visit leaves a station without a suitable vehicle, including the time spent moving
@@ -18,3 +22,42 @@
    is never missing from the calendar.
 6. When a breakdown takes a reserve, the chief gets a revised calendar.
 7. A station's crew can report only on the vehicles at its own station, and changes nothing else.
+
+## Other rules
+**Due dates**
+- A due date is the last day on which a vehicle is within all of a service's intervals. Once a reading
+  is over one, it's the day before that reading.
+- The trend comes from the last 90 days of readings. If those span under 14 days, it reaches back to
+  the reading before. Older readings aren't kept. A meter that isn't moving gives no date.
+- A reading can't be in the future, or run backward against another day's.
+- What a service includes can't change while another service includes it.
+
+**Planning**
+- The shop works from 08:00 to 16:00, Monday to Friday, in whole hours. Enter a holiday as leave.
+- Each service's next occurrence is planned once it's due within 90 days.
+- A job joins an earlier visit if that brings it forward by at most 30 days and a quarter of its cycle.
+- A visit aims to end a week before it's due, or less for a short cycle. If there's no room it goes
+  earlier, and only then late.
+- A booking stays put unless it's no longer possible, would be late or over 30 days early, or moving
+  it for more urgent work makes the calendar less late. One that isn't started in its hour moves on.
+- One mechanic does a whole visit, and any mechanic can do any service.
+- The smallest bay and the reserve with the fewest duties are preferred. Duties match by exact name.
+- Reserves are serviced too, with no stand-in and no changeover.
+- The calendar is planned again at every change and every 15 minutes.
+
+**Visits and breakdowns**
+- The chief may start a visit at any time, if what was booked for it isn't in use. Others make way.
+- A visit holds its bay, mechanic and stand-in until it's completed, however long it runs over.
+- After a completion or a repair, the stand-in stays for the changeover's hours, day or night.
+- Completing with `performed: []` abandons a visit, and its jobs are planned again.
+- A breakdown with no estimate, or one that has passed, holds its reserve until further notice.
+- Uncovered stations get the next suitable reserve before any planned visit, the longest wait first.
+  The same goes for a station whose stand-in breaks down.
+- Repairs take no bay or mechanic on the calendar, and a vehicle in the shop can't be reported broken.
+- The chief also gets a revision when a breakdown is repaired, or its stand-in or estimate changes.
+  The latest 100 are kept.
+- An edit is refused if it would take away what an outage is using, or move a vehicle that's out.
+- Deleting a vehicle deletes its logbook and history.
+
+**Quotas:** 500 stations, 500 vehicles, 50 bays, 100 mechanics, 100 services, 5,000 crew accounts, and
+32 services for a vehicle. Each is refused with 409 beyond that.
