@@ -558,3 +558,76 @@ test "a full register refuses another entry, and so does a vehicle's full schedu
     }
   })
 }
+
+// E1 is due a service of 24 hours on Friday, 03-05.
+fn with_annual_due() -> TestClient {
+  chief = open_department()
+  expect chief.put("/services/annual", `{"every_days":365,"work_hours":24}`).status() == 200
+  last_had(chief, "E1", "annual", "2026-03-05")
+  chief
+}
+
+// Ada works on it from 11:00 on Monday until 11:00 on Thursday, and R1 stands in.
+fn with_annual_started() -> TestClient {
+  chief = with_annual_due()
+  started = chief.post("/vehicles/E1/start", "")
+  expect started.text_at("booking.mechanic") == "ada"
+    and started.text_at("booking.stand_in") == "R1"
+  expect work_ends(chief, "in_shop.0") == "03-04T11:00"
+  chief
+}
+
+// When the work ends for the visit at that place in the calendar, and whether it's flagged.
+fn work_ends(chief: TestClient, visit: Str) -> Text {
+  calendar = chief.get("/calendar")
+  flag = if calendar.json_at("{visit}.late") == "true" { " late" } else { "" }
+  "{calendar.text_at("{visit}.booking.work_ends")[5..16]}{flag}"
+}
+
+fn set_leave(chief: TestClient, mechanic: Str, first: Str, last: Str) {
+  leave = json.object().put("first", "2027-{first}").put("last", "2027-{last}").finish()
+  expect chief.put("/mechanics/{mechanic}", "\{\"leave\":[{leave}]}").status() == 200
+}
+
+test "leave during a visit puts off its end and flags it, until the leave is taken off" {
+  with_server(() => {
+    chief = with_annual_started()
+    set_leave(chief, "ada", "03-02", "03-03")
+    expect work_ends(chief, "in_shop.0") == "03-08T11:00 late"
+    expect chief.get("/calendar").text_at("in_shop.0.booking.back_in_service")
+      == "2027-03-08T13:00:00"
+
+    set_leave(chief, "ada", "03-02", "03-02")
+    expect work_ends(chief, "in_shop.0") == "03-05T11:00"
+    expect chief.put("/mechanics/ada", `{}`).status() == 200
+    expect work_ends(chief, "in_shop.0") == "03-04T11:00"
+
+    set_leave(chief, "bo", "03-02", "03-03")
+    set_leave(chief, "ada", "03-05", "03-31")
+    expect work_ends(chief, "in_shop.0") == "03-04T11:00"
+  })
+}
+
+test "leave during a visit holds its stand-in, so the next engine waits" {
+  with_server(() => {
+    chief = with_annual_started()
+    last_had(chief, "E2", "annual", "2026-03-12")
+    set_leave(chief, "ada", "03-02", "03-03")
+    calendar = chief.get("/calendar")
+    expect calendar.text_at("planned.0.booking.changeover_starts") == "2027-03-08T13:00:00"
+    expect calendar.text_at("planned.0.booking.stand_in") == "R1"
+    expect work_ends(chief, "planned.0") == "03-11T15:00"
+  })
+}
+
+test "work that runs over into leave waits for its mechanic, but can still be completed" {
+  with_server(() => {
+    chief = with_annual_started()
+    set_leave(chief, "ada", "03-05", "03-09")
+    wait(4 * day + 80m)
+    expect work_ends(chief, "in_shop.0") == "03-10T09:00 late"
+
+    expect chief.post("/vehicles/E1/complete", meters).status() == 200
+    expect chief.get("/vehicles/E1/history").json_at("visits.0.late") == "false"
+  })
+}
