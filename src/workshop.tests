@@ -4,6 +4,7 @@ import ./fleet { Leave, Mechanic, Vehicle }
 import ./logbook { Logbook, Reading }
 import ./outages { Breakdown }
 import ./samples { engine, now_at, small_fleet, tall }
+import ./services { Service }
 
 table Unit     | id: Str {
   north_engine | "E1"
@@ -126,6 +127,29 @@ fn expect_nothing_is_held_back(state: State, now: Now) {
   }
 }
 
+// Walks through each visit's hours, and counts those in which its mechanic is at the shop.
+fn expect_no_work_is_done_on_leave(state: State, now: Now) {
+  fleet = state.fleet()
+  for visit in state.planned() + fleet.outages.filter_map((id, outage) => outage.visit(id)) {
+    booking = visit.booking else continue
+    leave = fleet.mechanics[booking.mechanic].leave
+    var end = booking.work.start
+    var left = visit.perform.sum(id => state.catalog().service(id).work_hours)
+    loop {
+      day = shop_time.starts_at(end).date
+      is_at_work = not leave.any(it => it.first <= day <= it.last)
+      if is_at_work { left -= 1 }
+      end += 1
+      if is_at_work and left <= 0 and end > now.hour { break }
+    }
+
+    expect booking.work.end == end
+    expect booking.away.end == end + fleet.vehicles[visit.vehicle].changeover_hours()
+    done_on = shop_time.ends_at(end).date
+    expect visit.is_late(now.today) == visit.jobs.any(job => job.due < done_on)
+  }
+}
+
 test "whatever happens, the calendar is safe and complete" (stagger: Days, steps: List<Step>) {
   set_time_limit(120s)
   var now = now_at("2027-03-01T08:00"), state = department(now, stagger)
@@ -137,5 +161,45 @@ test "whatever happens, the calendar is safe and complete" (stagger: Days, steps
     expect safety.is_safe(state.fleet(), state.planned())
     expect_no_job_is_missing(state, now)
     expect_nothing_is_held_back(state, now)
+    expect_no_work_is_done_on_leave(state, now)
+  }
+}
+
+// Some hours pass, and then the leave is replaced. Each is a first day, counted from the Friday
+// before the visit starts, and a length. They may overlap, be out of order or lie in the past.
+data LeaveEdit { after_hours: u8, leave: List<(Days, Days)> } where leave.size <= 3
+type LeaveEdits = List<LeaveEdit> where it.size <= 6
+
+test "however its mechanic's leave changes, a visit under way gets all of its hours" (
+  unit: Unit,
+  work_hours: Days,
+  edits: LeaveEdits,
+) {
+  set_time_limit(120s)
+  began = now_at("2027-03-01T08:00")
+  var now = began, state = department(now, 0)
+  state.services.put("oil", Service { every_days: 180, work_hours: 1 + 3 * work_hours })
+  replan(edit state, Calendar { today: now.today, outages: Map(), planned: [] }, now)
+  var fleet = state.fleet()
+  visit = state.next_visit(unit.id) else panic("its oil is due")
+  booking = visit.booking else panic("nothing is broken down")
+  outages.start_visit(edit fleet, visit, booking, now)
+  state.set_outages(fleet.outages)
+
+  for LeaveEdit { after_hours, leave } in edits {
+    now = Now(now.at + 20m * after_hours, Zone.new_utc())
+    replan(edit state, state.calendar(now.today), now)
+    expect_no_work_is_done_on_leave(state, now)
+
+    state.mechanics.put(booking.mechanic, Mechanic {
+      leave: leave.map(((first, days)) => Leave {
+        first: days_after(began, first - 3),
+        last: days_after(began, first - 3 + days / 3),
+      }),
+    })
+
+    replan(edit state, state.calendar(now.today), now)
+    expect_no_work_is_done_on_leave(state, now)
+    expect safety.is_safe(state.fleet(), state.planned())
   }
 }
