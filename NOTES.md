@@ -22,6 +22,8 @@
    is never missing from the calendar.
 6. When a breakdown takes a reserve, the chief gets a revised calendar.
 7. A station's crew can report only on the vehicles at its own station, and changes nothing else.
+8. The calendar never counts on work from a mechanic who's on leave, and a visit that leave pushes
+   past its due date is flagged as soon as the leave is entered.
 
 ## Other rules
 **Due dates**
@@ -48,6 +50,11 @@
 **Visits and breakdowns**
 - The chief may start a visit at any time, if what was booked for it isn't in use. Others make way.
 - A visit holds its bay, mechanic and stand-in until it's completed, however long it runs over.
+- A visit can't be planned or started across its mechanic's leave. Leave is accepted once it's under
+  way, and it keeps its mechanic. The work then ends when the mechanic has had all of its hours since
+  `work_starts`, by the leave as it now stands, and the changeover back follows.
+- Work that has run over is taken to need this hour, or the first after its mechanic's leave. The
+  chief can complete a visit at any time, and the history's flag goes by that day.
 - After a completion or a repair, the stand-in stays for the changeover's hours, day or night.
 - Completing with `performed: []` abandons a visit, and its jobs are planned again.
 - A breakdown with no estimate, or one that has passed, holds its reserve until further notice.

@@ -16,11 +16,7 @@ pub fn Diary.new(fleet: Fleet) -> Diary {
   var diary = Diary {
     vehicles: Map.of(fleet.vehicles.keys(), id => (id, Timeline())),
     bays: Map.of(fleet.bays.keys(), id => (id, Timeline())),
-    mechanics: Map.of(fleet.mechanics.keys(), id => (id, Timeline())),
-  }
-
-  for id, mechanic in fleet.mechanics {
-    for leave in mechanic.leave { diary.mechanics[id].block(leave.hours()) }
+    mechanics: Map.of(fleet.mechanics.keys(), id => (id, fleet.mechanics[id].time_off())),
   }
 
   // An outage holds things from the start of time, in case the clock is set back.

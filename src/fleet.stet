@@ -3,6 +3,7 @@ import json { Json }
 import time { Date }
 import ./outages { Outage }
 import ./shop_time { Span }
+import ./timeline { Timeline }
 
 // The department's own short name for something, such as "E12", "bay-2" or "pump".
 pub type Name = Text where is_name(it), "must be 1 to 32 letters, digits, - or _"
@@ -44,6 +45,12 @@ pub data Mechanic is Json { leave: Leaves = [] }
 
 pub fn Mechanic.is_on_leave(self, span: Span) -> Bool {
   @leave.any(it => it.hours().overlaps(span))
+}
+
+pub fn Mechanic.time_off(self) -> Timeline {
+  var timeline = Timeline()
+  for leave in @leave { timeline.block(leave.hours()) }
+  timeline
 }
 
 // The kinds of work that a vehicle can do, such as "pump" and "ladder".

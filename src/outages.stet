@@ -1,13 +1,38 @@
 // Vehicles that are out of service right now. Planned visits can move, but these are facts.
 import time { Date }
-import ./fleet { Fleet, Vehicle }
+import ./fleet { Fleet, Mechanic, Vehicle }
 import ./services { Catalog }
 import ./shop_time { Now, ShopHour, Span, no_end }
 import ./visits { Booking, Jobs, Visit }
 import ./wear { Job }
 
-// A visit that has started. `work` grows if it runs over.
-pub data InShop { jobs: Jobs, perform: List<Text>, bay: Text, mechanic: Text, work: Span }
+// A visit that has started. `work` is longer than its `work_hours` if its mechanic has leave, or if
+// it runs over. The first release didn't save `work_hours`, so its visits have none until they're
+// next planned around.
+pub data InShop {
+  jobs: Jobs,
+  perform: List<Text>,
+  bay: Text,
+  mechanic: Text,
+  work: Span,
+  work_hours: Int? = none,
+}
+
+// The first release stretched `work` only when it ran over, and only to the end of that hour. If it
+// may have, the catalog is all that's left to say how long the work was.
+pub fn InShop.recover_work_hours(edit self, catalog: Catalog, now: Now) {
+  if @work_hours is not none { return }
+  booked = @work.end - @work.start
+  listed = @perform.sum(id => catalog.services.get(id)?.work_hours else booked)
+  @work_hours = if @work.end > now.hour + 1 { booked } else { min(booked, listed) }
+}
+
+// The work ends when its mechanic has had all of its hours, by the leave as it now stands. Work
+// that has run over is taken to need this hour, or else the first in which the mechanic is back.
+fn expected_end(start: ShopHour, work_hours: Int, mechanic: Mechanic, now: Now) -> ShopHour {
+  time_off = mechanic.time_off()
+  max(time_off.end_of_free_hours(start, work_hours), time_off.end_of_free_hours(now.hour, 1))
+}
 
 // Takes the jobs that this work will reset out of `jobs`, with their due dates as they now stand.
 // If the vehicle no longer needs any of them, the visit is still shown with those that it had.
@@ -38,7 +63,7 @@ pub fn Outage.leaves_station_uncovered(self) -> Bool { @station is not none and 
 
 // The visit that's under way, as it now stands.
 pub fn Outage.visit(self, vehicle: Str) -> Visit? {
-  InShop { jobs, perform, bay, mechanic, work } = try @in_shop()
+  InShop { jobs, perform, bay, mechanic, work, .. } = try @in_shop()
   away = Span { start: @since.hour, end: @free_from }
   booking = Booking { bay, mechanic, stand_in: @stand_in, work, away }
   Visit { vehicle, jobs, perform, work_hours: work.end - work.start, booking }
@@ -54,16 +79,15 @@ pub type Refusal =
   | not_broken_down
   | in_the_past
 
-// Brings the outages up to date with the time, and lends idle reserves to the stations that need
-// one.
+// Brings the outages up to date with the time and the mechanics' leave, and lends idle reserves to
+// the stations that need one.
 pub fn settle(edit fleet: Fleet, now: Now) {
   fleet.outages.retain((_, outage) => outage.cause is not :returning(until) or now.at < until)
   for _, edit outage in fleet.outages {
-    // Work that has run over is taken to need the rest of this hour.
-    if edit outage.cause is :service(in_shop) and in_shop.work.end <= now.hour {
-      overrun = now.hour + 1 - in_shop.work.end
-      in_shop.work.end += overrun
-      outage.free_from += overrun
+    if edit outage.cause is :service(in_shop) and in_shop.work_hours is some(hours) {
+      end = expected_end(in_shop.work.start, hours, fleet.mechanics[in_shop.mechanic], now)
+      outage.free_from += end - in_shop.work.end  // The changeover back follows the work.
+      in_shop.work.end = end
     }
 
     // Once an estimate has passed, nothing says when the stand-in will be free.
@@ -113,6 +137,7 @@ pub fn start_visit(edit fleet: Fleet, visit: Visit, booked: Booking, now: Now) {
     bay: booked.bay,
     mechanic: booked.mechanic,
     work,
+    work_hours: visit.work_hours,
   }
 
   fleet.outages[visit.vehicle] = Outage {

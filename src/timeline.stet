@@ -17,6 +17,17 @@ pub fn Timeline.first_gap(self, from: ShopHour, length: Int) -> ShopHour {
   start
 }
 
+// When something ends that starts at `from` and takes `length` free hours, stopping for busy ones.
+pub fn Timeline.end_of_free_hours(self, from: ShopHour, length: Int) -> ShopHour {
+  var end = from + length
+  for span in @busy[@busy.partition_point(it => it.end <= from)..] {
+    if end <= span.start { break }
+    end += span.end - max(span.start, from)
+  }
+
+  end
+}
+
 pub fn Timeline.is_free(self, span: Span) -> Bool {
   @first_gap(span.start, span.end - span.start) == span.start
 }

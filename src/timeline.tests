@@ -17,4 +17,8 @@ test "a timeline agrees with a plain set of busy hours" (
   while busy.any(hour => gap <= hour < gap + wanted) { gap += 1 }
   expect timeline.first_gap(from, wanted) == gap
   expect timeline.is_free(Span { start: from, end: from + wanted }) == (gap == from)
+
+  var end: Int = from + wanted
+  while end - from - busy.count(hour => from <= hour < end) < wanted { end += 1 }
+  expect timeline.end_of_free_hours(from, wanted) == end
 }

@@ -48,8 +48,12 @@ pub fn replan_regularly() {
 // `before` is the calendar as it was when this change began.
 fn replan(edit state: State, before: Calendar, now: Now) {
   var fleet = state.fleet(), wanted = List<Visit>()
-  outages.settle(edit fleet, now)
   catalog = state.catalog()
+  for _, edit outage in fleet.outages {
+    if edit outage.cause is :service(in_shop) { in_shop.recover_work_hours(catalog, now) }
+  }
+
+  outages.settle(edit fleet, now)
   for row in state.logbooks.all() {
     vehicle = row.key()
     var jobs = wear.project(catalog, row.value())

@@ -5,6 +5,8 @@ import ./logbook { Logbook, Reading }
 import ./outages { Breakdown }
 import ./samples { engine, now_at, small_fleet, tall }
 import ./services { Service }
+import ./shop_time { Span }
+import ./visits { Booking }
 
 table Unit     | id: Str {
   north_engine | "E1"
@@ -202,4 +204,25 @@ test "however its mechanic's leave changes, a visit under way gets all of its ho
     expect_no_work_is_done_on_leave(state, now)
     expect safety.is_safe(state.fleet(), state.planned())
   }
+}
+
+test "a visit that the first release saved gets its hours, even if it had run over" {
+  began = now_at("2027-03-01T08:00")
+  var state = department(began, 0), fleet = state.fleet()
+  work = Span { start: began.hour + 2, end: began.hour + 5 }
+  booking = Booking { bay: "B1", mechanic: "ada", stand_in: "R1", work, away: work.widened(2) }
+  outages.start_visit(edit fleet, samples.oil_visit("E1", "2027-03-03"), booking, began)
+
+  // Before it runs over, the catalog isn't needed, so it may have changed.
+  (time, listed_hours) = each(("2027-03-01T09:00", 1), ("2027-03-02T11:00", 3))
+  now = now_at(time)
+  outages.settle(edit fleet, now)
+  if edit fleet.outages["E1"].cause is :service(in_shop) { in_shop.work_hours = none }
+  state.set_outages(fleet.outages)
+  state.services.put("oil", Service { every_days: 180, work_hours: listed_hours })
+
+  leave = Leave { first: began.today, last: days_after(began, 1) }
+  state.mechanics.put("ada", Mechanic { leave: [leave] })
+  replan(edit state, state.calendar(now.today), now)
+  expect state.outages.get("E1")?.in_shop()?.work.end == now_at("2027-03-03T11:00").hour
 }
