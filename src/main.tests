@@ -631,3 +631,54 @@ test "work that runs over into leave waits for its mechanic, but can still be co
     expect chief.get("/vehicles/E1/history").json_at("visits.0.late") == "false"
   })
 }
+
+// Each planned visit's vehicle, its stand-in, and when its work ends.
+fn planned_visits(chief: TestClient) -> List<Text> {
+  calendar = json.parse(chief.get("/calendar").body)
+  var found = List<Text>()
+  for visit in calendar.at("planned").items() {
+    cover = visit.at("booking").at("stand_in").opt_text().map(id => " with {id}") else ""
+    found.push("{visit.at("vehicle").text()}{cover} {work_ends(chief, "planned.{found.size}")}")
+  }
+
+  found
+}
+
+test "an engine gets the other reserve, so that its own can be serviced on time" {
+  with_server(() => {
+    chief = with_annual_due()
+    expect chief.put("/vehicles/R2", reserve_json()).status() == 200
+    last_had(chief, "R1", "annual", "2026-03-05")
+    expect planned_visits(chief) == ["E1 with R2 03-04T11:00", "R1 03-04T09:00"]
+  })
+}
+
+test "an engine gets the other reserve, when a small station can only take its own" {
+  with_server(() => {
+    chief = with_annual_due()
+    expect chief.put("/stations/south", roomy.replace("400", "300")).status() == 200
+    expect chief.put("/vehicles/R2", reserve_json().replace("300", "380")).status() == 200
+    last_had(chief, "E2", "annual", "2026-03-05")
+    expect planned_visits(chief) == ["E1 with R2 03-04T11:00", "E2 with R1 03-04T11:00"]
+  })
+}
+
+test "a stand-in that's at its station isn't swapped, even if its own service is then late" {
+  with_server(() => {
+    chief = with_annual_started()
+    expect chief.put("/vehicles/R2", reserve_json()).status() == 200
+    last_had(chief, "R1", "annual", "2026-03-05")
+    calendar = chief.get("/calendar")
+    expect calendar.text_at("in_shop.0.booking.stand_in") == "R1"
+    expect calendar.text_at("planned.0.booking.work_starts") == "2027-03-04T13:00:00"
+    expect planned_visits(chief) == ["R1 03-09T13:00 late"]
+  })
+}
+
+test "with no other reserve, one of two engines is late" {
+  with_server(() => {
+    chief = with_annual_due()
+    last_had(chief, "E2", "annual", "2026-03-05")
+    expect planned_visits(chief) == ["E1 with R1 03-04T11:00", "E2 with R1 03-09T15:00 late"]
+  })
+}
