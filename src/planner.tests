@@ -1,5 +1,8 @@
-import ./samples { now_at, oil_visit, small_fleet }
-import ./fleet { Leave }
+import random { Rng }
+import time { Date }
+import ./samples { now_at, oil_visit, small_fleet, standard, tall }
+import ./fleet { Bay, Leave, Mechanic, Posting, Vehicle }
+import ./lateness { needlessly_late }
 import ./outages
 
 const now = now_at("2027-03-01T08:00")
@@ -111,4 +114,72 @@ test "leave on a weekend doesn't get in the way of work that spans it" {
 
   planned = plan(fleet, [long_visit("E1", "2027-03-09", 7)], [], now)
   expect safety.is_safe(fleet, planned) and times(planned) == ["E1 03-01T08:00"]
+}
+
+// Six engines and four reserves, of mixed sizes and duties, with some leave and perhaps a
+// breakdown.
+fn drawn_fleet(edit rng: Rng) -> Fleet {
+  var fleet = small_fleet()
+  for i in 1..=6 {
+    fleet.vehicles["E{i}"] = Vehicle {
+      size: standard,
+      duties: [if rng.below(4) == 0 { "ladder" } else { "pump" }],
+      posting: Posting {
+        station: if rng.below(2) == 0 { "north" } else { "south" },
+        changeover_hours: 1 + rng.below(3),
+      },
+    }
+  }
+
+  for i in 1..=4 {
+    fleet.vehicles["R{i}"] = Vehicle {
+      size: if rng.below(3) == 0 { tall } else { standard },
+      duties: if rng.below(2) == 0 { ["pump", "ladder"] } else { ["pump"] },
+    }
+  }
+
+  for i in 0..rng.below(4) {
+    day_off = days_from_now(rng.below(10))
+    fleet.bays["bay-{i}"] = Bay { max_size: tall }
+    fleet.mechanics["M{i}"] = Mechanic { leave: [Leave { first: day_off, last: day_off }] }
+  }
+
+  if rng.below(2) == 0 {
+    breakdown = outages.Breakdown {
+      problem: "no start",
+      expected_back: days_from_now(rng.below(4)),
+    }
+
+    outages.break_down(edit fleet, fleet.vehicles.keys()[rng.below(10)], breakdown, now)
+  }
+
+  fleet
+}
+
+fn days_from_now(days: Int) -> Date { now.today.plus_days(days) else panic("that's a date") }
+
+// Each vehicle has a visit that's due within about a week.
+fn drawn_visits(edit rng: Rng, fleet: Fleet) -> List<Visit> {
+  var wanted = List<Visit>()
+  for id in fleet.vehicles.keys() {
+    due = days_from_now(rng.below(10))
+    wanted.push(Visit { ..oil_visit(id, "{due}"), work_hours: 1 + rng.below(20) })
+  }
+
+  rng.shuffle(edit wanted)
+  wanted
+}
+
+test "no visit is late when handing others to free reserves would put it on time" (seed: u32) {
+  set_time_limit(120s)
+  var rng = random.new(seed), planned = List<Visit>()
+  fleet = drawn_fleet(edit rng)
+  wanted = drawn_visits(edit rng, fleet)
+
+  // They come due a few at a time, so that some have bookings to keep.
+  for count in [4, 7, 10] {
+    planned = plan(fleet, wanted[..count], planned, now)
+    expect planned.size == count and safety.is_safe(fleet, planned)
+    expect needlessly_late(fleet, planned, now) is none
+  }
 }
