@@ -24,6 +24,7 @@
 7. A station's crew can report only on the vehicles at its own station, and changes nothing else.
 8. The calendar never counts on work from a mechanic who's on leave, and a visit that leave pushes
    past its due date is flagged as soon as the leave is entered.
+9. No visit is late when handing planned visits to other free, suitable reserves would put it on time.
 
 ## Other rules
 **Due dates**
@@ -42,6 +43,10 @@
   earlier, and only then late.
 - A booking stays put unless it's no longer possible, would be late or over 30 days early, or moving
   it for more urgent work makes the calendar less late. One that isn't started in its hour moves on.
+- If a late visit needs a reserve, as its stand-in or to service it, the planned visits that have that
+  reserve are handed to others, provided that each has a suitable one that's free for its whole
+  booking, changeovers included. This comes before staying put, and before the fewest duties. A
+  stand-in that's already at a station is never swapped.
 - One mechanic does a whole visit, and any mechanic can do any service.
 - The smallest bay and the reserve with the fewest duties are preferred. Duties match by exact name.
 - Reserves are serviced too, with no stand-in and no changeover.

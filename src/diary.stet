@@ -55,6 +55,12 @@ pub fn Diary.book(edit self, vehicle: Str, booking: Booking) {
   if booking.stand_in is some(id) { @vehicles[id].block(booking.away) }
 }
 
+pub fn Diary.hold(edit self, vehicle: Str, span: Span) { @vehicles[vehicle].block(span) }
+
+pub fn Diary.first_free(self, vehicles: [Text], span: Span) -> Text? {
+  vehicles.first_where(id => @vehicles[id].is_free(span))
+}
+
 // What could serve a vehicle's visit, in order of preference. A reserve has no `stand_ins`.
 pub data Choices {
   changeover_hours: Int,
@@ -93,8 +99,19 @@ fn best_offer(timelines: Map<Text, Timeline>, ids: [Text], wanted: Span) -> Offe
 
 // The first booking for which the vehicle leaves its station at `from` or later.
 pub fn Diary.first_booking(self, visit: Visit, choices: Choices, from: ShopHour) -> Booking {
+  @first_booking_by(Int.max_value(), visit, choices, from) else panic("nothing ends after that")
+}
+
+// The same, or none if its work would end after `deadline`.
+pub fn Diary.first_booking_by(
+  self,
+  deadline: ShopHour,
+  visit: Visit,
+  choices: Choices,
+  from: ShopHour,
+) -> Booking? {
   var start = from + choices.changeover_hours
-  loop {
+  while start + visit.work_hours <= deadline {
     work = Span { start, end: start + visit.work_hours }
     away = work.widened(choices.changeover_hours)
     own = best_offer(@vehicles, [visit.vehicle], away) else fail Shortage.repair
@@ -120,4 +137,6 @@ pub fn Diary.first_booking(self, visit: Visit, choices: Choices, from: ShopHour)
     // Nothing before the longest of the delays can suit them all.
     start += delay
   }
+
+  none
 }

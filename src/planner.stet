@@ -1,6 +1,7 @@
 // Gives each visit a time. It's a heuristic: safety.stet decides whether what it proposes is saved.
 import ./diary { Choices, Diary }
 import ./fleet { Fleet }
+import ./handovers { Draft }
 import ./safety
 import ./shop_time { Now, ShopHour, hours_a_day }
 import ./visits { Booking, Visit, days_early_allowed, max_days_early }
@@ -21,15 +22,18 @@ fn hours_late(visit: Visit, booking: Booking) -> Int {
   max(booking.work.end - days_before_due(visit, 0), 0)
 }
 
-// A time shortly before the due date if there's one, or else the first that's free.
-fn find_booking(diary: Diary, visit: Visit, choices: Choices, now: Now) -> Booking {
+// The hours from which to look for a time shortly before the due date, best first.
+fn preferred_starts(visit: Visit, choices: Choices, now: Now) -> List<ShopHour> {
   aim = days_before_due(visit, min(margin_days, days_early_allowed(visit.first_job())))
   morning = (aim - visit.work_hours - choices.changeover_hours).floor_div(hours_a_day) * hours_a_day
-  for days in look_back_days {
-    from = morning - days * hours_a_day
-    if from <= now.hour { break }
-    booking = diary.first_booking(visit, choices, from)
-    if hours_late(visit, booking) == 0 { return booking }
+  look_back_days.map(days => morning - days * hours_a_day).filter(from => from > now.hour)
+}
+
+// A time shortly before the due date if there's one, or else the first that's free.
+fn find_booking(diary: Diary, visit: Visit, choices: Choices, now: Now) -> Booking {
+  deadline = days_before_due(visit, 0)
+  for from in preferred_starts(visit, choices, now) {
+    if diary.first_booking_by(deadline, visit, choices, from) is some(booking) { return booking }
   }
 
   diary.first_booking(visit, choices, now.hour)
@@ -68,14 +72,78 @@ fn book_in_order(take diary: Diary, requests: [Request], now: Now) -> List<Visit
   booked
 }
 
+// A booking that isn't late. If it takes handovers to free a reserve for one, this makes them.
+fn make_room(edit draft: Draft, visit: Visit, choices: Choices, now: Now) -> Booking? {
+  deadline = days_before_due(visit, 0)
+
+  // In a shop that's overloaded, this one search rules out most visits.
+  if draft.hopeful.first_booking_by(deadline, visit, choices, now.hour) is none { return none }
+
+  for start in preferred_starts(visit, choices, now) + [now.hour] {
+    var from = start
+    while draft.hopeful.first_booking_by(deadline, visit, choices, from) is some(booking) {
+      if draft.free_up(booking.stand_in else visit.vehicle, booking.away) { return booking }
+      from = booking.away.start
+    }
+  }
+
+  none
+}
+
+// Books the late visits again in order, around those that are on time, which keep their times.
+// `booked` has a visit for each request. Returns whether any has stopped being late.
+fn rebook_late(diary: Diary, requests: [Request], edit booked: List<Visit>, now: Now) -> Bool {
+  var draft = Draft(diary), has_gained = false
+  for i, visit in booked {
+    if visit.booking is some(booking) and hours_late(visit, booking) == 0 {
+      draft.book(i, visit.vehicle, booking, requests[i].choices)
+    }
+  }
+
+  for i, request in requests {
+    Request { visit, choices, .. } = request
+    var booking = booked[i].booking else continue
+    if hours_late(visit, booking) == 0 { continue }
+    {
+      if make_room(edit draft, visit, choices, now) is some(on_time) {
+        booking = on_time
+        has_gained = true
+      } else if has_gained {
+        // Its time may have been taken, or a sooner one freed.
+        booking = draft.diary.first_booking(visit, choices, now.hour)
+      }
+    } catch shortage {
+      booked[i] = Visit { ..visit, waiting_for: shortage }
+      continue
+    }
+
+    draft.book(i, visit.vehicle, booking, choices)
+  }
+
+  for i, booking in draft.bookings { booked[i].booking = booking }
+  has_gained
+}
+
+// Leaves no visit late that handovers would put on time. Each that's put on time can open the way
+// for another, so it goes on until none is.
+fn book_all(diary: Diary, requests: [Request], now: Now) -> List<Visit> {
+  var booked = book_in_order(diary, requests, now)
+  while total_hours_late(booked) > 0 {
+    if not rebook_late(diary, requests, edit booked, now) { break }
+  }
+
+  booked
+}
+
 fn total_hours_late(visits: [Visit]) -> Int {
   visits.sum(visit => if visit.booking is some(booking) { hours_late(visit, booking) } else { 0 })
 }
 
 // Returns each of `wanted` with a booking, or else with what it's waiting for.
 //
-// People plan around the calendar, so the good bookings of `earlier` stand. They give way to more
-// urgent visits only if that makes the calendar less late.
+// People plan around the calendar, so the good bookings of `earlier` stand. They take another
+// stand-in if that puts a late visit on time, and give way to more urgent visits only if that makes
+// the calendar less late.
 pub fn plan(fleet: Fleet, wanted: [Visit], earlier: [Visit], now: Now) -> List<Visit> {
   earlier_by_vehicle = earlier.group_by(it => it.vehicle)
   var requests = List<Request>()
@@ -93,10 +161,10 @@ pub fn plan(fleet: Fleet, wanted: [Visit], earlier: [Visit], now: Now) -> List<V
 
   diary = Diary(fleet)
   requests.sort_by(it => (it.kept is none, it.visit.first_job().due))
-  var best = book_in_order(diary, requests, now)
+  var best = book_all(diary, requests, now)
   if total_hours_late(best) > 0 {
     requests.sort_by(it => it.visit.first_job().due)
-    urgent_first = book_in_order(diary, requests, now)
+    urgent_first = book_all(diary, requests, now)
     if total_hours_late(urgent_first) < total_hours_late(best) { best = urgent_first }
   }
 
