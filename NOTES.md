@@ -1,16 +1,7 @@
 # Notes
 
 ## Open questions
-- **How should the chief get a revised calendar?** The spec names no channel. Revisions are saved in
-  an inbox that the chief reads over HTTP, and nothing is mailed or pushed.
-- **Is a visit late if it starts on its due date and ends after it?** The safer reading is used: it's
-  late unless the work ends by the due date.
-- **May a breakdown take a reserve that's already standing in at another station?** It may not, since
-  that would only move the gap. It takes reserves from visits that haven't started.
-- **Is a station covered while its equipment is being moved?** It counts as covered, since the reserve
-  is there for the whole of both changeovers. No third vehicle is booked for those hours.
-- **What if a meter is replaced?** The spec doesn't say. Readings can't run backward, so the station
-  has to add the old meter's total.
+None.
 
 ## What must always hold
 1. No planned visit leaves a station without a suitable vehicle, including the time spent moving
@@ -32,11 +23,15 @@
   is over one, it's the day before that reading.
 - The trend comes from the last 90 days of readings. If those span under 14 days, it reaches back to
   the reading before. Older readings aren't kept. A meter that isn't moving gives no date.
-- A reading can't be in the future, or run backward against another day's.
+- A reading can't be in the future, or run backward against another day's. A replaced meter has no
+  support, so the station has to add the old meter's total.
 - What a service includes can't change while another service includes it.
 
 **Planning**
 - The shop works from 08:00 to 16:00, Monday to Friday, in whole hours. Enter a holiday as leave.
+- A visit is late unless its work ends by the due date.
+- A station counts as covered during both changeovers, since the reserve is there for the whole of
+  them. No third vehicle is booked for those hours.
 - Each service's next occurrence is planned once it's due within 90 days.
 - A job joins an earlier visit if that brings it forward by at most 30 days and a quarter of its cycle.
 - A visit aims to end a week before it's due, or less for a short cycle. If there's no room it goes
@@ -62,10 +57,12 @@
   chief can complete a visit at any time, and the history's flag goes by that day.
 - After a completion or a repair, the stand-in stays for the changeover's hours, day or night.
 - Completing with `performed: []` abandons a visit, and its jobs are planned again.
+- A breakdown takes a reserve from visits that haven't started, and never from another station.
 - A breakdown with no estimate, or one that has passed, holds its reserve until further notice.
 - Uncovered stations get the next suitable reserve before any planned visit, the longest wait first.
   The same goes for a station whose stand-in breaks down.
 - Repairs take no bay or mechanic on the calendar, and a vehicle in the shop can't be reported broken.
+- Revised calendars go to an inbox that the chief reads over HTTP. Nothing is mailed or pushed.
 - The chief also gets a revision when a breakdown is repaired, or its stand-in or estimate changes.
   The latest 100 are kept.
 - An edit is refused if it would take away what an outage is using, or move a vehicle that's out.
