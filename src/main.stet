@@ -41,7 +41,7 @@ fn main() {
   shop_zone = zone.local(system.time_zone())
   http_config = http.Config {
     max_body: 65_536,
-    cpu: 1s,  // Every change plans the calendar, which takes a quarter of this at the quotas.
+    cpu: 1s,  // Every change plans the calendar, which takes a third of this at the quotas.
     staff_role: chief_role,
     logged_params: ["id"],
   }
