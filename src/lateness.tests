@@ -4,16 +4,45 @@
 import ./fleet { Fleet }
 import ./outages
 import ./safety
-import ./shop_time { Now, Span }
+import ./shop_time { Now, ShopHour, Span, no_end }
 import ./visits { Booking, Visit }
 
-// A reserve that a stranded station may be waiting for doesn't count as free.
-fn is_spoken_for(fleet: Fleet, id: Text) -> Bool {
-  outages.uncovered(fleet).any(it => fleet.can_stand_in(fleet.vehicles[id], fleet.vehicles[it]))
+// The hour until which each reserve will be at a station. To see which one each stranded station
+// will get, this ends the outages in turn, as they're expected to, and lends reserves for real.
+fn lent_until(take fleet: Fleet, now: Now) -> Map<Text, ShopHour> {
+  var until = Map<Text, ShopHour>()
+  loop {
+    for _, outage in fleet.outages {
+      if outage.stand_in is some(id) { until[id] = outage.free_from }
+    }
+
+    hour = fleet.outages.map((_, outage) => outage.free_from).min() else no_end
+    if hour == no_end { return until }
+    fleet.outages.retain((_, outage) => outage.free_from > hour)
+    outages.settle(edit fleet, now)
+  }
+}
+
+fn needs_lent_reserve(visit: Visit, until: Map<Text, ShopHour>) -> Bool {
+  booking = visit.booking else return false
+  until.get(booking.stand_in else visit.vehicle) is some(hour) and booking.away.start < hour
+}
+
+// Whether a visit counts on a reserve that a stranded station will have by then.
+pub fn jumps_the_queue(fleet: Fleet, planned: [Visit], now: Now) -> Bool {
+  until = lent_until(fleet, now)
+  planned.any(visit => needs_lent_reserve(visit, until))
 }
 
 // Whether `moved` fits among `others`, once those that have its reserve have been given another.
-fn fits_after_handovers(fleet: Fleet, moved: Visit, others: [Visit], reserves: [Text]) -> Bool {
+fn fits_after_handovers(
+  fleet: Fleet,
+  moved: Visit,
+  others: [Visit],
+  reserves: [Text],
+  until: Map<Text, ShopHour>,
+) -> Bool {
+  if needs_lent_reserve(moved, until) { return false }
   booking = moved.booking else panic("it's booked")
   needed = booking.stand_in else moved.vehicle
   var calendar: List<Visit> = [moved], in_the_way = List<(Visit, Booking)>()
@@ -27,11 +56,12 @@ fn fits_after_handovers(fleet: Fleet, moved: Visit, others: [Visit], reserves: [
     }
   }
 
-  if not reserves.has(needed) or not safety.is_safe(fleet, calendar) { return false }
+  if not safety.is_safe(fleet, calendar) { return false }
   for (other, its) in in_the_way {
     options = reserves.map(id => Visit { ..other, booking: Booking { ..its, stand_in: id } })
-    handed_over =
-      options.first_where(it => safety.is_safe(fleet, calendar + [it])) else return false
+    handed_over = options.first_where(
+      it => not needs_lent_reserve(it, until) and safety.is_safe(fleet, calendar + [it])
+    ) else return false
     calendar.push(handed_over)
   }
 
@@ -40,8 +70,8 @@ fn fits_after_handovers(fleet: Fleet, moved: Visit, others: [Visit], reserves: [
 
 // A late visit, as it could be booked on time with no other visit's time, bay or mechanic changed.
 pub fn needlessly_late(fleet: Fleet, planned: [Visit], now: Now) -> Visit? {
-  reserves = fleet.vehicles.keys()
-    .filter(id => fleet.vehicles[id].is_reserve() and not is_spoken_for(fleet, id))
+  reserves = fleet.vehicles.keys().filter(id => fleet.vehicles[id].is_reserve())
+  until = lent_until(fleet, now)
   for visit in planned.filter(it => it.is_late(now.today)) {
     others = planned.filter(it => it != visit)
     vehicle = fleet.vehicles[visit.vehicle]
@@ -59,7 +89,7 @@ pub fn needlessly_late(fleet: Fleet, planned: [Visit], now: Now) -> Visit? {
         for mechanic in fleet.mechanics.keys() {
           for stand_in in stand_ins {
             moved = Visit { ..visit, booking: Booking { bay, mechanic, stand_in, work, away } }
-            if fits_after_handovers(fleet, moved, others, reserves) { return moved }
+            if fits_after_handovers(fleet, moved, others, reserves, until) { return moved }
           }
         }
       }

@@ -2,7 +2,7 @@ import random { Rng }
 import time { Date }
 import ./samples { now_at, oil_visit, small_fleet, standard, tall }
 import ./fleet { Bay, Leave, Mechanic, Posting, Vehicle }
-import ./lateness { needlessly_late }
+import ./lateness { jumps_the_queue, needlessly_late }
 import ./outages
 
 const now = now_at("2027-03-01T08:00")
@@ -182,6 +182,52 @@ test "no visit is late when handing others to free reserves would put it on time
     expect planned.size == count and safety.is_safe(fleet, planned)
     expect needlessly_late(fleet, planned, now) is none
   }
+}
+
+// Vehicles break down until no reserve is idle, so that stations have to wait for one.
+test "nor is one late for more reserves than the stranded stations will take" (seed: u32) {
+  set_time_limit(120s)
+  var rng = random.new(seed), planned = List<Visit>()
+  var fleet = drawn_fleet(edit rng)
+  for id in ["R1", "R2", "R3", "R4", "E1", "E2", "E3"] {
+    if fleet.outages.has(id) or rng.below(4) == 0 { continue }
+    days = rng.below(if fleet.vehicles[id].is_reserve() { 3 } else { 10 })
+    back = if rng.below(6) == 0 { none } else { some(days_from_now(days)) }
+    outages.break_down(
+      edit fleet,
+      id,
+      outages.Breakdown { problem: "no start", expected_back: back },
+      now,
+    )
+  }
+
+  wanted = drawn_visits(edit rng, fleet)
+  for count in [5, 10] {
+    planned = plan(fleet, wanted[..count], planned, now)
+    expect planned.size == count and safety.is_safe(fleet, planned)
+    expect not jumps_the_queue(fleet, planned, now)
+    expect needlessly_late(fleet, planned, now) is none
+  }
+}
+
+test "a stranded station takes one reserve, and the search knows that the other is free" {
+  var fleet = small_fleet()
+  fleet.vehicles["R2"] = samples.reserve()
+  for (vehicle, days) in [("R1", 0), ("R2", 1), ("E1", 20)] {
+    breakdown = outages.Breakdown { problem: "no start", expected_back: days_from_now(days) }
+    outages.break_down(edit fleet, vehicle, breakdown, now)
+  }
+
+  wanted = oil_visit("E2", "2027-03-05")
+  expect stand_ins(plan(fleet, [wanted], [], now)) == ["E2 R2"]
+  expect needlessly_late(fleet, [wanted], now)?.booking?.stand_in == "R2"
+
+  // Once the station is expected to be done with it, the first is free again too.
+  _ = fleet.vehicles.swap_remove("R2")
+  _ = fleet.outages.swap_remove("R2")
+  expect needlessly_late(fleet, [wanted], now) is none
+  outages.expect_back(edit fleet, "E1", days_from_now(2), now)
+  expect needlessly_late(fleet, [wanted], now)?.booking?.stand_in == "R1"
 }
 
 fn stand_ins(planned: [Visit]) -> List<Text> {

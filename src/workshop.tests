@@ -1,7 +1,7 @@
 // Runs a small, busy department through generated days, and checks the whole calendar at each step.
 import time
 import ./fleet { Leave, Mechanic, Vehicle }
-import ./lateness { needlessly_late }
+import ./lateness { jumps_the_queue, needlessly_late }
 import ./logbook { Logbook, Reading }
 import ./outages { Breakdown }
 import ./samples { engine, now_at, small_fleet, tall }
@@ -165,6 +165,7 @@ test "whatever happens, the calendar is safe and complete" (stagger: Days, steps
     expect_no_job_is_missing(state, now)
     expect_nothing_is_held_back(state, now)
     expect_no_work_is_done_on_leave(state, now)
+    expect not jumps_the_queue(state.fleet(), state.planned(), now)
     expect needlessly_late(state.fleet(), state.planned(), now) is none
   }
 }
