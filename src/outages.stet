@@ -63,6 +63,17 @@ pub fn Outage.leaves_station_uncovered(self) -> Bool { @station is not none and 
 
 // The visit that's under way, as it now stands.
 pub fn Outage.visit(self, vehicle: Str) -> Visit? {
+  claim if @cause is :service(in_shop) {
+    result is some(visit)
+      and visit.vehicle == vehicle
+      and visit.jobs == in_shop.jobs
+      and visit.booking is some(booking)
+      and booking.work == in_shop.work
+      and booking.away.start == @since.hour
+      and booking.away.end == @free_from
+      and booking.stand_in == @stand_in
+  }
+
   InShop { jobs, perform, bay, mechanic, work, .. } = try @in_shop()
   away = Span { start: @since.hour, end: @free_from }
   booking = Booking { bay, mechanic, stand_in: @stand_in, work, away }

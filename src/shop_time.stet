@@ -16,10 +16,32 @@ pub const no_end: ShopHour = 10_000_000
 // The shop hours from `start` up to `end`, and the nights and weekends between them.
 pub data Span { start: ShopHour, end: ShopHour }
 
+pub spec fn Span.has(self, hour: Int) -> Bool { @start <= hour < @end }
+
 // Whether they have an hour in common. An empty span, such as a weekend, overlaps nothing.
 pub fn Span.overlaps(self, other: Span) -> Bool { max(@start, other.start) < min(@end, other.end) }
 
 pub fn Span.widened(self, hours: Int) -> Span { Span { start: @start - hours, end: @end + hours } }
+
+// The day on which a shop hour falls, counted from 1970-01-01. The claims use this and the next
+// three, which share nothing with the code.
+pub spec fn day_of(hour: Int) -> Int {
+  shop_days = hour.floor_div(8)
+  weekends = shop_days.floor_div(5)
+  shop_days + 2 * weekends - 3
+}
+
+pub spec fn is_start_of(shown: LocalTime, hour: Int) -> Bool {
+  time.epoch_day(shown.date) == day_of(hour) and is_on_the_hour(shown, 8 + hour.floor_mod(8))
+}
+
+pub spec fn is_end_of(shown: LocalTime, hour: Int) -> Bool {
+  time.epoch_day(shown.date) == day_of(hour) and is_on_the_hour(shown, 9 + hour.floor_mod(8))
+}
+
+spec fn is_on_the_hour(shown: LocalTime, o_clock: Int) -> Bool {
+  shown.time.hour == o_clock and shown.time.minute == 0 and shown.time.second == 0
+}
 
 // Day 0 was a Thursday.
 fn first_hour_of(day_number: Int) -> ShopHour {
@@ -29,6 +51,10 @@ fn first_hour_of(day_number: Int) -> ShopHour {
 
 // The shop's hours on those dates and the ones between.
 pub fn days_from(first: Date, last: Date) -> Span {
+  claim every hour: ShopHour {
+    result.has(hour) == (time.epoch_day(first) <= day_of(hour) <= time.epoch_day(last))
+  }
+
   Span { start: first_hour_of(first.day_number()), end: first_hour_of(last.day_number() + 1) }
 }
 
@@ -45,11 +71,15 @@ fn local_time(date: Date, hour: Int) -> LocalTime {
 
 // When something starts that starts at `hour`. That's never at closing time.
 pub fn starts_at(hour: ShopHour) -> LocalTime {
+  claim is_start_of(result, hour)
+
   local_time(date_of(hour), opens_at + hour.floor_mod(hours_a_day))
 }
 
 // When something ends that ends at `hour`. That's never at opening time.
 pub fn ends_at(hour: ShopHour) -> LocalTime {
+  claim is_end_of(result, hour - 1)
+
   local_time(date_of(hour - 1), opens_at + (hour - 1).floor_mod(hours_a_day) + 1)
 }
 

@@ -4,7 +4,7 @@ import time { Date }
 import zone { LocalTime }
 import ./calendar { Calendar, Revision }
 import ./outages { Outage }
-import ./shop_time { ends_at, starts_at }
+import ./shop_time { ends_at, is_end_of, is_start_of, starts_at }
 import ./visits { Booking, Shortage, Visit }
 import ./wear { Job }
 
@@ -30,6 +30,17 @@ fn booking_view(booking: Booking) -> BookingView {
   }
 }
 
+// What's shown is the booking that the safety check saw, to the hour.
+spec fn BookingView.shows(self, booking: Booking) -> Bool {
+  @bay == booking.bay
+    and @mechanic == booking.mechanic
+    and @stand_in == booking.stand_in
+    and is_start_of(@changeover_starts, booking.away.start)
+    and is_start_of(@work_starts, booking.work.start)
+    and is_end_of(@work_ends, booking.work.end - 1)
+    and is_end_of(@back_in_service, booking.away.end - 1)
+}
+
 // The fields are private, so that no route can send a visit without working out its flag.
 pub type VisitView {
   vehicle: Text,
@@ -43,9 +54,22 @@ pub type VisitView {
 
 pub VisitView is Json
 
+spec fn VisitView.shows(self, visit: Visit) -> Bool {
+  @vehicle == visit.vehicle
+    and @due == visit.jobs[0].due
+    and @perform == visit.perform
+    and @jobs == visit.jobs
+    and @waiting_for == visit.waiting_for
+    and match visit.booking {
+      some(booking) => @booking is some(shown) and shown.shows(booking)
+      none => @booking is none
+    }
+}
+
 pub fn visit_view(visit: Visit, today: Date) -> VisitView {
+  claim result.shows(visit)
+
   // What the client is shown bears out the flag, for every job in the visit.
-  claim result.jobs == visit.jobs
   claim result.late
     == not (result.booking is some(shown)
       and every job in result.jobs { today <= job.due and shown.work_ends.date <= job.due })
@@ -76,6 +100,10 @@ pub data OutageView is Json {
 }
 
 pub fn outage_view(vehicle: Str, outage: Outage) -> OutageView {
+  claim result.vehicle == vehicle and result.station == outage.station
+  claim result.stand_in == outage.stand_in
+  claim result.uncovered == (result.station is not none and result.stand_in is none)
+
   OutageView {
     vehicle,
     status: match outage.cause {
@@ -100,6 +128,18 @@ pub data CalendarView is Json {
 }
 
 pub fn calendar_view(calendar: Calendar) -> CalendarView {
+  // No visit is left out, and each is flagged as of the calendar's day.
+  claim result.planned.size == calendar.planned.size
+  claim every i, visit in calendar.planned {
+    result.planned[i] == visit_view(visit, calendar.today)
+  }
+
+  claim every vehicle, outage in calendar.outages {
+    if outage.visit(vehicle) is some(visit) {
+      result.in_shop.has(visit_view(visit, calendar.today))
+    }
+  }
+
   Calendar { today, outages, planned } = calendar
   CalendarView {
     today,
