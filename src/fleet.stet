@@ -2,7 +2,7 @@
 import json { Json }
 import time { Date }
 import ./outages { Outage }
-import ./shop_time { Span }
+import ./shop_time { ShopHour, Span }
 import ./timeline { Timeline }
 
 // The department's own short name for something, such as "E12", "bay-2" or "pump".
@@ -43,11 +43,34 @@ pub fn Leave.hours(self) -> Span { shop_time.days_from(@first, @last) }
 pub type Leaves = List<Leave> where it.size <= 100
 pub data Mechanic is Json { leave: Leaves = [] }
 
+// For the claims. It goes by the dates of the leave, and not by the hours that the code makes of
+// them.
+pub spec fn Mechanic.is_at_work(self, hour: Int) -> Bool {
+  every leave in @leave {
+    not (time.epoch_day(leave.first) <= shop_time.day_of(hour) <= time.epoch_day(leave.last))
+  }
+}
+
+pub spec fn Mechanic.hours_at_work(self, from: Int, to: Int) -> Int {
+  range_list(from, to).count(hour => @is_at_work(hour))
+}
+
+pub proof fn Mechanic.works_more_in_longer(self, from: Int, to: Int, later: Int) {
+  require to <= later
+  claim @hours_at_work(from, to) <= @hours_at_work(from, later)
+}
+
 pub fn Mechanic.is_on_leave(self, span: Span) -> Bool {
+  claim if not result {
+    every hour in span.start..span.end { @is_at_work(hour) }
+  }
+
   @leave.any(it => it.hours().overlaps(span))
 }
 
 pub fn Mechanic.time_off(self) -> Timeline {
+  claim every hour: ShopHour { result.is_busy(hour) == not @is_at_work(hour) }
+
   var timeline = Timeline()
   for leave in @leave { timeline.block(leave.hours()) }
   timeline

@@ -30,8 +30,33 @@ pub fn InShop.recover_work_hours(edit self, catalog: Catalog, now: Now) {
 // The work ends when its mechanic has had all of its hours, by the leave as it now stands. Work
 // that has run over is taken to need this hour, or else the first in which the mechanic is back.
 fn expected_end(start: ShopHour, work_hours: Int, mechanic: Mechanic, now: Now) -> ShopHour {
+  claim if work_hours > 0 { is_done_at(result, start, work_hours, mechanic, now) }
+
   time_off = mechanic.time_off()
-  max(time_off.end_of_free_hours(start, work_hours), time_off.end_of_free_hours(now.hour, 1))
+  all_done = time_off.end_of_free_hours(start, work_hours)
+  one_more = time_off.end_of_free_hours(now.hour, 1)
+  prove mechanic.hours_at_work(start, all_done) == time_off.free_hours(start, all_done)
+  prove mechanic.hours_at_work(now.hour, one_more) == time_off.free_hours(now.hour, one_more)
+  proof mechanic.works_more_in_longer(start, all_done, max(all_done, one_more))
+  proof mechanic.works_more_in_longer(now.hour, one_more, max(all_done, one_more))
+  max(all_done, one_more)
+}
+
+// By `end` the mechanic has had all of the work's hours, and one that hasn't gone by. An hour
+// sooner, that wasn't so.
+pub spec fn is_done_at(
+  end: Int,
+  start: Int,
+  work_hours: Int,
+  mechanic: Mechanic,
+  now: Now,
+) -> Bool {
+  in_all = mechanic.hours_at_work(start, end)
+  from_now = mechanic.hours_at_work(now.hour, end)
+  in_all >= work_hours
+    and from_now >= 1
+    and mechanic.is_at_work(end - 1)
+    and (in_all == work_hours or from_now == 1)
 }
 
 // Takes the jobs that this work will reset out of `jobs`, with their due dates as they now stand.
@@ -93,24 +118,46 @@ pub type Refusal =
 // Brings the outages up to date with the time and the mechanics' leave, and lends idle reserves to
 // the stations that need one.
 pub fn settle(edit fleet: Fleet, now: Now) {
-  fleet.outages.retain((_, outage) => outage.cause is not :returning(until) or now.at < until)
-  for _, edit outage in fleet.outages {
-    if edit outage.cause is :service(in_shop) and in_shop.work_hours is some(hours) {
-      end = expected_end(in_shop.work.start, hours, fleet.mechanics[in_shop.mechanic], now)
-      outage.free_from += end - in_shop.work.end  // The changeover back follows the work.
-      in_shop.work.end = end
-    }
+  claim every _, outage in fleet.outages { outage.follows_leave(fleet.mechanics, now) }
 
-    // Once an estimate has passed, nothing says when the stand-in will be free.
-    if edit outage.cause is :breakdown(breakdown)
-        and breakdown.expected_back is some(date)
-        and date < now.today {
-      breakdown.expected_back = none
-      outage.free_from = no_end
-    }
+  fleet.outages.retain((_, outage) => outage.cause is not :returning(until) or now.at < until)
+  for _, edit outage in fleet.outages { outage.catch_up(fleet.mechanics, now) }
+  lend_reserves(edit fleet)
+}
+
+// A visit under way ends when its mechanic's leave lets it.
+pub spec fn Outage.follows_leave(self, mechanics: Map<Text, Mechanic>, now: Now) -> Bool {
+  if @cause is :service(in_shop) and in_shop.work_hours is some(hours) and hours > 0 {
+    mechanics.get(in_shop.mechanic) is some(mechanic)
+      and is_done_at(in_shop.work.end, in_shop.work.start, hours, mechanic, now)
+  } else {
+    true
+  }
+}
+
+fn Outage.catch_up(edit self, mechanics: Map<Text, Mechanic>, now: Now) {
+  claim @follows_leave(mechanics, now)
+
+  if edit @cause is :service(in_shop) and in_shop.work_hours is some(hours) {
+    end = expected_end(in_shop.work.start, hours, mechanics[in_shop.mechanic], now)
+    @free_from += end - in_shop.work.end  // The changeover back follows the work.
+    in_shop.work.end = end
   }
 
-  // A station that has nothing comes before any planned visit.
+  // Once an estimate has passed, nothing says when the stand-in will be free.
+  if edit @cause is :breakdown(breakdown)
+      and breakdown.expected_back is some(date)
+      and date < now.today {
+    breakdown.expected_back = none
+    @free_from = no_end
+  }
+}
+
+// A station that has nothing comes before any planned visit.
+fn lend_reserves(edit fleet: Fleet) {
+  claim identical(fleet, Fleet { ..old fleet, outages: fleet.outages })
+  claim every id, outage in fleet.outages { (old fleet).outages.get(id)?.cause == outage.cause }
+
   for vehicle in uncovered(fleet) {
     stand_ins = fleet.stand_ins_for(fleet.vehicles[vehicle])
     fleet.outages[vehicle].stand_in = stand_ins.first_where(id => fleet.is_idle(id))

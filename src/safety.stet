@@ -81,6 +81,10 @@ pub fn is_safe(fleet: Fleet, visits: [Visit]) -> Bool {
     every visit in visits { waits_for_outages(fleet, visit) }
   }
 
+  claim if result {
+    every visit in visits { has_its_hours(fleet, visit) }
+  }
+
   if not can_support_outages(fleet) { return false }
   for i, visit in visits {
     booking = visit.booking else continue
@@ -134,6 +138,14 @@ spec fn is_covered(fleet: Fleet, visit: Visit) -> Bool {
         ..booking.work.end + posting.changeover_hours {
           occupies(visit, id, hour)
         }
+}
+
+// The booking is as long as the work, and its mechanic isn't on leave for any of it.
+spec fn has_its_hours(fleet: Fleet, visit: Visit) -> Bool {
+  booking = visit.booking else return true
+  booking.work.end - booking.work.start == visit.work_hours
+    and fleet.mechanics.get(booking.mechanic) is some(mechanic)
+    and every hour in booking.work.start..booking.work.end { mechanic.is_at_work(hour) }
 }
 
 spec fn books_nothing_twice(visits: [Visit]) -> Bool {
