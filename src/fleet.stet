@@ -110,6 +110,10 @@ pub fn Fleet.borrower_of(self, reserve: Str) -> Text? {
 }
 
 pub fn Fleet.is_idle(self, vehicle: Str) -> Bool {
+  claim result == every id, outage in @outages {
+    id != vehicle and (outage.stand_in is not some(lent) or lent != vehicle)
+  }
+
   not @outages.has(vehicle) and @borrower_of(vehicle) is none
 }
 

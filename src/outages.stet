@@ -120,6 +120,18 @@ pub type Refusal =
 pub fn settle(edit fleet: Fleet, now: Now) {
   claim every _, outage in fleet.outages { outage.follows_leave(fleet.mechanics, now) }
 
+  // Time alone ends only a changeover back whose hours are up, and takes no stand-in away.
+  claim every id, was in (old fleet).outages {
+    if was.is_over(now) {
+      not fleet.outages.has(id)
+    } else {
+      fleet.outages.get(id) is some(outage) and outage.continues(was)
+    }
+  }
+
+  claim every id, _ in fleet.outages { (old fleet).outages.has(id) }
+  claim identical(fleet, Fleet { ..old fleet, outages: fleet.outages })
+
   fleet.outages.retain((_, outage) => outage.cause is not :returning(until) or now.at < until)
   for _, edit outage in fleet.outages { outage.catch_up(fleet.mechanics, now) }
   lend_reserves(edit fleet)
@@ -135,8 +147,27 @@ pub spec fn Outage.follows_leave(self, mechanics: Map<Text, Mechanic>, now: Now)
   }
 }
 
+pub spec fn Outage.is_over(self, now: Now) -> Bool {
+  @cause is :returning(until) and until <= now.at
+}
+
+// It's the same outage with the same stand-in, if it had one, and as long for its changeovers.
+pub spec fn Outage.continues(self, was: Outage) -> Bool {
+  @since == was.since
+    and @station == was.station
+    and (was.stand_in is none or @stand_in == was.stand_in)
+    and match was.cause {
+      :service(before) => @cause is :service(after)
+        and after.work.start == before.work.start
+        and after.work_hours == before.work_hours
+        and @free_from - after.work.end == was.free_from - before.work.end
+      :breakdown(_) => @cause is :breakdown(_)
+      :returning(_) => @cause == was.cause and @free_from == was.free_from
+    }
+}
+
 fn Outage.catch_up(edit self, mechanics: Map<Text, Mechanic>, now: Now) {
-  claim @follows_leave(mechanics, now)
+  claim @follows_leave(mechanics, now) and @continues(old self)
 
   if edit @cause is :service(in_shop) and in_shop.work_hours is some(hours) {
     end = expected_end(in_shop.work.start, hours, mechanics[in_shop.mechanic], now)
@@ -156,7 +187,13 @@ fn Outage.catch_up(edit self, mechanics: Map<Text, Mechanic>, now: Now) {
 // A station that has nothing comes before any planned visit.
 fn lend_reserves(edit fleet: Fleet) {
   claim identical(fleet, Fleet { ..old fleet, outages: fleet.outages })
-  claim every id, outage in fleet.outages { (old fleet).outages.get(id)?.cause == outage.cause }
+  claim every id: Text {
+    match (old fleet).outages.get(id) {
+      some(was) => fleet.outages.get(id) is some(outage)
+        and outage == Outage { ..was, stand_in: was.stand_in else outage.stand_in }
+      none => not fleet.outages.has(id)
+    }
+  }
 
   for vehicle in uncovered(fleet) {
     stand_ins = fleet.stand_ins_for(fleet.vehicles[vehicle])
@@ -166,6 +203,10 @@ fn lend_reserves(edit fleet: Fleet) {
 
 // The vehicles whose stations have no stand-in for them, with the longest wait first.
 pub fn uncovered(fleet: Fleet) -> List<Text> {
+  claim every id in result {
+    fleet.outages.get(id) is some(outage) and outage.stand_in is none
+  }
+
   waiting = fleet.outages.filter_map((vehicle, outage) => {
     if outage.leaves_station_uncovered() { some((outage.since.at, vehicle)) } else { none }
   })
@@ -175,6 +216,25 @@ pub fn uncovered(fleet: Fleet) -> List<Text> {
 
 // Starts a visit now, whenever it was booked for, if all that was booked for it is really free.
 pub fn start_visit(edit fleet: Fleet, visit: Visit, booked: Booking, now: Now) {
+  // The booked stand-in is held from now, through one changeover, all of the work and the other.
+  claim if succeeds {
+    changeover = fleet.vehicles.get(visit.vehicle)?.posting?.changeover_hours else 0
+    fleet.outages.get(visit.vehicle) is some(outage)
+      and outage.cause is :service(in_shop)
+      and in_shop.perform == visit.perform
+      and in_shop.work_hours == visit.work_hours
+      and outage.stand_in == booked.stand_in
+      and outage.since == now
+      and in_shop.work.start == now.hour + changeover
+      and in_shop.work.end == in_shop.work.start + visit.work_hours
+      and outage.free_from == in_shop.work.end + changeover
+  }
+
+  // No other station has it.
+  claim if succeeds and booked.stand_in is some(reserve) {
+    every id, outage in fleet.outages { id == visit.vehicle or outage.stand_in != some(reserve) }
+  }
+
   settle(edit fleet, now)
   if fleet.outages.has(visit.vehicle) { fail Refusal.already_out }
   if fleet.borrower_of(visit.vehicle) is not none { fail Refusal.lent_out }
@@ -209,6 +269,13 @@ pub fn start_visit(edit fleet: Fleet, visit: Visit, booked: Booking, now: Now) {
 
 // Frees the bay and the mechanic, and returns what was being done.
 pub fn finish_visit(edit fleet: Fleet, vehicle: Str, now: Now) -> InShop {
+  claim match (old fleet).outages.get(vehicle)?.cause {
+    some(:service(in_shop)) => succeeds and result == in_shop
+    else => fails
+  }
+
+  claim if succeeds { waits_for_changeover(old fleet, fleet, vehicle, now) }
+
   in_shop = fleet.outages.get(vehicle)?.in_shop() else fail Refusal.not_in_shop
   hand_back(edit fleet, vehicle, now)
   in_shop
@@ -244,11 +311,25 @@ pub fn expect_back(edit fleet: Fleet, vehicle: Str, date: Date?, now: Now) {
 }
 
 pub fn repair(edit fleet: Fleet, vehicle: Str, now: Now) {
+  claim succeeds == ((old fleet).outages.get(vehicle)?.cause is some(:breakdown(_)))
+  claim if succeeds { waits_for_changeover(old fleet, fleet, vehicle, now) }
+
   if fleet.outages.get(vehicle)?.breakdown() is none { fail Refusal.not_broken_down }
   hand_back(edit fleet, vehicle, now)
 }
 
-// The stand-in stays at the station until the equipment is back on the vehicle.
+// The stand-in stays at the station until the equipment is back on the vehicle, and the planner
+// isn't offered it any sooner.
+pub spec fn waits_for_changeover(before: Fleet, after: Fleet, vehicle: Str, now: Now) -> Bool {
+  reserve = before.outages.get(vehicle)?.stand_in else return true
+  hours = before.vehicles.get(vehicle)?.posting?.changeover_hours else return true
+  if now.at + 1h == now.at { return true }  // A Moment goes no later than this, in the year 20237.
+  after.outages.get(vehicle) is some(outage)
+    and outage.stand_in == some(reserve)
+    and outage.cause == :returning(now.at + 1h * hours)
+    and outage.free_from > now.hour + hours
+}
+
 fn hand_back(edit fleet: Fleet, vehicle: Str, now: Now) {
   changeover = fleet.vehicles[vehicle].changeover_hours()
   edit outage = fleet.outages[vehicle]
