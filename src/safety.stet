@@ -74,6 +74,35 @@ fn share(a: Outage, b: Outage) -> Bool {
     and (one.bay == other.bay or one.mechanic == other.mechanic)
 }
 
+// Whether an outage is charged to its vehicle's station, and a visit's includes both changeovers.
+fn is_in_order(vehicle: Vehicle, outage: Outage) -> Bool {
+  if outage.station != vehicle.posting?.station { return false }
+  :service(in_shop) = outage.cause else return true
+  Span { start: outage.since.hour, end: outage.free_from }
+    == in_shop.work.widened(vehicle.changeover_hours())
+}
+
+// Whether one change to a vehicle's outage leaves its station covered. `after` is the fleet as the
+// change leaves it.
+pub fn keeps_cover(after: Fleet, vehicle: Text, was: Outage?, at: Moment) -> Bool {
+  now = after.outages.get(vehicle)
+  posting = after.vehicles.get(vehicle)?.posting else return true
+  starts_visit = now?.cause is some(:service(_)) and was?.cause is not some(:service(_))
+  if starts_visit and now?.stand_in is none { return false }
+
+  reserve = was?.stand_in else return true
+  if after.outages.get(reserve)?.cause is some(:breakdown(_)) { return true }
+  may_leave_at = if was?.cause is some(:returning(until)) {
+    until
+  } else {
+    at + 1h * posting.changeover_hours
+  }
+
+  if may_leave_at <= at { return true }
+  now?.stand_in == some(reserve)
+    and (now?.cause is not some(:returning(until)) or until >= may_leave_at)
+}
+
 pub fn is_safe(fleet: Fleet, visits: [Visit]) -> Bool {
   claim if result { keeps_stations_covered(fleet, visits) }
   claim if result { books_nothing_twice(visits) }
@@ -85,7 +114,14 @@ pub fn is_safe(fleet: Fleet, visits: [Visit]) -> Bool {
     every visit in visits { has_its_hours(fleet, visit) }
   }
 
+  claim if result {
+    every id, outage in fleet.outages { is_covered_now(fleet, id, outage) }
+  }
+
+  claim if result { outages_share_nothing(fleet) }
+
   if not can_support_outages(fleet) { return false }
+  if not fleet.outages.all((id, outage) => is_in_order(fleet.vehicles[id], outage)) { return false }
   for i, visit in visits {
     booking = visit.booking else continue
     if not is_suitable(fleet, visit, booking) { return false }
@@ -101,12 +137,10 @@ pub fn is_safe(fleet: Fleet, visits: [Visit]) -> Bool {
 // The rest of this file states the rules for the proof, hour by hour, and shares no code with the
 // check.
 
-spec fn is_during(span: Span, hour: ShopHour) -> Bool { span.start <= hour < span.end }
-
 // The visit has this vehicle at that hour, either to service or as its stand-in.
 spec fn occupies(visit: Visit, vehicle: Text, hour: ShopHour) -> Bool {
   visit.booking is some(booking)
-    and is_during(booking.away, hour)
+    and booking.away.has(hour)
     and (visit.vehicle == vehicle or booking.stand_in == some(vehicle))
 }
 
@@ -140,6 +174,34 @@ spec fn is_covered(fleet: Fleet, visit: Visit) -> Bool {
         }
 }
 
+// A vehicle that's out has a stand-in that suits its station and is in service, or else the outage
+// names the station, which is then shown as uncovered. A visit holds it for both changeovers.
+spec fn is_covered_now(fleet: Fleet, vehicle: Text, outage: Outage) -> Bool {
+  engine = fleet.vehicles.get(vehicle) else return false
+  posting = engine.posting else return outage.stand_in is none
+  outage.station == some(posting.station)
+    and (outage.stand_in is not some(id)
+      or (fleet.vehicles.get(id) is some(reserve)
+        and suits(fleet, reserve, engine, posting.station)
+        and not fleet.outages.has(id)))
+    and if outage.cause is :service(in_shop) {
+      outage.since.hour <= in_shop.work.start - posting.changeover_hours
+        and in_shop.work.end + posting.changeover_hours <= outage.free_from
+    }
+}
+
+spec fn outages_share_nothing(fleet: Fleet) -> Bool {
+  every id, outage in fleet.outages {
+    every other_id, other in fleet.outages {
+      id == other_id
+        or ((outage.stand_in is none or outage.stand_in != other.stand_in)
+          and if outage.cause is :service(one) and other.cause is :service(two) {
+            one.bay != two.bay and one.mechanic != two.mechanic
+          })
+    }
+  }
+}
+
 // The booking is as long as the work, and its mechanic isn't on leave for any of it.
 spec fn has_its_hours(fleet: Fleet, visit: Visit) -> Bool {
   booking = visit.booking else return true
@@ -161,7 +223,7 @@ spec fn are_apart(a: Visit, b: Visit) -> Bool {
     (every vehicle: Text {
       not (occupies(a, vehicle, hour) and occupies(b, vehicle, hour))
     })
-      and if is_during(one.work, hour) and is_during(other.work, hour) {
+      and if one.work.has(hour) and other.work.has(hour) {
         one.bay != other.bay and one.mechanic != other.mechanic
       }
   }

@@ -91,17 +91,30 @@ test "a visit waits for what a visit that's under way is using" {
 test "what a visit under way is using has to exist and suit it, and be its alone" {
   var fleet = with_e1_in_shop()
   expect is_safe(fleet, [])
+  e1 = copy fleet.outages["E1"]
   match each(0..6) {
     0 => fleet.vehicles["R1"].duties = ["rescue"]
     1 => fleet.bays.clear()
     2 => fleet.mechanics.clear()
-    3 => fleet.outages["E2"] = Outage { ..fleet.outages["E1"], stand_in: none }
-    4 => fleet.outages["E2"] = Outage { ..fleet.outages["E1"], cause: :returning(Moment.epoch()) }
+    3 => fleet.outages["E2"] = Outage { ..e1, station: "south", stand_in: none }
+    4 => fleet.outages["E2"] = Outage { ..e1, station: "south", cause: :returning(Moment.epoch()) }
     else => fleet.outages["R1"] = Outage {
-      ..fleet.outages["E1"],
+      ..e1,
       cause: :returning(Moment.epoch()),
+      station: none,
       stand_in: none,
     }
+  }
+
+  expect not is_safe(fleet, [])
+}
+
+test "a visit under way names its station, and holds its stand-in for both changeovers" {
+  var fleet = with_e1_in_shop()
+  match each(0..3) {
+    0 => fleet.outages["E1"].station = none
+    1 => fleet.outages["E1"].since.hour += 1
+    else => fleet.outages["E1"].free_from -= 1
   }
 
   expect not is_safe(fleet, [])

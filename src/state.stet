@@ -138,9 +138,18 @@ pub State is saved_state.Stored {
       revisions: _,
     } = after
 
+    fleet = after.fleet()
     tx.guard_rule(
       "no visit leaves a station uncovered, and nothing is booked twice",
-      safety.is_safe(after.fleet(), after.planned()),
+      safety.is_safe(fleet, after.planned()),
+    )
+
+    tx.guard_rule(
+      "a visit starts with a stand-in, which stays until the equipment is back or it breaks down",
+      outages.all_changes(
+        before.outages,
+        (id, was, _) => safety.keeps_cover(fleet, id, was, tx.now),
+      ),
     )
 
     no_reserve_taken = outages.all_changes(before.outages, (_, was, now) => {

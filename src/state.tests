@@ -21,14 +21,21 @@ fn department() -> State {
   state
 }
 
-// The name of the rule that stops Ann from making this edit, or "" if none does.
-fn broken_rule(make_edit: fn(edit State)) -> Text {
-  before = department()
-  var after = copy before, tx = saved_state.fake_tx("ann", Moment.epoch())
+const monday = now_at("2027-03-01T08:00")
+
+// The name of the rule that stops this edit, or "" if none does.
+fn rule_against(take tx: Tx, before: State, make_edit: fn(edit State)) -> Text {
+  var after = copy before
   make_edit(edit after)
   saved_state.run_rules(before, after, edit tx)
   if tx.broken_rule is some(rule) { "{rule.text()}" } else { "" }
 }
+
+fn broken_rule(make_edit: fn(edit State)) -> Text {
+  rule_against(saved_state.fake_tx("ann", monday.at), department(), make_edit)
+}
+
+fn chief_at(time: Str) -> Tx { saved_state.fake_tx("chief", now_at(time).at, chief_role) }
 
 test "only the chief edits the registers" {
   expect broken_rule(state => state.bays.remove("B1")).contains("only the chief")
@@ -52,6 +59,60 @@ test "a visit that leaves its station uncovered isn't saved" {
   uncovered = Visit { ..covered, booking: Booking { ..booking, stand_in: none } }
   expect broken_rule(state => state.set_planned([covered])) == ""
   expect broken_rule(state => state.set_planned([uncovered])).contains("uncovered")
+}
+
+// E1 goes in on Monday morning, for three hours' work between two changeovers of two.
+fn start_e1(edit state: State, stand_in: Text?) {
+  var fleet = state.fleet()
+  sometime = Span { start: 0, end: 1 }
+  booking = Booking { bay: "B1", mechanic: "ada", stand_in, work: sometime, away: sometime }
+  outages.start_visit(edit fleet, oil_visit("E1", "2027-03-31"), booking, monday) catch _ {
+    panic("it's all free")
+  }
+
+  state.set_outages(fleet.outages)
+}
+
+fn edit_e1(edit state: State, make_edit: fn(edit Outage)) {
+  expect state.outages.update("E1", make_edit)
+}
+
+test "a visit starts with a stand-in, and keeps it" {
+  var state = department()
+  time = "2027-03-01T08:00"
+  expect rule_against(chief_at(time), state, it => start_e1(edit it, "R1")) == ""
+  expect rule_against(chief_at(time), state, it => start_e1(edit it, none)).contains("stand-in")
+
+  state.vehicles.put("R2", samples.reserve())
+  start_e1(edit state, "R1")
+  other: Text? = each(none, some("R2"))
+  expect rule_against(
+    chief_at(time),
+    state,
+    it => edit_e1(edit it, outage => outage.stand_in = other),
+  ).contains("stand-in")
+  expect rule_against(chief_at(time), state, it => break_down(edit it, "R1", true)) == ""
+}
+
+fn return_e1(edit state: State, time: Str) {
+  edit_e1(edit state, outage => outage.cause = :returning(now_at(time).at))
+}
+
+test "a stand-in stays for the whole of the changeover back" {
+  var state = department()
+  break_down(edit state, "E1", true)
+  noon = "2027-03-01T12:00"
+  expect rule_against(chief_at(noon), state, it => it.outages.remove("E1")).contains("stand-in")
+  expect rule_against(chief_at(noon), state, it => return_e1(edit it, "2027-03-01T13:59"))
+    .contains("stand-in")
+  expect rule_against(chief_at(noon), state, it => return_e1(edit it, "2027-03-01T14:00")) == ""
+
+  return_e1(edit state, "2027-03-01T14:00")
+  expect rule_against(chief_at(noon), state, it => return_e1(edit it, "2027-03-01T13:59"))
+    .contains("stand-in")
+  expect rule_against(chief_at("2027-03-01T13:59"), state, it => it.outages.remove("E1"))
+    .contains("stand-in")
+  expect rule_against(chief_at("2027-03-01T14:00"), state, it => it.outages.remove("E1")) == ""
 }
 
 test "only the chief starts and completes visits" {
