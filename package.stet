@@ -8,3 +8,5 @@ limits src/main.stet
   may edit ($DATA or data) including $MORE_DATA
   // Every other change goes through src/workshop, which plans the calendar again.
   only src/workshop, src/routes/accounts may use saved_state.Database.write
+  // The proofs in State.rules cover every change.
+  nobody may use saved_state.Tx.skip_proof

@@ -682,3 +682,20 @@ test "with no other reserve, one of two engines is late" {
     expect planned_visits(chief) == ["E1 with R1 03-04T11:00", "E2 with R1 03-09T15:00 late"]
   })
 }
+
+test "a service resets the parts of its parts, through later edits to the catalog" {
+  with_server(() => {
+    chief = open_department()
+    rebuild = `{"every_days":365,"work_hours":20,"includes":["major"]}`
+    expect chief.put("/services/rebuild", rebuild).status() == 200
+    major = `{"every_days":400,"work_hours":9,"includes":["oil"]}`
+    expect chief.put("/services/major", major).status() == 200
+    expect chief.put("/services/major", major.replace("oil", "pump")).text_at("error")
+      == "is_included"
+
+    last_had(chief, "E1", "rebuild", "2026-03-10")
+    for service in ["oil", "pump"] { last_had(chief, "E1", service, "2027-01-01") }
+    expect chief.post("/vehicles/E1/start", "").json_at("perform") == `["rebuild"]`
+    expect chief.post("/vehicles/E1/complete", meters).json_at("reset") == `["rebuild","oil"]`
+  })
+}

@@ -35,6 +35,10 @@ pub fn Catalog.includes(self, major: Str, minor: Str) -> Bool {
 }
 
 pub fn Catalog.is_included(self, id: Str) -> Bool {
+  claim result == any _, major in @services {
+    any minor in major.includes { minor == id }
+  }
+
   @services.any((major, _) => @includes(major, id))
 }
 
@@ -67,6 +71,14 @@ pub fn Catalog.define(self, id: Str, given: Service) -> Service {
         minor == name or (@services.get(minor) is some(service) and service.includes.has(name))
       }
     }
+  }
+
+  claim if succeeds { result == Service { ..given, includes: result.includes } }
+  claim if succeeds and @is_included(id) { @services.get(id)?.includes == some(result.includes) }
+
+  // One that no other includes can be made of any other services.
+  claim if not @is_included(id) {
+    succeeds == every minor in given.includes { minor != id and @services.has(minor) }
   }
 
   var includes = List<Name>()

@@ -61,6 +61,22 @@ pub fn State.fleet(self) -> Fleet {
 
 pub fn State.catalog(self) -> Catalog { Catalog { services: @services.all().to_map() } }
 
+// Each service lists all that its parts list, so that one look at it finds parts of parts too. Its
+// parts exist, and it isn't one of them.
+spec fn State.has_complete_catalog(self) -> Bool {
+  every id: Text {
+    if @services.row(id) is some(major) {
+      every minor in major.includes {
+        minor != id
+          and @services.row(minor) is some(part)
+          and every name in part.includes { major.includes.has(name) }
+      }
+    }
+  }
+}
+
+pub proof fn new_catalog_is_complete() { claim State {}.has_complete_catalog() }
+
 pub fn State.logbook(self, vehicle: Str) -> Logbook {
   @logbooks.get(vehicle) else panic("every vehicle has a logbook")
 }
@@ -222,5 +238,18 @@ pub State is saved_state.Stored {
         and crews.size() <= 5_000,
       message: "That register is full.",
     )
+
+    // With the next, this keeps each list just what was given and all that those include.
+    parts_are_fixed = services.all_changes(before.services, (id, was, now) => {
+      was?.includes == now?.includes or not before.catalog().is_included(id)
+    })
+
+    kept_parts =
+      tx.keeps_rule("a service keeps its parts while another includes it", parts_are_fixed)
+    proved require kept_parts
+
+    if not tx.skips_proof {
+      proved require if before.has_complete_catalog() { after.has_complete_catalog() }
+    }
   }
 }

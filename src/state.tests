@@ -149,6 +149,17 @@ test "a breakdown isn't saved without a revised calendar" {
   expect broken_rule(state => break_down(edit state, "E1", false)).contains("revised calendar")
 }
 
+test "a service keeps its parts while another includes it" {
+  var state = department()
+  for id, service in samples.catalog().services { state.services.put(id, service) }
+  with_pump = Service { every_days: 9, work_hours: 1, includes: ["pump"] }
+  time = "2027-03-01T08:00"
+  expect rule_against(chief_at(time), state, it => it.services.put("major", with_pump)) == ""
+  expect rule_against(chief_at(time), state, it => it.services.put("oil", with_pump))
+    .contains("its parts")
+  expect rule_against(chief_at(time), state, it => it.services.remove("oil")).contains("its parts")
+}
+
 test "the latest 100 revisions are kept" {
   var state = State {}
   now = now_at("2027-03-01T08:00")
