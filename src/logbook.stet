@@ -28,6 +28,17 @@ pub type Refusal = in_the_future | runs_backward
 // Every reading that's known, in no order, including those that were taken at a service.
 pub fn Logbook.known_readings(self) -> List<Reading> { @readings + @last_done.values() }
 
+// With this reading, no meter would run backward from one day to a later one.
+pub spec fn Logbook.allows(self, reading: Reading) -> Bool {
+  (every other in @readings { is_in_step(other, reading) })
+    and every _, other in @last_done { is_in_step(other, reading) }
+}
+
+spec fn is_in_step(a: Reading, b: Reading) -> Bool {
+  (a.date >= b.date or (a.miles <= b.miles and a.pump_hours <= b.pump_hours))
+    and (b.date >= a.date or (b.miles <= a.miles and b.pump_hours <= a.pump_hours))
+}
+
 fn check_reading(reading: Reading, known: [Reading], today: Date) {
   if reading.date > today { fail Refusal.in_the_future }
   if known.any(other => reading.contradicts(other)) { fail Refusal.runs_backward }
@@ -42,6 +53,10 @@ fn with_reading(readings: [Reading], reading: Reading) -> List<Reading> {
 }
 
 pub fn Logbook.record(edit self, reading: Reading, today: Date) {
+  claim succeeds == (reading.date <= today and (old self).allows(reading))
+  claim identical(@last_done, old @last_done)
+  claim if fails { identical(self, old self) }
+
   check_reading(reading, @known_readings(), today)
   @readings = with_reading(@readings, reading)
 }
@@ -67,6 +82,7 @@ pub fn Logbook.complete(edit self, catalog: Catalog, performed: [Text], reading:
   }
 
   claim if fails { identical(self, old self) }
+  claim succeeds == (old self).allows(reading)
 
   @record(reading, reading.date)
   for id, edit done in @last_done {

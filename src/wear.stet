@@ -43,6 +43,12 @@ fn trend_of(meter: Meter, readings: [Reading]) -> Trend? {
 
 // Returns none if the meter isn't moving, or is so slow that the date would be past the year 9999.
 fn Trend.reaches(self, limit: Int) -> Date? {
+  // At that rate the meter is within the limit on that day, and over it on the next.
+  claim if result is some(day) and @value < limit and @gain > 0 and @days > 0 {
+    ahead = time.days_between(@since, day)
+    @gain * ahead <= (limit - @value) * @days < @gain * (ahead + 1)
+  }
+
   if @value == limit { return @since }
   if @gain == 0 or @days == 0 { return none }
   @since.plus_days((limit - @value) * @days / @gain)
@@ -102,6 +108,10 @@ fn Wear.job(self, id: Str, service: Service, done: Reading) -> Job? {
     }
   }
 
+  claim if @due_by_mileage(service, done) is some(day) { result is some(job) and job.due <= day }
+  claim if @due_by_pump_hours(service, done) is some(day) { result is some(job) and job.due <= day }
+  claim if result is some(job) { job.service == id and job.last_done == done.date }
+
   var first: (Date, Trigger)? = none
   first = earlier(first, due_by_time(service, done), :time)
   first = earlier(first, @due_by_mileage(service, done), :mileage)
@@ -117,7 +127,32 @@ fn earlier(first: (Date, Trigger)?, date: Date?, trigger: Trigger) -> (Date, Tri
 
 // The next time that each of a vehicle's services is due, soonest first.
 pub fn project(catalog: Catalog, book: Logbook) -> List<Job> {
+  // A service that has a time interval, or that a reading is over, is always among them.
+  claim every id, done in book.last_done {
+    if catalog.services.get(id)?.every_days is some(days) {
+      any job in result {
+        job.service == id and time.days_between(done.date, job.due) <= days
+      }
+    }
+  }
+
+  claim every id, done in book.last_done {
+    every reading in book.readings {
+      if catalog.services.get(id) is some(service) and is_over(service, done, reading) {
+        any job in result { job.service == id and job.due < reading.date }
+      }
+    }
+  }
+
+  claim every job in result { book.last_done.get(job.service)?.date == some(job.last_done) }
+
   wear = wear_of(book.known_readings())
   jobs = book.last_done.filter_map((id, done) => wear.job(id, catalog.service(id), done))
   jobs.sorted_by(job => (job.due, job.service[..]))
+}
+
+spec fn is_over(service: Service, done: Reading, reading: Reading) -> Bool {
+  (service.every_miles is some(miles) and reading.miles - done.miles > miles)
+    or (service.every_pump_hours is some(hours)
+      and reading.pump_hours.units - done.pump_hours.units > hours.units)
 }
