@@ -46,6 +46,8 @@ fn check_reading(reading: Reading, known: [Reading], today: Date) {
 
 // A second reading for a day replaces the first, which is how a mistake is corrected.
 fn with_reading(readings: [Reading], reading: Reading) -> List<Reading> {
+  claim every kept in result { kept == reading or readings.has(kept) }
+
   all = (readings.filter(other => other.date != reading.date) + [reading]).sorted_by(it => it.date)
   latest = all[all.size - 1].date
   last_old = all.find_last_where(it => time.days_between(it.date, latest) > recent_days)
@@ -54,6 +56,7 @@ fn with_reading(readings: [Reading], reading: Reading) -> List<Reading> {
 
 pub fn Logbook.record(edit self, reading: Reading, today: Date) {
   claim succeeds == (reading.date <= today and (old self).allows(reading))
+  claim if succeeds { @allows(reading) }
   claim identical(@last_done, old @last_done)
   claim if fails { identical(self, old self) }
 

@@ -311,6 +311,22 @@ test "a visit in which nothing was performed resets nothing, and is planned agai
   })
 }
 
+test "what was performed is reset, and not what was planned" {
+  with_server(() => {
+    chief = open_department()
+    last_had(chief, "E1", "major", "2026-03-10")
+    for service in ["oil", "pump"] { last_had(chief, "E1", service, "2027-01-01") }
+    expect chief.post("/vehicles/E1/start", "").json_at("perform") == `["major"]`
+
+    sent = `{"miles":1500,"pump_hours":20,"performed":["pump","oil"]}`
+    expect chief.post("/vehicles/E1/complete", sent).json_at("reset") == `["oil","pump"]`
+    book = chief.get("/vehicles/E1/logbook")
+    expect book.text_at("last_done.major.date") == "2026-03-10"
+    expect book.text_at("last_done.pump.date") == "2027-03-01"
+    expect chief.get("/calendar").json_at("planned.0.perform") == `["major"]`
+  })
+}
+
 test "what a visit is using can't be taken from it by an edit" {
   with_server(() => {
     chief = with_e1_in_shop()
