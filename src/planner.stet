@@ -52,8 +52,49 @@ fn booking_to_keep(fleet: Fleet, visit: Visit, earlier: [Visit], now: Now) -> Bo
 // A visit that's waiting for its time. `kept` is the one that it would rather have.
 data Request { visit: Visit, choices: Frozen<Choices>, kept: Booking? }
 
+spec fn asks_for(requests: [Request], wanted: [Visit]) -> Bool {
+  (every visit in wanted {
+    any request in requests { request.visit == visit }
+  }) and every request in requests { wanted.has(request.visit) }
+}
+
+fn requests_for(fleet: Fleet, wanted: [Visit], earlier: [Visit], now: Now) -> List<Request> {
+  claim asks_for(result, wanted)
+
+  earlier_by_vehicle = earlier.group_by(it => it.vehicle)
+  var requests = List<Request>()
+  wanted_by_vehicle = wanted.group_by(it => it.vehicle)
+  for vehicle, its_visits in wanted_by_vehicle {
+    invariant every request in requests { wanted.has(request.visit) }
+    invariant every visit in wanted {
+      _rest.has(visit.vehicle) or any request in requests { request.visit == visit }
+    }
+
+    spec so_far = requests
+    choices = Frozen.of(Choices(fleet, vehicle))
+    its_earlier = earlier_by_vehicle.get(vehicle) else []
+    for at, visit in its_visits {
+      invariant requests.map(it => it.visit) == so_far.map(it => it.visit) + its_visits[..at]
+
+      requests.push(Request {
+        visit,
+        choices,
+        kept: booking_to_keep(fleet, visit, its_earlier, now),
+      })
+    }
+  }
+
+  requests
+}
+
+spec fn answers(booked: [Visit], requests: [Request]) -> Bool {
+  booked.size == requests.size and every i, visit in booked { visit.has_work_of(requests[i].visit) }
+}
+
 // Books the visits one after another, so the earlier ones have first choice.
 fn book_in_order(take diary: Diary, requests: [Request], now: Now) -> List<Visit> {
+  claim answers(result, requests)
+
   var booked = List<Visit>()
   for Request { visit, choices, kept } in requests {
     booking = if kept is some(same) and diary.has_room_for(visit.vehicle, same) {
@@ -91,8 +132,11 @@ fn make_room(edit draft: Draft, visit: Visit, choices: Choices, now: Now) -> Boo
 }
 
 // Books the late visits again in order, around those that are on time, which keep their times.
-// `booked` has a visit for each request. Returns whether any has stopped being late.
+// Returns whether any has stopped being late.
 fn rebook_late(diary: Diary, requests: [Request], edit booked: List<Visit>, now: Now) -> Bool {
+  proved require answers(booked, requests)
+  claim answers(booked, requests)
+
   var draft = Draft(diary), has_gained = false
   for i, visit in booked {
     if visit.booking is some(booking) and hours_late(visit, booking) == 0 {
@@ -127,6 +171,8 @@ fn rebook_late(diary: Diary, requests: [Request], edit booked: List<Visit>, now:
 // Leaves no visit late that handovers would put on time. Each that's put on time can open the way
 // for another, so it goes on until none is.
 fn book_all(diary: Diary, requests: [Request], now: Now) -> List<Visit> {
+  claim answers(result, requests)
+
   var booked = book_in_order(diary, requests, now)
   while total_hours_late(booked) > 0 {
     if not rebook_late(diary, requests, edit booked, now) { break }
@@ -139,32 +185,35 @@ fn total_hours_late(visits: [Visit]) -> Int {
   visits.sum(visit => if visit.booking is some(booking) { hours_late(visit, booking) } else { 0 })
 }
 
+// No visit is dropped or made up, and none brings its jobs from an earlier calendar.
+pub spec fn has_same_work(planned: [Visit], wanted: [Visit]) -> Bool {
+  (every visit in wanted {
+    any it in planned { it.has_work_of(visit) }
+  })
+    and every it in planned {
+      any visit in wanted { it.has_work_of(visit) }
+    }
+}
+
 // Returns each of `wanted` with a booking, or else with what it's waiting for.
 //
 // People plan around the calendar, so the good bookings of `earlier` stand. They take another
 // stand-in if that puts a late visit on time, and give way to more urgent visits only if that makes
 // the calendar less late.
 pub fn plan(fleet: Fleet, wanted: [Visit], earlier: [Visit], now: Now) -> List<Visit> {
-  earlier_by_vehicle = earlier.group_by(it => it.vehicle)
-  var requests = List<Request>()
-  for vehicle, its_visits in wanted.group_by(it => it.vehicle) {
-    choices = Frozen.of(Choices(fleet, vehicle))
-    its_earlier = earlier_by_vehicle.get(vehicle) else []
-    for visit in its_visits {
-      requests.push(Request {
-        visit,
-        choices,
-        kept: booking_to_keep(fleet, visit, its_earlier, now),
-      })
-    }
-  }
+  claim has_same_work(result, wanted)
 
+  var requests = requests_for(fleet, wanted, earlier, now)
   diary = Diary(fleet)
   requests.sort_by(it => (it.kept is none, it.visit.first_job().due))
+  prove asks_for(requests, wanted)
   var best = book_all(diary, requests, now)
+  prove has_same_work(best, wanted)
   if total_hours_late(best) > 0 {
     requests.sort_by(it => it.visit.first_job().due)
+    prove asks_for(requests, wanted)
     urgent_first = book_all(diary, requests, now)
+    prove has_same_work(urgent_first, wanted)
     if total_hours_late(urgent_first) < total_hours_late(best) { best = urgent_first }
   }
 

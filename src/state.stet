@@ -94,6 +94,8 @@ pub fn State.calendar(self, today: Date) -> Calendar {
 
 // Writes only the rows that have changed.
 fn set_rows<V: Copy + Owned + Equal>(edit stored: store.Table<Text, V>, rows: Map<Text, V>) {
+  claim every key: Text { stored.row(key) == rows.get(key) }
+
   for key in stored.all().keys() {
     if not rows.has(key) { stored.remove(key) }
   }
@@ -104,6 +106,13 @@ fn set_rows<V: Copy + Owned + Equal>(edit stored: store.Table<Text, V>, rows: Ma
 }
 
 pub fn State.set_planned(edit self, planned: [Visit]) {
+  claim every visit in planned { @plans.row(visit.vehicle) is some(plan) and plan.has(visit) }
+  claim every vehicle: Text {
+    if @plans.row(vehicle) is some(plan) {
+      every visit in plan { visit.vehicle == vehicle and planned.has(visit) }
+    }
+  }
+
   set_rows(edit @plans, planned.sorted_by(it => it.first_job().due).group_by(it => it.vehicle))
 }
 

@@ -30,6 +30,14 @@ pub data Visit {
 
 pub fn Visit.first_job(self) -> read Job { @jobs[0] }
 
+// They differ at most in their bookings, or in what they're waiting for.
+pub spec fn Visit.has_work_of(self, other: Visit) -> Bool {
+  @vehicle == other.vehicle
+    and @jobs == other.jobs
+    and @perform == other.perform
+    and @work_hours == other.work_hours
+}
+
 // Whether this visit, from one calendar, is the one that `other` is on another.
 pub fn Visit.is_same_as(self, other: Visit) -> Bool {
   @vehicle == other.vehicle and @jobs.any(job => job.service == other.first_job().service)
@@ -62,12 +70,18 @@ pub fn fold(catalog: Catalog, vehicle: Str, jobs: [Job], today: Date) -> List<Vi
       and every job in visit.jobs { catalog.covers(visit.perform, job.service) }
   }
 
+  claim every visit in result {
+    every job in visit.jobs { jobs.has(job) }
+  }
+
   var visits = List<Visit>(), left = copy jobs
   while left.min_by(job => job.due) is some(first)
       and time.days_between(today, first.due) <= horizon_days {
     invariant every job in jobs {
       left.has(job) or any visit in visits { visit.jobs.has(job) }
     }
+
+    invariant every job in left { jobs.has(job) }
 
     day = max(first.due, today)
     nearby = left.filter(job => time.days_between(day, job.due) <= days_early_allowed(job))
