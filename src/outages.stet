@@ -21,6 +21,8 @@ pub data InShop {
 // The first release stretched `work` only when it ran over, and only to the end of that hour. If it
 // may have, the catalog is all that's left to say how long the work was.
 pub fn InShop.recover_work_hours(edit self, catalog: Catalog, now: Now) {
+  claim @work_hours is not none
+
   if @work_hours is not none { return }
   booked = @work.end - @work.start
   listed = @perform.sum(id => catalog.services.get(id)?.work_hours else booked)
@@ -62,6 +64,13 @@ pub spec fn is_done_at(
 // Takes the jobs that this work will reset out of `jobs`, with their due dates as they now stand.
 // If the vehicle no longer needs any of them, the visit is still shown with those that it had.
 pub fn InShop.take_on(edit self, catalog: Catalog, edit jobs: List<Job>) {
+  claim every job in old jobs {
+    if catalog.covers(@perform, job.service) { @jobs.has(job) } else { jobs.has(job) }
+  }
+
+  claim every job in jobs { (old jobs).has(job) }
+  claim self == InShop { ..old self, jobs: @jobs }
+
   mine = jobs.filter(job => catalog.resets(@perform, job.service))
   jobs.retain(job => not catalog.resets(@perform, job.service))
   if not mine.is_empty() { @jobs = mine }

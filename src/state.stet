@@ -116,7 +116,11 @@ pub fn State.set_planned(edit self, planned: [Visit]) {
   set_rows(edit @plans, planned.sorted_by(it => it.first_job().due).group_by(it => it.vehicle))
 }
 
-pub fn State.set_outages(edit self, outages: Map<Text, Outage>) { set_rows(edit @outages, outages) }
+pub fn State.set_outages(edit self, outages: Map<Text, Outage>) {
+  claim every vehicle: Text { @outages.row(vehicle) == outages.get(vehicle) }
+
+  set_rows(edit @outages, outages)
+}
 
 // The number of the latest revision, or 0 if there has been none.
 fn State.last_revision(self) -> Int { @revisions.all().reversed().limit(1).keys().first() else 0 }

@@ -1,18 +1,22 @@
 // The one path by which the workshop's data changes, so that the calendar is never out of date.
 import error
 import settings
+import time { Date }
 import zone { Zone }
 import server/http { Request, Response }
 import server/jobs
 import server/saved_state { Author, Tx }
+import server/store
 import ./calendar { Calendar }
-import ./outages
+import ./logbook { Logbook }
+import ./outages { InShop, Outage }
 import ./planner
 import ./safety
+import ./services { Catalog }
 import ./shop_time { Now }
 import ./state { State, database }
 import ./visits { Visit }
-import ./wear
+import ./wear { Job }
 
 // The time at the shop, in the zone that main read.
 pub fn local(moment: Moment) -> Now { Now(moment, settings.Given<Zone>.get()) }
@@ -47,26 +51,151 @@ pub fn replan_regularly() {
 
 // `before` is the calendar as it was when this change began.
 fn replan(edit state: State, before: Calendar, now: Now) {
-  var fleet = state.fleet(), wanted = List<Visit>()
+  // The calendar that's saved is the one that the saved logbooks call for.
+  claim every vehicle: Text {
+    if state.logbooks.row(vehicle) is some(book) {
+      jobs = wear.project((old state).catalog(), book)
+      has_jobs(
+        vehicle,
+        jobs,
+        state.outages.row(vehicle),
+        state.plans.row(vehicle) else [],
+        now.today,
+      )
+    }
+  }
+
+  claim every vehicle: Text {
+    if state.plans.row(vehicle) is some(plan) {
+      every visit in plan { state.logbooks.row(visit.vehicle) is not none }
+    }
+  }
+
+  // Each visit under way is saved with its hours, and with the end that its mechanic's leave gives
+  // it.
+  claim every vehicle: Text {
+    if state.outages.row(vehicle) is some(outage) and outage.cause is :service(in_shop) {
+      in_shop.work_hours is not none and outage.follows_leave((old state).fleet().mechanics, now)
+    }
+  }
+
+  claim identical(state, State {
+    ..old state,
+    plans: state.plans,
+    outages: state.outages,
+    revisions: state.revisions,
+  })
+
+  var fleet = state.fleet()
   catalog = state.catalog()
   for _, edit outage in fleet.outages {
     if edit outage.cause is :service(in_shop) { in_shop.recover_work_hours(catalog, now) }
   }
 
-  outages.settle(edit fleet, now)
-  for row in state.logbooks.all() {
-    vehicle = row.key()
-    var jobs = wear.project(catalog, row.value())
-    if edit fleet.outages.get(vehicle) is some(outage) and edit outage.cause is :service(in_shop) {
-      in_shop.take_on(catalog, edit jobs)
-    }
-
-    wanted.append(visits.fold(catalog, vehicle, jobs, now.today))
+  prove every _, outage in fleet.outages {
+    outage.cause is not :service(in_shop) or in_shop.work_hours is not none
   }
 
+  outages.settle(edit fleet, now)
+  prove every _, outage in fleet.outages {
+    outage.cause is not :service(in_shop) or in_shop.work_hours is not none
+  }
+
+  wanted = all_visits_needed(edit fleet.outages, catalog, state.logbooks, now.today)
   state.set_outages(fleet.outages)
-  state.set_planned(planner.plan(fleet, wanted, before.planned, now))
+  planned = planner.plan(fleet, wanted, before.planned, now)
+  state.set_planned(planned)
+  prove every vehicle: Text {
+    if state.logbooks.row(vehicle) is some(book) {
+      has_jobs(vehicle, wear.project(catalog, book), fleet.outages.get(vehicle), planned, now.today)
+    }
+  }
+
   if calendar.revise(before, state.calendar(now.today), now.at) is some(revision) {
     state.add_revision(revision)
   }
+}
+
+// Each of a vehicle's jobs that's due within 90 days is in the visit that's under way or in a
+// planned one, and its planned visits have no others. A job includes its due date.
+spec fn has_jobs(
+  vehicle: Text,
+  jobs: [Job],
+  outage: Outage?,
+  planned: [Visit],
+  today: Date,
+) -> Bool {
+  (every job in jobs {
+    time.days_between(today, job.due) > 90
+      or (outage?.cause is some(:service(in_shop)) and in_shop.jobs.has(job))
+      or any visit in planned { visit.vehicle == vehicle and visit.jobs.has(job) }
+  })
+    and every visit in planned {
+      visit.vehicle != vehicle or every job in visit.jobs { jobs.has(job) }
+    }
+}
+
+spec fn differs_only_in_jobs(after: Outage?, before: Outage?) -> Bool {
+  (some(outage), some(was)) = (after, before) else return after == before
+  (:service(in_shop), :service(earlier)) = (outage.cause, was.cause) else return outage == was
+  outage == Outage { ..was, cause: :service(InShop { ..earlier, jobs: in_shop.jobs }) }
+}
+
+fn all_visits_needed(
+  edit out: Map<Text, Outage>,
+  catalog: Catalog,
+  logbooks: store.Table<Text, Logbook>,
+  today: Date,
+) -> List<Visit> {
+  claim every vehicle: Text {
+    if logbooks.row(vehicle) is some(book) {
+      has_jobs(vehicle, wear.project(catalog, book), out.get(vehicle), result, today)
+    }
+  }
+
+  claim every visit in result { logbooks.row(visit.vehicle) is not none }
+
+  claim every vehicle: Text {
+    differs_only_in_jobs(out.get(vehicle), (old out).get(vehicle))
+  }
+
+  var wanted = List<Visit>()
+  for row in logbooks.all() {
+    invariant every visit in wanted {
+      logbooks.row(visit.vehicle) is not none and not _rest.rows_left().has(visit.vehicle)
+    }
+
+    invariant every id: Text {
+      if logbooks.row(id) is some(book) and not _rest.rows_left().has(id) {
+        has_jobs(id, wear.project(catalog, book), out.get(id), wanted, today)
+      }
+    }
+
+    vehicle = row.key()
+    wanted.append(
+      visits_needed(edit out, catalog, vehicle, wear.project(catalog, row.value()), today)
+    )
+  }
+
+  wanted
+}
+
+// The visits for those of `jobs` that the work under way won't take care of.
+fn visits_needed(
+  edit out: Map<Text, Outage>,
+  catalog: Catalog,
+  vehicle: Text,
+  take jobs: List<Job>,
+  today: Date,
+) -> List<Visit> {
+  claim has_jobs(vehicle, old jobs, out.get(vehicle), result, today)
+  claim every visit in result { visit.vehicle == vehicle }
+  claim every other: Text { other == vehicle or out.get(other) == (old out).get(other) }
+  claim differs_only_in_jobs(out.get(vehicle), (old out).get(vehicle))
+
+  if edit out.get(vehicle) is some(outage) and edit outage.cause is :service(in_shop) {
+    in_shop.take_on(catalog, edit jobs)
+  }
+
+  visits.fold(catalog, vehicle, jobs, today)
 }
