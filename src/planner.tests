@@ -1,6 +1,7 @@
 import random { Rng }
 import time { Date }
 import ./samples { now_at, oil_visit, small_fleet, standard, tall }
+import ./backlog
 import ./fleet { Bay, Leave, Mechanic, Posting, Vehicle }
 import ./lateness { jumps_the_queue, needlessly_late }
 import ./outages
@@ -205,6 +206,7 @@ test "nor is one late for more reserves than the stranded stations will take" (s
   for count in [5, 10] {
     planned = plan(fleet, wanted[..count], planned, now)
     expect planned.size == count and safety.is_safe(fleet, planned)
+    expect backlog.books_all_it_can(fleet, planned)
     expect not jumps_the_queue(fleet, planned, now)
     expect needlessly_late(fleet, planned, now) is none
   }

@@ -144,7 +144,7 @@ spec fn occupies(visit: Visit, vehicle: Text, hour: ShopHour) -> Bool {
     and (visit.vehicle == vehicle or booking.stand_in == some(vehicle))
 }
 
-spec fn suits(fleet: Fleet, reserve: Vehicle, engine: Vehicle, station: Text) -> Bool {
+pub spec fn suits(fleet: Fleet, reserve: Vehicle, engine: Vehicle, station: Text) -> Bool {
   reserve.posting is none
     and fleet.stations.get(station) is some(house)
     and reserve.size.length_cm <= house.max_size.length_cm

@@ -3,6 +3,7 @@ import json { Json }
 import time { Date }
 import server/saved_state { Tx }
 import server/store
+import ./backlog
 import ./calendar { Calendar, Revision }
 import ./fleet { Bay, Fleet, Mechanic, Station, Vehicle }
 import ./logbook { Logbook, Reading }
@@ -147,6 +148,28 @@ fn is_unchanged<V: Copy + Owned + Equal>(
   after.all_changes(before, (_, was, now) => was == now)
 }
 
+fn State.matches_logbook(self, vehicle: Str, catalog: Catalog, horizon: Date) -> Bool {
+  book = @logbooks.get(vehicle) else return not @plans.has(vehicle)
+  plan = @plans.get(vehicle) else []
+  plan.all(visit => visit.vehicle == vehicle)
+    and backlog.matches_logbook(catalog, book, @outages.get(vehicle)?.in_shop(), plan, horizon)
+}
+
+// This looks at just the vehicles that the change touched. Adding a crew doesn't plan the calendar
+// again, so another's job may have come into view since it was.
+fn State.follows_logbooks(self, before: State, at: Moment) -> Bool {
+  // A rule can't ask for the shop's time zone, where the date may be a day behind.
+  horizon = time.date(at + 24h * (visits.horizon_days - 1))
+  catalog = @catalog()
+  if not is_unchanged(@services, before.services) {
+    return @logbooks.all().keys().all(id => @matches_logbook(id, catalog, horizon))
+  }
+
+  @logbooks.all_changes(before.logbooks, (id, _, _) => @matches_logbook(id, catalog, horizon))
+    and @plans.all_changes(before.plans, (id, _, _) => @matches_logbook(id, catalog, horizon))
+    and @outages.all_changes(before.outages, (id, _, _) => @matches_logbook(id, catalog, horizon))
+}
+
 pub State is saved_state.Stored {
   keeps_members = true
   keeps_jobs = true
@@ -168,9 +191,10 @@ pub State is saved_state.Stored {
     } = after
 
     fleet = after.fleet()
+    planned = after.planned()
     tx.guard_rule(
       "no visit leaves a station uncovered, and nothing is booked twice",
-      safety.is_safe(fleet, after.planned()),
+      safety.is_safe(fleet, planned),
     )
 
     tx.guard_rule(
@@ -250,6 +274,15 @@ pub State is saved_state.Stored {
         and services.size() <= 100
         and crews.size() <= 5_000,
       message: "That register is full.",
+    )
+
+    tx.guard_rule(
+      "the calendar has the jobs of the logbooks",
+      after.follows_logbooks(before, tx.now),
+    )
+    tx.guard_rule(
+      "a visit is booked unless it lacks something",
+      backlog.books_all_it_can(fleet, planned),
     )
 
     // With the next, this keeps each list just what was given and all that those include.

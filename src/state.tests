@@ -1,6 +1,7 @@
 // These tests break the rules in `State.rules` on purpose. The routes never do, so nothing else
 // would notice if one were weakened.
 import ./outages { Breakdown }
+import ./planner
 import ./samples { now_at, oil_visit, reading, small_fleet }
 import ./shop_time { Span }
 import ./visits { Booking }
@@ -36,6 +37,7 @@ fn broken_rule(make_edit: fn(edit State)) -> Text {
 }
 
 fn chief_at(time: Str) -> Tx { saved_state.fake_tx("chief", now_at(time).at, chief_role) }
+fn chief() -> Tx { chief_at("2027-03-01T08:00") }
 
 test "only the chief edits the registers" {
   expect broken_rule(state => state.bays.remove("B1")).contains("only the chief")
@@ -52,13 +54,43 @@ test "a crew only adds readings, for its own vehicles" {
   expect broken_rule(state => state.logbooks.put("E1", with_service)).contains("only adds readings")
 }
 
+// E1's oil is due on 03-31, and nothing is planned yet.
+fn with_oil_due() -> State {
+  var state = department()
+  state.services.put("oil", Service { every_days: 395, work_hours: 3 })
+  state.logbooks.put("E1", Logbook {
+    last_done: Map.of_pairs([("oil", reading("2026-03-01", 0, 0))]),
+  })
+
+  state
+}
+
+test "a calendar that drops a visit, keeps an old due date or books nothing isn't saved" {
+  var state = with_oil_due()
+  state.set_planned(planner.plan(state.fleet(), [oil_visit("E1", "2027-03-31")], [], monday))
+  rule = rule_against(chief(), state, it => match each(0..4) {
+    0 => it.set_planned([])
+    1 => it.services.put("oil", Service { every_days: 394, work_hours: 3 })
+    2 => it.logbooks.put("E1", Logbook {
+      last_done: Map.of_pairs([("oil", reading("2026-03-02", 0, 0))]),
+    })
+    else => it.logbooks.remove("E1")
+  })
+
+  expect rule.contains("jobs of the logbooks")
+
+  unbooked = Visit { ..oil_visit("E1", "2027-03-31"), waiting_for: :bay }
+  expect rule_against(chief(), state, it => it.set_planned([unbooked])).contains("is booked unless")
+}
+
 test "a visit that leaves its station uncovered isn't saved" {
   work = Span { start: 10, end: 13 }
   booking = Booking { bay: "B1", mechanic: "ada", stand_in: "R1", work, away: work.widened(2) }
   covered = Visit { ..oil_visit("E1", "2027-03-31"), booking }
   uncovered = Visit { ..covered, booking: Booking { ..booking, stand_in: none } }
-  expect broken_rule(state => state.set_planned([covered])) == ""
-  expect broken_rule(state => state.set_planned([uncovered])).contains("uncovered")
+  expect rule_against(chief(), with_oil_due(), state => state.set_planned([covered])) == ""
+  expect rule_against(chief(), with_oil_due(), state => state.set_planned([uncovered]))
+    .contains("uncovered")
 }
 
 // E1 goes in on Monday morning, for three hours' work between two changeovers of two.
@@ -79,19 +111,15 @@ fn edit_e1(edit state: State, make_edit: fn(edit Outage)) {
 
 test "a visit starts with a stand-in, and keeps it" {
   var state = department()
-  time = "2027-03-01T08:00"
-  expect rule_against(chief_at(time), state, it => start_e1(edit it, "R1")) == ""
-  expect rule_against(chief_at(time), state, it => start_e1(edit it, none)).contains("stand-in")
+  expect rule_against(chief(), state, it => start_e1(edit it, "R1")) == ""
+  expect rule_against(chief(), state, it => start_e1(edit it, none)).contains("stand-in")
 
   state.vehicles.put("R2", samples.reserve())
   start_e1(edit state, "R1")
   other: Text? = each(none, some("R2"))
-  expect rule_against(
-    chief_at(time),
-    state,
-    it => edit_e1(edit it, outage => outage.stand_in = other),
-  ).contains("stand-in")
-  expect rule_against(chief_at(time), state, it => break_down(edit it, "R1", true)) == ""
+  expect rule_against(chief(), state, it => edit_e1(edit it, outage => outage.stand_in = other))
+    .contains("stand-in")
+  expect rule_against(chief(), state, it => break_down(edit it, "R1", true)) == ""
 }
 
 fn return_e1(edit state: State, time: Str) {
@@ -153,11 +181,9 @@ test "a service keeps its parts while another includes it" {
   var state = department()
   for id, service in samples.catalog().services { state.services.put(id, service) }
   with_pump = Service { every_days: 9, work_hours: 1, includes: ["pump"] }
-  time = "2027-03-01T08:00"
-  expect rule_against(chief_at(time), state, it => it.services.put("major", with_pump)) == ""
-  expect rule_against(chief_at(time), state, it => it.services.put("oil", with_pump))
-    .contains("its parts")
-  expect rule_against(chief_at(time), state, it => it.services.remove("oil")).contains("its parts")
+  expect rule_against(chief(), state, it => it.services.put("major", with_pump)) == ""
+  expect rule_against(chief(), state, it => it.services.put("oil", with_pump)).contains("its parts")
+  expect rule_against(chief(), state, it => it.services.remove("oil")).contains("its parts")
 }
 
 test "the latest 100 revisions are kept" {

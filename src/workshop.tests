@@ -1,12 +1,14 @@
 // Runs a small, busy department through generated days, and checks the whole calendar at each step.
 import time
-import ./fleet { Leave, Mechanic, Vehicle }
+import server/saved_state
+import ./fleet { Leave, Mechanic, Name, Vehicle }
 import ./lateness { jumps_the_queue, needlessly_late }
 import ./logbook { Logbook, Reading }
 import ./outages { Breakdown }
 import ./samples { engine, now_at, small_fleet, tall }
 import ./services { Service }
 import ./shop_time { Span }
+import ./state { chief_role }
 import ./visits { Booking }
 
 table Unit     | id: Str {
@@ -153,14 +155,23 @@ fn expect_no_work_is_done_on_leave(state: State, now: Now) {
   }
 }
 
+// A rule that's too strict would refuse a real change, such as the report of a breakdown.
+fn expect_rules_accept(before: State, after: State, now: Now) {
+  var tx = saved_state.fake_tx("chief", now.at, chief_role)
+  saved_state.run_rules(before, after, edit tx)
+  expect tx.broken_rule.map(rule => "{rule.text()}") is none
+}
+
 test "whatever happens, the calendar is safe and complete" (stagger: Days, steps: List<Step>) {
   set_time_limit(120s)
   var now = now_at("2027-03-01T08:00"), state = department(now, stagger)
   replan(edit state, Calendar { today: now.today, outages: Map(), planned: [] }, now)
   for step in steps {
+    was = copy state
     before = state.calendar(now.today)
     take_step(edit state, step, edit now) catch _ { continue }
     replan(edit state, before, now)
+    expect_rules_accept(was, state, now)
     expect safety.is_safe(state.fleet(), state.planned())
     expect_no_job_is_missing(state, now)
     expect_nothing_is_held_back(state, now)
@@ -168,6 +179,71 @@ test "whatever happens, the calendar is safe and complete" (stagger: Days, steps
     expect not jumps_the_queue(state.fleet(), state.planned(), now)
     expect needlessly_late(state.fleet(), state.planned(), now) is none
   }
+}
+
+table Kind | id: Str {
+  oil      | "oil"
+  brakes   | "brakes"
+  pump     | "pump"
+  major    | "major"
+}
+
+// Edits to the registers, which may leave a visit with nothing to book, or change work under way.
+type Edit =
+  | step(Step)
+  | define(Kind, part: Kind?)
+  | schedule(Unit, Kind, days_ago: u8)
+  | unschedule(Unit, Kind)
+  | close_bay(is_tall: Bool)
+  | set_duties(Unit, has_ladder: Bool)
+
+fn make_edit(edit state: State, change: Edit, edit now: Now) {
+  match change {
+    :step(step) => take_step(edit state, step, edit now)
+    :define(kind, part) => {
+      includes: List<Name> = if part is some(it) { [it.id] } else { [] }
+      given = Service { every_days: 180, work_hours: 4, includes }
+      state.services.put(kind.id, state.catalog().define(kind.id, given))
+    }
+    :schedule(unit, kind, days_ago) => {
+      var book = state.logbook(unit.id)
+      done = Reading { date: days_after(now, -2 * Int(days_ago)), miles: 0, pump_hours: 0 }
+      book.set_last_done(kind.id, done, now.today)
+      state.logbooks.put(unit.id, book)
+    }
+    :unschedule(unit, kind) =>
+      _ = state.logbooks.update(unit.id, book => book.last_done.retain((id, _) => id != kind.id))
+    :close_bay(is_tall) => state.bays.remove(if is_tall { "B1" } else { "B2" })
+    :set_duties(unit, has_ladder) => _ =
+      state.vehicles.update(unit.id, it => it.duties = [if has_ladder { "ladder" } else { "pump" }])
+  }
+}
+
+fn expect_edits_are_accepted(edits: [Edit]) {
+  var now = now_at("2027-03-01T08:00"), state = department(now, 0)
+  replan(edit state, state.calendar(now.today), now)
+  for change in edits {
+    var after = copy state
+    make_edit(edit after, change, edit now) catch _ { continue }
+    if not safety.can_support_outages(after.fleet()) { continue }
+    replan(edit after, state.calendar(now.today), now)
+    expect_rules_accept(state, after, now)
+    state = after
+  }
+}
+
+test "the store's rules accept every edit that a route does" (in_shop: Unit, edits: List<Edit>) {
+  set_time_limit(120s)
+  expect_edits_are_accepted([Edit.define(:pump, :oil), :step(:start(in_shop))][..] + edits)
+}
+
+test "a job that's dropped from the work under way is planned again" {
+  expect_edits_are_accepted([
+    :define(:pump, :oil),
+    :step(:start(:north_engine)),
+    :unschedule(:north_engine, :pump),
+    :define(:pump, none),
+  ])
 }
 
 // Some hours pass, and then the leave is replaced. Each is a first day, counted from the Friday
