@@ -32,7 +32,9 @@ pub fn matches_logbook(
   }
 
   jobs.all(job => {
-    is_under_way = under_way is some(in_shop) and in_shop.jobs.has(job) and catalog.resets(in_shop.perform, job.service)
+    is_under_way = under_way is some(in_shop)
+      and in_shop.jobs.has(job)
+      and catalog.resets(in_shop.perform, job.service)
     holders = Int(is_under_way) + plan.count(visit => visit.jobs.has(job))
     holders == 1 or (holders == 0 and job.due > horizon)
   })

@@ -47,7 +47,7 @@ pub fn revise(before: Calendar, after: Calendar, at: Moment) -> Revision? {
   Revision { at, because_of, moves, calendar: after }
 }
 
-spec fn lends(calendar: Calendar, reserve: Text, broken: Text) -> Bool {
+pub spec fn lends(calendar: Calendar, reserve: Text, broken: Text) -> Bool {
   calendar.outages.get(broken) is some(outage)
     and outage.cause is :breakdown(_)
     and outage.stand_in == some(reserve)

@@ -82,7 +82,20 @@ pub fn State.logbook(self, vehicle: Str) -> Logbook {
   @logbooks.get(vehicle) else panic("every vehicle has a logbook")
 }
 
-pub fn State.planned(self) -> List<Visit> { @plans.all().values().flat_map(plan => plan) }
+pub fn State.planned(self) -> List<Visit> {
+  claim @has_all_planned(result)
+
+  @plans.all().values().flat_map(plan => plan)
+}
+
+// The safety check and the calendar that's shown each have every saved visit.
+pub spec fn State.has_all_planned(self, found: [Visit]) -> Bool {
+  every vehicle: Text {
+    if @plans.row(vehicle) is some(plan) {
+      every visit in plan { found.has(visit) }
+    }
+  }
+}
 
 // The vehicle's first visit on the calendar. One that couldn't be booked comes before any that was.
 pub fn State.next_visit(self, vehicle: Str) -> Visit? {
@@ -90,6 +103,9 @@ pub fn State.next_visit(self, vehicle: Str) -> Visit? {
 }
 
 pub fn State.calendar(self, today: Date) -> Calendar {
+  claim result.today == today and @has_all_planned(result.planned)
+  claim every vehicle: Text { result.outages.get(vehicle) == @outages.row(vehicle) }
+
   Calendar { today, outages: @outages.all().to_map(), planned: visits.in_time_order(@planned()) }
 }
 
@@ -124,9 +140,17 @@ pub fn State.set_outages(edit self, outages: Map<Text, Outage>) {
 }
 
 // The number of the latest revision, or 0 if there has been none.
-fn State.last_revision(self) -> Int { @revisions.all().reversed().limit(1).keys().first() else 0 }
+pub fn State.last_revision(self) -> Int {
+  @revisions.all().reversed().limit(1).keys().first() else 0
+}
 
 pub fn State.add_revision(edit self, take revision: Revision) {
+  claim any number: Int {
+    number > (old self).last_revision()
+      and @revisions.row(number) is some(saved)
+      and identical(saved, old revision)
+  }
+
   number = @last_revision() + 1
   @revisions.insert(number, revision)
   @revisions.remove(number - revisions_kept)

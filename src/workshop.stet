@@ -56,6 +56,7 @@ fn replan(edit state: State, before: Calendar, now: Now) {
     if state.logbooks.row(vehicle) is some(book) {
       jobs = wear.project((old state).catalog(), book)
       has_jobs(
+        (old state).catalog(),
         vehicle,
         jobs,
         state.outages.row(vehicle),
@@ -76,6 +77,21 @@ fn replan(edit state: State, before: Calendar, now: Now) {
   claim every vehicle: Text {
     if state.outages.row(vehicle) is some(outage) and outage.cause is :service(in_shop) {
       in_shop.work_hours is not none and outage.follows_leave((old state).fleet().mechanics, now)
+    }
+  }
+
+  // The chief's revision holds the calendar that's saved.
+  claim every vehicle: Text {
+    if state.outages.row(vehicle) is some(outage)
+        and outage.cause is :breakdown(_)
+        and outage.stand_in is some(reserve)
+        and not calendar.lends(before, reserve, vehicle) {
+      any number: Int {
+        number > (old state).last_revision()
+          and state.revisions.row(number) is some(revision)
+          and revision.because_of.has(vehicle)
+          and revision.calendar == state.calendar(now.today)
+      }
     }
   }
 
@@ -107,7 +123,14 @@ fn replan(edit state: State, before: Calendar, now: Now) {
   state.set_planned(planned)
   prove every vehicle: Text {
     if state.logbooks.row(vehicle) is some(book) {
-      has_jobs(vehicle, wear.project(catalog, book), fleet.outages.get(vehicle), planned, now.today)
+      has_jobs(
+        catalog,
+        vehicle,
+        wear.project(catalog, book),
+        fleet.outages.get(vehicle),
+        planned,
+        now.today,
+      )
     }
   }
 
@@ -116,9 +139,10 @@ fn replan(edit state: State, before: Calendar, now: Now) {
   }
 }
 
-// Each of a vehicle's jobs that's due within 90 days is in the visit that's under way or in a
-// planned one, and its planned visits have no others. A job includes its due date.
+// Each of a vehicle's jobs that's due within 90 days is in a visit that will reset it, under way
+// or planned, and its planned visits have no others. A job includes its due date.
 spec fn has_jobs(
+  catalog: Catalog,
   vehicle: Text,
   jobs: [Job],
   outage: Outage?,
@@ -127,12 +151,19 @@ spec fn has_jobs(
 ) -> Bool {
   (every job in jobs {
     time.days_between(today, job.due) > 90
-      or (outage?.cause is some(:service(in_shop)) and in_shop.jobs.has(job))
-      or any visit in planned { visit.vehicle == vehicle and visit.jobs.has(job) }
+      or (outage?.cause is some(:service(in_shop))
+        and does(catalog, in_shop.perform, in_shop.jobs, job))
+      or any visit in planned {
+        visit.vehicle == vehicle and does(catalog, visit.perform, visit.jobs, job)
+      }
   })
     and every visit in planned {
       visit.vehicle != vehicle or every job in visit.jobs { jobs.has(job) }
     }
+}
+
+spec fn does(catalog: Catalog, perform: [Text], listed: [Job], job: Job) -> Bool {
+  listed.has(job) and catalog.covers(perform, job.service)
 }
 
 spec fn differs_only_in_jobs(after: Outage?, before: Outage?) -> Bool {
@@ -149,7 +180,7 @@ fn all_visits_needed(
 ) -> List<Visit> {
   claim every vehicle: Text {
     if logbooks.row(vehicle) is some(book) {
-      has_jobs(vehicle, wear.project(catalog, book), out.get(vehicle), result, today)
+      has_jobs(catalog, vehicle, wear.project(catalog, book), out.get(vehicle), result, today)
     }
   }
 
@@ -167,7 +198,7 @@ fn all_visits_needed(
 
     invariant every id: Text {
       if logbooks.row(id) is some(book) and not _rest.rows_left().has(id) {
-        has_jobs(id, wear.project(catalog, book), out.get(id), wanted, today)
+        has_jobs(catalog, id, wear.project(catalog, book), out.get(id), wanted, today)
       }
     }
 
@@ -188,7 +219,7 @@ fn visits_needed(
   take jobs: List<Job>,
   today: Date,
 ) -> List<Visit> {
-  claim has_jobs(vehicle, old jobs, out.get(vehicle), result, today)
+  claim has_jobs(catalog, vehicle, old jobs, out.get(vehicle), result, today)
   claim every visit in result { visit.vehicle == vehicle }
   claim every other: Text { other == vehicle or out.get(other) == (old out).get(other) }
   claim differs_only_in_jobs(out.get(vehicle), (old out).get(vehicle))
