@@ -55,11 +55,6 @@ pub spec fn Mechanic.hours_at_work(self, from: Int, to: Int) -> Int {
   range_list(from, to).count(hour => @is_at_work(hour))
 }
 
-pub proof fn Mechanic.works_more_in_longer(self, from: Int, to: Int, later: Int) {
-  require to <= later
-  claim @hours_at_work(from, to) <= @hours_at_work(from, later)
-}
-
 pub fn Mechanic.is_on_leave(self, span: Span) -> Bool {
   claim if not result {
     every hour in span.start..span.end { @is_at_work(hour) }

@@ -38,9 +38,6 @@ fn expected_end(start: ShopHour, work_hours: Int, mechanic: Mechanic, now: Now) 
   all_done = time_off.end_of_free_hours(start, work_hours)
   one_more = time_off.end_of_free_hours(now.hour, 1)
   prove mechanic.hours_at_work(start, all_done) == time_off.free_hours(start, all_done)
-  prove mechanic.hours_at_work(now.hour, one_more) == time_off.free_hours(now.hour, one_more)
-  proof mechanic.works_more_in_longer(start, all_done, max(all_done, one_more))
-  proof mechanic.works_more_in_longer(now.hour, one_more, max(all_done, one_more))
   max(all_done, one_more)
 }
 

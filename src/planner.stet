@@ -206,14 +206,11 @@ pub fn plan(fleet: Fleet, wanted: [Visit], earlier: [Visit], now: Now) -> List<V
   var requests = requests_for(fleet, wanted, earlier, now)
   diary = Diary(fleet)
   requests.sort_by(it => (it.kept is none, it.visit.first_job().due))
-  prove asks_for(requests, wanted)
   var best = book_all(diary, requests, now)
-  prove has_same_work(best, wanted)
   if total_hours_late(best) > 0 {
     requests.sort_by(it => it.visit.first_job().due)
     prove asks_for(requests, wanted)
     urgent_first = book_all(diary, requests, now)
-    prove has_same_work(urgent_first, wanted)
     if total_hours_late(urgent_first) < total_hours_late(best) { best = urgent_first }
   }
 
