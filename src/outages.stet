@@ -22,6 +22,7 @@ pub data InShop {
 // may have, the catalog is all that's left to say how long the work was.
 pub fn InShop.recover_work_hours(edit self, catalog: Catalog, now: Now) {
   claim @work_hours is not none
+  claim self == InShop { ..old self, work_hours: (old self).work_hours else @work_hours }
 
   if @work_hours is not none { return }
   booked = @work.end - @work.start

@@ -140,6 +140,10 @@ pub fn calendar_view(calendar: Calendar) -> CalendarView {
     }
   }
 
+  claim every vehicle, outage in calendar.outages {
+    result.out_of_service.has(outage_view(vehicle, outage))
+  }
+
   Calendar { today, outages, planned } = calendar
   CalendarView {
     today,

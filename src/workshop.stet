@@ -8,6 +8,7 @@ import server/jobs
 import server/saved_state { Author, Tx }
 import server/store
 import ./calendar { Calendar }
+import ./fleet { Fleet, Mechanic }
 import ./logbook { Logbook }
 import ./outages { InShop, Outage }
 import ./planner
@@ -72,12 +73,13 @@ fn replan(edit state: State, before: Calendar, now: Now) {
     }
   }
 
-  // Each visit under way is saved with its hours, and with the end that its mechanic's leave gives
-  // it.
   claim every vehicle: Text {
-    if state.outages.row(vehicle) is some(outage) and outage.cause is :service(in_shop) {
-      in_shop.work_hours is not none and outage.follows_leave((old state).fleet().mechanics, now)
-    }
+    is_brought_up_to_date(
+      (old state).outages.row(vehicle),
+      state.outages.row(vehicle),
+      (old state).fleet().mechanics,
+      now,
+    )
   }
 
   // The chief's revision holds the calendar that's saved.
@@ -104,19 +106,7 @@ fn replan(edit state: State, before: Calendar, now: Now) {
 
   var fleet = state.fleet()
   catalog = state.catalog()
-  for _, edit outage in fleet.outages {
-    if edit outage.cause is :service(in_shop) { in_shop.recover_work_hours(catalog, now) }
-  }
-
-  prove every _, outage in fleet.outages {
-    outage.cause is not :service(in_shop) or in_shop.work_hours is not none
-  }
-
-  outages.settle(edit fleet, now)
-  prove every _, outage in fleet.outages {
-    outage.cause is not :service(in_shop) or in_shop.work_hours is not none
-  }
-
+  bring_up_to_date(edit fleet, catalog, now)
   wanted = all_visits_needed(edit fleet.outages, catalog, state.logbooks, now.today)
   state.set_outages(fleet.outages)
   planned = planner.plan(fleet, wanted, before.planned, now)
@@ -137,6 +127,40 @@ fn replan(edit state: State, before: Calendar, now: Now) {
   if calendar.revise(before, state.calendar(now.today), now.at) is some(revision) {
     state.add_revision(revision)
   }
+}
+
+// A visit under way keeps its start and its hours, and has the end that its mechanic's leave gives
+// it.
+spec fn is_brought_up_to_date(
+  before: Outage?,
+  after: Outage?,
+  mechanics: Map<Text, Mechanic>,
+  now: Now,
+) -> Bool {
+  some(:service(was)) = before?.cause else return after?.cause is not some(:service(_))
+  after is some(outage)
+    and outage.cause is :service(in_shop)
+    and in_shop.work.start == was.work.start
+    and in_shop.work_hours is some(hours)
+    and hours == (was.work_hours else hours)
+    and outage.follows_leave(mechanics, now)
+}
+
+fn bring_up_to_date(edit fleet: Fleet, catalog: Catalog, now: Now) {
+  claim every vehicle: Text {
+    is_brought_up_to_date(
+      (old fleet).outages.get(vehicle),
+      fleet.outages.get(vehicle),
+      (old fleet).mechanics,
+      now,
+    )
+  }
+
+  for _, edit outage in fleet.outages {
+    if edit outage.cause is :service(in_shop) { in_shop.recover_work_hours(catalog, now) }
+  }
+
+  outages.settle(edit fleet, now)
 }
 
 // Each of a vehicle's jobs that's due within 90 days is in a visit that will reset it, under way
