@@ -64,19 +64,43 @@ pub fn State.catalog(self) -> Catalog { Catalog { services: @services.all().to_m
 
 // Each service lists all that its parts list, so that one look at it finds parts of parts too. Its
 // parts exist, and it isn't one of them.
-spec fn State.has_complete_catalog(self) -> Bool {
+pub spec fn is_complete(services: store.Table<Text, Service>) -> Bool {
+  opaque
   every id: Text {
-    if @services.row(id) is some(major) {
-      every minor in major.includes {
-        minor != id
-          and @services.row(minor) is some(part)
-          and every name in part.includes { major.includes.has(name) }
-      }
-    }
+    if services.row(id) is some(major) { lists_all_parts(id, major, services) }
   }
 }
 
-pub proof fn new_catalog_is_complete() { claim State {}.has_complete_catalog() }
+spec fn lists_all_parts(id: Text, major: Service, services: store.Table<Text, Service>) -> Bool {
+  every minor in major.includes {
+    minor != id
+      and services.row(minor) is some(part)
+      and every name in part.includes { major.includes.has(name) }
+  }
+}
+
+pub proof fn new_catalog_is_complete() { claim is_complete(State {}.services) }
+
+pub fn State.define_service(edit self, id: Text, given: Service) -> Service {
+  claim if is_complete(old @services) { is_complete(@services) }
+
+  service = @catalog().define(id, given)
+  spec was = @services
+
+  // The new list is made of complete ones, none of which it replaces.
+  prove if is_complete(was) { lists_all_parts(id, service, was) }
+  @services.put(id, service)
+  prove if is_complete(was) { lists_all_parts(id, service, @services) }
+
+  // The others stay complete, since one that includes this service finds the same parts in it.
+  prove every other: Text {
+    if is_complete(was) and other != id and was.row(other) is some(major) {
+      lists_all_parts(other, major, @services)
+    }
+  }
+
+  service
+}
 
 pub fn State.logbook(self, vehicle: Str) -> Logbook {
   @logbooks.get(vehicle) else panic("every vehicle has a logbook")
@@ -319,7 +343,7 @@ pub State is saved_state.Stored {
     proved require kept_parts
 
     if not tx.skips_proof {
-      proved require if before.has_complete_catalog() { after.has_complete_catalog() }
+      proved require if is_complete(before.services) { is_complete(services) }
     }
   }
 }

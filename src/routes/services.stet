@@ -26,8 +26,7 @@ fn explain(refusal: Refusal) -> error.Error {
 
 fn put_service(chief: Staff<Text>, request: Request, id: Name, given: Service) -> Response {
   workshop.write(request, chief, (state, _, _) => {
-    service = state.catalog().define(id, given) catch refusal { fail explain(refusal) }
-    state.services.put(id, service)
+    service = state.define_service(id, given) catch refusal { fail explain(refusal) }
     http.json_of(200, service)
   })
 }
