@@ -90,6 +90,8 @@ pub fn State.define_service(edit self, id: Text, given: Service) -> Service {
   // The new list is made of complete ones, none of which it replaces.
   prove if is_complete(was) { lists_all_parts(id, service, was) }
   @services.put(id, service)
+
+  // So it's still complete once it's in the catalog.
   prove if is_complete(was) { lists_all_parts(id, service, @services) }
 
   // The others stay complete, since one that includes this service finds the same parts in it.
