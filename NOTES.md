@@ -16,6 +16,8 @@ None.
 8. The calendar never counts on work from a mechanic who's on leave, and a visit that leave pushes
    past its due date is flagged as soon as the leave is entered.
 9. No visit is late when handing planned visits to other free, suitable reserves would put it on time.
+10. A visit is left unbooked only for lack of a bay, a mechanic or a reserve, or while a breakdown
+    with no estimate holds what it needs.
 
 ## Other rules
 **Due dates**
