@@ -715,3 +715,32 @@ test "a service resets the parts of its parts, through later edits to the catalo
     expect chief.post("/vehicles/E1/complete", meters).json_at("reset") == `["rebuild","oil"]`
   })
 }
+
+test "a visit can be started when the calendar says, after another in its bay or with its mechanic" {
+  with_server(() => {
+    chief = open_department()
+    expect chief.put("/vehicles/R2", reserve_json()).status() == 200
+    expect chief.delete(each("/bays/B2", "/mechanics/bo")).status() == 204
+    for engine in ["E1", "E2"] { last_had(chief, engine, "oil", "2026-09-03") }
+    expect chief.post("/vehicles/E1/start", "").status() == 200
+    expect work_ends(chief, "in_shop.0") == "03-01T14:00"
+
+    // The chief completes E1's visit on time, and starts E2's in the hour that it's booked for.
+    booking = chief.get("/calendar").json_at("planned.0.booking")
+    for hour in 10..=14 {
+      wait(55m)
+      if hour == 14 {
+        expect chief.post("/vehicles/E1/complete", meters).status() == 200
+      }
+
+      wait(5m)
+      if booking.contains("\"changeover_starts\":\"2027-03-01T{hour}:00") {
+        started = chief.post("/vehicles/E2/start", "")
+        expect started.status() == 200
+        expect started.json_at("booking") == booking
+      }
+    }
+
+    expect chief.get("/calendar").text_at("in_shop.0.vehicle") == "E2"
+  })
+}
