@@ -1,5 +1,6 @@
 import random { Rng }
 import time { Date }
+import zone { Zone }
 import ./samples { now_at, oil_visit, small_fleet, standard, tall }
 import ./backlog
 import ./fleet { Bay, Leave, Mechanic, Posting, Vehicle }
@@ -309,4 +310,40 @@ test "a handover that frees a reserve makes way for another handover" {
   wanted = [e1, e2, long_visit("R1", "2027-03-04", 3), long_visit("R2", "2027-03-04", 2)]
   planned = plan(fleet, wanted, standing, now)
   expect stand_ins(planned) == ["E1 R2", "E2 R3"] and not planned.any(it => it.is_late(now.today))
+}
+
+// The start of a shop hour, or some minutes into it.
+fn during(hour: ShopHour, minutes: Int) -> Now {
+  Now(now_at("{shop_time.starts_at(hour)}"[..16]).at + 1m * minutes, Zone.new_utc())
+}
+
+// Completes the visits and the repairs that are expected to end with this hour.
+fn finish_on_time(edit fleet: Fleet, last_minute: Now) {
+  for id, outage in copy fleet.outages {
+    repair_ends = outage.breakdown()?.expected_back.map(date => shop_time.hours_on(date).end)
+    if repair_ends == last_minute.hour + 1 { outages.repair(edit fleet, id, last_minute) }
+    if outage.in_shop()?.work.end == last_minute.hour + 1 {
+      _ = outages.finish_visit(edit fleet, id, last_minute)
+    }
+  }
+}
+
+test "a shop that keeps to the calendar can do every visit just as it's booked" (seed: u32) {
+  set_time_limit(120s)
+  var rng = random.new(seed)
+  var fleet = drawn_fleet(edit rng)
+  planned = plan(fleet, drawn_visits(edit rng, fleet), [], now)
+  last_end = planned.filter_map(it => it.booking?.away.end).max() else now.hour
+  for hour in now.hour..last_end {
+    for visit in planned {
+      booking = visit.booking else continue
+      if booking.away.start != hour { continue }
+      outages.start_visit(edit fleet, visit, booking, during(hour, 0))
+      expect fleet.outages[visit.vehicle].visit(visit.vehicle) == visit
+    }
+
+    // What has started takes nothing from the visits that are still to come.
+    expect safety.is_safe(fleet, planned.filter(it => (it.booking?.away.start else 0) > hour))
+    finish_on_time(edit fleet, during(hour, 59))
+  }
 }

@@ -144,6 +144,11 @@ spec fn occupies(visit: Visit, vehicle: Text, hour: ShopHour) -> Bool {
     and (visit.vehicle == vehicle or booking.stand_in == some(vehicle))
 }
 
+// A visit can't be started without its bay and its mechanic, and has them until its work is done.
+spec fn needs_bay_and_mechanic(booking: Booking, hour: ShopHour) -> Bool {
+  booking.away.start <= hour < booking.work.end
+}
+
 pub spec fn suits(fleet: Fleet, reserve: Vehicle, engine: Vehicle, station: Text) -> Bool {
   reserve.posting is none
     and fleet.stations.get(station) is some(house)
@@ -223,7 +228,7 @@ spec fn are_apart(a: Visit, b: Visit) -> Bool {
     (every vehicle: Text {
       not (occupies(a, vehicle, hour) and occupies(b, vehicle, hour))
     })
-      and if one.work.has(hour) and other.work.has(hour) {
+      and if needs_bay_and_mechanic(one, hour) and needs_bay_and_mechanic(other, hour) {
         one.bay != other.bay and one.mechanic != other.mechanic
       }
   }
@@ -240,7 +245,7 @@ spec fn waits_for_outages(fleet: Fleet, visit: Visit) -> Bool {
           and (outage.stand_in is not some(lent) or not occupies(visit, lent, hour))
       }
     })
-      and if outage.cause is :service(other) and booking.work.start < other.work.end {
+      and if outage.cause is :service(other) and booking.away.start < other.work.end {
         booking.bay != other.bay and booking.mechanic != other.mechanic
       }
   }
