@@ -18,6 +18,7 @@ None.
 9. No visit is late when handing planned visits to other free, suitable reserves would put it on time.
 10. A visit is left unbooked only for lack of a bay, a mechanic or a reserve, or while a breakdown
     with no estimate holds what it needs.
+11. If the visits and repairs before it end on time, a visit can be started in the hour that's shown.
 
 ## Other rules
 **Due dates**
@@ -44,10 +45,11 @@ None.
   reserve are handed to others, provided that each has a suitable one that's free for its whole
   booking, changeovers included. This comes before staying put, and before the fewest duties. A
   stand-in that's already at a station is never swapped.
-- One mechanic does a whole visit, and any mechanic can do any service.
+- One mechanic does a whole visit, and any mechanic can do any service. A visit has its bay and its
+  mechanic from the start of the first changeover, though that may fall in the mechanic's leave.
 - The smallest bay and the reserve with the fewest duties are preferred. Duties match by exact name.
 - Reserves are serviced too, with no stand-in and no changeover.
-- The calendar is planned again at every change and every 15 minutes.
+- The calendar is planned again at every change, every 15 minutes, and when the server starts.
 
 **Visits and breakdowns**
 - The chief may start a visit at any time, if what was booked for it isn't in use. Others make way.

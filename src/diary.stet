@@ -9,14 +9,19 @@ import ./visits { Booking, Shortage, Visit }
 pub type Diary {
   vehicles: Map<Text, Timeline>,
   bays: Map<Text, Timeline>,
-  mechanics: Map<Text, Timeline>,
+  mechanics: Map<Text, Rota>,
 }
+
+// A mechanic may be on leave during a visit's changeover, but not with another visit.
+data Rota { visits: Timeline, leave: Timeline }
 
 pub fn Diary.new(fleet: Fleet) -> Diary {
   var diary = Diary {
     vehicles: Map.of(fleet.vehicles.keys(), id => (id, Timeline())),
     bays: Map.of(fleet.bays.keys(), id => (id, Timeline())),
-    mechanics: Map.of(fleet.mechanics.keys(), id => (id, fleet.mechanics[id].time_off())),
+    mechanics: Map.of(fleet.mechanics.keys(), id => {
+      (id, Rota { visits: Timeline(), leave: fleet.mechanics[id].time_off() })
+    }),
   }
 
   // An outage holds things from the start of time, in case the clock is set back.
@@ -27,14 +32,15 @@ pub fn Diary.new(fleet: Fleet) -> Diary {
     if outage.in_shop() is some(in_shop) {
       in_use = Span { start: 0, end: in_shop.work.end }
       diary.bays[in_shop.bay].block(in_use)
-      diary.mechanics[in_shop.mechanic].block(in_use)
+      diary.mechanics[in_shop.mechanic].visits.block(in_use)
     }
   }
 
   // A station that's waiting for a stand-in will take the first suitable one to come free.
   for vehicle in outages.uncovered(fleet) {
     ids = fleet.stand_ins_for(fleet.vehicles[vehicle])
-    offer = best_offer(diary.vehicles, ids, Span { start: 0, end: 1 }) else continue
+    offer =
+      best_offer(ids, id => wait_for(diary.vehicles[id], Span { start: 0, end: 1 })) else continue
     diary.vehicles[ids[offer.index]].block(Span { start: 0, end: fleet.outages[vehicle].free_from })
   }
 
@@ -43,15 +49,15 @@ pub fn Diary.new(fleet: Fleet) -> Diary {
 
 pub fn Diary.has_room_for(self, vehicle: Str, booking: Booking) -> Bool {
   @vehicles[vehicle].is_free(booking.away)
-    and @bays[booking.bay].is_free(booking.work)
-    and @mechanics[booking.mechanic].is_free(booking.work)
+    and @bays[booking.bay].is_free(booking.held())
+    and @mechanics[booking.mechanic].wait(booking.held(), booking.work) == 0
     and (booking.stand_in is not some(id) or @vehicles[id].is_free(booking.away))
 }
 
 pub fn Diary.book(edit self, vehicle: Str, booking: Booking) {
   @vehicles[vehicle].block(booking.away)
-  @bays[booking.bay].block(booking.work)
-  @mechanics[booking.mechanic].block(booking.work)
+  @bays[booking.bay].block(booking.held())
+  @mechanics[booking.mechanic].visits.block(booking.held())
   if booking.stand_in is some(id) { @vehicles[id].block(booking.away) }
 }
 
@@ -79,17 +85,26 @@ pub fn Choices.new(fleet: Fleet, id: Str) -> Choices {
   }
 }
 
+// The hours by which `wanted` has to be put off to be free, or none if it's held for good.
+fn wait_for(timeline: Timeline, wanted: Span) -> Int? {
+  start = timeline.first_gap(wanted.start, wanted.end - wanted.start)
+  if start < no_end { start - wanted.start } else { none }
+}
+
+// The least that a visit has to be put off for this mechanic, which is 0 only if they're free.
+fn Rota.wait(self, held: Span, work: Span) -> Int? {
+  max(try wait_for(@visits, held), try wait_for(@leave, work))
+}
+
 // The one that `ids[index]` names is free `delay` hours later than was asked.
 data Offer { index: Int, delay: Int }
 
-// Which of `ids` can first be had for as long as `wanted` lasts, or none if they're all held for
-// good.
-fn best_offer(timelines: Map<Text, Timeline>, ids: [Text], wanted: Span) -> Offer? {
+// Which of `ids` has the shortest wait, or none if they're all held for good.
+fn best_offer(ids: [Text], wait: fn(Text) -> Int?) -> Offer? {
   var best: Offer? = none
   for index, id in ids {
-    start = timelines[id].first_gap(wanted.start, wanted.end - wanted.start)
-    if start >= no_end { continue }
-    offer = Offer { index, delay: start - wanted.start }
+    delay = wait(id) else continue
+    offer = Offer { index, delay }
     if offer.delay == 0 { return offer }
     if best is not some(so_far) or offer.delay < so_far.delay { best = offer }
   }
@@ -114,12 +129,14 @@ pub fn Diary.first_booking_by(
   while start + visit.work_hours <= deadline {
     work = Span { start, end: start + visit.work_hours }
     away = work.widened(choices.changeover_hours)
-    own = best_offer(@vehicles, [visit.vehicle], away) else fail Shortage.repair
-    bay = best_offer(@bays, choices.bays, work) else fail Shortage.bay
-    mechanic = best_offer(@mechanics, choices.mechanics, work) else fail Shortage.mechanic
-    var delay = max(own.delay, max(bay.delay, mechanic.delay)), stand_in: Text? = none
+    held = Span { start: away.start, end: work.end }
+    own = wait_for(@vehicles[visit.vehicle], away) else fail Shortage.repair
+    bay = best_offer(choices.bays, id => wait_for(@bays[id], held)) else fail Shortage.bay
+    mechanic = best_offer(choices.mechanics, id => @mechanics[id].wait(held, work))
+      else fail Shortage.mechanic
+    var delay = max(own, max(bay.delay, mechanic.delay)), stand_in: Text? = none
     if choices.stand_ins is some(ids) {
-      reserve = best_offer(@vehicles, ids, away) else fail Shortage.reserve
+      reserve = best_offer(ids, id => wait_for(@vehicles[id], away)) else fail Shortage.reserve
       delay = max(delay, reserve.delay)
       stand_in = ids[reserve.index]
     }

@@ -50,6 +50,7 @@ fn main() {
   http_config.validate(host)
   with saved_state.Store = database.open(), settings.Given = settings.give(shop_zone) {
     members.add_admin_from_env("CHIEF_NAME", "CHIEF_PASSWORD", database, chief_role)
+    workshop.replan_at_start()
     cores.each(config.core_count(port), _ => {
       http.serve(
         host,

@@ -488,6 +488,18 @@ test "the calendar survives a power cut, and catches up with the time that was l
   })
 }
 
+test "the calendar is planned again as the server starts" {
+  with_server(() => {
+    chief = open_department()
+    last_had(chief, "E1", "oil", "2026-09-02")
+    wait(16m)
+    kill()
+    start(["TZ=EAT-3"])
+    expect chief.get("/calendar").text_at("planned.0.booking.changeover_starts")
+      == "2027-03-01T12:00:00"
+  })
+}
+
 // Sends each kind of request once, for a station of its own, so that the next two tests can vary
 // them.
 fn set_up_station(name: Str) -> Customer {

@@ -28,7 +28,8 @@ fn involves(visit: Visit, booking: Booking, vehicle: Text) -> Bool {
 fn clash(a: Visit, b: Visit) -> Bool {
   one = a.booking else return false
   other = b.booking else return false
-  if one.work.overlaps(other.work) and (one.bay == other.bay or one.mechanic == other.mechanic) {
+  if one.held().overlaps(other.held())
+      and (one.bay == other.bay or one.mechanic == other.mechanic) {
     return true
   }
 
@@ -38,7 +39,7 @@ fn clash(a: Visit, b: Visit) -> Bool {
 
 // Whether a booking needs something before an outage has finished with it.
 fn cuts_short(visit: Visit, booking: Booking, vehicle: Text, outage: Outage) -> Bool {
-  if outage.in_shop() is some(other) and booking.work.start < other.work.end {
+  if outage.in_shop() is some(other) and booking.held().start < other.work.end {
     if booking.bay == other.bay or booking.mechanic == other.mechanic { return true }
   }
 

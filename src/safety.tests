@@ -57,6 +57,17 @@ test "a bay, a mechanic and an engine each take one visit at a time" {
   expect not is_safe(fleet, [first, visit("E1", other)])
 }
 
+test "a visit needs its bay and its mechanic from its first changeover, but not for the other" {
+  var fleet = small_fleet()
+  fleet.vehicles["R2"] = reserve()
+  first = visit("E1", booking(2))
+  expect is_safe(fleet, [first, visit("E2", Booking { ..booking(7), stand_in: "R2" })])
+
+  sooner = Booking { ..booking(6), stand_in: "R2" }
+  shares_one = each(Booking { ..sooner, bay: "B2" }, Booking { ..sooner, mechanic: "bo" })
+  expect not is_safe(fleet, [first, visit("E2", shares_one)])
+}
+
 test "the bay has to be large enough, and the mechanic at work" {
   var fleet = small_fleet()
   fleet.vehicles["E1"].size = tall
@@ -82,10 +93,10 @@ test "a visit waits for what a visit that's under way is using" {
   expect not is_safe(fleet, [visit("E2", booking(8))])
 
   fleet.vehicles["R2"] = reserve()
-  expect is_safe(fleet, [visit("E2", Booking { ..booking(5), stand_in: "R2" })])
-  expect not is_safe(fleet, [visit("E1", Booking { ..booking(5), stand_in: "R2" })])
-  expect not is_safe(fleet, [visit("E2", Booking { ..booking(4), stand_in: "R2", bay: "B2" })])
-  expect not is_safe(fleet, [visit("E2", Booking { ..booking(4), stand_in: "R2", mechanic: "bo" })])
+  expect is_safe(fleet, [visit("E2", Booking { ..booking(7), stand_in: "R2" })])
+  expect not is_safe(fleet, [visit("E1", Booking { ..booking(7), stand_in: "R2" })])
+  expect not is_safe(fleet, [visit("E2", Booking { ..booking(6), stand_in: "R2", bay: "B2" })])
+  expect not is_safe(fleet, [visit("E2", Booking { ..booking(6), stand_in: "R2", mechanic: "bo" })])
 }
 
 test "what a visit under way is using has to exist and suit it, and be its alone" {

@@ -12,6 +12,10 @@ pub const max_days_early = 30
 // and the stand-in is at the station for all of `away`. Only a reserve's visit has no stand-in.
 pub data Booking { bay: Text, mechanic: Text, stand_in: Text?, work: Span, away: Span }
 
+// When the bay and the mechanic are this visit's alone. Starting it takes them, so that's from the
+// first changeover.
+pub fn Booking.held(self) -> Span { Span { start: @away.start, end: @work.end } }
+
 // What a visit lacks, if it can't be booked at all.
 pub type Shortage = bay | mechanic | reserve | repair
 

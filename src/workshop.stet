@@ -5,6 +5,7 @@ import time { Date }
 import zone { Zone }
 import server/http { Request, Response }
 import server/jobs
+import server/rules
 import server/saved_state { Author, Tx }
 import server/store
 import ./calendar { Calendar }
@@ -43,11 +44,21 @@ pub fn write(
 
 // Time alone changes the calendar too, as when a job comes into view or a visit isn't started.
 pub fn replan_regularly() {
-  jobs.every(database, "replan", 15m, (state, tx) => {
-    now = local(tx.now)
-    before = state.calendar(now.today)
-    replan(edit state, before, now)
-  })
+  jobs.every(database, "replan", 15m, (state, tx) => replan_at(edit state, tx.now))
+}
+
+// A calendar that an earlier release saved may not pass today's rules, and would then stop every
+// change that doesn't plan it again. If this fails, as on a full disk, it can still be read.
+pub fn replan_at_start() {
+  database.change(rules.no_caller(), (state, tx) => replan_at(edit state, tx.now)) catch e {
+    Log.line("couldn't plan the calendar at the start: {e}")
+  }
+}
+
+fn replan_at(edit state: State, moment: Moment) {
+  now = local(moment)
+  before = state.calendar(now.today)
+  replan(edit state, before, now)
 }
 
 // `before` is the calendar as it was when this change began.
