@@ -756,3 +756,19 @@ test "a visit can be started when the calendar says, after another in its bay or
     expect chief.get("/calendar").text_at("in_shop.0.vehicle") == "E2"
   })
 }
+
+test "a station whose stand-in breaks down queues behind one that was uncovered before that" {
+  with_server(() => {
+    chief = with_e1_in_shop()
+    for vehicle in ["E2", "R1"] {
+      wait(1h)
+      expect chief.post("/vehicles/{vehicle}/breakdown", no_start).status() == 201
+    }
+
+    expect chief.put("/vehicles/R2", reserve_json()).status() == 200
+    calendar = chief.get("/calendar")
+    expect calendar.text_at("out_of_service.1.vehicle") == "E2"
+    expect calendar.json_at("out_of_service.1.uncovered") == "false"
+    expect calendar.json_at("out_of_service.0.uncovered") == "true"
+  })
+}
