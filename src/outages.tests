@@ -1,5 +1,7 @@
+import random
+import zone { Zone }
 import ./fleet { Leave, Mechanic }
-import ./samples { date, now_at, oil_visit, reserve, small_fleet }
+import ./samples { date, engine, now_at, oil_visit, reserve, small_fleet }
 
 const monday = now_at("2027-03-01T08:00")
 
@@ -121,4 +123,34 @@ test "an estimate frees the stand-in for planning, until it passes" {
 
   settle(edit fleet, now_at("2027-03-03T00:00"))
   expect fleet.outages["E1"].free_from == no_end
+}
+
+// The waits are timed here, by watching which stations are shown as uncovered.
+test "whatever breaks down, no station gets a reserve while another has waited longer" (seed: u32) {
+  var rng = random.new(seed), fleet = with_e1_in_shop(), waiting_since = Map<Text, Int>()
+  fleet.vehicles["E3"] = engine("north")
+  fleet.vehicles["R2"] = reserve()
+  for step in 1..=60 {
+    now = Now(monday.at + 20m * step, Zone.new_utc())
+    vehicle = fleet.vehicles.keys()[rng.below(5)]
+    was = copy fleet
+    match fleet.outages.get(vehicle)?.cause {
+      some(:service(_)) => _ = finish_visit(edit fleet, vehicle, now)
+      some(:breakdown(_)) => repair(edit fleet, vehicle, now)
+      else => break_down(edit fleet, vehicle, Breakdown { problem: "x", expected_back: none }, now)
+    }
+
+    waiting_since.retain((id, _) => fleet.outages.has(id))
+    for id, outage in fleet.outages {
+      if outage.leaves_station_uncovered() { _ = waiting_since.get_or_insert(id, step) }
+    }
+
+    served = fleet.outages.filter_map((id, outage) => {
+      is_new = outage.stand_in is not none and outage.stand_in != was.outages.get(id)?.stand_in
+      if is_new { some(waiting_since.get(id) else step) } else { none }
+    })
+
+    waiting_since.retain((id, _) => fleet.outages[id].leaves_station_uncovered())
+    expect served.all(since => waiting_since.all((_, other) => since <= other))
+  }
 }
