@@ -64,7 +64,7 @@ None.
 - A breakdown takes a reserve from visits that haven't started, and never from another station.
 - A breakdown with no estimate, or one that has passed, holds its reserve until further notice.
 - Uncovered stations get the next suitable reserve before any planned visit, the longest wait first.
-  The same goes for a station whose stand-in breaks down.
+  The same goes for a station whose stand-in breaks down, and its wait begins then.
 - Repairs take no bay or mechanic on the calendar, and a vehicle in the shop can't be reported broken.
 - Revised calendars go to an inbox that the chief reads over HTTP. Nothing is mailed or pushed.
 - The chief also gets a revision when a breakdown is repaired, or its stand-in or estimate changes.

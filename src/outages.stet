@@ -81,7 +81,14 @@ pub type Cause = service(InShop) | breakdown(Breakdown) | returning(until: Momen
 
 // The vehicle and its stand-in are expected to be free again at `free_from`. `station` is the one
 // that the vehicle is missing from, which is none for a reserve.
-pub data Outage { cause: Cause, since: Now, station: Text?, stand_in: Text?, free_from: ShopHour }
+pub data Outage {
+  cause: Cause,
+  since: Now,
+  station: Text?,
+  stand_in: Text?,
+  free_from: ShopHour,
+  lost_stand_in_at: Moment? = none,  // When a stand-in last broke down at its station.
+}
 
 pub fn Outage.in_shop(self) -> InShop? {
   if @cause is :service(work) { work } else { none }
@@ -215,7 +222,8 @@ pub fn uncovered(fleet: Fleet) -> List<Text> {
   }
 
   waiting = fleet.outages.filter_map((vehicle, outage) => {
-    if outage.leaves_station_uncovered() { some((outage.since.at, vehicle)) } else { none }
+    since = outage.lost_stand_in_at else outage.since.at
+    if outage.leaves_station_uncovered() { some((since, vehicle)) } else { none }
   })
 
   waiting.sorted().map(((_, vehicle)) => vehicle)
@@ -298,9 +306,14 @@ pub fn break_down(edit fleet: Fleet, vehicle: Str, breakdown: Breakdown, now: No
     station: fleet.vehicles[vehicle].posting?.station,
     stand_in: earlier?.stand_in,  // One that was about to leave stays.
     free_from: free_after_repair(fleet.vehicles[vehicle], breakdown.expected_back, now),
+    lost_stand_in_at: earlier?.lost_stand_in_at,  // A station that's waiting keeps its place.
   }
 
-  if fleet.borrower_of(vehicle) is some(borrower) { fleet.outages[borrower].stand_in = none }
+  if fleet.borrower_of(vehicle) is some(borrower) {
+    fleet.outages[borrower].stand_in = none
+    fleet.outages[borrower].lost_stand_in_at = now.at
+  }
+
   fleet.outages[vehicle] = outage
   settle(edit fleet, now)
 }
