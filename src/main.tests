@@ -772,3 +772,28 @@ test "a station whose stand-in breaks down queues behind one that was uncovered 
     expect calendar.json_at("out_of_service.0.uncovered") == "true"
   })
 }
+
+test "the chief gets a revision when a stand-in's breakdown takes another reserve later" {
+  with_server(() => {
+    chief = with_e1_in_shop()
+    expect chief.post("/vehicles/R1/breakdown", no_start).status() == 201
+    expect chief.put("/vehicles/R2", reserve_json()).status() == 200
+    expect chief.get("/revisions").int_at("size") == 2
+
+    revision = chief.get("/revisions/2")
+    expect revision.json_at("because_of") == `["E1"]`
+    expect revision.text_at("calendar.in_shop.0.booking.stand_in") == "R2"
+  })
+}
+
+test "the chief gets a revision when an estimate moves from Friday to Sunday" {
+  with_server(() => {
+    chief = open_department()
+    path = "/vehicles/E1/breakdown"
+    expect chief.post(path, `{"problem":"gearbox","expected_back":"2027-03-05"}`).status() == 201
+    expect chief.patch(path, `{"expected_back":"2027-03-07"}`).status() == 200
+    expect chief.get("/revisions").int_at("size") == 2
+    expect chief.get("/revisions/2").text_at("calendar.out_of_service.0.expected_back")
+      == "2027-03-07"
+  })
+}
