@@ -24,10 +24,8 @@ pub data Revision { at: Moment, because_of: List<Text>, moves: List<Move>, calen
 
 // Returns none if no breakdown has changed.
 pub fn revise(before: Calendar, after: Calendar, at: Moment) -> Revision? {
-  claim every vehicle, outage in after.outages {
-    if outage.cause is :breakdown(_)
-        and outage.stand_in is some(reserve)
-        and not lends(before, reserve, vehicle) {
+  claim every vehicle: Text {
+    if needs_revision(before.outages.get(vehicle), after.outages.get(vehicle)) {
       result is some(revision)
         and revision.because_of.has(vehicle)
         and identical(revision.calendar, after)
@@ -47,8 +45,15 @@ pub fn revise(before: Calendar, after: Calendar, at: Moment) -> Revision? {
   Revision { at, because_of, moves, calendar: after }
 }
 
-pub spec fn lends(calendar: Calendar, reserve: Text, broken: Text) -> Bool {
-  calendar.outages.get(broken) is some(outage)
-    and outage.cause is :breakdown(_)
-    and outage.stand_in == some(reserve)
+// What the chief has to be told of, given a vehicle's outage before and after a change.
+pub spec fn needs_revision(was: Outage?, now: Outage?) -> Bool {
+  has_new_stand_in = now?.stand_in is not none and now?.stand_in != was?.stand_in
+  match (was?.cause, now?.cause) {
+    (some(:breakdown(one)), some(:breakdown(other))) =>
+      has_new_stand_in or one.expected_back != other.expected_back
+    (some(:breakdown(_)), _) | (_, some(:breakdown(_))) => true
+    // The start of a visit is the only loan that no breakdown has caused.
+    (none, _) | (some(:returning(_)), some(:service(_))) => false
+    else => has_new_stand_in
+  }
 }

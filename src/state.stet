@@ -256,7 +256,13 @@ pub State is saved_state.Stored {
     )
 
     no_reserve_taken = outages.all_changes(before.outages, (_, was, now) => {
-      now?.breakdown() is none or (was?.breakdown() is not none and was?.stand_in == now?.stand_in)
+      if now?.breakdown() is not none {
+        return was?.breakdown() is not none and was?.stand_in == now?.stand_in
+      }
+
+      // Once a visit has started, only its stand-in's breakdown gets it another.
+      starts_visit = was is none or (now?.in_shop() is not none and was?.in_shop() is none)
+      starts_visit or now?.stand_in is none or was?.stand_in == now?.stand_in
     })
 
     tx.guard_rule(

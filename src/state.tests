@@ -177,6 +177,15 @@ test "a breakdown isn't saved without a revised calendar" {
   expect broken_rule(state => break_down(edit state, "E1", false)).contains("revised calendar")
 }
 
+test "nor is a reserve that replaces a broken stand-in" {
+  var state = department()
+  start_e1(edit state, "R1")
+  break_down(edit state, "R1", true)
+  state.vehicles.put("R2", samples.reserve())
+  expect rule_against(chief(), state, it => edit_e1(edit it, outage => outage.stand_in = "R2"))
+    .contains("revised calendar")
+}
+
 test "a service keeps its parts while another includes it" {
   var state = department()
   for id, service in samples.catalog().services { state.services.put(id, service) }

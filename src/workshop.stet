@@ -95,10 +95,7 @@ fn replan(edit state: State, before: Calendar, now: Now) {
 
   // The chief's revision holds the calendar that's saved.
   claim every vehicle: Text {
-    if state.outages.row(vehicle) is some(outage)
-        and outage.cause is :breakdown(_)
-        and outage.stand_in is some(reserve)
-        and not calendar.lends(before, reserve, vehicle) {
+    if calendar.needs_revision(before.outages.get(vehicle), state.outages.row(vehicle)) {
       any number: Int {
         number > (old state).last_revision()
           and state.revisions.row(number) is some(revision)
