@@ -67,8 +67,8 @@ None.
   The same goes for a station whose stand-in breaks down, and its wait begins then.
 - Repairs take no bay or mechanic on the calendar, and a vehicle in the shop can't be reported broken.
 - Revised calendars go to an inbox that the chief reads over HTTP. Nothing is mailed or pushed.
-- The chief also gets a revision when a breakdown is repaired, or its stand-in or estimate changes.
-  The latest 100 are kept.
+- The chief also gets a revision when a breakdown is repaired, or its stand-in or estimate changes,
+  and when a station whose stand-in broke down is lent another. The latest 100 are kept.
 - An edit is refused if it would take away what an outage is using, or move a vehicle that's out.
 - Deleting a vehicle deletes its logbook and history.
 

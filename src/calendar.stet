@@ -2,16 +2,24 @@
 // breakdown.
 import time { Date }
 import ./outages { Outage }
-import ./shop_time { ShopHour }
 import ./visits { Booking, Shortage, Visit }
 
 // `planned` is in order of time.
 pub data Calendar { today: Date, outages: Map<Text, Outage>, planned: List<Visit> }
 
-// What a broken-down vehicle takes from the calendar, or none if it isn't broken down.
-fn Calendar.taken_by(self, vehicle: Text) -> (Text?, ShopHour)? {
+// What a broken-down vehicle takes from the calendar and until when, or none if it isn't broken
+// down.
+fn Calendar.taken_by(self, vehicle: Text) -> (Text?, Date?)? {
   outage = try @outages.get(vehicle)
-  if outage.cause is :breakdown(_) { (outage.stand_in, outage.free_from) } else { none }
+  if outage.cause is :breakdown(it) { (outage.stand_in, it.expected_back) } else { none }
+}
+
+// Whether a vehicle that was out already has been lent a reserve, other than by starting a visit.
+fn gets_another_stand_in(before: Calendar, after: Calendar, vehicle: Text) -> Bool {
+  was = before.outages.get(vehicle) else return false
+  now = after.outages.get(vehicle) else return false
+  starts_visit = now.in_shop() is not none and was.in_shop() is none
+  now.stand_in is not none and now.stand_in != was.stand_in and not starts_visit
 }
 
 // The visit at `index` in the revised calendar, with the booking or the shortage that it had
@@ -33,7 +41,10 @@ pub fn revise(before: Calendar, after: Calendar, at: Moment) -> Revision? {
   }
 
   gone = before.outages.keys().filter(vehicle => not after.outages.has(vehicle))
-  because_of = (after.outages.keys() + gone).filter(it => before.taken_by(it) != after.taken_by(it))
+  because_of = (after.outages.keys() + gone).filter(it => {
+    before.taken_by(it) != after.taken_by(it) or gets_another_stand_in(before, after, it)
+  })
+
   if because_of.is_empty() { return none }
 
   moves = before.planned.filter_map(was => {
