@@ -797,3 +797,40 @@ test "the chief gets a revision when an estimate moves from Friday to Sunday" {
       == "2027-03-07"
   })
 }
+
+// E1's visit is abandoned at 09:05. It's now 11:07, so the changeover back is over, and the
+// calendar was last planned before that.
+fn wait_until_e1_is_back(chief: TestClient) {
+  wait(5m)
+  abandoned = `{"miles":1500,"pump_hours":20,"performed":[]}`
+  expect chief.post("/vehicles/E1/complete", abandoned).status() == 200
+  wait(118m)
+  wait(4m)
+}
+
+test "an engine and its stand-in are free as soon as the changeover back is over" {
+  with_server(() => {
+    chief = with_e1_in_shop()
+    wait_until_e1_is_back(chief)
+    match each(0..3) {
+      0 => expect chief.post("/vehicles/E1/start", "").status() == 200
+      1 => expect chief.put("/vehicles/E1", engine_json("south")).status() == 200
+      else => expect chief.delete("/vehicles/R1").status() == 204
+    }
+  })
+}
+
+test "a station has no hold on a stand-in once the changeover back is over" {
+  with_server(() => {
+    chief = with_e1_in_shop()
+    _ = add_crew(chief, "ann", "north")
+    ann = log_in("ann")
+    expect chief.post("/vehicles/E2/breakdown", no_start).json_at("uncovered") == "true"
+    wait_until_e1_is_back(chief)
+    if each(true, false) {
+      expect ann.post("/vehicles/E1/breakdown", no_start).json_at("uncovered") == "true"
+    } else {
+      expect ann.post("/vehicles/R1/breakdown", no_start).status() == 403
+    }
+  })
+}
