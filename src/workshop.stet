@@ -32,14 +32,29 @@ pub fn write(
   database.write(request, caller, (state, tx) => {
     now = local(tx.now)
     before = state.calendar(now.today)
-    response = make_edit(edit state, tx, now)
-    if not safety.can_support_outages(state.fleet()) {
-      fail error.conflict("That's needed as it is until a vehicle is back in service.", "in_use")
-    }
-
+    response = apply_edit(edit state, tx, now, make_edit)
     replan(edit state, before, now)
     response
   })
+}
+
+fn apply_edit(
+  edit state: State,
+  tx: Tx,
+  now: Now,
+  make_edit: fn(edit State, Tx, Now) -> Response fails error.Error,
+) -> Response {
+  // No route decides anything by a changeover that has ended since the calendar was planned.
+  proved require every vehicle: Text {
+    state.outages.row(vehicle) is not some(outage) or not outage.is_over(now)
+  }
+
+  response = make_edit(edit state, tx, now)
+  if not safety.can_support_outages(state.fleet()) {
+    fail error.conflict("That's needed as it is until a vehicle is back in service.", "in_use")
+  }
+
+  response
 }
 
 // Time alone changes the calendar too, as when a job comes into view or a visit isn't started.
