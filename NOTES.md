@@ -59,7 +59,8 @@ None.
   `work_starts`, by the leave as it now stands, and the changeover back follows.
 - Work that has run over is taken to need this hour, or the first after its mechanic's leave. The
   chief can complete a visit at any time, and the history's flag goes by that day.
-- After a completion or a repair, the stand-in stays for the changeover's hours, day or night.
+- After a completion or a repair, the stand-in stays for the changeover's hours, day or night. Both
+  vehicles are then free at once, though the calendar shows that only when it's next planned.
 - Completing with `performed: []` abandons a visit, and its jobs are planned again.
 - A breakdown takes a reserve from visits that haven't started, and never from another station.
 - A breakdown with no estimate, or one that has passed, holds its reserve until further notice.

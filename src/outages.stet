@@ -146,9 +146,14 @@ pub fn settle(edit fleet: Fleet, now: Now) {
   claim every id, _ in fleet.outages { (old fleet).outages.has(id) }
   claim identical(fleet, Fleet { ..old fleet, outages: fleet.outages })
 
-  fleet.outages.retain((_, outage) => outage.cause is not :returning(until) or now.at < until)
+  end_changeovers(edit fleet.outages, now)
   for _, edit outage in fleet.outages { outage.catch_up(fleet.mechanics, now) }
   lend_reserves(edit fleet)
+}
+
+// Puts the vehicles whose equipment is back into service, which frees their stand-ins.
+pub fn end_changeovers(edit outages: Map<Text, Outage>, now: Now) {
+  outages.retain((_, outage) => outage.cause is not :returning(until) or now.at < until)
 }
 
 // A visit under way ends when its mechanic's leave lets it.

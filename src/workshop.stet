@@ -32,6 +32,10 @@ pub fn write(
   database.write(request, caller, (state, tx) => {
     now = local(tx.now)
     before = state.calendar(now.today)
+    var out = copy before.outages
+    outages.end_changeovers(edit out, now)
+    state.set_outages(out)
+
     response = apply_edit(edit state, tx, now, make_edit)
     replan(edit state, before, now)
     response
