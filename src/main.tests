@@ -834,3 +834,18 @@ test "a station has no hold on a stand-in once the changeover back is over" {
     }
   })
 }
+
+test "a major service's booking stays put when an earlier oil service is folded into it" {
+  with_server(() => {
+    chief = open_department()
+    last_had(chief, "E1", "major", "2026-04-15")
+    last_had(chief, "E1", "oil", "2026-09-10")
+    booking = chief.get("/calendar").json_at("planned.1.booking")
+
+    last_had(chief, "E1", "oil", "2026-10-14")
+    calendar = chief.get("/calendar")
+    expect calendar.int_at("planned.size") == 1
+      and calendar.text_at("planned.0.due") == "2027-04-12"
+    expect calendar.json_at("planned.0.booking") == booking
+  })
+}
