@@ -347,3 +347,28 @@ test "a shop that keeps to the calendar can do every visit just as it's booked" 
     finish_on_time(edit fleet, during(hour, 59))
   }
 }
+
+fn would_still_do(booking: Booking, visit: Visit) -> Bool {
+  days_early = time.days_between(shop_time.ends_at(booking.work.end).date, visit.first_job().due)
+  0 <= days_early < 30 and booking.work.end - booking.work.start == visit.work_hours
+}
+
+// One due date changes at a time. They're all three weeks off or more, so there's always room.
+test "however jobs are regrouped, none is booked afresh while its booking would do" (seed: u32) {
+  var rng = random.new(seed), planned = List<Visit>()
+  var jobs = samples.catalog().services.keys().map(service => samples.job(service, "2027-05-20"))
+  for _ in 0..40 {
+    jobs[rng.below(jobs.size)].due = days_from_now(21 + rng.below(70))
+    wanted = visits.fold(samples.catalog(), "E1", jobs.sorted_by(it => it.due), now.today)
+    earlier = copy planned
+    planned = plan(small_fleet(), wanted, earlier, now)
+    for was in earlier {
+      booking = was.booking else panic("there's room")
+      afresh = planned.filter(visit => not earlier.any(it => it.booking == visit.booking))
+      heirs =
+        afresh.filter(it => it.jobs.any(job => was.jobs.any(its => its.service == job.service)))
+      expect planned.any(it => it.booking == booking)
+        or not heirs.any(visit => would_still_do(booking, visit))
+    }
+  }
+}
