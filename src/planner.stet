@@ -39,14 +39,20 @@ fn find_booking(diary: Diary, visit: Visit, choices: Choices, now: Now) -> Booki
   diary.first_booking(visit, choices, now.hour)
 }
 
-// The booking that a visit had on the last calendar, if it's still a good one.
+// A booking that one of the visit's jobs had on the last calendar, if it's still a good one.
 fn booking_to_keep(fleet: Fleet, visit: Visit, earlier: [Visit], now: Now) -> Booking? {
-  booking = try (try earlier.first_where(other => other.is_same_as(visit))).booking
-  is_good = booking.away.start >= now.hour
-    and hours_late(visit, booking) == 0
-    and booking.work.end >= days_before_due(visit, max_days_early)
-    and safety.is_suitable(fleet, visit, booking)
-  if is_good { booking } else { none }
+  for other in earlier {
+    if other.shares_a_job_with(visit)
+        and other.booking is some(booking)
+        and booking.away.start >= now.hour
+        and hours_late(visit, booking) == 0
+        and booking.work.end >= days_before_due(visit, max_days_early)
+        and safety.is_suitable(fleet, visit, booking) {
+      return booking
+    }
+  }
+
+  none
 }
 
 // A visit that's waiting for its time. `kept` is the one that it would rather have.

@@ -47,6 +47,10 @@ pub fn Visit.is_same_as(self, other: Visit) -> Bool {
   @vehicle == other.vehicle and @jobs.any(job => job.service == other.first_job().service)
 }
 
+pub fn Visit.shares_a_job_with(self, other: Visit) -> Bool {
+  @vehicle == other.vehicle and @jobs.any(job => other.jobs.any(it => it.service == job.service))
+}
+
 // Doing a job early wastes the rest of its interval. So it's brought forward by 30 days at most,
 // and by no more than a quarter of its cycle.
 pub fn days_early_allowed(job: Job) -> Int {
