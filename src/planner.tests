@@ -372,3 +372,17 @@ test "however jobs are regrouped, none is booked afresh while its booking would 
     }
   }
 }
+
+// A calendar is replaced only by one that's less late.
+fn expect_it_stands(fleet: Fleet, wanted: [Visit], planned: [Visit]) {
+  again = plan(fleet, wanted, planned, now)
+  is_less_late = total_hours_late(again) < total_hours_late(planned)
+  expect is_less_late or again.all(visit => planned.has(visit))
+}
+
+test "an overloaded shop's bookings aren't moved when nothing has changed" {
+  var rng = random.new(370_431_785)
+  fleet = drawn_fleet(edit rng)
+  wanted = drawn_visits(edit rng, fleet)
+  expect_it_stands(fleet, wanted, plan(fleet, wanted, plan(fleet, wanted[..5], [], now), now))
+}
