@@ -386,3 +386,19 @@ test "an overloaded shop's bookings aren't moved when nothing has changed" {
   wanted = drawn_visits(edit rng, fleet)
   expect_it_stands(fleet, wanted, plan(fleet, wanted, plan(fleet, wanted[..5], [], now), now))
 }
+
+test "however work comes due, planning again moves nothing unless that's less late" (seed: u32) {
+  set_time_limit(120s)
+  var rng = random.new(seed), planned = List<Visit>()
+  fleet = drawn_fleet(edit rng)
+  var wanted = drawn_visits(edit rng, fleet)
+  for visit in drawn_visits(edit rng, fleet) {
+    due = days_from_now(rng.below(20))
+    wanted.push(Visit { ..visit, jobs: [samples.job("pump", "{due}")], perform: ["pump"] })
+  }
+
+  for count in 1..=wanted.size {
+    planned = plan(fleet, wanted[..count], planned, now)
+    expect_it_stands(fleet, wanted[..count], planned)
+  }
+}
