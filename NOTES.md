@@ -41,6 +41,7 @@ None.
   earlier, and only then late.
 - A booking stays put unless it's no longer possible, would be late or over 30 days early, or moving
   it for more urgent work makes the calendar less late. One that isn't started in its hour moves on.
+  A late one may stay too, if booking it afresh wouldn't make the calendar less late.
 - If a late visit needs a reserve, as its stand-in or to service it, the planned visits that have that
   reserve are handed to others, provided that each has a suitable one that's free for its whole
   booking, changeovers included. This comes before staying put, and before the fewest duties. A

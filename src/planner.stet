@@ -39,24 +39,28 @@ fn find_booking(diary: Diary, visit: Visit, choices: Choices, now: Now) -> Booki
   diary.first_booking(visit, choices, now.hour)
 }
 
-// A booking that one of the visit's jobs had on the last calendar, if it's still a good one.
-fn booking_to_keep(fleet: Fleet, visit: Visit, earlier: [Visit], now: Now) -> Booking? {
-  for other in earlier {
-    if other.shares_a_job_with(visit)
-        and other.booking is some(booking)
-        and booking.away.start >= now.hour
-        and hours_late(visit, booking) == 0
-        and booking.work.end >= days_before_due(visit, max_days_early)
-        and safety.is_suitable(fleet, visit, booking) {
-      return booking
-    }
-  }
+// The least late of the bookings that the visit's jobs had on the last calendar, among those that
+// are still possible and not too early.
+fn earlier_booking(fleet: Fleet, visit: Visit, earlier: [Visit], now: Now) -> Booking? {
+  possible = earlier.filter_map(other => {
+    if not other.shares_a_job_with(visit) { return none }
+    booking = try other.booking
+    would_do = booking.away.start >= now.hour
+      and booking.work.end >= days_before_due(visit, max_days_early)
+      and safety.is_suitable(fleet, visit, booking)
+    if would_do { booking } else { none }
+  })
 
-  none
+  possible.min_by(booking => hours_late(visit, booking))
 }
 
 // A visit that's waiting for its time. `kept` is the one that it would rather have.
 data Request { visit: Visit, choices: Frozen<Choices>, kept: Booking? }
+
+fn Request.without_late_booking(self) -> Request {
+  is_late = @kept is some(booking) and hours_late(@visit, booking) > 0
+  Request { ..self, kept: if is_late { none } else { @kept } }
+}
 
 spec fn asks_for(requests: [Request], wanted: [Visit]) -> Bool {
   (every visit in wanted {
@@ -85,7 +89,7 @@ fn requests_for(fleet: Fleet, wanted: [Visit], earlier: [Visit], now: Now) -> Li
       requests.push(Request {
         visit,
         choices,
-        kept: booking_to_keep(fleet, visit, its_earlier, now),
+        kept: earlier_booking(fleet, visit, its_earlier, now),
       })
     }
   }
@@ -137,8 +141,16 @@ fn make_room(edit draft: Draft, visit: Visit, choices: Choices, now: Now) -> Boo
   none
 }
 
-// Books the late visits again in order, around those that are on time, which keep their times.
-// Returns whether any has stopped being late.
+// The visits' positions, in an order that doesn't depend on the one that they were booked in. So a
+// calendar that `rebook_late` couldn't improve stays as it is when it's next planned.
+fn by_urgency(visits: [Visit]) -> List<Int> {
+  List.filled_by(visits.size, i => i).sorted_by(i => {
+    (visits[i].first_job().due, visits[i].vehicle[..], visits[i].first_job().service[..])
+  })
+}
+
+// Books the late visits again, the most urgent first, around those that are on time, which keep
+// their times. Returns whether any has stopped being late.
 fn rebook_late(diary: Diary, requests: [Request], edit booked: List<Visit>, now: Now) -> Bool {
   proved require answers(booked, requests)
   claim answers(booked, requests)
@@ -150,8 +162,8 @@ fn rebook_late(diary: Diary, requests: [Request], edit booked: List<Visit>, now:
     }
   }
 
-  for i, request in requests {
-    Request { visit, choices, .. } = request
+  for i in by_urgency(booked) {
+    Request { visit, choices, .. } = requests[i]
     var booking = booked[i].booking else continue
     if hours_late(visit, booking) == 0 { continue }
     {
@@ -203,22 +215,25 @@ pub spec fn has_same_work(planned: [Visit], wanted: [Visit]) -> Bool {
 
 // Returns each of `wanted` with a booking, or else with what it's waiting for.
 //
-// People plan around the calendar, so the good bookings of `earlier` stand. They take another
-// stand-in if that puts a late visit on time, and give way to more urgent visits only if that makes
-// the calendar less late.
+// People plan around the calendar, so the bookings of `earlier` stand. They take another stand-in
+// if that puts a late visit on time, and move only if that makes the calendar less late.
 pub fn plan(fleet: Fleet, wanted: [Visit], earlier: [Visit], now: Now) -> List<Visit> {
   claim has_same_work(result, wanted)
 
-  var requests = requests_for(fleet, wanted, earlier, now)
+  var standing = requests_for(fleet, wanted, earlier, now)
+  var requests = standing.map(it => it.without_late_booking())
   diary = Diary(fleet)
   requests.sort_by(it => (it.kept is none, it.visit.first_job().due))
   var best = book_all(diary, requests, now)
-  if total_hours_late(best) > 0 {
-    requests.sort_by(it => it.visit.first_job().due)
-    prove asks_for(requests, wanted)
-    urgent_first = book_all(diary, requests, now)
-    if total_hours_late(urgent_first) < total_hours_late(best) { best = urgent_first }
-  }
+  if total_hours_late(best) == 0 { return best }
 
-  best
+  requests.sort_by(it => it.visit.first_job().due)
+  prove asks_for(requests, wanted)
+  urgent_first = book_all(diary, requests, now)
+  if total_hours_late(urgent_first) < total_hours_late(best) { best = urgent_first }
+
+  // Booking the late visits afresh can turn out no better than leaving them where they are.
+  standing.sort_by(it => (it.kept is none, it.visit.first_job().due))
+  if total_hours_late(best) < total_hours_late(book_in_order(diary, standing, now)) { return best }
+  book_all(diary, standing, now)
 }

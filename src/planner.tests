@@ -387,8 +387,7 @@ test "an overloaded shop's bookings aren't moved when nothing has changed" {
   expect_it_stands(fleet, wanted, plan(fleet, wanted, plan(fleet, wanted[..5], [], now), now))
 }
 
-test "however work comes due, planning again moves nothing unless that's less late" (seed: u32) {
-  set_time_limit(120s)
+fn expect_each_calendar_stands(seed: u32) {
   var rng = random.new(seed), planned = List<Visit>()
   fleet = drawn_fleet(edit rng)
   var wanted = drawn_visits(edit rng, fleet)
@@ -401,4 +400,13 @@ test "however work comes due, planning again moves nothing unless that's less la
     planned = plan(fleet, wanted[..count], planned, now)
     expect_it_stands(fleet, wanted[..count], planned)
   }
+}
+
+test "however work comes due, planning again moves nothing unless that's less late" (seed: u32) {
+  set_time_limit(120s)
+  expect_each_calendar_stands(seed)
+}
+
+test "nor do two late visits that are due on the same day trade places" {
+  expect_each_calendar_stands(3_287_573_006)
 }
