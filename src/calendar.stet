@@ -47,13 +47,17 @@ pub fn revise(before: Calendar, after: Calendar, at: Moment) -> Revision? {
 
   if because_of.is_empty() { return none }
 
-  moves = before.planned.filter_map(was => {
-    index = try after.planned.find_where(it => it.is_same_as(was))
-    if after.planned[index].booking == was.booking { return none }
+  Revision { at, because_of, moves: moves_between(before.planned, after.planned), calendar: after }
+}
+
+fn moves_between(before: [Visit], after: [Visit]) -> List<Move> {
+  var positions = Map<Text, List<Size>>()
+  for index, visit in after { positions.get_or_insert(visit.vehicle, []).push(index) }
+  before.filter_map(was => {
+    index = try (try positions.get(was.vehicle)).first_where(it => after[it].is_same_as(was))
+    if after[index].booking == was.booking { return none }
     Move { index, was_booked: was.booking, was_waiting_for: was.waiting_for }
   })
-
-  Revision { at, because_of, moves, calendar: after }
 }
 
 // What the chief has to be told of, given a vehicle's outage before and after a change.
