@@ -22,6 +22,13 @@ fn gets_another_stand_in(before: Calendar, after: Calendar, vehicle: Text) -> Bo
   now.stand_in is not none and now.stand_in != was.stand_in and not starts_visit
 }
 
+fn has_news(before: Calendar, after: Calendar, vehicle: Text) -> Bool {
+  claim if needs_revision(before.outages.get(vehicle), after.outages.get(vehicle)) { result }
+
+  before.taken_by(vehicle) != after.taken_by(vehicle)
+    or gets_another_stand_in(before, after, vehicle)
+}
+
 // The visit at `index` in the revised calendar, with the booking or the shortage that it had
 // before.
 pub data Move { index: Size, was_booked: Booking?, was_waiting_for: Shortage? }
@@ -41,10 +48,12 @@ pub fn revise(before: Calendar, after: Calendar, at: Moment) -> Revision? {
   }
 
   gone = before.outages.keys().filter(vehicle => not after.outages.has(vehicle))
-  because_of = (after.outages.keys() + gone).filter(it => {
-    before.taken_by(it) != after.taken_by(it) or gets_another_stand_in(before, after, it)
-  })
+  out = after.outages.keys() + gone
+  prove every vehicle: Text {
+    if before.outages.has(vehicle) or after.outages.has(vehicle) { out.has(vehicle) }
+  }
 
+  because_of = out.filter(it => has_news(before, after, it))
   if because_of.is_empty() { return none }
 
   Revision { at, because_of, moves: moves_between(before.planned, after.planned), calendar: after }
