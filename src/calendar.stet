@@ -48,12 +48,7 @@ pub fn revise(before: Calendar, after: Calendar, at: Moment) -> Revision? {
   }
 
   gone = before.outages.keys().filter(vehicle => not after.outages.has(vehicle))
-  out = after.outages.keys() + gone
-  prove every vehicle: Text {
-    if before.outages.has(vehicle) or after.outages.has(vehicle) { out.has(vehicle) }
-  }
-
-  because_of = out.filter(it => has_news(before, after, it))
+  because_of = (after.outages.keys() + gone).filter(it => has_news(before, after, it))
   if because_of.is_empty() { return none }
 
   Revision { at, because_of, moves: moves_between(before.planned, after.planned), calendar: after }
