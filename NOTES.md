@@ -1,7 +1,20 @@
 # Notes
 
 ## Open questions
-None.
+- **Should a visit under way go by the catalog as it was when it started?** It goes by the catalog as
+  it is. If brakes are added to a major service while an engine is in for one, completing it resets
+  the brakes too, though no hours were booked for them. If edits take away all of a visit's jobs, it
+  still shows them, and those that the vehicle needs are also planned again.
+- **Should a corrected reading also correct a completion from that day?** It doesn't, since a crew
+  can't change a last service. After 15,000 miles is typed for 1,500, the reset services count from
+  15,000 and later readings are refused, until the chief corrects each service. The history keeps it.
+- **Should a job be folded into a visit that it makes late?** It is, and the visit is flagged. An oil
+  service that's due on Monday ends on Tuesday if a major one joins it. The alternative is two visits.
+- **Should a service with no date be pointed out?** One that has only mileage or pump hours is on
+  neither the calendar nor the logbook's due list until readings show that its meter is moving.
+- **May an engine's changeover begin while its bay or its mechanic is still busy?** It may not, so both
+  stand idle for those hours. Allowing it would fit in more visits, but an engine could then be left
+  out of service and waiting when the visit before it runs over.
 
 ## What must always hold
 1. No planned visit leaves a station without a suitable vehicle, including the time spent moving
