@@ -8,13 +8,8 @@
 - **Should a corrected reading also correct a completion from that day?** It doesn't, since a crew
   can't change a last service. After 15,000 miles is typed for 1,500, the reset services count from
   15,000 and later readings are refused, until the chief corrects each service. The history keeps it.
-- **Should a job be folded into a visit that it makes late?** It is, and the visit is flagged. An oil
-  service that's due on Monday ends on Tuesday if a major one joins it. The alternative is two visits.
 - **Should a service with no date be pointed out?** One that has only mileage or pump hours is on
   neither the calendar nor the logbook's due list until readings show that its meter is moving.
-- **May an engine's changeover begin while its bay or its mechanic is still busy?** It may not, so both
-  stand idle for those hours. Allowing it would fit in more visits, but an engine could then be left
-  out of service and waiting when the visit before it runs over.
 
 ## What must always hold
 1. No planned visit leaves a station without a suitable vehicle, including the time spent moving
@@ -50,6 +45,7 @@
   them. No third vehicle is booked for those hours.
 - Each service's next occurrence is planned once it's due within 90 days.
 - A job joins an earlier visit if that brings it forward by at most 30 days and a quarter of its cycle.
+  It does so even if that makes the visit late, which is then flagged.
 - A visit aims to end a week before it's due, or less for a short cycle. If there's no room it goes
   earlier, and only then late.
 - A booking stays put unless it's no longer possible, would be late or over 30 days early, or moving
@@ -61,6 +57,7 @@
   stand-in that's already at a station is never swapped.
 - One mechanic does a whole visit, and any mechanic can do any service. A visit has its bay and its
   mechanic from the start of the first changeover, though that may fall in the mechanic's leave.
+  So a changeover doesn't begin while its bay or its mechanic is busy.
 - The smallest bay and the reserve with the fewest duties are preferred. Duties match by exact name.
 - Reserves are serviced too, with no stand-in and no changeover.
 - The calendar is planned again at every change, every 15 minutes, and when the server starts.
