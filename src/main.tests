@@ -4,7 +4,9 @@ import json
 import tasks
 import server/access_test { Customer }
 import server/request_search
-import server/scenarios { TestClient, anonymous, as_user, day, kill, power_loss, start, wait }
+import server/scenarios {
+  Reply, TestClient, anonymous, as_user, day, kill, power_loss, start, wait,
+}
 
 with scenarios
 
@@ -847,5 +849,110 @@ test "a major service's booking stays put when an earlier oil service is folded 
     expect calendar.int_at("planned.size") == 1
       and calendar.text_at("planned.0.due") == "2027-04-12"
     expect calendar.json_at("planned.0.booking") == booking
+  })
+}
+
+fn major_including(parts: [Str], work_hours: Int = 12) -> Text {
+  json.object().put("every_days", 365).put("work_hours", work_hours).put("includes", parts).finish()
+}
+
+// Says that E1 last had a service on `date`, at 1,000 miles and no pump hours.
+fn e1_last_had(chief: TestClient, service: Str, date: Str) {
+  done = json.object().put("date", date).put("miles", 1_000).put("pump_hours", 0).finish()
+  expect chief.put("/vehicles/E1/services/{service}", done).status() == 200
+}
+
+// Registers E1 at north, one reserve, one bay, one mechanic and three services. E1 needs only the
+// major one, which is due on 03-25. Returns the chief.
+fn open_small_shop() -> TestClient {
+  chief = log_in("chief")
+  for path in ["/stations/north", "/bays/B1"] { expect chief.put(path, roomy).status() == 200 }
+  expect chief.put("/mechanics/ada", `{}`).status() == 200
+  expect chief.put("/vehicles/E1", engine_json("north")).status() == 200
+  expect chief.put("/vehicles/R1", reserve_json()).status() == 200
+  expect chief.put("/services/oil", `{"every_days":180,"work_hours":3}`).status() == 200
+  expect chief.put("/services/brakes", `{"every_days":180,"work_hours":2}`).status() == 200
+  expect chief.put("/services/major", major_including(["oil"])).status() == 200
+  e1_last_had(chief, "major", "2026-03-25")
+  chief
+}
+
+// E1 needs oil and brakes too, and has just gone in for its major service.
+fn with_major_started() -> TestClient {
+  chief = open_small_shop()
+  e1_last_had(chief, "oil", "2026-09-30")
+  e1_last_had(chief, "brakes", "2026-11-01")
+  expect chief.post("/vehicles/E1/start", "").json_at("perform") == `["major"]`
+  chief
+}
+
+fn is_refused(reply: Reply, code: Str) -> Bool {
+  reply.status() == 409 and reply.text_at("error") == code
+}
+
+test "what a service includes is fixed while a visit performs it" {
+  with_server(() => {
+    chief = with_major_started()
+    with_brakes = major_including(["oil", "brakes"])
+    expect is_refused(chief.put("/services/major", with_brakes), "in_use")
+    expect is_refused(chief.put("/services/major", major_including([])), "in_use")
+    calendar = chief.get("/calendar")
+    expect calendar.json_at("planned.0.perform") == `["brakes"]`
+    expect calendar.text_at("planned.0.due") == "2027-04-30"
+
+    expect chief.post("/vehicles/E1/complete", meters).json_at("reset") == `["major","oil"]`
+    expect chief.put("/services/major", with_brakes).status() == 200
+  })
+}
+
+test "a vehicle keeps the services that its visit will reset" {
+  with_server(() => {
+    chief = with_major_started()
+    expect is_refused(chief.delete("/vehicles/E1/services/oil"), "in_use")
+    expect is_refused(chief.delete("/vehicles/E1/services/major"), "in_use")
+    expect chief.delete("/vehicles/E1/services/brakes").status() == 204
+
+    last_had(chief, "R1", "oil", "2026-09-30")
+    expect chief.delete("/vehicles/R1/services/oil").status() == 204
+  })
+}
+
+test "hours and other services can be edited during a visit, which keeps its own hours" {
+  with_server(() => {
+    chief = with_major_started()
+    expect chief.put("/services/major", major_including(["oil", "oil"], 16)).status() == 200
+    expect work_ends(chief, "in_shop.0") == "03-02T15:00"
+
+    brakes = `{"every_days":180,"work_hours":2,"includes":["oil"]}`
+    expect chief.put("/services/brakes", brakes).status() == 200
+    sent = `{"miles":1500,"pump_hours":20,"performed":["brakes"]}`
+    expect chief.post("/vehicles/E1/complete", sent).json_at("reset") == `["oil","brakes"]`
+  })
+}
+
+test "an edit during a visit gets any other refusal first" {
+  with_server(() => {
+    chief = with_major_started()
+    expect is_refused(chief.put("/services/major", major_including(["wax"])), "unknown_service")
+    expect chief.put("/services/major", major_including(["major"])).status() == 400
+    expect is_refused(chief.put("/services/oil", major_including(["brakes"])), "is_included")
+    expect chief.put("/services/rebuild", major_including(["major"])).status() == 200
+    expect is_refused(chief.put("/services/major", major_including([])), "is_included")
+    expect chief.delete("/vehicles/E1/services/rebuild").status() == 404
+  })
+}
+
+test "when a visit starts as its service is edited, it resets just the jobs that it started with" {
+  with_server(() => {
+    chief = open_small_shop()
+    e1_last_had(chief, "brakes", "2026-11-01")
+    replies = simulate(only: [], () => tasks.map_index(2, i => match i {
+      0 => chief.post("/vehicles/E1/start", "")
+      else => chief.put("/services/major", major_including(["brakes"]))
+    }))
+
+    has_brakes = replies[0].contains("brakes")
+    expect replies[1].status() == if has_brakes { 200 } else { 409 }
+    expect chief.post("/vehicles/E1/complete", meters).contains("brakes") == has_brakes
   })
 }
