@@ -852,7 +852,7 @@ test "a major service's booking stays put when an earlier oil service is folded 
   })
 }
 
-fn major_including(parts: [Str], work_hours: Int = 12) -> Text {
+fn major_including(parts: List<Text>, work_hours: Int = 12) -> Text {
   json.object().put("every_days", 365).put("work_hours", work_hours).put("includes", parts).finish()
 }
 
@@ -954,5 +954,53 @@ test "when a visit starts as its service is edited, it resets just the jobs that
     has_brakes = replies[0].contains("brakes")
     expect replies[1].status() == if has_brakes { 200 } else { 409 }
     expect chief.post("/vehicles/E1/complete", meters).contains("brakes") == has_brakes
+  })
+}
+
+type Kind = oil | brakes | major | rebuild
+type Parts = List<Kind> where it.size <= 2
+
+type ServiceEdit = define(Kind, Parts) | discard(Kind) | schedule(Kind) | unschedule(Kind)
+type ServiceEdits = List<ServiceEdit> where it.size <= 8
+
+fn send_edit(chief: TestClient, change: ServiceEdit) {
+  done = `{"date":"2026-03-20","miles":1000,"pump_hours":0}`
+  reply = match change {
+    :define(kind, parts) =>
+      chief.put("/services/{kind.name}", major_including(parts.map(it => Text(it.name))))
+    :discard(kind) => chief.delete("/services/{kind.name}")
+    :schedule(kind) => chief.put("/vehicles/E1/services/{kind.name}", done)
+    :unschedule(kind) => chief.delete("/vehicles/E1/services/{kind.name}")
+  }
+
+  expect reply.status() is 200 | 204 | 400 | 404 | 409
+}
+
+fn names_at(reply: Reply, path: Str) -> List<Text> { json.decode<List<Text>>(reply.json_at(path)) }
+
+fn e1_needs(chief: TestClient) -> List<Text> {
+  json.decode<Map<Text, json.Tree>>(chief.get("/vehicles/E1/logbook").json_at("last_done")).keys()
+}
+
+test "whatever is edited during a visit, it resets the work that it started with" (
+  before: ServiceEdits,
+  during: ServiceEdits,
+) {
+  with_server(() => {
+    chief = open_small_shop()
+    for change in before { send_edit(chief, change) }
+    if e1_needs(chief).is_empty() { return }
+
+    performed = names_at(chief.post("/vehicles/E1/start", ""), "perform")
+    catalog = chief.get("/services")
+    work = Set.of(performed + performed.flat_map(id => names_at(catalog, "{id}.includes")))
+    var ever_needed = Set.of(e1_needs(chief))
+    for change in during {
+      send_edit(chief, change)
+      ever_needed.extend(e1_needs(chief))
+    }
+
+    reset = names_at(chief.post("/vehicles/E1/complete", meters), "reset")
+    expect Set.of(reset) == work.intersection(ever_needed)
   })
 }

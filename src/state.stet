@@ -220,6 +220,20 @@ fn State.follows_logbooks(self, before: State, at: Moment) -> Bool {
     and @outages.all_changes(before.outages, (id, _, _) => @matches_logbook(id, catalog, horizon))
 }
 
+// Whether each visit that's still under way is for the same work as before this change, and would
+// still reset each service that it would have then.
+fn State.keeps_work_under_way(self, before: State) -> Bool {
+  catalog = before.catalog()
+  before.outages.all().to_map().all((vehicle, outage) => {
+    work = outage.in_shop()?.perform else return true
+    work_now = @outages.get(vehicle)?.in_shop()?.perform else return true
+    (needed, needed_now) = (before.logbook(vehicle).last_done, @logbook(vehicle).last_done)
+    work_now == work
+      and work.all(id => @services.get(id)?.includes == catalog.services.get(id)?.includes)
+      and needed.all((id, _) => needed_now.has(id) or not catalog.resets(work, id))
+  })
+}
+
 pub State is saved_state.Stored {
   keeps_members = true
   keeps_jobs = true
@@ -339,6 +353,11 @@ pub State is saved_state.Stored {
     tx.guard_rule(
       "a visit is booked unless it lacks something",
       backlog.books_all_it_can(fleet, planned),
+    )
+
+    tx.guard_rule(
+      "no edit changes what a visit under way will reset",
+      after.keeps_work_under_way(before),
     )
 
     // With the next, this keeps each list just what was given and all that those include.

@@ -122,6 +122,22 @@ test "a visit starts with a stand-in, and keeps it" {
   expect rule_against(chief(), state, it => break_down(edit it, "R1", true)) == ""
 }
 
+test "no edit changes what a visit under way will reset" {
+  var state = with_oil_due()
+  state.services.put("wax", Service { every_days: 9, work_hours: 1 })
+  start_e1(edit state, "R1")
+  rule = rule_against(chief(), state, it => match each(0..3) {
+    0 => it.services.put("oil", Service { every_days: 395, work_hours: 3, includes: ["wax"] })
+    1 => it.logbooks.put("E1", Logbook {})
+    else => edit_e1(edit it, outage => {
+      if edit outage.cause is :service(in_shop) { in_shop.perform.push("wax") }
+    })
+  })
+
+  expect rule.contains("will reset")
+  expect rule_against(chief(), state, it => it.services.remove("wax")) == ""
+}
+
 fn return_e1(edit state: State, time: Str) {
   edit_e1(edit state, outage => outage.cause = :returning(now_at(time).at))
 }
