@@ -1,10 +1,6 @@
 # Notes
 
 ## Open questions
-- **Should a visit under way go by the catalog as it was when it started?** It goes by the catalog as
-  it is. If brakes are added to a major service while an engine is in for one, completing it resets
-  the brakes too, though no hours were booked for them. If edits take away all of a visit's jobs, it
-  still shows them, and those that the vehicle needs are also planned again.
 - **Should a corrected reading also correct a completion from that day?** It doesn't, since a crew
   can't change a last service. After 15,000 miles is typed for 1,500, the reset services count from
   15,000 and later readings are refused, until the chief corrects each service. The history keeps it.
@@ -27,6 +23,8 @@
 10. A visit is left unbooked only for lack of a bay, a mechanic or a reserve, or while a breakdown
     with no estimate holds what it needs.
 11. If the visits and repairs before it end on time, a visit can be started in the hour that's shown.
+12. No edit made during a visit makes it reset a service that its planned work didn't include when it
+    started, or miss one that it would have reset then, unless the chief says otherwise in `performed`.
 
 ## Other rules
 **Due dates**
@@ -72,6 +70,11 @@
   chief can complete a visit at any time, and the history's flag goes by that day.
 - After a completion or a repair, the stand-in stays for the changeover's hours, day or night. Both
   vehicles are then free at once, though the calendar shows that only when it's next planned.
+- Until a visit is completed, what its services include can't change, and its vehicle can't be taken
+  off a service that it would reset. Both get 409 `in_use`, after any other refusal. Intervals and
+  hours can be edited, and the visit keeps the hours that it started with.
+- A service that's added to a vehicle during a visit is reset too, if the visit's work includes it. A
+  `performed` service that wasn't planned goes by the catalog as it is at the completion.
 - Completing with `performed: []` abandons a visit, and its jobs are planned again.
 - A breakdown takes a reserve from visits that haven't started, and never from another station.
 - A breakdown with no estimate, or one that has passed, holds its reserve until further notice.

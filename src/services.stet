@@ -57,7 +57,7 @@ pub fn Catalog.resets(self, performed: [Text], id: Str) -> Bool {
   performed.any(done => done == id or @includes(done, id))
 }
 
-pub type Refusal = unknown_service | includes_itself | is_included
+pub type Refusal = unknown_service | includes_itself | is_included | under_way
 
 // Returns the service as the catalog would hold it, with all that it includes written out.
 //

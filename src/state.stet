@@ -81,10 +81,19 @@ spec fn lists_all_parts(id: Text, major: Service, services: store.Table<Text, Se
 
 pub proof fn new_catalog_is_complete() { claim is_complete(State {}.services) }
 
+// Whether a visit that's under way performs this service.
+pub fn State.is_under_way(self, service: Text) -> Bool {
+  @outages.all().values().any(it => it.in_shop() is some(work) and work.perform.has(service))
+}
+
 pub fn State.define_service(edit self, id: Text, given: Service) -> Service {
   claim if is_complete(old @services) { is_complete(@services) }
 
   service = @catalog().define(id, given)
+  if @is_under_way(id) and @services.get(id)?.includes != some(service.includes) {
+    fail services.Refusal.under_way
+  }
+
   spec was = @services
 
   // The new list is made of complete ones, none of which it replaces.
@@ -106,6 +115,17 @@ pub fn State.define_service(edit self, id: Text, given: Service) -> Service {
 
 pub fn State.logbook(self, vehicle: Str) -> Logbook {
   @logbooks.get(vehicle) else panic("every vehicle has a logbook")
+}
+
+// Takes a service off a vehicle's schedule.
+pub fn State.unschedule(edit self, vehicle: Str, service: Str) {
+  if @outages.get(vehicle)?.in_shop() is some(work) and @catalog().resets(work.perform, service) {
+    fail services.Refusal.under_way
+  }
+
+  var book = @logbook(vehicle)
+  book.last_done.retain((other, _) => other != service)
+  @logbooks.put(vehicle, book)
 }
 
 pub fn State.planned(self) -> List<Visit> {

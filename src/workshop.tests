@@ -203,7 +203,7 @@ fn make_edit(edit state: State, change: Edit, edit now: Now) {
     :define(kind, part) => {
       includes: List<Name> = if part is some(it) { [it.id] } else { [] }
       given = Service { every_days: 180, work_hours: 4, includes }
-      state.services.put(kind.id, state.catalog().define(kind.id, given))
+      _ = state.define_service(kind.id, given)
     }
     :schedule(unit, kind, days_ago) => {
       var book = state.logbook(unit.id)
@@ -211,8 +211,7 @@ fn make_edit(edit state: State, change: Edit, edit now: Now) {
       book.set_last_done(kind.id, done, now.today)
       state.logbooks.put(unit.id, book)
     }
-    :unschedule(unit, kind) =>
-      _ = state.logbooks.update(unit.id, book => book.last_done.retain((id, _) => id != kind.id))
+    :unschedule(unit, kind) => state.unschedule(unit.id, kind.id)
     :close_bay(is_tall) => state.bays.remove(if is_tall { "B1" } else { "B2" })
     :set_duties(unit, has_ladder) => _ =
       state.vehicles.update(unit.id, it => it.duties = [if has_ladder { "ladder" } else { "pump" }])
@@ -237,13 +236,20 @@ test "the store's rules accept every edit that a route does" (in_shop: Unit, edi
   expect_edits_are_accepted([Edit.define(:pump, :oil), :step(:start(in_shop))][..] + edits)
 }
 
-test "a job that's dropped from the work under way is planned again" {
-  expect_edits_are_accepted([
-    :define(:pump, :oil),
-    :step(:start(:north_engine)),
-    :unschedule(:north_engine, :pump),
-    :define(:pump, none),
-  ])
+test "a job that an earlier release let drop from the work under way is planned again" {
+  var now = now_at("2027-03-01T08:00"), state = department(now, 0)
+  for change in [Edit.define(:pump, :oil), :step(:start(:north_engine))] {
+    make_edit(edit state, change, edit now)
+    replan(edit state, state.calendar(now.today), now)
+  }
+
+  expect state.outages.get("E1")?.in_shop()?.perform == some(["pump"])
+  expect state.logbooks.update("E1", book => book.last_done.retain((id, _) => id != "pump"))
+  expect state.services.update("pump", pump => pump.includes = [])
+  saved = copy state
+  replan(edit state, state.calendar(now.today), now)
+  expect_rules_accept(saved, state, now)
+  expect state.next_visit("E1")?.first_job().service == some("oil")
 }
 
 // Some hours pass, and then the leave is replaced. Each is a first day, counted from the Friday

@@ -10,6 +10,7 @@ import /src/services { Miles, PumpHours }
 import /src/state { State, database }
 import /src/wear { Job }
 import /src/workshop
+import ./services as service_routes
 
 pub fn add_routes(edit router: http.Router<Text>) {
   router.read("GET /vehicles/:id/logbook", show_logbook)
@@ -89,10 +90,9 @@ fn put_last_done(
 
 fn delete_last_done(chief: Staff<Text>, request: Request, id: Name, service: Name) -> Response {
   workshop.write(request, chief, (state, _, _) => {
-    var book = error.found(state.logbooks.get(id))
+    book = error.found(state.logbooks.get(id))
     if not book.last_done.has(service) { fail error.not_found() }
-    book.last_done.retain((other, _) => other != service)
-    state.logbooks.put(id, book)
+    state.unschedule(id, service) catch refusal { fail service_routes.explain(refusal) }
     http.empty(204)
   })
 }

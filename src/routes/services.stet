@@ -15,12 +15,13 @@ pub fn add_routes(edit router: http.Router<Text>) {
   router.write("DELETE /services/:id", delete_service)
 }
 
-fn explain(refusal: Refusal) -> error.Error {
+pub fn explain(refusal: Refusal) -> error.Error {
   match refusal {
     :unknown_service =>
       error.conflict("It includes a service that doesn't exist.", "unknown_service")
     :includes_itself => error.bad_request("A service can't include itself.", "includes_itself")
     :is_included => error.conflict("Another service includes this one.", "is_included")
+    :under_way => error.conflict("That would change what a visit under way will reset.", "in_use")
   }
 }
 
@@ -36,9 +37,7 @@ fn delete_service(chief: Staff<Text>, request: Request, id: Name) -> Response {
     if not state.services.has(id) { fail error.not_found() }
     if state.catalog().is_included(id) { fail explain(:is_included) }
     is_scheduled = state.logbooks.all().values().any(book => book.last_done.has(id))
-    is_under_way =
-      state.outages.all().values().any(it => it.in_shop() is some(work) and work.perform.has(id))
-    if is_scheduled or is_under_way {
+    if is_scheduled or state.is_under_way(id) {
       fail error.conflict("A vehicle still needs this service.", "in_use")
     }
 
