@@ -1004,3 +1004,81 @@ test "whatever is edited during a visit, it resets the work that it started with
     expect Set.of(reset) == work.intersection(ever_needed)
   })
 }
+
+// E1's major service is completed on Monday with 15,000 miles for 1,500. It's now Tuesday.
+fn with_mistyped_completion() -> TestClient {
+  chief = with_major_started()
+  expect chief.post("/vehicles/E1/complete", `{"miles":15000,"pump_hours":10}`).status() == 200
+  wait(day)
+  chief
+}
+
+const e1_readings = "/vehicles/E1/readings"
+const monday_corrected = `{"date":"2027-03-01","miles":1500,"pump_hours":12}`
+const tuesday = `{"date":"2027-03-02","miles":1520,"pump_hours":12}`
+
+// Monday's visit shows these miles and 10 pump hours everywhere, and the brakes are as they were.
+fn expect_visit_shows(chief: TestClient, miles: Int) {
+  book = chief.get("/vehicles/E1/logbook")
+  for shown in [
+    book.json_at("last_done.major"),
+    book.json_at("last_done.oil"),
+    chief.get("/vehicles/E1/history").json_at("visits.0.reading"),
+  ] {
+    expect shown == "\{\"date\":\"2027-03-01\",\"miles\":{miles},\"pump_hours\":10.0}"
+  }
+
+  expect book.int_at("last_done.brakes.miles") == 1_000
+}
+
+test "the chief's reading corrects a mistyped completion from that day" {
+  with_server(() => {
+    chief = with_mistyped_completion()
+    expect chief.post(e1_readings, monday_corrected).int_at("last_done.oil.miles") == 1_500
+    expect_visit_shows(chief, 1_500)
+    expect chief.post(e1_readings, tuesday).status() == 200
+  })
+}
+
+test "a crew's reading doesn't correct it, and the next is told which service is in the way" {
+  with_server(() => {
+    chief = with_mistyped_completion()
+    _ = add_crew(chief, "ann", "north")
+    ann = log_in("ann")
+    expect ann.post(e1_readings, tuesday).text_at("message").contains("the other day's reading")
+    expect ann.post(e1_readings, monday_corrected).status() == 200
+    expect_visit_shows(chief, 15_000)
+
+    refusal = ann.post(e1_readings, tuesday)
+    expect is_refused(refusal, "runs_backward")
+    expect refusal.text_at("message").contains(each("major", "2027-03-01", "chief can correct"))
+
+    expect chief.post(e1_readings, monday_corrected).status() == 200
+    expect_visit_shows(chief, 1_500)
+    expect ann.post(e1_readings, tuesday).status() == 200
+  })
+}
+
+test "a reading from later on the day of a visit raises nothing" {
+  with_server(() => {
+    chief = with_major_started()
+    expect chief.post("/vehicles/E1/complete", `{"miles":1500,"pump_hours":10}`).status() == 200
+    expect chief.post(e1_readings, `{"miles":1512,"pump_hours":10}`).status() == 200
+    expect_visit_shows(chief, 1_500)
+  })
+}
+
+test "due dates follow a corrected completion, and the history keeps its flag" {
+  with_server(() => {
+    chief = with_e1_in_shop()
+    done = chief.post("/vehicles/E1/complete", `{"miles":15000,"pump_hours":10}`)
+    expect done.json_at("late") == "true"
+    wait(day)
+    expect chief.post(e1_readings, monday_corrected).status() == 200
+    expect chief.get("/vehicles/E1/history").json_at("visits.0")
+      == done.body.trim().replace("15000", "1500")
+
+    expect chief.post(e1_readings, `{"miles":6501,"pump_hours":12}`).status() == 200
+    expect chief.get("/calendar").contains(`"vehicle":"E1","due":"2027-03-01"`)
+  })
+}
