@@ -2,11 +2,14 @@
 // 2027-03-01, just after 09:00.
 import json
 import tasks
+import time
 import server/access_test { Customer }
 import server/request_search
 import server/scenarios {
   Reply, TestClient, anonymous, as_user, day, kill, power_loss, start, wait,
 }
+import ./logbook { Reading }
+import ./state { Completed }
 
 with scenarios
 
@@ -1080,5 +1083,98 @@ test "due dates follow a corrected completion, and the history keeps its flag" {
 
     expect chief.post(e1_readings, `{"miles":6501,"pump_hours":12}`).status() == 200
     expect chief.get("/calendar").contains(`"vehicle":"E1","due":"2027-03-01"`)
+  })
+}
+
+// With few values, meters and days often tie or cross.
+type Few = Int where 0 <= it <= 3
+data Meters { miles: Few, pump_hours: Few }
+
+type MeterStep =
+  | visit(Kind, Meters)
+  | chief_reads(days_ago: Few, Meters)
+  | crew_reads(days_ago: Few, Meters)
+  | next_day
+
+type MeterSteps = List<MeterStep> where it.size <= 10
+
+fn Meters.body(self) -> json.Writer {
+  json.object().put("miles", 1_000 + @miles).put("pump_hours", @pump_hours)
+}
+
+// All that the server shows of E1's meters.
+data Records { readings: List<Reading>, last_done: Map<Text, Reading>, history: List<Completed> }
+
+fn e1_records(chief: TestClient) -> Records {
+  book = chief.get("/vehicles/E1/logbook")
+  Records {
+    readings: json.decode<List<Reading>>(book.json_at("readings")),
+    last_done: json.decode<Map<Text, Reading>>(book.json_at("last_done")),
+    history: json.decode<List<Completed>>(chief.get("/vehicles/E1/history").json_at("visits")),
+  }
+}
+
+fn correct(edit saved: Reading, sent: Reading) {
+  if saved.date != sent.date { return }
+  if saved.miles > sent.miles { saved.miles = sent.miles }
+  if saved.pump_hours > sent.pump_hours { saved.pump_hours = sent.pump_hours }
+}
+
+fn is_in_the_way(saved: Reading, sent: Reading) -> Bool {
+  (saved.date < sent.date and (saved.miles > sent.miles or saved.pump_hours > sent.pump_hours))
+    or (saved.date > sent.date and (saved.miles < sent.miles or saved.pump_hours < sent.pump_hours))
+}
+
+fn check_reading(client: TestClient, is_chief: Bool, days_ago: Few, sent_meters: Meters) {
+  body = sent_meters.body().put("date", "{time.date(Clock.now() - day * days_ago)}").finish()
+  sent = json.decode<Reading>(body)
+  var expected = e1_records(client)
+  in_the_way = expected.last_done.filter((_, done) => is_in_the_way(done, sent))
+  reply = client.post(e1_readings, body)
+  if expected.readings.any(it => is_in_the_way(it, sent)) {
+    expect is_refused(reply, "runs_backward") and reply.contains("the other day's reading")
+  } else if not in_the_way.is_empty() {
+    expect is_refused(reply, "runs_backward") and reply.contains("chief can correct")
+    expect in_the_way.any((id, done) => reply.contains(id) and reply.contains("{done.date}"))
+  } else {
+    expect reply.status() == 200
+    if is_chief {
+      for _, edit done in expected.last_done { correct(edit done, sent) }
+      for edit visit in expected.history { correct(edit visit.reading, sent) }
+    }
+  }
+
+  records = e1_records(client)
+  expect records.last_done == expected.last_done
+  expect records.history == expected.history
+}
+
+test "only the chief's readings change a visit's meters, and they lower all of that day's" (
+  first: Meters,
+  steps: MeterSteps,
+) {
+  set_time_limit(120s)
+  with_server(() => {
+    chief = open_small_shop()
+    for service in ["oil", "brakes"] { e1_last_had(chief, service, "2026-11-01") }
+    expect chief.put("/services/rebuild", major_including(["brakes"])).status() == 200
+    expect chief.put("/services/wash", `{"every_days":1,"work_hours":1}`).status() == 200
+    e1_last_had(chief, "wash", "2026-11-01")  // So that there's always a visit to start.
+    _ = add_crew(chief, "ann", "north")
+    ann = log_in("ann")
+    for step in [MeterStep.visit(:major, first)][..] + steps {
+      match step {
+        :visit(kind, at) => {
+          _ = chief.post("/vehicles/E1/start", "")
+          was = e1_records(chief).history
+          _ = chief.post("/vehicles/E1/complete", at.body().put("performed", [kind.name]).finish())
+          expect e1_records(chief).history.last_items(was.size) == was
+          wait(2h + 1m)
+        }
+        :chief_reads(days_ago, at) => check_reading(chief, true, days_ago, at)
+        :crew_reads(days_ago, at) => check_reading(ann, false, days_ago, at)
+        :next_day => wait(day)
+      }
+    }
   })
 }

@@ -335,6 +335,17 @@ pub State is saved_state.Stored {
       is_chief or (only_own_breakdowns and history.all_changes(before.history, (_, _, _) => false)),
     )
 
+    only_lowered = history.all_changes(before.history, ((vehicle, _), was, now) => {
+      earlier = was else return true
+      later = now else return not vehicles.has(vehicle)
+      later == Completed { ..earlier, reading: later.reading }
+        and later.reading.date == earlier.reading.date
+        and later.reading.miles <= earlier.reading.miles
+        and later.reading.pump_hours <= earlier.reading.pump_hours
+    })
+
+    tx.guard_rule("a visit stays in the history as it was, or with lower meters", only_lowered)
+
     tx.guard_rule(
       "a vehicle needs at most 32 services",
       logbooks.all_new_values(before.logbooks, book => book.last_done.size, count => count <= 32),

@@ -54,6 +54,35 @@ test "a crew only adds readings, for its own vehicles" {
   expect broken_rule(state => state.logbooks.put("E1", with_service)).contains("only adds readings")
 }
 
+test "only the chief changes the history, and only by lowering a meter" {
+  done = Completed {
+    reading: reading("2027-03-01", 15_000, 10),
+    performed: ["oil"],
+    reset: ["oil"],
+    late: true,
+    bay: "B1",
+    mechanic: "ada",
+  }
+
+  var state = department()
+  state.history.put(("E1", 0), done)
+  lowered = Completed { ..done, reading: reading("2027-03-01", 1_500, 10) }
+  expect rule_against(chief(), state, it => it.history.put(("E1", 0), lowered)) == ""
+  crew = saved_state.fake_tx("ann", monday.at)
+  expect rule_against(crew, state, it => it.history.put(("E1", 0), lowered))
+    .contains("only the chief")
+
+  wrong = each(
+    Completed { ..done, reading: reading("2027-03-01", 15_001, 9) },
+    Completed { ..done, reading: reading("2027-03-01", 1_500, 10.1) },
+    Completed { ..done, reading: reading("2027-02-28", 1_500, 10) },
+    Completed { ..lowered, late: false },
+  )
+
+  expect rule_against(chief(), state, it => it.history.put(("E1", 0), wrong)).contains("history")
+  expect rule_against(chief(), state, it => it.history.remove(("E1", 0))).contains("history")
+}
+
 // E1's oil is due on 03-31, and nothing is planned yet.
 fn with_oil_due() -> State {
   var state = department()
