@@ -1,9 +1,6 @@
 # Notes
 
 ## Open questions
-- **Should a corrected reading also correct a completion from that day?** It doesn't, since a crew
-  can't change a last service. After 15,000 miles is typed for 1,500, the reset services count from
-  15,000 and later readings are refused, until the chief corrects each service. The history keeps it.
 - **Should a service with no date be pointed out?** One that has only mileage or pump hours is on
   neither the calendar nor the logbook's due list until readings show that its meter is moving.
 
@@ -25,6 +22,7 @@
 11. If the visits and repairs before it end on time, a visit can be started in the hour that's shown.
 12. No edit made during a visit makes it reset a service that its planned work didn't include when it
     started, or miss one that it would have reset then, unless the chief says otherwise in `performed`.
+13. Only the chief can change a last service or the history, and a reading never raises their meters.
 
 ## Other rules
 **Due dates**
@@ -34,6 +32,11 @@
   the reading before. Older readings aren't kept. A meter that isn't moving gives no date.
 - A reading can't be in the future, or run backward against another day's. A replaced meter has no
   support, so the station has to add the old meter's total.
+- The chief's reading for a day lowers that vehicle's last services and history entries from that day,
+  on each meter where they show more. Due dates follow, and the history keeps its dates and flags. A
+  crew's reading doesn't do this, and nor do the meters of a completion or a last service.
+- If meters run backward only against a last service, the refusal names that service and its date,
+  and says that the chief can correct it. That goes for a completion and another last service too.
 - What a service includes can't change while another service includes it.
 
 **Planning**

@@ -16,6 +16,32 @@ fn Reading.contradicts(self, other: Reading) -> Bool {
   later.miles < earlier.miles or later.pump_hours < earlier.pump_hours
 }
 
+// A visit's meters, as another reading from that day corrects them. A higher one doesn't, since the
+// vehicle may have been driven after its visit.
+pub fn Reading.lowered_to(self, other: Reading) -> Reading {
+  claim result.is_lowered(self, other)
+
+  if @date != other.date { return self }
+  Reading {
+    date: @date,
+    miles: min(@miles, other.miles),
+    pump_hours: min(@pump_hours, other.pump_hours),
+  }
+}
+
+// It's as it was, except for each meter that showed more than the one sent for its day.
+pub spec fn Reading.is_lowered(self, was: Reading, sent: Reading) -> Bool {
+  is_that_day = was.date == sent.date
+  @date == was.date
+    and @miles == (if is_that_day and was.miles > sent.miles { sent.miles } else { was.miles })
+    and @pump_hours
+      == if is_that_day and was.pump_hours > sent.pump_hours {
+        sent.pump_hours
+      } else {
+        was.pump_hours
+      }
+}
+
 pub data Logbook {
   // In order of date, one for each day. Only the recent ones are kept, and the one before those.
   readings: List<Reading> = [],
@@ -23,7 +49,8 @@ pub data Logbook {
   last_done: Map<Text, Reading> = Map(),
 }
 
-pub type Refusal = in_the_future | runs_backward
+// It's `against_service` if a meter would run backward only against a last service.
+pub type Refusal = in_the_future | runs_backward | against_service(service: Text, date: Date)
 
 // Every reading that's known, in no order, including those that were taken at a service.
 pub fn Logbook.known_readings(self) -> List<Reading> { @readings + @last_done.values() }
@@ -39,9 +66,12 @@ spec fn is_in_step(a: Reading, b: Reading) -> Bool {
     and (b.date >= a.date or (b.miles <= a.miles and b.pump_hours <= a.pump_hours))
 }
 
-fn check_reading(reading: Reading, known: [Reading], today: Date) {
+fn Logbook.check_reading(self, reading: Reading, today: Date) {
   if reading.date > today { fail Refusal.in_the_future }
-  if known.any(other => reading.contradicts(other)) { fail Refusal.runs_backward }
+  if @readings.any(other => reading.contradicts(other)) { fail Refusal.runs_backward }
+  for service, done in @last_done {
+    if reading.contradicts(done) { fail Refusal.against_service(service, done.date) }
+  }
 }
 
 // A second reading for a day replaces the first, which is how a mistake is corrected.
@@ -60,14 +90,14 @@ pub fn Logbook.record(edit self, reading: Reading, today: Date) {
   claim identical(@last_done, old @last_done)
   claim if fails { identical(self, old self) }
 
-  check_reading(reading, @known_readings(), today)
+  @check_reading(reading, today)
   @readings = with_reading(@readings, reading)
 }
 
 // Puts the vehicle on a service's schedule, or corrects when it last had that service.
 pub fn Logbook.set_last_done(edit self, service: Str, reading: Reading, today: Date) {
-  others = @last_done.filter_map((id, done) => if id == service { none } else { some(done) })
-  check_reading(reading, @readings + others, today)
+  others = Logbook { ..self, last_done: @last_done.filter((id, _) => id != service) }
+  others.check_reading(reading, today)
   @last_done[service] = reading
 }
 

@@ -13,7 +13,7 @@ test "a reading has to fit between those before and after it" {
   book.record(reading("2027-02-01", 1_000, 20), today)
   expect book.readings.map(it => it.miles) == [1_000, 2_000]
 
-  expect book.record(reading("2027-01-15", 999, 10), today) fails :runs_backward
+  expect book.record(reading("2027-01-15", 999, 10), today) fails :against_service("oil", _)
   expect book.record(reading("2027-02-15", 2_001, 20), today) fails :runs_backward
   expect book.record(reading("2027-02-15", 1_500, 19.9), today) fails :runs_backward
   expect book.record(reading("2027-03-02", 2_000, 20), today) fails :in_the_future
@@ -30,7 +30,10 @@ test "the date of a last service can be corrected, but not against the other rea
   var book = Logbook {}
   book.set_last_done("oil", reading("2027-01-01", 90_000, 10), today)
   book.set_last_done("oil", reading("2027-01-02", 9_000, 10), today)
-  expect book.set_last_done("pump", reading("2027-02-01", 8_000, 10), today) fails :runs_backward
+  expect book.set_last_done("pump", reading("2027-02-01", 8_000, 10), today) fails :against_service(
+    "oil",
+    _,
+  )
   expect book.last_done.keys() == ["oil"]
 }
 

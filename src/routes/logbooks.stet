@@ -7,7 +7,7 @@ import server/verbs { Verbs }
 import /src/fleet { Day, Name }
 import /src/logbook { Reading, Refusal }
 import /src/services { Miles, PumpHours }
-import /src/state { State, database }
+import /src/state { Completed, State, chief_role, database }
 import /src/wear { Job }
 import /src/workshop
 import ./services as service_routes
@@ -28,6 +28,14 @@ pub fn explain(refusal: Refusal) -> error.Error {
       "A meter would run backward. Correct the other day's reading if that's the wrong one.",
       "runs_backward",
     )
+    :against_service(service, date) => {
+      // A service's name is safe to log, since it's a `Name` that the chief registered.
+      against = error.any_text("the last {service} service, on {date}")
+      error.conflict(
+        "A meter would run backward against {against}. The chief can correct that if it's wrong.",
+        "runs_backward",
+      )
+    }
   }
 }
 
@@ -67,8 +75,42 @@ fn add_reading(caller: SignedIn<Text>, request: Request, id: Name, new: NewReadi
     var book = state.logbook(id)
     book.record(reading, now.today) catch refusal { fail explain(refusal) }
     state.logbooks.put(id, book)
+    if tx.role >= chief_role { correct_visits(edit state, id, reading) }
     http.json_of(200, view(state, id))
   })
+}
+
+// Lowers the vehicle's last services and history from the reading's day to that reading.
+fn correct_visits(edit state: State, vehicle: Text, sent: Reading) {
+  claim (old state).logbooks.row(vehicle) is some(before)
+    and state.logbooks.row(vehicle) is some(book)
+    and book.readings == before.readings
+    and every service: Text {
+      match before.last_done.get(service) {
+        some(was) => book.last_done.get(service) is some(done) and done.is_lowered(was, sent)
+        none => not book.last_done.has(service)
+      }
+    }
+
+  claim state.logbooks.differs_only_at((old state).logbooks, vehicle)
+  claim every key: (Text, Int) {
+    if key.0 == vehicle and (old state).history.row(key) is some(was) {
+      state.history.row(key) is some(visit)
+        and visit == Completed { ..was, reading: visit.reading }
+        and visit.reading.is_lowered(was.reading, sent)
+    } else {
+      state.history.row(key) == (old state).history.row(key)
+    }
+  }
+
+  var book = state.logbook(vehicle)
+  for _, edit done in book.last_done { done = done.lowered_to(sent) }
+  state.logbooks.put(vehicle, book)
+
+  for (key, visit) in state.history.all().under(vehicle).to_list() {
+    reading = visit.reading.lowered_to(sent)
+    if reading != visit.reading { state.history.put(key, Completed { ..visit, reading }) }
+  }
 }
 
 fn put_last_done(
