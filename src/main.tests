@@ -1178,3 +1178,57 @@ test "only the chief's readings change a visit's meters, and they lower all of t
     }
   })
 }
+
+// E1's tires go by mileage alone, and it has had no reading since they were last done.
+fn with_tires() -> TestClient {
+  chief = open_small_shop()
+  expect chief.put("/services/tires", `{"every_miles":5000,"work_hours":2}`).status() == 200
+  e1_last_had(chief, "tires", "2026-03-25")
+  chief
+}
+
+fn expect_tires_are_undated(chief: TestClient) {
+  calendar = chief.get("/calendar")
+  expect calendar.json_at("undated") == `[{"vehicle":"E1","service":"tires"}]`
+  expect not calendar.json_at("planned").contains("tires")
+  expect chief.get("/vehicles/E1/logbook").json_at("undated") == `["tires"]`
+}
+
+test "a service is listed as undated until a reading gives it a date" {
+  with_server(() => {
+    chief = with_tires()
+    expect_tires_are_undated(chief)
+    expect chief.post(e1_readings, `{"miles":1000,"pump_hours":0}`).status() == 200
+    expect_tires_are_undated(chief)
+    kill()
+    start([])
+    expect_tires_are_undated(chief)
+
+    expect chief.post(e1_readings, `{"miles":4410,"pump_hours":0}`).status() == 200
+    expect chief.get("/calendar").json_at("undated") == "[]"
+    book = chief.get("/vehicles/E1/logbook")
+    expect book.json_at("undated") == "[]"
+    expect book.text_at("due.1.service") == "tires" and book.text_at("due.1.due") == "2027-08-07"
+  })
+}
+
+test "a visit under way shows no date for a job that has become undated" {
+  with_server(() => {
+    chief = with_tires()
+    expect chief.delete("/vehicles/E1/services/major").status() == 204
+    expect chief.post(e1_readings, `{"miles":10000,"pump_hours":0}`).status() == 200
+    expect chief.post("/vehicles/E1/start", "").json_at("late") == "true"
+
+    expect chief.post(e1_readings, `{"miles":1000,"pump_hours":0}`).status() == 200
+    calendar = chief.get("/calendar")
+    expect calendar.json_at("in_shop.0.jobs") == "[]" and not calendar.contains(`"due"`)
+    expect calendar.json_at("in_shop.0.late") == "false"
+    expect calendar.json_at("in_shop.0.perform") == `["tires"]`
+    expect_tires_are_undated(chief)
+
+    kill()
+    start([])
+    expect is_refused(chief.delete("/vehicles/E1/services/tires"), "in_use")
+    expect chief.post("/vehicles/E1/complete", meters).json_at("reset") == `["tires"]`
+  })
+}
