@@ -1,6 +1,6 @@
 // These tests run the real server on a simulated network, disk and clock. Each starts on Monday
 // 2027-03-01, just after 09:00.
-import json
+import json { Json }
 import tasks
 import time
 import server/access_test { Customer }
@@ -10,6 +10,7 @@ import server/scenarios {
 }
 import ./logbook { Reading }
 import ./state { Completed }
+import ./wear { Job }
 
 with scenarios
 
@@ -1230,5 +1231,89 @@ test "a visit under way shows no date for a job that has become undated" {
     start([])
     expect is_refused(chief.delete("/vehicles/E1/services/tires"), "in_use")
     expect chief.post("/vehicles/E1/complete", meters).json_at("reset") == `["tires"]`
+  })
+}
+
+type Unit = engine | reserve
+type Interval = days | miles | pump_hours | too_many_miles
+
+table interval_json(interval: Interval) -> Str {
+  :days           => `{"every_days":400,"work_hours":1}`
+  :miles          => `{"every_miles":2,"work_hours":1}`
+  :pump_hours     => `{"every_pump_hours":2,"work_hours":1}`
+  :too_many_miles => `{"every_miles":10000000,"work_hours":1}`
+}
+
+fn Unit.id(self) -> Str {
+  if self is :engine { "E1" } else { "R1" }
+}
+
+type DateStep =
+  | set_interval(Kind, Interval)
+  | schedule(Unit, Kind)
+  | read_meters(Unit, Meters)
+  | start(Unit)
+  | complete(Unit, Meters)
+
+type DateSteps = List<DateStep> where it.size <= 12
+
+data ShownLogbook is Json {
+  due: List<Job>,
+  undated: List<Text> = [],
+  last_done: Map<Text, Reading>,
+}
+
+data ShownVisit is Json { vehicle: Text, late: Bool, jobs: List<Job> }
+data ShownService is Json { vehicle: Text, service: Text }
+
+data ShownCalendar is Json {
+  in_shop: List<ShownVisit>,
+  planned: List<ShownVisit>,
+  undated: List<ShownService> = [],
+}
+
+fn expect_each_service_is_on_one_list(chief: TestClient) {
+  calendar = json.decode<ShownCalendar>(chief.get("/calendar").body)
+  var undated = List<ShownService>()
+  for vehicle in ["E1", "R1"] {
+    book = json.decode<ShownLogbook>(chief.get("/vehicles/{vehicle}/logbook").body)
+    expect (book.due.map(job => job.service) + book.undated).sorted()
+      == book.last_done.keys().sorted()
+    undated.append(book.undated.map(service => ShownService { vehicle, service }))
+    for visit in (calendar.in_shop + calendar.planned).filter(it => it.vehicle == vehicle) {
+      expect visit.jobs.all(job => book.due.has(job))
+      expect not (visit.late and visit.jobs.is_empty())
+    }
+  }
+
+  expect calendar.undated == undated
+  expect undated.map(it => (it.vehicle, it.service)).is_sorted()
+}
+
+test "each service that a vehicle needs has a due date or is undated, and never both" (
+  intervals: [Interval; 4],
+  steps: DateSteps,
+) {
+  set_time_limit(120s)
+  with_server(() => {
+    chief = open_small_shop()
+    done = `{"date":"2026-03-25","miles":1000,"pump_hours":0}`
+    opening = Kind.all.flat_map(kind => [
+      DateStep.set_interval(kind, intervals[Int(kind)]),
+      :schedule(if kind is :oil | :major { :engine } else { :reserve }, kind),
+    ])
+
+    for step in opening + steps {
+      reply = match step {
+        :set_interval(kind, interval) => chief.put("/services/{kind.name}", interval_json(interval))
+        :schedule(unit, kind) => chief.put("/vehicles/{unit.id()}/services/{kind.name}", done)
+        :read_meters(unit, at) => chief.post("/vehicles/{unit.id()}/readings", at.body().finish())
+        :start(unit) => chief.post("/vehicles/{unit.id()}/start", "")
+        :complete(unit, at) => chief.post("/vehicles/{unit.id()}/complete", at.body().finish())
+      }
+
+      expect reply.status() is 200 | 409
+      expect_each_service_is_on_one_list(chief)
+    }
   })
 }
