@@ -1,8 +1,7 @@
 # Notes
 
 ## Open questions
-- **Should a service with no date be pointed out?** One that has only mileage or pump hours is on
-  neither the calendar nor the logbook's due list until readings show that its meter is moving.
+There are none.
 
 ## What must always hold
 1. No planned visit leaves a station without a suitable vehicle, including the time spent moving
@@ -23,6 +22,7 @@
 12. No edit made during a visit makes it reset a service that its planned work didn't include when it
     started, or miss one that it would have reset then, unless the chief says otherwise in `performed`.
 13. Only the chief can change a last service or the history, and a reading never raises their meters.
+14. Every service that a vehicle needs has a due date or is listed as undated, and never both.
 
 ## Other rules
 **Due dates**
@@ -30,6 +30,8 @@
   is over one, it's the day before that reading.
 - The trend comes from the last 90 days of readings. If those span under 14 days, it reaches back to
   the reading before. Older readings aren't kept. A meter that isn't moving gives no date.
+- An undated service isn't booked or flagged late. One that has a date is never listed as undated,
+  however far off that is, but a meter too slow to get there by the year 9999 gives no date.
 - A reading can't be in the future, or run backward against another day's. A replaced meter has no
   support, so the station has to add the old meter's total.
 - The chief's reading for a day lowers that vehicle's last services and history entries from that day,

@@ -415,7 +415,7 @@ test "the chief gets a revised calendar that shows what a breakdown moved, and w
     expect revision.text_at("moved.0.now.booking.work_starts") == "2027-03-19T12:00:00"
     expect revision.json_at("moved.0.was.late") == "false"
       and revision.json_at("moved.0.now.late") == "true"
-    expect revision.json_at("calendar") == chief.get("/calendar").body
+    expect revision.json_at("calendar") == chief.get("/calendar").body.replace(`,"undated":[]`, "")
 
     expect ann.post("/vehicles/E1/readings", meters).status() == 200
     expect chief.get("/revisions?after=1").body == "[]"

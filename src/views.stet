@@ -120,11 +120,15 @@ pub fn outage_view(vehicle: Str, outage: Outage) -> OutageView {
   }
 }
 
+// A service that a vehicle needs, and that has no due date.
+pub data Undated is Json { vehicle: Text, service: Text }
+
 pub data CalendarView is Json {
   today: Date,
   out_of_service: List<OutageView>,
   in_shop: List<VisitView>,
   planned: List<VisitView>,
+  undated: List<Undated>? = none,  // A revision doesn't keep these.
 }
 
 pub fn calendar_view(calendar: Calendar) -> CalendarView {

@@ -151,6 +151,19 @@ pub fn project(catalog: Catalog, book: Logbook) -> List<Job> {
   jobs.sorted_by(job => (job.due, job.service[..]))
 }
 
+// The services that the vehicle needs and that have no due date, in order of their names.
+pub fn undated(catalog: Catalog, book: Logbook) -> List<Text> {
+  claim every id: Text {
+    result.has(id)
+      == (book.last_done.has(id) and every job in project(catalog, book) { job.service != id })
+  }
+
+  claim result.is_sorted()
+
+  jobs = project(catalog, book)
+  book.last_done.keys().filter(id => not jobs.any(job => job.service == id)).sorted()
+}
+
 spec fn is_over(service: Service, done: Reading, reading: Reading) -> Bool {
   (service.every_miles is some(miles) and reading.miles - done.miles > miles)
     or (service.every_pump_hours is some(hours)

@@ -48,7 +48,10 @@ test "a service with only a mileage interval has no date until the vehicle moves
   expect project(only_tires, book).is_empty()
 
   book.readings = [reading("2027-03-01", 1, 0)]  // At this rate it's due after the year 9999.
-  expect project(only_tires, book).is_empty()
+  expect project(only_tires, book).is_empty() and undated(only_tires, book) == ["tires"]
+
+  book.readings = [reading("2027-03-01", 300, 0)]  // And at this one, in about 5,000 years.
+  expect undated(only_tires, book).is_empty()
 }
 
 test "steady use is due on the last day that a day-by-day count stays within the interval" (

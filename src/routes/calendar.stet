@@ -3,8 +3,9 @@ import error
 import json { Json }
 import server/http { Request, SignedIn, Staff }
 import server/verbs { Verbs }
-import /src/state { database }
-import /src/views { CalendarView, RevisionView }
+import /src/state { State, database }
+import /src/views { CalendarView, RevisionView, Undated }
+import /src/wear
 import /src/workshop
 
 pub fn add_routes(edit router: http.Router<Text>) {
@@ -15,7 +16,24 @@ pub fn add_routes(edit router: http.Router<Text>) {
 
 fn show_calendar(_: SignedIn<Text>, request: Request) -> CalendarView {
   today = workshop.local(Clock.now()).today
-  database.read(request, state => views.calendar_view(state.calendar(today)))
+  database.read(request, state => CalendarView {
+    ..views.calendar_view(state.calendar(today)),
+    undated: all_undated(state),
+  })
+}
+
+// In order of vehicle, and then of service.
+fn all_undated(state: State) -> List<Undated> {
+  claim every it: Undated {
+    result.has(it)
+      == (state.logbooks.row(it.vehicle) is some(book)
+        and wear.undated(state.catalog(), book).has(it.service))
+  }
+
+  catalog = state.catalog()
+  state.logbooks.all().to_list().flat_map(((vehicle, book)) => {
+    wear.undated(catalog, book).map(service => Undated { vehicle, service })
+  })
 }
 
 // A client that polls passes the last id that it has seen.

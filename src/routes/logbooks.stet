@@ -47,12 +47,19 @@ pub fn check_reporter(state: State, tx: Tx, vehicle: Str) {
   }
 }
 
-data LogbookView is Json { due: List<Job>, last_done: Map<Text, Reading>, readings: List<Reading> }
+data LogbookView is Json {
+  due: List<Job>,
+  undated: List<Text>,
+  last_done: Map<Text, Reading>,
+  readings: List<Reading>,
+}
 
 fn view(state: State, vehicle: Str) -> LogbookView {
   book = error.found(state.logbooks.get(vehicle))
+  catalog = state.catalog()
   LogbookView {
-    due: wear.project(state.catalog(), book),
+    due: wear.project(catalog, book),
+    undated: wear.undated(catalog, book),
     last_done: book.last_done,
     readings: book.readings,
   }
