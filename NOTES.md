@@ -80,6 +80,8 @@ There are none.
   hours can be edited, and the visit keeps the hours that it started with.
 - A service that's added to a vehicle during a visit is reset too, if the visit's work includes it. A
   `performed` service that wasn't planned goes by the catalog as it is at the completion.
+- A visit under way shows only the jobs that still have dates. If none does, it has no `due`, its
+  `jobs` are empty and it isn't late, but completing it still resets their services.
 - Completing with `performed: []` abandons a visit, and its jobs are planned again.
 - A breakdown takes a reserve from visits that haven't started, and never from another station.
 - A breakdown with no estimate, or one that has passed, holds its reserve until further notice.

@@ -3,14 +3,14 @@ import time { Date }
 import ./fleet { Fleet, Mechanic, Vehicle }
 import ./services { Catalog }
 import ./shop_time { Now, ShopHour, Span, no_end }
-import ./visits { Booking, Jobs, Visit }
+import ./visits { Booking, Visit }
 import ./wear { Job }
 
 // A visit that has started. `work` is longer than its `work_hours` if its mechanic has leave, or if
 // it runs over. The first release didn't save `work_hours`, so its visits have none until they're
-// next planned around.
+// next planned around. `jobs` is empty if all of the services that it will reset become undated.
 pub data InShop {
-  jobs: Jobs,
+  jobs: List<Job>,
   perform: List<Text>,
   bay: Text,
   mechanic: Text,
@@ -60,18 +60,17 @@ pub spec fn is_done_at(
 }
 
 // Takes the jobs that this work will reset out of `jobs`, with their due dates as they now stand.
-// If the vehicle no longer needs any of them, the visit is still shown with those that it had.
 pub fn InShop.take_on(edit self, catalog: Catalog, edit jobs: List<Job>) {
   claim every job in old jobs {
     if catalog.covers(@perform, job.service) { @jobs.has(job) } else { jobs.has(job) }
   }
 
   claim every job in jobs { (old jobs).has(job) }
+  claim every job in @jobs { (old jobs).has(job) }
   claim self == InShop { ..old self, jobs: @jobs }
 
-  mine = jobs.filter(job => catalog.resets(@perform, job.service))
+  @jobs = jobs.filter(job => catalog.resets(@perform, job.service))
   jobs.retain(job => not catalog.resets(@perform, job.service))
-  if not mine.is_empty() { @jobs = mine }
 }
 
 pub data Breakdown { problem: Text, expected_back: Date? }
@@ -100,23 +99,33 @@ pub fn Outage.breakdown(self) -> Breakdown? {
 
 pub fn Outage.leaves_station_uncovered(self) -> Bool { @station is not none and @stand_in is none }
 
-// The visit that's under way, as it now stands.
-pub fn Outage.visit(self, vehicle: Str) -> Visit? {
+// The booking of the visit that's under way, as it now stands.
+pub fn Outage.booking(self) -> Booking? {
   claim if @cause is :service(in_shop) {
-    result is some(visit)
-      and visit.vehicle == vehicle
-      and visit.jobs == in_shop.jobs
-      and visit.booking is some(booking)
+    result is some(booking)
       and booking.work == in_shop.work
       and booking.away.start == @since.hour
       and booking.away.end == @free_from
       and booking.stand_in == @stand_in
   }
 
-  InShop { jobs, perform, bay, mechanic, work, .. } = try @in_shop()
+  InShop { bay, mechanic, work, .. } = try @in_shop()
   away = Span { start: @since.hour, end: @free_from }
-  booking = Booking { bay, mechanic, stand_in: @stand_in, work, away }
-  Visit { vehicle, jobs, perform, work_hours: work.end - work.start, booking }
+  Booking { bay, mechanic, stand_in: @stand_in, work, away }
+}
+
+// The visit that's under way, as it now stands, unless it has no job with a due date.
+pub fn Outage.visit(self, vehicle: Str) -> Visit? {
+  claim if @cause is :service(in_shop) and not in_shop.jobs.is_empty() {
+    result is some(visit)
+      and visit.vehicle == vehicle
+      and visit.jobs == in_shop.jobs
+      and visit.booking == @booking()
+  }
+
+  InShop { jobs, perform, work, .. } = try @in_shop()
+  if jobs.is_empty() { return none }
+  Visit { vehicle, jobs, perform, work_hours: work.end - work.start, booking: @booking() }
 }
 
 pub type Refusal =

@@ -44,7 +44,7 @@ spec fn BookingView.shows(self, booking: Booking) -> Bool {
 // The fields are private, so that no route can send a visit without working out its flag.
 pub type VisitView {
   vehicle: Text,
-  due: Date,
+  due: Date?,
   late: Bool,
   perform: List<Text>,
   jobs: List<Job>,
@@ -56,7 +56,7 @@ pub VisitView is Json
 
 spec fn VisitView.shows(self, visit: Visit) -> Bool {
   @vehicle == visit.vehicle
-    and @due == visit.jobs[0].due
+    and @due == some(visit.jobs[0].due)
     and @perform == visit.perform
     and @jobs == visit.jobs
     and @waiting_for == visit.waiting_for
@@ -82,6 +82,20 @@ pub fn visit_view(visit: Visit, today: Date) -> VisitView {
     jobs: visit.jobs,
     booking: visit.booking.map(booking => booking_view(booking)),
     waiting_for: visit.waiting_for,
+  }
+}
+
+// A visit under way is still shown once it has no job with a due date, and can't be late then.
+fn in_shop_view(vehicle: Str, outage: Outage, today: Date) -> VisitView? {
+  if outage.visit(vehicle) is some(visit) { return visit_view(visit, today) }
+  VisitView {
+    vehicle,
+    due: none,
+    late: false,
+    perform: (try outage.in_shop()).perform,
+    jobs: [],
+    booking: booking_view(try outage.booking()),
+    waiting_for: none,
   }
 }
 
@@ -145,6 +159,18 @@ pub fn calendar_view(calendar: Calendar) -> CalendarView {
   }
 
   claim every vehicle, outage in calendar.outages {
+    if outage.in_shop() is some(in_shop) and outage.booking() is some(booking) {
+      any shown in result.in_shop {
+        shown.vehicle == vehicle
+          and shown.jobs == in_shop.jobs
+          and shown.booking is some(times)
+          and times.shows(booking)
+          and (not in_shop.jobs.is_empty() or (shown.due is none and not shown.late))
+      }
+    }
+  }
+
+  claim every vehicle, outage in calendar.outages {
     result.out_of_service.has(outage_view(vehicle, outage))
   }
 
@@ -152,7 +178,7 @@ pub fn calendar_view(calendar: Calendar) -> CalendarView {
   CalendarView {
     today,
     out_of_service: outages.map((vehicle, outage) => outage_view(vehicle, outage)),
-    in_shop: outages.filter_map((vehicle, outage) => visit_view(try outage.visit(vehicle), today)),
+    in_shop: outages.filter_map((vehicle, outage) => in_shop_view(vehicle, outage, today)),
     planned: planned.map(visit => visit_view(visit, today)),
   }
 }
