@@ -89,6 +89,13 @@ pub fn State.is_under_way(self, service: Text) -> Bool {
 pub fn State.define_service(edit self, id: Text, given: Service) -> Service {
   claim if is_complete(old @services) { is_complete(@services) }
 
+  // One that a visit is performing keeps its parts.
+  claim every vehicle: Text {
+    if (old @outages).row(vehicle)?.cause is some(:service(work)) and work.perform.has(id) {
+      @services.row(id)?.includes == (old @services).row(id)?.includes
+    }
+  }
+
   service = @catalog().define(id, given)
   if @is_under_way(id) and @services.get(id)?.includes != some(service.includes) {
     fail services.Refusal.under_way
@@ -119,6 +126,10 @@ pub fn State.logbook(self, vehicle: Str) -> Logbook {
 
 // Takes a service off a vehicle's schedule.
 pub fn State.unschedule(edit self, vehicle: Str, service: Str) {
+  claim fails
+    == ((old @outages).row(vehicle)?.cause is some(:service(work))
+      and (old self).catalog().covers(work.perform, service))
+
   if @outages.get(vehicle)?.in_shop() is some(work) and @catalog().resets(work.perform, service) {
     fail services.Refusal.under_way
   }

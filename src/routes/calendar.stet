@@ -24,16 +24,33 @@ fn show_calendar(_: SignedIn<Text>, request: Request) -> CalendarView {
 
 // In order of vehicle, and then of service.
 fn all_undated(state: State) -> List<Undated> {
-  claim every it: Undated {
-    result.has(it)
-      == (state.logbooks.row(it.vehicle) is some(book)
-        and wear.undated(state.catalog(), book).has(it.service))
+  claim every vehicle: Text {
+    if state.logbooks.row(vehicle) is some(book) {
+      every service in wear.undated(state.catalog(), book) {
+        result.has(Undated { vehicle, service })
+      }
+    }
+  }
+
+  claim every it in result {
+    state.logbooks.row(it.vehicle) is some(book)
+      and wear.undated(state.catalog(), book).has(it.service)
   }
 
   catalog = state.catalog()
-  state.logbooks.all().to_list().flat_map(((vehicle, book)) => {
-    wear.undated(catalog, book).map(service => Undated { vehicle, service })
-  })
+  var found = List<Undated>()
+  for row in state.logbooks.all() {
+    invariant every id: Text {
+      if state.logbooks.row(id) is some(book) and not _rest.rows_left().has(id) {
+        every service in wear.undated(catalog, book) { found.has(Undated { vehicle: id, service }) }
+      }
+    }
+
+    vehicle = row.key()
+    found.append(wear.undated(catalog, row.value()).map(service => Undated { vehicle, service }))
+  }
+
+  found
 }
 
 // A client that polls passes the last id that it has seen.

@@ -114,7 +114,18 @@ fn correct_visits(edit state: State, vehicle: Text, sent: Reading) {
   for _, edit done in book.last_done { done = done.lowered_to(sent) }
   state.logbooks.put(vehicle, book)
 
-  for (key, visit) in state.history.all().under(vehicle).to_list() {
+  spec saved = state.history
+  keys = state.history.keys_in(:under(vehicle))
+  for done, key in keys {
+    invariant every other: (Text, Int) {
+      if keys[..done].has(other) and saved.row(other) is some(was) {
+        state.history.row(other) == some(Completed { ..was, reading: was.reading.lowered_to(sent) })
+      } else {
+        state.history.row(other) == saved.row(other)
+      }
+    }
+
+    visit = state.history.get(key) else panic("that key was just listed")
     reading = visit.reading.lowered_to(sent)
     if reading != visit.reading { state.history.put(key, Completed { ..visit, reading }) }
   }
