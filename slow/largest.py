@@ -22,12 +22,12 @@ headers = {"content-type": "application/json"}
 slowest = {}
 
 
-def call(kind, method, path, body=None):
+def call(kind, method, path, body=None, may_refuse=False):
     began = time.monotonic()
     connection.request(method, path, None if body is None else json.dumps(body), headers)
     response = connection.getresponse()
     text = response.read()
-    assert response.status < 300, (method, path, response.status, text)
+    assert response.status < 300 or (may_refuse and response.status == 409), (method, path, response.status, text)
     slowest[kind] = max(slowest.get(kind, 0), time.monotonic() - began)
     return json.loads(text) if text else None
 
@@ -67,6 +67,19 @@ def exercise():
     first = call("calendar", "GET", "/calendar")["planned"][0]["vehicle"]
     call("start", "POST", f"/vehicles/{first}/start")
     call("complete", "POST", f"/vehicles/{first}/complete", {"miles": 25000, "pump_hours": 1100})
+    book = call("reading", "POST", f"/vehicles/{first}/readings", {"miles": 24000, "pump_hours": 1100})
+    assert max(done["miles"] for done in book["last_done"].values()) == 24000
+
+    # Every change from here on is checked against the visits that are under way.
+    for visit in call("calendar", "GET", "/calendar")["planned"][:100]:
+        if not 200 <= int(visit["vehicle"][1:]) < 320:
+            call("start", "POST", f"/vehicles/{visit['vehicle']}/start", may_refuse=True)
+    in_shop = call("calendar", "GET", "/calendar")["in_shop"]
+    print(len(in_shop), "visits are under way")
+    for visit in in_shop:
+        path = f"/vehicles/{visit['vehicle']}/services/{visit['perform'][0]}"
+        assert call("schedule", "DELETE", path, may_refuse=True)["error"] == "in_use"
+
     for i in range(200, 320):
         report = {"problem": "x" * 1000, "expected_back": days_ago(-5 - i % 60)}
         call("breakdown", "POST", f"/vehicles/V{i}/breakdown", report)
