@@ -1,7 +1,9 @@
 # Notes
 
 ## Open questions
-There are none.
+- **Should the chief be able to raise a history entry that a reading lowered by mistake?** Nothing can.
+  If the chief sends 1,050 miles for 1,500 on the day of a visit, a second reading corrects the
+  reading alone. Each last service can then be set again, but the history keeps 1,050.
 
 ## What must always hold
 1. No planned visit leaves a station without a suitable vehicle, including the time spent moving
