@@ -1,14 +1,15 @@
 # Notes
 
 ## Open questions
-- **Should the chief be able to raise a history entry that a reading lowered by mistake?** Nothing can.
-  If the chief sends 1,050 miles for 1,500 on the day of a visit, a second reading corrects the
-  reading alone. Each last service can then be set again, but the history keeps 1,050.
+- **Should a repair keep its turn when its station is lent a reserve?** It doesn't, since only an
+  uncovered station's goes first. So an older breakdown's may overtake it, and the visits that wait
+  for either may move, though nothing ran over. The chief gets a revision, and rule 11 is taken to
+  hold from that calendar on.
 
 ## What must always hold
 1. No planned visit leaves a station without a suitable vehicle, including the time spent moving
    equipment across and back.
-2. No bay, mechanic, reserve or engine is booked for two things at once.
+2. No bay, mechanic, reserve or engine is booked for two things at once, repairs included.
 3. Completing a service resets exactly that service and the ones it includes.
 4. A visit pushed beyond its due point is always flagged.
 5. A service is due by mileage, pump hours or time, whichever comes first, and one that's coming due
@@ -23,8 +24,13 @@
 11. If the visits and repairs before it end on time, a visit can be started in the hour that's shown.
 12. No edit made during a visit makes it reset a service that its planned work didn't include when it
     started, or miss one that it would have reset then, unless the chief says otherwise in `performed`.
+    The same goes for a repair, from its order on.
 13. Only the chief can change a last service or the history, and a reading never raises their meters.
+    Nothing raises a history entry, even one that was lowered by mistake.
 14. Every service that a vehicle needs has a due date or is listed as undated, and never both.
+15. No repair waits for a bay or a mechanic because of a visit that hasn't started.
+16. A repair resets exactly the services performed and those that they include, and only on
+    completion. Until then, each that's coming due stays on the calendar, flagged if late.
 
 ## Other rules
 **Due dates**
@@ -89,12 +95,38 @@
 - A breakdown with no estimate, or one that has passed, holds its reserve until further notice.
 - Uncovered stations get the next suitable reserve before any planned visit, the longest wait first.
   The same goes for a station whose stand-in breaks down, and its wait begins then.
-- Repairs take no bay or mechanic on the calendar, and a vehicle in the shop can't be reported broken.
+- A breakdown with no order takes no bay or mechanic. A vehicle in the shop can't be reported broken.
 - Revised calendars go to an inbox that the chief reads over HTTP. Nothing is mailed or pushed.
 - The chief also gets a revision when a breakdown is repaired, or its stand-in or estimate changes,
   and when a station whose stand-in broke down is lent another. The latest 100 are kept.
 - An edit is refused if it would take away what an outage is using, or move a vehicle that's out.
 - Deleting a vehicle deletes its logbook and history.
+
+**Repairs**
+- A repair gets the earliest shop hours, from `not_before`, in which a bay that fits and one mechanic
+  are free for all of it, and never across leave. It needs no reserve. It takes the smallest such bay,
+  whichever visits were planned there.
+- It goes ahead of every planned visit, even one that it makes late, and never displaces work under
+  way. So a visit that the chief starts early can put it off.
+- Repairs for uncovered stations are placed first, and otherwise the oldest breakdown first. A later
+  one may fill a gap before an earlier one. One that isn't started in its hour moves on.
+- One with no bay that fits, or no mechanic, has `waiting_for`, and its breakdown has no estimate.
+- It has no first changeover, and has the changeover back only if there's a stand-in. Both vehicles
+  can be booked again from `back_in_service`. But an uncovered station may get a reserve before its
+  repair ends, so visits leave that reserve and the engine time for a changeover back (rule 11).
+- The breakdown's `expected_back` is the day that the work ends. Setting or clearing it by hand gets
+  409 `in_use`. Withdrawing the order, started or not, leaves no estimate and resets nothing.
+- A service in `perform` counts once, and not at all if another there includes it. It adds its hours
+  even if the vehicle doesn't need it. The hours follow the catalog until the repair starts.
+- Its `jobs` are the vehicle's dated services that it will reset, however far off, and they're in no
+  other visit. The vehicle's other services are planned for after it's back.
+- From the order on, its services are protected as a visit's are while it's under way.
+- It can be started at any time, even before `not_before`. From then on, a visit's rules for holding
+  the bay and the mechanic, leave, running over and edits apply, and it stays `broken_down`. Replacing
+  the order or deleting the breakdown then gets 409 `in_use`. Before, deleting it drops the order.
+- An order is refused for the vehicle's state first, then for its date, and then for its services.
+- The chief gets a revision when an order is made, changed or withdrawn, and whenever `expected_back`
+  changes. Sending the same order again changes nothing. Only planned visits are listed as moved.
 
 **Quotas:** 500 stations, 500 vehicles, 50 bays, 100 mechanics, 100 services, 5,000 crew accounts, and
 32 services for a vehicle. Each is refused with 409 beyond that.
