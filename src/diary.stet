@@ -2,6 +2,7 @@
 // everyone.
 import ./fleet { Fleet }
 import ./outages
+import ./repairs { Slot }
 import ./shop_time { ShopHour, Span, no_end }
 import ./timeline { Timeline }
 import ./visits { Booking, Shortage, Visit }
@@ -15,7 +16,8 @@ pub type Diary {
 // A mechanic may be on leave during a visit's changeover, but not with another visit.
 data Rota { visits: Timeline, leave: Timeline }
 
-pub fn Diary.new(fleet: Fleet) -> Diary {
+// What a repair has to be booked around.
+pub fn Diary.of_work_under_way(fleet: Fleet) -> Diary {
   var diary = Diary {
     vehicles: Map.of(fleet.vehicles.keys(), id => (id, Timeline())),
     bays: Map.of(fleet.bays.keys(), id => (id, Timeline())),
@@ -34,6 +36,16 @@ pub fn Diary.new(fleet: Fleet) -> Diary {
       diary.bays[in_shop.bay].block(in_use)
       diary.mechanics[in_shop.mechanic].visits.block(in_use)
     }
+  }
+
+  diary
+}
+
+// What a visit has to be booked around.
+pub fn Diary.new(fleet: Fleet) -> Diary {
+  var diary = Diary.of_work_under_way(fleet)
+  for _, outage in fleet.outages {
+    if outage.repair() is some(repair) and repair.stage is :booked(slot) { diary.book_slot(slot) }
   }
 
   // A station that's waiting for a stand-in will take the first suitable one to come free.
@@ -59,6 +71,11 @@ pub fn Diary.book(edit self, vehicle: Str, booking: Booking) {
   @bays[booking.bay].block(booking.held())
   @mechanics[booking.mechanic].visits.block(booking.held())
   if booking.stand_in is some(id) { @vehicles[id].block(booking.away) }
+}
+
+pub fn Diary.book_slot(edit self, slot: Slot) {
+  @bays[slot.bay].block(slot.work)
+  @mechanics[slot.mechanic].visits.block(slot.work)
 }
 
 pub fn Diary.hold(edit self, vehicle: Str, span: Span) { @vehicles[vehicle].block(span) }
@@ -110,6 +127,23 @@ fn best_offer(ids: [Text], wait: fn(Text) -> Int?) -> Offer? {
   }
 
   best
+}
+
+// The first hours from `from` on in which one of the bays and one of the mechanics are free.
+pub fn Diary.first_slot(self, hours: Int, bays: [Text], mechanics: [Text], from: ShopHour) -> Slot {
+  var start = from
+  loop {
+    work = Span { start, end: start + hours }
+    bay = best_offer(bays, id => wait_for(@bays[id], work)) else fail Shortage.bay
+    mechanic =
+      best_offer(mechanics, id => @mechanics[id].wait(work, work)) else fail Shortage.mechanic
+    delay = max(bay.delay, mechanic.delay)
+    if delay == 0 {
+      return Slot { bay: bays[bay.index], mechanic: mechanics[mechanic.index], work }
+    }
+
+    start += delay
+  }
 }
 
 // The first booking for which the vehicle leaves its station at `from` or later.

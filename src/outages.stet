@@ -1,6 +1,7 @@
 // Vehicles that are out of service right now. Planned visits can move, but these are facts.
 import time { Date }
 import ./fleet { Fleet, Mechanic, Vehicle }
+import ./repairs { Repair }
 import ./services { Catalog }
 import ./shop_time { Now, ShopHour, Span, no_end }
 import ./visits { Booking, Visit }
@@ -73,7 +74,8 @@ pub fn InShop.take_on(edit self, catalog: Catalog, edit jobs: List<Job>) {
   jobs.retain(job => not catalog.resets(@perform, job.service))
 }
 
-pub data Breakdown { problem: Text, expected_back: Date? }
+// With a repair on order, `expected_back` follows from its booking.
+pub data Breakdown { problem: Text, expected_back: Date?, repair: Repair? = none }
 
 // A vehicle is `returning` while its equipment is moved back, which the crew does at any hour.
 pub type Cause = service(InShop) | breakdown(Breakdown) | returning(until: Moment)
@@ -95,6 +97,10 @@ pub fn Outage.in_shop(self) -> InShop? {
 
 pub fn Outage.breakdown(self) -> Breakdown? {
   if @cause is :breakdown(it) { it } else { none }
+}
+
+pub fn Outage.repair(self) -> read Repair? {
+  if @cause is :breakdown(it) and it.repair is some(ordered) { ordered } else { none }
 }
 
 pub fn Outage.leaves_station_uncovered(self) -> Bool { @station is not none and @stand_in is none }

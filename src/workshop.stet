@@ -13,6 +13,7 @@ import ./fleet { Fleet, Mechanic }
 import ./logbook { Logbook }
 import ./outages { InShop, Outage }
 import ./planner
+import ./repairs
 import ./safety
 import ./services { Catalog }
 import ./shop_time { Now }
@@ -188,6 +189,7 @@ fn bring_up_to_date(edit fleet: Fleet, catalog: Catalog, now: Now) {
   }
 
   outages.settle(edit fleet, now)
+  repairs.book(edit fleet, now)
 }
 
 // Each of a vehicle's jobs that's due within 90 days is in a visit that will reset it, under way

@@ -1,0 +1,90 @@
+// The repairs that the chief orders for broken-down vehicles, and their turns in the shop.
+import time { Date }
+import ./diary { Diary }
+import ./fleet { Fleet }
+import ./outages { Outage, Refusal }
+import ./shop_time { Now, Span, no_end }
+import ./visits { Shortage }
+
+// What the chief asked for. `not_before` is the day that the parts arrive.
+pub data Order { work_hours: Int, not_before: Date? = none }
+
+pub data Slot { bay: Text, mechanic: Text, work: Span }
+
+// A repair is `ordered` only until the calendar is planned, which is in the same change.
+pub type Stage = ordered | waiting(Shortage) | booked(Slot)
+
+pub data Repair { order: Order, work_hours: Int, stage: Stage = :ordered }
+
+pub fn Repair.slot(self) -> read Slot? {
+  match @stage {
+    :booked(slot) => slot
+    :ordered | :waiting(_) => none
+  }
+}
+
+// Orders a repair, or replaces the order.
+pub fn place_order(edit fleet: Fleet, vehicle: Str, order: Order, now: Now) {
+  edit outage = fleet.outages.get(vehicle) else fail Refusal.not_broken_down
+  if edit outage.cause is :breakdown(breakdown) {
+    if order.not_before is some(date) and date < now.today { fail Refusal.in_the_past }
+    breakdown.repair = Repair { order, work_hours: order.work_hours }
+  } else {
+    fail Refusal.not_broken_down
+  }
+}
+
+// Books every repair afresh, around the work that's under way. It isn't given the planned visits,
+// so none of them can hold a repair up.
+pub fn book(edit fleet: Fleet, now: Now) {
+  queue = in_turn(fleet)
+  if queue.is_empty() { return }
+
+  var diary = Diary.of_work_under_way(fleet)
+  mechanics = fleet.mechanics.keys()
+  for vehicle in queue {
+    bays = fleet.bays_for(fleet.vehicles[vehicle])
+    edit outage = fleet.outages[vehicle]
+    if edit outage.cause is :breakdown(breakdown) and edit breakdown.repair is some(repair) {
+      repair.find_slot(edit diary, bays, mechanics, now)
+    }
+
+    follow_repair(edit outage, fleet.vehicles[vehicle].changeover_hours())
+  }
+}
+
+// The vehicles with a repair: those of uncovered stations, and then by when they broke down.
+fn in_turn(fleet: Fleet) -> List<Text> {
+  turns = fleet.outages.filter_map((vehicle, outage) => {
+    if outage.repair() is none { return none }
+    (not outage.leaves_station_uncovered(), outage.since.at, vehicle)
+  })
+
+  turns.sorted().map(((_, _, vehicle)) => vehicle)
+}
+
+fn Repair.find_slot(edit self, edit diary: Diary, bays: [Text], mechanics: [Text], now: Now) {
+  parts_arrive = @order.not_before.map(date => shop_time.hours_on(date).start) else now.hour
+  slot = diary.first_slot(
+    @work_hours,
+    bays,
+    mechanics,
+    max(parts_arrive, now.hour),
+  ) catch shortage {
+    @stage = :waiting(shortage)
+    return
+  }
+
+  diary.book_slot(slot)
+  @stage = :booked(slot)
+}
+
+// A breakdown's estimate is its repair's end. Equipment is moved back only if there's a stand-in.
+fn follow_repair(edit outage: Outage, changeover_hours: Int) {
+  end = outage.repair()?.slot()?.work.end
+  changeover = if outage.stand_in is none { 0 } else { changeover_hours }
+  outage.free_from = end.map(hour => hour + changeover) else no_end
+  if edit outage.cause is :breakdown(breakdown) {
+    breakdown.expected_back = end.map(hour => shop_time.ends_at(hour).date)
+  }
+}

@@ -1,0 +1,97 @@
+import random { Rng }
+import ./fleet { Bay, Leave, Mechanic }
+import ./outages { Breakdown }
+import ./samples { engine, now_at, oil_visit, reserve, small_fleet, standard, tall }
+import ./turns { expect_repairs_are_in_turn }
+import ./visits { Booking }
+
+const now = now_at("2027-03-01T08:00")
+
+fn days_from_now(days: Int) -> Date { now.today.plus_days(days) else panic("that's a date") }
+
+// The small fleet with only bay B1 and Ada, where these vehicles broke down a minute apart.
+fn with_breakdowns(vehicles: [Str]) -> Fleet {
+  var fleet = small_fleet()
+  _ = fleet.bays.swap_remove("B2")
+  _ = fleet.mechanics.swap_remove("bo")
+  fleet.vehicles["R2"] = reserve()
+  for i, vehicle in vehicles { breaks(edit fleet, vehicle, i) }
+  fleet
+}
+
+fn breaks(edit fleet: Fleet, vehicle: Str, minute: Int) {
+  breakdown = Breakdown { problem: "no start", expected_back: none }
+  outages.break_down(edit fleet, vehicle, breakdown, Now { ..now, at: now.at + 1m * minute })
+}
+
+fn start_of(fleet: Fleet, vehicle: Str) -> Int? {
+  (try fleet.outages[vehicle].repair()?.slot()).work.start - now.hour
+}
+
+test "the oldest breakdown is repaired first, whichever was ordered first" {
+  var fleet = with_breakdowns(["E2", "E1"])
+  for vehicle in ["E1", "E2"] {
+    place_order(edit fleet, vehicle, Order { work_hours: 10 }, now)
+  }
+
+  book(edit fleet, now)
+  expect start_of(fleet, "E2") == 0 and start_of(fleet, "E1") == 10
+}
+
+test "a repair uses the time before another's parts arrive, if all of it fits" {
+  var fleet = with_breakdowns(["E1", "E2"])
+  place_order(edit fleet, "E1", Order { work_hours: 10, not_before: days_from_now(1) }, now)
+  (work_hours, start) = each((8, 0), (9, 18))
+  place_order(edit fleet, "E2", Order { work_hours }, now)
+  book(edit fleet, now)
+  expect start_of(fleet, "E1") == 8 and start_of(fleet, "E2") == start
+}
+
+test "a repair that can't be booked says what's missing, and has no estimate" {
+  var fleet = with_breakdowns(["E1"])
+  place_order(edit fleet, "E1", Order { work_hours: 10 }, now)
+  book(edit fleet, now)
+  shortage: Shortage = each(:bay, :mechanic)
+  if shortage is :bay { fleet.bays.clear() } else { fleet.mechanics.clear() }
+  book(edit fleet, now)
+  expect fleet.outages["E1"].repair()?.stage == some(:waiting(shortage))
+  expect fleet.outages["E1"].breakdown()?.expected_back is none
+  expect fleet.outages["E1"].free_from == no_end
+}
+
+// Engines and reserves of two sizes, some leave, and perhaps a visit under way.
+fn drawn_fleet(edit rng: Rng) -> Fleet {
+  var fleet = small_fleet()
+  fleet.vehicles["R2"] = reserve()
+  for i in 3..=6 {
+    fleet.vehicles["E{i}"] = engine("north")
+    if rng.below(2) == 0 { fleet.vehicles["E{i}"].size = tall }
+  }
+
+  if rng.below(2) == 0 {
+    sometime = Span { start: 0, end: 1 }
+    booking = Booking { bay: "B2", mechanic: "bo", stand_in: "R1", work: sometime, away: sometime }
+    outages.start_visit(edit fleet, oil_visit("E1", "2027-03-31"), booking, now)
+  }
+
+  if rng.below(4) == 0 { fleet.bays["B1"] = Bay { max_size: standard } }
+  for _, edit mechanic in fleet.mechanics {
+    days_off = List.filled_by(rng.below(4), _ => days_from_now(rng.below(14)))
+    mechanic = Mechanic { leave: days_off.map(day => Leave { first: day, last: day }) }
+  }
+
+  fleet
+}
+
+test "each repair has the first hours that are free in its turn" (seed: u32) {
+  var rng = random.new(seed), fleet = drawn_fleet(edit rng), vehicles = fleet.vehicles.keys()
+  rng.shuffle(edit vehicles)
+  for vehicle in vehicles {
+    if fleet.outages.has(vehicle) { continue }
+    breaks(edit fleet, vehicle, rng.below(5))
+    not_before = if rng.below(2) == 0 { none } else { some(days_from_now(rng.below(9))) }
+    place_order(edit fleet, vehicle, Order { work_hours: 1 + rng.below(20), not_before }, now)
+    book(edit fleet, now)
+    expect_repairs_are_in_turn(fleet, now)
+  }
+}
