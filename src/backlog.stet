@@ -40,21 +40,26 @@ pub fn matches_logbook(
   })
 }
 
-// Whether each visit is booked, or else really lacks what it says that it's waiting for.
+// Whether each visit and repair is booked, or else really lacks what it says that it's waiting for.
 pub fn books_all_it_can(fleet: Fleet, planned: [Visit]) -> Bool {
   // While every outage has an end in sight, a visit with a bay, a mechanic and a reserve is booked.
   claim if result
-      and not is_booked_solid(planned)
+      and not is_booked_solid(fleet, planned)
       and every _, outage in fleet.outages { outage.free_from < no_end } {
     every visit in planned {
       visit.booking is not none or not is_provided_for(fleet, visit.vehicle)
     }
   }
 
-  if is_booked_solid(planned) { return true }
+  if is_booked_solid(fleet, planned) { return true }
 
   holds = Holds(fleet)
-  planned.all(visit => match visit.waiting_for {
+  books_repairs = fleet.outages.all((id, outage) => match outage.repair()?.stage {
+    some(:waiting(shortage)) => shortage is :bay | :mechanic and lacks(fleet, id, shortage, holds)
+    stage => stage != some(:ordered)
+  })
+
+  books_repairs and planned.all(visit => match visit.waiting_for {
     some(shortage) => visit.booking is none and lacks(fleet, visit.vehicle, shortage, holds)
     none => visit.booking is not none
   })
@@ -99,8 +104,11 @@ fn lacks(fleet: Fleet, id: Text, shortage: Shortage, holds: Holds) -> Bool {
 }
 
 // The planner looks no further than `no_end`, which the quotas leave just enough work to reach.
-fn is_booked_solid(planned: [Visit]) -> Bool {
+fn is_booked_solid(fleet: Fleet, planned: [Visit]) -> Bool {
   planned.any(visit => visit.booking is some(booking) and booking.away.end > no_end / 2)
+    or fleet.outages.any(
+      (_, it) => it.repair()?.slot() is some(slot) and slot.work.end > no_end / 2
+    )
 }
 
 // Each stranded station takes one reserve that suits it.

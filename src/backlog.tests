@@ -101,3 +101,27 @@ test "a shop that's booked for thousands of years may run out of room" {
   planned = planner.plan(fleet, wanted, [], now_at("2027-03-01T08:00"))
   expect planned[2].booking is none and books_all_it_can(fleet, planned)
 }
+
+test "a repair waits only for a bay or a mechanic, and only if there's none" {
+  var fleet = small_fleet()
+  (has_bays, has_mechanics) = each((false, true), (true, false))
+  if not has_bays { fleet.bays.clear() }
+  if not has_mechanics { fleet.mechanics.clear() }
+  samples.order_repair(edit fleet, "E1", 5)
+  expect books_all_it_can(fleet, [])
+
+  fleet = Fleet { ..small_fleet(), outages: fleet.outages }
+  expect not books_all_it_can(fleet, [])
+  if edit fleet.outages["E1"].cause is :breakdown(it) and edit it.repair is some(repair) {
+    repair.stage = each(:ordered, :waiting(:repair), :waiting(:reserve))
+  }
+
+  expect not books_all_it_can(fleet, [])
+}
+
+test "a shop may run out of room for repairs too" {
+  var fleet = small_fleet()
+  fleet.mechanics.retain((id, _) => id == "ada")
+  for id in ["E1", "E2", "R1"] { samples.order_repair(edit fleet, id, no_end / 2) }
+  expect fleet.outages["R1"].repair()?.slot() is none and books_all_it_can(fleet, [])
+}

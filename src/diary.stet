@@ -45,7 +45,7 @@ pub fn Diary.of_work_under_way(fleet: Fleet) -> Diary {
 pub fn Diary.new(fleet: Fleet) -> Diary {
   var diary = Diary.of_work_under_way(fleet)
   for _, outage in fleet.outages {
-    if outage.repair() is some(repair) and repair.stage is :booked(slot) { diary.book_slot(slot) }
+    if outage.repair()?.booked() is some(slot) { diary.book_slot(slot) }
   }
 
   // A station that's waiting for a stand-in will take the first suitable one to come free.

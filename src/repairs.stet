@@ -23,6 +23,11 @@ pub fn Repair.slot(self) -> read Slot? {
   }
 }
 
+// What's booked for a repair that hasn't started.
+pub fn Repair.booked(self) -> read Slot? {
+  if @stage is :booked(slot) { slot } else { none }
+}
+
 // Orders a repair, or replaces the order.
 pub fn place_order(edit fleet: Fleet, vehicle: Str, order: Order, now: Now) {
   edit outage = fleet.outages.get(vehicle) else fail Refusal.not_broken_down

@@ -1,7 +1,8 @@
 // Decides whether a calendar may be saved. The planner only proposes one, so it needs no proof.
 import ./fleet { Fleet, Vehicle }
 import ./outages { Outage }
-import ./shop_time { ShopHour, Span }
+import ./repairs { Repair, Slot }
+import ./shop_time { ShopHour, Span, no_end }
 import ./visits { Booking, Visit }
 
 // Whether a booking would do if nothing else were booked.
@@ -37,11 +38,20 @@ fn clash(a: Visit, b: Visit) -> Bool {
     and (involves(b, other, a.vehicle) or (one.stand_in is some(id) and involves(b, other, id)))
 }
 
+// Whether work under way or a booked repair has that bay or that mechanic during `span`.
+fn has_either(outage: Outage, bay: Text, mechanic: Text, span: Span) -> Bool {
+  if outage.in_shop() is some(other) {
+    return span.start < other.work.end and (bay == other.bay or mechanic == other.mechanic)
+  }
+
+  outage.repair()?.booked() is some(other)
+    and span.overlaps(other.work)
+    and (bay == other.bay or mechanic == other.mechanic)
+}
+
 // Whether a booking needs something before an outage has finished with it.
 fn cuts_short(visit: Visit, booking: Booking, vehicle: Text, outage: Outage) -> Bool {
-  if outage.in_shop() is some(other) and booking.held().start < other.work.end {
-    if booking.bay == other.bay or booking.mechanic == other.mechanic { return true }
-  }
+  if has_either(outage, booking.bay, booking.mechanic, booking.held()) { return true }
 
   booking.away.start < outage.free_from
     and (involves(visit, booking, vehicle)
@@ -81,6 +91,39 @@ fn is_in_order(vehicle: Vehicle, outage: Outage) -> Bool {
   :service(in_shop) = outage.cause else return true
   Span { start: outage.since.hour, end: outage.free_from }
     == in_shop.work.widened(vehicle.changeover_hours())
+}
+
+// Whether a breakdown is expected to last for its repair, and for any changeover back.
+fn lasts_for_repair(vehicle: Vehicle, outage: Outage, repair: Repair) -> Bool {
+  estimate = outage.breakdown()?.expected_back
+  slot = repair.slot() else return estimate is none and outage.free_from == no_end
+  changeover = if outage.stand_in is none { 0 } else { vehicle.changeover_hours() }
+  estimate == some(shop_time.ends_at(slot.work.end).date)
+    and outage.free_from == slot.work.end + changeover
+}
+
+// Whether a repair could be done as it's booked, if there were no planned visits.
+fn is_possible(fleet: Fleet, id: Text, repair: Repair, slot: Slot) -> Bool {
+  bay = fleet.bays.get(slot.bay) else return false
+  mechanic = fleet.mechanics.get(slot.mechanic) else return false
+  if repair.order.not_before is some(date) and shop_time.starts_at(slot.work.start).date < date {
+    return false
+  }
+
+  fleet.vehicles[id].size.fits_in(bay.max_size)
+    and slot.work.end - slot.work.start == repair.work_hours
+    and not mechanic.is_on_leave(slot.work)
+    and fleet.outages.all((other_id, other) => {
+      other_id == id or not has_either(other, slot.bay, slot.mechanic, slot.work)
+    })
+}
+
+fn repairs_are_safe(fleet: Fleet) -> Bool {
+  fleet.outages.all((id, outage) => {
+    repair = outage.repair() else return true
+    lasts_for_repair(fleet.vehicles[id], outage, repair)
+      and (repair.booked() is not some(slot) or is_possible(fleet, id, repair, slot))
+  })
 }
 
 // Whether one change to a vehicle's outage leaves its station covered. `after` is the fleet as the
@@ -123,6 +166,7 @@ pub fn is_safe(fleet: Fleet, visits: [Visit]) -> Bool {
 
   if not can_support_outages(fleet) { return false }
   if not fleet.outages.all((id, outage) => is_in_order(fleet.vehicles[id], outage)) { return false }
+  if not repairs_are_safe(fleet) { return false }
   for i, visit in visits {
     booking = visit.booking else continue
     if not is_suitable(fleet, visit, booking) { return false }

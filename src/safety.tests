@@ -130,3 +130,63 @@ test "a visit under way names its station, and holds its stand-in for both chang
 
   expect not is_safe(fleet, [])
 }
+
+// E1's repair has bay B2 and Ada until 13:00 on Monday, and R1 stands in until 15:00.
+fn with_e1_on_order() -> Fleet {
+  var fleet = small_fleet()
+  samples.order_repair(edit fleet, "E1", 5)
+  fleet.vehicles["R2"] = reserve()
+  fleet
+}
+
+test "a visit keeps clear of a repair's bay and mechanic, and waits for its stand-in" {
+  fleet = with_e1_on_order()
+  expect is_safe(fleet, [visit("E2", booking(9))]) and not is_safe(fleet, [visit("E2", booking(8))])
+  expect is_safe(fleet, [visit("E2", Booking { ..booking(7), bay: "B2", stand_in: "R2" })])
+
+  sooner = Booking { ..booking(6), mechanic: "bo", stand_in: "R2" }
+  expect is_safe(fleet, [visit("E2", sooner)])
+  shares_one = each(Booking { ..sooner, bay: "B2" }, Booking { ..sooner, mechanic: "ada" })
+  expect not is_safe(fleet, [visit("E2", shares_one)])
+}
+
+fn edit_repair(edit fleet: Fleet, vehicle: Str, make_edit: fn(edit Repair)) {
+  if edit fleet.outages[vehicle].cause is :breakdown(it) and edit it.repair is some(repair) {
+    make_edit(edit repair)
+  }
+}
+
+test "a repair has its hours and its parts, and the breakdown lasts until it's over" {
+  var fleet = with_e1_on_order()
+  expect is_safe(fleet, [])
+  monday = date("2027-03-01")
+  match each(0..8) {
+    0 => fleet.bays["B2"].max_size.height_cm = 1
+    1 => fleet.mechanics["ada"].leave = [Leave { first: monday, last: monday }]
+    2 => fleet.mechanics.clear()
+    3 => edit_repair(edit fleet, "E1", it => it.work_hours = 6)
+    4 => edit_repair(edit fleet, "E1", it => it.order.not_before = date("2027-03-02"))
+    5 => edit_repair(edit fleet, "E1", it => it.stage = :waiting(:bay))
+    6 => fleet.outages["E1"].free_from -= 1
+    else => if edit fleet.outages["E1"].cause is :breakdown(it) { it.expected_back = none }
+  }
+
+  expect not is_safe(fleet, [])
+}
+
+test "a repair shares no bay or mechanic with another, or with a visit under way" {
+  var fleet = each(with_e1_on_order(), with_e1_in_shop())
+  samples.order_repair(edit fleet, "E2", 5)
+  expect is_safe(fleet, [])
+  edit_repair(edit fleet, "E2", repair => {
+    if edit repair.stage is :booked(slot) {
+      if each(true, false) {
+        slot.mechanic = "ada"
+      } else {
+        slot.bay = if slot.bay == "B1" { "B2" } else { "B1" }
+      }
+    }
+  })
+
+  expect not is_safe(fleet, [])
+}

@@ -3,6 +3,8 @@ import time { Date }
 import zone { Zone }
 import ./fleet { Bay, Dimensions, Fleet, Mechanic, Name, Posting, Station, Vehicle }
 import ./logbook { Reading }
+import ./outages { Breakdown }
+import ./repairs { Order }
 import ./services { Catalog, Miles, PumpHours, Service }
 import ./shop_time { Now }
 import ./visits { Visit }
@@ -62,4 +64,18 @@ pub fn catalog() -> Catalog {
       ("major", Service { every_days: 365, work_hours: 12, includes: ["brakes", "oil"] }),
     ]),
   }
+}
+
+// The vehicle breaks down at 08:00 on Monday, and its repair is ordered and booked.
+pub fn order_repair(edit fleet: Fleet, vehicle: Str, work_hours: Int) {
+  now = now_at("2027-03-01T08:00")
+  breakdown = Breakdown { problem: "gearbox", expected_back: none }
+  {
+    outages.break_down(edit fleet, vehicle, breakdown, now)
+    repairs.place_order(edit fleet, vehicle, Order { work_hours }, now)
+  } catch _ {
+    panic("it was in service")
+  }
+
+  repairs.book(edit fleet, now)
 }

@@ -393,7 +393,7 @@ pub State is saved_state.Stored {
       after.follows_logbooks(before, tx.now),
     )
     tx.guard_rule(
-      "a visit is booked unless it lacks something",
+      "a visit or a repair is booked unless it lacks something",
       backlog.books_all_it_can(fleet, planned),
     )
 
