@@ -2,6 +2,7 @@
 // breakdown.
 import time { Date }
 import ./outages { Outage }
+import ./repairs { Order }
 import ./visits { Booking, Shortage, Visit }
 
 // `planned` is in order of time.
@@ -9,9 +10,10 @@ pub data Calendar { today: Date, outages: Map<Text, Outage>, planned: List<Visit
 
 // What a broken-down vehicle takes from the calendar and until when, or none if it isn't broken
 // down.
-fn Calendar.taken_by(self, vehicle: Text) -> (Text?, Date?)? {
+fn Calendar.taken_by(self, vehicle: Text) -> (Text?, Date?, Order?)? {
   outage = try @outages.get(vehicle)
-  if outage.cause is :breakdown(it) { (outage.stand_in, it.expected_back) } else { none }
+  :breakdown(it) = outage.cause else return none
+  (outage.stand_in, it.expected_back, it.repair?.order)
 }
 
 // Whether a vehicle that was out already has been lent a reserve, other than by starting a visit.
@@ -33,8 +35,8 @@ fn has_news(before: Calendar, after: Calendar, vehicle: Text) -> Bool {
 // before.
 pub data Move { index: Size, was_booked: Booking?, was_waiting_for: Shortage? }
 
-// `because_of` are the vehicles that broke down, were repaired, or got another stand-in or
-// estimate.
+// `because_of` are the vehicles that broke down, were repaired, or got another stand-in,
+// estimate or order.
 pub data Revision { at: Moment, because_of: List<Text>, moves: List<Move>, calendar: Calendar }
 
 // Returns none if no breakdown has changed.
@@ -68,8 +70,9 @@ fn moves_between(before: [Visit], after: [Visit]) -> List<Move> {
 pub spec fn needs_revision(was: Outage?, now: Outage?) -> Bool {
   has_new_stand_in = now?.stand_in is not none and now?.stand_in != was?.stand_in
   match (was?.cause, now?.cause) {
-    (some(:breakdown(one)), some(:breakdown(other))) =>
-      has_new_stand_in or one.expected_back != other.expected_back
+    (some(:breakdown(one)), some(:breakdown(other))) => has_new_stand_in
+      or one.expected_back != other.expected_back
+      or one.repair?.order != other.repair?.order
     (some(:breakdown(_)), _) | (_, some(:breakdown(_))) => true
     // The start of a visit is the only loan that no breakdown has caused.
     (none, _) | (some(:returning(_)), some(:service(_))) => false

@@ -13,6 +13,7 @@ import ./routes/breakdowns
 import ./routes/calendar
 import ./routes/logbooks
 import ./routes/registers
+import ./routes/repairs
 import ./routes/services
 import ./routes/visits
 import ./state { chief_role, database }
@@ -26,6 +27,7 @@ fn add_routes(edit router: http.Router<Text>) {
   calendar.add_routes(edit router)
   visits.add_routes(edit router)
   breakdowns.add_routes(edit router)
+  repairs.add_routes(edit router)
   router.background(() => workshop.replan_regularly())
   router.health("/healthz", () => true)
 }

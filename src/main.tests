@@ -524,10 +524,13 @@ fn set_up_station(name: Str) -> Customer {
   expect chief.post("{engine}/complete", meters).status() == 200
   expect crew.post("{engine}/breakdown", no_start).status() == 201
   expect chief.patch("{engine}/breakdown", `{"expected_back":"2027-03-18"}`).status() == 200
+  expect chief.put("{engine}/repair", `{"work_hours":2,"not_before":"2027-03-18"}`).status() == 200
+  expect chief.delete("{engine}/repair").status() == 204
   expect chief.delete("{engine}/breakdown").status() == 204
   last_had(chief, "{name}-engine", "pump", "2026-03-10")
 
   expect crew.post("{engine}/breakdown", no_start).status() == 201
+  expect chief.put("{engine}/repair", `{"work_hours":3}`).status() == 200
 
   wax = `{"every_days":30,"work_hours":1}`
   for (path, body) in [
@@ -1314,6 +1317,195 @@ test "each service that a vehicle needs has a due date or is undated, and never 
 
       expect reply.status() is 200 | 409
       expect_each_service_is_on_one_list(chief)
+    }
+  })
+}
+
+// The small shop with E2 at south too. No vehicle needs a service, and E1 has just broken down.
+fn with_gearbox_broken() -> TestClient {
+  chief = open_small_shop()
+  expect chief.delete("/vehicles/E1/services/major").status() == 204
+  expect chief.put("/stations/south", roomy).status() == 200
+  expect chief.put("/vehicles/E2", engine_json("south")).status() == 200
+  expect chief.post("/vehicles/E1/breakdown", gearbox).text_at("stand_in") == "R1"
+  chief
+}
+
+const gearbox = `{"problem":"gearbox"}`
+const e1_repair = "/vehicles/E1/repair"
+const ten_hours = `{"work_hours":10}`
+
+fn order(chief: TestClient, body: Str = ten_hours) {
+  expect chief.put(e1_repair, body).status() == 200
+}
+
+// When the visit or the repair at that place in the calendar begins, and when its work ends.
+fn runs(chief: TestClient, at: Str) -> Text {
+  begins = chief.get("/calendar").text_at("{at}.booking.changeover_starts")
+  "{begins[5..16]} to {work_ends(chief, at)}"
+}
+
+fn revision_count(chief: TestClient) -> Int { chief.get("/revisions").int_at("size") }
+
+// The inbox has this many revisions. The last is about E1, and has the calendar as it stands.
+fn expect_revision(chief: TestClient, number: Int) {
+  expect revision_count(chief) == number
+  revision = chief.get("/revisions/{number}")
+  expect revision.json_at("because_of") == `["E1"]`
+  expect revision.json_at("calendar") == chief.get("/calendar").body.replace(`,"undated":[]`, "")
+}
+
+fn e1_expected_back(chief: TestClient) -> Text? {
+  json.parse(chief.get("/calendar").body)
+    .at("out_of_service")
+    .item(0)
+    .at("expected_back")
+    .opt_text()
+}
+
+test "a repair is booked at once, gives the breakdown its estimate, and outlasts a restart" {
+  with_server(() => {
+    chief = with_gearbox_broken()
+    expect chief.get("/calendar").json_at("repairs") == "[]"
+    ordered = chief.put(e1_repair, ten_hours)
+    booking = json.object()
+      .put("bay", "B1")
+      .put("mechanic", "ada")
+      .put("stand_in", "R1")
+      .put("changeover_starts", "2027-03-01T09:00:00")
+      .put("work_starts", "2027-03-01T09:00:00")
+      .put("work_ends", "2027-03-02T11:00:00")
+      .put("back_in_service", "2027-03-02T13:00:00")
+      .finish()
+    expect ordered.body
+      == `{"vehicle":"E1","late":false,"perform":[],"jobs":[],"booking":`
+        + booking
+        + `,"problem":"gearbox","started":false}`
+
+    calendar = chief.get("/calendar")
+    expect calendar.json_at("repairs") == "[{ordered.body}]"
+    expect calendar.json_at("in_shop") == "[]" and calendar.json_at("planned") == "[]"
+    expect e1_expected_back(chief) == "2027-03-02"
+    expect_revision(chief, 2)
+
+    kill()
+    start([])
+    expect chief.get("/calendar").body == calendar.body
+    expect_revision(chief, 2)
+  })
+}
+
+// There's a second reserve too, and E2's major service is booked to end on its due date.
+fn with_e2_due_on_tuesday() -> TestClient {
+  chief = with_gearbox_broken()
+  expect chief.put("/vehicles/R2", reserve_json()).status() == 200
+  last_had(chief, "E2", "major", "2026-03-02")
+  expect runs(chief, "planned.0") == "03-01T09:00 to 03-02T15:00"
+  chief
+}
+
+test "a repair goes ahead of a visit that it makes late, but not while it waits for parts" {
+  with_server(() => {
+    chief = with_e2_due_on_tuesday()
+    order(chief)
+    expect runs(chief, "repairs.0") == "03-01T09:00 to 03-02T11:00"
+    expect runs(chief, "planned.0") == "03-02T11:00 to 03-04T09:00 late"
+    expect chief.get("/revisions/2").json_at("moved.0.now.late") == "true"
+
+    order(chief, `{"work_hours":10,"not_before":"2027-03-08"}`)
+    expect runs(chief, "repairs.0") == "03-08T08:00 to 03-09T10:00"
+    expect runs(chief, "planned.0") == "03-01T09:00 to 03-02T15:00"
+  })
+}
+
+test "a visit can count on the stand-in once a repair is ordered, until that's withdrawn" {
+  with_server(() => {
+    chief = with_gearbox_broken()
+    last_had(chief, "E2", "major", "2026-03-25")
+    expect chief.get("/calendar").text_at("planned.0.waiting_for") == "reserve"
+    order(chief)
+    expect planned_visits(chief) == ["E2 with R1 03-18T14:00"]
+
+    expect chief.delete(e1_repair).status() == 204
+    expect chief.get("/calendar").text_at("planned.0.waiting_for") == "reserve"
+    expect e1_expected_back(chief) is none
+    expect_revision(chief, 3)
+    expect chief.delete(each(e1_repair, "/vehicles/E2/repair", "/vehicles/E9/repair")).status()
+      == 404
+  })
+}
+
+test "an uncovered station's repair goes first, and has no changeover back" {
+  with_server(() => {
+    chief = with_gearbox_broken()
+    expect chief.post("/vehicles/E2/breakdown", no_start).json_at("uncovered") == "true"
+    order(chief)
+    expect chief.put("/vehicles/E2/repair", ten_hours).status() == 200
+    expect runs(chief, "repairs.1") == "03-01T09:00 to 03-02T11:00"
+    expect runs(chief, "repairs.0") == "03-02T11:00 to 03-03T13:00"
+    calendar = chief.get("/calendar")
+    expect calendar.text_at("repairs.1.booking.back_in_service") == "2027-03-02T11:00:00"
+    expect calendar.text_at("repairs.0.booking.back_in_service") == "2027-03-03T15:00:00"
+    expect chief.get("/revisions/4").json_at("because_of") == `["E1","E2"]`
+  })
+}
+
+test "a repair isn't booked across leave" {
+  with_server(() => {
+    chief = with_gearbox_broken()
+    order(chief)
+    set_leave(chief, "ada", "03-02", "03-02")
+    expect runs(chief, "repairs.0") == "03-03T08:00 to 03-04T10:00"
+    expect e1_expected_back(chief) == "2027-03-04"
+    expect_revision(chief, 3)
+  })
+}
+
+test "a repair that nobody starts moves on, and the chief hears when its day changes" {
+  with_server(() => {
+    chief = with_gearbox_broken()
+    order(chief)
+    wait(5h + 20m)
+    expect runs(chief, "repairs.0") == "03-01T14:00 to 03-02T16:00" and revision_count(chief) == 2
+    wait(1h)
+    expect e1_expected_back(chief) == "2027-03-03"
+    expect_revision(chief, 3)
+  })
+}
+
+test "an unbooked repair gives no estimate, and each new order is a revision" {
+  with_server(() => {
+    chief = with_gearbox_broken()
+    expect chief.patch("/vehicles/E1/breakdown", `{"expected_back":"2027-03-18"}`).status() == 200
+    expect chief.delete("/bays/B1").status() == 204
+    expect chief.put(e1_repair, ten_hours).text_at("waiting_for") == "bay"
+    expect e1_expected_back(chief) is none and not chief.get("/calendar").contains(`"late":true`)
+    order(chief)
+    expect_revision(chief, 3)
+    order(chief, `{"work_hours":9}`)
+    expect_revision(chief, 4)
+    expect chief.delete(e1_repair).status() == 204
+    expect_revision(chief, 5)
+  })
+}
+
+test "an order is the chief's, for a breakdown, and then decides its estimate" {
+  with_server(() => {
+    chief = with_gearbox_broken()
+    _ = add_crew(chief, "ann", "north")
+    expect is_refused(chief.put("/vehicles/E2/repair", ten_hours), "not_broken_down")
+    expect chief.put("/vehicles/E9/repair", ten_hours).status() == 404
+    expect log_in("ann").put(e1_repair, ten_hours).status() == 403
+    too_soon = chief.put(e1_repair, `{"work_hours":10,"not_before":"2027-02-28"}`)
+    expect too_soon.status() == 400 and too_soon.text_at("error") == "in_the_past"
+    for body in [`{}`, `{"work_hours":0}`, `{"work_hours":1001}`] {
+      expect chief.put(e1_repair, body).status() == 400
+    }
+
+    order(chief, `{"work_hours":1000,"not_before":"2027-03-01"}`)
+    expect is_refused(chief.post("/vehicles/E1/complete", meters), "not_in_shop")
+    for body in [`{"expected_back":"2027-03-18"}`, `{"expected_back":null}`] {
+      expect is_refused(chief.patch("/vehicles/E1/breakdown", body), "in_use")
     }
   })
 }

@@ -1,7 +1,7 @@
 // Vehicles that are out of service right now. Planned visits can move, but these are facts.
 import time { Date }
 import ./fleet { Fleet, Mechanic, Vehicle }
-import ./repairs { Repair }
+import ./repairs { Repair, Slot }
 import ./services { Catalog }
 import ./shop_time { Now, ShopHour, Span, no_end }
 import ./visits { Booking, Visit }
@@ -105,7 +105,7 @@ pub fn Outage.repair(self) -> read Repair? {
 
 pub fn Outage.leaves_station_uncovered(self) -> Bool { @station is not none and @stand_in is none }
 
-// The booking of the visit that's under way, as it now stands.
+// The booking of the repair, or of the visit that's under way, as it now stands.
 pub fn Outage.booking(self) -> Booking? {
   claim if @cause is :service(in_shop) {
     result is some(booking)
@@ -113,6 +113,11 @@ pub fn Outage.booking(self) -> Booking? {
       and booking.away.start == @since.hour
       and booking.away.end == @free_from
       and booking.stand_in == @stand_in
+  }
+
+  if @repair()?.slot() is some(Slot { bay, mechanic, work }) {
+    away = Span { start: work.start, end: @free_from }  // Its equipment is off already.
+    return Booking { bay, mechanic, stand_in: @stand_in, work, away }
   }
 
   InShop { bay, mechanic, work, .. } = try @in_shop()
@@ -142,6 +147,8 @@ pub type Refusal =
   | mechanic_busy
   | not_in_shop
   | not_broken_down
+  | on_order
+  | not_on_order
   | in_the_past
 
 // Brings the outages up to date with the time and the mechanics' leave, and lends idle reserves to
@@ -346,6 +353,7 @@ fn free_after_repair(vehicle: Vehicle, expected_back: Date?, now: Now) -> ShopHo
 
 pub fn expect_back(edit fleet: Fleet, vehicle: Str, date: Date?, now: Now) {
   breakdown = fleet.outages.get(vehicle)?.breakdown() else fail Refusal.not_broken_down
+  if breakdown.repair is not none { fail Refusal.on_order }
   fleet.outages[vehicle].free_from = free_after_repair(fleet.vehicles[vehicle], date, now)
   fleet.outages[vehicle].cause = :breakdown(Breakdown { ..breakdown, expected_back: date })
 }

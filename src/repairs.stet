@@ -2,7 +2,7 @@
 import time { Date }
 import ./diary { Diary }
 import ./fleet { Fleet }
-import ./outages { Outage, Refusal }
+import ./outages { Breakdown, Outage, Refusal }
 import ./shop_time { Now, Span, no_end }
 import ./visits { Shortage }
 
@@ -28,6 +28,10 @@ pub fn Repair.booked(self) -> read Slot? {
   if @stage is :booked(slot) { slot } else { none }
 }
 
+pub fn Repair.waiting_for(self) -> Shortage? {
+  if @stage is :waiting(shortage) { shortage } else { none }
+}
+
 // Orders a repair, or replaces the order.
 pub fn place_order(edit fleet: Fleet, vehicle: Str, order: Order, now: Now) {
   edit outage = fleet.outages.get(vehicle) else fail Refusal.not_broken_down
@@ -36,6 +40,16 @@ pub fn place_order(edit fleet: Fleet, vehicle: Str, order: Order, now: Now) {
     breakdown.repair = Repair { order, work_hours: order.work_hours }
   } else {
     fail Refusal.not_broken_down
+  }
+}
+
+// The vehicle stays broken down, with no estimate.
+pub fn withdraw(edit fleet: Fleet, vehicle: Str) {
+  if fleet.outages.get(vehicle)?.repair() is none { fail Refusal.not_on_order }
+  edit outage = fleet.outages[vehicle]
+  outage.free_from = no_end
+  if edit outage.cause is :breakdown(breakdown) {
+    breakdown = Breakdown { problem: breakdown.problem, expected_back: none, repair: none }
   }
 }
 

@@ -1,4 +1,5 @@
 // The calendar as clients see it. Times are the shop's local ones.
+import format
 import json { Json }
 import time { Date }
 import zone { LocalTime }
@@ -99,6 +100,24 @@ fn in_shop_view(vehicle: Str, outage: Outage, today: Date) -> VisitView? {
   }
 }
 
+pub data RepairView is Json { visit: format.Flat<VisitView>, problem: Text, started: Bool }
+
+pub fn repair_view(vehicle: Str, outage: Outage, _today: Date) -> RepairView? {
+  :breakdown(breakdown) = outage.cause else return none
+  repair = try breakdown.repair
+  visit = VisitView {
+    vehicle,
+    due: none,
+    late: false,
+    perform: [],
+    jobs: [],
+    booking: outage.booking().map(booking => booking_view(booking)),
+    waiting_for: repair.waiting_for(),
+  }
+
+  RepairView { visit: format.Flat(visit), problem: breakdown.problem, started: false }
+}
+
 pub type Status = in_shop | broken_down | returning
 
 // `uncovered` means that the station has no vehicle in this one's place.
@@ -141,6 +160,7 @@ pub data CalendarView is Json {
   today: Date,
   out_of_service: List<OutageView>,
   in_shop: List<VisitView>,
+  repairs: List<RepairView>,
   planned: List<VisitView>,
   undated: List<Undated>? = none,  // A revision doesn't keep these.
 }
@@ -179,6 +199,7 @@ pub fn calendar_view(calendar: Calendar) -> CalendarView {
     today,
     out_of_service: outages.map((vehicle, outage) => outage_view(vehicle, outage)),
     in_shop: outages.filter_map((vehicle, outage) => in_shop_view(vehicle, outage, today)),
+    repairs: outages.filter_map((vehicle, outage) => repair_view(vehicle, outage, today)),
     planned: planned.map(visit => visit_view(visit, today)),
   }
 }

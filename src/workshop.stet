@@ -30,6 +30,16 @@ pub fn write(
   caller: any Author,
   make_edit: fn(edit State, Tx, Now) -> Response fails error.Error,
 ) -> Response {
+  write_then(request, caller, make_edit, (response, _, _) => response)
+}
+
+// The same, for a route whose reply shows what was planned.
+pub fn write_then<T>(
+  request: Request,
+  caller: any Author,
+  make_edit: fn(edit State, Tx, Now) -> T fails error.Error,
+  reply: fn(take T, State, Now) -> Response,
+) -> Response {
   database.write(request, caller, (state, tx) => {
     now = local(tx.now)
     before = state.calendar(now.today)
@@ -37,29 +47,29 @@ pub fn write(
     outages.end_changeovers(edit out, now)
     state.set_outages(out)
 
-    response = apply_edit(edit state, tx, now, make_edit)
+    made = apply_edit(edit state, tx, now, make_edit)
     replan(edit state, before, now)
-    response
+    reply(made, state, now)
   })
 }
 
-fn apply_edit(
+fn apply_edit<T>(
   edit state: State,
   tx: Tx,
   now: Now,
-  make_edit: fn(edit State, Tx, Now) -> Response fails error.Error,
-) -> Response {
+  make_edit: fn(edit State, Tx, Now) -> T fails error.Error,
+) -> T {
   // No route decides anything by a changeover that has ended since the calendar was planned.
   proved require every vehicle: Text {
     state.outages.row(vehicle) is not some(outage) or not outage.is_over(now)
   }
 
-  response = make_edit(edit state, tx, now)
+  made = make_edit(edit state, tx, now)
   if not safety.can_support_outages(state.fleet()) {
     fail error.conflict("That's needed as it is until a vehicle is back in service.", "in_use")
   }
 
-  response
+  made
 }
 
 // Time alone changes the calendar too, as when a job comes into view or a visit isn't started.

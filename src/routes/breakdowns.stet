@@ -17,7 +17,7 @@ pub fn add_routes(edit router: http.Router<Text>) {
   router.write("DELETE /vehicles/:id/breakdown", mark_repaired)
 }
 
-fn edit_outages(edit state: State, vehicle: Str, make_edit: fn(edit Fleet) fails Refusal) {
+pub fn edit_outages(edit state: State, vehicle: Str, make_edit: fn(edit Fleet) fails Refusal) {
   if not state.vehicles.has(vehicle) { fail error.not_found() }
   var fleet = state.fleet()
   make_edit(edit fleet) catch refusal { fail visits.explain(refusal) }

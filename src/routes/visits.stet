@@ -30,6 +30,8 @@ pub fn explain(refusal: Refusal) -> error.Error {
     :mechanic_busy => error.conflict("The mechanic is busy or on leave.", "mechanic_busy")
     :not_in_shop => error.conflict("That vehicle isn't in the shop.", "not_in_shop")
     :not_broken_down => error.conflict("That vehicle isn't broken down.", "not_broken_down")
+    :on_order => error.conflict("Its repair's booking gives that date.", "in_use")
+    :not_on_order => error.not_found()
     :in_the_past => error.bad_request("That date has passed.", "in_the_past")
   }
 }

@@ -1,0 +1,39 @@
+// The routes by which the chief orders a repair, and withdraws the order.
+import json { Json }
+import server/http { Request, Response, Staff }
+import server/verbs { Verbs }
+import /src/fleet { Day, Name }
+import /src/repairs { Order }
+import /src/services { WorkHours }
+import /src/views
+import /src/workshop
+import ./breakdowns { edit_outages }
+
+pub fn add_routes(edit router: http.Router<Text>) {
+  router.write("PUT /vehicles/:id/repair", place_order)
+  router.write("DELETE /vehicles/:id/repair", withdraw)
+}
+
+data NewOrder is Json { work_hours: WorkHours, not_before: Day? = none }
+
+fn place_order(chief: Staff<Text>, request: Request, id: Name, sent: NewOrder) -> Response {
+  order = Order { work_hours: sent.work_hours, not_before: sent.not_before }
+  workshop.write_then(
+    request,
+    chief,
+    (state, _, now) => {
+      edit_outages(edit state, id, fleet => repairs.place_order(edit fleet, id, order, now))
+    },
+    (_, state, now) => {
+      outage = state.outages.get(id) else panic("it's broken down")
+      http.json_of(200, views.repair_view(id, outage, now.today) else panic("it's on order"))
+    },
+  )
+}
+
+fn withdraw(chief: Staff<Text>, request: Request, id: Name) -> Response {
+  workshop.write(request, chief, (state, _, _) => {
+    edit_outages(edit state, id, fleet => repairs.withdraw(edit fleet, id))
+    http.empty(204)
+  })
+}
