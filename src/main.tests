@@ -524,13 +524,18 @@ fn set_up_station(name: Str) -> Customer {
   expect chief.post("{engine}/complete", meters).status() == 200
   expect crew.post("{engine}/breakdown", no_start).status() == 201
   expect chief.patch("{engine}/breakdown", `{"expected_back":"2027-03-18"}`).status() == 200
-  expect chief.put("{engine}/repair", `{"work_hours":2,"not_before":"2027-03-18"}`).status() == 200
-  expect chief.delete("{engine}/repair").status() == 204
   expect chief.delete("{engine}/breakdown").status() == 204
   last_had(chief, "{name}-engine", "pump", "2026-03-10")
 
   expect crew.post("{engine}/breakdown", no_start).status() == 201
-  expect chief.put("{engine}/repair", `{"work_hours":3}`).status() == 200
+
+  // An order would change what the engine's other routes answer, so it's for another vehicle.
+  wreck = "/vehicles/{name}-wreck"
+  expect chief.put(wreck, reserve_json()).status() == 200
+  expect chief.post("{wreck}/breakdown", no_start).status() == 201
+  expect chief.put("{wreck}/repair", `{"work_hours":2,"not_before":"2027-03-18"}`).status() == 200
+  expect chief.delete("{wreck}/repair").status() == 204
+  expect chief.put("{wreck}/repair", `{"work_hours":3}`).status() == 200
 
   wax = `{"every_days":30,"work_hours":1}`
   for (path, body) in [
@@ -1507,5 +1512,138 @@ test "an order is the chief's, for a breakdown, and then decides its estimate" {
     for body in [`{"expected_back":"2027-03-18"}`, `{"expected_back":null}`] {
       expect is_refused(chief.patch("/vehicles/E1/breakdown", body), "in_use")
     }
+  })
+}
+
+fn with_repair_started() -> TestClient {
+  chief = with_gearbox_broken()
+  order(chief)
+  started = chief.post("/vehicles/E1/start", "")
+  expect started.json_at("started") == "true"
+  expect chief.get("/calendar").json_at("repairs") == "[{started.body}]"
+  chief
+}
+
+test "completing a repair ends the breakdown, and the stand-in stays for the changeover back" {
+  with_server(() => {
+    chief = with_repair_started()
+    expect chief.get("/calendar").text_at("out_of_service.0.status") == "broken_down"
+    expect chief.get("/calendar").json_at("in_shop") == "[]" and revision_count(chief) == 2
+    kill()
+    start([])
+
+    wait(day + 2h)
+    done = chief.post("/vehicles/E1/complete", meters)
+    expect done.text_at("repair") == "gearbox" and done.json_at("reset") == "[]"
+    expect chief.get("/vehicles/E1/history").json_at("visits") == "[{done.body}]"
+    expect chief.get("/calendar").json_at("repairs") == "[]"
+    expect_revision(chief, 3)
+
+    wait(119m)
+    calendar = chief.get("/calendar")
+    expect calendar.text_at("out_of_service.0.status") == "returning"
+    expect calendar.text_at("out_of_service.0.stand_in") == "R1"
+    expect is_refused(chief.delete("/vehicles/R1"), "in_use")
+    wait(2m)
+    expect chief.delete("/vehicles/R1").status() == 204
+  })
+}
+
+test "a repair waits for a visit that's under way" {
+  with_server(() => {
+    chief = with_e2_due_on_tuesday()
+    expect chief.post("/vehicles/E2/start", "").status() == 200
+    order(chief)
+    expect runs(chief, "repairs.0") == "03-02T15:00 to 03-04T09:00"
+    expect is_refused(chief.post("/vehicles/E1/start", ""), "bay_busy")
+    expect not chief.post("/vehicles/E2/complete", meters).contains("repair")
+    expect runs(chief, "repairs.0") == "03-01T09:00 to 03-02T11:00"
+  })
+}
+
+test "a repair can't be started unless it's booked, and its mechanic is there for all of it" {
+  with_server(() => {
+    chief = with_gearbox_broken()
+    expect is_refused(chief.post("/vehicles/E1/start", ""), "already_out")
+    order(chief)
+    set_leave(chief, "ada", "03-02", "03-02")
+    expect is_refused(chief.post("/vehicles/E1/start", ""), "mechanic_busy")
+    expect chief.delete("/mechanics/ada").status() == 204
+    expect is_refused(chief.post("/vehicles/E1/start", ""), "not_booked")
+  })
+}
+
+test "leave or running over puts off a started repair's end, and the chief hears of it" {
+  with_server(() => {
+    chief = with_repair_started()
+    set_leave(chief, "ada", "03-02", "03-02")
+    expect runs(chief, "repairs.0") == "03-01T09:00 to 03-03T11:00"
+    expect e1_expected_back(chief) == "2027-03-03"
+    expect_revision(chief, 3)
+
+    wait(3 * day + 20m)
+    expect runs(chief, "repairs.0") == "03-01T09:00 to 03-04T10:00"
+    expect chief.get("/calendar").text_at("repairs.0.booking.back_in_service")
+      == "2027-03-04T12:00:00"
+    expect e1_expected_back(chief) == "2027-03-04" and revision_count(chief) == 4
+  })
+}
+
+test "a started repair keeps its order, its bay and its mechanic, until it's withdrawn" {
+  with_server(() => {
+    chief = with_repair_started()
+    expect chief.put("/vehicles/R2", reserve_json()).status() == 200
+    last_had(chief, "E2", "major", "2026-03-02")
+    expect is_refused(chief.put(e1_repair, ten_hours), "in_use")
+    for path in ["/vehicles/E1/breakdown", "/bays/B1", "/mechanics/ada"] {
+      expect is_refused(chief.delete(path), "in_use")
+    }
+
+    expect is_refused(chief.put("/bays/B1", roomy.replace("400", "299")), "in_use")
+    expect is_refused(chief.post("/vehicles/E1/start", ""), "already_out")
+    expect is_refused(chief.post("/vehicles/E2/start", ""), "bay_busy")
+
+    expect chief.delete(e1_repair).status() == 204
+    expect chief.get("/calendar").text_at("out_of_service.0.status") == "broken_down"
+    expect e1_expected_back(chief) is none
+    expect chief.get("/vehicles/E1/history").json_at("visits") == "[]"
+    expect chief.post("/vehicles/E2/start", "").status() == 200
+  })
+}
+
+test "deleting a breakdown drops an order that hasn't started, and leaves no history" {
+  with_server(() => {
+    chief = with_gearbox_broken()
+    order(chief)
+    expect chief.delete("/vehicles/E1/breakdown").status() == 204
+    expect chief.get("/vehicles/E1/history").json_at("visits") == "[]"
+    expect chief.post("/vehicles/E1/breakdown", no_start).status() == 201
+    expect chief.get("/calendar").json_at("repairs") == "[]"
+  })
+}
+
+test "when a repair and a visit are started in one bay at once, only one gets it" {
+  with_server(() => {
+    chief = with_e2_due_on_tuesday()
+    order(chief)
+    replies = simulate(only: [], () => {
+      tasks.map(["E1", "E2"], id => chief.post("/vehicles/{id}/start", ""))
+    })
+
+    expect replies.count(reply => reply.status() == 200) == 1
+    expect replies.count(reply => is_refused(reply, "bay_busy")) == 1
+  })
+}
+
+test "when a repair is completed as it's withdrawn, just one of those happens" {
+  with_server(() => {
+    chief = with_repair_started()
+    statuses = simulate(only: [], () => tasks.map_index(2, i => match i {
+      0 => chief.post("/vehicles/E1/complete", meters).status()
+      else => chief.delete(e1_repair).status()
+    }))
+
+    entries = chief.get("/vehicles/E1/history").int_at("visits.size")
+    expect (statuses == [200, 404] and entries == 1) or (statuses == [409, 204] and entries == 0)
   })
 }

@@ -91,8 +91,12 @@ pub data Outage {
   lost_stand_in_at: Moment? = none,  // When a stand-in last broke down at its station.
 }
 
+// The work that's under way, which is a visit or a repair that has started.
 pub fn Outage.in_shop(self) -> InShop? {
-  if @cause is :service(work) { work } else { none }
+  if @cause is :service(work) { return work }
+  repair = try @repair()
+  :started(Slot { bay, mechanic, work }) = repair.stage else return none
+  InShop { jobs: [], perform: [], bay, mechanic, work, work_hours: repair.work_hours }
 }
 
 pub fn Outage.breakdown(self) -> Breakdown? {
@@ -134,7 +138,7 @@ pub fn Outage.visit(self, vehicle: Str) -> Visit? {
       and visit.booking == @booking()
   }
 
-  InShop { jobs, perform, work, .. } = try @in_shop()
+  :service(InShop { jobs, perform, work, .. }) = @cause else return none
   if jobs.is_empty() { return none }
   Visit { vehicle, jobs, perform, work_hours: work.end - work.start, booking: @booking() }
 }
@@ -145,10 +149,12 @@ pub type Refusal =
   | stand_in_busy
   | bay_busy
   | mechanic_busy
+  | not_booked
   | not_in_shop
   | not_broken_down
   | on_order
   | not_on_order
+  | being_repaired
   | in_the_past
 
 // Brings the outages up to date with the time and the mechanics' leave, and lends idle reserves to
@@ -214,6 +220,13 @@ fn Outage.catch_up(edit self, mechanics: Map<Text, Mechanic>, now: Now) {
     end = expected_end(in_shop.work.start, hours, mechanics[in_shop.mechanic], now)
     @free_from += end - in_shop.work.end  // The changeover back follows the work.
     in_shop.work.end = end
+  }
+
+  // `repairs.book` moves the breakdown's estimate to match.
+  if edit @cause is :breakdown(breakdown)
+      and edit breakdown.repair is some(repair)
+      and edit repair.stage is :started(slot) {
+    slot.work.end = expected_end(slot.work.start, repair.work_hours, mechanics[slot.mechanic], now)
   }
 
   // Once an estimate has passed, nothing says when the stand-in will be free.
@@ -284,12 +297,7 @@ pub fn start_visit(edit fleet: Fleet, visit: Visit, booked: Booking, now: Now) {
 
   changeover = fleet.vehicles[visit.vehicle].changeover_hours()
   work = Span { start: now.hour + changeover, end: now.hour + changeover + visit.work_hours }
-  others = fleet.outages.filter_map((_, outage) => outage.in_shop())
-  if others.any(other => other.bay == booked.bay) { fail Refusal.bay_busy }
-  if others.any(other => other.mechanic == booked.mechanic)
-      or fleet.mechanics[booked.mechanic].is_on_leave(work) {
-    fail Refusal.mechanic_busy
-  }
+  check_free(fleet, booked.bay, booked.mechanic, work)
 
   in_shop = InShop {
     jobs: visit.jobs,
@@ -309,7 +317,17 @@ pub fn start_visit(edit fleet: Fleet, visit: Visit, booked: Booking, now: Now) {
   }
 }
 
-// Frees the bay and the mechanic, and returns what was being done.
+// Fails if work under way has the bay or the mechanic, or the mechanic has leave during `work`.
+pub fn check_free(fleet: Fleet, bay: Text, mechanic: Text, work: Span) {
+  others = fleet.outages.filter_map((_, outage) => outage.in_shop())
+  if others.any(other => other.bay == bay) { fail Refusal.bay_busy }
+  if others.any(other => other.mechanic == mechanic)
+      or fleet.mechanics[mechanic].is_on_leave(work) {
+    fail Refusal.mechanic_busy
+  }
+}
+
+// Frees the bay and the mechanic, and returns what was being done. A repair's breakdown ends too.
 pub fn finish_visit(edit fleet: Fleet, vehicle: Str, now: Now) -> InShop {
   claim match (old fleet).outages.get(vehicle)?.cause {
     some(:service(in_shop)) => succeeds and result == in_shop
@@ -358,11 +376,13 @@ pub fn expect_back(edit fleet: Fleet, vehicle: Str, date: Date?, now: Now) {
   fleet.outages[vehicle].cause = :breakdown(Breakdown { ..breakdown, expected_back: date })
 }
 
+// The chief's word that it's repaired, which drops an order that hasn't started.
 pub fn repair(edit fleet: Fleet, vehicle: Str, now: Now) {
   claim succeeds == ((old fleet).outages.get(vehicle)?.cause is some(:breakdown(_)))
   claim if succeeds { waits_for_changeover(old fleet, fleet, vehicle, now) }
 
   if fleet.outages.get(vehicle)?.breakdown() is none { fail Refusal.not_broken_down }
+  if fleet.outages[vehicle].in_shop() is not none { fail Refusal.being_repaired }
   hand_back(edit fleet, vehicle, now)
 }
 

@@ -11,14 +11,15 @@ pub data Order { work_hours: Int, not_before: Date? = none }
 
 pub data Slot { bay: Text, mechanic: Text, work: Span }
 
-// A repair is `ordered` only until the calendar is planned, which is in the same change.
-pub type Stage = ordered | waiting(Shortage) | booked(Slot)
+// A repair is `ordered` only until the calendar is planned, which is in the same change. Once it's
+// started, its slot grows if its mechanic has leave, or if it runs over.
+pub type Stage = ordered | waiting(Shortage) | booked(Slot) | started(Slot)
 
 pub data Repair { order: Order, work_hours: Int, stage: Stage = :ordered }
 
 pub fn Repair.slot(self) -> read Slot? {
   match @stage {
-    :booked(slot) => slot
+    :booked(slot) | :started(slot) => slot
     :ordered | :waiting(_) => none
   }
 }
@@ -32,10 +33,13 @@ pub fn Repair.waiting_for(self) -> Shortage? {
   if @stage is :waiting(shortage) { shortage } else { none }
 }
 
-// Orders a repair, or replaces the order.
+pub fn Repair.is_started(self) -> Bool { @stage is :started(_) }
+
+// Orders a repair, or replaces one that hasn't started.
 pub fn place_order(edit fleet: Fleet, vehicle: Str, order: Order, now: Now) {
   edit outage = fleet.outages.get(vehicle) else fail Refusal.not_broken_down
   if edit outage.cause is :breakdown(breakdown) {
+    if breakdown.repair?.is_started() == true { fail Refusal.being_repaired }
     if order.not_before is some(date) and date < now.today { fail Refusal.in_the_past }
     breakdown.repair = Repair { order, work_hours: order.work_hours }
   } else {
@@ -53,8 +57,25 @@ pub fn withdraw(edit fleet: Fleet, vehicle: Str) {
   }
 }
 
-// Books every repair afresh, around the work that's under way. It isn't given the planned visits,
-// so none of them can hold a repair up.
+// Starts a repair now, whenever it was booked for, if its bay and its mechanic are really free.
+pub fn start(edit fleet: Fleet, vehicle: Str, now: Now) {
+  outages.settle(edit fleet, now)
+  repair = copy fleet.outages.get(vehicle)?.repair() else fail Refusal.not_on_order
+  if repair.is_started() { fail Refusal.already_out }
+  booked = repair.booked() else fail Refusal.not_booked
+  slot = Slot { ..booked, work: Span { start: now.hour, end: now.hour + repair.work_hours } }
+  outages.check_free(fleet, slot.bay, slot.mechanic, slot.work)
+
+  edit outage = fleet.outages[vehicle]
+  if edit outage.cause is :breakdown(breakdown) {
+    breakdown.repair = Repair { ..repair, stage: :started(slot) }
+  }
+
+  follow_repair(edit outage, fleet.vehicles[vehicle].changeover_hours())
+}
+
+// Books each repair that hasn't started afresh, around the work that's under way. It isn't given
+// the planned visits, so none of them can hold a repair up.
 pub fn book(edit fleet: Fleet, now: Now) {
   queue = in_turn(fleet)
   if queue.is_empty() { return }
@@ -65,7 +86,7 @@ pub fn book(edit fleet: Fleet, now: Now) {
     bays = fleet.bays_for(fleet.vehicles[vehicle])
     edit outage = fleet.outages[vehicle]
     if edit outage.cause is :breakdown(breakdown) and edit breakdown.repair is some(repair) {
-      repair.find_slot(edit diary, bays, mechanics, now)
+      if not repair.is_started() { repair.find_slot(edit diary, bays, mechanics, now) }
     }
 
     follow_repair(edit outage, fleet.vehicles[vehicle].changeover_hours())

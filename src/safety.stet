@@ -80,8 +80,8 @@ pub fn can_support_outages(fleet: Fleet) -> Bool {
 
 fn share(a: Outage, b: Outage) -> Bool {
   if a.stand_in is not none and a.stand_in == b.stand_in { return true }
-  a.cause is :service(one)
-    and b.cause is :service(other)
+  a.in_shop() is some(one)
+    and b.in_shop() is some(other)
     and (one.bay == other.bay or one.mechanic == other.mechanic)
 }
 

@@ -174,6 +174,25 @@ test "a repair has its hours and its parts, and the breakdown lasts until it's o
   expect not is_safe(fleet, [])
 }
 
+test "a repair under way has a bay and a mechanic, and no other work has them" {
+  var fleet = with_e1_on_order()
+  repairs.start(edit fleet, "E1", now_at("2027-03-01T08:00"))
+  samples.order_repair(edit fleet, "E2", 5)
+  repairs.start(edit fleet, "E2", now_at("2027-03-01T08:00"))
+  expect is_safe(fleet, []) and can_support_outages(fleet)
+  match each(0..3) {
+    0 => fleet.bays.clear()
+    1 => fleet.mechanics.clear()
+    else => edit_repair(edit fleet, "E2", repair => {
+      if edit repair.stage is :started(slot) {
+        if each(true, false) { slot.mechanic = "ada" } else { slot.bay = "B2" }
+      }
+    })
+  }
+
+  expect not is_safe(fleet, []) and not can_support_outages(fleet)
+}
+
 test "a repair shares no bay or mechanic with another, or with a visit under way" {
   var fleet = each(with_e1_on_order(), with_e1_in_shop())
   samples.order_repair(edit fleet, "E2", 5)

@@ -21,7 +21,8 @@ const revisions_kept = 100
 // The account of someone who reports for a station. Its key is their member id.
 pub data Crew { name: Text, station: Text }
 
-// A visit that's over. `reset` are the vehicle's services that `performed` took care of.
+// A visit that's over. `reset` are the vehicle's services that `performed` took care of. If it was
+// for a breakdown, `repair` is the problem.
 pub data Completed is Json {
   reading: Reading,
   performed: List<Text>,
@@ -29,6 +30,7 @@ pub data Completed is Json {
   late: Bool,
   bay: Text,
   mechanic: Text,
+  repair: Text? = none,
 }
 
 pub data State {
@@ -335,7 +337,8 @@ pub State is saved_state.Stored {
       before.outages,
       (id, was, now) => match (was?.cause, now?.cause) {
         (some(:service(_)), some(:service(_))) => true
-        (some(:breakdown(_)), some(:breakdown(_))) => true
+        (some(:breakdown(one)), some(:breakdown(other))) => one.repair?.order == other.repair?.order
+          and one.repair?.is_started() == other.repair?.is_started()
         (some(:returning(_)), none | some(:returning(_))) => true
         (none | some(:returning(_)), some(:breakdown(_))) => before.may_report(tx, id)
         else => false

@@ -2,6 +2,7 @@
 // would notice if one were weakened.
 import ./outages { Breakdown }
 import ./planner
+import ./repairs
 import ./samples { now_at, oil_visit, reading, small_fleet }
 import ./shop_time { Span }
 import ./visits { Booking }
@@ -216,6 +217,22 @@ fn break_down(edit state: State, vehicle: Str, tells_chief: Bool) {
 test "a crew reports only its own breakdowns" {
   expect broken_rule(state => break_down(edit state, "E2", true)).contains("own breakdowns")
   expect broken_rule(state => break_down(edit state, "E1", true)) == ""
+}
+
+test "only the chief orders, starts or withdraws a repair" {
+  var state = department(), fleet = state.fleet()
+  samples.order_repair(edit fleet, "E1", 5)
+  state.set_outages(fleet.outages)
+  match each(0..3) {
+    0 => repairs.place_order(edit fleet, "E1", repairs.Order { work_hours: 6 }, monday)
+    1 => repairs.start(edit fleet, "E1", monday)
+    else => repairs.withdraw(edit fleet, "E1")
+  }
+
+  repairs.book(edit fleet, monday)
+  crew = saved_state.fake_tx("ann", monday.at)
+  expect rule_against(crew, state, it => it.set_outages(fleet.outages)).contains("only the chief")
+  expect rule_against(chief(), state, it => it.set_outages(fleet.outages)) == ""
 }
 
 test "a breakdown isn't saved without a revised calendar" {

@@ -58,7 +58,7 @@ pub fn expect_repairs_are_in_turn(fleet: Fleet, now: Now) {
     if repair.stage is :booked(slot) {
       expect first_slots(fleet, vehicle, repair, taken, now).has(slot)
       taken.push(slot)
-    } else {
+    } else if not repair.is_started() {
       expect first_slots(fleet, vehicle, repair, taken, now).is_empty()
     }
 

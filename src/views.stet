@@ -88,6 +88,7 @@ pub fn visit_view(visit: Visit, today: Date) -> VisitView {
 
 // A visit under way is still shown once it has no job with a due date, and can't be late then.
 fn in_shop_view(vehicle: Str, outage: Outage, today: Date) -> VisitView? {
+  if outage.repair() is not none { return none }
   if outage.visit(vehicle) is some(visit) { return visit_view(visit, today) }
   VisitView {
     vehicle,
@@ -115,7 +116,7 @@ pub fn repair_view(vehicle: Str, outage: Outage, _today: Date) -> RepairView? {
     waiting_for: repair.waiting_for(),
   }
 
-  RepairView { visit: format.Flat(visit), problem: breakdown.problem, started: false }
+  RepairView { visit: format.Flat(visit), problem: breakdown.problem, started: repair.is_started() }
 }
 
 pub type Status = in_shop | broken_down | returning

@@ -5,6 +5,8 @@ import server/verbs { Verbs }
 import /src/fleet { Day, Name }
 import /src/repairs { Order }
 import /src/services { WorkHours }
+import /src/shop_time { Now }
+import /src/state { State }
 import /src/views
 import /src/workshop
 import ./breakdowns { edit_outages }
@@ -12,6 +14,11 @@ import ./breakdowns { edit_outages }
 pub fn add_routes(edit router: http.Router<Text>) {
   router.write("PUT /vehicles/:id/repair", place_order)
   router.write("DELETE /vehicles/:id/repair", withdraw)
+}
+
+pub fn show(state: State, vehicle: Str, now: Now) -> Response {
+  outage = state.outages.get(vehicle) else panic("it's broken down")
+  http.json_of(200, views.repair_view(vehicle, outage, now.today) else panic("it's on order"))
 }
 
 data NewOrder is Json { work_hours: WorkHours, not_before: Day? = none }
@@ -24,10 +31,7 @@ fn place_order(chief: Staff<Text>, request: Request, id: Name, sent: NewOrder) -
     (state, _, now) => {
       edit_outages(edit state, id, fleet => repairs.place_order(edit fleet, id, order, now))
     },
-    (_, state, now) => {
-      outage = state.outages.get(id) else panic("it's broken down")
-      http.json_of(200, views.repair_view(id, outage, now.today) else panic("it's on order"))
-    },
+    (_, state, now) => show(state, id, now),
   )
 }
 

@@ -1,4 +1,4 @@
-// The routes by which the chief starts and completes a vehicle's visit.
+// The routes by which the chief starts and completes a vehicle's visit or its repair.
 import error
 import json { Json }
 import time
@@ -7,13 +7,16 @@ import server/verbs { Verbs }
 import /src/fleet { Name }
 import /src/logbook { Reading }
 import /src/outages { InShop, Refusal }
+import /src/repairs
 import /src/services { Miles, PumpHours }
 import /src/shop_time { Now }
 import /src/state { Completed, State, database }
 import /src/views
 import /src/wear
 import /src/workshop
+import ./breakdowns
 import ./logbooks
+import ./repairs as repair_routes
 
 pub fn add_routes(edit router: http.Router<Text>) {
   router.write("POST /vehicles/:id/start", start)
@@ -28,21 +31,24 @@ pub fn explain(refusal: Refusal) -> error.Error {
     :stand_in_busy => error.conflict("The stand-in isn't free yet.", "stand_in_busy")
     :bay_busy => error.conflict("The bay isn't free yet.", "bay_busy")
     :mechanic_busy => error.conflict("The mechanic is busy or on leave.", "mechanic_busy")
+    :not_booked => error.conflict("The visit couldn't be booked.", "not_booked")
     :not_in_shop => error.conflict("That vehicle isn't in the shop.", "not_in_shop")
     :not_broken_down => error.conflict("That vehicle isn't broken down.", "not_broken_down")
     :on_order => error.conflict("Its repair's booking gives that date.", "in_use")
     :not_on_order => error.not_found()
+    :being_repaired => error.conflict("Its repair has started. Complete or withdraw it.", "in_use")
     :in_the_past => error.bad_request("That date has passed.", "in_the_past")
   }
 }
 
-// Starts the vehicle's next visit, beginning with its changeover.
+// Starts the vehicle's repair, or else its next visit, beginning with its changeover.
 fn start(chief: Staff<Text>, request: Request, id: Name) -> Response {
   workshop.write(request, chief, (state, _, now) => {
     if not state.vehicles.has(id) { fail error.not_found() }
+    if state.outages.get(id)?.repair() is not none { return start_repair(edit state, id, now) }
     if state.outages.has(id) { fail explain(:already_out) }
     visit = state.next_visit(id) else fail error.conflict("No visit is planned.", "not_planned")
-    booking = visit.booking else fail error.conflict("The visit couldn't be booked.", "not_booked")
+    booking = visit.booking else fail explain(:not_booked)
 
     var fleet = state.fleet()
     outages.start_visit(edit fleet, visit, booking, now) catch refusal { fail explain(refusal) }
@@ -50,6 +56,11 @@ fn start(chief: Staff<Text>, request: Request, id: Name) -> Response {
     started = fleet.outages[id].visit(id) else panic("the visit has just started")
     http.json_of(200, views.visit_view(started, now.today))
   })
+}
+
+fn start_repair(edit state: State, id: Str, now: Now) -> Response {
+  breakdowns.edit_outages(edit state, id, fleet => repairs.start(edit fleet, id, now))
+  repair_routes.show(state, id, now)
 }
 
 // The meters as the vehicle leaves the bay. `performed` is for when the work wasn't what was
@@ -131,6 +142,7 @@ fn record_visit(edit state: State, id: Str, completion: Completion, now: Now) ->
   }
 
   var book = error.found(state.logbooks.get(id)), fleet = state.fleet()
+  problem = state.outages.get(id)?.breakdown()?.problem
   in_shop = outages.finish_visit(edit fleet, id, now) catch refusal { fail explain(refusal) }
   performed: List<Text> =
     completion.performed.map(names => names.map(name => Text(name))) else in_shop.perform
@@ -155,6 +167,7 @@ fn record_visit(edit state: State, id: Str, completion: Completion, now: Now) ->
     late,
     bay: in_shop.bay,
     mechanic: in_shop.mechanic,
+    repair: problem,
   }
 
   state.logbooks.put(id, book)
