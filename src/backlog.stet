@@ -2,7 +2,8 @@
 import time { Date }
 import ./fleet { Fleet, Vehicle }
 import ./logbook { Logbook }
-import ./outages { InShop }
+import ./outages { Work }
+import ./repairs { Repair }
 import ./safety
 import ./services { Catalog }
 import ./shop_time { no_end }
@@ -10,11 +11,12 @@ import ./visits { Shortage, Visit }
 import ./wear
 
 // Whether a vehicle's visits have just its logbook's jobs, each once and with the hours to do it.
-// A job that's due after `horizon` may be left out.
+// A job that's due after `horizon` may be left out. `under_way` may be a repair that hasn't
+// started.
 pub fn matches_logbook(
   catalog: Catalog,
   book: Logbook,
-  under_way: InShop?,
+  under_way: Work?,
   plan: [Visit],
   horizon: Date,
 ) -> Bool {
@@ -32,12 +34,17 @@ pub fn matches_logbook(
   }
 
   jobs.all(job => {
-    is_under_way = under_way is some(in_shop)
-      and in_shop.jobs.has(job)
-      and catalog.resets(in_shop.perform, job.service)
+    is_under_way =
+      under_way is some(work) and work.jobs.has(job) and catalog.resets(work.perform, job.service)
     holders = Int(is_under_way) + plan.count(visit => visit.jobs.has(job))
     holders == 1 or (holders == 0 and job.due > horizon)
   })
+}
+
+// Whether a repair that hasn't started has its own hours and those of its services.
+pub fn has_hours_for_services(catalog: Catalog, repair: Repair) -> Bool {
+  listed = repair.order.perform.sum(id => catalog.services.get(id)?.work_hours else 0)
+  repair.is_started() or repair.work_hours == repair.order.work_hours + listed
 }
 
 // Whether each visit and repair is booked, or else really lacks what it says that it's waiting for.

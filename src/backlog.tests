@@ -1,7 +1,6 @@
 import ./outages { Breakdown }
 import ./planner
 import ./samples { catalog, date, engine, now_at, oil_visit, reading, reserve, small_fleet, tall }
-import ./shop_time { Span }
 
 const horizon = date("2027-05-30")
 
@@ -45,8 +44,7 @@ test "a visit has its jobs' present due dates, soonest first, and the work to re
 
 test "a job that's under way isn't planned too" {
   right = right_visit()
-  work = Span { start: 0, end: 12 }
-  in_shop = InShop { jobs: right.jobs, perform: right.perform, bay: "B1", mechanic: "ada", work }
+  in_shop = Work { jobs: right.jobs, perform: right.perform }
   expect matches_logbook(catalog(), book(), in_shop, [], horizon)
   expect not matches_logbook(catalog(), book(), in_shop, [right], horizon)
 }
@@ -124,4 +122,10 @@ test "a shop may run out of room for repairs too" {
   fleet.mechanics.retain((id, _) => id == "ada")
   for id in ["E1", "E2", "R1"] { samples.order_repair(edit fleet, id, no_end / 2) }
   expect fleet.outages["R1"].repair()?.slot() is none and books_all_it_can(fleet, [])
+}
+
+test "a repair has the catalog's hours for its services, until it starts" {
+  order = repairs.Order { work_hours: 10, perform: ["major"] }
+  expect has_hours_for_services(catalog(), Repair { order, work_hours: 22 })
+  expect not has_hours_for_services(catalog(), Repair { order, work_hours: each(10, 23) })
 }

@@ -535,7 +535,7 @@ fn set_up_station(name: Str) -> Customer {
   expect chief.post("{wreck}/breakdown", no_start).status() == 201
   expect chief.put("{wreck}/repair", `{"work_hours":2,"not_before":"2027-03-18"}`).status() == 200
   expect chief.delete("{wreck}/repair").status() == 204
-  expect chief.put("{wreck}/repair", `{"work_hours":3}`).status() == 200
+  expect chief.put("{wreck}/repair", `{"work_hours":3,"perform":["oil"]}`).status() == 200
 
   wax = `{"every_days":30,"work_hours":1}`
   for (path, body) in [
@@ -1503,7 +1503,14 @@ test "an order is the chief's, for a breakdown, and then decides its estimate" {
     expect log_in("ann").put(e1_repair, ten_hours).status() == 403
     too_soon = chief.put(e1_repair, `{"work_hours":10,"not_before":"2027-02-28"}`)
     expect too_soon.status() == 400 and too_soon.text_at("error") == "in_the_past"
-    for body in [`{}`, `{"work_hours":0}`, `{"work_hours":1001}`] {
+    unknown = chief.put(e1_repair, `{"work_hours":10,"perform":["nope"]}`)
+    expect is_refused(unknown, "unknown_service")
+    for body in [
+      `{}`,
+      `{"work_hours":0}`,
+      `{"work_hours":1001}`,
+      `{"work_hours":1,"perform":[""]}`,
+    ] {
       expect chief.put(e1_repair, body).status() == 400
     }
 
@@ -1645,5 +1652,101 @@ test "when a repair is completed as it's withdrawn, just one of those happens" {
 
     entries = chief.get("/vehicles/E1/history").int_at("visits.size")
     expect (statuses == [200, 404] and entries == 1) or (statuses == [409, 204] and entries == 0)
+  })
+}
+
+// E1's major service and oil are due late in March, and are to be done with its repair on 03-29.
+fn with_services_on_order() -> TestClient {
+  chief = with_gearbox_broken()
+  for (service, date) in [
+    ("major", "2026-03-25"),
+    ("oil", "2026-09-30"),
+    ("brakes", "2026-11-01"),
+  ] {
+    e1_last_had(chief, service, date)
+  }
+
+  order(chief, `{"work_hours":10,"perform":["major","oil"],"not_before":"2027-03-29"}`)
+  chief
+}
+
+// The services that are jobs of the visits or the repairs on one of the calendar's lists.
+fn jobs_on(chief: TestClient, list: Str) -> List<Text> {
+  shown = json.decode<List<ShownVisit>>(chief.get("/calendar").json_at(list))
+  shown.flat_map(it => it.jobs.map(job => job.service))
+}
+
+test "a repair takes on the services that it performs, and resets just those" {
+  with_server(() => {
+    chief = with_services_on_order()
+    calendar = chief.get("/calendar")
+    expect calendar.json_at("repairs.0.perform") == `["major"]`
+    expect calendar.text_at("repairs.0.due") == "2027-03-25"
+    expect jobs_on(chief, "repairs") == ["major", "oil"] and jobs_on(chief, "planned") == ["brakes"]
+    expect runs(chief, "repairs.0") == "03-29T08:00 to 03-31T14:00 late"
+    expect_revision(chief, 2)
+    expect is_refused(chief.delete("/vehicles/E1/services/oil"), "in_use")
+
+    expect chief.post("/vehicles/E1/start", "").json_at("late") == "false"
+    expect runs(chief, "repairs.0") == "03-01T09:00 to 03-03T15:00"
+    expect chief.get("/vehicles/E1/logbook").text_at("last_done.major.date") == "2026-03-25"
+    expect chief.post("/vehicles/E1/complete", meters).json_at("reset") == `["major","oil"]`
+    expect chief.get("/vehicles/E1/logbook").text_at("last_done.brakes.date") == "2026-11-01"
+  })
+}
+
+test "a repair that's withdrawn, dropped or completed with nothing performed resets nothing" {
+  with_server(() => {
+    chief = with_services_on_order()
+    last_done = chief.get("/vehicles/E1/logbook").json_at("last_done")
+    (is_started, ending) =
+      each((false, "repair"), (true, "repair"), (false, "breakdown"), (true, ""))
+    if is_started { expect chief.post("/vehicles/E1/start", "").status() == 200 }
+    if ending == "" {
+      done = chief.post("/vehicles/E1/complete", `{"miles":1500,"pump_hours":20,"performed":[]}`)
+      expect done.json_at("reset") == "[]" and done.text_at("repair") == "gearbox"
+    } else {
+      expect chief.delete("/vehicles/E1/{ending}").status() == 204
+    }
+
+    expect chief.get("/vehicles/E1/logbook").json_at("last_done") == last_done
+    expect jobs_on(chief, "planned") == ["major", "oil", "brakes"]
+  })
+}
+
+test "a repair's services are protected from the order on, and their hours count until it starts" {
+  with_server(() => {
+    chief = with_services_on_order()
+    expect is_refused(chief.put("/services/major", major_including(["brakes"])), "in_use")
+    expect chief.put("/services/major", major_including(["oil"], 15)).status() == 200
+    expect work_ends(chief, "repairs.0") == "04-01T09:00 late"
+    expect_revision(chief, 3)
+
+    expect chief.put("/services/wax", `{"every_days":30,"work_hours":1}`).status() == 200
+    waxed = chief.put(e1_repair, `{"work_hours":10,"perform":["wax","oil","wax"]}`)
+    expect waxed.json_at("perform") == `["wax","oil"]` and jobs_on(chief, "repairs") == ["oil"]
+    expect is_refused(chief.delete("/services/wax"), "in_use")
+    expect chief.delete("/vehicles/E1/services/major").status() == 204
+
+    expect chief.post("/vehicles/E1/start", "").status() == 200
+    expect chief.put("/services/wax", `{"every_days":30,"work_hours":9}`).status() == 200
+    expect work_ends(chief, "repairs.0") == "03-02T15:00"
+    expect chief.post("/vehicles/E1/complete", meters).json_at("reset") == `["oil"]`
+  })
+}
+
+test "an unbooked repair's jobs are flagged, and the vehicle's others wait until it's back" {
+  with_server(() => {
+    chief = with_services_on_order()
+    order(chief, `{"work_hours":10,"perform":["brakes"],"not_before":"2027-03-29"}`)
+    expect chief.get("/calendar").text_at("repairs.0.booking.back_in_service")
+      == "2027-03-30T14:00:00"
+    expect runs(chief, "planned.0") == "03-30T14:00 to 04-01T12:00 late"
+
+    expect chief.delete("/mechanics/ada").status() == 204
+    calendar = chief.get("/calendar")
+    expect calendar.text_at("repairs.0.waiting_for") == "mechanic"
+    expect calendar.json_at("repairs.0.late") == "true" and jobs_on(chief, "repairs") == ["brakes"]
+    expect calendar.text_at("planned.0.waiting_for") == "repair"
   })
 }

@@ -4,7 +4,7 @@ import ./fleet { Fleet, Mechanic, Vehicle }
 import ./repairs { Repair, Slot }
 import ./services { Catalog }
 import ./shop_time { Now, ShopHour, Span, no_end }
-import ./visits { Booking, Visit }
+import ./visits { Booking, Shortage, Visit }
 import ./wear { Job }
 
 // A visit that has started. `work` is longer than its `work_hours` if its mechanic has leave, or if
@@ -60,20 +60,6 @@ pub spec fn is_done_at(
     and (in_all == work_hours or from_now == 1)
 }
 
-// Takes the jobs that this work will reset out of `jobs`, with their due dates as they now stand.
-pub fn InShop.take_on(edit self, catalog: Catalog, edit jobs: List<Job>) {
-  claim every job in old jobs {
-    if catalog.covers(@perform, job.service) { @jobs.has(job) } else { jobs.has(job) }
-  }
-
-  claim every job in jobs { (old jobs).has(job) }
-  claim every job in @jobs { (old jobs).has(job) }
-  claim self == InShop { ..old self, jobs: @jobs }
-
-  @jobs = jobs.filter(job => catalog.resets(@perform, job.service))
-  jobs.retain(job => not catalog.resets(@perform, job.service))
-}
-
 // With a repair on order, `expected_back` follows from its booking.
 pub data Breakdown { problem: Text, expected_back: Date?, repair: Repair? = none }
 
@@ -91,12 +77,61 @@ pub data Outage {
   lost_stand_in_at: Moment? = none,  // When a stand-in last broke down at its station.
 }
 
+// The services of a visit that's under way or of a repair, which no planned visit has to do.
+pub data Work { perform: List<Text>, jobs: List<Job> }
+
+pub fn Outage.work(self) -> Work? {
+  if @cause is :service(in_shop) { return Work { perform: in_shop.perform, jobs: in_shop.jobs } }
+  repair = try @repair()
+  Work { perform: repair.order.perform, jobs: repair.jobs }
+}
+
+// Takes the jobs that its work will reset out of `jobs`, with their due dates as they now stand.
+pub fn Outage.take_on(edit self, catalog: Catalog, edit jobs: List<Job>) {
+  claim every job in old jobs {
+    if @work() is some(work) and catalog.covers(work.perform, job.service) {
+      work.jobs.has(job)
+    } else {
+      jobs.has(job)
+    }
+  }
+
+  claim every job in jobs { (old jobs).has(job) }
+  claim if @work() is some(work) {
+    every job in work.jobs { (old jobs).has(job) }
+  }
+
+  claim @differs_only_in_jobs(old self)
+
+  perform = @work()?.perform else return
+  taken = jobs.filter(job => catalog.resets(perform, job.service))
+  jobs.retain(job => not catalog.resets(perform, job.service))
+  match edit @cause {
+    :service(in_shop) => in_shop.jobs = taken
+    :breakdown(breakdown) => if edit breakdown.repair is some(repair) { repair.jobs = taken }
+    :returning(_) => {}
+  }
+}
+
+pub spec fn Outage.differs_only_in_jobs(self, was: Outage) -> Bool {
+  self == Outage { ..was, cause: @cause } and match (@cause, was.cause) {
+    (:service(now), :service(before)) => now == InShop { ..before, jobs: now.jobs }
+    (:breakdown(now), :breakdown(before)) => now == Breakdown { ..before, repair: now.repair }
+      and match (now.repair, before.repair) {
+        (some(repair), some(earlier)) => repair == Repair { ..earlier, jobs: repair.jobs }
+        (repair, earlier) => repair == earlier
+      }
+    else => @cause == was.cause
+  }
+}
+
 // The work that's under way, which is a visit or a repair that has started.
 pub fn Outage.in_shop(self) -> InShop? {
   if @cause is :service(work) { return work }
   repair = try @repair()
   :started(Slot { bay, mechanic, work }) = repair.stage else return none
-  InShop { jobs: [], perform: [], bay, mechanic, work, work_hours: repair.work_hours }
+  Repair { order, work_hours, jobs, .. } = repair
+  InShop { jobs, perform: order.perform, bay, mechanic, work, work_hours }
 }
 
 pub fn Outage.breakdown(self) -> Breakdown? {
@@ -129,18 +164,23 @@ pub fn Outage.booking(self) -> Booking? {
   Booking { bay, mechanic, stand_in: @stand_in, work, away }
 }
 
-// The visit that's under way, as it now stands, unless it has no job with a due date.
+// The repair or the visit that's under way, as it now stands, unless it has no job with a due date.
 pub fn Outage.visit(self, vehicle: Str) -> Visit? {
-  claim if @cause is :service(in_shop) and not in_shop.jobs.is_empty() {
+  claim if @work() is some(work) and not work.jobs.is_empty() {
     result is some(visit)
       and visit.vehicle == vehicle
-      and visit.jobs == in_shop.jobs
+      and visit.jobs == work.jobs
       and visit.booking == @booking()
   }
 
-  :service(InShop { jobs, perform, work, .. }) = @cause else return none
+  Work { perform, jobs } = try @work()
   if jobs.is_empty() { return none }
-  Visit { vehicle, jobs, perform, work_hours: work.end - work.start, booking: @booking() }
+  work_hours = try (@in_shop().map(it => it.work.end - it.work.start) else @repair()?.work_hours)
+  Visit { vehicle, jobs, perform, work_hours, booking: @booking(), waiting_for: @waiting_for() }
+}
+
+pub fn Outage.waiting_for(self) -> Shortage? {
+  if @repair()?.stage is some(:waiting(shortage)) { shortage } else { none }
 }
 
 pub type Refusal =
@@ -155,6 +195,7 @@ pub type Refusal =
   | on_order
   | not_on_order
   | being_repaired
+  | unknown_service
   | in_the_past
 
 // Brings the outages up to date with the time and the mechanics' leave, and lends idle reserves to

@@ -3,11 +3,18 @@ import time { Date }
 import ./diary { Diary }
 import ./fleet { Fleet }
 import ./outages { Breakdown, Outage, Refusal }
+import ./services { Catalog }
 import ./shop_time { Now, Span, no_end }
 import ./visits { Shortage }
+import ./wear { Job }
 
-// What the chief asked for. `not_before` is the day that the parts arrive.
-pub data Order { work_hours: Int, not_before: Date? = none }
+// What the chief asked for. `not_before` is the day that the parts arrive, and `perform` are
+// services to do as well.
+pub data Order { work_hours: Int, not_before: Date? = none, perform: List<Text> = [] }
+
+fn Order.hours_in_all(self, catalog: Catalog) -> Int {
+  @work_hours + @perform.sum(id => catalog.service(id).work_hours)
+}
 
 pub data Slot { bay: Text, mechanic: Text, work: Span }
 
@@ -15,7 +22,8 @@ pub data Slot { bay: Text, mechanic: Text, work: Span }
 // started, its slot grows if its mechanic has leave, or if it runs over.
 pub type Stage = ordered | waiting(Shortage) | booked(Slot) | started(Slot)
 
-pub data Repair { order: Order, work_hours: Int, stage: Stage = :ordered }
+// `work_hours` include those of its services, and `jobs` are the dated ones that it will reset.
+pub data Repair { order: Order, work_hours: Int, jobs: List<Job> = [], stage: Stage = :ordered }
 
 pub fn Repair.slot(self) -> read Slot? {
   match @stage {
@@ -29,19 +37,17 @@ pub fn Repair.booked(self) -> read Slot? {
   if @stage is :booked(slot) { slot } else { none }
 }
 
-pub fn Repair.waiting_for(self) -> Shortage? {
-  if @stage is :waiting(shortage) { shortage } else { none }
-}
-
 pub fn Repair.is_started(self) -> Bool { @stage is :started(_) }
 
 // Orders a repair, or replaces one that hasn't started.
-pub fn place_order(edit fleet: Fleet, vehicle: Str, order: Order, now: Now) {
+pub fn place_order(edit fleet: Fleet, catalog: Catalog, vehicle: Str, given: Order, now: Now) {
   edit outage = fleet.outages.get(vehicle) else fail Refusal.not_broken_down
   if edit outage.cause is :breakdown(breakdown) {
     if breakdown.repair?.is_started() == true { fail Refusal.being_repaired }
-    if order.not_before is some(date) and date < now.today { fail Refusal.in_the_past }
-    breakdown.repair = Repair { order, work_hours: order.work_hours }
+    if given.not_before is some(date) and date < now.today { fail Refusal.in_the_past }
+    if not given.perform.all(id => catalog.services.has(id)) { fail Refusal.unknown_service }
+    order = Order { ..given, perform: catalog.largest_of(Set.of(given.perform).keys()) }
+    breakdown.repair = Repair { order, work_hours: order.hours_in_all(catalog) }
   } else {
     fail Refusal.not_broken_down
   }
@@ -76,7 +82,7 @@ pub fn start(edit fleet: Fleet, vehicle: Str, now: Now) {
 
 // Books each repair that hasn't started afresh, around the work that's under way. It isn't given
 // the planned visits, so none of them can hold a repair up.
-pub fn book(edit fleet: Fleet, now: Now) {
+pub fn book(edit fleet: Fleet, catalog: Catalog, now: Now) {
   queue = in_turn(fleet)
   if queue.is_empty() { return }
 
@@ -86,7 +92,10 @@ pub fn book(edit fleet: Fleet, now: Now) {
     bays = fleet.bays_for(fleet.vehicles[vehicle])
     edit outage = fleet.outages[vehicle]
     if edit outage.cause is :breakdown(breakdown) and edit breakdown.repair is some(repair) {
-      if not repair.is_started() { repair.find_slot(edit diary, bays, mechanics, now) }
+      if not repair.is_started() {
+        repair.work_hours = repair.order.hours_in_all(catalog)
+        repair.find_slot(edit diary, bays, mechanics, now)
+      }
     }
 
     follow_repair(edit outage, fleet.vehicles[vehicle].changeover_hours())

@@ -1,7 +1,7 @@
 import random { Rng }
 import ./fleet { Bay, Leave, Mechanic }
 import ./outages { Breakdown }
-import ./samples { engine, now_at, oil_visit, reserve, small_fleet, standard, tall }
+import ./samples { catalog, engine, now_at, oil_visit, reserve, small_fleet, standard, tall }
 import ./turns { expect_repairs_are_in_turn }
 import ./visits { Booking }
 
@@ -31,29 +31,35 @@ fn start_of(fleet: Fleet, vehicle: Str) -> Int? {
 test "the oldest breakdown is repaired first, whichever was ordered first" {
   var fleet = with_breakdowns(["E2", "E1"])
   for vehicle in ["E1", "E2"] {
-    place_order(edit fleet, vehicle, Order { work_hours: 10 }, now)
+    place_order(edit fleet, catalog(), vehicle, Order { work_hours: 10 }, now)
   }
 
-  book(edit fleet, now)
+  book(edit fleet, catalog(), now)
   expect start_of(fleet, "E2") == 0 and start_of(fleet, "E1") == 10
 }
 
 test "a repair uses the time before another's parts arrive, if all of it fits" {
   var fleet = with_breakdowns(["E1", "E2"])
-  place_order(edit fleet, "E1", Order { work_hours: 10, not_before: days_from_now(1) }, now)
+  place_order(
+    edit fleet,
+    catalog(),
+    "E1",
+    Order { work_hours: 10, not_before: days_from_now(1) },
+    now,
+  )
   (work_hours, start) = each((8, 0), (9, 18))
-  place_order(edit fleet, "E2", Order { work_hours }, now)
-  book(edit fleet, now)
+  place_order(edit fleet, catalog(), "E2", Order { work_hours }, now)
+  book(edit fleet, catalog(), now)
   expect start_of(fleet, "E1") == 8 and start_of(fleet, "E2") == start
 }
 
 test "a repair that can't be booked says what's missing, and has no estimate" {
   var fleet = with_breakdowns(["E1"])
-  place_order(edit fleet, "E1", Order { work_hours: 10 }, now)
-  book(edit fleet, now)
+  place_order(edit fleet, catalog(), "E1", Order { work_hours: 10 }, now)
+  book(edit fleet, catalog(), now)
   shortage: Shortage = each(:bay, :mechanic)
   if shortage is :bay { fleet.bays.clear() } else { fleet.mechanics.clear() }
-  book(edit fleet, now)
+  book(edit fleet, catalog(), now)
   expect fleet.outages["E1"].repair()?.stage == some(:waiting(shortage))
   expect fleet.outages["E1"].breakdown()?.expected_back is none
   expect fleet.outages["E1"].free_from == no_end
@@ -90,8 +96,14 @@ test "each repair has the first hours that are free in its turn" (seed: u32) {
     if fleet.outages.has(vehicle) { continue }
     breaks(edit fleet, vehicle, rng.below(5))
     not_before = if rng.below(2) == 0 { none } else { some(days_from_now(rng.below(9))) }
-    place_order(edit fleet, vehicle, Order { work_hours: 1 + rng.below(20), not_before }, now)
-    book(edit fleet, now)
+    place_order(
+      edit fleet,
+      catalog(),
+      vehicle,
+      Order { work_hours: 1 + rng.below(20), not_before },
+      now,
+    )
+    book(edit fleet, catalog(), now)
     expect_repairs_are_in_turn(fleet, now)
   }
 }

@@ -72,10 +72,10 @@ pub fn order_repair(edit fleet: Fleet, vehicle: Str, work_hours: Int) {
   breakdown = Breakdown { problem: "gearbox", expected_back: none }
   {
     outages.break_down(edit fleet, vehicle, breakdown, now)
-    repairs.place_order(edit fleet, vehicle, Order { work_hours }, now)
+    repairs.place_order(edit fleet, catalog(), vehicle, Order { work_hours }, now)
   } catch _ {
     panic("it was in service")
   }
 
-  repairs.book(edit fleet, now)
+  repairs.book(edit fleet, catalog(), now)
 }

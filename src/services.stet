@@ -57,6 +57,11 @@ pub fn Catalog.resets(self, performed: [Text], id: Str) -> Bool {
   performed.any(done => done == id or @includes(done, id))
 }
 
+// The services among `ids` that none of the others includes.
+pub fn Catalog.largest_of(self, ids: [Text]) -> List<Text> {
+  ids.filter(id => not ids.any(other => @includes(other, id)))
+}
+
 pub type Refusal = unknown_service | includes_itself | is_included | under_way
 
 // Returns the service as the catalog would hold it, with all that it includes written out.

@@ -83,17 +83,17 @@ spec fn lists_all_parts(id: Text, major: Service, services: store.Table<Text, Se
 
 pub proof fn new_catalog_is_complete() { claim is_complete(State {}.services) }
 
-// Whether a visit that's under way performs this service.
+// Whether a repair, or a visit that's under way, performs this service.
 pub fn State.is_under_way(self, service: Text) -> Bool {
-  @outages.all().values().any(it => it.in_shop() is some(work) and work.perform.has(service))
+  @outages.all().values().any(it => it.work() is some(work) and work.perform.has(service))
 }
 
 pub fn State.define_service(edit self, id: Text, given: Service) -> Service {
   claim if is_complete(old @services) { is_complete(@services) }
 
-  // One that a visit is performing keeps its parts.
+  // One that a repair or a visit is to perform keeps its parts.
   claim every vehicle: Text {
-    if (old @outages).row(vehicle)?.cause is some(:service(work)) and work.perform.has(id) {
+    if (old @outages).row(vehicle)?.work() is some(work) and work.perform.has(id) {
       @services.row(id)?.includes == (old @services).row(id)?.includes
     }
   }
@@ -129,10 +129,10 @@ pub fn State.logbook(self, vehicle: Str) -> Logbook {
 // Takes a service off a vehicle's schedule.
 pub fn State.unschedule(edit self, vehicle: Str, service: Str) {
   claim fails
-    == ((old @outages).row(vehicle)?.cause is some(:service(work))
+    == ((old @outages).row(vehicle)?.work() is some(work)
       and (old self).catalog().covers(work.perform, service))
 
-  if @outages.get(vehicle)?.in_shop() is some(work) and @catalog().resets(work.perform, service) {
+  if @outages.get(vehicle)?.work() is some(work) and @catalog().resets(work.perform, service) {
     fail services.Refusal.under_way
   }
 
@@ -234,8 +234,10 @@ fn is_unchanged<V: Copy + Owned + Equal>(
 fn State.matches_logbook(self, vehicle: Str, catalog: Catalog, horizon: Date) -> Bool {
   book = @logbooks.get(vehicle) else return not @plans.has(vehicle)
   plan = @plans.get(vehicle) else []
+  outage = @outages.get(vehicle)
   plan.all(visit => visit.vehicle == vehicle)
-    and backlog.matches_logbook(catalog, book, @outages.get(vehicle)?.in_shop(), plan, horizon)
+    and backlog.matches_logbook(catalog, book, outage?.work(), plan, horizon)
+    and (outage?.repair() is not some(repair) or backlog.has_hours_for_services(catalog, repair))
 }
 
 // This looks at just the vehicles that the change touched. Adding a crew doesn't plan the calendar
@@ -253,13 +255,16 @@ fn State.follows_logbooks(self, before: State, at: Moment) -> Bool {
     and @outages.all_changes(before.outages, (id, _, _) => @matches_logbook(id, catalog, horizon))
 }
 
-// Whether each visit that's still under way is for the same work as before this change, and would
-// still reset each service that it would have then.
+// Whether each repair, and each visit that's still under way, is for the same work as before this
+// change, and would still reset each service that it would have then.
 fn State.keeps_work_under_way(self, before: State) -> Bool {
   catalog = before.catalog()
   before.outages.all().to_map().all((vehicle, outage) => {
-    work = outage.in_shop()?.perform else return true
-    work_now = @outages.get(vehicle)?.in_shop()?.perform else return true
+    work = outage.work()?.perform else return true
+    work_now = @outages.get(vehicle)?.work()?.perform else return true
+
+    // Until a repair starts, another order may replace it.
+    if outage.in_shop() is none and work_now != work { return true }
     (needed, needed_now) = (before.logbook(vehicle).last_done, @logbook(vehicle).last_done)
     work_now == work
       and work.all(id => @services.get(id)?.includes == catalog.services.get(id)?.includes)
@@ -401,7 +406,7 @@ pub State is saved_state.Stored {
     )
 
     tx.guard_rule(
-      "no edit changes what a visit under way will reset",
+      "no edit changes what a repair or a visit under way will reset",
       after.keeps_work_under_way(before),
     )
 

@@ -168,6 +168,28 @@ test "no edit changes what a visit under way will reset" {
   expect rule_against(chief(), state, it => it.services.remove("wax")) == ""
 }
 
+test "nor what a repair will, though an order may be replaced until it starts" {
+  var state = with_oil_due(), fleet = state.fleet()
+  order = repairs.Order { work_hours: 5, perform: ["oil"] }
+  samples.order_repair(edit fleet, "E1", 5)
+  repairs.place_order(edit fleet, state.catalog(), "E1", order, monday)
+  repairs.book(edit fleet, state.catalog(), monday)
+  is_started = each(false, true)
+  if is_started { repairs.start(edit fleet, "E1", monday) }
+  state.set_outages(fleet.outages)
+  expect rule_against(chief(), state, it => it.logbooks.put("E1", Logbook {}))
+    .contains("will reset")
+
+  var replaced = copy state
+  edit_e1(edit replaced, outage => {
+    if edit outage.cause is :breakdown(it) and edit it.repair is some(repair) {
+      repair.order.perform = []
+    }
+  })
+
+  expect replaced.keeps_work_under_way(state) == not is_started
+}
+
 fn return_e1(edit state: State, time: Str) {
   edit_e1(edit state, outage => outage.cause = :returning(now_at(time).at))
 }
@@ -224,12 +246,18 @@ test "only the chief orders, starts or withdraws a repair" {
   samples.order_repair(edit fleet, "E1", 5)
   state.set_outages(fleet.outages)
   match each(0..3) {
-    0 => repairs.place_order(edit fleet, "E1", repairs.Order { work_hours: 6 }, monday)
+    0 => repairs.place_order(
+      edit fleet,
+      samples.catalog(),
+      "E1",
+      repairs.Order { work_hours: 6 },
+      monday,
+    )
     1 => repairs.start(edit fleet, "E1", monday)
     else => repairs.withdraw(edit fleet, "E1")
   }
 
-  repairs.book(edit fleet, monday)
+  repairs.book(edit fleet, samples.catalog(), monday)
   crew = saved_state.fake_tx("ann", monday.at)
   expect rule_against(crew, state, it => it.set_outages(fleet.outages)).contains("only the chief")
   expect rule_against(chief(), state, it => it.set_outages(fleet.outages)) == ""

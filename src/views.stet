@@ -4,7 +4,7 @@ import json { Json }
 import time { Date }
 import zone { LocalTime }
 import ./calendar { Calendar, Revision }
-import ./outages { Outage }
+import ./outages { Breakdown, Outage }
 import ./shop_time { ends_at, is_end_of, is_start_of, starts_at }
 import ./visits { Booking, Shortage, Visit }
 import ./wear { Job }
@@ -86,37 +86,31 @@ pub fn visit_view(visit: Visit, today: Date) -> VisitView {
   }
 }
 
-// A visit under way is still shown once it has no job with a due date, and can't be late then.
-fn in_shop_view(vehicle: Str, outage: Outage, today: Date) -> VisitView? {
-  if outage.repair() is not none { return none }
+// A repair or a visit under way is still shown if it has no job with a due date, and can't be late
+// then.
+fn work_view(vehicle: Str, outage: Outage, today: Date) -> VisitView? {
   if outage.visit(vehicle) is some(visit) { return visit_view(visit, today) }
   VisitView {
     vehicle,
     due: none,
     late: false,
-    perform: (try outage.in_shop()).perform,
+    perform: (try outage.work()).perform,
     jobs: [],
-    booking: booking_view(try outage.booking()),
-    waiting_for: none,
+    booking: outage.booking().map(booking => booking_view(booking)),
+    waiting_for: outage.waiting_for(),
   }
+}
+
+fn in_shop_view(vehicle: Str, outage: Outage, today: Date) -> VisitView? {
+  if outage.cause is :service(_) { work_view(vehicle, outage, today) } else { none }
 }
 
 pub data RepairView is Json { visit: format.Flat<VisitView>, problem: Text, started: Bool }
 
-pub fn repair_view(vehicle: Str, outage: Outage, _today: Date) -> RepairView? {
-  :breakdown(breakdown) = outage.cause else return none
-  repair = try breakdown.repair
-  visit = VisitView {
-    vehicle,
-    due: none,
-    late: false,
-    perform: [],
-    jobs: [],
-    booking: outage.booking().map(booking => booking_view(booking)),
-    waiting_for: repair.waiting_for(),
-  }
-
-  RepairView { visit: format.Flat(visit), problem: breakdown.problem, started: repair.is_started() }
+pub fn repair_view(vehicle: Str, outage: Outage, today: Date) -> RepairView? {
+  :breakdown(Breakdown { problem, repair: some(repair), .. }) = outage.cause else return none
+  visit = try work_view(vehicle, outage, today)
+  RepairView { visit: format.Flat(visit), problem, started: repair.is_started() }
 }
 
 pub type Status = in_shop | broken_down | returning

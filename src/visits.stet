@@ -57,12 +57,6 @@ pub fn days_early_allowed(job: Job) -> Int {
   (time.days_between(job.last_done, job.due) / 4).clamp(0, max_days_early)
 }
 
-// The services among `jobs` that none of the others includes.
-fn largest_of(catalog: Catalog, jobs: [Job]) -> List<Text> {
-  ids = jobs.map(job => job.service)
-  ids.filter(id => not ids.any(other => catalog.includes(other, id)))
-}
-
 // Groups a vehicle's jobs, which are in order of their due dates, into visits that aren't booked
 // yet.
 pub fn fold(catalog: Catalog, vehicle: Str, jobs: [Job], today: Date) -> List<Visit> {
@@ -93,7 +87,7 @@ pub fn fold(catalog: Catalog, vehicle: Str, jobs: [Job], today: Date) -> List<Vi
 
     day = max(first.due, today)
     nearby = left.filter(job => time.days_between(day, job.due) <= days_early_allowed(job))
-    perform = largest_of(catalog, nearby)
+    perform = catalog.largest_of(nearby.map(job => job.service))
     visits.push(Visit {
       vehicle,
       jobs: left.filter(job => catalog.resets(perform, job.service)),

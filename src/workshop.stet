@@ -11,7 +11,7 @@ import server/store
 import ./calendar { Calendar }
 import ./fleet { Fleet, Mechanic }
 import ./logbook { Logbook }
-import ./outages { InShop, Outage }
+import ./outages { Outage }
 import ./planner
 import ./repairs
 import ./safety
@@ -199,11 +199,11 @@ fn bring_up_to_date(edit fleet: Fleet, catalog: Catalog, now: Now) {
   }
 
   outages.settle(edit fleet, now)
-  repairs.book(edit fleet, now)
+  repairs.book(edit fleet, catalog, now)
 }
 
-// Each of a vehicle's jobs that's due within 90 days is in a visit that will reset it, under way
-// or planned, and its planned visits have no others. A job includes its due date.
+// Each of a vehicle's jobs that's due within 90 days is in a repair or a visit that will reset it,
+// under way or planned, and its planned visits have no others. A job includes its due date.
 spec fn has_jobs(
   catalog: Catalog,
   vehicle: Text,
@@ -214,8 +214,7 @@ spec fn has_jobs(
 ) -> Bool {
   (every job in jobs {
     time.days_between(today, job.due) > 90
-      or (outage?.cause is some(:service(in_shop))
-        and does(catalog, in_shop.perform, in_shop.jobs, job))
+      or (outage?.work() is some(work) and does(catalog, work.perform, work.jobs, job))
       or any visit in planned {
         visit.vehicle == vehicle and does(catalog, visit.perform, visit.jobs, job)
       }
@@ -231,8 +230,7 @@ spec fn does(catalog: Catalog, perform: [Text], listed: [Job], job: Job) -> Bool
 
 spec fn differs_only_in_jobs(after: Outage?, before: Outage?) -> Bool {
   (some(outage), some(was)) = (after, before) else return after == before
-  (:service(in_shop), :service(earlier)) = (outage.cause, was.cause) else return outage == was
-  outage == Outage { ..was, cause: :service(InShop { ..earlier, jobs: in_shop.jobs }) }
+  outage.differs_only_in_jobs(was)
 }
 
 fn all_visits_needed(
@@ -274,7 +272,7 @@ fn all_visits_needed(
   wanted
 }
 
-// The visits for those of `jobs` that the work under way won't take care of.
+// The visits for those of `jobs` that a repair or the visit under way won't take care of.
 fn visits_needed(
   edit out: Map<Text, Outage>,
   catalog: Catalog,
@@ -287,9 +285,6 @@ fn visits_needed(
   claim every other: Text { other == vehicle or out.get(other) == (old out).get(other) }
   claim differs_only_in_jobs(out.get(vehicle), (old out).get(vehicle))
 
-  if edit out.get(vehicle) is some(outage) and edit outage.cause is :service(in_shop) {
-    in_shop.take_on(catalog, edit jobs)
-  }
-
+  if edit out.get(vehicle) is some(outage) { outage.take_on(catalog, edit jobs) }
   visits.fold(catalog, vehicle, jobs, today)
 }

@@ -21,15 +21,25 @@ pub fn show(state: State, vehicle: Str, now: Now) -> Response {
   http.json_of(200, views.repair_view(vehicle, outage, now.today) else panic("it's on order"))
 }
 
-data NewOrder is Json { work_hours: WorkHours, not_before: Day? = none }
+data NewOrder is Json {
+  work_hours: WorkHours,
+  not_before: Day? = none,
+  perform: List<Name>? = none,
+}
 
 fn place_order(chief: Staff<Text>, request: Request, id: Name, sent: NewOrder) -> Response {
-  order = Order { work_hours: sent.work_hours, not_before: sent.not_before }
+  perform = sent.perform.map(names => names.map(name => Text(name))) else []
+  order = Order { work_hours: sent.work_hours, not_before: sent.not_before, perform }
   workshop.write_then(
     request,
     chief,
     (state, _, now) => {
-      edit_outages(edit state, id, fleet => repairs.place_order(edit fleet, id, order, now))
+      catalog = state.catalog()
+      edit_outages(
+        edit state,
+        id,
+        fleet => repairs.place_order(edit fleet, catalog, id, order, now),
+      )
     },
     (_, state, now) => show(state, id, now),
   )

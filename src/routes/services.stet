@@ -21,7 +21,8 @@ pub fn explain(refusal: Refusal) -> error.Error {
       error.conflict("It includes a service that doesn't exist.", "unknown_service")
     :includes_itself => error.bad_request("A service can't include itself.", "includes_itself")
     :is_included => error.conflict("Another service includes this one.", "is_included")
-    :under_way => error.conflict("That would change what a visit under way will reset.", "in_use")
+    :under_way =>
+      error.conflict("That would change what a repair or a visit under way will reset.", "in_use")
   }
 }
 

@@ -37,6 +37,7 @@ pub fn explain(refusal: Refusal) -> error.Error {
     :on_order => error.conflict("Its repair's booking gives that date.", "in_use")
     :not_on_order => error.not_found()
     :being_repaired => error.conflict("Its repair has started. Complete or withdraw it.", "in_use")
+    :unknown_service => error.conflict("One of those services doesn't exist.", "unknown_service")
     :in_the_past => error.bad_request("That date has passed.", "in_the_past")
   }
 }
@@ -147,9 +148,7 @@ fn record_visit(edit state: State, id: Str, completion: Completion, now: Now) ->
   performed: List<Text> =
     completion.performed.map(names => names.map(name => Text(name))) else in_shop.perform
   catalog = state.catalog()
-  if not performed.all(service => catalog.services.has(service)) {
-    fail error.conflict("One of those services doesn't exist.", "unknown_service")
-  }
+  if not performed.all(service => catalog.services.has(service)) { fail explain(:unknown_service) }
 
   // The last reading may be what shows that an interval was overrun.
   reading = Reading { date: now.today, miles: completion.miles, pump_hours: completion.pump_hours }
