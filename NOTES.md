@@ -5,6 +5,9 @@
   uncovered station's goes first. So an older breakdown's may overtake it, and the visits that wait
   for either may move, though nothing ran over. The chief gets a revision, and rule 11 is taken to
   hold from that calendar on.
+- **Should the calendar hold two reserves for one stranded station?** It holds the first that's due
+  back. If another that suits it comes free in the same hour, or overnight, the station may get that
+  one. A visit that had it then gets the first if that suits, and otherwise moves, despite rule 11.
 
 ## What must always hold
 1. No planned visit leaves a station without a suitable vehicle, including the time spent moving

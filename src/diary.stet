@@ -49,13 +49,27 @@ pub fn Diary.new(fleet: Fleet) -> Diary {
   }
 
   // A station that's waiting for a stand-in will take the first suitable one to come free.
+  var in_case = List<(Text, Span)>()
   for vehicle in outages.uncovered(fleet) {
     ids = fleet.stand_ins_for(fleet.vehicles[vehicle])
     offer =
       best_offer(ids, id => wait_for(diary.vehicles[id], Span { start: 0, end: 1 })) else continue
-    diary.vehicles[ids[offer.index]].block(Span { start: 0, end: fleet.outages[vehicle].free_from })
+    outage = fleet.outages[vehicle]
+    var held = Span { start: 0, end: outage.free_from }
+
+    // Its repair will have a changeover back if the reserve comes first. One that's due just after
+    // the repair still may, since a changeover goes on overnight, but the next station counts on
+    // it.
+    if outage.repair() is not none {
+      held.end += fleet.vehicles[vehicle].changeover_hours()
+      in_case.extend([(vehicle, held), (ids[offer.index], held)])
+      if offer.delay > outage.free_from { continue }
+    }
+
+    diary.hold(ids[offer.index], held)
   }
 
+  for (id, held) in in_case { diary.hold(id, held) }
   diary
 }
 

@@ -7,25 +7,48 @@ import ./safety
 import ./shop_time { Now, ShopHour, Span, no_end }
 import ./visits { Booking, Visit }
 
-// The hour until which each reserve will be at a station. To see which one each stranded station
-// will get, this ends the outages in turn, as they're expected to, and lends reserves for real.
+// The hour until which each reserve will be at a station, and each engine away from it. To see
+// which one each stranded station will get, this ends the outages in turn, as they're expected to,
+// and lends reserves for real.
 fn lent_until(take fleet: Fleet, now: Now) -> Map<Text, ShopHour> {
   var until = Map<Text, ShopHour>()
+  var repair_ends = Map<Text, ShopHour>(), hour = now.hour
+  for id, edit outage in fleet.outages {
+    if outage.repair()?.slot() is some(slot) and outage.leaves_station_uncovered() {
+      repair_ends[id] = slot.work.end
+      outage.free_from += fleet.vehicles[id].changeover_hours()  // In case a reserve comes first.
+    }
+  }
+
   loop {
-    for _, outage in fleet.outages {
-      if outage.stand_in is some(id) { until[id] = outage.free_from }
+    for engine, outage in fleet.outages {
+      reserve = outage.stand_in else continue
+      for id in [engine, reserve] { until[id] = max(until.get(id) else 0, outage.free_from) }
     }
 
-    hour = fleet.outages.map((_, outage) => outage.free_from).min() else no_end
-    if hour == no_end { return until }
-    fleet.outages.retain((_, outage) => outage.free_from > hour)
+    // A reserve that came after the repair's end goes on to the next station.
+    too_late = fleet.outages.keys().first_where(id => {
+      fleet.outages[id].stand_in is not none and repair_ends.get(id) is some(end) and end < hour
+    })
+
+    if too_late is some(engine) {
+      fleet.outages.retain((id, _) => id != engine)
+    } else {
+      repair_ends.retain((id, _) => fleet.outages.get(id)?.stand_in is none)
+      hour = fleet.outages.map((_, outage) => outage.free_from).min() else no_end
+      if hour == no_end { return until }
+      fleet.outages.retain((_, outage) => outage.free_from > hour)
+    }
+
     outages.settle(edit fleet, now)
   }
 }
 
 fn needs_lent_reserve(visit: Visit, until: Map<Text, ShopHour>) -> Bool {
   booking = visit.booking else return false
-  until.get(booking.stand_in else visit.vehicle) is some(hour) and booking.away.start < hour
+  [visit.vehicle, booking.stand_in else visit.vehicle].any(
+    id => until.get(id) is some(hour) and booking.away.start < hour
+  )
 }
 
 // Whether a visit counts on a reserve that a stranded station will have by then.

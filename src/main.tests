@@ -1750,3 +1750,27 @@ test "an unbooked repair's jobs are flagged, and the vehicle's others wait until
     expect calendar.text_at("planned.0.waiting_for") == "repair"
   })
 }
+
+test "a visit leaves time for the changeover back from a reserve that will come during a repair" {
+  with_server(() => {
+    chief = with_gearbox_broken()
+    expect chief.put("/bays/B2", roomy).status() == 200
+    expect chief.put("/mechanics/bo", `{}`).status() == 200
+    expect chief.post("/vehicles/E2/breakdown", no_start).json_at("uncovered") == "true"
+    expect chief.put("/vehicles/E2/repair", ten_hours).status() == 200
+    order(chief, `{"work_hours":1}`)
+    last_had(chief, each("E1", "E2"), "oil", "2026-09-03")
+    expect chief.get("/calendar").text_at("repairs.1.booking.back_in_service")
+      == "2027-03-02T11:00:00"
+    expect runs(chief, "planned.0") == "03-02T13:00 to 03-03T10:00 late"
+
+    expect chief.post("/vehicles/E1/start", "").status() == 200
+    expect chief.post("/vehicles/E2/start", "").status() == 200
+    expect chief.post("/vehicles/E1/complete", meters).status() == 200
+    wait(2h + 20m)
+    calendar = chief.get("/calendar")
+    expect calendar.text_at("repairs.0.booking.stand_in") == "R1"
+    expect calendar.text_at("repairs.0.booking.back_in_service") == "2027-03-02T13:00:00"
+    expect runs(chief, "planned.0") == "03-02T13:00 to 03-03T10:00 late"
+  })
+}

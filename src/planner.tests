@@ -6,6 +6,7 @@ import ./backlog
 import ./fleet { Bay, Leave, Mechanic, Posting, Vehicle }
 import ./lateness { jumps_the_queue, needlessly_late }
 import ./outages
+import ./repairs
 
 const now = now_at("2027-03-01T08:00")
 
@@ -321,7 +322,10 @@ fn during(hour: ShopHour, minutes: Int) -> Now {
 fn finish_on_time(edit fleet: Fleet, last_minute: Now) {
   for id, outage in copy fleet.outages {
     repair_ends = outage.breakdown()?.expected_back.map(date => shop_time.hours_on(date).end)
-    if repair_ends == last_minute.hour + 1 { outages.repair(edit fleet, id, last_minute) }
+    if outage.repair() is none and repair_ends == last_minute.hour + 1 {
+      outages.repair(edit fleet, id, last_minute)
+    }
+
     if outage.in_shop()?.work.end == last_minute.hour + 1 {
       _ = outages.finish_visit(edit fleet, id, last_minute)
     }
@@ -346,6 +350,71 @@ test "a shop that keeps to the calendar can do every visit just as it's booked" 
     expect safety.is_safe(fleet, planned.filter(it => (it.booking?.away.start else 0) > hour))
     finish_on_time(edit fleet, during(hour, 59))
   }
+}
+
+// Most of the reserves and some engines break down, and their repairs are booked.
+fn with_repairs(edit rng: Rng) -> Fleet {
+  var fleet = drawn_fleet(edit rng)
+  for id in ["R1", "R2", "R3", "R4", "E1", "E2", "E3"] {
+    if fleet.outages.has(id) or rng.below(3) == 0 { continue }
+    samples.order_repair(edit fleet, id, 1 + rng.below(12))
+  }
+
+  fleet
+}
+
+test "no visit is needlessly late among repairs, or counts on what they'll hold" (seed: u32) {
+  set_time_limit(120s)
+  var rng = random.new(seed)
+  fleet = with_repairs(edit rng)
+  planned = plan(fleet, drawn_visits(edit rng, fleet), [], now)
+  expect safety.is_safe(fleet, planned) and backlog.books_all_it_can(fleet, planned)
+  expect not jumps_the_queue(fleet, planned, now)
+  expect needlessly_late(fleet, planned, now) is none
+}
+
+fn expect_all_start_in_their_hours(take fleet: Fleet, edit rng: Rng) {
+  planned = plan(fleet, drawn_visits(edit rng, fleet), [], now)
+  last_end = planned.filter_map(it => it.booking?.away.end).max() else now.hour
+  for hour in now.hour..last_end {
+    for id, outage in copy fleet.outages {
+      if outage.repair()?.booked()?.work.start == hour {
+        repairs.start(edit fleet, id, during(hour, 0))
+      }
+    }
+
+    for visit in planned {
+      booking = visit.booking else continue
+      if booking.away.start == hour {
+        outages.start_visit(edit fleet, visit, booking, during(hour, 0))
+      }
+    }
+
+    outages.settle(edit fleet, during(hour, 59))  // As each change and each quarter hour does.
+    finish_on_time(edit fleet, during(hour, 59))
+  }
+}
+
+// There's one reserve. If two came free in the same hour or night, the calendar couldn't tell which
+// a stranded station would get.
+test "a shop that keeps to the calendar can start every repair and visit in its hour" (seed: u32) {
+  set_time_limit(120s)
+  var rng = random.new(seed), fleet = small_fleet()
+  for id in ["E1", "E2", "E3", "E4"] {
+    posting = Posting { station: "north", changeover_hours: 1 + rng.below(5) }
+    fleet.vehicles[id] = Vehicle { ..samples.engine("north"), posting }
+  }
+
+  for id in ["R1", "E1", "E2", "E3"] {
+    if rng.below(3) > 0 { samples.order_repair(edit fleet, id, 1 + rng.below(12)) }
+  }
+
+  expect_all_start_in_their_hours(fleet, edit rng)
+}
+
+test "a reserve that comes after one station's repair is held for the next station" {
+  var rng = random.new(1_467_265_455)
+  expect_all_start_in_their_hours(with_repairs(edit rng), edit rng)
 }
 
 fn would_still_do(booking: Booking, visit: Visit) -> Bool {
