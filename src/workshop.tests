@@ -5,10 +5,12 @@ import ./fleet { Leave, Mechanic, Name, Vehicle }
 import ./lateness { jumps_the_queue, needlessly_late }
 import ./logbook { Logbook, Reading }
 import ./outages { Breakdown }
+import ./repairs { Order }
 import ./samples { engine, now_at, small_fleet, tall }
 import ./services { Service }
 import ./shop_time { Span }
 import ./state { chief_role }
+import ./turns { expect_repairs_are_in_turn }
 import ./visits { Booking }
 
 table Unit     | id: Str {
@@ -27,6 +29,8 @@ type Step =
   | complete(Unit)
   | break_down(Unit, Days?)
   | repair(Unit)
+  | order(Unit, hours: Days, parts_in: Days?, Kind?)
+  | withdraw(Unit)
   | take_leave(Days, Days)
   | wait_hours(Days)
   | wait_days(Days)
@@ -76,6 +80,8 @@ fn take_step(edit state: State, step: Step, edit now: Now) {
       book.record(next_reading(book, Int(miles) * 20, now), now.today)
       state.logbooks.put(unit.id, book)
     }
+    :start(unit) if fleet.outages.get(unit.id)?.repair() is not none =>
+      repairs.start(edit fleet, unit.id, now)
     :start(unit) => {
       visit = state.next_visit(unit.id) else return
       outages.start_visit(edit fleet, visit, visit.booking else return, now)
@@ -95,6 +101,23 @@ fn take_step(edit state: State, step: Step, edit now: Now) {
       outages.break_down(edit fleet, unit.id, breakdown, now)
     }
     :repair(unit) => outages.repair(edit fleet, unit.id, now)
+    :order(unit, hours, parts_in, kind) => {
+      // Few vehicles would be broken down by chance.
+      if not fleet.outages.has(unit.id) {
+        outages.break_down(
+          edit fleet,
+          unit.id,
+          Breakdown { problem: "leak", expected_back: none },
+          now,
+        )
+      }
+
+      perform: List<Text> = if kind is some(it) { [it.id] } else { [] }
+      not_before = parts_in.map(it => days_after(now, it))
+      order = Order { work_hours: 1 + hours, not_before, perform }
+      repairs.place_order(edit fleet, state.catalog(), unit.id, order, now)
+    }
+    :withdraw(unit) => repairs.withdraw(edit fleet, unit.id)
     :take_leave(after, days) => state.mechanics.put("ada", Mechanic {
       leave: [Leave { first: days_after(now, after), last: days_after(now, after + days) }],
     })
@@ -132,22 +155,43 @@ fn expect_nothing_is_held_back(state: State, now: Now) {
   }
 }
 
-// Walks through each visit's hours, and counts those in which its mechanic is at the shop.
+// Walks through the work's hours, and counts those in which its mechanic is at the shop.
+fn end_of(booking: Booking, work_hours: Int, fleet: Fleet, now: Now) -> Int {
+  leave = fleet.mechanics[booking.mechanic].leave
+  var end = booking.work.start, left = work_hours
+  loop {
+    day = shop_time.starts_at(end).date
+    is_at_work = not leave.any(it => it.first <= day <= it.last)
+    if is_at_work { left -= 1 }
+    end += 1
+    if is_at_work and left <= 0 and end > now.hour { return end }
+  }
+}
+
+fn hours_of(perform: [Text], state: State) -> Int {
+  perform.sum(id => state.catalog().service(id).work_hours)
+}
+
+fn expect_repairs_have_their_hours(state: State, now: Now) {
+  fleet = state.fleet()
+  for id, outage in fleet.outages {
+    order = outage.repair()?.order else continue
+    booking = outage.booking() else panic("every vehicle has a bay")
+    end = end_of(booking, order.work_hours + hours_of(order.perform, state), fleet, now)
+    changeover = if outage.stand_in is none { 0 } else { fleet.vehicles[id].changeover_hours() }
+    expect booking.work.end == end
+    expect booking.away == Span { start: booking.work.start, end: end + changeover }
+    visit = outage.visit(id) else continue
+    expect visit.is_late(now.today) == visit.jobs.any(job => job.due < shop_time.ends_at(end).date)
+  }
+}
+
 fn expect_no_work_is_done_on_leave(state: State, now: Now) {
   fleet = state.fleet()
-  for visit in state.planned() + fleet.outages.filter_map((id, outage) => outage.visit(id)) {
+  under_way = fleet.outages.filter((_, outage) => outage.cause is :service(_))
+  for visit in state.planned() + under_way.filter_map((id, outage) => outage.visit(id)) {
     booking = visit.booking else continue
-    leave = fleet.mechanics[booking.mechanic].leave
-    var end = booking.work.start
-    var left = visit.perform.sum(id => state.catalog().service(id).work_hours)
-    loop {
-      day = shop_time.starts_at(end).date
-      is_at_work = not leave.any(it => it.first <= day <= it.last)
-      if is_at_work { left -= 1 }
-      end += 1
-      if is_at_work and left <= 0 and end > now.hour { break }
-    }
-
+    end = end_of(booking, hours_of(visit.perform, state), fleet, now)
     expect booking.work.end == end
     expect booking.away.end == end + fleet.vehicles[visit.vehicle].changeover_hours()
     done_on = shop_time.ends_at(end).date
@@ -176,6 +220,8 @@ test "whatever happens, the calendar is safe and complete" (stagger: Days, steps
     expect_no_job_is_missing(state, now)
     expect_nothing_is_held_back(state, now)
     expect_no_work_is_done_on_leave(state, now)
+    expect_repairs_are_in_turn(state.fleet(), now)
+    expect_repairs_have_their_hours(state, now)
     expect not jumps_the_queue(state.fleet(), state.planned(), now)
     expect needlessly_late(state.fleet(), state.planned(), now) is none
   }
@@ -227,6 +273,7 @@ fn expect_edits_are_accepted(edits: [Edit]) {
     if not safety.can_support_outages(after.fleet()) { continue }
     replan(edit after, state.calendar(now.today), now)
     expect_rules_accept(state, after, now)
+    expect_repairs_are_in_turn(after.fleet(), now)
     state = after
   }
 }
@@ -234,6 +281,17 @@ fn expect_edits_are_accepted(edits: [Edit]) {
 test "the store's rules accept every edit that a route does" (in_shop: Unit, edits: List<Edit>) {
   set_time_limit(120s)
   expect_edits_are_accepted([Edit.define(:pump, :oil), :step(:start(in_shop))][..] + edits)
+}
+
+test "and every edit while a repair is on order or under way" (
+  unit: Unit,
+  kind: Kind,
+  is_started: Bool,
+  edits: List<Edit>,
+) {
+  set_time_limit(120s)
+  opening = [Edit.step(:order(unit, 9, 2, kind)), :step(:start(unit))]
+  expect_edits_are_accepted(opening[..1 + Int(is_started)] + edits)
 }
 
 test "a job that an earlier release let drop from the work under way is planned again" {
