@@ -88,6 +88,32 @@ def exercise():
     print(len(planned), "visits, of which", sum(visit["late"] for visit in planned), "are late")
 
 
+def repair_all():
+    """Every vehicle that's in service breaks down, and each gets an order with services."""
+    out = {it["vehicle"]: it["status"] for it in call("calendar", "GET", "/calendar")["out_of_service"]}
+    for i in range(500):
+        path = f"/vehicles/V{i}"
+        if f"V{i}" not in out:
+            call("breakdown", "POST", f"{path}/breakdown", {"problem": "x" * 1000})
+        # Short ones fit between days of leave, and long ones have to wait until it's all over.
+        jobs = random.sample(range(100), random.choice([0, 8, 32, 100]))
+        order = {"work_hours": random.choice([1, 10, 100, 1000]), "perform": [f"J{job}" for job in jobs]}
+        order["not_before"] = days_ago(-random.randrange(1, 400))
+        call("order", "PUT", f"{path}/repair", order, may_refuse=True)
+
+    repairs = call("calendar", "GET", "/calendar")["repairs"]
+    started = []
+    for repair in repairs[:200]:
+        if "started" in call("start", "POST", f"/vehicles/{repair['vehicle']}/start", may_refuse=True):
+            started.append(repair["vehicle"])
+    print(len(repairs), "repairs, of which", len(started), "are started")
+    call("withdraw", "DELETE", f"/vehicles/{repairs[-1]['vehicle']}/repair")
+    for vehicle in started:
+        call("complete", "POST", f"/vehicles/{vehicle}/complete", {"miles": 25000, "pump_hours": 1100})
+    latest = call("revisions", "GET", "/revisions")[-1]["id"]
+    call("revision", "GET", f"/revisions/{latest}")
+
+
 with socket.socket() as probe:
     probe.bind(("127.0.0.1", 0))
     port = probe.getsockname()[1]
@@ -105,6 +131,7 @@ with tempfile.TemporaryDirectory() as folder:
         random.seed(1)
         fill()
         exercise()
+        repair_all()
         with open(f"/proc/{server.pid}/status") as status:
             print(next(line for line in status if line.startswith("VmHWM")).strip())
     finally:
