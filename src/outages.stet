@@ -127,6 +127,19 @@ pub spec fn Outage.differs_only_in_jobs(self, was: Outage) -> Bool {
 
 // The work that's under way, which is a visit or a repair that has started.
 pub fn Outage.in_shop(self) -> InShop? {
+  claim match @cause {
+    :service(in_shop) => result == some(in_shop)
+    :breakdown(it) => if it.repair is some(repair) and repair.stage is :started(slot) {
+      result is some(in_shop)
+        and in_shop.perform == repair.order.perform
+        and in_shop.work_hours == some(repair.work_hours)
+        and slot == Slot { bay: in_shop.bay, mechanic: in_shop.mechanic, work: in_shop.work }
+    } else {
+      result is none
+    }
+    :returning(_) => result is none
+  }
+
   if @cause is :service(work) { return work }
   repair = try @repair()
   :started(Slot { bay, mechanic, work }) = repair.stage else return none
@@ -151,6 +164,13 @@ pub fn Outage.booking(self) -> Booking? {
       and booking.work == in_shop.work
       and booking.away.start == @since.hour
       and booking.away.end == @free_from
+      and booking.stand_in == @stand_in
+  }
+
+  claim if @cause is :breakdown(it) and it.repair?.stage is some(:booked(slot) | :started(slot)) {
+    result is some(booking)
+      and slot == Slot { bay: booking.bay, mechanic: booking.mechanic, work: booking.work }
+      and booking.away == Span { start: slot.work.start, end: @free_from }
       and booking.stand_in == @stand_in
   }
 
@@ -225,9 +245,9 @@ pub fn end_changeovers(edit outages: Map<Text, Outage>, now: Now) {
   outages.retain((_, outage) => outage.cause is not :returning(until) or now.at < until)
 }
 
-// A visit under way ends when its mechanic's leave lets it.
+// A visit or a repair that's under way ends when its mechanic's leave lets it.
 pub spec fn Outage.follows_leave(self, mechanics: Map<Text, Mechanic>, now: Now) -> Bool {
-  if @cause is :service(in_shop) and in_shop.work_hours is some(hours) and hours > 0 {
+  if @in_shop() is some(in_shop) and in_shop.work_hours is some(hours) and hours > 0 {
     mechanics.get(in_shop.mechanic) is some(mechanic)
       and is_done_at(in_shop.work.end, in_shop.work.start, hours, mechanic, now)
   } else {
@@ -250,6 +270,8 @@ pub spec fn Outage.continues(self, was: Outage) -> Bool {
         and after.work_hours == before.work_hours
         and @free_from - after.work.end == was.free_from - before.work.end
       :breakdown(_) => @cause is :breakdown(_)
+        and @in_shop()?.work.start == was.in_shop()?.work.start
+        and @in_shop()?.work_hours == was.in_shop()?.work_hours
       :returning(_) => @cause == was.cause and @free_from == was.free_from
     }
 }
@@ -370,9 +392,9 @@ pub fn check_free(fleet: Fleet, bay: Text, mechanic: Text, work: Span) {
 
 // Frees the bay and the mechanic, and returns what was being done. A repair's breakdown ends too.
 pub fn finish_visit(edit fleet: Fleet, vehicle: Str, now: Now) -> InShop {
-  claim match (old fleet).outages.get(vehicle)?.cause {
-    some(:service(in_shop)) => succeeds and result == in_shop
-    else => fails
+  claim match (old fleet).outages.get(vehicle)?.in_shop() {
+    some(in_shop) => succeeds and result == in_shop
+    none => fails
   }
 
   claim if succeeds { waits_for_changeover(old fleet, fleet, vehicle, now) }
@@ -419,7 +441,10 @@ pub fn expect_back(edit fleet: Fleet, vehicle: Str, date: Date?, now: Now) {
 
 // The chief's word that it's repaired, which drops an order that hasn't started.
 pub fn repair(edit fleet: Fleet, vehicle: Str, now: Now) {
-  claim succeeds == ((old fleet).outages.get(vehicle)?.cause is some(:breakdown(_)))
+  claim succeeds
+    == ((old fleet).outages.get(vehicle)?.cause is some(:breakdown(it))
+      and it.repair?.stage is not some(:started(_)))
+
   claim if succeeds { waits_for_changeover(old fleet, fleet, vehicle, now) }
 
   if fleet.outages.get(vehicle)?.breakdown() is none { fail Refusal.not_broken_down }

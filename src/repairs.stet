@@ -41,6 +41,19 @@ pub fn Repair.is_started(self) -> Bool { @stage is :started(_) }
 
 // Orders a repair, or replaces one that hasn't started.
 pub fn place_order(edit fleet: Fleet, catalog: Catalog, vehicle: Str, given: Order, now: Now) {
+  // It performs what was listed, except for what another on the list includes.
+  claim if succeeds {
+    fleet.outages.get(vehicle)?.repair() is some(repair)
+      and repair.order == Order { ..given, perform: repair.order.perform }
+      and every id: Text {
+        repair.order.perform.has(id)
+          == (given.perform.has(id)
+            and not any other in given.perform { catalog.includes(other, id) })
+      }
+  }
+
+  claim if (old fleet).outages.get(vehicle)?.in_shop() is not none { fails }
+
   edit outage = fleet.outages.get(vehicle) else fail Refusal.not_broken_down
   if edit outage.cause is :breakdown(breakdown) {
     if breakdown.repair?.is_started() == true { fail Refusal.being_repaired }
@@ -83,6 +96,13 @@ pub fn start(edit fleet: Fleet, vehicle: Str, now: Now) {
 // Books each repair that hasn't started afresh, around the work that's under way. It isn't given
 // the planned visits, so none of them can hold a repair up.
 pub fn book(edit fleet: Fleet, catalog: Catalog, now: Now) {
+  // It never displaces work under way, and leaves alone whatever has no repair.
+  claim every id: Text {
+    is_rebooked(fleet.outages.get(id), (old fleet).outages.get(id))
+  }
+
+  claim identical(fleet, Fleet { ..old fleet, outages: fleet.outages })
+
   queue = in_turn(fleet)
   if queue.is_empty() { return }
 
@@ -102,8 +122,18 @@ pub fn book(edit fleet: Fleet, catalog: Catalog, now: Now) {
   }
 }
 
+spec fn is_rebooked(after: Outage?, before: Outage?) -> Bool {
+  (some(outage), some(was)) = (after, before) else return after == before
+  order = was.repair()?.order else return outage == was
+  outage.repair()?.order == some(order)
+    and outage.in_shop() == was.in_shop()
+    and outage.stand_in == was.stand_in
+}
+
 // The vehicles with a repair: those of uncovered stations, and then by when they broke down.
 fn in_turn(fleet: Fleet) -> List<Text> {
+  claim every id in result { fleet.outages.get(id)?.repair() is not none }
+
   turns = fleet.outages.filter_map((vehicle, outage) => {
     if outage.repair() is none { return none }
     (not outage.leaves_station_uncovered(), outage.since.at, vehicle)

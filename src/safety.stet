@@ -1,4 +1,5 @@
 // Decides whether a calendar may be saved. The planner only proposes one, so it needs no proof.
+import time
 import ./fleet { Fleet, Vehicle }
 import ./outages { Outage }
 import ./repairs { Repair, Slot }
@@ -163,6 +164,13 @@ pub fn is_safe(fleet: Fleet, visits: [Visit]) -> Bool {
   }
 
   claim if result { outages_share_nothing(fleet) }
+  claim if result {
+    every visit in visits { keeps_clear_of_repairs(fleet, visit) }
+  }
+
+  claim if result {
+    every id, outage in fleet.outages { has_room_for_repair(fleet, id, outage) }
+  }
 
   if not can_support_outages(fleet) { return false }
   if not fleet.outages.all((id, outage) => is_in_order(fleet.vehicles[id], outage)) { return false }
@@ -294,4 +302,52 @@ spec fn waits_for_outages(fleet: Fleet, visit: Visit) -> Bool {
         booking.bay != other.bay and booking.mechanic != other.mechanic
       }
   }
+}
+
+// A repair, or a visit that's under way, has that bay or that mechanic at that hour.
+spec fn takes_either(outage: Outage, bay: Text, mechanic: Text, hour: Int) -> Bool {
+  match outage.cause {
+    :service(it) => hour < it.work.end and (it.bay == bay or it.mechanic == mechanic)
+    :breakdown(breakdown) => match breakdown.repair?.stage {
+      some(:started(it)) => hour < it.work.end and (it.bay == bay or it.mechanic == mechanic)
+      some(:booked(it)) => it.work.has(hour) and (it.bay == bay or it.mechanic == mechanic)
+      else => false
+    }
+    :returning(_) => false
+  }
+}
+
+spec fn keeps_clear_of_repairs(fleet: Fleet, visit: Visit) -> Bool {
+  booking = visit.booking else return true
+  every _, outage in fleet.outages {
+    every hour: ShopHour {
+      not (needs_bay_and_mechanic(booking, hour)
+        and takes_either(outage, booking.bay, booking.mechanic, hour))
+    }
+  }
+}
+
+// A repair has a bay and a mechanic to itself, and holds any stand-in through the changeover back.
+// Until it starts, it's booked for all of its hours, with none in leave or before its parts arrive.
+spec fn has_room_for_repair(fleet: Fleet, id: Text, outage: Outage) -> Bool {
+  :breakdown(breakdown) = outage.cause else return true
+  repair = breakdown.repair else return true
+  (:booked(slot) | :started(slot)) = repair.stage else return breakdown.expected_back is none
+  changeover = fleet.vehicles.get(id)?.posting?.changeover_hours else 0
+  outage.free_from == slot.work.end + (if outage.stand_in is none { 0 } else { changeover })
+    and breakdown.expected_back is some(day)
+    and time.epoch_day(day) == shop_time.day_of(slot.work.end - 1)
+    and fleet.bays.has(slot.bay)
+    and fleet.mechanics.get(slot.mechanic) is some(mechanic)
+    and (every other_id, other in fleet.outages {
+      every hour in slot.work.start..slot.work.end {
+        other_id == id or not takes_either(other, slot.bay, slot.mechanic, hour)
+      }
+    })
+    and if repair.stage is :booked(_) {
+      slot.work.end - slot.work.start == repair.work_hours
+        and (every hour in slot.work.start..slot.work.end { mechanic.is_at_work(hour) })
+        and (repair.order.not_before is not some(date)
+          or time.epoch_day(date) <= shop_time.day_of(slot.work.start))
+    }
 }

@@ -108,6 +108,25 @@ fn in_shop_view(vehicle: Str, outage: Outage, today: Date) -> VisitView? {
 pub data RepairView is Json { visit: format.Flat<VisitView>, problem: Text, started: Bool }
 
 pub fn repair_view(vehicle: Str, outage: Outage, today: Date) -> RepairView? {
+  claim if outage.cause is :breakdown(it) and it.repair is some(repair) {
+    result is some(view)
+      and view.started == (repair.stage is :started(_))
+      and view.visit.value.vehicle == vehicle
+      and view.visit.value.jobs == repair.jobs
+      and match outage.booking() {
+        some(booking) => view.visit.value.booking is some(times) and times.shows(booking)
+        none => view.visit.value.booking is none
+      }
+  }
+
+  // It's late exactly when one of its jobs won't be done by its due date, going by what's shown.
+  claim if result is some(view) {
+    shown = view.visit.value
+    shown.late == any job in shown.jobs {
+      shown.booking is not some(times) or job.due < today or job.due < times.work_ends.date
+    }
+  }
+
   :breakdown(Breakdown { problem, repair: some(repair), .. }) = outage.cause else return none
   visit = try work_view(vehicle, outage, today)
   RepairView { visit: format.Flat(visit), problem, started: repair.is_started() }
@@ -168,13 +187,13 @@ pub fn calendar_view(calendar: Calendar) -> CalendarView {
   }
 
   claim every vehicle, outage in calendar.outages {
-    if outage.visit(vehicle) is some(visit) {
+    if outage.cause is :service(_) and outage.visit(vehicle) is some(visit) {
       result.in_shop.has(visit_view(visit, calendar.today))
     }
   }
 
   claim every vehicle, outage in calendar.outages {
-    if outage.in_shop() is some(in_shop) and outage.booking() is some(booking) {
+    if outage.cause is :service(in_shop) and outage.booking() is some(booking) {
       any shown in result.in_shop {
         shown.vehicle == vehicle
           and shown.jobs == in_shop.jobs
@@ -183,6 +202,10 @@ pub fn calendar_view(calendar: Calendar) -> CalendarView {
           and (not in_shop.jobs.is_empty() or (shown.due is none and not shown.late))
       }
     }
+  }
+
+  claim every vehicle, outage in calendar.outages {
+    if repair_view(vehicle, outage, calendar.today) is some(shown) { result.repairs.has(shown) }
   }
 
   claim every vehicle, outage in calendar.outages {

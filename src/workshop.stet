@@ -167,17 +167,18 @@ fn replan(edit state: State, before: Calendar, now: Now) {
   }
 }
 
-// A visit under way keeps its start and its hours, and has the end that its mechanic's leave gives
-// it.
+// A visit or a repair that's under way keeps its start and its hours, and has the end that its
+// mechanic's leave gives it.
 spec fn is_brought_up_to_date(
   before: Outage?,
   after: Outage?,
   mechanics: Map<Text, Mechanic>,
   now: Now,
 ) -> Bool {
-  some(:service(was)) = before?.cause else return after?.cause is not some(:service(_))
+  was = before?.in_shop() else return after?.in_shop() is none
   after is some(outage)
-    and outage.cause is :service(in_shop)
+    and outage.in_shop() is some(in_shop)
+    and (outage.cause is :service(_)) == (before?.cause is some(:service(_)))
     and in_shop.work.start == was.work.start
     and in_shop.work_hours is some(hours)
     and hours == (was.work_hours else hours)

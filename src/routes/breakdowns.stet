@@ -18,6 +18,9 @@ pub fn add_routes(edit router: http.Router<Text>) {
 }
 
 pub fn edit_outages(edit state: State, vehicle: Str, make_edit: fn(edit Fleet) fails Refusal) {
+  // So ordering, starting, withdrawing or dropping a repair resets nothing, and leaves no history.
+  claim identical(state, State { ..old state, outages: state.outages })
+
   if not state.vehicles.has(vehicle) { fail error.not_found() }
   var fleet = state.fleet()
   make_edit(edit fleet) catch refusal { fail visits.explain(refusal) }

@@ -95,7 +95,7 @@ spec fn was_done(service: Text, state: State, completion: Completion, in_shop: I
 fn record_visit(edit state: State, id: Str, completion: Completion, now: Now) -> Completed {
   // Exactly the services that were done start again from today's meters, and the reply lists them.
   claim if succeeds {
-    (old state).outages.row(id)?.cause is some(:service(in_shop))
+    (old state).outages.row(id)?.in_shop() is some(in_shop)
       and (old state).logbooks.row(id) is some(was)
       and state.logbooks.row(id) is some(book)
       and every service: Text {
@@ -110,6 +110,7 @@ fn record_visit(edit state: State, id: Str, completion: Completion, now: Now) ->
     result.reading.date == now.today
       and result.reading.miles == completion.miles
       and result.reading.pump_hours == completion.pump_hours
+      and result.repair == (old state).outages.row(id)?.breakdown()?.problem
       and state.history.row((id, (old state).history.count_under(id))) == some(result)
       and state.logbooks.differs_only_at((old state).logbooks, id)
   }
@@ -125,10 +126,10 @@ fn record_visit(edit state: State, id: Str, completion: Completion, now: Now) ->
     }
   }
 
-  // A visit under way can be completed, with services that exist and meters that haven't run
+  // Work under way can be completed, with services that exist and meters that haven't run
   // backward.
   claim every reading: Reading {
-    if (old state).outages.row(id)?.cause is some(:service(in_shop))
+    if (old state).outages.row(id)?.in_shop() is some(in_shop)
         and (old state).logbooks.row(id) is some(was)
         and (reading.date, reading.miles, reading.pump_hours)
           == (now.today, completion.miles, completion.pump_hours)
