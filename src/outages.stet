@@ -81,6 +81,13 @@ pub data Outage {
 pub data Work { perform: List<Text>, jobs: List<Job> }
 
 pub fn Outage.work(self) -> Work? {
+  claim result == match @cause {
+    :service(it) => some(Work { perform: it.perform, jobs: it.jobs })
+    :breakdown(it) =>
+      it.repair.map(repair => Work { perform: repair.order.perform, jobs: repair.jobs })
+    :returning(_) => none
+  }
+
   if @cause is :service(in_shop) { return Work { perform: in_shop.perform, jobs: in_shop.jobs } }
   repair = try @repair()
   Work { perform: repair.order.perform, jobs: repair.jobs }
