@@ -1,13 +1,11 @@
 # Notes
 
 ## Open questions
-- **Should a repair keep its turn when its station is lent a reserve?** It doesn't, since only an
-  uncovered station's goes first. So an older breakdown's may overtake it, and the visits that wait
-  for either may move, though nothing ran over. The chief gets a revision, and rule 11 is taken to
-  hold from that calendar on.
-- **Should the calendar hold two reserves for one stranded station?** It holds the first that's due
-  back. If another that suits it comes free in the same hour, or overnight, the station may get that
-  one. A visit that had it then gets the first if that suits, and otherwise moves, despite rule 11.
+- **When work is given to another mechanic, should leave that has already gone by change sides too?**
+  It doesn't. Say that ada does 5 of 24 hours, is on leave for two days, and the work is then given to
+  bo. He has 19 hours to do. Dropping all of her leave, as the ticket can be read to ask, would leave
+  him 3, which counts on work from her while she was away (rule 8) and can hide a late visit (rule 4).
+  Likewise, leave that bo had before he got the work doesn't undo hours that ada did.
 
 ## What must always hold
 1. No planned visit leaves a station without a suitable vehicle, including the time spent moving
@@ -25,6 +23,8 @@
 10. A visit is left unbooked only for lack of a bay, a mechanic or a reserve, or while a breakdown
     with no estimate holds what it needs.
 11. If the visits and repairs before it end on time, a visit can be started in the hour that's shown.
+    The limit is that it may move when an uncovered station is lent a reserve. That station's repair
+    then no longer goes first, and the reserve may not be the one that the calendar held for it.
 12. No edit made during a visit makes it reset a service that its planned work didn't include when it
     started, or miss one that it would have reset then, unless the chief says otherwise in `performed`.
     The same goes for a repair, from its order on.
@@ -34,6 +34,9 @@
 15. No repair waits for a bay or a mechanic because of a visit that hasn't started.
 16. A repair resets exactly the services performed and those that they include, and only on
     completion. Until then, each that's coming due stays on the calendar, flagged if late.
+17. Giving work to another mechanic resets no service and adds nothing to the history. The vehicle
+    keeps its bay and its stand-in.
+18. No mechanic has two pieces of work under way at once.
 
 ## Other rules
 **Due dates**
@@ -69,19 +72,20 @@
   reserve are handed to others, provided that each has a suitable one that's free for its whole
   booking, changeovers included. This comes before staying put, and before the fewest duties. A
   stand-in that's already at a station is never swapped.
-- One mechanic does a whole visit, and any mechanic can do any service. A visit has its bay and its
-  mechanic from the start of the first changeover, though that may fall in the mechanic's leave.
-  So a changeover doesn't begin while its bay or its mechanic is busy.
+- One mechanic is booked for a whole visit, and any mechanic can do any service. A visit has its bay
+  and its mechanic from the start of the first changeover, though that may fall in the mechanic's
+  leave. So a changeover doesn't begin while its bay or its mechanic is busy.
 - The smallest bay and the reserve with the fewest duties are preferred. Duties match by exact name.
 - Reserves are serviced too, with no stand-in and no changeover.
 - The calendar is planned again at every change, every 15 minutes, and when the server starts.
 
 **Visits and breakdowns**
 - The chief may start a visit at any time, if what was booked for it isn't in use. Others make way.
-- A visit holds its bay, mechanic and stand-in until it's completed, however long it runs over.
+- A visit holds its bay, a mechanic and its stand-in until it's completed, however long it runs over.
 - A visit can't be planned or started across its mechanic's leave. Leave is accepted once it's under
-  way, and it keeps its mechanic. The work then ends when the mechanic has had all of its hours since
-  `work_starts`, by the leave as it now stands, and the changeover back follows.
+  way, and it keeps its mechanic unless the chief gives it to another. The work ends when the mechanic
+  has had all of its hours since `work_starts`, or the rest of them since being given it, by the leave
+  as it now stands. The changeover back follows.
 - Work that has run over is taken to need this hour, or the first after its mechanic's leave. The
   chief can complete a visit at any time, and the history's flag goes by that day.
 - After a completion or a repair, the stand-in stays for the changeover's hours, day or night. Both
@@ -98,6 +102,9 @@
 - A breakdown with no estimate, or one that has passed, holds its reserve until further notice.
 - Uncovered stations get the next suitable reserve before any planned visit, the longest wait first.
   The same goes for a station whose stand-in breaks down, and its wait begins then.
+- The calendar holds one reserve for an uncovered station, the first that's due back. If another comes
+  free in the same hour, or overnight, the station may get that one. A visit that had it then gets the
+  first if that suits, and otherwise moves.
 - A breakdown with no order takes no bay or mechanic. A vehicle in the shop can't be reported broken.
 - Revised calendars go to an inbox that the chief reads over HTTP. Nothing is mailed or pushed.
 - The chief also gets a revision when a breakdown is repaired, or its stand-in or estimate changes,
@@ -111,8 +118,8 @@
   whichever visits were planned there.
 - It goes ahead of every planned visit, even one that it makes late, and never displaces work under
   way. So a visit that the chief starts early can put it off.
-- Repairs for uncovered stations are placed first, and otherwise the oldest breakdown first. A later
-  one may fill a gap before an earlier one. One that isn't started in its hour moves on.
+- A repair is placed first only while its station is uncovered, and otherwise the oldest breakdown's
+  is. A later one may fill a gap before an earlier one. One that isn't started in its hour moves on.
 - One with no bay that fits, or no mechanic, has `waiting_for`, and its breakdown has no estimate.
 - It has no first changeover, and has the changeover back only if there's a stand-in. Both vehicles
   can be booked again from `back_in_service`. But an uncovered station may get a reserve before its
@@ -130,6 +137,17 @@
 - An order is refused for the vehicle's state first, then for its date, and then for its services.
 - The chief gets a revision when an order is made, changed or withdrawn, and whenever `expected_back`
   changes. Sending the same order again changes nothing. Only planned visits are listed as moved.
+
+**Giving work to another mechanic**
+- The chief can give a visit under way or a started repair to another mechanic, any number of times.
+  It keeps its services, its hours and `work_starts`, and the old mechanic is free at once. Planned
+  visits and repairs that haven't started make way. It's no reason for a revision by itself.
+- The hours done so far are counted at that moment, by the old mechanic's leave as it then stands.
+  Later edits to that leave change nothing. The hour that's under way is the new mechanic's.
+- The new mechanic can't have other work under way, or be on leave on today's date, even if the shop
+  is closed. Leave on a later day is accepted, and puts off the end.
+- Naming the mechanic who has the work succeeds and changes nothing, even during their leave.
+- The history names the mechanic who had the work at its completion.
 
 **Quotas:** 500 stations, 500 vehicles, 50 bays, 100 mechanics, 100 services, 5,000 crew accounts, and
 32 services for a vehicle. Each is refused with 409 beyond that.
