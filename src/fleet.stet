@@ -63,6 +63,20 @@ pub fn Mechanic.is_on_leave(self, span: Span) -> Bool {
   @leave.any(it => it.hours().overlaps(span))
 }
 
+// Unlike `is_on_leave`, this sees leave on a day when the shop is closed.
+pub fn Mechanic.has_leave_on(self, day: Date) -> Bool {
+  @leave.any(it => it.first <= day <= it.last)
+}
+
+pub fn Mechanic.hours_worked(self, span: Span) -> Int {
+  var worked = 0
+  for hour in span.start..span.end {
+    if not @has_leave_on(shop_time.starts_at(hour).date) { worked += 1 }
+  }
+
+  worked
+}
+
 pub fn Mechanic.time_off(self) -> Timeline {
   claim every hour: ShopHour { result.is_busy(hour) == not @is_at_work(hour) }
 

@@ -17,7 +17,14 @@ pub data InShop {
   mechanic: Text,
   work: Span,
   work_hours: Int? = none,
+  takeover: Takeover? = none,  // The latest, if it has been given to another mechanic.
 }
+
+// The mechanic has had the work from `hour` on, and others had done `hours_done` of it by then.
+pub data Takeover { hour: ShopHour, hours_done: Int }
+
+// The first mechanic has the work from its start.
+fn Takeover.at_start(work: Span) -> Takeover { Takeover { hour: work.start, hours_done: 0 } }
 
 // The first release stretched `work` only when it ran over, and only to the end of that hour. If it
 // may have, the catalog is all that's left to say how long the work was.
@@ -31,20 +38,22 @@ pub fn InShop.recover_work_hours(edit self, catalog: Catalog, now: Now) {
   @work_hours = if @work.end > now.hour + 1 { booked } else { min(booked, listed) }
 }
 
-// The work ends when its mechanic has had all of its hours, by the leave as it now stands. Work
-// that has run over is taken to need this hour, or else the first in which the mechanic is back.
-fn expected_end(start: ShopHour, work_hours: Int, mechanic: Mechanic, now: Now) -> ShopHour {
-  claim if work_hours > 0 { is_done_at(result, start, work_hours, mechanic, now) }
+// The work ends when its mechanic has had the rest of its hours, by the leave as it now stands.
+// Work that has run over is taken to need this hour, or else the first in which the mechanic is
+// back.
+fn expected_end(since: Takeover, work_hours: Int, mechanic: Mechanic, now: Now) -> ShopHour {
+  claim is_done_at(result, since.hour, work_hours - since.hours_done, mechanic, now)
 
   time_off = mechanic.time_off()
-  all_done = time_off.end_of_free_hours(start, work_hours)
   one_more = time_off.end_of_free_hours(now.hour, 1)
-  prove mechanic.hours_at_work(start, all_done) == time_off.free_hours(start, all_done)
+  if since.hours_done >= work_hours { return one_more }
+  all_done = time_off.end_of_free_hours(since.hour, work_hours - since.hours_done)
+  prove mechanic.hours_at_work(since.hour, all_done) == time_off.free_hours(since.hour, all_done)
   max(all_done, one_more)
 }
 
-// By `end` the mechanic has had all of the work's hours, and one that hasn't gone by. An hour
-// sooner, that wasn't so.
+// By `end` the mechanic has had `work_hours` since `start`, and one hour that hasn't gone by. An
+// hour sooner, that wasn't so.
 pub spec fn is_done_at(
   end: Int,
   start: Int,
@@ -140,6 +149,7 @@ pub fn Outage.in_shop(self) -> InShop? {
       result is some(in_shop)
         and in_shop.perform == repair.order.perform
         and in_shop.work_hours == some(repair.work_hours)
+        and in_shop.takeover == repair.takeover
         and slot == Slot { bay: in_shop.bay, mechanic: in_shop.mechanic, work: in_shop.work }
     } else {
       result is none
@@ -150,8 +160,8 @@ pub fn Outage.in_shop(self) -> InShop? {
   if @cause is :service(work) { return work }
   repair = try @repair()
   :started(Slot { bay, mechanic, work }) = repair.stage else return none
-  Repair { order, work_hours, jobs, .. } = repair
-  InShop { jobs, perform: order.perform, bay, mechanic, work, work_hours }
+  Repair { order, work_hours, jobs, takeover, .. } = repair
+  InShop { jobs, perform: order.perform, bay, mechanic, work, work_hours, takeover }
 }
 
 pub fn Outage.breakdown(self) -> Breakdown? {
@@ -223,6 +233,7 @@ pub type Refusal =
   | not_on_order
   | being_repaired
   | unknown_service
+  | unknown_mechanic
   | in_the_past
 
 // Brings the outages up to date with the time and the mechanics' leave, and lends idle reserves to
@@ -255,8 +266,10 @@ pub fn end_changeovers(edit outages: Map<Text, Outage>, now: Now) {
 // A visit or a repair that's under way ends when its mechanic's leave lets it.
 pub spec fn Outage.follows_leave(self, mechanics: Map<Text, Mechanic>, now: Now) -> Bool {
   if @in_shop() is some(in_shop) and in_shop.work_hours is some(hours) and hours > 0 {
+    from = in_shop.takeover?.hour else in_shop.work.start
+    hours_left = hours - (in_shop.takeover?.hours_done else 0)
     mechanics.get(in_shop.mechanic) is some(mechanic)
-      and is_done_at(in_shop.work.end, in_shop.work.start, hours, mechanic, now)
+      and is_done_at(in_shop.work.end, from, hours_left, mechanic, now)
   } else {
     true
   }
@@ -287,7 +300,8 @@ fn Outage.catch_up(edit self, mechanics: Map<Text, Mechanic>, now: Now) {
   claim @follows_leave(mechanics, now) and @continues(old self)
 
   if edit @cause is :service(in_shop) and in_shop.work_hours is some(hours) {
-    end = expected_end(in_shop.work.start, hours, mechanics[in_shop.mechanic], now)
+    since = in_shop.takeover else Takeover.at_start(in_shop.work)
+    end = expected_end(since, hours, mechanics[in_shop.mechanic], now)
     @free_from += end - in_shop.work.end  // The changeover back follows the work.
     in_shop.work.end = end
   }
@@ -296,7 +310,8 @@ fn Outage.catch_up(edit self, mechanics: Map<Text, Mechanic>, now: Now) {
   if edit @cause is :breakdown(breakdown)
       and edit breakdown.repair is some(repair)
       and edit repair.stage is :started(slot) {
-    slot.work.end = expected_end(slot.work.start, repair.work_hours, mechanics[slot.mechanic], now)
+    since = repair.takeover else Takeover.at_start(slot.work)
+    slot.work.end = expected_end(since, repair.work_hours, mechanics[slot.mechanic], now)
   }
 
   // Once an estimate has passed, nothing says when the stand-in will be free.
@@ -394,6 +409,37 @@ pub fn check_free(fleet: Fleet, bay: Text, mechanic: Text, work: Span) {
   if others.any(other => other.mechanic == mechanic)
       or fleet.mechanics[mechanic].is_on_leave(work) {
     fail Refusal.mechanic_busy
+  }
+}
+
+// Gives a visit under way or a started repair to another mechanic. `settle` then moves its end.
+pub fn reassign(edit fleet: Fleet, vehicle: Str, mechanic: Text, now: Now) {
+  in_shop = fleet.outages.get(vehicle)?.in_shop() else fail Refusal.not_in_shop
+  if in_shop.mechanic == mechanic { return }
+  successor = fleet.mechanics.get(mechanic) else fail Refusal.unknown_mechanic
+  if successor.has_leave_on(now.today)
+      or fleet.outages.any((_, other) => other.in_shop() is some(it) and it.mechanic == mechanic) {
+    fail Refusal.mechanic_busy
+  }
+
+  // Hours that have gone by were the old mechanic's, and those in leave weren't worked.
+  since = in_shop.takeover else Takeover.at_start(in_shop.work)
+  hour = max(now.hour, since.hour)  // The work doesn't start until the changeover is over.
+  worked = fleet.mechanics[in_shop.mechanic].hours_worked(Span { start: since.hour, end: hour })
+  fleet.outages[vehicle].give_to(mechanic, Takeover { hour, hours_done: since.hours_done + worked })
+}
+
+fn Outage.give_to(edit self, mechanic: Text, takeover: Takeover) {
+  if edit @cause is :service(in_shop) {
+    in_shop.mechanic = mechanic
+    in_shop.takeover = takeover
+  }
+
+  if edit @cause is :breakdown(breakdown)
+      and edit breakdown.repair is some(repair)
+      and edit repair.stage is :started(slot) {
+    slot.mechanic = mechanic
+    repair.takeover = takeover
   }
 }
 

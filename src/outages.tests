@@ -1,6 +1,7 @@
 import random
 import zone { Zone }
 import ./fleet { Leave, Mechanic }
+import ./repairs
 import ./samples { date, engine, now_at, oil_visit, reserve, small_fleet }
 
 const monday = now_at("2027-03-01T08:00")
@@ -153,4 +154,92 @@ test "whatever breaks down, no station gets a reserve while another has waited l
     waiting_since.retain((id, _) => fleet.outages[id].leaves_station_uncovered())
     expect served.all(since => waiting_since.all((_, other) => since <= other))
   }
+}
+
+fn leave(first: Str, last: Str) -> Mechanic {
+  Mechanic { leave: [Leave { first: date("2027-{first}"), last: date("2027-{last}") }] }
+}
+
+// Ada has 24 hours of work on E1 in B2 from 10:00 on Monday, which is a visit or else a repair.
+fn with_three_days_of_work(is_repair: Bool) -> Fleet {
+  var fleet = small_fleet()
+  if is_repair {
+    samples.order_repair(edit fleet, "E1", 24)
+    repairs.start(edit fleet, "E1", now_at("2027-03-01T10:00"))
+  } else {
+    sometime = Span { start: 0, end: 1 }
+    booking = Booking { bay: "B2", mechanic: "ada", stand_in: "R1", work: sometime, away: sometime }
+    visit = Visit { ..oil_visit("E1", "2027-03-31"), work_hours: 24 }
+    start_visit(edit fleet, visit, booking, monday)
+  }
+
+  fleet
+}
+
+// Gives E1 to that mechanic at that time, and returns when its work then ends.
+fn give(edit fleet: Fleet, mechanic: Text, time: Str) -> Text {
+  now = now_at("2027-{time}")
+  reassign(edit fleet, "E1", mechanic, now)
+  settle(edit fleet, now)
+  in_shop = fleet.outages["E1"].in_shop() else panic("it's under way")
+  expect in_shop.mechanic == mechanic and in_shop.work.start == monday.hour + 2
+  "{shop_time.ends_at(in_shop.work.end)}"[5..16]
+}
+
+test "the new mechanic has the hours that the old one's leave left undone" {
+  var fleet = with_three_days_of_work(each(false, true))
+  fleet.mechanics["ada"] = leave("03-02", "03-12")
+  expect give(edit fleet, "bo", "03-04T08:30") == "03-08T10:00"  // She did 6 hours on Monday.
+
+  // Her leave no longer matters, and his does.
+  fleet.mechanics["ada"] = each(Mechanic {}, leave("03-01", "03-12"))
+  fleet.mechanics["bo"] = leave("03-05", "03-05")
+  expect give(edit fleet, "bo", "03-04T09:00") == "03-09T10:00"
+}
+
+test "leave that the new mechanic has already had undoes no work" {
+  var fleet = with_three_days_of_work(each(false, true))
+  fleet.mechanics["bo"] = leave("02-22", "03-02")
+  expect give(edit fleet, "bo", "03-03T08:00") == "03-04T10:00"
+}
+
+test "the hours that each mechanic did add up, however often the work changes hands" {
+  var fleet = with_three_days_of_work(each(false, true))
+  fleet.mechanics["ada"] = leave("03-02", "03-02")
+  fleet.mechanics["bo"] = leave("03-03", "03-03")
+  expect give(edit fleet, "bo", "03-02T12:00") == "03-05T14:00"   // 6 are done.
+  expect give(edit fleet, "ada", "03-03T15:10") == "03-05T13:00"  // 10 are.
+  expect give(edit fleet, "bo", "03-04T18:00") == "03-05T13:00"   // 19 are.
+  expect give(edit fleet, "ada", "03-08T09:59") == "03-08T10:00"  // It has run over.
+}
+
+test "naming the mechanic who has the work changes nothing, even during their leave" {
+  var fleet = with_three_days_of_work(each(false, true))
+  fleet.mechanics["ada"] = leave("03-02", "03-03")
+  was = copy fleet
+  reassign(edit fleet, "E1", "ada", now_at("2027-03-03T09:00"))
+  expect fleet == was
+}
+
+test "work isn't given to a mechanic who's on leave that day, even if the shop is closed" {
+  var fleet = with_three_days_of_work(each(false, true))
+  day = each("03-02", "03-06")
+  fleet.mechanics["bo"] = leave(day, day)
+  expect give(edit fleet, "bo", "{day}T{each("00:00", "12:00", "23:59")}") fails :mechanic_busy
+  expect give(edit fleet, "bo", "03-07T00:00") == "03-08T09:00"
+}
+
+test "nor to one who has a visit or a repair under way, but a booking is no obstacle" {
+  var fleet = with_three_days_of_work(each(false, true))
+  if each(false, true) {
+    samples.order_repair(edit fleet, "E2", 5)
+    expect fleet.outages["E2"].booking()?.mechanic == some("bo")
+    reassign(edit fleet, "E1", "bo", monday)
+    reassign(edit fleet, "E1", "ada", monday)
+    repairs.start(edit fleet, "E2", monday)
+  } else {
+    start(edit fleet, "E2", "B1", "bo", none)
+  }
+
+  expect give(edit fleet, "bo", "03-09T09:00") fails :mechanic_busy
 }

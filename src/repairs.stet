@@ -2,7 +2,7 @@
 import time { Date }
 import ./diary { Diary }
 import ./fleet { Fleet }
-import ./outages { Breakdown, Outage, Refusal }
+import ./outages { Breakdown, Outage, Refusal, Takeover }
 import ./services { Catalog }
 import ./shop_time { Now, Span, no_end }
 import ./visits { Shortage }
@@ -23,7 +23,13 @@ pub data Slot { bay: Text, mechanic: Text, work: Span }
 pub type Stage = ordered | waiting(Shortage) | booked(Slot) | started(Slot)
 
 // `work_hours` include those of its services, and `jobs` are the dated ones that it will reset.
-pub data Repair { order: Order, work_hours: Int, jobs: List<Job> = [], stage: Stage = :ordered }
+pub data Repair {
+  order: Order,
+  work_hours: Int,
+  jobs: List<Job> = [],
+  stage: Stage = :ordered,
+  takeover: Takeover? = none,  // The latest, if it has been given to another mechanic.
+}
 
 pub fn Repair.slot(self) -> read Slot? {
   match @stage {

@@ -38,6 +38,7 @@ pub fn explain(refusal: Refusal) -> error.Error {
     :not_on_order => error.not_found()
     :being_repaired => error.conflict("Its repair has started. Complete or withdraw it.", "in_use")
     :unknown_service => error.conflict("One of those services doesn't exist.", "unknown_service")
+    :unknown_mechanic => error.conflict("That mechanic doesn't exist.", "unknown_mechanic")
     :in_the_past => error.bad_request("That date has passed.", "in_the_past")
   }
 }
