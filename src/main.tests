@@ -521,6 +521,7 @@ fn set_up_station(name: Str) -> Customer {
   last_had(chief, "{name}-engine", "oil", "2026-09-03")
   expect crew.post("{engine}/readings", meters).status() == 200
   expect chief.post("{engine}/start", "").status() == 200
+  expect chief.put("{engine}/mechanic", `{"mechanic":"bo"}`).status() == 200
   expect chief.post("{engine}/complete", meters).status() == 200
   expect crew.post("{engine}/breakdown", no_start).status() == 201
   expect chief.patch("{engine}/breakdown", `{"expected_back":"2027-03-18"}`).status() == 200
@@ -1772,5 +1773,227 @@ test "a visit leaves time for the changeover back from a reserve that will come 
     expect calendar.text_at("repairs.0.booking.stand_in") == "R1"
     expect calendar.text_at("repairs.0.booking.back_in_service") == "2027-03-02T13:00:00"
     expect runs(chief, "planned.0") == "03-02T13:00 to 03-03T10:00 late"
+  })
+}
+
+// There's a second reserve too.
+fn with_annual_to_give() -> TestClient {
+  chief = with_annual_started()
+  expect chief.put("/vehicles/R2", reserve_json()).status() == 200
+  chief
+}
+
+fn give(client: TestClient, vehicle: Str, mechanic: Str) -> Reply {
+  client.put("/vehicles/{vehicle}/mechanic", json.object().put("mechanic", mechanic).finish())
+}
+
+// Gives the work away, and checks that the answer is the calendar's only entry on that list.
+fn expect_given(chief: TestClient, vehicle: Str, mechanic: Str, list: Str = "in_shop") {
+  reply = give(chief, vehicle, mechanic)
+  expect reply.status() == 200 and reply.text_at("booking.mechanic") == mechanic
+  expect chief.get("/calendar").json_at(list) == "[{reply.body}]"
+}
+
+test "a visit that's given to another mechanic is otherwise the same, and goes down as theirs" {
+  with_server(() => {
+    chief = with_annual_to_give()
+    expected = chief.get("/calendar").body.replace(`"ada"`, `"bo"`)
+    book = chief.get("/vehicles/E1/logbook").body
+    for _ in 0..2 {
+      expect_given(chief, "E1", "bo")
+      expect chief.get("/calendar").body == expected
+    }
+
+    kill()
+    start([])
+    expect chief.get("/calendar").body == expected and revision_count(chief) == 0
+    expect chief.get("/vehicles/E1/logbook").body == book
+    expect chief.get("/vehicles/E1/history").json_at("visits") == "[]"
+
+    expect chief.post("/vehicles/E1/complete", meters).status() == 200
+    history = chief.get("/vehicles/E1/history")
+    expect history.int_at("visits.size") == 1 and history.text_at("visits.0.mechanic") == "bo"
+    expect history.json_at("visits.0.reset") == `["annual"]`
+  })
+}
+
+test "the old mechanic's leave no longer puts off the end" {
+  with_server(() => {
+    chief = with_annual_to_give()
+    set_leave(chief, "ada", "03-02", "03-12")
+    expect work_ends(chief, "in_shop.0") == "03-17T11:00 late"
+    expect_given(chief, "E1", "bo")
+    expect work_ends(chief, "in_shop.0") == "03-04T11:00"
+  })
+}
+
+test "the new mechanic's leave does, until the work is given back" {
+  with_server(() => {
+    chief = with_annual_to_give()
+    at_first = chief.get("/calendar").body
+    set_leave(chief, "bo", "03-03", "03-04")
+    wait(5h)
+    expect_given(chief, "E1", "bo")
+    expect work_ends(chief, "in_shop.0") == "03-08T11:00 late"
+    expect chief.get("/calendar").text_at("in_shop.0.booking.back_in_service")
+      == "2027-03-08T13:00:00"
+
+    expect_given(chief, "E1", "ada")
+    expect chief.get("/calendar").body == at_first
+  })
+}
+
+test "days that an engine sat in its bay still have to be worked, even after a restart" {
+  with_server(() => {
+    chief = with_annual_to_give()
+    set_leave(chief, "ada", "03-02", "03-12")
+    wait(3 * day)
+    expect_given(chief, "E1", "bo")
+    expect work_ends(chief, "in_shop.0") == "03-08T12:00 late"
+
+    expect chief.delete("/mechanics/ada").status() == 204
+    kill()
+    start([])
+    expect work_ends(chief, "in_shop.0") == "03-08T12:00 late"
+  })
+}
+
+test "a planned visit makes way and gets the old mechanic, but one that has started doesn't" {
+  with_server(() => {
+    chief = with_annual_to_give()
+    last_had(chief, "E2", "annual", "2026-03-05")
+    booked = chief.get("/calendar").json_at("planned.0.booking")
+    expect booked.contains(`"bo"`) and runs(chief, "planned.0") == runs(chief, "in_shop.0")
+    if each(false, true) {
+      expect chief.post("/vehicles/E2/start", "").status() == 200
+      expect is_refused(give(chief, "E1", "bo"), "mechanic_busy")
+    } else {
+      expect_given(chief, "E1", "bo")
+      expect chief.get("/calendar").json_at("planned.0.booking") == booked.replace(`"bo"`, `"ada"`)
+      expect chief.post("/vehicles/E2/start", "").status() == 200
+    }
+  })
+}
+
+test "so does a repair that hasn't started" {
+  with_server(() => {
+    chief = with_annual_to_give()
+    expect chief.post("/vehicles/E2/breakdown", gearbox).status() == 201
+    ordered = chief.put("/vehicles/E2/repair", ten_hours)
+    expect ordered.text_at("booking.mechanic") == "bo"
+    expect_given(chief, "E1", "bo")
+    expect chief.get("/calendar").json_at("repairs.0") == ordered.body.replace(`"bo"`, `"ada"`)
+    expect revision_count(chief) == 2
+  })
+}
+
+test "the new mechanic can't be deleted, and the old one can" {
+  with_server(() => {
+    chief = with_annual_to_give()
+    expect_given(chief, "E1", "bo")
+    expect is_refused(chief.delete("/mechanics/bo"), "in_use")
+    expect chief.delete("/mechanics/ada").status() == 204
+  })
+}
+
+test "a repair can be given away once it has started, and a new estimate is a revision" {
+  with_server(() => {
+    chief = with_annual_due()
+    expect chief.put("/vehicles/R2", reserve_json()).status() == 200
+    expect chief.post("/vehicles/E2/breakdown", gearbox).status() == 201
+    expect chief.put("/vehicles/E2/repair", ten_hours).status() == 200
+    expect is_refused(give(chief, "E2", "bo"), "not_in_shop")
+
+    expect chief.post("/vehicles/E2/start", "").text_at("booking.mechanic") == "ada"
+    set_leave(chief, "ada", "03-02", "03-02")
+    expect work_ends(chief, "repairs.0") == "03-03T11:00" and revision_count(chief) == 3
+    expect_given(chief, "E2", "bo", "repairs")
+    expect runs(chief, "repairs.0") == "03-01T09:00 to 03-02T11:00"
+    expect chief.get("/calendar").text_at("out_of_service.0.expected_back") == "2027-03-02"
+    expect revision_count(chief) == 4
+      and chief.get("/revisions/4").json_at("because_of") == `["E2"]`
+
+    expect chief.put("/mechanics/cy", `{}`).status() == 200
+    expect_given(chief, "E2", "cy", "repairs")
+    expect revision_count(chief) == 4
+    expect chief.post("/vehicles/E2/complete", meters).text_at("mechanic") == "cy"
+  })
+}
+
+test "a repair that's withdrawn and ordered again has all of its hours to do" {
+  with_server(() => {
+    chief = with_repair_started()
+    expect chief.put("/mechanics/bo", `{}`).status() == 200
+    wait(day)
+    expect_given(chief, "E1", "bo", "repairs")
+    expect chief.delete(e1_repair).status() == 204
+    order(chief)
+    expect chief.post("/vehicles/E1/start", "").status() == 200
+    expect runs(chief, "repairs.0") == "03-02T09:00 to 03-03T11:00"
+  })
+}
+
+test "work that has run over needs this hour of its new mechanic" {
+  with_server(() => {
+    chief = with_annual_to_give()
+    wait(3 * day + 5h + 20m)
+    expect_given(chief, "E1", "bo")
+    expect work_ends(chief, "in_shop.0") == "03-04T15:00"
+  })
+}
+
+test "a visit whose jobs have become undated can be given away too" {
+  with_server(() => {
+    chief = with_annual_to_give()
+    expect chief.put("/services/annual", `{"every_miles":9000,"work_hours":24}`).status() == 200
+    expect chief.get("/calendar").json_at("in_shop.0.jobs") == "[]"
+    expect_given(chief, "E1", "bo")
+  })
+}
+
+test "giving work away is refused in order, and it stays with its mechanic" {
+  with_server(() => {
+    chief = with_annual_to_give()
+    _ = add_crew(chief, "ann", "north")
+    before = chief.get("/calendar").body
+    match each(0..6) {
+      0 => expect give(chief, "E9", each("bo", "nope")).status() == 404
+      1 => expect is_refused(give(chief, "E2", "nope"), "not_in_shop")
+      2 => expect is_refused(give(chief, "E1", "nope"), "unknown_mechanic")
+      3 => expect chief.put("/vehicles/E1/mechanic", `{}`).status() == 400
+      4 => expect give(log_in("ann"), "E1", "bo").status() == 403
+      else => {
+        set_leave(chief, "bo", "03-01", "03-01")
+        expect is_refused(give(chief, "E1", "bo"), "mechanic_busy")
+      }
+    }
+
+    expect chief.get("/calendar").body == before
+  })
+}
+
+test "when two visits are given to one mechanic at once, only one is" {
+  with_server(() => {
+    chief = with_annual_to_give()
+    last_had(chief, "E2", "annual", "2026-03-05")
+    expect chief.post("/vehicles/E2/start", "").status() == 200
+    expect chief.put("/mechanics/cy", `{}`).status() == 200
+    replies = simulate(only: [], () => tasks.map(["E1", "E2"], id => give(chief, id, "cy")))
+    expect replies.count(reply => reply.status() == 200) == 1
+    expect replies.count(reply => is_refused(reply, "mechanic_busy")) == 1
+    expect chief.get("/calendar").json_at("in_shop").count(`"cy"`) == 1
+  })
+}
+
+test "when a visit is given away as it's completed, the history names whoever had it" {
+  with_server(() => {
+    chief = with_annual_to_give()
+    statuses = simulate(only: [], () => tasks.map_index(2, i => match i {
+      0 => chief.post("/vehicles/E1/complete", meters).status()
+      else => give(chief, "E1", "bo").status()
+    }))
+
+    named = chief.get("/vehicles/E1/history").text_at("visits.0.mechanic")
+    expect (statuses == [200, 200] and named == "bo") or (statuses == [200, 409] and named == "ada")
   })
 }

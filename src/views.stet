@@ -101,7 +101,7 @@ fn work_view(vehicle: Str, outage: Outage, today: Date) -> VisitView? {
   }
 }
 
-fn in_shop_view(vehicle: Str, outage: Outage, today: Date) -> VisitView? {
+pub fn in_shop_view(vehicle: Str, outage: Outage, today: Date) -> VisitView? {
   if outage.cause is :service(_) { work_view(vehicle, outage, today) } else { none }
 }
 

@@ -19,6 +19,7 @@ pub fn add_routes(edit router: http.Router<Text>) {
 
 pub fn edit_outages(edit state: State, vehicle: Str, make_edit: fn(edit Fleet) fails Refusal) {
   // So ordering, starting, withdrawing or dropping a repair resets nothing, and leaves no history.
+  // Nor does giving work to another mechanic.
   claim identical(state, State { ..old state, outages: state.outages })
 
   if not state.vehicles.has(vehicle) { fail error.not_found() }

@@ -1,4 +1,4 @@
-// The routes by which the chief starts and completes a vehicle's visit or its repair.
+// The routes by which the chief starts, reassigns and completes a vehicle's visit or its repair.
 import error
 import json { Json }
 import time
@@ -20,6 +20,7 @@ import ./repairs as repair_routes
 
 pub fn add_routes(edit router: http.Router<Text>) {
   router.write("POST /vehicles/:id/start", start)
+  router.write("PUT /vehicles/:id/mechanic", reassign)
   router.write("POST /vehicles/:id/complete", complete)
   router.read("GET /vehicles/:id/history", show_history)
 }
@@ -63,6 +64,29 @@ fn start(chief: Staff<Text>, request: Request, id: Name) -> Response {
 fn start_repair(edit state: State, id: Str, now: Now) -> Response {
   breakdowns.edit_outages(edit state, id, fleet => repairs.start(edit fleet, id, now))
   repair_routes.show(state, id, now)
+}
+
+data Assignment is Json { mechanic: Name }
+
+fn reassign(chief: Staff<Text>, request: Request, id: Name, sent: Assignment) -> Response {
+  workshop.write_then(
+    request,
+    chief,
+    (state, _, now) => {
+      breakdowns.edit_outages(
+        edit state,
+        id,
+        fleet => outages.reassign(edit fleet, id, sent.mechanic, now),
+      )
+    },
+    (_, state, now) => show_work(state, id, now),
+  )
+}
+
+fn show_work(state: State, id: Str, now: Now) -> Response {
+  outage = state.outages.get(id) else panic("its work is under way")
+  visit = views.in_shop_view(id, outage, now.today) else return repair_routes.show(state, id, now)
+  http.json_of(200, visit)
 }
 
 // The meters as the vehicle leaves the bay. `performed` is for when the work wasn't what was
