@@ -354,6 +354,13 @@ pub State is saved_state.Stored {
       is_chief or (only_own_breakdowns and history.all_changes(before.history, (_, _, _) => false)),
     )
 
+    keeps_mechanics = outages.all_changes(before.outages, (_, was, now) => {
+      was?.in_shop()?.mechanic == now?.in_shop()?.mechanic
+        and was?.in_shop()?.takeover == now?.in_shop()?.takeover
+    })
+
+    tx.guard_rule("only the chief gives work to another mechanic", is_chief or keeps_mechanics)
+
     only_lowered = history.all_changes(before.history, ((vehicle, _), was, now) => {
       earlier = was else return true
       later = now else return not vehicles.has(vehicle)
@@ -409,6 +416,13 @@ pub State is saved_state.Stored {
       "no edit changes what a repair or a visit under way will reset",
       after.keeps_work_under_way(before),
     )
+
+    keeps_bay = outages.all_changes(before.outages, (_, was, now) => {
+      (some(earlier), some(later)) = (was?.in_shop(), now?.in_shop()) else return true
+      later.bay == earlier.bay and later.work.start == earlier.work.start
+    })
+
+    tx.guard_rule("work under way keeps its bay and its start", keeps_bay)
 
     // With the next, this keeps each list just what was given and all that those include.
     parts_are_fixed = services.all_changes(before.services, (id, was, now) => {

@@ -263,6 +263,44 @@ test "only the chief orders, starts or withdraws a repair" {
   expect rule_against(chief(), state, it => it.set_outages(fleet.outages)) == ""
 }
 
+// Ada has started on E1 in B1, for a visit or else a repair.
+fn with_work_under_way(is_repair: Bool) -> State {
+  var state = department(), fleet = state.fleet()
+  if is_repair {
+    fleet.bays.retain((id, _) => id == "B1")
+    samples.order_repair(edit fleet, "E1", 5)
+    repairs.start(edit fleet, "E1", monday)
+    state.set_outages(fleet.outages)
+  } else {
+    start_e1(edit state, "R1")
+  }
+
+  state
+}
+
+test "only the chief gives work to another mechanic" {
+  state = with_work_under_way(each(false, true))
+  var fleet = state.fleet()
+  outages.reassign(edit fleet, "E1", "bo", monday)
+  crew = saved_state.fake_tx("ann", monday.at)
+  expect rule_against(crew, state, it => it.set_outages(fleet.outages)).contains("another mechanic")
+  expect rule_against(chief(), state, it => it.set_outages(fleet.outages)) == ""
+}
+
+test "work under way doesn't move to another bay" {
+  state = with_work_under_way(each(false, true))
+  rule = rule_against(chief(), state, it => edit_e1(edit it, outage => {
+    if edit outage.cause is :service(in_shop) { in_shop.bay = "B2" }
+    if edit outage.cause is :breakdown(breakdown)
+        and edit breakdown.repair is some(repair)
+        and edit repair.stage is :started(slot) {
+      slot.bay = "B2"
+    }
+  }))
+
+  expect rule.contains("keeps its bay")
+}
+
 test "a breakdown isn't saved without a revised calendar" {
   expect broken_rule(state => break_down(edit state, "E1", false)).contains("revised calendar")
 }
