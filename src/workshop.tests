@@ -1,4 +1,5 @@
 // Runs a small, busy department through generated days, and checks the whole calendar at each step.
+import random
 import time
 import server/saved_state
 import ./fleet { Leave, Mechanic, Name, Vehicle }
@@ -31,6 +32,7 @@ type Step =
   | repair(Unit)
   | order(Unit, hours: Days, parts_in: Days?, Kind?)
   | withdraw(Unit)
+  | give(Unit, to_ada: Bool)
   | take_leave(Days, Days)
   | wait_hours(Days)
   | wait_days(Days)
@@ -118,6 +120,8 @@ fn take_step(edit state: State, step: Step, edit now: Now) {
       repairs.place_order(edit fleet, state.catalog(), unit.id, order, now)
     }
     :withdraw(unit) => repairs.withdraw(edit fleet, unit.id)
+    :give(unit, to_ada) =>
+      outages.reassign(edit fleet, unit.id, if to_ada { "ada" } else { "bo" }, now)
     :take_leave(after, days) => state.mechanics.put("ada", Mechanic {
       leave: [Leave { first: days_after(now, after), last: days_after(now, after + days) }],
     })
@@ -155,11 +159,28 @@ fn expect_nothing_is_held_back(state: State, now: Now) {
   }
 }
 
-// Walks through the work's hours, and counts those in which its mechanic is at the shop.
-fn end_of(booking: Booking, work_hours: Int, fleet: Fleet, now: Now) -> Int {
-  leave = fleet.mechanics[booking.mechanic].leave
+// A mechanic who had a vehicle's work until that hour, with their leave as it stood then.
+data Stint { vehicle: Text, until: Int, mechanic: Mechanic }
+
+// Watches for work that has changed hands, and forgets work that's over.
+fn note_stints(edit stints: List<Stint>, before: Fleet, after: Fleet, now: Now) {
+  for vehicle, outage in before.outages {
+    had_it = outage.in_shop()?.mechanic else continue
+    match after.outages.get(vehicle)?.in_shop()?.mechanic {
+      some(has_it) => if has_it != had_it {
+        stints.push(Stint { vehicle, until: now.hour, mechanic: before.mechanics[had_it] })
+      }
+      none => stints.retain(it => it.vehicle != vehicle)
+    }
+  }
+}
+
+// Walks through the work's hours, and counts those in which whoever had it is at the shop.
+fn end_of(booking: Booking, work_hours: Int, earlier: [Stint], fleet: Fleet, now: Now) -> Int {
   var end = booking.work.start, left = work_hours
   loop {
+    leave = earlier.first_where(it => end < it.until)?.mechanic.leave
+      else fleet.mechanics[booking.mechanic].leave
     day = shop_time.starts_at(end).date
     is_at_work = not leave.any(it => it.first <= day <= it.last)
     if is_at_work { left -= 1 }
@@ -172,12 +193,13 @@ fn hours_of(perform: [Text], state: State) -> Int {
   perform.sum(id => state.catalog().service(id).work_hours)
 }
 
-fn expect_repairs_have_their_hours(state: State, now: Now) {
+fn expect_repairs_have_their_hours(state: State, stints: [Stint], now: Now) {
   fleet = state.fleet()
   for id, outage in fleet.outages {
     order = outage.repair()?.order else continue
     booking = outage.booking() else panic("every vehicle has a bay")
-    end = end_of(booking, order.work_hours + hours_of(order.perform, state), fleet, now)
+    earlier = stints.filter(it => it.vehicle == id)
+    end = end_of(booking, order.work_hours + hours_of(order.perform, state), earlier, fleet, now)
     changeover = if outage.stand_in is none { 0 } else { fleet.vehicles[id].changeover_hours() }
     expect booking.work.end == end
     expect booking.away == Span { start: booking.work.start, end: end + changeover }
@@ -186,12 +208,14 @@ fn expect_repairs_have_their_hours(state: State, now: Now) {
   }
 }
 
-fn expect_no_work_is_done_on_leave(state: State, now: Now) {
+fn expect_no_work_is_done_on_leave(state: State, stints: [Stint], now: Now) {
   fleet = state.fleet()
   under_way = fleet.outages.filter((_, outage) => outage.cause is :service(_))
-  for visit in state.planned() + under_way.filter_map((id, outage) => outage.visit(id)) {
+  started = under_way.filter_map((id, outage) => outage.visit(id))
+  for visit in state.planned() + started {
     booking = visit.booking else continue
-    end = end_of(booking, hours_of(visit.perform, state), fleet, now)
+    earlier = stints.filter(it => it.vehicle == visit.vehicle and started.has(visit))
+    end = end_of(booking, hours_of(visit.perform, state), earlier, fleet, now)
     expect booking.work.end == end
     expect booking.away.end == end + fleet.vehicles[visit.vehicle].changeover_hours()
     done_on = shop_time.ends_at(end).date
@@ -208,20 +232,21 @@ fn expect_rules_accept(before: State, after: State, now: Now) {
 
 test "whatever happens, the calendar is safe and complete" (stagger: Days, steps: List<Step>) {
   set_time_limit(120s)
-  var now = now_at("2027-03-01T08:00"), state = department(now, stagger)
+  var now = now_at("2027-03-01T08:00"), state = department(now, stagger), stints = List<Stint>()
   replan(edit state, Calendar { today: now.today, outages: Map(), planned: [] }, now)
   for step in steps {
     was = copy state
     before = state.calendar(now.today)
     take_step(edit state, step, edit now) catch _ { continue }
     replan(edit state, before, now)
+    note_stints(edit stints, was.fleet(), state.fleet(), now)
     expect_rules_accept(was, state, now)
     expect safety.is_safe(state.fleet(), state.planned())
     expect_no_job_is_missing(state, now)
     expect_nothing_is_held_back(state, now)
-    expect_no_work_is_done_on_leave(state, now)
+    expect_no_work_is_done_on_leave(state, stints, now)
     expect_repairs_are_in_turn(state.fleet(), now)
-    expect_repairs_have_their_hours(state, now)
+    expect_repairs_have_their_hours(state, stints, now)
     expect not jumps_the_queue(state.fleet(), state.planned(), now)
     expect needlessly_late(state.fleet(), state.planned(), now) is none
   }
@@ -334,7 +359,7 @@ test "however its mechanic's leave changes, a visit under way gets all of its ho
   for LeaveEdit { after_hours, leave } in edits {
     now = Now(now.at + 20m * after_hours, Zone.new_utc())
     replan(edit state, state.calendar(now.today), now)
-    expect_no_work_is_done_on_leave(state, now)
+    expect_no_work_is_done_on_leave(state, [], now)
 
     state.mechanics.put(booking.mechanic, Mechanic {
       leave: leave.map(((first, days)) => Leave {
@@ -344,8 +369,44 @@ test "however its mechanic's leave changes, a visit under way gets all of its ho
     })
 
     replan(edit state, state.calendar(now.today), now)
-    expect_no_work_is_done_on_leave(state, now)
+    expect_no_work_is_done_on_leave(state, [], now)
     expect safety.is_safe(state.fleet(), state.planned())
+  }
+}
+
+test "however often work changes hands, each of its hours is one in which its mechanic is there" (
+  unit: Unit,
+  is_repair: Bool,
+  seed: u32,
+) {
+  set_time_limit(120s)
+  var rng = random.new(seed), stints = List<Stint>()
+  var now = now_at("2027-03-01T08:00"), state = department(now, 0)
+  state.services.put("oil", Service { every_days: 180, work_hours: 30 })
+  if is_repair {
+    take_step(edit state, :order(unit, rng.below(13), none, :oil), edit now)
+  }
+
+  replan(edit state, state.calendar(now.today), now)
+  take_step(edit state, :start(unit), edit now)
+  replan(edit state, state.calendar(now.today), now)
+
+  for _ in 0..8 {
+    now = Now(now.at + 20m * rng.below(120), Zone.new_utc())
+    for id in ["ada", "bo"] {
+      first = rng.below(9) - 4
+      leave = Leave { first: days_after(now, first), last: days_after(now, first + rng.below(3)) }
+      state.mechanics.put(id, Mechanic { leave: [leave] })
+    }
+
+    replan(edit state, state.calendar(now.today), now)
+    was = copy state
+    take_step(edit state, :give(unit, rng.below(2) == 0), edit now) catch :mechanic_busy {}
+    replan(edit state, was.calendar(now.today), now)
+    note_stints(edit stints, was.fleet(), state.fleet(), now)
+    expect_rules_accept(was, state, now)
+    expect_no_work_is_done_on_leave(state, stints, now)
+    expect_repairs_have_their_hours(state, stints, now)
   }
 }
 
