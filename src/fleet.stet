@@ -69,8 +69,12 @@ pub fn Mechanic.has_leave_on(self, day: Date) -> Bool {
 }
 
 pub fn Mechanic.hours_worked(self, span: Span) -> Int {
+  claim result == @hours_at_work(span.start, span.end)
+
   var worked = 0
   for hour in span.start..span.end {
+    invariant worked == @hours_at_work(span.start, hour)
+
     if not @has_leave_on(shop_time.starts_at(hour).date) { worked += 1 }
   }
 

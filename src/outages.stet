@@ -279,11 +279,14 @@ pub spec fn Outage.is_over(self, now: Now) -> Bool {
   @cause is :returning(until) and until <= now.at
 }
 
-// It's the same outage with the same stand-in, if it had one, and as long for its changeovers.
+// It's the same outage with the same stand-in and mechanic, if it had them, and as long for its
+// changeovers.
 pub spec fn Outage.continues(self, was: Outage) -> Bool {
   @since == was.since
     and @station == was.station
     and (was.stand_in is none or @stand_in == was.stand_in)
+    and @in_shop()?.mechanic == was.in_shop()?.mechanic
+    and @in_shop()?.takeover == was.in_shop()?.takeover
     and match was.cause {
       :service(before) => @cause is :service(after)
         and after.work.start == before.work.start
@@ -414,6 +417,40 @@ pub fn check_free(fleet: Fleet, bay: Text, mechanic: Text, work: Span) {
 
 // Gives a visit under way or a started repair to another mechanic. `settle` then moves its end.
 pub fn reassign(edit fleet: Fleet, vehicle: Str, mechanic: Text, now: Now) {
+  claim succeeds
+    == ((old fleet).outages.get(vehicle)?.in_shop() is some(was)
+      and (was.mechanic == mechanic or is_available(old fleet, mechanic, now.today)))
+
+  claim if fails or (old fleet).outages.get(vehicle)?.in_shop()?.mechanic == some(mechanic) {
+    identical(fleet, old fleet)
+  }
+
+  // The work keeps its bay, its stand-in, its services, its hours and its start.
+  claim if succeeds {
+    (old fleet).outages.get(vehicle) is some(before)
+      and fleet.outages.get(vehicle) is some(after)
+      and after == Outage { ..before, cause: after.cause }
+      and before.in_shop() is some(was)
+      and after.in_shop() is some(in_shop)
+      and in_shop == InShop { ..was, mechanic, takeover: in_shop.takeover }
+  }
+
+  claim every id: Text {
+    id == vehicle or fleet.outages.get(id) == (old fleet).outages.get(id)
+  }
+
+  // No hour that the old mechanic worked is lost, and none in their leave counts as done.
+  claim if succeeds
+      and (old fleet).outages.get(vehicle)?.in_shop() is some(was)
+      and was.mechanic != mechanic {
+    from = was.takeover?.hour else was.work.start
+    (old fleet).mechanics.get(was.mechanic) is some(predecessor)
+      and fleet.outages.get(vehicle)?.in_shop()?.takeover is some(takeover)
+      and takeover.hour == max(now.hour, from)
+      and takeover.hours_done
+        == (was.takeover?.hours_done else 0) + predecessor.hours_at_work(from, takeover.hour)
+  }
+
   in_shop = fleet.outages.get(vehicle)?.in_shop() else fail Refusal.not_in_shop
   if in_shop.mechanic == mechanic { return }
   successor = fleet.mechanics.get(mechanic) else fail Refusal.unknown_mechanic
@@ -427,6 +464,12 @@ pub fn reassign(edit fleet: Fleet, vehicle: Str, mechanic: Text, now: Now) {
   hour = max(now.hour, since.hour)  // The work doesn't start until the changeover is over.
   worked = fleet.mechanics[in_shop.mechanic].hours_worked(Span { start: since.hour, end: hour })
   fleet.outages[vehicle].give_to(mechanic, Takeover { hour, hours_done: since.hours_done + worked })
+}
+
+spec fn is_available(fleet: Fleet, id: Text, today: Date) -> Bool {
+  fleet.mechanics.get(id) is some(mechanic)
+    and (every leave in mechanic.leave { today < leave.first or leave.last < today })
+    and every _, outage in fleet.outages { outage.in_shop()?.mechanic != some(id) }
 }
 
 fn Outage.give_to(edit self, mechanic: Text, takeover: Takeover) {

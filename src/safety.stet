@@ -248,12 +248,21 @@ spec fn is_covered_now(fleet: Fleet, vehicle: Text, outage: Outage) -> Bool {
     }
 }
 
+spec fn under_way(outage: Outage) -> Slot? {
+  if outage.cause is :service(it) {
+    return Slot { bay: it.bay, mechanic: it.mechanic, work: it.work }
+  }
+
+  :breakdown(breakdown) = outage.cause else return none
+  if breakdown.repair?.stage is some(:started(slot)) { slot } else { none }
+}
+
 spec fn outages_share_nothing(fleet: Fleet) -> Bool {
   every id, outage in fleet.outages {
     every other_id, other in fleet.outages {
       id == other_id
         or ((outage.stand_in is none or outage.stand_in != other.stand_in)
-          and if outage.cause is :service(one) and other.cause is :service(two) {
+          and if under_way(outage) is some(one) and under_way(other) is some(two) {
             one.bay != two.bay and one.mechanic != two.mechanic
           })
     }

@@ -167,8 +167,8 @@ fn replan(edit state: State, before: Calendar, now: Now) {
   }
 }
 
-// A visit or a repair that's under way keeps its start and its hours, and has the end that its
-// mechanic's leave gives it.
+// A visit or a repair that's under way keeps its start, its hours and its mechanic, and has the end
+// that the mechanic's leave gives it.
 spec fn is_brought_up_to_date(
   before: Outage?,
   after: Outage?,
@@ -180,6 +180,8 @@ spec fn is_brought_up_to_date(
     and outage.in_shop() is some(in_shop)
     and (outage.cause is :service(_)) == (before?.cause is some(:service(_)))
     and in_shop.work.start == was.work.start
+    and in_shop.mechanic == was.mechanic
+    and in_shop.takeover == was.takeover
     and in_shop.work_hours is some(hours)
     and hours == (was.work_hours else hours)
     and outage.follows_leave(mechanics, now)

@@ -135,6 +135,7 @@ fn record_visit(edit state: State, id: Str, completion: Completion, now: Now) ->
     result.reading.date == now.today
       and result.reading.miles == completion.miles
       and result.reading.pump_hours == completion.pump_hours
+      and (old state).outages.row(id)?.in_shop()?.mechanic == some(result.mechanic)
       and result.repair == (old state).outages.row(id)?.breakdown()?.problem
       and state.history.row((id, (old state).history.count_under(id))) == some(result)
       and state.logbooks.differs_only_at((old state).logbooks, id)
