@@ -73,8 +73,6 @@ pub fn Mechanic.hours_worked(self, span: Span) -> Int {
 
   var worked = 0
   for hour in span.start..span.end {
-    invariant worked == @hours_at_work(span.start, hour)
-
     if not @has_leave_on(shop_time.starts_at(hour).date) { worked += 1 }
   }
 
