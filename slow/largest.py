@@ -61,6 +61,21 @@ def fill():
         call("register", "PUT", f"/bays/B{i}", {"max_size": size})
 
 
+def give_away(under_way):
+    """Gives each piece of work to a mechanic who has none and isn't on leave, while there are any."""
+    calendar = call("calendar", "GET", "/calendar")
+    started = calendar["in_shop"] + [repair for repair in calendar["repairs"] if repair["started"]]
+    busy = {work["booking"]["mechanic"] for work in started}
+    idle = [
+        name
+        for name, mechanic in call("register", "GET", "/mechanics").items()
+        if name not in busy and all(leave["first"] != calendar["today"] for leave in mechanic["leave"])
+    ]
+    for vehicle, name in zip(under_way, idle):
+        work = call("reassign", "PUT", f"/vehicles/{vehicle}/mechanic", {"mechanic": name})
+        assert work["booking"]["mechanic"] == name
+
+
 def exercise():
     for i in range(100):
         call("reading", "POST", f"/vehicles/V{i}/readings", {"miles": 25000, "pump_hours": 1100})
@@ -76,6 +91,7 @@ def exercise():
             call("start", "POST", f"/vehicles/{visit['vehicle']}/start", may_refuse=True)
     in_shop = call("calendar", "GET", "/calendar")["in_shop"]
     print(len(in_shop), "visits are under way")
+    give_away(visit["vehicle"] for visit in in_shop)
     for visit in in_shop:
         path = f"/vehicles/{visit['vehicle']}/services/{visit['perform'][0]}"
         assert call("schedule", "DELETE", path, may_refuse=True)["error"] == "in_use"
@@ -107,6 +123,7 @@ def repair_all():
         if "started" in call("start", "POST", f"/vehicles/{repair['vehicle']}/start", may_refuse=True):
             started.append(repair["vehicle"])
     print(len(repairs), "repairs, of which", len(started), "are started")
+    give_away(started)
     call("withdraw", "DELETE", f"/vehicles/{repairs[-1]['vehicle']}/repair")
     for vehicle in started:
         call("complete", "POST", f"/vehicles/{vehicle}/complete", {"miles": 25000, "pump_hours": 1100})
