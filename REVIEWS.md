@@ -78,3 +78,91 @@ hurt.
    set again, and they come due 450 miles early.
 5. **A station that sends no readings never gets a mileage-only service booked.** One that was last
    done in 2020 is just listed as `undated`, and is never flagged.
+
+## 2027-01-09, at 0ee0af8
+I read all of the code, and looked where the review above didn't. I didn't try its bugs again, and no
+code has changed since. These held:
+- Due dates from mileage and pump hours matched a model of NOTES.md, for 400 logbooks sent out of order.
+- 150 data folders from three earlier commits kept their logbooks, history, stand-ins and revisions,
+  and their visits under way could be completed.
+- Crew names that differ only in case, deleted crews' tokens, new passwords and idempotency keys.
+- A damaged or missing journal, a second server on the same folder and a misspelled `TZ` each stop the
+  start. A write that fails gets 507 and loses nothing. A journal that's cut short is refused after a
+  clean stop, but after a kill the store goes on with what's left, and only logs that.
+
+On a copy whose clock could be moved, 300 small shops also kept to their calendars for 60 days, in five
+time zones and across the change to summer time. Each visit that was shown for the current hour could
+be started, and no change panicked or broke one of the store's rules.
+
+I saw each bug below in the program as it's committed, on Saturday 2027-01-09 with `TZ=UTC`. Unless it
+says otherwise, there's one bay, one mechanic ada and one reserve R1, everything fits everywhere, and a
+changeover takes 2 hours. `oil` takes 3 hours every 180 days. The numbers go on from the review above.
+
+### Bug 4: a service that has just been done is booked again at once, over and over
+**Input.** `check` takes 2 hours every 30 days. E1 had it today, so it's due on 02-08. ada has leave
+from 01-25 to 02-12, and the shop is otherwise empty. Start E1's visit and complete it.
+
+**Right answer.** One visit shortly before the leave, such as on Friday 01-22, and the next after it.
+NOTES.md lets a visit go earlier if there's no room, but no owner wants a monthly check every day.
+
+**What it did.** It's booked for 08:00 on Monday 01-11, two days into its cycle. Once it's completed,
+it's booked again for 11:00 that Monday. On the copy with the movable clock, a shop that kept to the
+calendar did the check eight times from 01-11 to 01-18, each time with the reserve and two changeovers.
+A repair of 120 hours from 01-25, in place of the leave, gets the same booking on 01-11.
+
+### Bug 5: jobs that a breakdown pushes together aren't folded, and one is made late
+**Input.** `major` takes 12 hours every 365 days, and includes `oil`. E1's `oil` is due on 01-20 and its
+`major` on 02-22. E2 breaks down with `expected_back` 2027-02-18, and takes R1.
+
+**Right answer.** One visit for `major`, from 02-19 to 02-22. SPEC.md combines nearby jobs, and NOTES.md
+says that a job joins an earlier visit "if that brings it forward by at most 30 days and a quarter of
+its cycle". Here that's 3 days. Taking E1 off `oil` shows that `major` then ends on its due date.
+
+**What it did.** The calendar and the chief's revision have two visits, back to back. `oil` is done on
+02-19. In the hour that E1 is back in service it leaves again for `major`, which includes `oil`. That
+ends on 02-23, and is late. On the movable clock they stayed apart until 01-23.
+
+### Bug 6: an overdue visit loses its booking at midnight, with nothing changed
+**Input.** `major` takes 40 hours every 365 days, and includes `oil`. E1's `oil` was due on 01-05, and
+its `major` is due on 02-09. ada has leave from 01-15 to 01-29. On Saturday the calendar has `oil` on
+Monday 01-11 at 08:00. Let midnight pass, and restart so that it's planned. To see that without
+waiting, I set `TZ` to an offset at which it was just before midnight.
+
+**Right answer.** The visit can be started on Monday at 08:00. Rule 11 and README.md promise that "with
+one limit", a reserve that's lent to an uncovered station. The owner has accepted that folding can make
+a visit late, but not that a booking goes by itself on the day before.
+
+**What it did.** On Sunday, Monday's visit is gone, and the overdue `oil` is in `major`'s visit, which
+ends on 02-05. Starting E1 gets 409 `mechanic_busy`. In the runs above, a visit was regrouped and put
+off as time passed in 23 of the 300 shops.
+
+### Bug 7: a revision leaves out a visit that moved, or shows one that never was
+**Input.** `brakes` takes 4 hours every 365 days. E1's `oil` is due on 01-25 and its `brakes` on 01-27.
+E1 breaks down with `expected_back` 2027-01-12, and has one visit for both, on 01-15. Order a repair
+with `{"work_hours":10,"not_before":"2027-02-01","perform":["oil"]}`.
+
+**Right answer.** The revision lists the visit for `brakes`, which has moved to 02-03 and is now late.
+README.md says that revisions come "with the visits that moved". With `"perform":["brakes"]`, the
+visit that's left for `oil` is listed.
+
+**What it did.** `visits_moved` is 0 and `moved` is empty, so a chief who reads those misses it.
+
+`moved` can also be false. Let `brakes` be due on 02-19, and order 10 hours with `oil` and then without.
+The last revision's `was` is a late visit for `oil` and `brakes` on 02-12. That visit had only `brakes`,
+and nothing on that calendar was late.
+
+### More gaps for the owner to decide
+None of these breaks a rule in README.md or NOTES.md. I tried each, and each could hurt.
+
+6. **One holiday can leave a station uncovered for an extra week.** Holidays are entered as leave, and
+   no work is booked or started across leave. With everyone off on Monday 01-18, an uncovered station's
+   repair of 41 hours waits until 01-19 in an empty shop, and starting it gets 409 `mechanic_busy`. With
+   02-15 off too, one of 160 hours waits until 02-16. Should work stop for a holiday and go on after it?
+7. **An overdue reserve is lent ahead of one that's in date.** R1 and R2 are alike, but R1's brakes were
+   due on 12-01, and are booked for Monday. A breakdown with no estimate takes R1. Its brakes are then
+   unbooked until further notice, while it answers calls and R2 is idle.
+8. **A reading that's far over an interval makes an engine look less overdue.** `oil` at 5,000 miles was
+   projected for 2026-09-09. A reading of 11,100 miles today moves that to yesterday, and the planner
+   takes urgency from that date.
+9. **A former chief can't be removed.** Starting with another `CHIEF_NAME` adds a second chief. The
+   first one's password and token still work, and no route removes that account.
