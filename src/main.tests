@@ -9,6 +9,7 @@ import server/scenarios {
   Reply, TestClient, anonymous, as_user, day, kill, power_loss, start, wait,
 }
 import ./logbook { Reading }
+import ./samples
 import ./state { Completed }
 import ./wear { Job }
 
@@ -1327,12 +1328,18 @@ test "each service that a vehicle needs has a due date or is undated, and never 
   })
 }
 
-// The small shop with E2 at south too. No vehicle needs a service, and E1 has just broken down.
-fn with_gearbox_broken() -> TestClient {
+// The small shop with E2 at south too. No vehicle needs a service.
+fn open_two_stations() -> TestClient {
   chief = open_small_shop()
   expect chief.delete("/vehicles/E1/services/major").status() == 204
   expect chief.put("/stations/south", roomy).status() == 200
   expect chief.put("/vehicles/E2", engine_json("south")).status() == 200
+  chief
+}
+
+// E1 has just broken down.
+fn with_gearbox_broken() -> TestClient {
+  chief = open_two_stations()
   expect chief.post("/vehicles/E1/breakdown", gearbox).text_at("stand_in") == "R1"
   chief
 }
@@ -1995,5 +2002,67 @@ test "when a visit is given away as it's completed, the history names whoever ha
 
     named = chief.get("/vehicles/E1/history").text_at("visits.0.mechanic")
     expect (statuses == [200, 200] and named == "bo") or (statuses == [200, 409] and named == "ada")
+  })
+}
+
+// Waits until just after a time such as "03-04T08:00".
+fn wait_until(when: Str) { wait(samples.now_at("2027-{when}").at + 1s - Clock.now()) }
+
+fn restart() {
+  kill()
+  start([])
+}
+
+fn clear_leave(chief: TestClient, mechanic: Str) {
+  expect chief.put("/mechanics/{mechanic}", `{}`).status() == 200
+}
+
+// Ada is off on Tuesday and Wednesday, and bo is given her visit on Thursday morning.
+fn with_annual_given_after_leave(is_entered_first: Bool) -> TestClient {
+  chief = with_annual_started()
+  wait_until("03-04T08:00")
+  if is_entered_first { set_leave(chief, "ada", "03-02", "03-03") }
+  expect_given(chief, "E1", "bo")
+  if not is_entered_first { set_leave(chief, "ada", "03-02", "03-03") }
+  chief
+}
+
+test "the old mechanic's days off count, whether they're entered before work is given or after" {
+  with_server(() => {
+    chief = with_annual_given_after_leave(each(false, true))
+    expect work_ends(chief, "in_shop.0") == "03-08T11:00 late"
+    restart()
+    expect work_ends(chief, "in_shop.0") == "03-08T11:00 late"
+    clear_leave(chief, "ada")
+    expect work_ends(chief, "in_shop.0") == "03-04T11:00"
+  })
+}
+
+test "a deleted mechanic's hours stay as last counted, even if another gets her name" {
+  with_server(() => {
+    chief = with_annual_given_after_leave(each(false, true))
+    expect chief.delete("/mechanics/ada").status() == 204
+    expect work_ends(chief, "in_shop.0") == "03-08T11:00 late"
+    clear_leave(chief, "ada")
+    expect work_ends(chief, "in_shop.0") == "03-08T11:00 late"
+  })
+}
+
+test "the old mechanic's day off puts off a repair that was given away, and the chief hears of it" {
+  with_server(() => {
+    chief = open_two_stations()
+    clear_leave(chief, "bo")
+    expect chief.post("/vehicles/E2/breakdown", gearbox).status() == 201
+    expect chief.put("/vehicles/E2/repair", `{"work_hours":20}`).status() == 200
+    expect chief.post("/vehicles/E2/start", "").text_at("booking.mechanic") == "ada"
+    wait_until("03-03T08:00")
+    expect_given(chief, "E2", "bo", "repairs")
+    expect work_ends(chief, "repairs.0") == "03-03T13:00"
+
+    seen = revision_count(chief)
+    set_leave(chief, "ada", "03-02", "03-02")
+    expect work_ends(chief, "repairs.0") == "03-04T13:00"
+    expect chief.get("/calendar").text_at("out_of_service.0.expected_back") == "2027-03-04"
+    expect chief.get("/revisions/{seen + 1}").json_at("because_of") == `["E2"]`
   })
 }
