@@ -159,18 +159,24 @@ fn expect_nothing_is_held_back(state: State, now: Now) {
   }
 }
 
-// A mechanic who had a vehicle's work until that hour, with their leave as it stood then.
-data Stint { vehicle: Text, until: Int, mechanic: Mechanic }
+// A mechanic who had a vehicle's work until that hour. `deleted` has their leave as it last stood.
+data Stint { vehicle: Text, until: Int, mechanic: Text, deleted: Mechanic? = none }
 
-// Watches for work that has changed hands, and forgets work that's over.
+// Watches for work that has changed hands and for deleted mechanics, and forgets work that's over.
 fn note_stints(edit stints: List<Stint>, before: Fleet, after: Fleet, now: Now) {
   for vehicle, outage in before.outages {
     had_it = outage.in_shop()?.mechanic else continue
     match after.outages.get(vehicle)?.in_shop()?.mechanic {
       some(has_it) => if has_it != had_it {
-        stints.push(Stint { vehicle, until: now.hour, mechanic: before.mechanics[had_it] })
+        stints.push(Stint { vehicle, until: now.hour, mechanic: had_it })
       }
       none => stints.retain(it => it.vehicle != vehicle)
+    }
+  }
+
+  for edit stint in stints {
+    if stint.deleted is none and not after.mechanics.has(stint.mechanic) {
+      stint.deleted = before.mechanics[stint.mechanic]
     }
   }
 }
@@ -179,8 +185,8 @@ fn note_stints(edit stints: List<Stint>, before: Fleet, after: Fleet, now: Now) 
 fn end_of(booking: Booking, work_hours: Int, earlier: [Stint], fleet: Fleet, now: Now) -> Int {
   var end = booking.work.start, left = work_hours
   loop {
-    leave = earlier.first_where(it => end < it.until)?.mechanic.leave
-      else fleet.mechanics[booking.mechanic].leave
+    stint = earlier.first_where(it => end < it.until)
+    leave = stint?.deleted?.leave else fleet.mechanics[stint?.mechanic else booking.mechanic].leave
     day = shop_time.starts_at(end).date
     is_at_work = not leave.any(it => it.first <= day <= it.last)
     if is_at_work { left -= 1 }
@@ -393,6 +399,8 @@ test "however often work changes hands, each of its hours is one in which its me
 
   for _ in 0..8 {
     now = Now(now.at + 20m * rng.below(120), Zone.new_utc())
+
+    // The leave may lie in the past, and a mechanic who was deleted is replaced by a namesake.
     for id in ["ada", "bo"] {
       first = rng.below(9) - 4
       leave = Leave { first: days_after(now, first), last: days_after(now, first + rng.below(3)) }
@@ -405,6 +413,16 @@ test "however often work changes hands, each of its hours is one in which its me
     replan(edit state, was.calendar(now.today), now)
     note_stints(edit stints, was.fleet(), state.fleet(), now)
     expect_rules_accept(was, state, now)
+    expect_no_work_is_done_on_leave(state, stints, now)
+    expect_repairs_have_their_hours(state, stints, now)
+    if rng.below(4) > 0 { continue }
+
+    staffed = copy state
+    has_it = state.outages.get(unit.id)?.in_shop()?.mechanic
+    state.mechanics.remove(if has_it == some("ada") { "bo" } else { "ada" })
+    replan(edit state, staffed.calendar(now.today), now)
+    note_stints(edit stints, staffed.fleet(), state.fleet(), now)
+    expect_rules_accept(staffed, state, now)
     expect_no_work_is_done_on_leave(state, stints, now)
     expect_repairs_have_their_hours(state, stints, now)
   }
