@@ -1,12 +1,5 @@
 # Notes
 
-## Open questions
-- **When work is given to another mechanic, should leave that has already gone by change sides too?**
-  It doesn't. Say that ada does 5 of 24 hours, is on leave for two days, and the work is then given to
-  bo. He has 19 hours to do. Dropping all of her leave, as the ticket can be read to ask, would leave
-  him 3, which counts on work from her while she was away (rule 8) and can hide a late visit (rule 4).
-  Likewise, leave that bo had before he got the work doesn't undo hours that ada did.
-
 ## What must always hold
 1. No planned visit leaves a station without a suitable vehicle, including the time spent moving
    equipment across and back.
@@ -17,8 +10,8 @@
    is never missing from the calendar.
 6. When a breakdown takes a reserve, the chief gets a revised calendar.
 7. A station's crew can report only on the vehicles at its own station, and changes nothing else.
-8. The calendar never counts on work from a mechanic who's on leave, and a visit that leave pushes
-   past its due date is flagged as soon as the leave is entered.
+8. The calendar never counts on work from a mechanic who is or was on leave, whenever that's entered.
+   A visit that leave pushes past its due date is flagged as soon as the leave is entered.
 9. No visit is late when handing planned visits to other free, suitable reserves would put it on time.
 10. A visit is left unbooked only for lack of a bay, a mechanic or a reserve, or while a breakdown
     with no estimate holds what it needs.
@@ -142,8 +135,10 @@
 - The chief can give a visit under way or a started repair to another mechanic, any number of times.
   It keeps its services, its hours and `work_starts`, and the old mechanic is free at once. Planned
   visits and repairs that haven't started make way. It's no reason for a revision by itself.
-- The hours done so far are counted at that moment, by the old mechanic's leave as it then stands.
-  Later edits to that leave change nothing. The hour that's under way is the new mechanic's.
+- Each mechanic's hours on the work count by their leave as it now stands. Leave changes sides only
+  from the hour that the work is given, and the hour that's under way is the new mechanic's.
+- A deleted mechanic's hours stay as last counted, even if another is added under that name. So do the
+  hours that an earlier release saved without saying whose they were.
 - The new mechanic can't have other work under way, or be on leave on today's date, even if the shop
   is closed. Leave on a later day is accepted, and puts off the end.
 - Naming the mechanic who has the work succeeds and changes nothing, even during their leave.

@@ -20,11 +20,40 @@ pub data InShop {
   takeover: Takeover? = none,  // The latest, if it has been given to another mechanic.
 }
 
-// The mechanic has had the work from `hour` on, and others had done `hours_done` of it by then.
-pub data Takeover { hour: ShopHour, hours_done: Int }
+// A mechanic had the work for `span`, and worked those of its hours that aren't in their leave.
+pub data Stint { mechanic: Text, span: Span }
+
+// The mechanic has had the work from `hour` on, and others had it for `stints`. `hours_done` are
+// the hours that can't be counted again: a deleted mechanic's, and those that an earlier release
+// saved.
+pub data Takeover { hour: ShopHour, hours_done: Int, stints: List<Stint> = [] }
 
 // The first mechanic has the work from its start.
 fn Takeover.at_start(work: Span) -> Takeover { Takeover { hour: work.start, hours_done: 0 } }
+
+spec fn Stint.hours_at_work(self, mechanics: Map<Text, Mechanic>) -> Int {
+  mechanic = mechanics.get(@mechanic) else return 0
+  mechanic.hours_at_work(@span.start, @span.end)
+}
+
+// The hours that were done before it, by each mechanic's leave as it now stands.
+pub spec fn hours_before(takeover: Takeover?, mechanics: Map<Text, Mechanic>) -> Int {
+  it = takeover else return 0
+  it.hours_done + it.stints.sum(stint => stint.hours_at_work(mechanics))
+}
+
+fn Takeover.hours_worked(self, mechanics: Map<Text, Mechanic>) -> Int {
+  claim result == hours_before(self, mechanics)
+
+  var worked = @hours_done
+  for at, stint in @stints {
+    invariant worked == @hours_done + @stints[..at].sum(it => it.hours_at_work(mechanics))
+
+    worked += mechanics[stint.mechanic].hours_worked(stint.span)
+  }
+
+  worked
+}
 
 // The first release stretched `work` only when it ran over, and only to the end of that hour. If it
 // may have, the catalog is all that's left to say how long the work was.
@@ -41,14 +70,14 @@ pub fn InShop.recover_work_hours(edit self, catalog: Catalog, now: Now) {
 // The work ends when its mechanic has had the rest of its hours, by the leave as it now stands.
 // Work that has run over is taken to need this hour, or else the first in which the mechanic is
 // back.
-fn expected_end(since: Takeover, work_hours: Int, mechanic: Mechanic, now: Now) -> ShopHour {
-  claim is_done_at(result, since.hour, work_hours - since.hours_done, mechanic, now)
+fn expected_end(from: ShopHour, hours_left: Int, mechanic: Mechanic, now: Now) -> ShopHour {
+  claim is_done_at(result, from, hours_left, mechanic, now)
 
   time_off = mechanic.time_off()
   one_more = time_off.end_of_free_hours(now.hour, 1)
-  if since.hours_done >= work_hours { return one_more }
-  all_done = time_off.end_of_free_hours(since.hour, work_hours - since.hours_done)
-  prove mechanic.hours_at_work(since.hour, all_done) == time_off.free_hours(since.hour, all_done)
+  if hours_left <= 0 { return one_more }
+  all_done = time_off.end_of_free_hours(from, hours_left)
+  prove mechanic.hours_at_work(from, all_done) == time_off.free_hours(from, all_done)
   max(all_done, one_more)
 }
 
@@ -263,11 +292,11 @@ pub fn end_changeovers(edit outages: Map<Text, Outage>, now: Now) {
   outages.retain((_, outage) => outage.cause is not :returning(until) or now.at < until)
 }
 
-// A visit or a repair that's under way ends when its mechanic's leave lets it.
+// A visit or a repair that's under way ends when the leave of those who have had it lets it.
 pub spec fn Outage.follows_leave(self, mechanics: Map<Text, Mechanic>, now: Now) -> Bool {
   if @in_shop() is some(in_shop) and in_shop.work_hours is some(hours) and hours > 0 {
     from = in_shop.takeover?.hour else in_shop.work.start
-    hours_left = hours - (in_shop.takeover?.hours_done else 0)
+    hours_left = hours - hours_before(in_shop.takeover, mechanics)
     mechanics.get(in_shop.mechanic) is some(mechanic)
       and is_done_at(in_shop.work.end, from, hours_left, mechanic, now)
   } else {
@@ -304,7 +333,8 @@ fn Outage.catch_up(edit self, mechanics: Map<Text, Mechanic>, now: Now) {
 
   if edit @cause is :service(in_shop) and in_shop.work_hours is some(hours) {
     since = in_shop.takeover else Takeover.at_start(in_shop.work)
-    end = expected_end(since, hours, mechanics[in_shop.mechanic], now)
+    hours_left = hours - since.hours_worked(mechanics)
+    end = expected_end(since.hour, hours_left, mechanics[in_shop.mechanic], now)
     @free_from += end - in_shop.work.end  // The changeover back follows the work.
     in_shop.work.end = end
   }
@@ -314,7 +344,8 @@ fn Outage.catch_up(edit self, mechanics: Map<Text, Mechanic>, now: Now) {
       and edit breakdown.repair is some(repair)
       and edit repair.stage is :started(slot) {
     since = repair.takeover else Takeover.at_start(slot.work)
-    slot.work.end = expected_end(since, repair.work_hours, mechanics[slot.mechanic], now)
+    hours_left = repair.work_hours - since.hours_worked(mechanics)
+    slot.work.end = expected_end(since.hour, hours_left, mechanics[slot.mechanic], now)
   }
 
   // Once an estimate has passed, nothing says when the stand-in will be free.
@@ -439,16 +470,19 @@ pub fn reassign(edit fleet: Fleet, vehicle: Str, mechanic: Text, now: Now) {
     id == vehicle or fleet.outages.get(id) == (old fleet).outages.get(id)
   }
 
-  // No hour that the old mechanic worked is lost, and none in their leave counts as done.
-  claim if succeeds
-      and (old fleet).outages.get(vehicle)?.in_shop() is some(was)
-      and was.mechanic != mechanic {
-    from = was.takeover?.hour else was.work.start
-    (old fleet).mechanics.get(was.mechanic) is some(predecessor)
-      and fleet.outages.get(vehicle)?.in_shop()?.takeover is some(takeover)
-      and takeover.hour == max(now.hour, from)
-      and takeover.hours_done
-        == (was.takeover?.hours_done else 0) + predecessor.hours_at_work(from, takeover.hour)
+  // Whatever leave is entered later, no hour that the old mechanic worked is lost, and none in
+  // their leave counts as done.
+  claim every mechanics: Map<Text, Mechanic> {
+    if succeeds
+        and (old fleet).outages.get(vehicle)?.in_shop() is some(was)
+        and was.mechanic != mechanic
+        and mechanics.get(was.mechanic) is some(predecessor) {
+      from = was.takeover?.hour else was.work.start
+      fleet.outages.get(vehicle)?.in_shop()?.takeover is some(takeover)
+        and takeover.hour == max(now.hour, from)
+        and hours_before(takeover, mechanics)
+          == hours_before(was.takeover, mechanics) + predecessor.hours_at_work(from, takeover.hour)
+    }
   }
 
   in_shop = fleet.outages.get(vehicle)?.in_shop() else fail Refusal.not_in_shop
@@ -459,11 +493,15 @@ pub fn reassign(edit fleet: Fleet, vehicle: Str, mechanic: Text, now: Now) {
     fail Refusal.mechanic_busy
   }
 
-  // Hours that have gone by were the old mechanic's, and those in leave weren't worked.
-  since = in_shop.takeover else Takeover.at_start(in_shop.work)
-  hour = max(now.hour, since.hour)  // The work doesn't start until the changeover is over.
-  worked = fleet.mechanics[in_shop.mechanic].hours_worked(Span { start: since.hour, end: hour })
-  fleet.outages[vehicle].give_to(mechanic, Takeover { hour, hours_done: since.hours_done + worked })
+  // Hours that have gone by were the old mechanic's. None have until the changeover is over.
+  var takeover = in_shop.takeover else Takeover.at_start(in_shop.work)
+  if now.hour > takeover.hour {
+    span = Span { start: takeover.hour, end: now.hour }
+    takeover.stints.push(Stint { mechanic: in_shop.mechanic, span })
+    takeover.hour = now.hour
+  }
+
+  fleet.outages[vehicle].give_to(mechanic, takeover)
 }
 
 spec fn is_available(fleet: Fleet, id: Text, today: Date) -> Bool {
@@ -484,6 +522,31 @@ fn Outage.give_to(edit self, mechanic: Text, takeover: Takeover) {
     slot.mechanic = mechanic
     repair.takeover = takeover
   }
+}
+
+// Counts a mechanic's hours on this work for the last time, so that they can be deleted.
+pub fn Outage.close_stints(edit self, mechanic: Str, mechanics: Map<Text, Mechanic>) {
+  in_shop = @in_shop() else return
+  @give_to(in_shop.mechanic, (in_shop.takeover else return).without(mechanic, mechanics))
+}
+
+fn Takeover.without(self, mechanic: Str, mechanics: Map<Text, Mechanic>) -> Takeover {
+  claim hours_before(result, mechanics) == hours_before(self, mechanics)
+  claim every stint in result.stints { stint.mechanic != mechanic }
+
+  var closed = Takeover { ..self, stints: [] }
+  for at, stint in @stints {
+    invariant hours_before(closed, mechanics)
+      == @hours_done + @stints[..at].sum(it => it.hours_at_work(mechanics))
+
+    if stint.mechanic == mechanic {
+      closed.hours_done += mechanics[mechanic].hours_worked(stint.span)
+    } else {
+      closed.stints.push(stint)
+    }
+  }
+
+  closed
 }
 
 // Frees the bay and the mechanic, and returns what was being done. A repair's breakdown ends too.

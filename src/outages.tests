@@ -191,10 +191,25 @@ test "the new mechanic has the hours that the old one's leave left undone" {
   fleet.mechanics["ada"] = leave("03-02", "03-12")
   expect give(edit fleet, "bo", "03-04T08:30") == "03-08T10:00"  // She did 6 hours on Monday.
 
-  // Her leave no longer matters, and his does.
-  fleet.mechanics["ada"] = each(Mechanic {}, leave("03-01", "03-12"))
+  // From that hour on, her leave no longer matters, and his does.
+  fleet.mechanics["ada"] = leave("03-02", each("03-03", "03-31"))
   fleet.mechanics["bo"] = leave("03-05", "03-05")
   expect give(edit fleet, "bo", "03-04T09:00") == "03-09T10:00"
+
+  // Before it, hers still does.
+  fleet.mechanics["ada"] = leave("03-01", "03-12")
+  expect give(edit fleet, "bo", "03-04T09:00") == "03-09T16:00"
+  fleet.mechanics["ada"] = Mechanic {}
+  expect give(edit fleet, "bo", "03-04T09:00") == "03-04T10:00"
+}
+
+test "hours that an earlier release counted stay, and later ones follow the leave" {
+  var fleet = with_three_days_of_work(each(false, true))
+  fleet.outages["E1"].give_to("bo", Takeover { hour: monday.hour + 8, hours_done: 6 })
+  expect give(edit fleet, "ada", "03-03T08:00") == "03-04T10:00"
+  fleet.mechanics["ada"] = leave("03-01", "03-01")
+  fleet.mechanics["bo"] = leave("03-02", "03-02")
+  expect give(edit fleet, "ada", "03-03T08:00") == "03-05T10:00"
 }
 
 test "leave that the new mechanic has already had undoes no work" {

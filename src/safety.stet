@@ -73,6 +73,11 @@ pub fn can_support_outages(fleet: Fleet) -> Bool {
       if not vehicle.size.fits_in(bay.max_size) or not fleet.mechanics.has(work.mechanic) {
         return false
       }
+
+      if work.takeover is some(it)
+          and not it.stints.all(stint => fleet.mechanics.has(stint.mechanic)) {
+        return false
+      }
     }
 
     fleet.outages.all((other_id, other) => other_id == id or not share(outage, other))

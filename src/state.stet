@@ -141,6 +141,14 @@ pub fn State.unschedule(edit self, vehicle: Str, service: Str) {
   @logbooks.put(vehicle, book)
 }
 
+// The hours that they did on work that's still under way stay as they now stand.
+pub fn State.remove_mechanic(edit self, id: Str) {
+  var fleet = @fleet()
+  for _, edit outage in fleet.outages { outage.close_stints(id, fleet.mechanics) }
+  @set_outages(fleet.outages)
+  @mechanics.remove(id)
+}
+
 pub fn State.planned(self) -> List<Visit> {
   claim @has_all_planned(result)
 

@@ -419,7 +419,7 @@ test "however often work changes hands, each of its hours is one in which its me
 
     staffed = copy state
     has_it = state.outages.get(unit.id)?.in_shop()?.mechanic
-    state.mechanics.remove(if has_it == some("ada") { "bo" } else { "ada" })
+    state.remove_mechanic(if has_it == some("ada") { "bo" } else { "ada" })
     replan(edit state, staffed.calendar(now.today), now)
     note_stints(edit stints, staffed.fleet(), state.fleet(), now)
     expect_rules_accept(staffed, state, now)

@@ -97,7 +97,8 @@ fn put_mechanic(chief: Staff<Text>, request: Request, id: Name, mechanic: Mechan
 
 fn delete_mechanic(chief: Staff<Text>, request: Request, id: Name) -> Response {
   workshop.write(request, chief, (state, _, _) => {
-    remove_existing(edit state.mechanics, id)
+    if not state.mechanics.has(id) { fail error.not_found() }
+    state.remove_mechanic(id)
     http.empty(204)
   })
 }
