@@ -2066,3 +2066,28 @@ test "the old mechanic's day off puts off a repair that was given away, and the 
     expect chief.get("/revisions/{seen + 1}").json_at("because_of") == `["E2"]`
   })
 }
+
+// R2 is too tall for south, and either reserve suits north.
+fn with_tall_reserve() -> TestClient {
+  chief = open_two_stations()
+  expect chief.put("/stations/south", roomy.replace("400", "300")).status() == 200
+  expect chief.put("/vehicles/R2", reserve_json().replace("300", "350")).status() == 200
+  chief
+}
+
+test "a breakdown leaves the reserve that another station would need" {
+  with_server(() => {
+    chief = with_tall_reserve()
+    expect chief.post("/vehicles/E1/breakdown", gearbox).text_at("stand_in") == "R2"
+    expect chief.post("/vehicles/E2/breakdown", gearbox).text_at("stand_in") == "R1"
+  })
+}
+
+test "so that station's planned visit keeps it" {
+  with_server(() => {
+    chief = with_tall_reserve()
+    last_had(chief, "E2", "oil", "2026-09-13")
+    expect chief.post("/vehicles/E1/breakdown", gearbox).status() == 201
+    expect planned_visits(chief) == ["E2 with R1 03-05T13:00"]
+  })
+}
