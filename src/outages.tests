@@ -1,8 +1,8 @@
 import random
 import zone { Zone }
-import ./fleet { Leave, Mechanic }
+import ./fleet { Leave, Mechanic, Name }
 import ./repairs
-import ./samples { date, engine, now_at, oil_visit, reserve, small_fleet }
+import ./samples { date, engine, now_at, oil_visit, reserve, small_fleet, standard, tall }
 
 const monday = now_at("2027-03-01T08:00")
 
@@ -153,6 +153,54 @@ test "whatever breaks down, no station gets a reserve while another has waited l
 
     waiting_since.retain((id, _) => fleet.outages[id].leaves_station_uncovered())
     expect served.all(since => waiting_since.all((_, other) => since <= other))
+  }
+}
+
+// Only north takes a tall vehicle, and every vehicle is otherwise the same size.
+fn would_suit(spare: Vehicle, posted: Vehicle) -> Bool {
+  spare.posting is none
+    and posted.posting is some(posting)
+    and (posting.station == "north" or spare.size == standard)
+    and posted.duties.all(duty => spare.duties.has(duty))
+}
+
+test "whatever breaks down, a station is lent the idle reserve that suits the fewest" (seed: u32) {
+  var rng = random.new(seed), fleet = small_fleet()
+  kinds: List<List<Name>> = [["pump"], ["ladder"], ["pump", "ladder"], ["pump", "foam"]]
+  for i in 1..=5 {
+    station: Name = if rng.below(2) == 0 { "north" } else { "south" }
+    size = if rng.below(2) == 0 { tall } else { standard }
+    fleet.vehicles["E{i}"] = Vehicle { ..engine(station), duties: kinds[rng.below(3)] }
+    fleet.vehicles["R{i}"] = Vehicle { size, duties: kinds[rng.below(4)] }
+  }
+
+  for step in 1..=40 {
+    now = Now(monday.at + 50m * step, Zone.new_utc())
+    vehicle = fleet.vehicles.keys()[rng.below(10)]
+    was = copy fleet
+    if fleet.outages.get(vehicle)?.breakdown() is none {
+      break_down(edit fleet, vehicle, Breakdown { problem: "x", expected_back: none }, now)
+    } else {
+      repair(edit fleet, vehicle, now)
+    }
+
+    for id, outage in fleet.outages {
+      lent = outage.stand_in else continue
+
+      // A stand-in is never swapped, unless it's the one that broke down.
+      if was.outages.get(id)?.stand_in is some(earlier) and earlier != vehicle {
+        expect lent == earlier
+        continue
+      }
+
+      offers = fleet.vehicles.filter_map((other, spare) => {
+        is_offered = other == lent or fleet.is_idle(other)
+        if not is_offered or not would_suit(spare, fleet.vehicles[id]) { return none }
+        (fleet.vehicles.count((_, it) => would_suit(spare, it)), spare.duties.size, other)
+      })
+
+      expect offers.min()?.2 == some(lent)
+    }
   }
 }
 
