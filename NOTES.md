@@ -68,7 +68,7 @@
 - One mechanic is booked for a whole visit, and any mechanic can do any service. A visit has its bay
   and its mechanic from the start of the first changeover, though that may fall in the mechanic's
   leave. So a changeover doesn't begin while its bay or its mechanic is busy.
-- The smallest bay and the reserve with the fewest duties are preferred. Duties match by exact name.
+- A visit prefers the smallest bay and the reserve with the fewest duties. Duties match by exact name.
 - Reserves are serviced too, with no stand-in and no changeover.
 - The calendar is planned again at every change, every 15 minutes, and when the server starts.
 
@@ -95,6 +95,8 @@
 - A breakdown with no estimate, or one that has passed, holds its reserve until further notice.
 - Uncovered stations get the next suitable reserve before any planned visit, the longest wait first.
   The same goes for a station whose stand-in breaks down, and its wait begins then.
+- A station is lent the suitable idle reserve that suits the fewest posted vehicles, in service or not.
+  A tie goes to the one with the fewest duties, and then by name.
 - The calendar holds one reserve for an uncovered station, the first that's due back. If another comes
   free in the same hour, or overnight, the station may get that one. A visit that had it then gets the
   first if that suits, and otherwise moves.

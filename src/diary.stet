@@ -48,10 +48,14 @@ pub fn Diary.new(fleet: Fleet) -> Diary {
     if outage.repair()?.booked() is some(slot) { diary.book_slot(slot) }
   }
 
+  waiting = outages.uncovered(fleet)
+  if waiting.is_empty() { return diary }
+
   // A station that's waiting for a stand-in will take the first suitable one to come free.
+  reserves = fleet.in_lending_order(fleet.reserves())
   var in_case = List<(Text, Span)>()
-  for vehicle in outages.uncovered(fleet) {
-    ids = fleet.stand_ins_for(fleet.vehicles[vehicle])
+  for vehicle in waiting {
+    ids = reserves.filter(id => fleet.can_stand_in(fleet.vehicles[id], fleet.vehicles[vehicle]))
     offer =
       best_offer(ids, id => wait_for(diary.vehicles[id], Span { start: 0, end: 1 })) else continue
     outage = fleet.outages[vehicle]

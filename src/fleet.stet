@@ -137,8 +137,8 @@ pub fn Fleet.can_stand_in(self, candidate: Vehicle, vehicle: Vehicle) -> Bool {
     and vehicle.duties.all(duty => candidate.duties.has(duty))
 }
 
-// The reserves that could stand in for a vehicle. The least capable come first, so that a rare one
-// stays free for the vehicle that needs it.
+// The reserves that could stand in for a planned visit. The least capable come first, so that a
+// rare one stays free for the vehicle that needs it.
 pub fn Fleet.stand_ins_for(self, vehicle: Vehicle) -> List<Text> {
   var found = List<(Int, Text)>()
   for id, candidate in @vehicles {
@@ -146,6 +146,21 @@ pub fn Fleet.stand_ins_for(self, vehicle: Vehicle) -> List<Text> {
   }
 
   found.sorted().map(((_, id)) => id)
+}
+
+pub fn Fleet.reserves(self) -> List<Text> {
+  @vehicles.keys().filter(id => @vehicles[id].is_reserve())
+}
+
+// The order in which an uncovered station is offered these reserves, if they suit it. Nobody knows
+// what will break next, so those that suit the fewest posted vehicles come first.
+pub fn Fleet.in_lending_order(self, reserves: [Text]) -> List<Text> {
+  ranked = reserves.map(id => {
+    reserve = @vehicles[id]
+    (@vehicles.count((_, vehicle) => @can_stand_in(reserve, vehicle)), reserve.duties.size, id)
+  })
+
+  ranked.sorted().map(((_, _, id)) => id)
 }
 
 // The bays that a vehicle fits in, smallest first.

@@ -368,9 +368,14 @@ fn lend_reserves(edit fleet: Fleet) {
     }
   }
 
-  for vehicle in uncovered(fleet) {
-    stand_ins = fleet.stand_ins_for(fleet.vehicles[vehicle])
-    fleet.outages[vehicle].stand_in = stand_ins.first_where(id => fleet.is_idle(id))
+  waiting = uncovered(fleet)
+  if waiting.is_empty() { return }
+
+  var idle = fleet.in_lending_order(fleet.reserves().filter(id => fleet.is_idle(id)))
+  for vehicle in waiting {
+    at = idle.find_where(id => fleet.can_stand_in(fleet.vehicles[id], fleet.vehicles[vehicle]))
+      else continue
+    fleet.outages[vehicle].stand_in = idle.remove(at)
   }
 }
 

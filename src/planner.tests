@@ -234,6 +234,18 @@ test "a stranded station takes one reserve, and the search knows that the other 
   expect needlessly_late(fleet, [wanted], now)?.booking?.stand_in == "R1"
 }
 
+test "of two reserves that are due back together, a visit gets the one that won't be lent" {
+  var fleet = small_fleet()
+  fleet.vehicles["R2"] = Vehicle { ..samples.reserve(), size: tall }
+  for (vehicle, days) in [("R1", 0), ("R2", 0), ("E1", 20)] {
+    breakdown = outages.Breakdown { problem: "no start", expected_back: days_from_now(days) }
+    outages.break_down(edit fleet, vehicle, breakdown, now)
+  }
+
+  planned = plan(fleet, [oil_visit("E2", "2027-03-05")], [], now)
+  expect stand_ins(planned) == ["E2 R1"] and not planned[0].is_late(now.today)
+}
+
 fn stand_ins(planned: [Visit]) -> List<Text> {
   planned.filter_map(visit => "{visit.vehicle} {try visit.booking?.stand_in}").sorted()
 }
