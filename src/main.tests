@@ -2091,3 +2091,44 @@ test "so that station's planned visit keeps it" {
     expect planned_visits(chief) == ["E2 with R1 03-05T13:00"]
   })
 }
+
+test "overdue engines move up when leave is taken off, and a restart moves none" {
+  with_server(() => {
+    chief = open_two_stations()
+    set_leave(chief, "ada", "03-01", "03-05")
+    for id in ["E3", "E4"] {
+      expect chief.put("/vehicles/{id}", engine_json("north")).status() == 200
+    }
+
+    for id in ["E1", "E2", "E3"] { last_had(chief, id, "oil", "2026-08-28") }
+    expect chief.put("/services/overhaul", `{"every_days":365,"work_hours":80}`).status() == 200
+    last_had(chief, "E4", "overhaul", "2026-02-23")
+    expect work_ends(chief, "planned.3") == "03-24T13:00 late"
+
+    clear_leave(chief, "ada")
+    expect [0, 1, 2, 3].map(i => work_ends(chief, "planned.{i}"))
+      == ["03-01T14:00 late", "03-02T13:00 late", "03-03T12:00 late", "03-17T16:00 late"]
+    moved_up = chief.get("/calendar").body
+    restart()
+    expect chief.get("/calendar").body == moved_up
+  })
+}
+
+test "and when a reserve comes back early" {
+  with_server(() => {
+    chief = open_two_stations()
+    for id in ["E3", "E4"] {
+      expect chief.put("/vehicles/{id}", engine_json("north")).status() == 200
+    }
+
+    report = `{"problem":"gearbox","expected_back":"2027-03-05"}`
+    expect chief.post("/vehicles/R1/breakdown", report).status() == 201
+    for id in ["E1", "E2", "E3"] { last_had(chief, id, "oil", "2026-08-28") }
+    expect chief.put("/services/overhaul", `{"every_days":365,"work_hours":80}`).status() == 200
+    last_had(chief, "E4", "overhaul", "2026-02-23")
+
+    expect chief.delete("/vehicles/R1/breakdown").status() == 204
+    expect work_ends(chief, "planned.0") == "03-01T14:00 late"
+    expect work_ends(chief, "planned.3") == "03-17T16:00 late"
+  })
+}
