@@ -1,6 +1,6 @@
-// A slow search for a visit that needn't be late. It shares no code with the planner: it tries
-// every hour, bay, mechanic and reserve, and asks the proved check whether the calendar would be
-// safe.
+// Slow searches for a visit that needn't be late, or needn't wait. They share no code with the
+// planner: they try every hour, bay, mechanic and reserve, and ask the proved check whether the
+// calendar would be safe.
 import ./fleet { Fleet }
 import ./outages
 import ./safety
@@ -116,6 +116,54 @@ pub fn needlessly_late(fleet: Fleet, planned: [Visit], now: Now) -> Visit? {
           }
         }
       }
+    }
+  }
+
+  none
+}
+
+// The visit as it could be booked to leave its station at that hour, with no other visit changed.
+fn booked_at(
+  hour: ShopHour,
+  visit: Visit,
+  fleet: Fleet,
+  others: [Visit],
+  until: Map<Text, ShopHour>,
+) -> Visit? {
+  vehicle = fleet.vehicles[visit.vehicle]
+  start = hour + vehicle.changeover_hours()
+  work = Span { start, end: start + visit.work_hours }
+  away = work.widened(vehicle.changeover_hours())
+
+  // This only saves asking the check about what's plainly taken.
+  in_shop = others.filter_map(it => it.booking).filter(it => it.work.overlaps(work))
+  reserves = fleet.vehicles.keys().filter(id => {
+    fleet.vehicles[id].is_reserve() and not in_shop.any(it => it.stand_in == some(id))
+  })
+
+  stand_ins: List<Text?> = if vehicle.is_reserve() { [none] } else { reserves.map(id => some(id)) }
+  for bay in fleet.bays.keys().filter(id => not in_shop.any(it => it.bay == id)) {
+    for mechanic in fleet.mechanics.keys().filter(id => not in_shop.any(it => it.mechanic == id)) {
+      for stand_in in stand_ins {
+        moved = Visit { ..visit, booking: Booking { bay, mechanic, stand_in, work, away } }
+        if not needs_lent_reserve(moved, until) and safety.is_safe(fleet, [moved][..] + others) {
+          return moved
+        }
+      }
+    }
+  }
+
+  none
+}
+
+// A late visit, as it could be booked sooner with no other visit changed.
+pub fn needlessly_waiting(fleet: Fleet, planned: [Visit], now: Now) -> Visit? {
+  until = lent_until(fleet, now)
+  for visit in planned.filter(it => it.is_late(now.today)) {
+    booking = visit.booking else continue
+    others = planned.filter(it => it != visit)
+    for hour in now.hour..booking.away.start {
+      if booked_at(hour, visit, fleet, others, until) is some(moved) { return moved }
     }
   }
 

@@ -4,7 +4,7 @@ import zone { Zone }
 import ./samples { now_at, oil_visit, small_fleet, standard, tall }
 import ./backlog
 import ./fleet { Bay, Leave, Mechanic, Posting, Vehicle }
-import ./lateness { jumps_the_queue, needlessly_late }
+import ./lateness { jumps_the_queue, needlessly_late, needlessly_waiting }
 import ./outages
 import ./repairs
 
@@ -211,6 +211,30 @@ test "nor is one late for more reserves than the stranded stations will take" (s
     expect backlog.books_all_it_can(fleet, planned)
     expect not jumps_the_queue(fleet, planned, now)
     expect needlessly_late(fleet, planned, now) is none
+  }
+}
+
+test "whatever is freed, no late visit waits while there's an earlier time for it" (seed: u32) {
+  set_time_limit(120s)
+  var rng = random.new(seed), planned = List<Visit>()
+  var fleet = drawn_fleet(edit rng)
+  var wanted = drawn_visits(edit rng, fleet)
+  for round in 0..4 {
+    // Everyone has leave at first. Then some of it goes, or a visit does.
+    for _, edit mechanic in fleet.mechanics {
+      if round == 0 {
+        mechanic.leave = [Leave { first: now.today, last: days_from_now(9) }]
+      }
+
+      if round > 0 and rng.below(3) == 0 { mechanic.leave = [] }
+    }
+
+    _ = wanted.pop()
+    planned = plan(fleet, wanted, planned, now)
+    expect planned.size == wanted.size and safety.is_safe(fleet, planned)
+    expect needlessly_waiting(fleet, planned, now) is none
+    expect needlessly_late(fleet, planned, now) is none
+    expect_it_stands(fleet, wanted, planned)
   }
 }
 

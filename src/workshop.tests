@@ -3,7 +3,7 @@ import random
 import time
 import server/saved_state
 import ./fleet { Leave, Mechanic, Name, Vehicle }
-import ./lateness { jumps_the_queue, needlessly_late }
+import ./lateness { jumps_the_queue, needlessly_late, needlessly_waiting }
 import ./logbook { Logbook, Reading }
 import ./outages { Breakdown }
 import ./repairs { Order }
@@ -255,6 +255,7 @@ test "whatever happens, the calendar is safe and complete" (stagger: Days, steps
     expect_repairs_have_their_hours(state, stints, now)
     expect not jumps_the_queue(state.fleet(), state.planned(), now)
     expect needlessly_late(state.fleet(), state.planned(), now) is none
+    expect needlessly_waiting(state.fleet(), state.planned(), now) is none
   }
 }
 
