@@ -30,6 +30,7 @@
 17. Giving work to another mechanic resets no service and adds nothing to the history. The vehicle
     keeps its bay and its stand-in.
 18. No mechanic has two pieces of work under way at once.
+19. No late visit waits while there's an earlier time for it with no other visit moving.
 
 ## Other rules
 **Due dates**
@@ -60,7 +61,8 @@
   earlier, and only then late.
 - A booking stays put unless it's no longer possible, would be late or over 30 days early, or moving
   it for more urgent work makes the calendar less late. One that isn't started in its hour moves on.
-  A late one may stay too, if booking it afresh wouldn't make the calendar less late.
+- Late visits are booked afresh if that makes the calendar less late. Otherwise each moves up as far as
+  it can, in the order of their times. No reserve is handed over for one that would still be late.
 - If a late visit needs a reserve, as its stand-in or to service it, the planned visits that have that
   reserve are handed to others, provided that each has a suitable one that's free for its whole
   booking, changeovers included. This comes before staying put, and before the fewest duties. A

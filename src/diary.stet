@@ -91,6 +91,13 @@ pub fn Diary.book(edit self, vehicle: Str, booking: Booking) {
   if booking.stand_in is some(id) { @vehicles[id].block(booking.away) }
 }
 
+pub fn Diary.cancel(edit self, vehicle: Str, booking: Booking) {
+  @vehicles[vehicle].unblock(booking.away)
+  @bays[booking.bay].unblock(booking.held())
+  @mechanics[booking.mechanic].visits.unblock(booking.held())
+  if booking.stand_in is some(id) { @vehicles[id].unblock(booking.away) }
+}
+
 pub fn Diary.book_slot(edit self, slot: Slot) {
   @bays[slot.bay].block(slot.work)
   @mechanics[slot.mechanic].visits.block(slot.work)

@@ -188,15 +188,56 @@ fn rebook_late(diary: Diary, requests: [Request], edit booked: List<Visit>, now:
 
 // Leaves no visit late that handovers would put on time. Each that's put on time can open the way
 // for another, so it goes on until none is.
+fn put_on_time(diary: Diary, requests: [Request], edit booked: List<Visit>, now: Now) {
+  proved require answers(booked, requests)
+  claim answers(booked, requests)
+
+  while total_hours_late(booked) > 0 {
+    if not rebook_late(diary, requests, edit booked, now) { break }
+  }
+}
+
 fn book_all(diary: Diary, requests: [Request], now: Now) -> List<Visit> {
   claim answers(result, requests)
 
   var booked = book_in_order(diary, requests, now)
-  while total_hours_late(booked) > 0 {
-    if not rebook_late(diary, requests, edit booked, now) { break }
+  put_on_time(diary, requests, edit booked, now)
+  booked
+}
+
+// Moves up each late visit that has an earlier time with no other moving. It goes in order of time,
+// so that a queue closes up behind its first visit. Returns whether any has moved.
+fn move_up_late(
+  take diary: Diary,
+  requests: [Request],
+  edit booked: List<Visit>,
+  now: Now,
+) -> Bool {
+  proved require answers(booked, requests)
+  claim answers(booked, requests)
+
+  var queue = List<(Int, Booking)>(), has_moved = false
+  for i, visit in booked {
+    booking = visit.booking else continue
+    diary.book(visit.vehicle, booking)
+    if hours_late(visit, booking) > 0 { queue.push((i, booking)) }
   }
 
-  booked
+  queue.sort_by(((_, booking)) => booking.away.start)
+  for (i, booking) in queue {
+    Request { visit, choices, .. } = requests[i]
+    diary.cancel(visit.vehicle, booking)
+    found = find_booking(diary, visit, choices, now) catch _ { panic("its own time is free") }
+    if found.work.end < booking.work.end {
+      diary.book(visit.vehicle, found)
+      booked[i].booking = found
+      has_moved = true
+    } else {
+      diary.book(visit.vehicle, booking)
+    }
+  }
+
+  has_moved
 }
 
 fn total_hours_late(visits: [Visit]) -> Int {
@@ -227,13 +268,27 @@ pub fn plan(fleet: Fleet, wanted: [Visit], earlier: [Visit], now: Now) -> List<V
   var best = book_all(diary, requests, now)
   if total_hours_late(best) == 0 { return best }
 
-  requests.sort_by(it => it.visit.first_job().due)
-  prove asks_for(requests, wanted)
-  urgent_first = book_all(diary, requests, now)
-  if total_hours_late(urgent_first) < total_hours_late(best) { best = urgent_first }
+  by_due = requests.sorted_by(it => it.visit.first_job().due)
+  prove asks_for(by_due, wanted)
+  urgent_first = book_all(diary, by_due, now)
+  if total_hours_late(urgent_first) < total_hours_late(best) {
+    requests = by_due
+    best = urgent_first
+  }
 
-  // Booking the late visits afresh can turn out no better than leaving them where they are.
+  // Booking the late visits afresh can turn out no better than leaving them in their order.
   standing.sort_by(it => (it.kept is none, it.visit.first_job().due))
-  if total_hours_late(best) < total_hours_late(book_in_order(diary, standing, now)) { return best }
-  book_all(diary, standing, now)
+  unmoved = book_in_order(diary, standing, now)
+  if total_hours_late(unmoved) <= total_hours_late(best) {
+    requests = standing
+    best = unmoved
+    put_on_time(diary, requests, edit best, now)
+  }
+
+  // Each move frees a time, which another late visit may then have.
+  while move_up_late(diary, requests, edit best, now) {
+    put_on_time(diary, requests, edit best, now)
+  }
+
+  best
 }

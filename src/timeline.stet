@@ -86,3 +86,20 @@ pub fn Timeline.block(edit self, span: Span) {
   @busy.remove_range(first, after)
   @busy.insert(first, merged)
 }
+
+// Takes back a span that was blocked, and that nothing else overlapped.
+pub fn Timeline.unblock(edit self, span: Span) {
+  claim every hour: ShopHour {
+    @is_busy(hour) == ((old self).is_busy(hour) and not span.has(hour))
+  }
+
+  at = @busy.partition_point(it => it.end < span.end)
+  merged = @busy[at]
+  if not (merged.start <= span.start < span.end) { panic("that span was blocked") }
+
+  _ = @busy.remove(at)
+  if span.end < merged.end { @busy.insert(at, Span { start: span.end, end: merged.end }) }
+  if merged.start < span.start {
+    @busy.insert(at, Span { start: merged.start, end: span.start })
+  }
+}
