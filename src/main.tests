@@ -2132,3 +2132,48 @@ test "and when a reserve comes back early" {
     expect work_ends(chief, "planned.3") == "03-17T16:00 late"
   })
 }
+
+// E1 has had its monthly check today, so the next is due on 03-31.
+fn with_check_done() -> TestClient {
+  chief = open_two_stations()
+  expect chief.put("/services/check", `{"every_days":30,"work_hours":2}`).status() == 200
+  last_had(chief, "E1", "check", "2027-03-01")
+  chief
+}
+
+fn work_starts(chief: TestClient, visit: Str) -> Text {
+  chief.get("/calendar").text_at("{visit}.booking.work_starts")[5..16]
+}
+
+test "a check goes just before leave around its due date, and the next one goes after it" {
+  with_server(() => {
+    chief = with_check_done()
+    (leave_ends, next_starts, next_ends) =
+      each(("04-02", "04-05T08:00", "04-05T10:00"), ("04-30", "05-03T08:00", "05-03T10:00 late"))
+
+    set_leave(chief, "ada", "03-15", leave_ends)
+    expect work_starts(chief, "planned.0") == "03-12T10:00"
+
+    wait_until("03-12T08:00")
+    expect chief.post("/vehicles/E1/start", "").status() == 200
+    expect chief.post("/vehicles/E1/complete", meters).status() == 200
+    expect chief.get("/calendar").text_at("planned.0.due") == "2027-04-11"
+    expect work_starts(chief, "planned.0") == next_starts
+    expect work_ends(chief, "planned.0") == next_ends
+
+    wait(2h + 1m)
+    expect work_starts(chief, "planned.0") == next_starts
+    expect chief.post("/vehicles/E1/start", "").status() == 200
+  })
+}
+
+test "a check that gets a later last date doesn't keep its old booking" {
+  with_server(() => {
+    chief = with_check_done()
+    expect work_starts(chief, "planned.0") == "03-24T10:00"
+    wait_until("03-23T09:00")
+    last_had(chief, "E1", "check", "2027-03-23")
+    expect chief.get("/calendar").text_at("planned.0.due") == "2027-04-22"
+    expect work_starts(chief, "planned.0") == "04-15T10:00"
+  })
+}
