@@ -10,7 +10,7 @@ import ./visits { Booking, Visit }
 // The hour until which each reserve will be at a station, and each engine away from it. To see
 // which one each stranded station will get, this ends the outages in turn, as they're expected to,
 // and lends reserves for real.
-fn lent_until(take fleet: Fleet, now: Now) -> Map<Text, ShopHour> {
+pub fn lent_until(take fleet: Fleet, now: Now) -> Map<Text, ShopHour> {
   var until = Map<Text, ShopHour>()
   var repair_ends = Map<Text, ShopHour>(), hour = now.hour
   for id, edit outage in fleet.outages {
@@ -123,7 +123,7 @@ pub fn needlessly_late(fleet: Fleet, planned: [Visit], now: Now) -> Visit? {
 }
 
 // The visit as it could be booked to leave its station at that hour, with no other visit changed.
-fn booked_at(
+pub fn booked_at(
   hour: ShopHour,
   visit: Visit,
   fleet: Fleet,

@@ -4,9 +4,10 @@ import zone { Zone }
 import ./samples { now_at, oil_visit, small_fleet, standard, tall }
 import ./backlog
 import ./fleet { Bay, Leave, Mechanic, Posting, Vehicle }
-import ./lateness { jumps_the_queue, needlessly_late, needlessly_waiting }
+import ./lateness { booked_at, jumps_the_queue, lent_until, needlessly_late, needlessly_waiting }
 import ./outages
 import ./repairs
+import ./wear { Job }
 
 const now = now_at("2027-03-01T08:00")
 
@@ -476,6 +477,82 @@ test "however jobs are regrouped, none is booked afresh while its booking would 
         or not heirs.any(visit => would_still_do(booking, visit))
     }
   }
+}
+
+// A service with a short cycle, which was last done within the past few days.
+fn recent_visit(edit rng: Rng, vehicle: Str) -> Visit {
+  job = Job {
+    ..samples.job("oil", "{days_from_now(1 + rng.below(40))}"),
+    last_done: days_from_now(-rng.below(3)),
+  }
+
+  Visit { vehicle, jobs: [job], perform: ["oil"], work_hours: 1 + rng.below(12) }
+}
+
+fn with_long_leave(edit rng: Rng) -> Fleet {
+  var fleet = drawn_fleet(edit rng)
+  away = rng.below(20)
+  for _, edit mechanic in fleet.mechanics {
+    first = away + rng.below(3)
+    mechanic.leave.push(Leave { first: days_from_now(first), last: days_from_now(first + 20) })
+  }
+
+  fleet
+}
+
+// If a visit leaves before the day that would have it done a week early, or a quarter of its cycle,
+// no later day has room for it to be on time.
+fn expect_latest_day(fleet: Fleet, visit: Visit, others: [Visit]) {
+  booking = visit.booking else return
+  Job { due, last_done, .. } = visit.first_job()
+  aim = due.plus_days(-min(7, time.days_between(last_done, due) / 4)) else panic("that's a date")
+  next_morning = shop_time.hours_on(shop_time.starts_at(booking.away.start).date).end
+  length = booking.work.end - booking.away.start
+  if next_morning + length > shop_time.hours_on(aim).end { return }
+
+  until = lent_until(fleet, now)
+  for hour in next_morning..shop_time.hours_on(due).end - length + 1 {
+    expect booked_at(hour, visit, fleet, others, until) is none
+  }
+}
+
+test "a visit that goes early takes the latest day, and never the one it was last done" (
+  seed: u32,
+) {
+  set_time_limit(120s)
+  var rng = random.new(seed), wanted = List<Visit>(), planned = List<Visit>()
+  fleet = with_long_leave(edit rng)
+  for id in ["E1", "R1", "E2", "R2", "E3"] {
+    wanted.push(recent_visit(edit rng, id))
+    earlier = copy planned
+    planned = plan(fleet, wanted, earlier, now)
+    expect safety.is_safe(fleet, planned)
+    expect needlessly_late(fleet, planned, now) is none
+    expect needlessly_waiting(fleet, planned, now) is none
+
+    // If others moved, they may have left room since.
+    others = planned.filter(it => it.vehicle != id)
+    if not others.all(it => earlier.has(it)) { continue }
+    for visit in planned.filter(it => it.vehicle == id) { expect_latest_day(fleet, visit, others) }
+  }
+}
+
+test "a service that's done again is planned as if it had never had a booking" (seed: u32) {
+  var rng = random.new(seed)
+  fleet = drawn_fleet(edit rng)
+  var visit = recent_visit(edit rng, "E1")
+  visit.jobs[0].last_done = days_from_now(-3 - rng.below(20))
+
+  // One that it includes may come along, and stay as it was.
+  if rng.below(2) == 0 {
+    visit.jobs = visit.jobs + [samples.job("brakes", "2027-08-01")]
+  }
+
+  earlier = plan(fleet, [visit], [], now)
+
+  renewed = recent_visit(edit rng, "E1").jobs[0]
+  visit.jobs[0] = renewed
+  expect plan(fleet, [visit], earlier, now) == plan(fleet, [visit], [], now)
 }
 
 // A calendar is replaced only by one that's less late.

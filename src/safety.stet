@@ -19,6 +19,7 @@ pub fn is_suitable(fleet: Fleet, visit: Visit, booking: Booking) -> Bool {
   has_stand_in
     and vehicle.size.fits_in(bay.max_size)
     and not mechanic.is_on_leave(booking.work)
+    and shop_time.starts_at(booking.away.start).date > visit.first_job().last_done
     and booking.work.end - booking.work.start == visit.work_hours
     and booking.away == booking.work.widened(vehicle.changeover_hours())
 }
@@ -165,6 +166,10 @@ pub fn is_safe(fleet: Fleet, visits: [Visit]) -> Bool {
   }
 
   claim if result {
+    every visit in visits { repeats_nothing_at_once(visit) }
+  }
+
+  claim if result {
     every id, outage in fleet.outages { is_covered_now(fleet, id, outage) }
   }
 
@@ -280,6 +285,12 @@ spec fn has_its_hours(fleet: Fleet, visit: Visit) -> Bool {
   booking.work.end - booking.work.start == visit.work_hours
     and fleet.mechanics.get(booking.mechanic) is some(mechanic)
     and every hour in booking.work.start..booking.work.end { mechanic.is_at_work(hour) }
+}
+
+// No hour of it is on the day that its first job was last done, or before.
+spec fn repeats_nothing_at_once(visit: Visit) -> Bool {
+  booking = visit.booking else return true
+  shop_time.day_of(booking.away.start) > time.epoch_day(visit.jobs[0].last_done)
 }
 
 spec fn books_nothing_twice(visits: [Visit]) -> Bool {
