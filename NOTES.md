@@ -12,7 +12,8 @@
 7. A station's crew can report only on the vehicles at its own station, and changes nothing else.
 8. The calendar never counts on work from a mechanic who is or was on leave, whenever that's entered.
    A visit that leave pushes past its due date is flagged as soon as the leave is entered.
-9. No visit is late when handing planned visits to other free, suitable reserves would put it on time.
+9. No visit is late when handing planned visits to other free, suitable reserves would put it on time,
+   within the limit of rule 20.
 10. A visit is left unbooked only for lack of a bay, a mechanic or a reserve, or while a breakdown
     with no estimate holds what it needs.
 11. If the visits and repairs before it end on time, a visit can be started in the hour that's shown.
@@ -30,7 +31,9 @@
 17. Giving work to another mechanic resets no service and adds nothing to the history. The vehicle
     keeps its bay and its stand-in.
 18. No mechanic has two pieces of work under way at once.
-19. No late visit waits while there's an earlier time for it with no other visit moving.
+19. No late visit waits while there's an earlier time for it with no other visit moving, within the
+    limit of rule 20.
+20. No visit is booked for the day on which its first job was last done, even if it's then late.
 
 ## Other rules
 **Due dates**
@@ -57,8 +60,12 @@
 - Each service's next occurrence is planned once it's due within 90 days.
 - A job joins an earlier visit if that brings it forward by at most 30 days and a quarter of its cycle.
   It does so even if that makes the visit late, which is then flagged.
-- A visit aims to end a week before it's due, or less for a short cycle. If there's no room it goes
-  earlier, and only then late.
+- A visit aims to end a week before it's due, or less for a short cycle. If there's no room from then
+  until it's due, it goes earlier, and only then late. Going earlier, it leaves its station on the
+  latest day with room, in that day's first free hour.
+- Rule 20 covers the changeover too, and a job that a reading makes due again on the day it was done.
+- When a service gets a later last date, its next occurrence doesn't inherit the old booking. The
+  visit's other jobs keep that booking, unless they're now folded into the next occurrence's visit.
 - A booking stays put unless it's no longer possible, would be late or over 30 days early, or moving
   it for more urgent work makes the calendar less late. One that isn't started in its hour moves on.
 - Late visits are booked afresh if that makes the calendar less late. Otherwise each moves up as far as

@@ -9,9 +9,6 @@ import ./visits { Booking, Visit, days_early_allowed, max_days_early }
 // A visit aims to be done this many days before it's due, so that it can slip without being late.
 const margin_days = 7
 
-// If there's no room at that time, it looks this many shop days earlier, and then from now on.
-const look_back_days = [0, 5, 20]
-
 // The end of the shop's hours, `days` before the visit is due.
 fn days_before_due(visit: Visit, days: Int) -> ShopHour {
   day = visit.first_job().due.plus_days(-days) else panic("a due date is after the year 1")
@@ -22,28 +19,49 @@ fn hours_late(visit: Visit, booking: Booking) -> Int {
   max(booking.work.end - days_before_due(visit, 0), 0)
 }
 
-// The hours from which to look for a time shortly before the due date, best first.
-fn preferred_starts(visit: Visit, choices: Choices, now: Now) -> List<ShopHour> {
-  aim = days_before_due(visit, min(margin_days, days_early_allowed(visit.first_job())))
-  morning = (aim - visit.work_hours - choices.changeover_hours).floor_div(hours_a_day) * hours_a_day
-  look_back_days.map(days => morning - days * hours_a_day).filter(from => from > now.hour)
+// No visit is booked for the day on which its first job was last done, even if it's then late.
+fn earliest_start(visit: Visit, now: Now) -> ShopHour {
+  max(now.hour, shop_time.hours_on(visit.first_job().last_done).end)
 }
 
-// A time shortly before the due date if there's one, or else the first that's free.
+// The vehicle leaves its station at `from` or later, and its work ends by `deadline`.
+data Window { from: ShopHour, deadline: ShopHour }
+
+// Where to look for a time that isn't late, best first. That's from the morning that the visit aims
+// for until it's due, and then on each earlier day, back to the hour `soonest`.
+fn windows(visit: Visit, choices: Choices, soonest: ShopHour) -> List<Window> {
+  length = choices.changeover_hours + visit.work_hours
+  aim = days_before_due(visit, min(margin_days, days_early_allowed(visit.first_job())))
+  var morning = (aim - length).floor_div(hours_a_day) * hours_a_day
+  var found: List<Window> = [
+    Window { from: max(morning, soonest), deadline: days_before_due(visit, 0) },
+  ]
+  while morning > soonest {
+    last_start = morning - 1
+    morning -= hours_a_day
+    found.push(Window { from: max(morning, soonest), deadline: last_start + length })
+  }
+
+  found
+}
+
+// The best time that isn't late if there's one, or else the first that's free.
 fn find_booking(diary: Diary, visit: Visit, choices: Choices, now: Now) -> Booking {
-  deadline = days_before_due(visit, 0)
-  for from in preferred_starts(visit, choices, now) {
+  first = diary.first_booking(visit, choices, earliest_start(visit, now))
+  if hours_late(visit, first) > 0 { return first }
+
+  for Window { from, deadline } in windows(visit, choices, first.away.start) {
     if diary.first_booking_by(deadline, visit, choices, from) is some(booking) { return booking }
   }
 
-  diary.first_booking(visit, choices, now.hour)
+  panic("the last window has the first time")
 }
 
 // The least late of the bookings that the visit's jobs had on the last calendar, among those that
 // are still possible and not too early.
 fn earlier_booking(fleet: Fleet, visit: Visit, earlier: [Visit], now: Now) -> Booking? {
   possible = earlier.filter_map(other => {
-    if not other.shares_a_job_with(visit) { return none }
+    if not visit.inherits_from(other) { return none }
     booking = try other.booking
     would_do = booking.away.start >= now.hour
       and booking.work.end >= days_before_due(visit, max_days_early)
@@ -125,14 +143,13 @@ fn book_in_order(take diary: Diary, requests: [Request], now: Now) -> List<Visit
 
 // A booking that isn't late. If it takes handovers to free a reserve for one, this makes them.
 fn make_room(edit draft: Draft, visit: Visit, choices: Choices, now: Now) -> Booking? {
-  deadline = days_before_due(visit, 0)
-
   // In a shop that's overloaded, this one search rules out most visits.
-  if draft.hopeful.first_booking_by(deadline, visit, choices, now.hour) is none { return none }
+  due = days_before_due(visit, 0)
+  first = try draft.hopeful.first_booking_by(due, visit, choices, earliest_start(visit, now))
 
-  for start in preferred_starts(visit, choices, now) + [now.hour] {
-    var from = start
-    while draft.hopeful.first_booking_by(deadline, visit, choices, from) is some(booking) {
+  for window in windows(visit, choices, first.away.start) {
+    var from = window.from
+    while draft.hopeful.first_booking_by(window.deadline, visit, choices, from) is some(booking) {
       if draft.free_up(booking.stand_in else visit.vehicle, booking.away) { return booking }
       from = booking.away.start
     }
@@ -172,7 +189,7 @@ fn rebook_late(diary: Diary, requests: [Request], edit booked: List<Visit>, now:
         has_gained = true
       } else if has_gained {
         // Its time may have been taken, or a sooner one freed.
-        booking = draft.diary.first_booking(visit, choices, now.hour)
+        booking = draft.diary.first_booking(visit, choices, earliest_start(visit, now))
       }
     } catch shortage {
       booked[i] = Visit { ..visit, waiting_for: shortage }

@@ -555,6 +555,15 @@ test "a service that's done again is planned as if it had never had a booking" (
   expect plan(fleet, [visit], earlier, now) == plan(fleet, [visit], [], now)
 }
 
+test "but the other jobs of its visit keep that booking" {
+  pump = samples.job("pump", "2027-03-26")
+  both = Visit { ..oil_visit("E1", "2027-03-24"), jobs: [samples.job("oil", "2027-03-24"), pump] }
+  renewed = Job { ..samples.job("oil", "2027-04-02"), last_done: samples.date("2026-03-10") }
+  earlier = plan(small_fleet(), [both], [], now)
+  expect times(plan(small_fleet(), [Visit { ..both, jobs: [pump, renewed] }], earlier, now))
+    == ["E1 03-17T08:00"]
+}
+
 // A calendar is replaced only by one that's less late.
 fn expect_it_stands(fleet: Fleet, wanted: [Visit], planned: [Visit]) {
   again = plan(fleet, wanted, planned, now)

@@ -33,6 +33,13 @@ test "an engine needs a suitable stand-in for the work and both changeovers" {
   expect is_safe(fleet, [visit("E2", good)]) and not is_safe(fleet, [visit("E2", bad)])
 }
 
+test "no hour of a visit is on the day that its first job was last done" {
+  start = each(2..=12)
+  var repeat = visit("E1", booking(start))
+  repeat.jobs[0].last_done = date("2027-03-01")
+  expect is_safe(small_fleet(), [repeat]) == (start >= 10)
+}
+
 test "a reserve can't stand in while it's being serviced" {
   serviced = Booking {
     ..booking(5),

@@ -114,7 +114,7 @@ test "a calendar that drops a visit, keeps an old due date or books nothing isn'
 }
 
 test "a visit that leaves its station uncovered isn't saved" {
-  work = Span { start: 10, end: 13 }
+  work = Span { start: monday.hour + 2, end: monday.hour + 5 }
   booking = Booking { bay: "B1", mechanic: "ada", stand_in: "R1", work, away: work.widened(2) }
   covered = Visit { ..oil_visit("E1", "2027-03-31"), booking }
   uncovered = Visit { ..covered, booking: Booking { ..booking, stand_in: none } }

@@ -47,8 +47,17 @@ pub fn Visit.is_same_as(self, other: Visit) -> Bool {
   @vehicle == other.vehicle and @jobs.any(job => job.service == other.first_job().service)
 }
 
-pub fn Visit.shares_a_job_with(self, other: Visit) -> Bool {
-  @vehicle == other.vehicle and @jobs.any(job => other.jobs.any(it => it.service == job.service))
+// Whether this visit has that job from an earlier calendar, and not the service's next occurrence.
+pub fn Visit.carries_on(self, earlier: Job) -> Bool {
+  @jobs.any(job => job.service == earlier.service and job.last_done <= earlier.last_done)
+}
+
+// Whether this visit may keep the booking that `earlier` had on the last calendar. It may for a job
+// that they share, unless it's there first of all for the next occurrence of another.
+pub fn Visit.inherits_from(self, earlier: Visit) -> Bool {
+  @vehicle == earlier.vehicle
+    and earlier.jobs.any(job => @carries_on(job))
+    and earlier.jobs.all(job => job.service != @first_job().service or @carries_on(job))
 }
 
 // Doing a job early wastes the rest of its interval. So it's brought forward by 30 days at most,
