@@ -2177,3 +2177,49 @@ test "a check that gets a later last date doesn't keep its old booking" {
     expect work_starts(chief, "planned.0") == "04-15T10:00"
   })
 }
+
+// Gives ada leave on Monday and Tuesday, and for the two weeks from 03-08.
+const two_leaves = `{"leave":[{"first":"2027-03-01","last":"2027-03-02"},{"first":"2027-03-08","last":"2027-03-19"}]}`
+
+// E1's oil is overdue, and its major service will be 30 days off tomorrow.
+fn with_major_nearly_near(leave: Str) -> TestClient {
+  chief = open_two_stations()
+  expect chief.put("/services/major", major_including(["oil"], 40)).status() == 200
+  expect chief.put("/mechanics/ada", leave).status() == 200
+  last_had(chief, "E1", "oil", "2026-08-28")
+  last_had(chief, "E1", "major", "2026-04-01")
+  expect runs(chief, "planned.0") == "03-02T14:00 to 03-03T11:00 late"
+  chief
+}
+
+test "an overdue visit keeps its booking at midnight, if the job that comes near would put it off" {
+  with_server(() => {
+    chief = with_major_nearly_near(two_leaves)
+    expect work_starts(chief, "planned.1") == "03-22T08:00"
+    planned = chief.get("/calendar").json_at("planned")
+    wait_until("03-02T14:00")
+    expect chief.get("/calendar").json_at("planned") == planned
+    restart()
+    expect chief.get("/calendar").json_at("planned") == planned
+    expect chief.post("/vehicles/E1/start", "").json_at("perform") == `["oil"]`
+  })
+}
+
+test "if it wouldn't, that job joins it" {
+  with_server(() => {
+    chief = with_major_nearly_near(`{"leave":[{"first":"2027-03-01","last":"2027-03-02"}]}`)
+    wait_until("03-02T00:20")
+    expect chief.get("/calendar").int_at("planned.size") == 1
+    expect chief.get("/calendar").json_at("planned.0.perform") == `["major"]`
+    expect runs(chief, "planned.0") == "03-02T14:00 to 03-09T16:00 late"
+  })
+}
+
+test "a job that an edit brings near joins an overdue visit, even if that puts it off" {
+  with_server(() => {
+    chief = with_major_nearly_near(two_leaves)
+    last_had(chief, "E1", "major", "2026-03-31")
+    expect chief.get("/calendar").int_at("planned.size") == 1
+    expect work_starts(chief, "planned.0") == "03-22T08:00"
+  })
+}
