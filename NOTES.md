@@ -34,6 +34,8 @@
 19. No late visit waits while there's an earlier time for it with no other visit moving, within the
     limit of rule 20.
 20. No visit is booked for the day on which its first job was last done, even if it's then late.
+21. A change of date alone never puts off a visit whose hour hasn't come, by adding jobs to it or to
+    another.
 
 ## Other rules
 **Due dates**
@@ -59,7 +61,12 @@
   them. No third vehicle is booked for those hours.
 - Each service's next occurrence is planned once it's due within 90 days.
 - A job joins an earlier visit if that brings it forward by at most 30 days and a quarter of its cycle.
-  It does so even if that makes the visit late, which is then flagged.
+  It does so even if that makes the visit late, which is then flagged. For an overdue visit, that's
+  counted from today.
+- But a job that comes that near to an overdue visit only as days pass joins it only if every visit,
+  including what's left of its own, can start when it would have. That's asked again at each planning.
+  Readings that then shift its due date don't force it in, unless they bring it that near to the
+  overdue job's own due date. Giving it an earlier last date does.
 - A visit aims to end a week before it's due, or less for a short cycle. If there's no room from then
   until it's due, it goes earlier, and only then late. Going earlier, it leaves its station on the
   latest day with room, in that day's first free hour.

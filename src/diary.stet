@@ -91,6 +91,12 @@ pub fn Diary.book(edit self, vehicle: Str, booking: Booking) {
   if booking.stand_in is some(id) { @vehicles[id].block(booking.away) }
 }
 
+pub fn Diary.book_visits(edit self, planned: [Visit]) {
+  for visit in planned {
+    if visit.booking is some(booking) { @book(visit.vehicle, booking) }
+  }
+}
+
 pub fn Diary.cancel(edit self, vehicle: Str, booking: Booking) {
   @vehicles[vehicle].unblock(booking.away)
   @bays[booking.bay].unblock(booking.held())

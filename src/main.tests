@@ -2223,3 +2223,62 @@ test "a job that an edit brings near joins an overdue visit, even if that puts i
     expect work_starts(chief, "planned.0") == "03-22T08:00"
   })
 }
+
+fn performs(chief: TestClient) -> List<Text> {
+  json.parse(chief.get("/calendar").body).at("planned").items().map(visit => {
+    "{visit.at("vehicle").text()} {visit.at("perform").items().map(it => it.text()).join("+")}"
+  })
+}
+
+test "a job that's kept apart stays so through a reading, and joins once there's room" {
+  with_server(() => {
+    chief = with_major_nearly_near(two_leaves)
+    wait_until("03-02T08:00")
+    expect chief.post("/vehicles/E1/readings", meters).status() == 200
+    expect chief.put("/services/major", major_including(["oil"], 40).replace("365", "364")).status()
+      == 200
+    expect performs(chief) == ["E1 oil", "E1 major"]
+
+    set_leave(chief, "ada", "03-01", "03-02")
+    expect performs(chief) == ["E1 major"]
+  })
+}
+
+test "of two jobs that come near on one day, the one that there's room for joins" {
+  with_server(() => {
+    chief = with_major_nearly_near(two_leaves)
+    last_had(chief, "E1", "brakes", "2026-10-03")
+    expect performs(chief) == ["E1 oil", "E1 brakes+major"]
+    wait_until("03-02T08:00")
+    expect performs(chief) == ["E1 oil+brakes", "E1 major"]
+    expect runs(chief, "planned.0") == "03-02T14:00 to 03-03T13:00 late"
+    expect work_starts(chief, "planned.1") == "03-22T08:00"
+  })
+}
+
+test "a job doesn't join if that would put off another engine's visit" {
+  with_server(() => {
+    chief = with_major_nearly_near(`{"leave":[{"first":"2027-03-01","last":"2027-03-02"}]}`)
+    last_had(chief, "E2", "oil", "2026-08-29")
+    planned = chief.get("/calendar").json_at("planned")
+    wait_until("03-02T08:00")
+    expect chief.get("/calendar").json_at("planned") == planned
+  })
+}
+
+test "nor does one that was out of view when the server went down" {
+  with_server(() => {
+    chief = open_two_stations()
+    expect chief.put("/services/major", major_including(["oil"], 40)).status() == 200
+    leave = two_leaves.replace("03-02", "05-11").replace("03-08", "05-17").replace("03-19", "05-28")
+    expect chief.put("/mechanics/ada", leave).status() == 200
+    last_had(chief, "E1", "oil", "2026-08-28")
+    last_had(chief, "E1", "major", "2026-06-08")
+    expect performs(chief) == ["E1 oil"]
+
+    kill()
+    wait_until("05-10T09:00")
+    start([])
+    expect performs(log_in("chief")) == ["E1 oil", "E1 major"]
+  })
+}

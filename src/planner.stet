@@ -57,16 +57,19 @@ fn find_booking(diary: Diary, visit: Visit, choices: Choices, now: Now) -> Booki
   panic("the last window has the first time")
 }
 
-// The least late of the bookings that the visit's jobs had on the last calendar, among those that
-// are still possible and not too early.
+// Whether a booking from the last calendar is still possible, and not too early.
+pub fn would_still_suit(fleet: Fleet, visit: Visit, booking: Booking, now: Now) -> Bool {
+  booking.away.start >= now.hour
+    and booking.work.end >= days_before_due(visit, max_days_early)
+    and safety.is_suitable(fleet, visit, booking)
+}
+
+// The least late of the bookings that the visit's jobs had on the last calendar, and could keep.
 fn earlier_booking(fleet: Fleet, visit: Visit, earlier: [Visit], now: Now) -> Booking? {
   possible = earlier.filter_map(other => {
     if not visit.inherits_from(other) { return none }
     booking = try other.booking
-    would_do = booking.away.start >= now.hour
-      and booking.work.end >= days_before_due(visit, max_days_early)
-      and safety.is_suitable(fleet, visit, booking)
-    if would_do { booking } else { none }
+    if would_still_suit(fleet, visit, booking, now) { booking } else { none }
   })
 
   possible.min_by(booking => hours_late(visit, booking))
@@ -233,11 +236,12 @@ fn move_up_late(
   proved require answers(booked, requests)
   claim answers(booked, requests)
 
+  diary.book_visits(booked)
   var queue = List<(Int, Booking)>(), has_moved = false
   for i, visit in booked {
-    booking = visit.booking else continue
-    diary.book(visit.vehicle, booking)
-    if hours_late(visit, booking) > 0 { queue.push((i, booking)) }
+    if visit.booking is some(booking) and hours_late(visit, booking) > 0 {
+      queue.push((i, booking))
+    }
   }
 
   queue.sort_by(((_, booking)) => booking.away.start)

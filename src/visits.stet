@@ -47,17 +47,21 @@ pub fn Visit.is_same_as(self, other: Visit) -> Bool {
   @vehicle == other.vehicle and @jobs.any(job => job.service == other.first_job().service)
 }
 
-// Whether this visit has that job from an earlier calendar, and not the service's next occurrence.
-pub fn Visit.carries_on(self, earlier: Job) -> Bool {
-  @jobs.any(job => job.service == earlier.service and job.last_done <= earlier.last_done)
+pub fn Visit.job_for(self, service: Str) -> read Job? {
+  @jobs.first_where(job => job.service == service)
+}
+
+// Whether `job` is the one that `was` is on an earlier calendar, and not its next occurrence.
+fn is_same_job(job: Job, was: Job) -> Bool {
+  job.service == was.service and job.last_done <= was.last_done
 }
 
 // Whether this visit may keep the booking that `earlier` had on the last calendar. It may for a job
 // that they share, unless it's there first of all for the next occurrence of another.
 pub fn Visit.inherits_from(self, earlier: Visit) -> Bool {
   @vehicle == earlier.vehicle
-    and earlier.jobs.any(job => @carries_on(job))
-    and earlier.jobs.all(job => job.service != @first_job().service or @carries_on(job))
+    and @jobs.any(job => earlier.jobs.any(was => is_same_job(job, was)))
+    and (earlier.job_for(@first_job().service) is not some(was) or is_same_job(@first_job(), was))
 }
 
 // Doing a job early wastes the rest of its interval. So it's brought forward by 30 days at most,
@@ -66,9 +70,36 @@ pub fn days_early_allowed(job: Job) -> Int {
   (time.days_between(job.last_done, job.due) / 4).clamp(0, max_days_early)
 }
 
+// Whether a job may be brought forward to that day.
+pub fn is_near(job: Job, day: Date) -> Bool {
+  time.days_between(day, job.due) <= days_early_allowed(job)
+}
+
+// A vehicle's visits on the last calendar, and whether anything but time may have changed since.
+pub data Precedent { visits: [Visit], is_edited: Bool }
+
+// Whether the overdue job `first` had a visit without `job`, and only days have brought that near.
+fn Precedent.keeps_apart(self, first: Job, job: Job, today: Date) -> Bool {
+  overdue = @visits.first_where(it => it.jobs.any(was => is_same_job(first, was))) else return false
+  if overdue.job_for(job.service) is not none { return false }
+  for visit in @visits {
+    if visit.job_for(job.service) is some(was) {
+      return is_near(was, today) and was.last_done <= job.last_done
+    }
+  }
+
+  not @is_edited  // It can come from out of view while the server is down.
+}
+
 // Groups a vehicle's jobs, which are in order of their due dates, into visits that aren't booked
-// yet.
-pub fn fold(catalog: Catalog, vehicle: Str, jobs: [Job], today: Date) -> List<Visit> {
+// yet. A job that has come near an overdue visit only as days passed is left for joins.stet.
+pub fn fold(
+  catalog: Catalog,
+  vehicle: Str,
+  jobs: [Job],
+  today: Date,
+  precedent: Precedent = Precedent { visits: [], is_edited: true },
+) -> List<Visit> {
   // No job that's coming due is left out, and no visit lists a job that its work won't reset.
   claim every job in jobs {
     if time.days_between(today, job.due) <= horizon_days {
@@ -94,8 +125,11 @@ pub fn fold(catalog: Catalog, vehicle: Str, jobs: [Job], today: Date) -> List<Vi
 
     invariant every job in left { jobs.has(job) }
 
-    day = max(first.due, today)
-    nearby = left.filter(job => time.days_between(day, job.due) <= days_early_allowed(job))
+    nearby = left.filter(job => {
+      is_near(job, first.due)
+        or (is_near(job, today) and not precedent.keeps_apart(first, job, today))
+    })
+
     perform = catalog.largest_of(nearby.map(job => job.service))
     visits.push(Visit {
       vehicle,

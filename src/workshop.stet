@@ -10,6 +10,7 @@ import server/saved_state { Author, Tx }
 import server/store
 import ./calendar { Calendar }
 import ./fleet { Fleet, Mechanic }
+import ./joins
 import ./logbook { Logbook }
 import ./outages { Outage }
 import ./planner
@@ -18,7 +19,7 @@ import ./safety
 import ./services { Catalog }
 import ./shop_time { Now }
 import ./state { State, database }
-import ./visits { Visit }
+import ./visits { Precedent, Visit }
 import ./wear { Job }
 
 // The time at the shop, in the zone that main read.
@@ -88,11 +89,11 @@ pub fn replan_at_start() {
 fn replan_at(edit state: State, moment: Moment) {
   now = local(moment)
   before = state.calendar(now.today)
-  replan(edit state, before, now)
+  replan(edit state, before, now, is_edited: false)
 }
 
 // `before` is the calendar as it was when this change began.
-fn replan(edit state: State, before: Calendar, now: Now) {
+fn replan(edit state: State, before: Calendar, now: Now, is_edited: Bool = true) {
   // The calendar that's saved is the one that the saved logbooks call for.
   claim every vehicle: Text {
     if state.logbooks.row(vehicle) is some(book) {
@@ -145,23 +146,9 @@ fn replan(edit state: State, before: Calendar, now: Now) {
   var fleet = state.fleet()
   catalog = state.catalog()
   bring_up_to_date(edit fleet, catalog, now)
-  wanted = all_visits_needed(edit fleet.outages, catalog, state.logbooks, now.today)
+  planned = plan_and_join(edit fleet, catalog, state.logbooks, before.planned, is_edited, now)
   state.set_outages(fleet.outages)
-  planned = planner.plan(fleet, wanted, before.planned, now)
   state.set_planned(planned)
-  prove every vehicle: Text {
-    if state.logbooks.row(vehicle) is some(book) {
-      has_jobs(
-        catalog,
-        vehicle,
-        wear.project(catalog, book),
-        fleet.outages.get(vehicle),
-        planned,
-        now.today,
-      )
-    }
-  }
-
   if calendar.revise(before, state.calendar(now.today), now.at) is some(revision) {
     state.add_revision(revision)
   }
@@ -236,24 +223,74 @@ spec fn differs_only_in_jobs(after: Outage?, before: Outage?) -> Bool {
   outage.differs_only_in_jobs(was)
 }
 
+// `planned` and the outages have the jobs of the logbooks, and the outages are otherwise as they
+// were.
+spec fn has_all_jobs(
+  planned: [Visit],
+  out: Map<Text, Outage>,
+  was_out: Map<Text, Outage>,
+  catalog: Catalog,
+  logbooks: store.Table<Text, Logbook>,
+  today: Date,
+) -> Bool {
+  (every vehicle: Text {
+    if logbooks.row(vehicle) is some(book) {
+      has_jobs(catalog, vehicle, wear.project(catalog, book), out.get(vehicle), planned, today)
+    }
+  })
+    and (every visit in planned { logbooks.row(visit.vehicle) is not none })
+    and every vehicle: Text { differs_only_in_jobs(out.get(vehicle), was_out.get(vehicle)) }
+}
+
+// Jobs that have come near an overdue visit as days passed are kept apart from it at first. They
+// join it if the calendar that's planned with them there puts nothing off.
+fn plan_and_join(
+  edit fleet: Fleet,
+  catalog: Catalog,
+  logbooks: store.Table<Text, Logbook>,
+  earlier: [Visit],
+  is_edited: Bool,
+  now: Now,
+) -> List<Visit> {
+  claim has_all_jobs(result, fleet.outages, (old fleet).outages, catalog, logbooks, now.today)
+
+  apart = plan_visits(edit fleet, catalog, logbooks, earlier, is_edited, now)
+  proposal = joins.propose(fleet, catalog, apart, now, vehicle => {
+    wear.project(catalog, logbooks.get(vehicle) else panic("a vehicle with a visit has a logbook"))
+  }) else return apart
+
+  var trial = copy fleet
+  joined = plan_visits(edit trial, catalog, logbooks, proposal, false, now)
+  if joins.puts_off(apart, joined) { return apart }
+  fleet = trial
+  joined
+}
+
+fn plan_visits(
+  edit fleet: Fleet,
+  catalog: Catalog,
+  logbooks: store.Table<Text, Logbook>,
+  earlier: [Visit],
+  is_edited: Bool,
+  now: Now,
+) -> List<Visit> {
+  claim has_all_jobs(result, fleet.outages, (old fleet).outages, catalog, logbooks, now.today)
+
+  wanted = all_visits_needed(edit fleet.outages, catalog, logbooks, earlier, is_edited, now.today)
+  planner.plan(fleet, wanted, earlier, now)
+}
+
 fn all_visits_needed(
   edit out: Map<Text, Outage>,
   catalog: Catalog,
   logbooks: store.Table<Text, Logbook>,
+  earlier: [Visit],
+  is_edited: Bool,
   today: Date,
 ) -> List<Visit> {
-  claim every vehicle: Text {
-    if logbooks.row(vehicle) is some(book) {
-      has_jobs(catalog, vehicle, wear.project(catalog, book), out.get(vehicle), result, today)
-    }
-  }
+  claim has_all_jobs(result, out, old out, catalog, logbooks, today)
 
-  claim every visit in result { logbooks.row(visit.vehicle) is not none }
-
-  claim every vehicle: Text {
-    differs_only_in_jobs(out.get(vehicle), (old out).get(vehicle))
-  }
-
+  earlier_by_vehicle = earlier.group_by(it => it.vehicle)
   var wanted = List<Visit>()
   for row in logbooks.all() {
     invariant every visit in wanted {
@@ -267,9 +304,9 @@ fn all_visits_needed(
     }
 
     vehicle = row.key()
-    wanted.append(
-      visits_needed(edit out, catalog, vehicle, wear.project(catalog, row.value()), today)
-    )
+    jobs = wear.project(catalog, row.value())
+    precedent = Precedent { visits: earlier_by_vehicle.get(vehicle) else [], is_edited }
+    wanted.append(visits_needed(edit out, catalog, vehicle, jobs, precedent, today))
   }
 
   wanted
@@ -281,6 +318,7 @@ fn visits_needed(
   catalog: Catalog,
   vehicle: Text,
   take jobs: List<Job>,
+  precedent: Precedent,
   today: Date,
 ) -> List<Visit> {
   claim has_jobs(catalog, vehicle, old jobs, out.get(vehicle), result, today)
@@ -289,5 +327,5 @@ fn visits_needed(
   claim differs_only_in_jobs(out.get(vehicle), (old out).get(vehicle))
 
   if edit out.get(vehicle) is some(outage) { outage.take_on(catalog, edit jobs) }
-  visits.fold(catalog, vehicle, jobs, today)
+  visits.fold(catalog, vehicle, jobs, today, precedent)
 }

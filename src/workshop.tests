@@ -508,7 +508,7 @@ test "a change of date alone puts off no visit" (seed: u32) {
     replan_until_steady(edit state, evening)
     promised = starts_by_job(state)
     morning = Now(evening.at + 15m, Zone.new_utc())
-    replan(edit state, state.calendar(morning.today), morning)
+    replan(edit state, state.calendar(morning.today), morning, is_edited: rng.below(2) == 0)
     replan(edit state, state.calendar(morning.today), morning)
     starts = starts_by_job(state)
     expect promised.all((job, hour) => starts[job] <= hour)
