@@ -2282,3 +2282,32 @@ test "nor does one that was out of view when the server went down" {
     expect performs(log_in("chief")) == ["E1 oil", "E1 major"]
   })
 }
+
+// R1 is due eight hours of work on Friday. It's 15:30 on Thursday, and it's standing in for E1.
+fn with_reserve_due_tomorrow(is_breakdown: Bool) -> TestClient {
+  chief = if is_breakdown { with_gearbox_broken() } else { with_annual_started() }
+  expect chief.delete("/bays/B2").status() == if is_breakdown { 404 } else { 204 }
+  expect chief.put("/services/day", `{"every_days":365,"work_hours":8}`).status() == 200
+  last_had(chief, "R1", "day", "2026-03-05")
+  wait_until("03-04T15:30")
+  chief
+}
+
+test "a changeover back that ends after closing holds nothing the next morning" {
+  with_server(() => {
+    is_breakdown = each(false, true)
+    chief = with_reserve_due_tomorrow(is_breakdown)
+    if is_breakdown {
+      expect chief.delete("/vehicles/E1/breakdown").status() == 204
+    } else {
+      expect chief.post("/vehicles/E1/complete", meters).status() == 200
+    }
+
+    expect runs(chief, "planned.0") == "03-05T08:00 to 03-05T16:00"
+    wait_until("03-04T17:29")
+    expect chief.get("/calendar").text_at("out_of_service.0.stand_in") == "R1"
+    expect is_refused(chief.post("/vehicles/R1/start", ""), "lent_out")
+    wait_until("03-05T08:00")
+    expect chief.post("/vehicles/R1/start", "").status() == 200
+  })
+}
