@@ -2,7 +2,7 @@
 import random
 import time
 import server/saved_state
-import ./fleet { Leave, Mechanic, Name, Vehicle }
+import ./fleet { ChangeoverHours, Leave, Mechanic, Name, Posting, Vehicle }
 import ./lateness { jumps_the_queue, needlessly_late, needlessly_waiting }
 import ./logbook { Logbook, Reading }
 import ./outages { Breakdown }
@@ -516,4 +516,46 @@ test "a change of date alone puts off no visit" (seed: u32) {
     expect needlessly_waiting(state.fleet(), state.planned(), morning) is none
     evening = Now(evening.at + 24h, Zone.new_utc())
   }
+}
+
+// The third zone's clocks go forward in the night before Friday 03-26.
+const zones = ["UTC0", "IST-5:30", "IST-2IDT,M3.4.4/26,M10.5.0"]
+
+test "a changeover back holds its vehicles until the first shop hour that begins after it" (
+  is_breakdown: Bool,
+  changeover_hours: ChangeoverHours,
+  seed: u32,
+) {
+  var rng = random.new(seed)
+  local = zone.parse_posix(zones[rng.below(3)]) else panic("that's a zone")
+  minutes = 15m * rng.below(4 * 24 * 5) + 1s * rng.below(2)
+  var now = Now(now_at("2027-03-24T00:00").at + minutes, local), state = department(now, 0)
+  expect state.vehicles.update("E1", it => it.posting = Posting {
+    station: "north",
+    changeover_hours,
+  })
+
+  steps: [Step; 2] = if is_breakdown {
+    [:break_down(:north_engine, none), :repair(:north_engine)]
+  } else {
+    [:start(:north_engine), :complete(:north_engine)]
+  }
+
+  with settings.Given = settings.give(local) {
+    replan(edit state, state.calendar(now.today), now)
+    for step in steps {
+      was = copy state
+      take_step(edit state, step, edit now)
+      replan(edit state, was.calendar(now.today), now)
+      expect_rules_accept(was, state, now)
+    }
+  }
+
+  var first = now.hour
+  while local.to_moment(shop_time.starts_at(first)) is :unique(begins)
+      and begins < now.at + 1h * changeover_hours {
+    first += 1
+  }
+
+  expect state.outages.get("E1")?.free_from == some(first)
 }
