@@ -98,7 +98,9 @@
 - Work that has run over is taken to need this hour, or the first after its mechanic's leave. The
   chief can complete a visit at any time, and the history's flag goes by that day.
 - After a completion or a repair, the stand-in stays for the changeover's hours, day or night. Both
-  vehicles are then free at once, though the calendar shows that only when it's next planned.
+  vehicles can be booked from the first shop hour that begins once that's over. They're free as soon
+  as it is, though the calendar shows that only when it's next planned. A changeover that hasn't begun
+  counts in shop hours.
 - Until a visit is completed, what its services include can't change, and its vehicle can't be taken
   off a service that it would reset. Both get 409 `in_use`, after any other refusal. Intervals and
   hours can be edited, and the visit keeps the hours that it started with.

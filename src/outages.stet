@@ -1,5 +1,6 @@
 // Vehicles that are out of service right now. Planned visits can move, but these are facts.
 import time { Date }
+import zone { Zone }
 import ./fleet { Fleet, Mechanic, Vehicle }
 import ./repairs { Repair, Slot }
 import ./services { Catalog }
@@ -616,8 +617,7 @@ pub fn repair(edit fleet: Fleet, vehicle: Str, now: Now) {
   hand_back(edit fleet, vehicle, now)
 }
 
-// The stand-in stays at the station until the equipment is back on the vehicle, and the planner
-// isn't offered it any sooner.
+// The stand-in stays at the station until the equipment is back on the vehicle.
 pub spec fn waits_for_changeover(before: Fleet, after: Fleet, vehicle: Str, now: Now) -> Bool {
   reserve = before.outages.get(vehicle)?.stand_in else return true
   hours = before.vehicles.get(vehicle)?.posting?.changeover_hours else return true
@@ -625,14 +625,17 @@ pub spec fn waits_for_changeover(before: Fleet, after: Fleet, vehicle: Str, now:
   after.outages.get(vehicle) is some(outage)
     and outage.stand_in == some(reserve)
     and outage.cause == :returning(now.at + 1h * hours)
-    and outage.free_from > now.hour + hours
 }
 
 fn hand_back(edit fleet: Fleet, vehicle: Str, now: Now) {
   changeover = fleet.vehicles[vehicle].changeover_hours()
   edit outage = fleet.outages[vehicle]
   hours = if outage.stand_in is none { 0 } else { changeover }
-  outage.cause = :returning(now.at + 1h * hours)
-  outage.free_from = now.hour + 1 + hours  // Part of this hour has gone already.
+  outage.cause = :returning(now.at + 1h * hours)  // `time_changeover` moves `free_from` to match.
   settle(edit fleet, now)
+}
+
+// A changeover back that has begun goes by the clock, and not by the shop's hours.
+pub fn Outage.time_changeover(edit self, local: Zone) {
+  if @cause is :returning(until) { @free_from = shop_time.first_hour_from(until, local) }
 }

@@ -95,3 +95,20 @@ pub fn Now.new(at: Moment, local: Zone) -> Now {
     hour: (open.start + wall.time.hour - opens_at).clamp(open.start, open.end),
   }
 }
+
+// The first shop hour that begins at that moment or later.
+pub fn first_hour_from(at: Moment, local: Zone) -> ShopHour {
+  first_hour_after(local.to_local(at - 1us))
+}
+
+fn first_hour_after(wall: LocalTime) -> ShopHour {
+  claim begins_after(result, wall) and not begins_after(result - 1, wall)
+
+  open = hours_on(wall.date)
+  (open.start + wall.time.hour + 1 - opens_at).clamp(open.start, open.end)
+}
+
+spec fn begins_after(hour: Int, wall: LocalTime) -> Bool {
+  day = time.epoch_day(wall.date)
+  day_of(hour) > day or (day_of(hour) == day and 8 + hour.floor_mod(8) > wall.time.hour)
+}

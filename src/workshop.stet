@@ -22,8 +22,10 @@ import ./state { State, database }
 import ./visits { Precedent, Visit }
 import ./wear { Job }
 
-// The time at the shop, in the zone that main read.
-pub fn local(moment: Moment) -> Now { Now(moment, settings.Given<Zone>.get()) }
+// The zone that main read.
+fn shop_zone() -> Frozen<Zone> { settings.Given<Zone>.get() }
+
+pub fn local(moment: Moment) -> Now { Now(moment, shop_zone()) }
 
 // Makes a route's edit, and plans the calendar again in the same change.
 pub fn write(
@@ -145,7 +147,7 @@ fn replan(edit state: State, before: Calendar, now: Now, is_edited: Bool = true)
 
   var fleet = state.fleet()
   catalog = state.catalog()
-  bring_up_to_date(edit fleet, catalog, now)
+  bring_up_to_date(edit fleet, catalog, shop_zone(), now)
   planned = plan_and_join(edit fleet, catalog, state.logbooks, before.planned, is_edited, now)
   state.set_outages(fleet.outages)
   state.set_planned(planned)
@@ -174,7 +176,7 @@ spec fn is_brought_up_to_date(
     and outage.follows_leave(mechanics, now)
 }
 
-fn bring_up_to_date(edit fleet: Fleet, catalog: Catalog, now: Now) {
+fn bring_up_to_date(edit fleet: Fleet, catalog: Catalog, in_zone: Zone, now: Now) {
   claim every vehicle: Text {
     is_brought_up_to_date(
       (old fleet).outages.get(vehicle),
@@ -184,8 +186,16 @@ fn bring_up_to_date(edit fleet: Fleet, catalog: Catalog, now: Now) {
     )
   }
 
+  // The planner is offered a returning vehicle and its stand-in neither too soon nor too late.
+  claim every vehicle: Text {
+    if fleet.outages.get(vehicle) is some(outage) and outage.cause is :returning(until) {
+      outage.free_from == shop_time.first_hour_from(until, in_zone)
+    }
+  }
+
   for _, edit outage in fleet.outages {
     if edit outage.cause is :service(in_shop) { in_shop.recover_work_hours(catalog, now) }
+    outage.time_changeover(in_zone)
   }
 
   outages.settle(edit fleet, now)

@@ -14,6 +14,8 @@ import ./state { chief_role }
 import ./turns { expect_repairs_are_in_turn }
 import ./visits { Booking }
 
+with settings.Given = settings.give(Zone.new_utc())
+
 table Unit     | id: Str {
   north_engine | "E1"
   south_engine | "E2"
