@@ -7,6 +7,7 @@ import ./shop_time { ShopHour, Span, no_end }
 import ./timeline { Timeline }
 import ./visits { Booking, Shortage, Visit }
 
+// Each map is in the same order as the fleet's, so a search can go by positions and hash no names.
 pub type Diary {
   vehicles: Map<Text, Timeline>,
   bays: Map<Text, Timeline>,
@@ -111,26 +112,37 @@ pub fn Diary.book_slot(edit self, slot: Slot) {
 
 pub fn Diary.hold(edit self, vehicle: Str, span: Span) { @vehicles[vehicle].block(span) }
 
-pub fn Diary.first_free(self, vehicles: [Text], span: Span) -> Text? {
-  vehicles.first_where(id => @vehicles[id].is_free(span))
+// The first of the visit's possible stand-ins that's free for `span`.
+pub fn Diary.free_stand_in(self, choices: Choices, span: Span) -> Text? {
+  stand_ins = choices.stand_ins else panic("a visit with a stand-in has a choice of them")
+  @vehicles.key_at(try stand_ins.first_where(at => @vehicles.value_at(at).is_free(span)))
 }
 
-// What could serve a vehicle's visit, in order of preference. A reserve has no `stand_ins`.
-pub data Choices {
-  changeover_hours: Int,
-  bays: List<Text>,
-  mechanics: List<Text>,
-  stand_ins: List<Text>?,
+// What could serve a vehicle's visit, in order of preference, by their positions in the fleet. A
+// reserve has no `stand_ins`.
+pub type Choices {
+  pub readonly changeover_hours: Int,
+  bays: List<Int>,
+  mechanics: List<Int>,
+  stand_ins: List<Int>?,
 }
 
 pub fn Choices.new(fleet: Fleet, id: Str) -> Choices {
   vehicle = fleet.vehicles[id]
   Choices {
     changeover_hours: vehicle.changeover_hours(),
-    bays: fleet.bays_for(vehicle),
-    mechanics: fleet.mechanics.keys(),
-    stand_ins: if vehicle.is_reserve() { none } else { some(fleet.stand_ins_for(vehicle)) },
+    bays: positions(fleet.bays, fleet.bays_for(vehicle)),
+    mechanics: List.filled_by(fleet.mechanics.size, at => at),
+    stand_ins: if vehicle.is_reserve() {
+      none
+    } else {
+      some(positions(fleet.vehicles, fleet.stand_ins_for(vehicle)))
+    },
   }
+}
+
+fn positions<V>(register: Map<Text, V>, ids: [Text]) -> List<Int> {
+  ids.map(id => register.position(id) else panic("that name is from this register"))
 }
 
 // The hours by which `wanted` has to be put off to be free, or none if it's held for good.
@@ -148,7 +160,7 @@ fn Rota.wait(self, held: Span, work: Span) -> Int? {
 data Offer { index: Int, delay: Int }
 
 // Which of `ids` has the shortest wait, or none if they're all held for good.
-fn best_offer(ids: [Text], wait: fn(Text) -> Int?) -> Offer? {
+fn best_offer<Id>(ids: [Id], wait: fn(Id) -> Int?) -> Offer? {
   var best: Offer? = none
   for index, id in ids {
     delay = wait(id) else continue
@@ -190,35 +202,44 @@ pub fn Diary.first_booking_by(
   choices: Choices,
   from: ShopHour,
 ) -> Booking? {
-  var start = from + choices.changeover_hours
-  while start + visit.work_hours <= deadline {
-    work = Span { start, end: start + visit.work_hours }
-    away = work.widened(choices.changeover_hours)
-    held = Span { start: away.start, end: work.end }
-    own = wait_for(@vehicles[visit.vehicle], away) else fail Shortage.repair
-    bay = best_offer(choices.bays, id => wait_for(@bays[id], held)) else fail Shortage.bay
-    mechanic = best_offer(choices.mechanics, id => @mechanics[id].wait(held, work))
-      else fail Shortage.mechanic
-    var delay = max(own, max(bay.delay, mechanic.delay)), stand_in: Text? = none
-    if choices.stand_ins is some(ids) {
-      reserve = best_offer(ids, id => wait_for(@vehicles[id], away)) else fail Shortage.reserve
-      delay = max(delay, reserve.delay)
-      stand_in = ids[reserve.index]
-    }
+  Choices { changeover_hours, bays, mechanics, stand_ins } = choices
+  own = @vehicles[visit.vehicle]
+  var start = from + changeover_hours, delay = 0
 
-    if delay == 0 {
-      return Booking {
-        bay: choices.bays[bay.index],
-        mechanic: choices.mechanics[mechanic.index],
-        stand_in,
-        work,
-        away,
-      }
-    }
-
-    // Nothing before the longest of the delays can suit them all.
+  // Nothing before any one of the delays can suit them all, so the rest needn't be asked.
+  loop {
     start += delay
-  }
+    work = Span { start, end: start + visit.work_hours }
+    if work.end > deadline { return none }
+    away = work.widened(changeover_hours)
+    held = Span { start: away.start, end: work.end }
+    delay = wait_for(own, away) else fail Shortage.repair
+    if delay > 0 { continue }
 
-  none
+    bay = best_offer(bays, at => wait_for(@bays.value_at(at), held)) else fail Shortage.bay
+    delay = bay.delay
+    if delay > 0 { continue }
+
+    mechanic = best_offer(mechanics, at => @mechanics.value_at(at).wait(held, work))
+      else fail Shortage.mechanic
+    delay = mechanic.delay
+    if delay > 0 { continue }
+
+    var stand_in: Text? = none
+    if stand_ins is some(reserves) {
+      reserve = best_offer(reserves, at => wait_for(@vehicles.value_at(at), away))
+        else fail Shortage.reserve
+      delay = reserve.delay
+      if delay > 0 { continue }
+      stand_in = @vehicles.key_at(reserves[reserve.index])
+    }
+
+    return Booking {
+      bay: @bays.key_at(bays[bay.index]),
+      mechanic: @mechanics.key_at(mechanics[mechanic.index]),
+      stand_in,
+      work,
+      away,
+    }
+  }
 }

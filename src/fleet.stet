@@ -130,10 +130,10 @@ pub fn Fleet.is_idle(self, vehicle: Str) -> Bool {
 
 // Whether `candidate` is a reserve that fits the vehicle's station and does all of its work.
 pub fn Fleet.can_stand_in(self, candidate: Vehicle, vehicle: Vehicle) -> Bool {
+  if not candidate.is_reserve() { return false }
   posting = vehicle.posting else return false
   station = @stations.get(posting.station) else return false
-  candidate.is_reserve()
-    and candidate.size.fits_in(station.max_size)
+  candidate.size.fits_in(station.max_size)
     and vehicle.duties.all(duty => candidate.duties.has(duty))
 }
 

@@ -35,8 +35,7 @@ pub fn Draft.book(edit self, visit: Int, vehicle: Str, booking: Booking, choices
 pub fn Draft.free_up(edit self, reserve: Str, span: Span) -> Bool {
   var handovers = List<(Loan, Text)>()
   for loan in @loans.get_or_insert(reserve, []).filter(it => it.away.overlaps(span)) {
-    stand_ins = loan.choices.stand_ins else panic("a visit with a stand-in has a choice of them")
-    other = @diary.first_free(stand_ins, loan.away) else {
+    other = @diary.free_stand_in(loan.choices, loan.away) else {
       @hopeful.hold(reserve, loan.away)
       return false
     }
