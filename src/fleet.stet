@@ -60,7 +60,9 @@ pub fn Mechanic.is_on_leave(self, span: Span) -> Bool {
     every hour in span.start..span.end { @is_at_work(hour) }
   }
 
-  @leave.any(it => it.hours().overlaps(span))
+  // Most leave is nowhere near, and dates are quicker to compare than to turn into hours.
+  (first, last) = (shop_time.starts_at(span.start).date, shop_time.ends_at(span.end).date)
+  @leave.any(it => it.first <= last and first <= it.last and it.hours().overlaps(span))
 }
 
 // Unlike `is_on_leave`, this sees leave on a day when the shop is closed.
@@ -134,7 +136,8 @@ pub fn Fleet.can_stand_in(self, candidate: Vehicle, vehicle: Vehicle) -> Bool {
   posting = vehicle.posting else return false
   station = @stations.get(posting.station) else return false
   candidate.size.fits_in(station.max_size)
-    and vehicle.duties.all(duty => candidate.duties.has(duty))
+    and (vehicle.duties == candidate.duties
+      or vehicle.duties.all(duty => candidate.duties.has(duty)))
 }
 
 // The reserves that could stand in for a planned visit. The least capable come first, so that a
