@@ -56,9 +56,12 @@ pub fn Diary.new(fleet: Fleet) -> Diary {
   reserves = fleet.in_lending_order(fleet.reserves())
   var in_case = List<(Text, Span)>()
   for vehicle in waiting {
-    ids = reserves.filter(id => fleet.can_stand_in(fleet.vehicles[id], fleet.vehicles[vehicle]))
-    offer =
-      best_offer(ids, id => wait_for(diary.vehicles[id], Span { start: 0, end: 1 })) else continue
+    offers = reserves.filter_map(id => {
+      if not fleet.can_stand_in(fleet.vehicles[id], fleet.vehicles[vehicle]) { return none }
+      (id, try wait_for(diary.vehicles[id], Span { start: 0, end: 1 }))
+    })
+
+    (reserve, free_from) = offers.min_by(((_, hour)) => hour) else continue
     outage = fleet.outages[vehicle]
     var held = Span { start: 0, end: outage.free_from }
 
@@ -67,11 +70,11 @@ pub fn Diary.new(fleet: Fleet) -> Diary {
     // it.
     if outage.repair() is not none {
       held.end += fleet.vehicles[vehicle].changeover_hours()
-      in_case.extend([(vehicle, held), (ids[offer.index], held)])
-      if offer.delay > outage.free_from { continue }
+      in_case.extend([(vehicle, held), (reserve, held)])
+      if free_from > outage.free_from { continue }
     }
 
-    diary.hold(ids[offer.index], held)
+    diary.hold(reserve, held)
   }
 
   for (id, held) in in_case { diary.hold(id, held) }
@@ -156,33 +159,59 @@ fn Rota.wait(self, held: Span, work: Span) -> Int? {
   max(try wait_for(@visits, held), try wait_for(@leave, work))
 }
 
-// The one that `ids[index]` names is free `delay` hours later than was asked.
-data Offer { index: Int, delay: Int }
+// The bay, mechanic or vehicle at `position` is free `delay` hours later than was asked.
+data Offer { position: Int, delay: Int }
 
-// Which of `ids` has the shortest wait, or none if they're all held for good.
-fn best_offer<Id>(ids: [Id], wait: fn(Id) -> Int?) -> Offer? {
-  var best: Offer? = none
-  for index, id in ids {
-    delay = wait(id) else continue
-    offer = Offer { index, delay }
-    if offer.delay == 0 { return offer }
-    if best is not some(so_far) or offer.delay < so_far.delay { best = offer }
+// The bays, mechanics or reserves that one search chooses from. It only goes forward, so none is
+// asked again until it reaches the start that each last offered.
+data Pool { positions: [Int], offered: List<ShopHour> }
+
+fn Pool.new(positions: [Int]) -> Pool {
+  Pool { positions, offered: List.filled(positions.size, 0) }
+}
+
+// Which has the shortest wait from `start`, or none if they're all held for good.
+fn Pool.best_offer(edit self, start: ShopHour, wait: fn(Int) -> Int?) -> Offer? {
+  for_good = Int.max_value()
+  var soonest = for_good, best = 0
+  for index, edit offered in @offered {
+    position = @positions[index]
+    if offered <= start {
+      offered = wait(position).map(delay => start + delay) else for_good
+    }
+
+    if offered == start { return Offer { position, delay: 0 } }
+    if offered < soonest {
+      soonest = offered
+      best = position
+    }
   }
 
-  best
+  if soonest < for_good { Offer { position: best, delay: soonest - start } } else { none }
 }
 
 // The first hours from `from` on in which one of the bays and one of the mechanics are free.
-pub fn Diary.first_slot(self, hours: Int, bays: [Text], mechanics: [Text], from: ShopHour) -> Slot {
-  var start = from
+pub fn Diary.first_slot(
+  self,
+  hours: Int,
+  bay_ids: [Text],
+  mechanic_ids: [Text],
+  from: ShopHour,
+) -> Slot {
+  (bays_at, mechanics_at) = (positions(@bays, bay_ids), positions(@mechanics, mechanic_ids))
+  var start = from, bays = Pool(bays_at), mechanics = Pool(mechanics_at)
   loop {
     work = Span { start, end: start + hours }
-    bay = best_offer(bays, id => wait_for(@bays[id], work)) else fail Shortage.bay
-    mechanic =
-      best_offer(mechanics, id => @mechanics[id].wait(work, work)) else fail Shortage.mechanic
+    bay = bays.best_offer(start, at => wait_for(@bays.value_at(at), work)) else fail Shortage.bay
+    mechanic = mechanics.best_offer(start, at => @mechanics.value_at(at).wait(work, work))
+      else fail Shortage.mechanic
     delay = max(bay.delay, mechanic.delay)
     if delay == 0 {
-      return Slot { bay: bays[bay.index], mechanic: mechanics[mechanic.index], work }
+      return Slot {
+        bay: @bays.key_at(bay.position),
+        mechanic: @mechanics.key_at(mechanic.position),
+        work,
+      }
     }
 
     start += delay
@@ -202,7 +231,9 @@ pub fn Diary.first_booking_by(
   choices: Choices,
   from: ShopHour,
 ) -> Booking? {
-  Choices { changeover_hours, bays, mechanics, stand_ins } = choices
+  changeover_hours = choices.changeover_hours
+  var bays = Pool(choices.bays), mechanics = Pool(choices.mechanics)
+  var reserves = Pool(choices.stand_ins else [])
   own = @vehicles[visit.vehicle]
   var start = from + changeover_hours, delay = 0
 
@@ -216,27 +247,27 @@ pub fn Diary.first_booking_by(
     delay = wait_for(own, away) else fail Shortage.repair
     if delay > 0 { continue }
 
-    bay = best_offer(bays, at => wait_for(@bays.value_at(at), held)) else fail Shortage.bay
+    bay = bays.best_offer(start, at => wait_for(@bays.value_at(at), held)) else fail Shortage.bay
     delay = bay.delay
     if delay > 0 { continue }
 
-    mechanic = best_offer(mechanics, at => @mechanics.value_at(at).wait(held, work))
+    mechanic = mechanics.best_offer(start, at => @mechanics.value_at(at).wait(held, work))
       else fail Shortage.mechanic
     delay = mechanic.delay
     if delay > 0 { continue }
 
     var stand_in: Text? = none
-    if stand_ins is some(reserves) {
-      reserve = best_offer(reserves, at => wait_for(@vehicles.value_at(at), away))
+    if choices.stand_ins is not none {
+      reserve = reserves.best_offer(start, at => wait_for(@vehicles.value_at(at), away))
         else fail Shortage.reserve
       delay = reserve.delay
       if delay > 0 { continue }
-      stand_in = @vehicles.key_at(reserves[reserve.index])
+      stand_in = @vehicles.key_at(reserve.position)
     }
 
     return Booking {
-      bay: @bays.key_at(bays[bay.index]),
-      mechanic: @mechanics.key_at(mechanics[mechanic.index]),
+      bay: @bays.key_at(bay.position),
+      mechanic: @mechanics.key_at(mechanic.position),
       stand_in,
       work,
       away,
