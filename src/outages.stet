@@ -631,11 +631,29 @@ fn hand_back(edit fleet: Fleet, vehicle: Str, now: Now) {
   changeover = fleet.vehicles[vehicle].changeover_hours()
   edit outage = fleet.outages[vehicle]
   hours = if outage.stand_in is none { 0 } else { changeover }
-  outage.cause = :returning(now.at + 1h * hours)  // `time_changeover` moves `free_from` to match.
+  outage.cause = :returning(now.at + 1h * hours)  // `time_changeovers` then sets `free_from`.
   settle(edit fleet, now)
 }
 
 // A changeover back that has begun goes by the clock, and not by the shop's hours.
-pub fn Outage.time_changeover(edit self, local: Zone) {
-  if @cause is :returning(until) { @free_from = shop_time.first_hour_from(until, local) }
+pub fn time_changeovers(edit outages: Map<Text, Outage>, local: Zone) {
+  claim every id: Text {
+    match (old outages).get(id) {
+      some(was) => outages.get(id) is some(outage)
+        and outage == Outage { ..was, free_from: outage.free_from }
+        and outage.free_from
+          == if was.cause is :returning(until) {
+            shop_time.first_hour_from(until, local)
+          } else {
+            was.free_from
+          }
+      none => not outages.has(id)
+    }
+  }
+
+  for _, edit outage in outages {
+    if outage.cause is :returning(until) {
+      outage.free_from = shop_time.first_hour_from(until, local)
+    }
+  }
 }

@@ -51,7 +51,7 @@ pub fn write_then<T>(
     state.set_outages(out)
 
     made = apply_edit(edit state, tx, now, make_edit)
-    replan(edit state, before, now)
+    replan(edit state, before, now, shop_zone())
     reply(made, state, now)
   })
 }
@@ -91,11 +91,11 @@ pub fn replan_at_start() {
 fn replan_at(edit state: State, moment: Moment) {
   now = local(moment)
   before = state.calendar(now.today)
-  replan(edit state, before, now, is_edited: false)
+  replan(edit state, before, now, shop_zone(), is_edited: false)
 }
 
 // `before` is the calendar as it was when this change began.
-fn replan(edit state: State, before: Calendar, now: Now, is_edited: Bool = true) {
+fn replan(edit state: State, before: Calendar, now: Now, in_zone: Zone, is_edited: Bool = true) {
   // The calendar that's saved is the one that the saved logbooks call for.
   claim every vehicle: Text {
     if state.logbooks.row(vehicle) is some(book) {
@@ -126,6 +126,13 @@ fn replan(edit state: State, before: Calendar, now: Now, is_edited: Bool = true)
     )
   }
 
+  // The planner is offered a returning vehicle and its stand-in neither too soon nor too late.
+  claim every vehicle: Text {
+    if state.outages.row(vehicle) is some(outage) and outage.cause is :returning(until) {
+      outage.free_from == shop_time.first_hour_from(until, in_zone)
+    }
+  }
+
   // The chief's revision holds the calendar that's saved.
   claim every vehicle: Text {
     if calendar.needs_revision(before.outages.get(vehicle), state.outages.row(vehicle)) {
@@ -147,7 +154,8 @@ fn replan(edit state: State, before: Calendar, now: Now, is_edited: Bool = true)
 
   var fleet = state.fleet()
   catalog = state.catalog()
-  bring_up_to_date(edit fleet, catalog, shop_zone(), now)
+  bring_up_to_date(edit fleet, catalog, now)
+  outages.time_changeovers(edit fleet.outages, in_zone)
   planned = plan_and_join(edit fleet, catalog, state.logbooks, before.planned, is_edited, now)
   state.set_outages(fleet.outages)
   state.set_planned(planned)
@@ -176,7 +184,7 @@ spec fn is_brought_up_to_date(
     and outage.follows_leave(mechanics, now)
 }
 
-fn bring_up_to_date(edit fleet: Fleet, catalog: Catalog, in_zone: Zone, now: Now) {
+fn bring_up_to_date(edit fleet: Fleet, catalog: Catalog, now: Now) {
   claim every vehicle: Text {
     is_brought_up_to_date(
       (old fleet).outages.get(vehicle),
@@ -186,16 +194,8 @@ fn bring_up_to_date(edit fleet: Fleet, catalog: Catalog, in_zone: Zone, now: Now
     )
   }
 
-  // The planner is offered a returning vehicle and its stand-in neither too soon nor too late.
-  claim every vehicle: Text {
-    if fleet.outages.get(vehicle) is some(outage) and outage.cause is :returning(until) {
-      outage.free_from == shop_time.first_hour_from(until, in_zone)
-    }
-  }
-
   for _, edit outage in fleet.outages {
     if edit outage.cause is :service(in_shop) { in_shop.recover_work_hours(catalog, now) }
-    outage.time_changeover(in_zone)
   }
 
   outages.settle(edit fleet, now)

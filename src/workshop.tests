@@ -14,7 +14,7 @@ import ./state { chief_role }
 import ./turns { expect_repairs_are_in_turn }
 import ./visits { Booking }
 
-with settings.Given = settings.give(Zone.new_utc())
+const utc = Zone.new_utc()
 
 table Unit     | id: Str {
   north_engine | "E1"
@@ -127,8 +127,8 @@ fn take_step(edit state: State, step: Step, edit now: Now) {
     :take_leave(after, days) => state.mechanics.put("ada", Mechanic {
       leave: [Leave { first: days_after(now, after), last: days_after(now, after + days) }],
     })
-    :wait_hours(hours) => now = Now(now.at + 50m * hours, Zone.new_utc())
-    :wait_days(days) => now = Now(now.at + 24h * days, Zone.new_utc())
+    :wait_hours(hours) => now = Now(now.at + 50m * hours, utc)
+    :wait_days(days) => now = Now(now.at + 24h * days, utc)
   }
 
   state.set_outages(fleet.outages)
@@ -241,12 +241,12 @@ fn expect_rules_accept(before: State, after: State, now: Now) {
 test "whatever happens, the calendar is safe and complete" (stagger: Days, steps: List<Step>) {
   set_time_limit(120s)
   var now = now_at("2027-03-01T08:00"), state = department(now, stagger), stints = List<Stint>()
-  replan(edit state, Calendar { today: now.today, outages: Map(), planned: [] }, now)
+  replan(edit state, Calendar { today: now.today, outages: Map(), planned: [] }, now, utc)
   for step in steps {
     was = copy state
     before = state.calendar(now.today)
     take_step(edit state, step, edit now) catch _ { continue }
-    replan(edit state, before, now)
+    replan(edit state, before, now, utc)
     note_stints(edit stints, was.fleet(), state.fleet(), now)
     expect_rules_accept(was, state, now)
     expect safety.is_safe(state.fleet(), state.planned())
@@ -300,12 +300,12 @@ fn make_edit(edit state: State, change: Edit, edit now: Now) {
 
 fn expect_edits_are_accepted(edits: [Edit]) {
   var now = now_at("2027-03-01T08:00"), state = department(now, 0)
-  replan(edit state, state.calendar(now.today), now)
+  replan(edit state, state.calendar(now.today), now, utc)
   for change in edits {
     var after = copy state
     make_edit(edit after, change, edit now) catch _ { continue }
     if not safety.can_support_outages(after.fleet()) { continue }
-    replan(edit after, state.calendar(now.today), now)
+    replan(edit after, state.calendar(now.today), now, utc)
     expect_rules_accept(state, after, now)
     expect_repairs_are_in_turn(after.fleet(), now)
     state = after
@@ -332,14 +332,14 @@ test "a job that an earlier release let drop from the work under way is planned 
   var now = now_at("2027-03-01T08:00"), state = department(now, 0)
   for change in [Edit.define(:pump, :oil), :step(:start(:north_engine))] {
     make_edit(edit state, change, edit now)
-    replan(edit state, state.calendar(now.today), now)
+    replan(edit state, state.calendar(now.today), now, utc)
   }
 
   expect state.outages.get("E1")?.in_shop()?.perform == some(["pump"])
   expect state.logbooks.update("E1", book => book.last_done.retain((id, _) => id != "pump"))
   expect state.services.update("pump", pump => pump.includes = [])
   saved = copy state
-  replan(edit state, state.calendar(now.today), now)
+  replan(edit state, state.calendar(now.today), now, utc)
   expect_rules_accept(saved, state, now)
   expect state.next_visit("E1")?.first_job().service == some("oil")
 }
@@ -358,7 +358,7 @@ test "however its mechanic's leave changes, a visit under way gets all of its ho
   began = now_at("2027-03-01T08:00")
   var now = began, state = department(now, 0)
   state.services.put("oil", Service { every_days: 180, work_hours: 1 + 3 * work_hours })
-  replan(edit state, Calendar { today: now.today, outages: Map(), planned: [] }, now)
+  replan(edit state, Calendar { today: now.today, outages: Map(), planned: [] }, now, utc)
   var fleet = state.fleet()
   visit = state.next_visit(unit.id) else panic("its oil is due")
   booking = visit.booking else panic("nothing is broken down")
@@ -366,8 +366,8 @@ test "however its mechanic's leave changes, a visit under way gets all of its ho
   state.set_outages(fleet.outages)
 
   for LeaveEdit { after_hours, leave } in edits {
-    now = Now(now.at + 20m * after_hours, Zone.new_utc())
-    replan(edit state, state.calendar(now.today), now)
+    now = Now(now.at + 20m * after_hours, utc)
+    replan(edit state, state.calendar(now.today), now, utc)
     expect_no_work_is_done_on_leave(state, [], now)
 
     state.mechanics.put(booking.mechanic, Mechanic {
@@ -377,7 +377,7 @@ test "however its mechanic's leave changes, a visit under way gets all of its ho
       }),
     })
 
-    replan(edit state, state.calendar(now.today), now)
+    replan(edit state, state.calendar(now.today), now, utc)
     expect_no_work_is_done_on_leave(state, [], now)
     expect safety.is_safe(state.fleet(), state.planned())
   }
@@ -396,12 +396,12 @@ test "however often work changes hands, each of its hours is one in which its me
     take_step(edit state, :order(unit, rng.below(13), none, :oil), edit now)
   }
 
-  replan(edit state, state.calendar(now.today), now)
+  replan(edit state, state.calendar(now.today), now, utc)
   take_step(edit state, :start(unit), edit now)
-  replan(edit state, state.calendar(now.today), now)
+  replan(edit state, state.calendar(now.today), now, utc)
 
   for _ in 0..8 {
-    now = Now(now.at + 20m * rng.below(120), Zone.new_utc())
+    now = Now(now.at + 20m * rng.below(120), utc)
 
     // The leave may lie in the past, and a mechanic who was deleted is replaced by a namesake.
     for id in ["ada", "bo"] {
@@ -410,10 +410,10 @@ test "however often work changes hands, each of its hours is one in which its me
       state.mechanics.put(id, Mechanic { leave: [leave] })
     }
 
-    replan(edit state, state.calendar(now.today), now)
+    replan(edit state, state.calendar(now.today), now, utc)
     was = copy state
     take_step(edit state, :give(unit, rng.below(2) == 0), edit now) catch :mechanic_busy {}
-    replan(edit state, was.calendar(now.today), now)
+    replan(edit state, was.calendar(now.today), now, utc)
     note_stints(edit stints, was.fleet(), state.fleet(), now)
     expect_rules_accept(was, state, now)
     expect_no_work_is_done_on_leave(state, stints, now)
@@ -423,7 +423,7 @@ test "however often work changes hands, each of its hours is one in which its me
     staffed = copy state
     has_it = state.outages.get(unit.id)?.in_shop()?.mechanic
     state.remove_mechanic(if has_it == some("ada") { "bo" } else { "ada" })
-    replan(edit state, staffed.calendar(now.today), now)
+    replan(edit state, staffed.calendar(now.today), now, utc)
     note_stints(edit stints, staffed.fleet(), state.fleet(), now)
     expect_rules_accept(staffed, state, now)
     expect_no_work_is_done_on_leave(state, stints, now)
@@ -448,7 +448,7 @@ test "a visit that the first release saved gets its hours, even if it had run ov
 
   leave = Leave { first: began.today, last: days_after(began, 1) }
   state.mechanics.put("ada", Mechanic { leave: [leave] })
-  replan(edit state, state.calendar(now.today), now)
+  replan(edit state, state.calendar(now.today), now, utc)
   expect state.outages.get("E1")?.in_shop()?.work.end == now_at("2027-03-03T11:00").hour
 }
 
@@ -495,7 +495,7 @@ fn with_overdue_visits(edit rng: random.Rng, now: Now) -> State {
 fn replan_until_steady(edit state: State, now: Now) {
   loop {
     was = copy state
-    replan(edit state, was.calendar(now.today), now)
+    replan(edit state, was.calendar(now.today), now, utc)
     expect_rules_accept(was, state, now)
     if state.calendar(now.today) == was.calendar(now.today) { return }
   }
@@ -509,14 +509,14 @@ test "a change of date alone puts off no visit" (seed: u32) {
   for _ in 0..5 {
     replan_until_steady(edit state, evening)
     promised = starts_by_job(state)
-    morning = Now(evening.at + 15m, Zone.new_utc())
-    replan(edit state, state.calendar(morning.today), morning, is_edited: rng.below(2) == 0)
-    replan(edit state, state.calendar(morning.today), morning)
+    morning = Now(evening.at + 15m, utc)
+    replan(edit state, state.calendar(morning.today), morning, utc, is_edited: rng.below(2) == 0)
+    replan(edit state, state.calendar(morning.today), morning, utc)
     starts = starts_by_job(state)
     expect promised.all((job, hour) => starts[job] <= hour)
     expect_no_job_is_missing(state, morning)
     expect needlessly_waiting(state.fleet(), state.planned(), morning) is none
-    evening = Now(evening.at + 24h, Zone.new_utc())
+    evening = Now(evening.at + 24h, utc)
   }
 }
 
@@ -543,14 +543,12 @@ test "a changeover back holds its vehicles until the first shop hour that begins
     [:start(:north_engine), :complete(:north_engine)]
   }
 
-  with settings.Given = settings.give(local) {
-    replan(edit state, state.calendar(now.today), now)
-    for step in steps {
-      was = copy state
-      take_step(edit state, step, edit now)
-      replan(edit state, was.calendar(now.today), now)
-      expect_rules_accept(was, state, now)
-    }
+  replan(edit state, state.calendar(now.today), now, local)
+  for step in steps {
+    was = copy state
+    take_step(edit state, step, edit now)
+    replan(edit state, was.calendar(now.today), now, local)
+    expect_rules_accept(was, state, now)
   }
 
   var first = now.hour
