@@ -20,19 +20,22 @@ pub fn lent_until(take fleet: Fleet, now: Now) -> Map<Text, ShopHour> {
     }
   }
 
+  var before_lending = copy fleet
   loop {
-    for engine, outage in fleet.outages {
-      reserve = outage.stand_in else continue
-      for id in [engine, reserve] { until[id] = max(until.get(id) else 0, outage.free_from) }
-    }
-
-    // A reserve that came after the repair's end goes on to the next station.
-    too_late = fleet.outages.keys().first_where(id => {
+    // A reserve that came after the repair's end goes on to the next station. So the loans that were
+    // made along with that one are made again.
+    too_late = outages.uncovered(before_lending).first_where(id => {
       fleet.outages[id].stand_in is not none and repair_ends.get(id) is some(end) and end < hour
     })
 
+    for engine, outage in fleet.outages {
+      reserve = outage.stand_in else continue
+      if too_late is some(id) and id != engine { continue }
+      for id in [engine, reserve] { until[id] = max(until.get(id) else 0, outage.free_from) }
+    }
+
     if too_late is some(engine) {
-      fleet.outages.retain((id, _) => id != engine)
+      fleet.outages = before_lending.outages.filter((id, _) => id != engine)
     } else {
       repair_ends.retain((id, _) => fleet.outages.get(id)?.stand_in is none)
       hour = fleet.outages.map((_, outage) => outage.free_from).min() else no_end
@@ -40,6 +43,7 @@ pub fn lent_until(take fleet: Fleet, now: Now) -> Map<Text, ShopHour> {
       fleet.outages.retain((_, outage) => outage.free_from > hour)
     }
 
+    before_lending = copy fleet
     outages.settle(edit fleet, now)
   }
 }

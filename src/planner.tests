@@ -400,14 +400,22 @@ fn with_repairs(edit rng: Rng) -> Fleet {
   fleet
 }
 
-test "no visit is needlessly late among repairs, or counts on what they'll hold" (seed: u32) {
-  set_time_limit(120s)
+fn expect_a_fair_calendar_among_repairs(seed: u32) {
   var rng = random.new(seed)
   fleet = with_repairs(edit rng)
   planned = plan(fleet, drawn_visits(edit rng, fleet), [], now)
   expect safety.is_safe(fleet, planned) and backlog.books_all_it_can(fleet, planned)
   expect not jumps_the_queue(fleet, planned, now)
   expect needlessly_late(fleet, planned, now) is none
+}
+
+test "no visit is needlessly late among repairs, or counts on what they'll hold" (seed: u32) {
+  set_time_limit(120s)
+  expect_a_fair_calendar_among_repairs(seed)
+}
+
+test "nor when two reserves come back in the hour after the first station's repair" {
+  expect_a_fair_calendar_among_repairs(2_264_619_951)
 }
 
 fn expect_all_start_in_their_hours(take fleet: Fleet, edit rng: Rng) {
