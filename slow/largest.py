@@ -76,6 +76,14 @@ def give_away(under_way):
         assert work["booking"]["mechanic"] == name
 
 
+def change_staff():
+    """Takes some leave off, so that late visits move up, and deletes mechanics who have no work."""
+    for i in range(min(mechanics, 10)):
+        call("leave", "PUT", f"/mechanics/M{i}", {})
+    for i in range(mechanics // 2, mechanics, 10):
+        call("dismissal", "DELETE", f"/mechanics/M{i}", may_refuse=True)
+
+
 def exercise():
     for i in range(100):
         call("reading", "POST", f"/vehicles/V{i}/readings", {"miles": 25000, "pump_hours": 1100})
@@ -92,6 +100,7 @@ def exercise():
     in_shop = call("calendar", "GET", "/calendar")["in_shop"]
     print(len(in_shop), "visits are under way")
     give_away(visit["vehicle"] for visit in in_shop)
+    change_staff()
     for visit in in_shop:
         path = f"/vehicles/{visit['vehicle']}/services/{visit['perform'][0]}"
         assert call("schedule", "DELETE", path, may_refuse=True)["error"] == "in_use"
