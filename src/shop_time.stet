@@ -43,8 +43,8 @@ spec fn is_on_the_hour(shown: LocalTime, o_clock: Int) -> Bool {
   shown.time.hour == o_clock and shown.time.minute == 0 and shown.time.second == 0
 }
 
-// The first shop hour on that day or after it. Day 0 was a Thursday.
-pub fn first_hour_of(day_number: Int) -> ShopHour {
+// Day 0 was a Thursday.
+fn first_hour_of(day_number: Int) -> ShopHour {
   days = day_number + 3
   days.floor_div(7) * hours_a_week + min(days.floor_mod(7), 5) * hours_a_day
 }
