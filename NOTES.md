@@ -1,5 +1,10 @@
 # Notes
 
+## Open questions
+- **Should rule 20 hold when a reading makes a job due again on the day that it was done?** It does, so
+  the visit waits for the next shop day and is flagged late. The ticket's "brought forward" can be read
+  to leave that case out, but a fast meter would then book the service again after every completion.
+
 ## What must always hold
 1. No planned visit leaves a station without a suitable vehicle, including the time spent moving
    equipment across and back.
@@ -60,17 +65,17 @@
 - A station counts as covered during both changeovers, since the reserve is there for the whole of
   them. No third vehicle is booked for those hours.
 - Each service's next occurrence is planned once it's due within 90 days.
-- A job joins an earlier visit if that brings it forward by at most 30 days and a quarter of its cycle.
-  It does so even if that makes the visit late, which is then flagged. For an overdue visit, that's
-  counted from today.
+- A job joins an earlier visit if that brings it forward by at most 30 days and a quarter of its cycle,
+  counting from today if that visit is overdue. It does so even if that makes the visit late, which is
+  then flagged.
 - But a job that comes that near to an overdue visit only as days pass joins it only if every visit,
-  including what's left of its own, can start when it would have. That's asked again at each planning.
-  Readings that then shift its due date don't force it in, unless they bring it that near to the
-  overdue job's own due date. Giving it an earlier last date does.
+  including what's left of its own, can start when it would have. No other vehicle's visit is moved to
+  make room, and it's tried again at each planning. Readings that shift its due date don't force it in,
+  unless they bring it that near to the overdue job's own due date. Giving it an earlier last date does.
 - A visit aims to end a week before it's due, or less for a short cycle. If there's no room from then
   until it's due, it goes earlier, and only then late. Going earlier, it leaves its station on the
   latest day with room, in that day's first free hour.
-- Rule 20 covers the changeover too, and a job that a reading makes due again on the day it was done.
+- Rule 20 covers the changeover too. The chief can still start the visit on that day.
 - When a service gets a later last date, its next occurrence doesn't inherit the old booking. The
   visit's other jobs keep that booking, unless they're now folded into the next occurrence's visit.
 - A booking stays put unless it's no longer possible, would be late or over 30 days early, or moving
