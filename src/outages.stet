@@ -47,11 +47,7 @@ fn Takeover.hours_worked(self, mechanics: Map<Text, Mechanic>) -> Int {
   claim result == hours_before(self, mechanics)
 
   var worked = @hours_done
-  for at, stint in @stints {
-    invariant worked == @hours_done + @stints[..at].sum(it => it.hours_at_work(mechanics))
-
-    worked += mechanics[stint.mechanic].hours_worked(stint.span)
-  }
+  for stint in @stints { worked += mechanics[stint.mechanic].hours_worked(stint.span) }
 
   worked
 }

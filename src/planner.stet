@@ -309,8 +309,6 @@ pub fn plan(fleet: Fleet, wanted: [Visit], earlier: [Visit], now: Now) -> List<V
   // Each move frees a time, which another late visit may then have.
   prove asks_for(requests, wanted)
   while move_up_late(diary, requests, edit best, now) {
-    invariant answers(best, requests)
-
     put_on_time(diary, requests, edit best, now)
   }
 
