@@ -22,8 +22,8 @@ pub fn lent_until(take fleet: Fleet, now: Now) -> Map<Text, ShopHour> {
 
   var before_lending = copy fleet
   loop {
-    // A reserve that came after the repair's end goes on to the next station. So the loans that were
-    // made along with that one are made again.
+    // A reserve that came after the repair's end goes on to the next station. So the loans that
+    // were made along with that one are made again.
     too_late = outages.uncovered(before_lending).first_where(id => {
       fleet.outages[id].stand_in is not none and repair_ends.get(id) is some(end) and end < hour
     })
