@@ -1,10 +1,5 @@
 # Notes
 
-## Open questions
-- **Should rule 20 hold when a reading makes a job due again on the day that it was done?** It does, so
-  the visit waits for the next shop day and is flagged late. The ticket's "brought forward" can be read
-  to leave that case out, but a fast meter would then book the service again after every completion.
-
 ## What must always hold
 1. No planned visit leaves a station without a suitable vehicle, including the time spent moving
    equipment across and back.
@@ -38,7 +33,8 @@
 18. No mechanic has two pieces of work under way at once.
 19. No late visit waits while there's an earlier time for it with no other visit moving, within the
     limit of rule 20.
-20. No visit is booked for the day on which its first job was last done, even if it's then late.
+20. No visit is booked for the day on which its first job was last done, even if it's then late. So a
+    job that a reading makes due again on that day waits for the next shop day, flagged late.
 21. A change of date alone never puts off a visit whose hour hasn't come, by adding jobs to it or to
     another.
 
