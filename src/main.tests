@@ -9,22 +9,18 @@ import server/scenarios {
   Reply, TestClient, anonymous, as_user, day, kill, power_loss, start, wait,
 }
 import ./logbook { Reading }
-import ./samples
+import ./scenes/shop {
+  add_crew, add_mechanic, add_reserve, clear_leave, count_wear_for_oil, engine_json, is_refused,
+  last_had, log_in, major_including, open_shop, reserve_json, restart, roomy, set_leave, wait_until,
+}
 import ./state { Completed }
 import ./wear { Job }
 
 with scenarios
 
-fn with_server(scene: fn()) {
-  scenarios.run(main, settings: ["CHIEF_NAME=chief", "CHIEF_PASSWORD=chief password"], scene)
-}
+const chief_login = ["CHIEF_NAME=chief", "CHIEF_PASSWORD=chief password"]
 
-fn log_in(name: Str) -> TestClient {
-  as_user(name)
-    .with_login(anonymous().post("/login", "name={name}&password={name}+password", :form))
-}
-
-const roomy = `{"max_size":{"length_cm":1300,"width_cm":300,"height_cm":400,"weight_kg":35000}}`
+pub fn with_server(scene: fn()) { scenarios.run(main, settings: chief_login, scene) }
 
 test "the chief registers a station, and a stranger can't" {
   with_server(() => {
@@ -35,43 +31,9 @@ test "the chief registers a station, and a stranger can't" {
   })
 }
 
-const pumper =
-  `"size":{"length_cm":900,"width_cm":250,"height_cm":300,"weight_kg":18000},"duties":["pump"]`
-
-fn engine_json(station: Str) -> Text {
-  "\{{pumper},\"posting\":\{\"station\":\"{station}\",\"changeover_hours\":2}}"
-}
-
-fn reserve_json() -> Text { "\{{pumper}}" }
-
-const service_kinds = [
-  ("oil", `{"every_miles":5000,"every_pump_hours":200,"every_days":180,"work_hours":3}`),
-  ("pump", `{"every_pump_hours":500,"every_days":365,"work_hours":5}`),
-  ("major", `{"every_days":365,"work_hours":12,"includes":["oil"]}`),
-]
-
-// Registers E1 at north, E2 at south, one reserve, two bays, two mechanics and three services.
-// Returns the chief.
-fn open_department() -> TestClient {
-  chief = log_in("chief")
-  for path in ["/stations/north", "/stations/south", "/bays/B1", "/bays/B2"] {
-    expect chief.put(path, roomy).status() == 200
-  }
-
-  for name in ["ada", "bo"] { expect chief.put("/mechanics/{name}", `{}`).status() == 200 }
-  expect chief.put("/vehicles/E1", engine_json("north")).status() == 200
-  expect chief.put("/vehicles/E2", engine_json("south")).status() == 200
-  expect chief.put("/vehicles/R1", reserve_json()).status() == 200
-  for (name, service) in service_kinds {
-    expect chief.put("/services/{name}", service).status() == 200
-  }
-
-  chief
-}
-
 test "a vehicle is never left at a station that doesn't exist" {
   with_server(() => {
-    chief = open_department()
+    chief = open_shop()
     expect chief.put("/vehicles/E3", engine_json("west")).status() == 409
     expect chief.delete("/stations/north").status() == 409
     expect chief.get("/vehicles").text_at("E1.posting.station") == "north"
@@ -84,7 +46,7 @@ test "a vehicle is never left at a station that doesn't exist" {
 
 test "a mechanic's leave can't end before it begins" {
   with_server(() => {
-    chief = open_department()
+    chief = open_shop()
     leave = `{"leave":[{"first":"2027-03-08","last":"2027-03-12"}]}`
     expect chief.put("/mechanics/ada", leave).status() == 200
     expect chief.put("/mechanics/ada", leave.replace("03-12", "03-07")).status() == 400
@@ -92,15 +54,9 @@ test "a mechanic's leave can't end before it begins" {
   })
 }
 
-// Gives a station's crew an account, and returns its id.
-fn add_crew(chief: TestClient, name: Str, station: Str) -> Text {
-  form = json.object().put("name", name).put("password", "{name} password").put("station", station)
-  chief.post("/crews", form.finish()).text_at("id")
-}
-
 test "a crew can read the registers but not edit them, until its account is removed" {
   with_server(() => {
-    chief = open_department()
+    chief = open_shop()
     id = add_crew(chief, "ann", "north")
     ann = log_in("ann")
     expect ann.get("/vehicles").status() == 200
@@ -114,7 +70,7 @@ test "a crew can read the registers but not edit them, until its account is remo
 
 test "a crew belongs to a station that exists" {
   with_server(() => {
-    chief = open_department()
+    chief = open_shop()
     form = `{"name":"ann","password":"ann password","station":"west"}`
     expect chief.post("/crews", form).status() == 409
     expect chief.put("/stations/west", roomy).status() == 200
@@ -134,24 +90,19 @@ test "a new password replaces the old one" {
 
 test "a service needs an interval, and stays while another includes it" {
   with_server(() => {
-    chief = open_department()
+    chief = open_shop()
     expect chief.put("/services/wax", `{"work_hours":1}`).status() == 400
-    expect chief.delete("/services/oil").text_at("error") == "is_included"
+    expect is_refused(chief.delete("/services/oil"), "is_included")
     expect chief.get("/services").json_at("major.includes") == `["oil"]`
     expect chief.delete("/services/major").status() == 204
     expect chief.delete("/services/oil").status() == 204
   })
 }
 
-// Says that a vehicle last had a service on `date`, at 1,000 miles and 10 pump hours.
-fn last_had(chief: TestClient, vehicle: Str, service: Str, date: Str) {
-  done = json.object().put("date", date).put("miles", 1_000).put("pump_hours", 10).finish()
-  expect chief.put("/vehicles/{vehicle}/services/{service}", done).status() == 200
-}
-
 test "a crew's reading moves its own engine's due date, and nobody else's" {
   with_server(() => {
-    chief = open_department()
+    chief = open_shop()
+    count_wear_for_oil(chief)
     last_had(chief, "E1", "oil", "2027-02-19")
     expect chief.get("/vehicles/E1/logbook").text_at("due.0.trigger") == "time"
 
@@ -167,10 +118,10 @@ test "a crew's reading moves its own engine's due date, and nobody else's" {
 
 test "a reading that can't be right is refused" {
   with_server(() => {
-    chief = open_department()
+    chief = open_shop()
     last_had(chief, "E1", "oil", "2027-02-19")
     path = "/vehicles/E1/readings"
-    expect chief.post(path, `{"miles":999,"pump_hours":10}`).text_at("error") == "runs_backward"
+    expect is_refused(chief.post(path, `{"miles":999,"pump_hours":10}`), "runs_backward")
     expect chief.post(path, `{"date":"2027-03-02","miles":1000,"pump_hours":10}`).status() == 400
     expect chief.post(path, `{"miles":1000,"pump_hours":-1}`).status() == 400
   })
@@ -178,9 +129,9 @@ test "a reading that can't be right is refused" {
 
 test "a service stays while a vehicle needs it" {
   with_server(() => {
-    chief = open_department()
+    chief = open_shop()
     last_had(chief, "E1", "pump", "2027-02-19")
-    expect chief.delete("/services/pump").text_at("error") == "in_use"
+    expect is_refused(chief.delete("/services/pump"), "in_use")
     expect chief.delete("/vehicles/E1/services/pump").status() == 204
     expect chief.delete("/services/pump").status() == 204
   })
@@ -188,7 +139,7 @@ test "a service stays while a vehicle needs it" {
 
 test "nearby jobs become one visit, with a bay, a mechanic and a stand-in" {
   with_server(() => {
-    chief = open_department()
+    chief = open_shop(teams: 2)
     last_had(chief, "E1", "oil", "2026-09-18")
     last_had(chief, "E1", "major", "2026-04-01")
     calendar = chief.get("/calendar")
@@ -211,7 +162,8 @@ test "nearby jobs become one visit, with a bay, a mechanic and a stand-in" {
 
 test "a reading that's over an interval brings the visit forward, and flags it" {
   with_server(() => {
-    chief = open_department()
+    chief = open_shop(teams: 2)
+    count_wear_for_oil(chief)
     last_had(chief, "E1", "oil", "2027-01-01")
     expect chief.get("/calendar").int_at("planned.size") == 0
 
@@ -224,20 +176,20 @@ test "a reading that's over an interval brings the visit forward, and flags it" 
 
 test "a visit is unbooked and flagged while there's no reserve" {
   with_server(() => {
-    chief = open_department()
+    chief = open_shop(teams: 2)
     last_had(chief, "E1", "oil", "2026-09-18")
     expect chief.delete("/vehicles/R1").status() == 204
     expect chief.get("/calendar").text_at("planned.0.waiting_for") == "reserve"
     expect chief.get("/calendar").json_at("planned.0.late") == "true"
 
-    expect chief.put("/vehicles/R2", reserve_json()).status() == 200
+    add_reserve(chief, "R2")
     expect chief.get("/calendar").text_at("planned.0.booking.stand_in") == "R2"
   })
 }
 
 test "a visit that nobody starts is booked again, and is flagged once it's past due" {
   with_server(() => {
-    chief = open_department()
+    chief = open_shop(teams: 2)
     last_had(chief, "E1", "oil", "2026-09-02")
     expect chief.get("/calendar").json_at("planned.0.late") == "false"
 
@@ -252,11 +204,11 @@ const meters = `{"miles":1500,"pump_hours":20}`
 
 test "completing a major service resets the oil service but not the pump's" {
   with_server(() => {
-    chief = open_department()
+    chief = open_shop(teams: 2)
     last_had(chief, "E1", "major", "2026-03-10")
     last_had(chief, "E1", "oil", "2027-01-01")
     last_had(chief, "E1", "pump", "2026-12-01")
-    expect chief.post("/vehicles/E1/complete", meters).text_at("error") == "not_in_shop"
+    expect is_refused(chief.post("/vehicles/E1/complete", meters), "not_in_shop")
     expect chief.post("/vehicles/E1/start", "").json_at("perform") == `["major"]`
     expect chief.get("/calendar").int_at("planned.size") == 0
 
@@ -274,7 +226,7 @@ test "completing a major service resets the oil service but not the pump's" {
 
 // E1 and E2 are each due an oil service on Tuesday, and E1 has just gone in for its own.
 fn with_e1_in_shop() -> TestClient {
-  chief = open_department()
+  chief = open_shop(teams: 2)
   for engine in ["E1", "E2"] { last_had(chief, engine, "oil", "2026-09-03") }
   expect chief.post("/vehicles/E1/start", "").text_at("booking.stand_in") == "R1"
   chief
@@ -283,12 +235,12 @@ fn with_e1_in_shop() -> TestClient {
 test "the next engine can't go in until the reserve has been unloaded" {
   with_server(() => {
     chief = with_e1_in_shop()
-    expect chief.post("/vehicles/E2/start", "").text_at("error") == "stand_in_busy"
+    expect is_refused(chief.post("/vehicles/E2/start", ""), "stand_in_busy")
     expect chief.post("/vehicles/E1/complete", meters).status() == 200
 
     wait(119m)
     expect chief.get("/calendar").text_at("out_of_service.0.status") == "returning"
-    expect chief.post("/vehicles/E2/start", "").text_at("error") == "stand_in_busy"
+    expect is_refused(chief.post("/vehicles/E2/start", ""), "stand_in_busy")
     wait(2m)
     expect chief.post("/vehicles/E2/start", "").status() == 200
   })
@@ -311,7 +263,7 @@ test "a visit in which nothing was performed resets nothing, and is planned agai
   with_server(() => {
     chief = with_e1_in_shop()
     unknown = `{"miles":1500,"pump_hours":20,"performed":["wax"]}`
-    expect chief.post("/vehicles/E1/complete", unknown).text_at("error") == "unknown_service"
+    expect is_refused(chief.post("/vehicles/E1/complete", unknown), "unknown_service")
     expect chief.post("/vehicles/E1/complete", unknown.replace(`"wax"`, "")).json_at("reset")
       == "[]"
     expect chief.get("/calendar").int_at("planned.size") == 2
@@ -320,7 +272,7 @@ test "a visit in which nothing was performed resets nothing, and is planned agai
 
 test "what was performed is reset, and not what was planned" {
   with_server(() => {
-    chief = open_department()
+    chief = open_shop(teams: 2)
     last_had(chief, "E1", "major", "2026-03-10")
     for service in ["oil", "pump"] { last_had(chief, "E1", service, "2027-01-01") }
     expect chief.post("/vehicles/E1/start", "").json_at("perform") == `["major"]`
@@ -338,12 +290,12 @@ test "what a visit is using can't be taken from it by an edit" {
   with_server(() => {
     chief = with_e1_in_shop()
     for path in ["/vehicles/R1", "/vehicles/E1", "/bays/B1", "/mechanics/ada"] {
-      expect chief.delete(path).text_at("error") == "in_use"
+      expect is_refused(chief.delete(path), "in_use")
     }
 
-    expect chief.put("/vehicles/R1", engine_json("south")).text_at("error") == "in_use"
-    expect chief.put("/vehicles/E1", engine_json("south")).text_at("error") == "in_use"
-    expect chief.put("/stations/north", roomy.replace("400", "299")).text_at("error") == "in_use"
+    expect is_refused(chief.put("/vehicles/R1", engine_json("south")), "in_use")
+    expect is_refused(chief.put("/vehicles/E1", engine_json("south")), "in_use")
+    expect is_refused(chief.put("/stations/north", roomy.replace("400", "299")), "in_use")
     expect chief.put("/stations/north", roomy.replace("400", "300")).status() == 200
   })
 }
@@ -362,13 +314,13 @@ const no_start = `{"problem":"won't start"}`
 
 test "a breakdown takes the reserve from planned visits, until it's repaired" {
   with_server(() => {
-    chief = open_department()
+    chief = open_shop(teams: 2)
     for engine in ["E1", "E2"] { last_had(chief, engine, "oil", "2026-09-18") }
     _ = add_crew(chief, "ann", "north")
     ann = log_in("ann")
     expect ann.post("/vehicles/E2/breakdown", no_start).status() == 403
     expect ann.post("/vehicles/E1/breakdown", no_start).text_at("stand_in") == "R1"
-    expect ann.post("/vehicles/E1/breakdown", no_start).text_at("error") == "already_out"
+    expect is_refused(ann.post("/vehicles/E1/breakdown", no_start), "already_out")
     expect chief.get("/calendar").text_at("planned.0.waiting_for") == "repair"
     expect chief.get("/calendar").text_at("planned.1.waiting_for") == "reserve"
 
@@ -398,7 +350,7 @@ test "a stranded station is shown, and gets the reserve without anyone asking" {
 
 test "the chief gets a revised calendar that shows what a breakdown moved, and what's now late" {
   with_server(() => {
-    chief = open_department()
+    chief = open_shop(teams: 2)
     last_had(chief, "E2", "oil", "2026-09-18")
     last_had(chief, "R1", "oil", "2026-11-01")
     _ = add_crew(chief, "ann", "north")
@@ -438,7 +390,7 @@ test "the chief also gets one when a waiting breakdown takes a reserve later" {
 // `simulate` runs these many times. With `only: []`, just the order of the server's tasks changes.
 test "when a visit and a breakdown want the one reserve at once, only one gets it" {
   with_server(() => {
-    chief = open_department()
+    chief = open_shop(teams: 2)
     last_had(chief, "E1", "oil", "2026-09-03")
     calls = [("/vehicles/E1/start", ""), ("/vehicles/E2/breakdown", no_start)]
     replies = simulate(only: [], () => tasks.map(calls, ((path, body)) => chief.post(path, body)))
@@ -464,7 +416,7 @@ test "when a visit is completed twice at once, it's recorded once" {
 test "whatever fails, a breakdown is saved together with its revised calendar, and only once" {
   set_time_limit(120s)
   with_server(() => {
-    chief = open_department()
+    chief = open_shop(teams: 2)
     last_had(chief, "E2", "oil", "2026-09-18")
     reporter = chief.with_header("idempotency-key", "k")
     reply = simulate(() => reporter.post("/vehicles/E1/breakdown", no_start))
@@ -497,7 +449,7 @@ test "the calendar survives a power cut, and catches up with the time that was l
 
 test "the calendar is planned again as the server starts" {
   with_server(() => {
-    chief = open_department()
+    chief = open_shop(teams: 2)
     last_had(chief, "E1", "oil", "2026-09-02")
     wait(16m)
     kill()
@@ -510,7 +462,8 @@ test "the calendar is planned again as the server starts" {
 // Sends each kind of request once, for a station of its own, so that the next two tests can vary
 // them.
 fn set_up_station(name: Str) -> Customer {
-  chief = open_department()
+  chief = open_shop(teams: 2)
+  count_wear_for_oil(chief)
   (engine, spare) = ("/vehicles/{name}-engine", "/vehicles/{name}-reserve")
   expect chief.put("/stations/{name}", roomy).status() == 200
   expect chief.put(engine, engine_json(name)).status() == 200
@@ -582,15 +535,14 @@ test "no sequence of requests breaks a rule" (seed: request_search.Seed) {
 }
 
 test "dates are those of the shop's time zone" {
-  in_hawaii = ["CHIEF_NAME=chief", "CHIEF_PASSWORD=chief password", "TZ=HST10"]
-  scenarios.run(main, settings: in_hawaii, () => {
+  scenarios.run(main, settings: chief_login[..] + ["TZ=HST10"], () => {
     expect log_in("chief").get("/calendar").text_at("today") == "2027-02-28"
   })
 }
 
 test "a full register refuses another entry, and so does a vehicle's full schedule" {
   with_server(() => {
-    chief = open_department()
+    chief = open_shop(teams: 2)
     for i in 3..=50 { expect chief.put("/bays/B{i}", roomy).status() == 200 }
     expect chief.put("/bays/B51", roomy).status() == 409
 
@@ -605,7 +557,7 @@ test "a full register refuses another entry, and so does a vehicle's full schedu
 
 // E1 is due a service of 24 hours on Friday, 03-05.
 fn with_annual_due() -> TestClient {
-  chief = open_department()
+  chief = open_shop(teams: 2)
   expect chief.put("/services/annual", `{"every_days":365,"work_hours":24}`).status() == 200
   last_had(chief, "E1", "annual", "2026-03-05")
   chief
@@ -628,11 +580,6 @@ fn work_ends(chief: TestClient, visit: Str) -> Text {
   "{calendar.text_at("{visit}.booking.work_ends")[5..16]}{flag}"
 }
 
-fn set_leave(chief: TestClient, mechanic: Str, first: Str, last: Str) {
-  leave = json.object().put("first", "2027-{first}").put("last", "2027-{last}").finish()
-  expect chief.put("/mechanics/{mechanic}", "\{\"leave\":[{leave}]}").status() == 200
-}
-
 test "leave during a visit puts off its end and flags it, until the leave is taken off" {
   with_server(() => {
     chief = with_annual_started()
@@ -643,7 +590,7 @@ test "leave during a visit puts off its end and flags it, until the leave is tak
 
     set_leave(chief, "ada", "03-02", "03-02")
     expect work_ends(chief, "in_shop.0") == "03-05T11:00"
-    expect chief.put("/mechanics/ada", `{}`).status() == 200
+    clear_leave(chief, "ada")
     expect work_ends(chief, "in_shop.0") == "03-04T11:00"
 
     set_leave(chief, "bo", "03-02", "03-03")
@@ -691,7 +638,7 @@ fn planned_visits(chief: TestClient) -> List<Text> {
 test "an engine gets the other reserve, so that its own can be serviced on time" {
   with_server(() => {
     chief = with_annual_due()
-    expect chief.put("/vehicles/R2", reserve_json()).status() == 200
+    add_reserve(chief, "R2")
     last_had(chief, "R1", "annual", "2026-03-05")
     expect planned_visits(chief) == ["E1 with R2 03-04T11:00", "R1 03-04T09:00"]
   })
@@ -710,7 +657,7 @@ test "an engine gets the other reserve, when a small station can only take its o
 test "a stand-in that's at its station isn't swapped, even if its own service is then late" {
   with_server(() => {
     chief = with_annual_started()
-    expect chief.put("/vehicles/R2", reserve_json()).status() == 200
+    add_reserve(chief, "R2")
     last_had(chief, "R1", "annual", "2026-03-05")
     calendar = chief.get("/calendar")
     expect calendar.text_at("in_shop.0.booking.stand_in") == "R1"
@@ -729,13 +676,12 @@ test "with no other reserve, one of two engines is late" {
 
 test "a service resets the parts of its parts, through later edits to the catalog" {
   with_server(() => {
-    chief = open_department()
+    chief = open_shop(teams: 2)
     rebuild = `{"every_days":365,"work_hours":20,"includes":["major"]}`
     expect chief.put("/services/rebuild", rebuild).status() == 200
     major = `{"every_days":400,"work_hours":9,"includes":["oil"]}`
     expect chief.put("/services/major", major).status() == 200
-    expect chief.put("/services/major", major.replace("oil", "pump")).text_at("error")
-      == "is_included"
+    expect is_refused(chief.put("/services/major", major.replace("oil", "pump")), "is_included")
 
     last_had(chief, "E1", "rebuild", "2026-03-10")
     for service in ["oil", "pump"] { last_had(chief, "E1", service, "2027-01-01") }
@@ -746,8 +692,8 @@ test "a service resets the parts of its parts, through later edits to the catalo
 
 test "a visit can be started when the calendar says, after another in its bay or with its mechanic" {
   with_server(() => {
-    chief = open_department()
-    expect chief.put("/vehicles/R2", reserve_json()).status() == 200
+    chief = open_shop(teams: 2)
+    add_reserve(chief, "R2")
     expect chief.delete(each("/bays/B2", "/mechanics/bo")).status() == 204
     for engine in ["E1", "E2"] { last_had(chief, engine, "oil", "2026-09-03") }
     expect chief.post("/vehicles/E1/start", "").status() == 200
@@ -781,7 +727,7 @@ test "a station whose stand-in breaks down queues behind one that was uncovered 
       expect chief.post("/vehicles/{vehicle}/breakdown", no_start).status() == 201
     }
 
-    expect chief.put("/vehicles/R2", reserve_json()).status() == 200
+    add_reserve(chief, "R2")
     calendar = chief.get("/calendar")
     expect calendar.text_at("out_of_service.1.vehicle") == "E2"
     expect calendar.json_at("out_of_service.1.uncovered") == "false"
@@ -793,7 +739,7 @@ test "the chief gets a revision when a stand-in's breakdown takes another reserv
   with_server(() => {
     chief = with_e1_in_shop()
     expect chief.post("/vehicles/R1/breakdown", no_start).status() == 201
-    expect chief.put("/vehicles/R2", reserve_json()).status() == 200
+    add_reserve(chief, "R2")
     expect chief.get("/revisions").int_at("size") == 2
 
     revision = chief.get("/revisions/2")
@@ -804,7 +750,7 @@ test "the chief gets a revision when a stand-in's breakdown takes another reserv
 
 test "the chief gets a revision when an estimate moves from Friday to Sunday" {
   with_server(() => {
-    chief = open_department()
+    chief = open_shop(teams: 2)
     path = "/vehicles/E1/breakdown"
     expect chief.post(path, `{"problem":"gearbox","expected_back":"2027-03-05"}`).status() == 201
     expect chief.patch(path, `{"expected_back":"2027-03-07"}`).status() == 200
@@ -853,7 +799,7 @@ test "a station has no hold on a stand-in once the changeover back is over" {
 
 test "a major service's booking stays put when an earlier oil service is folded into it" {
   with_server(() => {
-    chief = open_department()
+    chief = open_shop(teams: 2)
     last_had(chief, "E1", "major", "2026-04-15")
     last_had(chief, "E1", "oil", "2026-09-10")
     booking = chief.get("/calendar").json_at("planned.1.booking")
@@ -866,42 +812,20 @@ test "a major service's booking stays put when an earlier oil service is folded 
   })
 }
 
-fn major_including(parts: List<Text>, work_hours: Int = 12) -> Text {
-  json.object().put("every_days", 365).put("work_hours", work_hours).put("includes", parts).finish()
-}
-
-// Says that E1 last had a service on `date`, at 1,000 miles and no pump hours.
-fn e1_last_had(chief: TestClient, service: Str, date: Str) {
-  done = json.object().put("date", date).put("miles", 1_000).put("pump_hours", 0).finish()
-  expect chief.put("/vehicles/E1/services/{service}", done).status() == 200
-}
-
-// Registers E1 at north, one reserve, one bay, one mechanic and three services. E1 needs only the
-// major one, which is due on 03-25. Returns the chief.
-fn open_small_shop() -> TestClient {
-  chief = log_in("chief")
-  for path in ["/stations/north", "/bays/B1"] { expect chief.put(path, roomy).status() == 200 }
-  expect chief.put("/mechanics/ada", `{}`).status() == 200
-  expect chief.put("/vehicles/E1", engine_json("north")).status() == 200
-  expect chief.put("/vehicles/R1", reserve_json()).status() == 200
-  expect chief.put("/services/oil", `{"every_days":180,"work_hours":3}`).status() == 200
-  expect chief.put("/services/brakes", `{"every_days":180,"work_hours":2}`).status() == 200
-  expect chief.put("/services/major", major_including(["oil"])).status() == 200
-  e1_last_had(chief, "major", "2026-03-25")
+// E1 needs only its major service, which is due on 03-25.
+fn with_major_due() -> TestClient {
+  chief = open_shop()
+  last_had(chief, "E1", "major", "2026-03-25")
   chief
 }
 
 // E1 needs oil and brakes too, and has just gone in for its major service.
 fn with_major_started() -> TestClient {
-  chief = open_small_shop()
-  e1_last_had(chief, "oil", "2026-09-30")
-  e1_last_had(chief, "brakes", "2026-11-01")
+  chief = with_major_due()
+  last_had(chief, "E1", "oil", "2026-09-30")
+  last_had(chief, "E1", "brakes", "2026-11-01")
   expect chief.post("/vehicles/E1/start", "").json_at("perform") == `["major"]`
   chief
-}
-
-fn is_refused(reply: Reply, code: Str) -> Bool {
-  reply.status() == 409 and reply.text_at("error") == code
 }
 
 test "what a service includes is fixed while a visit performs it" {
@@ -958,8 +882,8 @@ test "an edit during a visit gets any other refusal first" {
 
 test "when a visit starts as its service is edited, it resets just the jobs that it started with" {
   with_server(() => {
-    chief = open_small_shop()
-    e1_last_had(chief, "brakes", "2026-11-01")
+    chief = with_major_due()
+    last_had(chief, "E1", "brakes", "2026-11-01")
     replies = simulate(only: [], () => tasks.map_index(2, i => match i {
       0 => chief.post("/vehicles/E1/start", "")
       else => chief.put("/services/major", major_including(["brakes"]))
@@ -1001,7 +925,7 @@ test "whatever is edited during a visit, it resets the work that it started with
   during: ServiceEdits,
 ) {
   with_server(() => {
-    chief = open_small_shop()
+    chief = with_major_due()
     for change in before { send_edit(chief, change) }
     if e1_needs(chief).is_empty() { return }
 
@@ -1085,6 +1009,7 @@ test "a reading from later on the day of a visit raises nothing" {
 test "due dates follow a corrected completion, and the history keeps its flag" {
   with_server(() => {
     chief = with_e1_in_shop()
+    count_wear_for_oil(chief)
     done = chief.post("/vehicles/E1/complete", `{"miles":15000,"pump_hours":10}`)
     expect done.json_at("late") == "true"
     wait(day)
@@ -1166,11 +1091,11 @@ test "only the chief's readings change a visit's meters, and they lower all of t
 ) {
   set_time_limit(120s)
   with_server(() => {
-    chief = open_small_shop()
-    for service in ["oil", "brakes"] { e1_last_had(chief, service, "2026-11-01") }
+    chief = with_major_due()
+    for service in ["oil", "brakes"] { last_had(chief, "E1", service, "2026-11-01") }
     expect chief.put("/services/rebuild", major_including(["brakes"])).status() == 200
     expect chief.put("/services/wash", `{"every_days":1,"work_hours":1}`).status() == 200
-    e1_last_had(chief, "wash", "2026-11-01")  // So that there's always a visit to start.
+    last_had(chief, "E1", "wash", "2026-11-01")  // So that there's always a visit to start.
     _ = add_crew(chief, "ann", "north")
     ann = log_in("ann")
     for step in [MeterStep.visit(:major, first)][..] + steps {
@@ -1192,9 +1117,9 @@ test "only the chief's readings change a visit's meters, and they lower all of t
 
 // E1's tires go by mileage alone, and it has had no reading since they were last done.
 fn with_tires() -> TestClient {
-  chief = open_small_shop()
+  chief = with_major_due()
   expect chief.put("/services/tires", `{"every_miles":5000,"work_hours":2}`).status() == 200
-  e1_last_had(chief, "tires", "2026-03-25")
+  last_had(chief, "E1", "tires", "2026-03-25")
   chief
 }
 
@@ -1211,8 +1136,7 @@ test "a service is listed as undated until a reading gives it a date" {
     expect_tires_are_undated(chief)
     expect chief.post(e1_readings, `{"miles":1000,"pump_hours":0}`).status() == 200
     expect_tires_are_undated(chief)
-    kill()
-    start([])
+    restart()
     expect_tires_are_undated(chief)
 
     expect chief.post(e1_readings, `{"miles":4410,"pump_hours":0}`).status() == 200
@@ -1237,8 +1161,7 @@ test "a visit under way shows no date for a job that has become undated" {
     expect calendar.json_at("in_shop.0.perform") == `["tires"]`
     expect_tires_are_undated(chief)
 
-    kill()
-    start([])
+    restart()
     expect is_refused(chief.delete("/vehicles/E1/services/tires"), "in_use")
     expect chief.post("/vehicles/E1/complete", meters).json_at("reset") == `["tires"]`
   })
@@ -1306,7 +1229,7 @@ test "each service that a vehicle needs has a due date or is undated, and never 
 ) {
   set_time_limit(120s)
   with_server(() => {
-    chief = open_small_shop()
+    chief = with_major_due()
     done = `{"date":"2026-03-25","miles":1000,"pump_hours":0}`
     opening = Kind.all.flat_map(kind => [
       DateStep.set_interval(kind, intervals[Int(kind)]),
@@ -1328,18 +1251,9 @@ test "each service that a vehicle needs has a due date or is undated, and never 
   })
 }
 
-// The small shop with E2 at south too. No vehicle needs a service.
-fn open_two_stations() -> TestClient {
-  chief = open_small_shop()
-  expect chief.delete("/vehicles/E1/services/major").status() == 204
-  expect chief.put("/stations/south", roomy).status() == 200
-  expect chief.put("/vehicles/E2", engine_json("south")).status() == 200
-  chief
-}
-
 // E1 has just broken down.
 fn with_gearbox_broken() -> TestClient {
-  chief = open_two_stations()
+  chief = open_shop()
   expect chief.post("/vehicles/E1/breakdown", gearbox).text_at("stand_in") == "R1"
   chief
 }
@@ -1401,8 +1315,7 @@ test "a repair is booked at once, gives the breakdown its estimate, and outlasts
     expect e1_expected_back(chief) == "2027-03-02"
     expect_revision(chief, 2)
 
-    kill()
-    start([])
+    restart()
     expect chief.get("/calendar").body == calendar.body
     expect_revision(chief, 2)
   })
@@ -1411,7 +1324,7 @@ test "a repair is booked at once, gives the breakdown its estimate, and outlasts
 // There's a second reserve too, and E2's major service is booked to end on its due date.
 fn with_e2_due_on_tuesday() -> TestClient {
   chief = with_gearbox_broken()
-  expect chief.put("/vehicles/R2", reserve_json()).status() == 200
+  add_reserve(chief, "R2")
   last_had(chief, "E2", "major", "2026-03-02")
   expect runs(chief, "planned.0") == "03-01T09:00 to 03-02T15:00"
   chief
@@ -1544,8 +1457,7 @@ test "completing a repair ends the breakdown, and the stand-in stays for the cha
     chief = with_repair_started()
     expect chief.get("/calendar").text_at("out_of_service.0.status") == "broken_down"
     expect chief.get("/calendar").json_at("in_shop") == "[]" and revision_count(chief) == 2
-    kill()
-    start([])
+    restart()
 
     wait(day + 2h)
     done = chief.post("/vehicles/E1/complete", meters)
@@ -1607,7 +1519,7 @@ test "leave or running over puts off a started repair's end, and the chief hears
 test "a started repair keeps its order, its bay and its mechanic, until it's withdrawn" {
   with_server(() => {
     chief = with_repair_started()
-    expect chief.put("/vehicles/R2", reserve_json()).status() == 200
+    add_reserve(chief, "R2")
     last_had(chief, "E2", "major", "2026-03-02")
     expect is_refused(chief.put(e1_repair, ten_hours), "in_use")
     for path in ["/vehicles/E1/breakdown", "/bays/B1", "/mechanics/ada"] {
@@ -1671,7 +1583,7 @@ fn with_services_on_order() -> TestClient {
     ("oil", "2026-09-30"),
     ("brakes", "2026-11-01"),
   ] {
-    e1_last_had(chief, service, date)
+    last_had(chief, "E1", service, date)
   }
 
   order(chief, `{"work_hours":10,"perform":["major","oil"],"not_before":"2027-03-29"}`)
@@ -1763,7 +1675,7 @@ test "a visit leaves time for the changeover back from a reserve that will come 
   with_server(() => {
     chief = with_gearbox_broken()
     expect chief.put("/bays/B2", roomy).status() == 200
-    expect chief.put("/mechanics/bo", `{}`).status() == 200
+    add_mechanic(chief, "bo")
     expect chief.post("/vehicles/E2/breakdown", no_start).json_at("uncovered") == "true"
     expect chief.put("/vehicles/E2/repair", ten_hours).status() == 200
     order(chief, `{"work_hours":1}`)
@@ -1786,7 +1698,7 @@ test "a visit leaves time for the changeover back from a reserve that will come 
 // There's a second reserve too.
 fn with_annual_to_give() -> TestClient {
   chief = with_annual_started()
-  expect chief.put("/vehicles/R2", reserve_json()).status() == 200
+  add_reserve(chief, "R2")
   chief
 }
 
@@ -1811,8 +1723,7 @@ test "a visit that's given to another mechanic is otherwise the same, and goes d
       expect chief.get("/calendar").body == expected
     }
 
-    kill()
-    start([])
+    restart()
     expect chief.get("/calendar").body == expected and revision_count(chief) == 0
     expect chief.get("/vehicles/E1/logbook").body == book
     expect chief.get("/vehicles/E1/history").json_at("visits") == "[]"
@@ -1859,8 +1770,7 @@ test "days that an engine sat in its bay still have to be worked, even after a r
     expect work_ends(chief, "in_shop.0") == "03-08T12:00 late"
 
     expect chief.delete("/mechanics/ada").status() == 204
-    kill()
-    start([])
+    restart()
     expect work_ends(chief, "in_shop.0") == "03-08T12:00 late"
   })
 }
@@ -1906,7 +1816,7 @@ test "the new mechanic can't be deleted, and the old one can" {
 test "a repair can be given away once it has started, and a new estimate is a revision" {
   with_server(() => {
     chief = with_annual_due()
-    expect chief.put("/vehicles/R2", reserve_json()).status() == 200
+    add_reserve(chief, "R2")
     expect chief.post("/vehicles/E2/breakdown", gearbox).status() == 201
     expect chief.put("/vehicles/E2/repair", ten_hours).status() == 200
     expect is_refused(give(chief, "E2", "bo"), "not_in_shop")
@@ -1920,7 +1830,7 @@ test "a repair can be given away once it has started, and a new estimate is a re
     expect revision_count(chief) == 4
       and chief.get("/revisions/4").json_at("because_of") == `["E2"]`
 
-    expect chief.put("/mechanics/cy", `{}`).status() == 200
+    add_mechanic(chief, "cy")
     expect_given(chief, "E2", "cy", "repairs")
     expect revision_count(chief) == 4
     expect chief.post("/vehicles/E2/complete", meters).text_at("mechanic") == "cy"
@@ -1930,7 +1840,7 @@ test "a repair can be given away once it has started, and a new estimate is a re
 test "a repair that's withdrawn and ordered again has all of its hours to do" {
   with_server(() => {
     chief = with_repair_started()
-    expect chief.put("/mechanics/bo", `{}`).status() == 200
+    add_mechanic(chief, "bo")
     wait(day)
     expect_given(chief, "E1", "bo", "repairs")
     expect chief.delete(e1_repair).status() == 204
@@ -1984,7 +1894,7 @@ test "when two visits are given to one mechanic at once, only one is" {
     chief = with_annual_to_give()
     last_had(chief, "E2", "annual", "2026-03-05")
     expect chief.post("/vehicles/E2/start", "").status() == 200
-    expect chief.put("/mechanics/cy", `{}`).status() == 200
+    add_mechanic(chief, "cy")
     replies = simulate(only: [], () => tasks.map(["E1", "E2"], id => give(chief, id, "cy")))
     expect replies.count(reply => reply.status() == 200) == 1
     expect replies.count(reply => is_refused(reply, "mechanic_busy")) == 1
@@ -2003,18 +1913,6 @@ test "when a visit is given away as it's completed, the history names whoever ha
     named = chief.get("/vehicles/E1/history").text_at("visits.0.mechanic")
     expect (statuses == [200, 200] and named == "bo") or (statuses == [200, 409] and named == "ada")
   })
-}
-
-// Waits until just after a time such as "03-04T08:00".
-fn wait_until(when: Str) { wait(samples.now_at("2027-{when}").at + 1s - Clock.now()) }
-
-fn restart() {
-  kill()
-  start([])
-}
-
-fn clear_leave(chief: TestClient, mechanic: Str) {
-  expect chief.put("/mechanics/{mechanic}", `{}`).status() == 200
 }
 
 // Ada is off on Tuesday and Wednesday, and bo is given her visit on Thursday morning.
@@ -2043,15 +1941,15 @@ test "a deleted mechanic's hours stay as last counted, even if another gets her 
     chief = with_annual_given_after_leave(each(false, true))
     expect chief.delete("/mechanics/ada").status() == 204
     expect work_ends(chief, "in_shop.0") == "03-08T11:00 late"
-    clear_leave(chief, "ada")
+    add_mechanic(chief, "ada")
     expect work_ends(chief, "in_shop.0") == "03-08T11:00 late"
   })
 }
 
 test "the old mechanic's day off puts off a repair that was given away, and the chief hears of it" {
   with_server(() => {
-    chief = open_two_stations()
-    clear_leave(chief, "bo")
+    chief = open_shop()
+    add_mechanic(chief, "bo")
     expect chief.post("/vehicles/E2/breakdown", gearbox).status() == 201
     expect chief.put("/vehicles/E2/repair", `{"work_hours":20}`).status() == 200
     expect chief.post("/vehicles/E2/start", "").text_at("booking.mechanic") == "ada"
@@ -2069,7 +1967,7 @@ test "the old mechanic's day off puts off a repair that was given away, and the 
 
 // R2 is too tall for south, and either reserve suits north.
 fn with_tall_reserve() -> TestClient {
-  chief = open_two_stations()
+  chief = open_shop()
   expect chief.put("/stations/south", roomy.replace("400", "300")).status() == 200
   expect chief.put("/vehicles/R2", reserve_json().replace("300", "350")).status() == 200
   chief
@@ -2094,7 +1992,7 @@ test "so that station's planned visit keeps it" {
 
 test "overdue engines move up when leave is taken off, and a restart moves none" {
   with_server(() => {
-    chief = open_two_stations()
+    chief = open_shop()
     set_leave(chief, "ada", "03-01", "03-05")
     for id in ["E3", "E4"] {
       expect chief.put("/vehicles/{id}", engine_json("north")).status() == 200
@@ -2116,7 +2014,7 @@ test "overdue engines move up when leave is taken off, and a restart moves none"
 
 test "and when a reserve comes back early" {
   with_server(() => {
-    chief = open_two_stations()
+    chief = open_shop()
     for id in ["E3", "E4"] {
       expect chief.put("/vehicles/{id}", engine_json("north")).status() == 200
     }
@@ -2135,7 +2033,7 @@ test "and when a reserve comes back early" {
 
 // E1 has had its monthly check today, so the next is due on 03-31.
 fn with_check_done() -> TestClient {
-  chief = open_two_stations()
+  chief = open_shop()
   expect chief.put("/services/check", `{"every_days":30,"work_hours":2}`).status() == 200
   last_had(chief, "E1", "check", "2027-03-01")
   chief
@@ -2183,7 +2081,7 @@ const two_leaves = `{"leave":[{"first":"2027-03-01","last":"2027-03-02"},{"first
 
 // E1's oil is overdue, and its major service will be 30 days off tomorrow.
 fn with_major_nearly_near(leave: Str) -> TestClient {
-  chief = open_two_stations()
+  chief = open_shop()
   expect chief.put("/services/major", major_including(["oil"], 40)).status() == 200
   expect chief.put("/mechanics/ada", leave).status() == 200
   last_had(chief, "E1", "oil", "2026-08-28")
@@ -2268,7 +2166,7 @@ test "a job doesn't join if that would put off another engine's visit" {
 
 test "nor does one that was out of view when the server went down" {
   with_server(() => {
-    chief = open_two_stations()
+    chief = open_shop()
     expect chief.put("/services/major", major_including(["oil"], 40)).status() == 200
     leave = two_leaves.replace("03-02", "05-11").replace("03-08", "05-17").replace("03-19", "05-28")
     expect chief.put("/mechanics/ada", leave).status() == 200
