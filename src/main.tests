@@ -9,6 +9,7 @@ import server/scenarios {
   Reply, TestClient, anonymous, as_user, day, kill, power_loss, start, wait,
 }
 import ./logbook { Reading }
+import ./scenes/reader { Undated, jobs_of, lines, shown }
 import ./scenes/shop {
   add_crew, add_mechanic, add_reserve, clear_leave, count_wear_for_oil, engine_json, is_refused,
   last_had, log_in, major_including, open_shop, reserve_json, restart, roomy, set_leave, wait_until,
@@ -569,33 +570,26 @@ fn with_annual_started() -> TestClient {
   started = chief.post("/vehicles/E1/start", "")
   expect started.text_at("booking.mechanic") == "ada"
     and started.text_at("booking.stand_in") == "R1"
-  expect work_ends(chief, "in_shop.0") == "03-04T11:00"
+  expect shown(chief).in_shop[0].ends() == "03-04T11:00"
   chief
-}
-
-// When the work ends for the visit at that place in the calendar, and whether it's flagged.
-fn work_ends(chief: TestClient, visit: Str) -> Text {
-  calendar = chief.get("/calendar")
-  flag = if calendar.json_at("{visit}.late") == "true" { " late" } else { "" }
-  "{calendar.text_at("{visit}.booking.work_ends")[5..16]}{flag}"
 }
 
 test "leave during a visit puts off its end and flags it, until the leave is taken off" {
   with_server(() => {
     chief = with_annual_started()
     set_leave(chief, "ada", "03-02", "03-03")
-    expect work_ends(chief, "in_shop.0") == "03-08T11:00 late"
+    expect shown(chief).in_shop[0].ends() == "03-08T11:00 late"
     expect chief.get("/calendar").text_at("in_shop.0.booking.back_in_service")
       == "2027-03-08T13:00:00"
 
     set_leave(chief, "ada", "03-02", "03-02")
-    expect work_ends(chief, "in_shop.0") == "03-05T11:00"
+    expect shown(chief).in_shop[0].ends() == "03-05T11:00"
     clear_leave(chief, "ada")
-    expect work_ends(chief, "in_shop.0") == "03-04T11:00"
+    expect shown(chief).in_shop[0].ends() == "03-04T11:00"
 
     set_leave(chief, "bo", "03-02", "03-03")
     set_leave(chief, "ada", "03-05", "03-31")
-    expect work_ends(chief, "in_shop.0") == "03-04T11:00"
+    expect shown(chief).in_shop[0].ends() == "03-04T11:00"
   })
 }
 
@@ -607,7 +601,7 @@ test "leave during a visit holds its stand-in, so the next engine waits" {
     calendar = chief.get("/calendar")
     expect calendar.text_at("planned.0.booking.changeover_starts") == "2027-03-08T13:00:00"
     expect calendar.text_at("planned.0.booking.stand_in") == "R1"
-    expect work_ends(chief, "planned.0") == "03-11T15:00"
+    expect shown(chief).planned[0].ends() == "03-11T15:00"
   })
 }
 
@@ -616,23 +610,11 @@ test "work that runs over into leave waits for its mechanic, but can still be co
     chief = with_annual_started()
     set_leave(chief, "ada", "03-05", "03-09")
     wait(4 * day + 80m)
-    expect work_ends(chief, "in_shop.0") == "03-10T09:00 late"
+    expect shown(chief).in_shop[0].ends() == "03-10T09:00 late"
 
     expect chief.post("/vehicles/E1/complete", meters).status() == 200
     expect chief.get("/vehicles/E1/history").json_at("visits.0.late") == "false"
   })
-}
-
-// Each planned visit's vehicle, its stand-in, and when its work ends.
-fn planned_visits(chief: TestClient) -> List<Text> {
-  calendar = json.parse(chief.get("/calendar").body)
-  var found = List<Text>()
-  for visit in calendar.at("planned").items() {
-    cover = visit.at("booking").at("stand_in").opt_text().map(id => " with {id}") else ""
-    found.push("{visit.at("vehicle").text()}{cover} {work_ends(chief, "planned.{found.size}")}")
-  }
-
-  found
 }
 
 test "an engine gets the other reserve, so that its own can be serviced on time" {
@@ -640,7 +622,8 @@ test "an engine gets the other reserve, so that its own can be serviced on time"
     chief = with_annual_due()
     add_reserve(chief, "R2")
     last_had(chief, "R1", "annual", "2026-03-05")
-    expect planned_visits(chief) == ["E1 with R2 03-04T11:00", "R1 03-04T09:00"]
+    expect lines(shown(chief).planned)
+      == ["E1 annual with R2, 03-01T09:00 to 03-04T11:00", "R1 annual, 03-01T09:00 to 03-04T09:00"]
   })
 }
 
@@ -650,7 +633,10 @@ test "an engine gets the other reserve, when a small station can only take its o
     expect chief.put("/stations/south", roomy.replace("400", "300")).status() == 200
     expect chief.put("/vehicles/R2", reserve_json().replace("300", "380")).status() == 200
     last_had(chief, "E2", "annual", "2026-03-05")
-    expect planned_visits(chief) == ["E1 with R2 03-04T11:00", "E2 with R1 03-04T11:00"]
+    expect lines(shown(chief).planned) == [
+      "E1 annual with R2, 03-01T09:00 to 03-04T11:00",
+      "E2 annual with R1, 03-01T09:00 to 03-04T11:00",
+    ]
   })
 }
 
@@ -662,7 +648,7 @@ test "a stand-in that's at its station isn't swapped, even if its own service is
     calendar = chief.get("/calendar")
     expect calendar.text_at("in_shop.0.booking.stand_in") == "R1"
     expect calendar.text_at("planned.0.booking.work_starts") == "2027-03-04T13:00:00"
-    expect planned_visits(chief) == ["R1 03-09T13:00 late"]
+    expect lines(shown(chief).planned) == ["R1 annual, 03-04T13:00 to 03-09T13:00 late"]
   })
 }
 
@@ -670,7 +656,10 @@ test "with no other reserve, one of two engines is late" {
   with_server(() => {
     chief = with_annual_due()
     last_had(chief, "E2", "annual", "2026-03-05")
-    expect planned_visits(chief) == ["E1 with R1 03-04T11:00", "E2 with R1 03-09T15:00 late"]
+    expect lines(shown(chief).planned) == [
+      "E1 annual with R1, 03-01T09:00 to 03-04T11:00",
+      "E2 annual with R1, 03-04T13:00 to 03-09T15:00 late",
+    ]
   })
 }
 
@@ -697,7 +686,7 @@ test "a visit can be started when the calendar says, after another in its bay or
     expect chief.delete(each("/bays/B2", "/mechanics/bo")).status() == 204
     for engine in ["E1", "E2"] { last_had(chief, engine, "oil", "2026-09-03") }
     expect chief.post("/vehicles/E1/start", "").status() == 200
-    expect work_ends(chief, "in_shop.0") == "03-01T14:00"
+    expect shown(chief).in_shop[0].ends() == "03-01T14:00"
 
     // The chief completes E1's visit on time, and starts E2's in the hour that it's booked for.
     booking = chief.get("/calendar").json_at("planned.0.booking")
@@ -859,7 +848,7 @@ test "hours and other services can be edited during a visit, which keeps its own
   with_server(() => {
     chief = with_major_started()
     expect chief.put("/services/major", major_including(["oil", "oil"], 16)).status() == 200
-    expect work_ends(chief, "in_shop.0") == "03-02T15:00"
+    expect shown(chief).in_shop[0].ends() == "03-02T15:00"
 
     brakes = `{"every_days":180,"work_hours":2,"includes":["oil"]}`
     expect chief.put("/services/brakes", brakes).status() == 200
@@ -958,12 +947,12 @@ const tuesday = `{"date":"2027-03-02","miles":1520,"pump_hours":12}`
 // Monday's visit shows these miles and 10 pump hours everywhere, and the brakes are as they were.
 fn expect_visit_shows(chief: TestClient, miles: Int) {
   book = chief.get("/vehicles/E1/logbook")
-  for shown in [
+  for reading in [
     book.json_at("last_done.major"),
     book.json_at("last_done.oil"),
     chief.get("/vehicles/E1/history").json_at("visits.0.reading"),
   ] {
-    expect shown == "\{\"date\":\"2027-03-01\",\"miles\":{miles},\"pump_hours\":10.0}"
+    expect reading == "\{\"date\":\"2027-03-01\",\"miles\":{miles},\"pump_hours\":10.0}"
   }
 
   expect book.int_at("last_done.brakes.miles") == 1_000
@@ -1196,23 +1185,14 @@ data ShownLogbook is Json {
   last_done: Map<Text, Reading>,
 }
 
-data ShownVisit is Json { vehicle: Text, late: Bool, jobs: List<Job> }
-data ShownService is Json { vehicle: Text, service: Text }
-
-data ShownCalendar is Json {
-  in_shop: List<ShownVisit>,
-  planned: List<ShownVisit>,
-  undated: List<ShownService> = [],
-}
-
 fn expect_each_service_is_on_one_list(chief: TestClient) {
-  calendar = json.decode<ShownCalendar>(chief.get("/calendar").body)
-  var undated = List<ShownService>()
+  calendar = shown(chief)
+  var undated = List<Undated>()
   for vehicle in ["E1", "R1"] {
     book = json.decode<ShownLogbook>(chief.get("/vehicles/{vehicle}/logbook").body)
     expect (book.due.map(job => job.service) + book.undated).sorted()
       == book.last_done.keys().sorted()
-    undated.append(book.undated.map(service => ShownService { vehicle, service }))
+    undated.append(book.undated.map(service => Undated { vehicle, service }))
     for visit in (calendar.in_shop + calendar.planned).filter(it => it.vehicle == vehicle) {
       expect visit.jobs.all(job => book.due.has(job))
       expect not (visit.late and visit.jobs.is_empty())
@@ -1266,12 +1246,6 @@ fn order(chief: TestClient, body: Str = ten_hours) {
   expect chief.put(e1_repair, body).status() == 200
 }
 
-// When the visit or the repair at that place in the calendar begins, and when its work ends.
-fn runs(chief: TestClient, at: Str) -> Text {
-  begins = chief.get("/calendar").text_at("{at}.booking.changeover_starts")
-  "{begins[5..16]} to {work_ends(chief, at)}"
-}
-
 fn revision_count(chief: TestClient) -> Int { chief.get("/revisions").int_at("size") }
 
 // The inbox has this many revisions. The last is about E1, and has the calendar as it stands.
@@ -1280,14 +1254,6 @@ fn expect_revision(chief: TestClient, number: Int) {
   revision = chief.get("/revisions/{number}")
   expect revision.json_at("because_of") == `["E1"]`
   expect revision.json_at("calendar") == chief.get("/calendar").body.replace(`,"undated":[]`, "")
-}
-
-fn e1_expected_back(chief: TestClient) -> Text? {
-  json.parse(chief.get("/calendar").body)
-    .at("out_of_service")
-    .item(0)
-    .at("expected_back")
-    .opt_text()
 }
 
 test "a repair is booked at once, gives the breakdown its estimate, and outlasts a restart" {
@@ -1312,7 +1278,7 @@ test "a repair is booked at once, gives the breakdown its estimate, and outlasts
     calendar = chief.get("/calendar")
     expect calendar.json_at("repairs") == "[{ordered.body}]"
     expect calendar.json_at("in_shop") == "[]" and calendar.json_at("planned") == "[]"
-    expect e1_expected_back(chief) == "2027-03-02"
+    expect shown(chief).out_of_service[0].expected_back == "2027-03-02"
     expect_revision(chief, 2)
 
     restart()
@@ -1326,7 +1292,7 @@ fn with_e2_due_on_tuesday() -> TestClient {
   chief = with_gearbox_broken()
   add_reserve(chief, "R2")
   last_had(chief, "E2", "major", "2026-03-02")
-  expect runs(chief, "planned.0") == "03-01T09:00 to 03-02T15:00"
+  expect shown(chief).planned[0].line() == "E2 major with R2, 03-01T09:00 to 03-02T15:00"
   chief
 }
 
@@ -1334,13 +1300,13 @@ test "a repair goes ahead of a visit that it makes late, but not while it waits 
   with_server(() => {
     chief = with_e2_due_on_tuesday()
     order(chief)
-    expect runs(chief, "repairs.0") == "03-01T09:00 to 03-02T11:00"
-    expect runs(chief, "planned.0") == "03-02T11:00 to 03-04T09:00 late"
+    expect shown(chief).repairs[0].line() == "E1 with R1, 03-01T09:00 to 03-02T11:00"
+    expect shown(chief).planned[0].line() == "E2 major with R2, 03-02T11:00 to 03-04T09:00 late"
     expect chief.get("/revisions/2").json_at("moved.0.now.late") == "true"
 
     order(chief, `{"work_hours":10,"not_before":"2027-03-08"}`)
-    expect runs(chief, "repairs.0") == "03-08T08:00 to 03-09T10:00"
-    expect runs(chief, "planned.0") == "03-01T09:00 to 03-02T15:00"
+    expect shown(chief).repairs[0].line() == "E1 with R1, 03-08T08:00 to 03-09T10:00"
+    expect shown(chief).planned[0].line() == "E2 major with R2, 03-01T09:00 to 03-02T15:00"
   })
 }
 
@@ -1350,11 +1316,11 @@ test "a visit can count on the stand-in once a repair is ordered, until that's w
     last_had(chief, "E2", "major", "2026-03-25")
     expect chief.get("/calendar").text_at("planned.0.waiting_for") == "reserve"
     order(chief)
-    expect planned_visits(chief) == ["E2 with R1 03-18T14:00"]
+    expect lines(shown(chief).planned) == ["E2 major with R1, 03-17T08:00 to 03-18T14:00"]
 
     expect chief.delete(e1_repair).status() == 204
     expect chief.get("/calendar").text_at("planned.0.waiting_for") == "reserve"
-    expect e1_expected_back(chief) is none
+    expect shown(chief).out_of_service[0].expected_back is none
     expect_revision(chief, 3)
     expect chief.delete(each(e1_repair, "/vehicles/E2/repair", "/vehicles/E9/repair")).status()
       == 404
@@ -1367,8 +1333,8 @@ test "an uncovered station's repair goes first, and has no changeover back" {
     expect chief.post("/vehicles/E2/breakdown", no_start).json_at("uncovered") == "true"
     order(chief)
     expect chief.put("/vehicles/E2/repair", ten_hours).status() == 200
-    expect runs(chief, "repairs.1") == "03-01T09:00 to 03-02T11:00"
-    expect runs(chief, "repairs.0") == "03-02T11:00 to 03-03T13:00"
+    expect shown(chief).repairs[1].line() == "E2, 03-01T09:00 to 03-02T11:00"
+    expect shown(chief).repairs[0].line() == "E1 with R1, 03-02T11:00 to 03-03T13:00"
     calendar = chief.get("/calendar")
     expect calendar.text_at("repairs.1.booking.back_in_service") == "2027-03-02T11:00:00"
     expect calendar.text_at("repairs.0.booking.back_in_service") == "2027-03-03T15:00:00"
@@ -1381,8 +1347,8 @@ test "a repair isn't booked across leave" {
     chief = with_gearbox_broken()
     order(chief)
     set_leave(chief, "ada", "03-02", "03-02")
-    expect runs(chief, "repairs.0") == "03-03T08:00 to 03-04T10:00"
-    expect e1_expected_back(chief) == "2027-03-04"
+    expect shown(chief).repairs[0].line() == "E1 with R1, 03-03T08:00 to 03-04T10:00"
+    expect shown(chief).out_of_service[0].expected_back == "2027-03-04"
     expect_revision(chief, 3)
   })
 }
@@ -1392,9 +1358,10 @@ test "a repair that nobody starts moves on, and the chief hears when its day cha
     chief = with_gearbox_broken()
     order(chief)
     wait(5h + 20m)
-    expect runs(chief, "repairs.0") == "03-01T14:00 to 03-02T16:00" and revision_count(chief) == 2
+    expect shown(chief).repairs[0].line() == "E1 with R1, 03-01T14:00 to 03-02T16:00"
+      and revision_count(chief) == 2
     wait(1h)
-    expect e1_expected_back(chief) == "2027-03-03"
+    expect shown(chief).out_of_service[0].expected_back == "2027-03-03"
     expect_revision(chief, 3)
   })
 }
@@ -1405,7 +1372,8 @@ test "an unbooked repair gives no estimate, and each new order is a revision" {
     expect chief.patch("/vehicles/E1/breakdown", `{"expected_back":"2027-03-18"}`).status() == 200
     expect chief.delete("/bays/B1").status() == 204
     expect chief.put(e1_repair, ten_hours).text_at("waiting_for") == "bay"
-    expect e1_expected_back(chief) is none and not chief.get("/calendar").contains(`"late":true`)
+    expect shown(chief).out_of_service[0].expected_back is none
+      and not chief.get("/calendar").contains(`"late":true`)
     order(chief)
     expect_revision(chief, 3)
     order(chief, `{"work_hours":9}`)
@@ -1481,10 +1449,10 @@ test "a repair waits for a visit that's under way" {
     chief = with_e2_due_on_tuesday()
     expect chief.post("/vehicles/E2/start", "").status() == 200
     order(chief)
-    expect runs(chief, "repairs.0") == "03-02T15:00 to 03-04T09:00"
+    expect shown(chief).repairs[0].line() == "E1 with R1, 03-02T15:00 to 03-04T09:00"
     expect is_refused(chief.post("/vehicles/E1/start", ""), "bay_busy")
     expect not chief.post("/vehicles/E2/complete", meters).contains("repair")
-    expect runs(chief, "repairs.0") == "03-01T09:00 to 03-02T11:00"
+    expect shown(chief).repairs[0].line() == "E1 with R1, 03-01T09:00 to 03-02T11:00"
   })
 }
 
@@ -1504,15 +1472,16 @@ test "leave or running over puts off a started repair's end, and the chief hears
   with_server(() => {
     chief = with_repair_started()
     set_leave(chief, "ada", "03-02", "03-02")
-    expect runs(chief, "repairs.0") == "03-01T09:00 to 03-03T11:00"
-    expect e1_expected_back(chief) == "2027-03-03"
+    expect shown(chief).repairs[0].line() == "E1 with R1, 03-01T09:00 to 03-03T11:00"
+    expect shown(chief).out_of_service[0].expected_back == "2027-03-03"
     expect_revision(chief, 3)
 
     wait(3 * day + 20m)
-    expect runs(chief, "repairs.0") == "03-01T09:00 to 03-04T10:00"
+    expect shown(chief).repairs[0].line() == "E1 with R1, 03-01T09:00 to 03-04T10:00"
     expect chief.get("/calendar").text_at("repairs.0.booking.back_in_service")
       == "2027-03-04T12:00:00"
-    expect e1_expected_back(chief) == "2027-03-04" and revision_count(chief) == 4
+    expect shown(chief).out_of_service[0].expected_back == "2027-03-04"
+      and revision_count(chief) == 4
   })
 }
 
@@ -1532,7 +1501,7 @@ test "a started repair keeps its order, its bay and its mechanic, until it's wit
 
     expect chief.delete(e1_repair).status() == 204
     expect chief.get("/calendar").text_at("out_of_service.0.status") == "broken_down"
-    expect e1_expected_back(chief) is none
+    expect shown(chief).out_of_service[0].expected_back is none
     expect chief.get("/vehicles/E1/history").json_at("visits") == "[]"
     expect chief.post("/vehicles/E2/start", "").status() == 200
   })
@@ -1590,25 +1559,20 @@ fn with_services_on_order() -> TestClient {
   chief
 }
 
-// The services that are jobs of the visits or the repairs on one of the calendar's lists.
-fn jobs_on(chief: TestClient, list: Str) -> List<Text> {
-  shown = json.decode<List<ShownVisit>>(chief.get("/calendar").json_at(list))
-  shown.flat_map(it => it.jobs.map(job => job.service))
-}
-
 test "a repair takes on the services that it performs, and resets just those" {
   with_server(() => {
     chief = with_services_on_order()
     calendar = chief.get("/calendar")
     expect calendar.json_at("repairs.0.perform") == `["major"]`
     expect calendar.text_at("repairs.0.due") == "2027-03-25"
-    expect jobs_on(chief, "repairs") == ["major", "oil"] and jobs_on(chief, "planned") == ["brakes"]
-    expect runs(chief, "repairs.0") == "03-29T08:00 to 03-31T14:00 late"
+    expect jobs_of(shown(chief).repairs) == ["major", "oil"]
+      and jobs_of(shown(chief).planned) == ["brakes"]
+    expect shown(chief).repairs[0].line() == "E1 major with R1, 03-29T08:00 to 03-31T14:00 late"
     expect_revision(chief, 2)
     expect is_refused(chief.delete("/vehicles/E1/services/oil"), "in_use")
 
     expect chief.post("/vehicles/E1/start", "").json_at("late") == "false"
-    expect runs(chief, "repairs.0") == "03-01T09:00 to 03-03T15:00"
+    expect shown(chief).repairs[0].line() == "E1 major with R1, 03-01T09:00 to 03-03T15:00"
     expect chief.get("/vehicles/E1/logbook").text_at("last_done.major.date") == "2026-03-25"
     expect chief.post("/vehicles/E1/complete", meters).json_at("reset") == `["major","oil"]`
     expect chief.get("/vehicles/E1/logbook").text_at("last_done.brakes.date") == "2026-11-01"
@@ -1630,7 +1594,7 @@ test "a repair that's withdrawn, dropped or completed with nothing performed res
     }
 
     expect chief.get("/vehicles/E1/logbook").json_at("last_done") == last_done
-    expect jobs_on(chief, "planned") == ["major", "oil", "brakes"]
+    expect jobs_of(shown(chief).planned) == ["major", "oil", "brakes"]
   })
 }
 
@@ -1639,18 +1603,18 @@ test "a repair's services are protected from the order on, and their hours count
     chief = with_services_on_order()
     expect is_refused(chief.put("/services/major", major_including(["brakes"])), "in_use")
     expect chief.put("/services/major", major_including(["oil"], 15)).status() == 200
-    expect work_ends(chief, "repairs.0") == "04-01T09:00 late"
+    expect shown(chief).repairs[0].ends() == "04-01T09:00 late"
     expect_revision(chief, 3)
 
     expect chief.put("/services/wax", `{"every_days":30,"work_hours":1}`).status() == 200
     waxed = chief.put(e1_repair, `{"work_hours":10,"perform":["wax","oil","wax"]}`)
-    expect waxed.json_at("perform") == `["wax","oil"]` and jobs_on(chief, "repairs") == ["oil"]
+    expect waxed.json_at("perform") == `["wax","oil"]` and jobs_of(shown(chief).repairs) == ["oil"]
     expect is_refused(chief.delete("/services/wax"), "in_use")
     expect chief.delete("/vehicles/E1/services/major").status() == 204
 
     expect chief.post("/vehicles/E1/start", "").status() == 200
     expect chief.put("/services/wax", `{"every_days":30,"work_hours":9}`).status() == 200
-    expect work_ends(chief, "repairs.0") == "03-02T15:00"
+    expect shown(chief).repairs[0].ends() == "03-02T15:00"
     expect chief.post("/vehicles/E1/complete", meters).json_at("reset") == `["oil"]`
   })
 }
@@ -1661,12 +1625,13 @@ test "an unbooked repair's jobs are flagged, and the vehicle's others wait until
     order(chief, `{"work_hours":10,"perform":["brakes"],"not_before":"2027-03-29"}`)
     expect chief.get("/calendar").text_at("repairs.0.booking.back_in_service")
       == "2027-03-30T14:00:00"
-    expect runs(chief, "planned.0") == "03-30T14:00 to 04-01T12:00 late"
+    expect shown(chief).planned[0].line() == "E1 major with R1, 03-30T14:00 to 04-01T12:00 late"
 
     expect chief.delete("/mechanics/ada").status() == 204
     calendar = chief.get("/calendar")
     expect calendar.text_at("repairs.0.waiting_for") == "mechanic"
-    expect calendar.json_at("repairs.0.late") == "true" and jobs_on(chief, "repairs") == ["brakes"]
+    expect calendar.json_at("repairs.0.late") == "true"
+      and jobs_of(shown(chief).repairs) == ["brakes"]
     expect calendar.text_at("planned.0.waiting_for") == "repair"
   })
 }
@@ -1679,10 +1644,11 @@ test "a visit leaves time for the changeover back from a reserve that will come 
     expect chief.post("/vehicles/E2/breakdown", no_start).json_at("uncovered") == "true"
     expect chief.put("/vehicles/E2/repair", ten_hours).status() == 200
     order(chief, `{"work_hours":1}`)
-    last_had(chief, each("E1", "E2"), "oil", "2026-09-03")
+    engine = each("E1", "E2")
+    last_had(chief, engine, "oil", "2026-09-03")
     expect chief.get("/calendar").text_at("repairs.1.booking.back_in_service")
       == "2027-03-02T11:00:00"
-    expect runs(chief, "planned.0") == "03-02T13:00 to 03-03T10:00 late"
+    expect shown(chief).planned[0].line() == "{engine} oil with R1, 03-02T13:00 to 03-03T10:00 late"
 
     expect chief.post("/vehicles/E1/start", "").status() == 200
     expect chief.post("/vehicles/E2/start", "").status() == 200
@@ -1691,7 +1657,7 @@ test "a visit leaves time for the changeover back from a reserve that will come 
     calendar = chief.get("/calendar")
     expect calendar.text_at("repairs.0.booking.stand_in") == "R1"
     expect calendar.text_at("repairs.0.booking.back_in_service") == "2027-03-02T13:00:00"
-    expect runs(chief, "planned.0") == "03-02T13:00 to 03-03T10:00 late"
+    expect shown(chief).planned[0].line() == "{engine} oil with R1, 03-02T13:00 to 03-03T10:00 late"
   })
 }
 
@@ -1739,9 +1705,9 @@ test "the old mechanic's leave no longer puts off the end" {
   with_server(() => {
     chief = with_annual_to_give()
     set_leave(chief, "ada", "03-02", "03-12")
-    expect work_ends(chief, "in_shop.0") == "03-17T11:00 late"
+    expect shown(chief).in_shop[0].ends() == "03-17T11:00 late"
     expect_given(chief, "E1", "bo")
-    expect work_ends(chief, "in_shop.0") == "03-04T11:00"
+    expect shown(chief).in_shop[0].ends() == "03-04T11:00"
   })
 }
 
@@ -1752,7 +1718,7 @@ test "the new mechanic's leave does, until the work is given back" {
     set_leave(chief, "bo", "03-03", "03-04")
     wait(5h)
     expect_given(chief, "E1", "bo")
-    expect work_ends(chief, "in_shop.0") == "03-08T11:00 late"
+    expect shown(chief).in_shop[0].ends() == "03-08T11:00 late"
     expect chief.get("/calendar").text_at("in_shop.0.booking.back_in_service")
       == "2027-03-08T13:00:00"
 
@@ -1767,11 +1733,11 @@ test "days that an engine sat in its bay still have to be worked, even after a r
     set_leave(chief, "ada", "03-02", "03-12")
     wait(3 * day)
     expect_given(chief, "E1", "bo")
-    expect work_ends(chief, "in_shop.0") == "03-08T12:00 late"
+    expect shown(chief).in_shop[0].ends() == "03-08T12:00 late"
 
     expect chief.delete("/mechanics/ada").status() == 204
     restart()
-    expect work_ends(chief, "in_shop.0") == "03-08T12:00 late"
+    expect shown(chief).in_shop[0].ends() == "03-08T12:00 late"
   })
 }
 
@@ -1780,7 +1746,11 @@ test "a planned visit makes way and gets the old mechanic, but one that has star
     chief = with_annual_to_give()
     last_had(chief, "E2", "annual", "2026-03-05")
     booked = chief.get("/calendar").json_at("planned.0.booking")
-    expect booked.contains(`"bo"`) and runs(chief, "planned.0") == runs(chief, "in_shop.0")
+    expect booked.contains(`"bo"`)
+    expect lines(shown(chief).in_shop + shown(chief).planned) == [
+      "E1 annual with R1, 03-01T09:00 to 03-04T11:00",
+      "E2 annual with R2, 03-01T09:00 to 03-04T11:00",
+    ]
     if each(false, true) {
       expect chief.post("/vehicles/E2/start", "").status() == 200
       expect is_refused(give(chief, "E1", "bo"), "mechanic_busy")
@@ -1823,9 +1793,9 @@ test "a repair can be given away once it has started, and a new estimate is a re
 
     expect chief.post("/vehicles/E2/start", "").text_at("booking.mechanic") == "ada"
     set_leave(chief, "ada", "03-02", "03-02")
-    expect work_ends(chief, "repairs.0") == "03-03T11:00" and revision_count(chief) == 3
+    expect shown(chief).repairs[0].ends() == "03-03T11:00" and revision_count(chief) == 3
     expect_given(chief, "E2", "bo", "repairs")
-    expect runs(chief, "repairs.0") == "03-01T09:00 to 03-02T11:00"
+    expect shown(chief).repairs[0].line() == "E2 with R1, 03-01T09:00 to 03-02T11:00"
     expect chief.get("/calendar").text_at("out_of_service.0.expected_back") == "2027-03-02"
     expect revision_count(chief) == 4
       and chief.get("/revisions/4").json_at("because_of") == `["E2"]`
@@ -1846,7 +1816,7 @@ test "a repair that's withdrawn and ordered again has all of its hours to do" {
     expect chief.delete(e1_repair).status() == 204
     order(chief)
     expect chief.post("/vehicles/E1/start", "").status() == 200
-    expect runs(chief, "repairs.0") == "03-02T09:00 to 03-03T11:00"
+    expect shown(chief).repairs[0].line() == "E1 with R1, 03-02T09:00 to 03-03T11:00"
   })
 }
 
@@ -1855,7 +1825,7 @@ test "work that has run over needs this hour of its new mechanic" {
     chief = with_annual_to_give()
     wait(3 * day + 5h + 20m)
     expect_given(chief, "E1", "bo")
-    expect work_ends(chief, "in_shop.0") == "03-04T15:00"
+    expect shown(chief).in_shop[0].ends() == "03-04T15:00"
   })
 }
 
@@ -1928,11 +1898,11 @@ fn with_annual_given_after_leave(is_entered_first: Bool) -> TestClient {
 test "the old mechanic's days off count, whether they're entered before work is given or after" {
   with_server(() => {
     chief = with_annual_given_after_leave(each(false, true))
-    expect work_ends(chief, "in_shop.0") == "03-08T11:00 late"
+    expect shown(chief).in_shop[0].ends() == "03-08T11:00 late"
     restart()
-    expect work_ends(chief, "in_shop.0") == "03-08T11:00 late"
+    expect shown(chief).in_shop[0].ends() == "03-08T11:00 late"
     clear_leave(chief, "ada")
-    expect work_ends(chief, "in_shop.0") == "03-04T11:00"
+    expect shown(chief).in_shop[0].ends() == "03-04T11:00"
   })
 }
 
@@ -1940,9 +1910,9 @@ test "a deleted mechanic's hours stay as last counted, even if another gets her 
   with_server(() => {
     chief = with_annual_given_after_leave(each(false, true))
     expect chief.delete("/mechanics/ada").status() == 204
-    expect work_ends(chief, "in_shop.0") == "03-08T11:00 late"
+    expect shown(chief).in_shop[0].ends() == "03-08T11:00 late"
     add_mechanic(chief, "ada")
-    expect work_ends(chief, "in_shop.0") == "03-08T11:00 late"
+    expect shown(chief).in_shop[0].ends() == "03-08T11:00 late"
   })
 }
 
@@ -1955,11 +1925,11 @@ test "the old mechanic's day off puts off a repair that was given away, and the 
     expect chief.post("/vehicles/E2/start", "").text_at("booking.mechanic") == "ada"
     wait_until("03-03T08:00")
     expect_given(chief, "E2", "bo", "repairs")
-    expect work_ends(chief, "repairs.0") == "03-03T13:00"
+    expect shown(chief).repairs[0].ends() == "03-03T13:00"
 
     seen = revision_count(chief)
     set_leave(chief, "ada", "03-02", "03-02")
-    expect work_ends(chief, "repairs.0") == "03-04T13:00"
+    expect shown(chief).repairs[0].ends() == "03-04T13:00"
     expect chief.get("/calendar").text_at("out_of_service.0.expected_back") == "2027-03-04"
     expect chief.get("/revisions/{seen + 1}").json_at("because_of") == `["E2"]`
   })
@@ -1986,7 +1956,7 @@ test "so that station's planned visit keeps it" {
     chief = with_tall_reserve()
     last_had(chief, "E2", "oil", "2026-09-13")
     expect chief.post("/vehicles/E1/breakdown", gearbox).status() == 201
-    expect planned_visits(chief) == ["E2 with R1 03-05T13:00"]
+    expect lines(shown(chief).planned) == ["E2 oil with R1, 03-05T08:00 to 03-05T13:00"]
   })
 }
 
@@ -2001,10 +1971,10 @@ test "overdue engines move up when leave is taken off, and a restart moves none"
     for id in ["E1", "E2", "E3"] { last_had(chief, id, "oil", "2026-08-28") }
     expect chief.put("/services/overhaul", `{"every_days":365,"work_hours":80}`).status() == 200
     last_had(chief, "E4", "overhaul", "2026-02-23")
-    expect work_ends(chief, "planned.3") == "03-24T13:00 late"
+    expect shown(chief).planned[3].ends() == "03-24T13:00 late"
 
     clear_leave(chief, "ada")
-    expect [0, 1, 2, 3].map(i => work_ends(chief, "planned.{i}"))
+    expect shown(chief).planned.map(it => it.ends())
       == ["03-01T14:00 late", "03-02T13:00 late", "03-03T12:00 late", "03-17T16:00 late"]
     moved_up = chief.get("/calendar").body
     restart()
@@ -2026,8 +1996,8 @@ test "and when a reserve comes back early" {
     last_had(chief, "E4", "overhaul", "2026-02-23")
 
     expect chief.delete("/vehicles/R1/breakdown").status() == 204
-    expect work_ends(chief, "planned.0") == "03-01T14:00 late"
-    expect work_ends(chief, "planned.3") == "03-17T16:00 late"
+    expect shown(chief).planned[0].ends() == "03-01T14:00 late"
+    expect shown(chief).planned[3].ends() == "03-17T16:00 late"
   })
 }
 
@@ -2039,10 +2009,6 @@ fn with_check_done() -> TestClient {
   chief
 }
 
-fn work_starts(chief: TestClient, visit: Str) -> Text {
-  chief.get("/calendar").text_at("{visit}.booking.work_starts")[5..16]
-}
-
 test "a check goes just before leave around its due date, and the next one goes after it" {
   with_server(() => {
     chief = with_check_done()
@@ -2050,17 +2016,17 @@ test "a check goes just before leave around its due date, and the next one goes 
       each(("04-02", "04-05T08:00", "04-05T10:00"), ("04-30", "05-03T08:00", "05-03T10:00 late"))
 
     set_leave(chief, "ada", "03-15", leave_ends)
-    expect work_starts(chief, "planned.0") == "03-12T10:00"
+    expect shown(chief).planned[0].starts() == "03-12T10:00"
 
     wait_until("03-12T08:00")
     expect chief.post("/vehicles/E1/start", "").status() == 200
     expect chief.post("/vehicles/E1/complete", meters).status() == 200
     expect chief.get("/calendar").text_at("planned.0.due") == "2027-04-11"
-    expect work_starts(chief, "planned.0") == next_starts
-    expect work_ends(chief, "planned.0") == next_ends
+    expect shown(chief).planned[0].starts() == next_starts
+    expect shown(chief).planned[0].ends() == next_ends
 
     wait(2h + 1m)
-    expect work_starts(chief, "planned.0") == next_starts
+    expect shown(chief).planned[0].starts() == next_starts
     expect chief.post("/vehicles/E1/start", "").status() == 200
   })
 }
@@ -2068,11 +2034,11 @@ test "a check goes just before leave around its due date, and the next one goes 
 test "a check that gets a later last date doesn't keep its old booking" {
   with_server(() => {
     chief = with_check_done()
-    expect work_starts(chief, "planned.0") == "03-24T10:00"
+    expect shown(chief).planned[0].starts() == "03-24T10:00"
     wait_until("03-23T09:00")
     last_had(chief, "E1", "check", "2027-03-23")
     expect chief.get("/calendar").text_at("planned.0.due") == "2027-04-22"
-    expect work_starts(chief, "planned.0") == "04-15T10:00"
+    expect shown(chief).planned[0].starts() == "04-15T10:00"
   })
 }
 
@@ -2086,14 +2052,14 @@ fn with_major_nearly_near(leave: Str) -> TestClient {
   expect chief.put("/mechanics/ada", leave).status() == 200
   last_had(chief, "E1", "oil", "2026-08-28")
   last_had(chief, "E1", "major", "2026-04-01")
-  expect runs(chief, "planned.0") == "03-02T14:00 to 03-03T11:00 late"
+  expect shown(chief).planned[0].line() == "E1 oil with R1, 03-02T14:00 to 03-03T11:00 late"
   chief
 }
 
 test "an overdue visit keeps its booking at midnight, if the job that comes near would put it off" {
   with_server(() => {
     chief = with_major_nearly_near(two_leaves)
-    expect work_starts(chief, "planned.1") == "03-22T08:00"
+    expect shown(chief).planned[1].starts() == "03-22T08:00"
     planned = chief.get("/calendar").json_at("planned")
     wait_until("03-02T14:00")
     expect chief.get("/calendar").json_at("planned") == planned
@@ -2109,7 +2075,7 @@ test "if it wouldn't, that job joins it" {
     wait_until("03-02T00:20")
     expect chief.get("/calendar").int_at("planned.size") == 1
     expect chief.get("/calendar").json_at("planned.0.perform") == `["major"]`
-    expect runs(chief, "planned.0") == "03-02T14:00 to 03-09T16:00 late"
+    expect shown(chief).planned[0].line() == "E1 major with R1, 03-02T14:00 to 03-09T16:00 late"
   })
 }
 
@@ -2118,13 +2084,7 @@ test "a job that an edit brings near joins an overdue visit, even if that puts i
     chief = with_major_nearly_near(two_leaves)
     last_had(chief, "E1", "major", "2026-03-31")
     expect chief.get("/calendar").int_at("planned.size") == 1
-    expect work_starts(chief, "planned.0") == "03-22T08:00"
-  })
-}
-
-fn performs(chief: TestClient) -> List<Text> {
-  json.parse(chief.get("/calendar").body).at("planned").items().map(visit => {
-    "{visit.at("vehicle").text()} {visit.at("perform").items().map(it => it.text()).join("+")}"
+    expect shown(chief).planned[0].starts() == "03-22T08:00"
   })
 }
 
@@ -2135,10 +2095,13 @@ test "a job that's kept apart stays so through a reading, and joins once there's
     expect chief.post("/vehicles/E1/readings", meters).status() == 200
     expect chief.put("/services/major", major_including(["oil"], 40).replace("365", "364")).status()
       == 200
-    expect performs(chief) == ["E1 oil", "E1 major"]
+    expect lines(shown(chief).planned) == [
+      "E1 oil with R1, 03-02T14:00 to 03-03T11:00 late",
+      "E1 major with R1, 03-19T14:00 to 03-26T16:00",
+    ]
 
     set_leave(chief, "ada", "03-01", "03-02")
-    expect performs(chief) == ["E1 major"]
+    expect lines(shown(chief).planned) == ["E1 major with R1, 03-02T14:00 to 03-09T16:00 late"]
   })
 }
 
@@ -2146,11 +2109,16 @@ test "of two jobs that come near on one day, the one that there's room for joins
   with_server(() => {
     chief = with_major_nearly_near(two_leaves)
     last_had(chief, "E1", "brakes", "2026-10-03")
-    expect performs(chief) == ["E1 oil", "E1 brakes+major"]
+    expect lines(shown(chief).planned) == [
+      "E1 oil with R1, 03-02T14:00 to 03-03T11:00 late",
+      "E1 brakes+major with R1, 03-19T14:00 to 03-29T10:00",
+    ]
     wait_until("03-02T08:00")
-    expect performs(chief) == ["E1 oil+brakes", "E1 major"]
-    expect runs(chief, "planned.0") == "03-02T14:00 to 03-03T13:00 late"
-    expect work_starts(chief, "planned.1") == "03-22T08:00"
+    expect lines(shown(chief).planned) == [
+      "E1 oil+brakes with R1, 03-02T14:00 to 03-03T13:00 late",
+      "E1 major with R1, 03-19T14:00 to 03-26T16:00",
+    ]
+    expect shown(chief).planned[1].starts() == "03-22T08:00"
   })
 }
 
@@ -2172,12 +2140,15 @@ test "nor does one that was out of view when the server went down" {
     expect chief.put("/mechanics/ada", leave).status() == 200
     last_had(chief, "E1", "oil", "2026-08-28")
     last_had(chief, "E1", "major", "2026-06-08")
-    expect performs(chief) == ["E1 oil"]
+    expect lines(shown(chief).planned) == ["E1 oil with R1, 05-11T14:00 to 05-12T11:00 late"]
 
     kill()
     wait_until("05-10T09:00")
     start([])
-    expect performs(log_in("chief")) == ["E1 oil", "E1 major"]
+    expect lines(shown(log_in("chief")).planned) == [
+      "E1 oil with R1, 05-11T14:00 to 05-12T11:00 late",
+      "E1 major with R1, 05-28T14:00 to 06-04T16:00",
+    ]
   })
 }
 
@@ -2201,7 +2172,7 @@ test "a changeover back that ends after closing holds nothing the next morning" 
       expect chief.post("/vehicles/E1/complete", meters).status() == 200
     }
 
-    expect runs(chief, "planned.0") == "03-05T08:00 to 03-05T16:00"
+    expect shown(chief).planned[0].line() == "R1 day, 03-05T08:00 to 03-05T16:00"
     wait_until("03-04T17:29")
     expect chief.get("/calendar").text_at("out_of_service.0.stand_in") == "R1"
     expect is_refused(chief.post("/vehicles/R1/start", ""), "lent_out")
