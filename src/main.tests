@@ -1,5 +1,6 @@
 // These tests run the real server on a simulated network, disk and clock. Each starts on Monday
-// 2027-03-01, just after 09:00.
+// 2027-03-01, just after 09:00. Those here are about the whole server, and src/scenes has the rest
+// by subject.
 import json { Json }
 import tasks
 import time
@@ -11,8 +12,14 @@ import server/scenarios {
 import ./logbook { Reading }
 import ./scenes/reader { Undated, jobs_of, lines, shown }
 import ./scenes/shop {
-  add_crew, add_mechanic, add_reserve, clear_leave, count_wear_for_oil, engine_json, is_refused,
-  last_had, log_in, major_including, open_shop, reserve_json, restart, roomy, set_leave, wait_until,
+  Few, Kind, Meters, add_crew, add_mechanic, add_reserve, clear_leave, count_wear_for_oil,
+  e1_readings, e1_repair, engine_json, expect_revision, gearbox, is_refused, last_had, log_in,
+  major_including, meters, no_start, open_shop, order, reserve_json, restart, revision_count, roomy,
+  set_leave, ten_hours, wait_until,
+}
+import ./scenes/situations {
+  with_annual_due, with_annual_started, with_e1_in_shop, with_e2_due_on_tuesday,
+  with_gearbox_broken, with_major_due, with_major_started, with_repair_started,
 }
 import ./state { Completed }
 import ./wear { Job }
@@ -201,8 +208,6 @@ test "a visit that nobody starts is booked again, and is flagged once it's past 
   })
 }
 
-const meters = `{"miles":1500,"pump_hours":20}`
-
 test "completing a major service resets the oil service but not the pump's" {
   with_server(() => {
     chief = open_shop(teams: 2)
@@ -223,14 +228,6 @@ test "completing a major service resets the oil service but not the pump's" {
     expect book.int_at("last_done.major.miles") == 1_500
     expect book.text_at("last_done.pump.date") == "2026-12-01"
   })
-}
-
-// E1 and E2 are each due an oil service on Tuesday, and E1 has just gone in for its own.
-fn with_e1_in_shop() -> TestClient {
-  chief = open_shop(teams: 2)
-  for engine in ["E1", "E2"] { last_had(chief, engine, "oil", "2026-09-03") }
-  expect chief.post("/vehicles/E1/start", "").text_at("booking.stand_in") == "R1"
-  chief
 }
 
 test "the next engine can't go in until the reserve has been unloaded" {
@@ -310,8 +307,6 @@ test "a crew sends in the readings of the reserve that it has" {
     expect log_in("sam").post("/vehicles/R1/readings", meters).status() == 403
   })
 }
-
-const no_start = `{"problem":"won't start"}`
 
 test "a breakdown takes the reserve from planned visits, until it's repaired" {
   with_server(() => {
@@ -556,24 +551,6 @@ test "a full register refuses another entry, and so does a vehicle's full schedu
   })
 }
 
-// E1 is due a service of 24 hours on Friday, 03-05.
-fn with_annual_due() -> TestClient {
-  chief = open_shop(teams: 2)
-  expect chief.put("/services/annual", `{"every_days":365,"work_hours":24}`).status() == 200
-  last_had(chief, "E1", "annual", "2026-03-05")
-  chief
-}
-
-// Ada works on it from 11:00 on Monday until 11:00 on Thursday, and R1 stands in.
-fn with_annual_started() -> TestClient {
-  chief = with_annual_due()
-  started = chief.post("/vehicles/E1/start", "")
-  expect started.text_at("booking.mechanic") == "ada"
-    and started.text_at("booking.stand_in") == "R1"
-  expect shown(chief).in_shop[0].ends() == "03-04T11:00"
-  chief
-}
-
 test "leave during a visit puts off its end and flags it, until the leave is taken off" {
   with_server(() => {
     chief = with_annual_started()
@@ -801,22 +778,6 @@ test "a major service's booking stays put when an earlier oil service is folded 
   })
 }
 
-// E1 needs only its major service, which is due on 03-25.
-fn with_major_due() -> TestClient {
-  chief = open_shop()
-  last_had(chief, "E1", "major", "2026-03-25")
-  chief
-}
-
-// E1 needs oil and brakes too, and has just gone in for its major service.
-fn with_major_started() -> TestClient {
-  chief = with_major_due()
-  last_had(chief, "E1", "oil", "2026-09-30")
-  last_had(chief, "E1", "brakes", "2026-11-01")
-  expect chief.post("/vehicles/E1/start", "").json_at("perform") == `["major"]`
-  chief
-}
-
 test "what a service includes is fixed while a visit performs it" {
   with_server(() => {
     chief = with_major_started()
@@ -884,9 +845,7 @@ test "when a visit starts as its service is edited, it resets just the jobs that
   })
 }
 
-type Kind = oil | brakes | major | rebuild
 type Parts = List<Kind> where it.size <= 2
-
 type ServiceEdit = define(Kind, Parts) | discard(Kind) | schedule(Kind) | unschedule(Kind)
 type ServiceEdits = List<ServiceEdit> where it.size <= 8
 
@@ -940,7 +899,6 @@ fn with_mistyped_completion() -> TestClient {
   chief
 }
 
-const e1_readings = "/vehicles/E1/readings"
 const monday_corrected = `{"date":"2027-03-01","miles":1500,"pump_hours":12}`
 const tuesday = `{"date":"2027-03-02","miles":1520,"pump_hours":12}`
 
@@ -1011,10 +969,6 @@ test "due dates follow a corrected completion, and the history keeps its flag" {
   })
 }
 
-// With few values, meters and days often tie or cross.
-type Few = Int where 0 <= it <= 3
-data Meters { miles: Few, pump_hours: Few }
-
 type MeterStep =
   | visit(Kind, Meters)
   | chief_reads(days_ago: Few, Meters)
@@ -1022,10 +976,6 @@ type MeterStep =
   | next_day
 
 type MeterSteps = List<MeterStep> where it.size <= 10
-
-fn Meters.body(self) -> json.Writer {
-  json.object().put("miles", 1_000 + @miles).put("pump_hours", @pump_hours)
-}
 
 // All that the server shows of E1's meters.
 data Records { readings: List<Reading>, last_done: Map<Text, Reading>, history: List<Completed> }
@@ -1231,31 +1181,6 @@ test "each service that a vehicle needs has a due date or is undated, and never 
   })
 }
 
-// E1 has just broken down.
-fn with_gearbox_broken() -> TestClient {
-  chief = open_shop()
-  expect chief.post("/vehicles/E1/breakdown", gearbox).text_at("stand_in") == "R1"
-  chief
-}
-
-const gearbox = `{"problem":"gearbox"}`
-const e1_repair = "/vehicles/E1/repair"
-const ten_hours = `{"work_hours":10}`
-
-fn order(chief: TestClient, body: Str = ten_hours) {
-  expect chief.put(e1_repair, body).status() == 200
-}
-
-fn revision_count(chief: TestClient) -> Int { chief.get("/revisions").int_at("size") }
-
-// The inbox has this many revisions. The last is about E1, and has the calendar as it stands.
-fn expect_revision(chief: TestClient, number: Int) {
-  expect revision_count(chief) == number
-  revision = chief.get("/revisions/{number}")
-  expect revision.json_at("because_of") == `["E1"]`
-  expect revision.json_at("calendar") == chief.get("/calendar").body.replace(`,"undated":[]`, "")
-}
-
 test "a repair is booked at once, gives the breakdown its estimate, and outlasts a restart" {
   with_server(() => {
     chief = with_gearbox_broken()
@@ -1285,15 +1210,6 @@ test "a repair is booked at once, gives the breakdown its estimate, and outlasts
     expect chief.get("/calendar").body == calendar.body
     expect_revision(chief, 2)
   })
-}
-
-// There's a second reserve too, and E2's major service is booked to end on its due date.
-fn with_e2_due_on_tuesday() -> TestClient {
-  chief = with_gearbox_broken()
-  add_reserve(chief, "R2")
-  last_had(chief, "E2", "major", "2026-03-02")
-  expect shown(chief).planned[0].line() == "E2 major with R2, 03-01T09:00 to 03-02T15:00"
-  chief
 }
 
 test "a repair goes ahead of a visit that it makes late, but not while it waits for parts" {
@@ -1409,15 +1325,6 @@ test "an order is the chief's, for a breakdown, and then decides its estimate" {
       expect is_refused(chief.patch("/vehicles/E1/breakdown", body), "in_use")
     }
   })
-}
-
-fn with_repair_started() -> TestClient {
-  chief = with_gearbox_broken()
-  order(chief)
-  started = chief.post("/vehicles/E1/start", "")
-  expect started.json_at("started") == "true"
-  expect chief.get("/calendar").json_at("repairs") == "[{started.body}]"
-  chief
 }
 
 test "completing a repair ends the breakdown, and the stand-in stays for the changeover back" {

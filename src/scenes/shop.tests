@@ -95,3 +95,37 @@ pub fn last_had(chief: TestClient, vehicle: Str, service: Str, date: Str, miles:
   done = json.object().put("date", date).put("miles", miles).put("pump_hours", 0).finish()
   expect chief.put("/vehicles/{vehicle}/services/{service}", done).status() == 200
 }
+
+pub const e1_readings = "/vehicles/E1/readings"
+pub const meters = `{"miles":1500,"pump_hours":20}`
+
+pub const no_start = `{"problem":"won't start"}`
+pub const gearbox = `{"problem":"gearbox"}`
+pub const e1_repair = "/vehicles/E1/repair"
+pub const ten_hours = `{"work_hours":10}`
+
+// Orders E1's repair.
+pub fn order(chief: TestClient, body: Str = ten_hours) {
+  expect chief.put(e1_repair, body).status() == 200
+}
+
+pub fn revision_count(chief: TestClient) -> Int { chief.get("/revisions").int_at("size") }
+
+// The inbox has this many revisions. The last is about E1, and has the calendar as it stands.
+pub fn expect_revision(chief: TestClient, number: Int) {
+  expect revision_count(chief) == number
+  revision = chief.get("/revisions/{number}")
+  expect revision.json_at("because_of") == `["E1"]`
+  expect revision.json_at("calendar") == chief.get("/calendar").body.replace(`,"undated":[]`, "")
+}
+
+// The services and the meters that generated scenes choose from.
+pub type Kind = oil | brakes | major | rebuild
+
+// With few values, meters and days often tie or cross.
+pub type Few = Int where 0 <= it <= 3
+pub data Meters { miles: Few, pump_hours: Few }
+
+pub fn Meters.body(self) -> json.Writer {
+  json.object().put("miles", 1_000 + @miles).put("pump_hours", @pump_hours)
+}
