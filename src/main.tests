@@ -1,149 +1,28 @@
 // These tests run the real server on a simulated network, disk and clock. Each starts on Monday
 // 2027-03-01, just after 09:00. Those here are about the whole server, and src/scenes has the rest
 // by subject.
-import json { Json }
+import json
 import tasks
-import time
 import server/access_test { Customer }
 import server/request_search
-import server/scenarios {
-  Reply, TestClient, anonymous, as_user, day, kill, power_loss, start, wait,
-}
-import ./logbook { Reading }
-import ./scenes/reader { Undated, jobs_of, lines, shown }
+import server/scenarios { Reply, TestClient, as_user, day, kill, power_loss, start, wait }
+import ./scenes/reader { jobs_of, lines, shown }
 import ./scenes/shop {
-  Few, Kind, Meters, add_crew, add_mechanic, add_reserve, clear_leave, count_wear_for_oil,
-  e1_readings, e1_repair, engine_json, expect_revision, gearbox, is_refused, last_had, log_in,
-  major_including, meters, no_start, open_shop, order, reserve_json, restart, revision_count, roomy,
-  set_leave, ten_hours, wait_until,
+  Kind, add_crew, add_mechanic, add_reserve, clear_leave, count_wear_for_oil, e1_repair,
+  engine_json, expect_revision, gearbox, is_refused, last_had, log_in, major_including, meters,
+  no_start, open_shop, order, reserve_json, restart, revision_count, roomy, set_leave, ten_hours,
+  wait_until,
 }
 import ./scenes/situations {
   with_annual_due, with_annual_started, with_e1_in_shop, with_e2_due_on_tuesday,
   with_gearbox_broken, with_major_due, with_major_started, with_repair_started,
 }
-import ./state { Completed }
-import ./wear { Job }
 
 with scenarios
 
 const chief_login = ["CHIEF_NAME=chief", "CHIEF_PASSWORD=chief password"]
 
 pub fn with_server(scene: fn()) { scenarios.run(main, settings: chief_login, scene) }
-
-test "the chief registers a station, and a stranger can't" {
-  with_server(() => {
-    chief = log_in("chief")
-    expect chief.put("/stations/north", roomy).int_at("max_size.height_cm") == 400
-    expect chief.put("/stations/north", roomy.replace("400", "0")).status() == 400
-    expect anonymous().put("/stations/north", roomy).status() == 401
-  })
-}
-
-test "a vehicle is never left at a station that doesn't exist" {
-  with_server(() => {
-    chief = open_shop()
-    expect chief.put("/vehicles/E3", engine_json("west")).status() == 409
-    expect chief.delete("/stations/north").status() == 409
-    expect chief.get("/vehicles").text_at("E1.posting.station") == "north"
-
-    expect chief.delete("/vehicles/E1").status() == 204
-    expect chief.delete("/stations/north").status() == 204
-    expect chief.delete("/stations/north").status() == 404
-  })
-}
-
-test "a mechanic's leave can't end before it begins" {
-  with_server(() => {
-    chief = open_shop()
-    leave = `{"leave":[{"first":"2027-03-08","last":"2027-03-12"}]}`
-    expect chief.put("/mechanics/ada", leave).status() == 200
-    expect chief.put("/mechanics/ada", leave.replace("03-12", "03-07")).status() == 400
-    expect chief.get("/mechanics").text_at("ada.leave.0.last") == "2027-03-12"
-  })
-}
-
-test "a crew can read the registers but not edit them, until its account is removed" {
-  with_server(() => {
-    chief = open_shop()
-    id = add_crew(chief, "ann", "north")
-    ann = log_in("ann")
-    expect ann.get("/vehicles").status() == 200
-    expect ann.put("/vehicles/R2", reserve_json()).status() == 403
-    expect chief.get("/crews").text_at("0.station") == "north"
-
-    expect chief.delete("/crews/{id}").status() == 204
-    expect ann.get("/vehicles").status() == 401
-  })
-}
-
-test "a crew belongs to a station that exists" {
-  with_server(() => {
-    chief = open_shop()
-    form = `{"name":"ann","password":"ann password","station":"west"}`
-    expect chief.post("/crews", form).status() == 409
-    expect chief.put("/stations/west", roomy).status() == 200
-    expect chief.post("/crews", form).status() == 201
-    expect chief.delete("/stations/west").status() == 409
-  })
-}
-
-test "a new password replaces the old one" {
-  with_server(() => {
-    change = `{"old_password":"chief password","new_password":"a better one"}`
-    expect log_in("chief").post("/password", change).status() == 200
-    expect anonymous().post("/login", "name=chief&password=chief+password", :form).status() == 401
-    expect anonymous().post("/login", "name=chief&password=a+better+one", :form).status() == 200
-  })
-}
-
-test "a service needs an interval, and stays while another includes it" {
-  with_server(() => {
-    chief = open_shop()
-    expect chief.put("/services/wax", `{"work_hours":1}`).status() == 400
-    expect is_refused(chief.delete("/services/oil"), "is_included")
-    expect chief.get("/services").json_at("major.includes") == `["oil"]`
-    expect chief.delete("/services/major").status() == 204
-    expect chief.delete("/services/oil").status() == 204
-  })
-}
-
-test "a crew's reading moves its own engine's due date, and nobody else's" {
-  with_server(() => {
-    chief = open_shop()
-    count_wear_for_oil(chief)
-    last_had(chief, "E1", "oil", "2027-02-19")
-    expect chief.get("/vehicles/E1/logbook").text_at("due.0.trigger") == "time"
-
-    _ = add_crew(chief, "ann", "north")
-    ann = log_in("ann")
-    reading = `{"miles":2000,"pump_hours":12.5}`
-    book = ann.post("/vehicles/E1/readings", reading)
-    expect book.text_at("due.0.due") == "2027-04-10" and book.text_at("due.0.trigger") == "mileage"
-    expect ann.post(each("/vehicles/E2/readings", "/vehicles/R1/readings"), reading).status() == 403
-    expect ann.post("/vehicles/E9/readings", reading).status() == 404
-  })
-}
-
-test "a reading that can't be right is refused" {
-  with_server(() => {
-    chief = open_shop()
-    last_had(chief, "E1", "oil", "2027-02-19")
-    path = "/vehicles/E1/readings"
-    expect is_refused(chief.post(path, `{"miles":999,"pump_hours":10}`), "runs_backward")
-    expect chief.post(path, `{"date":"2027-03-02","miles":1000,"pump_hours":10}`).status() == 400
-    expect chief.post(path, `{"miles":1000,"pump_hours":-1}`).status() == 400
-  })
-}
-
-test "a service stays while a vehicle needs it" {
-  with_server(() => {
-    chief = open_shop()
-    last_had(chief, "E1", "pump", "2027-02-19")
-    expect is_refused(chief.delete("/services/pump"), "in_use")
-    expect chief.delete("/vehicles/E1/services/pump").status() == 204
-    expect chief.delete("/services/pump").status() == 204
-  })
-}
 
 test "nearby jobs become one visit, with a bay, a mechanic and a stand-in" {
   with_server(() => {
@@ -165,20 +44,6 @@ test "nearby jobs become one visit, with a bay, a mechanic and a stand-in" {
         .put("work_ends", "2027-03-10T14:00:00")
         .put("back_in_service", "2027-03-10T16:00:00")
         .finish()
-  })
-}
-
-test "a reading that's over an interval brings the visit forward, and flags it" {
-  with_server(() => {
-    chief = open_shop(teams: 2)
-    count_wear_for_oil(chief)
-    last_had(chief, "E1", "oil", "2027-01-01")
-    expect chief.get("/calendar").int_at("planned.size") == 0
-
-    expect chief.post("/vehicles/E1/readings", `{"miles":6001,"pump_hours":10}`).status() == 200
-    calendar = chief.get("/calendar")
-    expect calendar.text_at("planned.0.booking.changeover_starts") == "2027-03-01T09:00:00"
-    expect calendar.json_at("planned.0.late") == "true"
   })
 }
 
@@ -281,30 +146,6 @@ test "what was performed is reset, and not what was planned" {
     expect book.text_at("last_done.major.date") == "2026-03-10"
     expect book.text_at("last_done.pump.date") == "2027-03-01"
     expect chief.get("/calendar").json_at("planned.0.perform") == `["major"]`
-  })
-}
-
-test "what a visit is using can't be taken from it by an edit" {
-  with_server(() => {
-    chief = with_e1_in_shop()
-    for path in ["/vehicles/R1", "/vehicles/E1", "/bays/B1", "/mechanics/ada"] {
-      expect is_refused(chief.delete(path), "in_use")
-    }
-
-    expect is_refused(chief.put("/vehicles/R1", engine_json("south")), "in_use")
-    expect is_refused(chief.put("/vehicles/E1", engine_json("south")), "in_use")
-    expect is_refused(chief.put("/stations/north", roomy.replace("400", "299")), "in_use")
-    expect chief.put("/stations/north", roomy.replace("400", "300")).status() == 200
-  })
-}
-
-test "a crew sends in the readings of the reserve that it has" {
-  with_server(() => {
-    chief = with_e1_in_shop()
-    _ = add_crew(chief, "ann", "north")
-    _ = add_crew(chief, "sam", "south")
-    expect log_in("ann").post("/vehicles/R1/readings", meters).status() == 200
-    expect log_in("sam").post("/vehicles/R1/readings", meters).status() == 403
   })
 }
 
@@ -533,21 +374,6 @@ test "no sequence of requests breaks a rule" (seed: request_search.Seed) {
 test "dates are those of the shop's time zone" {
   scenarios.run(main, settings: chief_login[..] + ["TZ=HST10"], () => {
     expect log_in("chief").get("/calendar").text_at("today") == "2027-02-28"
-  })
-}
-
-test "a full register refuses another entry, and so does a vehicle's full schedule" {
-  with_server(() => {
-    chief = open_shop(teams: 2)
-    for i in 3..=50 { expect chief.put("/bays/B{i}", roomy).status() == 200 }
-    expect chief.put("/bays/B51", roomy).status() == 409
-
-    done = `{"date":"2027-03-01","miles":0,"pump_hours":0}`
-    for i in 1..=33 {
-      expect chief.put("/services/S{i}", `{"every_days":365,"work_hours":1}`).status() == 200
-      expect chief.put("/vehicles/E1/services/S{i}", done).status()
-        == if i <= 32 { 200 } else { 409 }
-    }
   })
 }
 
@@ -888,296 +714,6 @@ test "whatever is edited during a visit, it resets the work that it started with
 
     reset = names_at(chief.post("/vehicles/E1/complete", meters), "reset")
     expect Set.of(reset) == work.intersection(ever_needed)
-  })
-}
-
-// E1's major service is completed on Monday with 15,000 miles for 1,500. It's now Tuesday.
-fn with_mistyped_completion() -> TestClient {
-  chief = with_major_started()
-  expect chief.post("/vehicles/E1/complete", `{"miles":15000,"pump_hours":10}`).status() == 200
-  wait(day)
-  chief
-}
-
-const monday_corrected = `{"date":"2027-03-01","miles":1500,"pump_hours":12}`
-const tuesday = `{"date":"2027-03-02","miles":1520,"pump_hours":12}`
-
-// Monday's visit shows these miles and 10 pump hours everywhere, and the brakes are as they were.
-fn expect_visit_shows(chief: TestClient, miles: Int) {
-  book = chief.get("/vehicles/E1/logbook")
-  for reading in [
-    book.json_at("last_done.major"),
-    book.json_at("last_done.oil"),
-    chief.get("/vehicles/E1/history").json_at("visits.0.reading"),
-  ] {
-    expect reading == "\{\"date\":\"2027-03-01\",\"miles\":{miles},\"pump_hours\":10.0}"
-  }
-
-  expect book.int_at("last_done.brakes.miles") == 1_000
-}
-
-test "the chief's reading corrects a mistyped completion from that day" {
-  with_server(() => {
-    chief = with_mistyped_completion()
-    expect chief.post(e1_readings, monday_corrected).int_at("last_done.oil.miles") == 1_500
-    expect_visit_shows(chief, 1_500)
-    expect chief.post(e1_readings, tuesday).status() == 200
-  })
-}
-
-test "a crew's reading doesn't correct it, and the next is told which service is in the way" {
-  with_server(() => {
-    chief = with_mistyped_completion()
-    _ = add_crew(chief, "ann", "north")
-    ann = log_in("ann")
-    expect ann.post(e1_readings, tuesday).text_at("message").contains("the other day's reading")
-    expect ann.post(e1_readings, monday_corrected).status() == 200
-    expect_visit_shows(chief, 15_000)
-
-    refusal = ann.post(e1_readings, tuesday)
-    expect is_refused(refusal, "runs_backward")
-    expect refusal.text_at("message").contains(each("major", "2027-03-01", "chief can correct"))
-
-    expect chief.post(e1_readings, monday_corrected).status() == 200
-    expect_visit_shows(chief, 1_500)
-    expect ann.post(e1_readings, tuesday).status() == 200
-  })
-}
-
-test "a reading from later on the day of a visit raises nothing" {
-  with_server(() => {
-    chief = with_major_started()
-    expect chief.post("/vehicles/E1/complete", `{"miles":1500,"pump_hours":10}`).status() == 200
-    expect chief.post(e1_readings, `{"miles":1512,"pump_hours":10}`).status() == 200
-    expect_visit_shows(chief, 1_500)
-  })
-}
-
-test "due dates follow a corrected completion, and the history keeps its flag" {
-  with_server(() => {
-    chief = with_e1_in_shop()
-    count_wear_for_oil(chief)
-    done = chief.post("/vehicles/E1/complete", `{"miles":15000,"pump_hours":10}`)
-    expect done.json_at("late") == "true"
-    wait(day)
-    expect chief.post(e1_readings, monday_corrected).status() == 200
-    expect chief.get("/vehicles/E1/history").json_at("visits.0")
-      == done.body.trim().replace("15000", "1500")
-
-    expect chief.post(e1_readings, `{"miles":6501,"pump_hours":12}`).status() == 200
-    expect chief.get("/calendar").contains(`"vehicle":"E1","due":"2027-03-01"`)
-  })
-}
-
-type MeterStep =
-  | visit(Kind, Meters)
-  | chief_reads(days_ago: Few, Meters)
-  | crew_reads(days_ago: Few, Meters)
-  | next_day
-
-type MeterSteps = List<MeterStep> where it.size <= 10
-
-// All that the server shows of E1's meters.
-data Records { readings: List<Reading>, last_done: Map<Text, Reading>, history: List<Completed> }
-
-fn e1_records(chief: TestClient) -> Records {
-  book = chief.get("/vehicles/E1/logbook")
-  Records {
-    readings: json.decode<List<Reading>>(book.json_at("readings")),
-    last_done: json.decode<Map<Text, Reading>>(book.json_at("last_done")),
-    history: json.decode<List<Completed>>(chief.get("/vehicles/E1/history").json_at("visits")),
-  }
-}
-
-fn correct(edit saved: Reading, sent: Reading) {
-  if saved.date != sent.date { return }
-  if saved.miles > sent.miles { saved.miles = sent.miles }
-  if saved.pump_hours > sent.pump_hours { saved.pump_hours = sent.pump_hours }
-}
-
-fn is_in_the_way(saved: Reading, sent: Reading) -> Bool {
-  (saved.date < sent.date and (saved.miles > sent.miles or saved.pump_hours > sent.pump_hours))
-    or (saved.date > sent.date and (saved.miles < sent.miles or saved.pump_hours < sent.pump_hours))
-}
-
-fn check_reading(client: TestClient, is_chief: Bool, days_ago: Few, sent_meters: Meters) {
-  body = sent_meters.body().put("date", "{time.date(Clock.now() - day * days_ago)}").finish()
-  sent = json.decode<Reading>(body)
-  var expected = e1_records(client)
-  in_the_way = expected.last_done.filter((_, done) => is_in_the_way(done, sent))
-  reply = client.post(e1_readings, body)
-  if expected.readings.any(it => is_in_the_way(it, sent)) {
-    expect is_refused(reply, "runs_backward") and reply.contains("the other day's reading")
-  } else if not in_the_way.is_empty() {
-    expect is_refused(reply, "runs_backward") and reply.contains("chief can correct")
-    expect in_the_way.any((id, done) => reply.contains(id) and reply.contains("{done.date}"))
-  } else {
-    expect reply.status() == 200
-    if is_chief {
-      for _, edit done in expected.last_done { correct(edit done, sent) }
-      for edit visit in expected.history { correct(edit visit.reading, sent) }
-    }
-  }
-
-  records = e1_records(client)
-  expect records.last_done == expected.last_done
-  expect records.history == expected.history
-}
-
-test "only the chief's readings change a visit's meters, and they lower all of that day's" (
-  first: Meters,
-  steps: MeterSteps,
-) {
-  set_time_limit(120s)
-  with_server(() => {
-    chief = with_major_due()
-    for service in ["oil", "brakes"] { last_had(chief, "E1", service, "2026-11-01") }
-    expect chief.put("/services/rebuild", major_including(["brakes"])).status() == 200
-    expect chief.put("/services/wash", `{"every_days":1,"work_hours":1}`).status() == 200
-    last_had(chief, "E1", "wash", "2026-11-01")  // So that there's always a visit to start.
-    _ = add_crew(chief, "ann", "north")
-    ann = log_in("ann")
-    for step in [MeterStep.visit(:major, first)][..] + steps {
-      match step {
-        :visit(kind, at) => {
-          _ = chief.post("/vehicles/E1/start", "")
-          was = e1_records(chief).history
-          _ = chief.post("/vehicles/E1/complete", at.body().put("performed", [kind.name]).finish())
-          expect e1_records(chief).history.last_items(was.size) == was
-          wait(2h + 1m)
-        }
-        :chief_reads(days_ago, at) => check_reading(chief, true, days_ago, at)
-        :crew_reads(days_ago, at) => check_reading(ann, false, days_ago, at)
-        :next_day => wait(day)
-      }
-    }
-  })
-}
-
-// E1's tires go by mileage alone, and it has had no reading since they were last done.
-fn with_tires() -> TestClient {
-  chief = with_major_due()
-  expect chief.put("/services/tires", `{"every_miles":5000,"work_hours":2}`).status() == 200
-  last_had(chief, "E1", "tires", "2026-03-25")
-  chief
-}
-
-fn expect_tires_are_undated(chief: TestClient) {
-  calendar = chief.get("/calendar")
-  expect calendar.json_at("undated") == `[{"vehicle":"E1","service":"tires"}]`
-  expect not calendar.json_at("planned").contains("tires")
-  expect chief.get("/vehicles/E1/logbook").json_at("undated") == `["tires"]`
-}
-
-test "a service is listed as undated until a reading gives it a date" {
-  with_server(() => {
-    chief = with_tires()
-    expect_tires_are_undated(chief)
-    expect chief.post(e1_readings, `{"miles":1000,"pump_hours":0}`).status() == 200
-    expect_tires_are_undated(chief)
-    restart()
-    expect_tires_are_undated(chief)
-
-    expect chief.post(e1_readings, `{"miles":4410,"pump_hours":0}`).status() == 200
-    expect chief.get("/calendar").json_at("undated") == "[]"
-    book = chief.get("/vehicles/E1/logbook")
-    expect book.json_at("undated") == "[]"
-    expect book.text_at("due.1.service") == "tires" and book.text_at("due.1.due") == "2027-08-07"
-  })
-}
-
-test "a visit under way shows no date for a job that has become undated" {
-  with_server(() => {
-    chief = with_tires()
-    expect chief.delete("/vehicles/E1/services/major").status() == 204
-    expect chief.post(e1_readings, `{"miles":10000,"pump_hours":0}`).status() == 200
-    expect chief.post("/vehicles/E1/start", "").json_at("late") == "true"
-
-    expect chief.post(e1_readings, `{"miles":1000,"pump_hours":0}`).status() == 200
-    calendar = chief.get("/calendar")
-    expect calendar.json_at("in_shop.0.jobs") == "[]" and not calendar.contains(`"due"`)
-    expect calendar.json_at("in_shop.0.late") == "false"
-    expect calendar.json_at("in_shop.0.perform") == `["tires"]`
-    expect_tires_are_undated(chief)
-
-    restart()
-    expect is_refused(chief.delete("/vehicles/E1/services/tires"), "in_use")
-    expect chief.post("/vehicles/E1/complete", meters).json_at("reset") == `["tires"]`
-  })
-}
-
-type Unit = engine | reserve
-type Interval = days | miles | pump_hours | too_many_miles
-
-table interval_json(interval: Interval) -> Str {
-  :days           => `{"every_days":400,"work_hours":1}`
-  :miles          => `{"every_miles":2,"work_hours":1}`
-  :pump_hours     => `{"every_pump_hours":2,"work_hours":1}`
-  :too_many_miles => `{"every_miles":10000000,"work_hours":1}`
-}
-
-fn Unit.id(self) -> Str {
-  if self is :engine { "E1" } else { "R1" }
-}
-
-type DateStep =
-  | set_interval(Kind, Interval)
-  | schedule(Unit, Kind)
-  | read_meters(Unit, Meters)
-  | start(Unit)
-  | complete(Unit, Meters)
-
-type DateSteps = List<DateStep> where it.size <= 12
-
-data ShownLogbook is Json {
-  due: List<Job>,
-  undated: List<Text> = [],
-  last_done: Map<Text, Reading>,
-}
-
-fn expect_each_service_is_on_one_list(chief: TestClient) {
-  calendar = shown(chief)
-  var undated = List<Undated>()
-  for vehicle in ["E1", "R1"] {
-    book = json.decode<ShownLogbook>(chief.get("/vehicles/{vehicle}/logbook").body)
-    expect (book.due.map(job => job.service) + book.undated).sorted()
-      == book.last_done.keys().sorted()
-    undated.append(book.undated.map(service => Undated { vehicle, service }))
-    for visit in (calendar.in_shop + calendar.planned).filter(it => it.vehicle == vehicle) {
-      expect visit.jobs.all(job => book.due.has(job))
-      expect not (visit.late and visit.jobs.is_empty())
-    }
-  }
-
-  expect calendar.undated == undated
-  expect undated.map(it => (it.vehicle, it.service)).is_sorted()
-}
-
-test "each service that a vehicle needs has a due date or is undated, and never both" (
-  intervals: [Interval; 4],
-  steps: DateSteps,
-) {
-  set_time_limit(120s)
-  with_server(() => {
-    chief = with_major_due()
-    done = `{"date":"2026-03-25","miles":1000,"pump_hours":0}`
-    opening = Kind.all.flat_map(kind => [
-      DateStep.set_interval(kind, intervals[Int(kind)]),
-      :schedule(if kind is :oil | :major { :engine } else { :reserve }, kind),
-    ])
-
-    for step in opening + steps {
-      reply = match step {
-        :set_interval(kind, interval) => chief.put("/services/{kind.name}", interval_json(interval))
-        :schedule(unit, kind) => chief.put("/vehicles/{unit.id()}/services/{kind.name}", done)
-        :read_meters(unit, at) => chief.post("/vehicles/{unit.id()}/readings", at.body().finish())
-        :start(unit) => chief.post("/vehicles/{unit.id()}/start", "")
-        :complete(unit, at) => chief.post("/vehicles/{unit.id()}/complete", at.body().finish())
-      }
-
-      expect reply.status() is 200 | 409
-      expect_each_service_is_on_one_list(chief)
-    }
   })
 }
 
