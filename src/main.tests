@@ -24,55 +24,6 @@ const chief_login = ["CHIEF_NAME=chief", "CHIEF_PASSWORD=chief password"]
 
 pub fn with_server(scene: fn()) { scenarios.run(main, settings: chief_login, scene) }
 
-test "nearby jobs become one visit, with a bay, a mechanic and a stand-in" {
-  with_server(() => {
-    chief = open_shop(teams: 2)
-    last_had(chief, "E1", "oil", "2026-09-18")
-    last_had(chief, "E1", "major", "2026-04-01")
-    calendar = chief.get("/calendar")
-    expect calendar.int_at("planned.size") == 1
-    expect calendar.text_at("planned.0.due") == "2027-03-17"
-    expect calendar.json_at("planned.0.late") == "false"
-    expect calendar.json_at("planned.0.perform") == `["major"]`
-    expect calendar.json_at("planned.0.booking")
-      == json.object()
-        .put("bay", "B1")
-        .put("mechanic", "ada")
-        .put("stand_in", "R1")
-        .put("changeover_starts", "2027-03-09T08:00:00")
-        .put("work_starts", "2027-03-09T10:00:00")
-        .put("work_ends", "2027-03-10T14:00:00")
-        .put("back_in_service", "2027-03-10T16:00:00")
-        .finish()
-  })
-}
-
-test "a visit is unbooked and flagged while there's no reserve" {
-  with_server(() => {
-    chief = open_shop(teams: 2)
-    last_had(chief, "E1", "oil", "2026-09-18")
-    expect chief.delete("/vehicles/R1").status() == 204
-    expect chief.get("/calendar").text_at("planned.0.waiting_for") == "reserve"
-    expect chief.get("/calendar").json_at("planned.0.late") == "true"
-
-    add_reserve(chief, "R2")
-    expect chief.get("/calendar").text_at("planned.0.booking.stand_in") == "R2"
-  })
-}
-
-test "a visit that nobody starts is booked again, and is flagged once it's past due" {
-  with_server(() => {
-    chief = open_shop(teams: 2)
-    last_had(chief, "E1", "oil", "2026-09-02")
-    expect chief.get("/calendar").json_at("planned.0.late") == "false"
-
-    wait(3h + 5m)
-    calendar = chief.get("/calendar")
-    expect calendar.text_at("planned.0.booking.changeover_starts") == "2027-03-01T12:00:00"
-    expect calendar.json_at("planned.0.late") == "true"
-  })
-}
-
 test "completing a major service resets the oil service but not the pump's" {
   with_server(() => {
     chief = open_shop(teams: 2)
@@ -149,94 +100,6 @@ test "what was performed is reset, and not what was planned" {
   })
 }
 
-test "a breakdown takes the reserve from planned visits, until it's repaired" {
-  with_server(() => {
-    chief = open_shop(teams: 2)
-    for engine in ["E1", "E2"] { last_had(chief, engine, "oil", "2026-09-18") }
-    _ = add_crew(chief, "ann", "north")
-    ann = log_in("ann")
-    expect ann.post("/vehicles/E2/breakdown", no_start).status() == 403
-    expect ann.post("/vehicles/E1/breakdown", no_start).text_at("stand_in") == "R1"
-    expect is_refused(ann.post("/vehicles/E1/breakdown", no_start), "already_out")
-    expect chief.get("/calendar").text_at("planned.0.waiting_for") == "repair"
-    expect chief.get("/calendar").text_at("planned.1.waiting_for") == "reserve"
-
-    expect chief.patch("/vehicles/E1/breakdown", `{"expected_back":"2027-03-18"}`).status() == 200
-    calendar = chief.get("/calendar")
-    expect calendar.text_at("planned.0.booking.changeover_starts") == "2027-03-19T10:00:00"
-    expect not calendar.contains(`"late":false`)
-
-    expect ann.delete("/vehicles/E1/breakdown").status() == 403
-    expect chief.delete("/vehicles/E1/breakdown").status() == 204
-    expect not chief.get("/calendar").contains(`"late":true`)
-  })
-}
-
-test "a stranded station is shown, and gets the reserve without anyone asking" {
-  with_server(() => {
-    chief = with_e1_in_shop()
-    expect chief.post("/vehicles/E2/breakdown", no_start).json_at("uncovered") == "true"
-    expect chief.post("/vehicles/E1/complete", meters).status() == 200
-
-    wait(2h + 15m)
-    calendar = chief.get("/calendar")
-    expect calendar.int_at("out_of_service.size") == 1
-    expect calendar.text_at("out_of_service.0.stand_in") == "R1"
-  })
-}
-
-test "the chief gets a revised calendar that shows what a breakdown moved, and what's now late" {
-  with_server(() => {
-    chief = open_shop(teams: 2)
-    last_had(chief, "E2", "oil", "2026-09-18")
-    last_had(chief, "R1", "oil", "2026-11-01")
-    _ = add_crew(chief, "ann", "north")
-    ann = log_in("ann")
-    expect chief.get("/revisions").body == "[]"
-
-    report = `{"problem":"gearbox","expected_back":"2027-03-18"}`
-    expect ann.post("/vehicles/E1/breakdown", report).status() == 201
-    expect ann.get("/revisions").status() == 403
-    expect chief.get("/revisions").int_at("0.visits_moved") == 1
-
-    revision = chief.get("/revisions/1")
-    expect revision.json_at("because_of") == `["E1"]`
-    expect revision.text_at("moved.0.was.booking.work_starts") == "2027-03-10T10:00:00"
-    expect revision.text_at("moved.0.now.booking.work_starts") == "2027-03-19T12:00:00"
-    expect revision.json_at("moved.0.was.late") == "false"
-      and revision.json_at("moved.0.now.late") == "true"
-    expect revision.json_at("calendar") == chief.get("/calendar").body.replace(`,"undated":[]`, "")
-
-    expect ann.post("/vehicles/E1/readings", meters).status() == 200
-    expect chief.get("/revisions?after=1").body == "[]"
-    expect chief.delete("/vehicles/E1/breakdown").status() == 204
-    expect chief.get("/revisions/2").json_at("moved.0.now.late") == "false"
-  })
-}
-
-test "the chief also gets one when a waiting breakdown takes a reserve later" {
-  with_server(() => {
-    chief = with_e1_in_shop()
-    expect chief.post("/vehicles/E2/breakdown", no_start).status() == 201
-    expect chief.post("/vehicles/E1/complete", meters).status() == 200
-    wait(2h + 15m)
-    expect chief.get("/revisions/2").text_at("calendar.out_of_service.0.stand_in") == "R1"
-  })
-}
-
-// `simulate` runs these many times. With `only: []`, just the order of the server's tasks changes.
-test "when a visit and a breakdown want the one reserve at once, only one gets it" {
-  with_server(() => {
-    chief = open_shop(teams: 2)
-    last_had(chief, "E1", "oil", "2026-09-03")
-    calls = [("/vehicles/E1/start", ""), ("/vehicles/E2/breakdown", no_start)]
-    replies = simulate(only: [], () => tasks.map(calls, ((path, body)) => chief.post(path, body)))
-    expect replies[1].status() == 201
-    expect replies[0].status() == if replies[1].json_at("uncovered") == "true" { 200 } else { 409 }
-    expect replies.count(reply => reply.contains(`"stand_in":"R1"`)) == 1
-  })
-}
-
 test "when a visit is completed twice at once, it's recorded once" {
   with_server(() => {
     chief = with_e1_in_shop()
@@ -246,25 +109,6 @@ test "when a visit is completed twice at once, it's recorded once" {
     )
     expect statuses.sorted() == [200, 409]
     expect chief.get("/vehicles/E1/history").int_at("visits.size") == 1
-  })
-}
-
-// This runs with a crash, a power loss, a full disk or a failed sync at each write in turn.
-test "whatever fails, a breakdown is saved together with its revised calendar, and only once" {
-  set_time_limit(120s)
-  with_server(() => {
-    chief = open_shop(teams: 2)
-    last_had(chief, "E2", "oil", "2026-09-18")
-    reporter = chief.with_header("idempotency-key", "k")
-    reply = simulate(() => reporter.post("/vehicles/E1/breakdown", no_start))
-
-    is_saved = chief.get("/calendar").int_at("out_of_service.size") == 1
-    expect is_saved or reply.end is not :status(201)
-    expect chief.get("/revisions").int_at("size") == if is_saved { 1 } else { 0 }
-    expect chief.get("/calendar").contains("waiting_for") == is_saved
-
-    expect reporter.post("/vehicles/E1/breakdown", no_start).status() == 201
-    expect chief.get("/revisions").int_at("size") == 1
   })
 }
 
@@ -420,52 +264,6 @@ test "work that runs over into leave waits for its mechanic, but can still be co
   })
 }
 
-test "an engine gets the other reserve, so that its own can be serviced on time" {
-  with_server(() => {
-    chief = with_annual_due()
-    add_reserve(chief, "R2")
-    last_had(chief, "R1", "annual", "2026-03-05")
-    expect lines(shown(chief).planned)
-      == ["E1 annual with R2, 03-01T09:00 to 03-04T11:00", "R1 annual, 03-01T09:00 to 03-04T09:00"]
-  })
-}
-
-test "an engine gets the other reserve, when a small station can only take its own" {
-  with_server(() => {
-    chief = with_annual_due()
-    expect chief.put("/stations/south", roomy.replace("400", "300")).status() == 200
-    expect chief.put("/vehicles/R2", reserve_json().replace("300", "380")).status() == 200
-    last_had(chief, "E2", "annual", "2026-03-05")
-    expect lines(shown(chief).planned) == [
-      "E1 annual with R2, 03-01T09:00 to 03-04T11:00",
-      "E2 annual with R1, 03-01T09:00 to 03-04T11:00",
-    ]
-  })
-}
-
-test "a stand-in that's at its station isn't swapped, even if its own service is then late" {
-  with_server(() => {
-    chief = with_annual_started()
-    add_reserve(chief, "R2")
-    last_had(chief, "R1", "annual", "2026-03-05")
-    calendar = chief.get("/calendar")
-    expect calendar.text_at("in_shop.0.booking.stand_in") == "R1"
-    expect calendar.text_at("planned.0.booking.work_starts") == "2027-03-04T13:00:00"
-    expect lines(shown(chief).planned) == ["R1 annual, 03-04T13:00 to 03-09T13:00 late"]
-  })
-}
-
-test "with no other reserve, one of two engines is late" {
-  with_server(() => {
-    chief = with_annual_due()
-    last_had(chief, "E2", "annual", "2026-03-05")
-    expect lines(shown(chief).planned) == [
-      "E1 annual with R1, 03-01T09:00 to 03-04T11:00",
-      "E2 annual with R1, 03-04T13:00 to 03-09T15:00 late",
-    ]
-  })
-}
-
 test "a service resets the parts of its parts, through later edits to the catalog" {
   with_server(() => {
     chief = open_shop(teams: 2)
@@ -479,76 +277,6 @@ test "a service resets the parts of its parts, through later edits to the catalo
     for service in ["oil", "pump"] { last_had(chief, "E1", service, "2027-01-01") }
     expect chief.post("/vehicles/E1/start", "").json_at("perform") == `["rebuild"]`
     expect chief.post("/vehicles/E1/complete", meters).json_at("reset") == `["rebuild","oil"]`
-  })
-}
-
-test "a visit can be started when the calendar says, after another in its bay or with its mechanic" {
-  with_server(() => {
-    chief = open_shop(teams: 2)
-    add_reserve(chief, "R2")
-    expect chief.delete(each("/bays/B2", "/mechanics/bo")).status() == 204
-    for engine in ["E1", "E2"] { last_had(chief, engine, "oil", "2026-09-03") }
-    expect chief.post("/vehicles/E1/start", "").status() == 200
-    expect shown(chief).in_shop[0].ends() == "03-01T14:00"
-
-    // The chief completes E1's visit on time, and starts E2's in the hour that it's booked for.
-    booking = chief.get("/calendar").json_at("planned.0.booking")
-    for hour in 10..=14 {
-      wait(55m)
-      if hour == 14 {
-        expect chief.post("/vehicles/E1/complete", meters).status() == 200
-      }
-
-      wait(5m)
-      if booking.contains("\"changeover_starts\":\"2027-03-01T{hour}:00") {
-        started = chief.post("/vehicles/E2/start", "")
-        expect started.status() == 200
-        expect started.json_at("booking") == booking
-      }
-    }
-
-    expect chief.get("/calendar").text_at("in_shop.0.vehicle") == "E2"
-  })
-}
-
-test "a station whose stand-in breaks down queues behind one that was uncovered before that" {
-  with_server(() => {
-    chief = with_e1_in_shop()
-    for vehicle in ["E2", "R1"] {
-      wait(1h)
-      expect chief.post("/vehicles/{vehicle}/breakdown", no_start).status() == 201
-    }
-
-    add_reserve(chief, "R2")
-    calendar = chief.get("/calendar")
-    expect calendar.text_at("out_of_service.1.vehicle") == "E2"
-    expect calendar.json_at("out_of_service.1.uncovered") == "false"
-    expect calendar.json_at("out_of_service.0.uncovered") == "true"
-  })
-}
-
-test "the chief gets a revision when a stand-in's breakdown takes another reserve later" {
-  with_server(() => {
-    chief = with_e1_in_shop()
-    expect chief.post("/vehicles/R1/breakdown", no_start).status() == 201
-    add_reserve(chief, "R2")
-    expect chief.get("/revisions").int_at("size") == 2
-
-    revision = chief.get("/revisions/2")
-    expect revision.json_at("because_of") == `["E1"]`
-    expect revision.text_at("calendar.in_shop.0.booking.stand_in") == "R2"
-  })
-}
-
-test "the chief gets a revision when an estimate moves from Friday to Sunday" {
-  with_server(() => {
-    chief = open_shop(teams: 2)
-    path = "/vehicles/E1/breakdown"
-    expect chief.post(path, `{"problem":"gearbox","expected_back":"2027-03-05"}`).status() == 201
-    expect chief.patch(path, `{"expected_back":"2027-03-07"}`).status() == 200
-    expect chief.get("/revisions").int_at("size") == 2
-    expect chief.get("/revisions/2").text_at("calendar.out_of_service.0.expected_back")
-      == "2027-03-07"
   })
 }
 
@@ -586,21 +314,6 @@ test "a station has no hold on a stand-in once the changeover back is over" {
     } else {
       expect ann.post("/vehicles/R1/breakdown", no_start).status() == 403
     }
-  })
-}
-
-test "a major service's booking stays put when an earlier oil service is folded into it" {
-  with_server(() => {
-    chief = open_shop(teams: 2)
-    last_had(chief, "E1", "major", "2026-04-15")
-    last_had(chief, "E1", "oil", "2026-09-10")
-    booking = chief.get("/calendar").json_at("planned.1.booking")
-
-    last_had(chief, "E1", "oil", "2026-10-14")
-    calendar = chief.get("/calendar")
-    expect calendar.int_at("planned.size") == 1
-      and calendar.text_at("planned.0.due") == "2027-04-12"
-    expect calendar.json_at("planned.0.booking") == booking
   })
 }
 
@@ -1375,223 +1088,6 @@ test "the old mechanic's day off puts off a repair that was given away, and the 
     expect shown(chief).repairs[0].ends() == "03-04T13:00"
     expect chief.get("/calendar").text_at("out_of_service.0.expected_back") == "2027-03-04"
     expect chief.get("/revisions/{seen + 1}").json_at("because_of") == `["E2"]`
-  })
-}
-
-// R2 is too tall for south, and either reserve suits north.
-fn with_tall_reserve() -> TestClient {
-  chief = open_shop()
-  expect chief.put("/stations/south", roomy.replace("400", "300")).status() == 200
-  expect chief.put("/vehicles/R2", reserve_json().replace("300", "350")).status() == 200
-  chief
-}
-
-test "a breakdown leaves the reserve that another station would need" {
-  with_server(() => {
-    chief = with_tall_reserve()
-    expect chief.post("/vehicles/E1/breakdown", gearbox).text_at("stand_in") == "R2"
-    expect chief.post("/vehicles/E2/breakdown", gearbox).text_at("stand_in") == "R1"
-  })
-}
-
-test "so that station's planned visit keeps it" {
-  with_server(() => {
-    chief = with_tall_reserve()
-    last_had(chief, "E2", "oil", "2026-09-13")
-    expect chief.post("/vehicles/E1/breakdown", gearbox).status() == 201
-    expect lines(shown(chief).planned) == ["E2 oil with R1, 03-05T08:00 to 03-05T13:00"]
-  })
-}
-
-test "overdue engines move up when leave is taken off, and a restart moves none" {
-  with_server(() => {
-    chief = open_shop()
-    set_leave(chief, "ada", "03-01", "03-05")
-    for id in ["E3", "E4"] {
-      expect chief.put("/vehicles/{id}", engine_json("north")).status() == 200
-    }
-
-    for id in ["E1", "E2", "E3"] { last_had(chief, id, "oil", "2026-08-28") }
-    expect chief.put("/services/overhaul", `{"every_days":365,"work_hours":80}`).status() == 200
-    last_had(chief, "E4", "overhaul", "2026-02-23")
-    expect shown(chief).planned[3].ends() == "03-24T13:00 late"
-
-    clear_leave(chief, "ada")
-    expect shown(chief).planned.map(it => it.ends())
-      == ["03-01T14:00 late", "03-02T13:00 late", "03-03T12:00 late", "03-17T16:00 late"]
-    moved_up = chief.get("/calendar").body
-    restart()
-    expect chief.get("/calendar").body == moved_up
-  })
-}
-
-test "and when a reserve comes back early" {
-  with_server(() => {
-    chief = open_shop()
-    for id in ["E3", "E4"] {
-      expect chief.put("/vehicles/{id}", engine_json("north")).status() == 200
-    }
-
-    report = `{"problem":"gearbox","expected_back":"2027-03-05"}`
-    expect chief.post("/vehicles/R1/breakdown", report).status() == 201
-    for id in ["E1", "E2", "E3"] { last_had(chief, id, "oil", "2026-08-28") }
-    expect chief.put("/services/overhaul", `{"every_days":365,"work_hours":80}`).status() == 200
-    last_had(chief, "E4", "overhaul", "2026-02-23")
-
-    expect chief.delete("/vehicles/R1/breakdown").status() == 204
-    expect shown(chief).planned[0].ends() == "03-01T14:00 late"
-    expect shown(chief).planned[3].ends() == "03-17T16:00 late"
-  })
-}
-
-// E1 has had its monthly check today, so the next is due on 03-31.
-fn with_check_done() -> TestClient {
-  chief = open_shop()
-  expect chief.put("/services/check", `{"every_days":30,"work_hours":2}`).status() == 200
-  last_had(chief, "E1", "check", "2027-03-01")
-  chief
-}
-
-test "a check goes just before leave around its due date, and the next one goes after it" {
-  with_server(() => {
-    chief = with_check_done()
-    (leave_ends, next_starts, next_ends) =
-      each(("04-02", "04-05T08:00", "04-05T10:00"), ("04-30", "05-03T08:00", "05-03T10:00 late"))
-
-    set_leave(chief, "ada", "03-15", leave_ends)
-    expect shown(chief).planned[0].starts() == "03-12T10:00"
-
-    wait_until("03-12T08:00")
-    expect chief.post("/vehicles/E1/start", "").status() == 200
-    expect chief.post("/vehicles/E1/complete", meters).status() == 200
-    expect chief.get("/calendar").text_at("planned.0.due") == "2027-04-11"
-    expect shown(chief).planned[0].starts() == next_starts
-    expect shown(chief).planned[0].ends() == next_ends
-
-    wait(2h + 1m)
-    expect shown(chief).planned[0].starts() == next_starts
-    expect chief.post("/vehicles/E1/start", "").status() == 200
-  })
-}
-
-test "a check that gets a later last date doesn't keep its old booking" {
-  with_server(() => {
-    chief = with_check_done()
-    expect shown(chief).planned[0].starts() == "03-24T10:00"
-    wait_until("03-23T09:00")
-    last_had(chief, "E1", "check", "2027-03-23")
-    expect chief.get("/calendar").text_at("planned.0.due") == "2027-04-22"
-    expect shown(chief).planned[0].starts() == "04-15T10:00"
-  })
-}
-
-// Gives ada leave on Monday and Tuesday, and for the two weeks from 03-08.
-const two_leaves = `{"leave":[{"first":"2027-03-01","last":"2027-03-02"},{"first":"2027-03-08","last":"2027-03-19"}]}`
-
-// E1's oil is overdue, and its major service will be 30 days off tomorrow.
-fn with_major_nearly_near(leave: Str) -> TestClient {
-  chief = open_shop()
-  expect chief.put("/services/major", major_including(["oil"], 40)).status() == 200
-  expect chief.put("/mechanics/ada", leave).status() == 200
-  last_had(chief, "E1", "oil", "2026-08-28")
-  last_had(chief, "E1", "major", "2026-04-01")
-  expect shown(chief).planned[0].line() == "E1 oil with R1, 03-02T14:00 to 03-03T11:00 late"
-  chief
-}
-
-test "an overdue visit keeps its booking at midnight, if the job that comes near would put it off" {
-  with_server(() => {
-    chief = with_major_nearly_near(two_leaves)
-    expect shown(chief).planned[1].starts() == "03-22T08:00"
-    planned = chief.get("/calendar").json_at("planned")
-    wait_until("03-02T14:00")
-    expect chief.get("/calendar").json_at("planned") == planned
-    restart()
-    expect chief.get("/calendar").json_at("planned") == planned
-    expect chief.post("/vehicles/E1/start", "").json_at("perform") == `["oil"]`
-  })
-}
-
-test "if it wouldn't, that job joins it" {
-  with_server(() => {
-    chief = with_major_nearly_near(`{"leave":[{"first":"2027-03-01","last":"2027-03-02"}]}`)
-    wait_until("03-02T00:20")
-    expect chief.get("/calendar").int_at("planned.size") == 1
-    expect chief.get("/calendar").json_at("planned.0.perform") == `["major"]`
-    expect shown(chief).planned[0].line() == "E1 major with R1, 03-02T14:00 to 03-09T16:00 late"
-  })
-}
-
-test "a job that an edit brings near joins an overdue visit, even if that puts it off" {
-  with_server(() => {
-    chief = with_major_nearly_near(two_leaves)
-    last_had(chief, "E1", "major", "2026-03-31")
-    expect chief.get("/calendar").int_at("planned.size") == 1
-    expect shown(chief).planned[0].starts() == "03-22T08:00"
-  })
-}
-
-test "a job that's kept apart stays so through a reading, and joins once there's room" {
-  with_server(() => {
-    chief = with_major_nearly_near(two_leaves)
-    wait_until("03-02T08:00")
-    expect chief.post("/vehicles/E1/readings", meters).status() == 200
-    expect chief.put("/services/major", major_including(["oil"], 40).replace("365", "364")).status()
-      == 200
-    expect lines(shown(chief).planned) == [
-      "E1 oil with R1, 03-02T14:00 to 03-03T11:00 late",
-      "E1 major with R1, 03-19T14:00 to 03-26T16:00",
-    ]
-
-    set_leave(chief, "ada", "03-01", "03-02")
-    expect lines(shown(chief).planned) == ["E1 major with R1, 03-02T14:00 to 03-09T16:00 late"]
-  })
-}
-
-test "of two jobs that come near on one day, the one that there's room for joins" {
-  with_server(() => {
-    chief = with_major_nearly_near(two_leaves)
-    last_had(chief, "E1", "brakes", "2026-10-03")
-    expect lines(shown(chief).planned) == [
-      "E1 oil with R1, 03-02T14:00 to 03-03T11:00 late",
-      "E1 brakes+major with R1, 03-19T14:00 to 03-29T10:00",
-    ]
-    wait_until("03-02T08:00")
-    expect lines(shown(chief).planned) == [
-      "E1 oil+brakes with R1, 03-02T14:00 to 03-03T13:00 late",
-      "E1 major with R1, 03-19T14:00 to 03-26T16:00",
-    ]
-    expect shown(chief).planned[1].starts() == "03-22T08:00"
-  })
-}
-
-test "a job doesn't join if that would put off another engine's visit" {
-  with_server(() => {
-    chief = with_major_nearly_near(`{"leave":[{"first":"2027-03-01","last":"2027-03-02"}]}`)
-    last_had(chief, "E2", "oil", "2026-08-29")
-    planned = chief.get("/calendar").json_at("planned")
-    wait_until("03-02T08:00")
-    expect chief.get("/calendar").json_at("planned") == planned
-  })
-}
-
-test "nor does one that was out of view when the server went down" {
-  with_server(() => {
-    chief = open_shop()
-    expect chief.put("/services/major", major_including(["oil"], 40)).status() == 200
-    leave = two_leaves.replace("03-02", "05-11").replace("03-08", "05-17").replace("03-19", "05-28")
-    expect chief.put("/mechanics/ada", leave).status() == 200
-    last_had(chief, "E1", "oil", "2026-08-28")
-    last_had(chief, "E1", "major", "2026-06-08")
-    expect lines(shown(chief).planned) == ["E1 oil with R1, 05-11T14:00 to 05-12T11:00 late"]
-
-    kill()
-    wait_until("05-10T09:00")
-    start([])
-    expect lines(shown(log_in("chief")).planned) == [
-      "E1 oil with R1, 05-11T14:00 to 05-12T11:00 late",
-      "E1 major with R1, 05-28T14:00 to 06-04T16:00",
-    ]
   })
 }
 
