@@ -14,6 +14,15 @@ test "a new password replaces the old one" {
   })
 }
 
+test "logging out ends just that session" {
+  with_server(() => {
+    (first, second) = (log_in("chief"), log_in("chief"))
+    expect first.post("/logout", "").status() == 204
+    expect first.get("/calendar").status() == 401
+    expect second.get("/calendar").status() == 200
+  })
+}
+
 test "a crew can read the registers but not edit them, until its account is removed" {
   with_server(() => {
     chief = open_shop()

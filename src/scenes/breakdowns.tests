@@ -4,8 +4,8 @@ import server/scenarios { TestClient, wait }
 import /src/main { with_server }
 import ./reader { lines, shown }
 import ./shop {
-  add_crew, add_reserve, gearbox, is_refused, last_had, log_in, meters, no_start, open_shop,
-  reserve_json, roomy,
+  add_crew, expect_revision, revision_count, add_reserve, gearbox, is_refused, last_had, log_in,
+  meters, no_start, open_shop, reserve_json, roomy,
 }
 import ./situations { with_e1_in_shop }
 
@@ -31,6 +31,27 @@ test "a breakdown takes the reserve from planned visits, until it's repaired" {
     expect ann.delete("/vehicles/E1/breakdown").status() == 403
     expect chief.delete("/vehicles/E1/breakdown").status() == 204
     expect not chief.get("/calendar").contains(`"late":true`)
+  })
+}
+
+test "a null withdraws a breakdown's estimate, and leaving it out is refused" {
+  with_server(() => {
+    chief = open_shop()
+    last_had(chief, "E2", "oil", "2026-09-08", miles: 0)
+    path = "/vehicles/E1/breakdown"
+    expect chief.post(path, `{"problem":"gearbox","expected_back":"2027-03-05"}`).status() == 201
+    expect lines(shown(chief).planned) == ["E2 oil with R1, 03-08T10:00 to 03-08T15:00 late"]
+
+    before = chief.get("/calendar").body
+    expect chief.patch(path, `{}`).status() == 400
+    expect chief.get("/calendar").body == before and revision_count(chief) == 1
+
+    expect chief.patch(path, `{"expected_back":null}`).status() == 200
+    calendar = chief.get("/calendar")
+    expect calendar.text_at("planned.0.waiting_for") == "reserve"
+    expect calendar.json_at("planned.0.late") == "true"
+    expect_revision(chief, 2)
+    expect chief.get("/revisions/1").json_at("because_of") == `["E1"]`
   })
 }
 

@@ -238,6 +238,31 @@ test "a deleted mechanic's hours stay as last counted, even if another gets her 
   })
 }
 
+test "of two earlier mechanics, the deleted one's hours stay and the other's follow their leave" {
+  with_server(() => {
+    chief = open_shop()
+    for name in ["bo", "cy"] { add_mechanic(chief, name) }
+    expect chief.put("/services/annual", `{"every_days":365,"work_hours":24}`).status() == 200
+    last_had(chief, "E1", "annual", "2026-03-05", miles: 0)
+    expect chief.post("/vehicles/E1/start", "").text_at("booking.mechanic") == "ada"
+    for (when, name) in [("03-03T08:00", "bo"), ("03-04T08:00", "cy")] {
+      wait_until(when)
+      expect_given(chief, "E1", name)
+    }
+
+    expect shown(chief).in_shop[0].ends() == "03-04T11:00"
+    set_leave(chief, "ada", "03-02", "03-02")
+    set_leave(chief, "bo", "03-03", "03-03")
+    expect shown(chief).in_shop[0].ends() == "03-08T11:00 late"
+
+    expect chief.delete("/mechanics/ada").status() == 204
+    clear_leave(chief, "bo")
+    expect shown(chief).in_shop[0].ends() == "03-05T11:00"
+    restart()
+    expect shown(chief).in_shop[0].ends() == "03-05T11:00"
+  })
+}
+
 test "work that has run over needs this hour of its new mechanic" {
   with_server(() => {
     chief = with_annual_to_give()

@@ -4,8 +4,8 @@ import server/scenarios { TestClient, wait }
 import /src/main { with_server }
 import ./reader { lines, shown }
 import ./shop {
-  add_reserve, clear_leave, engine_json, last_had, meters, open_shop, reserve_json, restart, roomy,
-  set_leave, wait_until,
+  count_wear_for_oil, add_reserve, clear_leave, engine_json, last_had, meters, open_shop,
+  reserve_json, restart, roomy, set_leave, wait_until,
 }
 import ./situations { with_annual_due, with_annual_started }
 
@@ -142,6 +142,20 @@ test "a check that gets a later last date doesn't keep its old booking" {
     last_had(chief, "E1", "check", "2027-03-23")
     expect chief.get("/calendar").text_at("planned.0.due") == "2027-04-22"
     expect shown(chief).planned[0].starts() == "04-15T10:00"
+  })
+}
+
+test "a job that's due again on the day it was done waits for the next day, but can be started" {
+  with_server(() => {
+    chief = open_shop()
+    count_wear_for_oil(chief)
+    last_had(chief, "E1", "oil", "2027-03-01", miles: 0)
+    book = chief.post("/vehicles/E1/readings", `{"miles":5001,"pump_hours":0}`)
+    expect book.text_at("due.0.due") == "2027-02-28"
+    expect lines(shown(chief).planned) == ["E1 oil with R1, 03-02T08:00 to 03-02T13:00 late"]
+
+    expect chief.post("/vehicles/E1/start", "").status() == 200
+    expect shown(chief).in_shop[0].ends() == "03-01T14:00 late"
   })
 }
 
