@@ -1,6 +1,8 @@
-import ./outages { Breakdown }
 import ./planner
-import ./samples { catalog, date, engine, now_at, oil_visit, reading, reserve, small_fleet, tall }
+import ./samples {
+  breaks, catalog, date, edit_repair, engine, monday, oil_visit, reading, reserve, small_fleet,
+  tall,
+}
 
 const horizon = date("2027-05-30")
 
@@ -53,11 +55,6 @@ fn may_wait(fleet: Fleet, vehicle: Str, shortage: Shortage?) -> Bool {
   books_all_it_can(fleet, [Visit { ..oil_visit(vehicle, "2027-03-31"), waiting_for: shortage }])
 }
 
-fn breaks(edit fleet: Fleet, vehicle: Str, expected_back: Date? = none) {
-  breakdown = Breakdown { problem: "no start", expected_back }
-  outages.break_down(edit fleet, vehicle, breakdown, now_at("2027-03-01T08:00"))
-}
-
 test "a visit waits only for what there's none of" {
   var fleet = small_fleet()
   expect not may_wait(fleet, each("E1", "R1"), each(none, :bay, :mechanic, :reserve, :repair))
@@ -96,7 +93,7 @@ test "a shop that's booked for thousands of years may run out of room" {
   fleet.vehicles["E3"] = engine("north")
   wanted =
     ["E1", "E2", "E3"].map(id => Visit { ..oil_visit(id, "2027-03-31"), work_hours: no_end / 2 })
-  planned = planner.plan(fleet, wanted, [], now_at("2027-03-01T08:00"))
+  planned = planner.plan(fleet, wanted, [], monday)
   expect planned[2].booking is none and books_all_it_can(fleet, planned)
 }
 
@@ -110,9 +107,9 @@ test "a repair waits only for a bay or a mechanic, and only if there's none" {
 
   fleet = Fleet { ..small_fleet(), outages: fleet.outages }
   expect not books_all_it_can(fleet, [])
-  if edit fleet.outages["E1"].cause is :breakdown(it) and edit it.repair is some(repair) {
+  edit_repair(edit fleet.outages["E1"], repair => {
     repair.stage = each(:ordered, :waiting(:repair), :waiting(:reserve))
-  }
+  })
 
   expect not books_all_it_can(fleet, [])
 }

@@ -1,21 +1,20 @@
 import ./fleet { Leave, Mechanic }
-import ./samples { date, now_at, oil_visit, small_fleet }
-
-const monday = now_at("2027-03-01T08:00").hour
+import ./samples { date, monday, oil_visit, small_fleet }
 
 fn first_for(diary: Diary, fleet: Fleet, vehicle: Str) -> Booking {
-  diary.first_booking(oil_visit(vehicle, "2027-03-31"), Choices(fleet, vehicle), monday)
+  diary.first_booking(oil_visit(vehicle, "2027-03-31"), Choices(fleet, vehicle), monday.hour)
 }
 
 test "the work waits for the changeover, and the next engine for the reserve" {
   fleet = small_fleet()
   var diary = Diary(fleet)
   first = first_for(diary, fleet, "E1")
-  expect first.work == Span { start: monday + 2, end: monday + 5 } and first.stand_in == "R1"
+  expect first.work == Span { start: monday.hour + 2, end: monday.hour + 5 }
+    and first.stand_in == "R1"
 
   diary.book("E1", first)
   expect not diary.has_room_for("E2", first)
-  expect first_for(diary, fleet, "E2").away.start == monday + 7
+  expect first_for(diary, fleet, "E2").away.start == monday.hour + 7
 }
 
 test "a standard engine leaves the tall bay free" {
@@ -26,7 +25,7 @@ test "work isn't booked in a mechanic's leave" {
   var fleet = small_fleet()
   leave = Leave { first: date("2027-03-01"), last: date("2027-03-02") }
   fleet.mechanics = Map.of_pairs([("ada", Mechanic { leave: [leave] })])
-  expect first_for(Diary(fleet), fleet, "E1").work.start == monday + 16
+  expect first_for(Diary(fleet), fleet, "E1").work.start == monday.hour + 16
 }
 
 test "a visit that can't be booked says what's missing" {

@@ -2,39 +2,27 @@ import random
 import zone { Zone }
 import ./fleet { Leave, Mechanic, Name }
 import ./repairs
-import ./samples { date, engine, now_at, oil_visit, reserve, small_fleet, standard, tall }
-
-const monday = now_at("2027-03-01T08:00")
-
-// Starts an oil service on Monday morning. When it was booked for doesn't matter.
-fn start(edit fleet: Fleet, vehicle: Str, bay: Str, mechanic: Str, stand_in: Text?) {
-  sometime = Span { start: 0, end: 1 }
-  booking = Booking { bay, mechanic, stand_in, work: sometime, away: sometime }
-  start_visit(edit fleet, oil_visit(vehicle, "2027-03-31"), booking, monday)
-}
-
-fn with_e1_in_shop() -> Fleet {
-  var fleet = small_fleet()
-  start(edit fleet, "E1", "B1", "ada", "R1")
-  fleet
+import ./samples {
+  breaks, date, engine, monday, now_at, reserve, small_fleet, standard, start_oil, tall,
+  with_e1_in_shop,
 }
 
 test "a visit can't start with anything that another is using" {
   var fleet = with_e1_in_shop()
   fleet.vehicles["R2"] = reserve()
-  expect start(edit fleet, "E1", "B2", "bo", "R2") fails :already_out
-  expect start(edit fleet, "R1", "B2", "bo", none) fails :lent_out
-  expect start(edit fleet, "E2", "B2", "bo", "R1") fails :stand_in_busy
-  expect start(edit fleet, "E2", "B1", "bo", "R2") fails :bay_busy
-  expect start(edit fleet, "E2", "B2", "ada", "R2") fails :mechanic_busy
-  start(edit fleet, "E2", "B2", "bo", "R2")
+  expect start_oil(edit fleet, "E1", "B2", "bo", "R2") fails :already_out
+  expect start_oil(edit fleet, "R1", "B2", "bo", none) fails :lent_out
+  expect start_oil(edit fleet, "E2", "B2", "bo", "R1") fails :stand_in_busy
+  expect start_oil(edit fleet, "E2", "B1", "bo", "R2") fails :bay_busy
+  expect start_oil(edit fleet, "E2", "B2", "ada", "R2") fails :mechanic_busy
+  start_oil(edit fleet, "E2", "B2", "bo", "R2")
   expect fleet.outages.size == 2
 }
 
 test "a visit can't start early in its mechanic's leave" {
   var fleet = small_fleet()
   fleet.mechanics["ada"] = Mechanic { leave: [Leave { first: monday.today, last: monday.today }] }
-  expect start(edit fleet, "E1", "B1", "ada", "R1") fails :mechanic_busy
+  expect start_oil(edit fleet, "E1", "B1", "ada", "R1") fails :mechanic_busy
 }
 
 test "work that runs over keeps its stand-in for longer" {
@@ -60,24 +48,15 @@ test "the stand-in stays until the equipment is back, even after closing time" {
 
 test "a reserve is free as soon as its own service is done" {
   var fleet = small_fleet()
-  start(edit fleet, "R1", "B1", "ada", none)
+  start_oil(edit fleet, "R1", "B1", "ada", none)
   expect not fleet.is_idle("R1")
   _ = finish_visit(edit fleet, "R1", now_at("2027-03-01T10:30"))
   expect fleet.is_idle("R1")
 }
 
-fn breaks(edit fleet: Fleet, vehicle: Str, time: Str) {
-  break_down(
-    edit fleet,
-    vehicle,
-    Breakdown { problem: "no start", expected_back: none },
-    now_at(time),
-  )
-}
-
 test "a breakdown doesn't take a reserve from another station, but gets it next" {
   var fleet = with_e1_in_shop()
-  breaks(edit fleet, "E2", "2027-03-01T09:00")
+  breaks(edit fleet, "E2", at: now_at("2027-03-01T09:00"))
   expect fleet.borrower_of("R1") == "E1" and uncovered(fleet) == ["E2"]
 
   _ = finish_visit(edit fleet, "E1", now_at("2027-03-01T13:00"))
@@ -89,34 +68,34 @@ test "a breakdown doesn't take a reserve from another station, but gets it next"
 test "when a stand-in breaks down, its station gets another if there's one" {
   var fleet = with_e1_in_shop()
   fleet.vehicles["R2"] = reserve()
-  breaks(edit fleet, "R1", "2027-03-01T09:00")
+  breaks(edit fleet, "R1", at: now_at("2027-03-01T09:00"))
   expect fleet.borrower_of("R2") == "E1" and fleet.borrower_of("R1") is none
 
-  breaks(edit fleet, "R2", "2027-03-01T10:00")
+  breaks(edit fleet, "R2", at: now_at("2027-03-01T10:00"))
   expect uncovered(fleet) == ["E1"]
 }
 
 test "the station that has waited longest gets the next reserve" {
   var fleet = small_fleet()
-  breaks(edit fleet, "R1", "2027-03-01T09:00")
-  breaks(edit fleet, "E2", "2027-03-01T10:00")
-  breaks(edit fleet, "E1", "2027-03-01T11:00")
+  breaks(edit fleet, "R1", at: now_at("2027-03-01T09:00"))
+  breaks(edit fleet, "E2", at: now_at("2027-03-01T10:00"))
+  breaks(edit fleet, "E1", at: now_at("2027-03-01T11:00"))
   repair(edit fleet, "R1", now_at("2027-03-06T12:00"))
   expect fleet.borrower_of("R1") == "E2"
 }
 
 test "an engine that breaks down on its way back keeps its stand-in" {
   var fleet = with_e1_in_shop()
-  expect breaks(edit fleet, "E1", "2027-03-01T09:00") fails :already_out
-  breaks(edit fleet, "E2", "2027-03-01T09:00")
+  expect breaks(edit fleet, "E1", at: now_at("2027-03-01T09:00")) fails :already_out
+  breaks(edit fleet, "E2", at: now_at("2027-03-01T09:00"))
   _ = finish_visit(edit fleet, "E1", now_at("2027-03-01T13:00"))
-  breaks(edit fleet, "E1", "2027-03-01T14:00")
+  breaks(edit fleet, "E1", at: now_at("2027-03-01T14:00"))
   expect fleet.borrower_of("R1") == "E1"
 }
 
 test "an estimate frees the stand-in for planning, until it passes" {
   var fleet = small_fleet()
-  breaks(edit fleet, "E1", "2027-03-01T09:00")
+  breaks(edit fleet, "E1", at: now_at("2027-03-01T09:00"))
   expect expect_back(edit fleet, "E1", date("2027-02-28"), monday) fails :in_the_past
   expect_back(edit fleet, "E1", date("2027-03-02"), monday)
   settle(edit fleet, now_at("2027-03-02T23:00"))
@@ -138,7 +117,7 @@ test "whatever breaks down, no station gets a reserve while another has waited l
     match fleet.outages.get(vehicle)?.cause {
       some(:service(_)) => _ = finish_visit(edit fleet, vehicle, now)
       some(:breakdown(_)) => repair(edit fleet, vehicle, now)
-      else => break_down(edit fleet, vehicle, Breakdown { problem: "x", expected_back: none }, now)
+      else => breaks(edit fleet, vehicle, at: now)
     }
 
     waiting_since.retain((id, _) => fleet.outages.has(id))
@@ -179,7 +158,7 @@ test "whatever breaks down, a station is lent the idle reserve that suits the fe
     vehicle = fleet.vehicles.keys()[rng.below(10)]
     was = copy fleet
     if fleet.outages.get(vehicle)?.breakdown() is none {
-      break_down(edit fleet, vehicle, Breakdown { problem: "x", expected_back: none }, now)
+      breaks(edit fleet, vehicle, at: now)
     } else {
       repair(edit fleet, vehicle, now)
     }
@@ -215,10 +194,7 @@ fn with_three_days_of_work(is_repair: Bool) -> Fleet {
     samples.order_repair(edit fleet, "E1", 24)
     repairs.start(edit fleet, "E1", now_at("2027-03-01T10:00"))
   } else {
-    sometime = Span { start: 0, end: 1 }
-    booking = Booking { bay: "B2", mechanic: "ada", stand_in: "R1", work: sometime, away: sometime }
-    visit = Visit { ..oil_visit("E1", "2027-03-31"), work_hours: 24 }
-    start_visit(edit fleet, visit, booking, monday)
+    start_oil(edit fleet, "E1", "B2", "ada", "R1", work_hours: 24)
   }
 
   fleet
@@ -292,7 +268,7 @@ test "work isn't given to a mechanic who's on leave that day, even if the shop i
   expect give(edit fleet, "bo", "03-07T00:00") == "03-08T09:00"
 }
 
-test "nor to one who has a visit or a repair under way, but a booking is no obstacle" {
+test "work isn't given to a mechanic with other work under way, but a booking is no obstacle" {
   var fleet = with_three_days_of_work(each(false, true))
   if each(false, true) {
     samples.order_repair(edit fleet, "E2", 5)
@@ -301,7 +277,7 @@ test "nor to one who has a visit or a repair under way, but a booking is no obst
     reassign(edit fleet, "E1", "ada", monday)
     repairs.start(edit fleet, "E2", monday)
   } else {
-    start(edit fleet, "E2", "B1", "bo", none)
+    start_oil(edit fleet, "E2", "B1", "bo", none)
   }
 
   expect give(edit fleet, "bo", "03-09T09:00") fails :mechanic_busy

@@ -1,7 +1,7 @@
 import random { Rng }
-import time { Date }
+import time
 import zone { Zone }
-import ./samples { now_at, oil_visit, small_fleet, standard, tall }
+import ./samples { breaks, days_from_now, monday, now_at, oil_visit, small_fleet, standard, tall }
 import ./backlog
 import ./fleet { Bay, Leave, Mechanic, Posting, Vehicle }
 import ./lateness { booked_at, jumps_the_queue, lent_until, needlessly_late, needlessly_waiting }
@@ -9,14 +9,12 @@ import ./outages
 import ./repairs
 import ./wear { Job }
 
-const now = now_at("2027-03-01T08:00")
-
 // Each visit's vehicle and when it leaves its station.
 fn times(planned: [Visit]) -> List<Text> {
   expect safety.is_safe(small_fleet(), planned)
   visits.in_time_order(planned).map(visit => {
     booking = visit.booking else return "{visit.vehicle} unbooked"
-    flag = if visit.is_late(now.today) { " late" } else { "" }
+    flag = if visit.is_late(monday.today) { " late" } else { "" }
     "{visit.vehicle} {"{shop_time.starts_at(booking.away.start)}"[5..16]}{flag}"
   })
 }
@@ -27,55 +25,56 @@ fn long_visit(vehicle: Str, due: Str, days: Int) -> Visit {
 }
 
 test "a visit is booked a week before it's due" {
-  expect times(plan(small_fleet(), [oil_visit("E1", "2027-03-24")], [], now)) == ["E1 03-17T08:00"]
+  expect times(plan(small_fleet(), [oil_visit("E1", "2027-03-24")], [], monday))
+    == ["E1 03-17T08:00"]
 }
 
 test "two engines take turns with one reserve, and the one that's due first goes first" {
   wanted = [oil_visit("E1", "2027-03-03"), oil_visit("E2", "2027-03-02")]
-  expect times(plan(small_fleet(), wanted, [], now)) == ["E2 03-01T08:00", "E1 03-01T15:00"]
+  expect times(plan(small_fleet(), wanted, [], monday)) == ["E2 03-01T08:00", "E1 03-01T15:00"]
 }
 
 test "a visit is booked earlier rather than late" {
   wanted = [long_visit("E1", "2027-04-23", 5), long_visit("E2", "2027-04-23", 6)]
-  expect times(plan(small_fleet(), wanted, [], now)) == ["E2 04-02T08:00", "E1 04-12T08:00"]
+  expect times(plan(small_fleet(), wanted, [], monday)) == ["E2 04-02T08:00", "E1 04-12T08:00"]
 }
 
 test "a visit that can't be on time gets the first free time, and is late" {
   wanted = [oil_visit("E1", "2027-03-01"), oil_visit("E2", "2027-03-01")]
-  expect times(plan(small_fleet(), wanted, [], now)) == ["E1 03-01T08:00", "E2 03-01T15:00 late"]
+  expect times(plan(small_fleet(), wanted, [], monday)) == ["E1 03-01T08:00", "E2 03-01T15:00 late"]
 }
 
 test "a visit with no suitable reserve stays on the calendar, unbooked" {
   var fleet = small_fleet()
   fleet.vehicles["E1"].duties = ["ladder"]
-  [visit] = plan(fleet, [oil_visit("E1", "2027-03-24")], [], now) else panic("there's one visit")
+  [visit] = plan(fleet, [oil_visit("E1", "2027-03-24")], [], monday) else panic("there's one visit")
   expect visit.booking is none and visit.waiting_for == :reserve
 }
 
 test "a booking stands when its due date drifts, until it would be late or far too early" {
-  earlier = plan(small_fleet(), [oil_visit("E1", "2027-03-24")], [], now)
+  earlier = plan(small_fleet(), [oil_visit("E1", "2027-03-24")], [], monday)
   for (due, expected) in [
     ("2027-03-17", "E1 03-17T08:00"),
     ("2027-04-09", "E1 03-17T08:00"),
     ("2027-03-16", "E1 03-09T08:00"),
     ("2027-04-21", "E1 04-14T08:00"),
   ] {
-    expect times(plan(small_fleet(), [oil_visit("E1", due)], earlier, now)) == [expected]
+    expect times(plan(small_fleet(), [oil_visit("E1", due)], earlier, monday)) == [expected]
   }
 }
 
 test "a booking gives way to a more urgent visit only if that one would be late" {
   standing = oil_visit("E1", "2027-03-08")
-  earlier = plan(small_fleet(), [standing], [], now)
-  expect times(plan(small_fleet(), [standing, oil_visit("E2", "2027-03-02")], earlier, now))
+  earlier = plan(small_fleet(), [standing], [], monday)
+  expect times(plan(small_fleet(), [standing, oil_visit("E2", "2027-03-02")], earlier, monday))
     == ["E1 03-01T08:00", "E2 03-01T15:00"]
-  expect times(plan(small_fleet(), [standing, oil_visit("E2", "2027-03-01")], earlier, now))
+  expect times(plan(small_fleet(), [standing, oil_visit("E2", "2027-03-01")], earlier, monday))
     == ["E2 03-01T08:00", "E1 03-01T15:00"]
 }
 
 test "a visit that wasn't started on time is booked again" {
   wanted = [oil_visit("E1", "2027-03-08")]
-  earlier = plan(small_fleet(), wanted, [], now)
+  earlier = plan(small_fleet(), wanted, [], monday)
   expect times(plan(small_fleet(), wanted, earlier, now_at("2027-03-01T08:59")))
     == ["E1 03-01T08:00"]
   expect times(plan(small_fleet(), wanted, earlier, now_at("2027-03-01T09:00")))
@@ -88,9 +87,9 @@ test "work that runs over pushes back the next visit that needs its reserve" {
     fleet,
     [oil_visit("E1", "2027-03-01"), oil_visit("E2", "2027-03-02")],
     [],
-    now,
+    monday,
   ) else panic("there are two visits")
-  outages.start_visit(edit fleet, first, first.booking else panic("it's booked"), now)
+  outages.start_visit(edit fleet, first, first.booking else panic("it's booked"), monday)
 
   later = now_at("2027-03-02T11:00")
   outages.settle(edit fleet, later)
@@ -102,11 +101,10 @@ test "a reserve that a stranded station is waiting for isn't promised to a visit
   var fleet = small_fleet()
   fleet.vehicles["E3"] = fleet.vehicles["E1"]
   for (vehicle, back) in [("E1", "2027-03-02"), ("E3", "2027-03-10")] {
-    breakdown = outages.Breakdown { problem: "no start", expected_back: samples.date(back) }
-    outages.break_down(edit fleet, vehicle, breakdown, now)
+    breaks(edit fleet, vehicle, samples.date(back))
   }
 
-  expect times(plan(fleet, [oil_visit("E2", "2027-03-05")], [], now)) == ["E2 03-11T10:00 late"]
+  expect times(plan(fleet, [oil_visit("E2", "2027-03-05")], [], monday)) == ["E2 03-11T10:00 late"]
 }
 
 test "leave on a weekend doesn't get in the way of work that spans it" {
@@ -116,7 +114,7 @@ test "leave on a weekend doesn't get in the way of work that spans it" {
     mechanic.leave = [Leave { first: saturday, last: saturday }]
   }
 
-  planned = plan(fleet, [long_visit("E1", "2027-03-09", 7)], [], now)
+  planned = plan(fleet, [long_visit("E1", "2027-03-09", 7)], [], monday)
   expect safety.is_safe(fleet, planned) and times(planned) == ["E1 03-01T08:00"]
 }
 
@@ -149,18 +147,12 @@ fn drawn_fleet(edit rng: Rng) -> Fleet {
   }
 
   if rng.below(2) == 0 {
-    breakdown = outages.Breakdown {
-      problem: "no start",
-      expected_back: days_from_now(rng.below(4)),
-    }
-
-    outages.break_down(edit fleet, fleet.vehicles.keys()[rng.below(10)], breakdown, now)
+    expected_back = days_from_now(rng.below(4))
+    breaks(edit fleet, fleet.vehicles.keys()[rng.below(10)], expected_back)
   }
 
   fleet
 }
-
-fn days_from_now(days: Int) -> Date { now.today.plus_days(days) else panic("that's a date") }
 
 // Each vehicle has a visit that's due within about a week.
 fn drawn_visits(edit rng: Rng, fleet: Fleet) -> List<Visit> {
@@ -182,14 +174,14 @@ test "no visit is late when handing others to free reserves would put it on time
 
   // They come due a few at a time, so that some have bookings to keep.
   for count in [4, 7, 10] {
-    planned = plan(fleet, wanted[..count], planned, now)
+    planned = plan(fleet, wanted[..count], planned, monday)
     expect planned.size == count and safety.is_safe(fleet, planned)
-    expect needlessly_late(fleet, planned, now) is none
+    expect needlessly_late(fleet, planned, monday) is none
   }
 }
 
 // Vehicles break down until no reserve is idle, so that stations have to wait for one.
-test "nor is one late for more reserves than the stranded stations will take" (seed: u32) {
+test "no visit is late because stranded stations hold more reserves than they'll take" (seed: u32) {
   set_time_limit(120s)
   var rng = random.new(seed), planned = List<Visit>()
   var fleet = drawn_fleet(edit rng)
@@ -197,21 +189,16 @@ test "nor is one late for more reserves than the stranded stations will take" (s
     if fleet.outages.has(id) or rng.below(4) == 0 { continue }
     days = rng.below(if fleet.vehicles[id].is_reserve() { 3 } else { 10 })
     back = if rng.below(6) == 0 { none } else { some(days_from_now(days)) }
-    outages.break_down(
-      edit fleet,
-      id,
-      outages.Breakdown { problem: "no start", expected_back: back },
-      now,
-    )
+    breaks(edit fleet, id, back)
   }
 
   wanted = drawn_visits(edit rng, fleet)
   for count in [5, 10] {
-    planned = plan(fleet, wanted[..count], planned, now)
+    planned = plan(fleet, wanted[..count], planned, monday)
     expect planned.size == count and safety.is_safe(fleet, planned)
     expect backlog.books_all_it_can(fleet, planned)
-    expect not jumps_the_queue(fleet, planned, now)
-    expect needlessly_late(fleet, planned, now) is none
+    expect not jumps_the_queue(fleet, planned, monday)
+    expect needlessly_late(fleet, planned, monday) is none
   }
 }
 
@@ -224,17 +211,17 @@ test "whatever is freed, no late visit waits while there's an earlier time for i
     // Everyone has leave at first. Then some of it goes, or a visit does.
     for _, edit mechanic in fleet.mechanics {
       if round == 0 {
-        mechanic.leave = [Leave { first: now.today, last: days_from_now(9) }]
+        mechanic.leave = [Leave { first: monday.today, last: days_from_now(9) }]
       }
 
       if round > 0 and rng.below(3) == 0 { mechanic.leave = [] }
     }
 
     _ = wanted.pop()
-    planned = plan(fleet, wanted, planned, now)
+    planned = plan(fleet, wanted, planned, monday)
     expect planned.size == wanted.size and safety.is_safe(fleet, planned)
-    expect needlessly_waiting(fleet, planned, now) is none
-    expect needlessly_late(fleet, planned, now) is none
+    expect needlessly_waiting(fleet, planned, monday) is none
+    expect needlessly_late(fleet, planned, monday) is none
     expect_it_stands(fleet, wanted, planned)
   }
 }
@@ -243,32 +230,30 @@ test "a stranded station takes one reserve, and the search knows that the other 
   var fleet = small_fleet()
   fleet.vehicles["R2"] = samples.reserve()
   for (vehicle, days) in [("R1", 0), ("R2", 1), ("E1", 20)] {
-    breakdown = outages.Breakdown { problem: "no start", expected_back: days_from_now(days) }
-    outages.break_down(edit fleet, vehicle, breakdown, now)
+    breaks(edit fleet, vehicle, days_from_now(days))
   }
 
   wanted = oil_visit("E2", "2027-03-05")
-  expect stand_ins(plan(fleet, [wanted], [], now)) == ["E2 R2"]
-  expect needlessly_late(fleet, [wanted], now)?.booking?.stand_in == "R2"
+  expect stand_ins(plan(fleet, [wanted], [], monday)) == ["E2 R2"]
+  expect needlessly_late(fleet, [wanted], monday)?.booking?.stand_in == "R2"
 
   // Once the station is expected to be done with it, the first is free again too.
   _ = fleet.vehicles.swap_remove("R2")
   _ = fleet.outages.swap_remove("R2")
-  expect needlessly_late(fleet, [wanted], now) is none
-  outages.expect_back(edit fleet, "E1", days_from_now(2), now)
-  expect needlessly_late(fleet, [wanted], now)?.booking?.stand_in == "R1"
+  expect needlessly_late(fleet, [wanted], monday) is none
+  outages.expect_back(edit fleet, "E1", days_from_now(2), monday)
+  expect needlessly_late(fleet, [wanted], monday)?.booking?.stand_in == "R1"
 }
 
 test "of two reserves that are due back together, a visit gets the one that won't be lent" {
   var fleet = small_fleet()
   fleet.vehicles["R2"] = Vehicle { ..samples.reserve(), size: tall }
   for (vehicle, days) in [("R1", 0), ("R2", 0), ("E1", 20)] {
-    breakdown = outages.Breakdown { problem: "no start", expected_back: days_from_now(days) }
-    outages.break_down(edit fleet, vehicle, breakdown, now)
+    breaks(edit fleet, vehicle, days_from_now(days))
   }
 
-  planned = plan(fleet, [oil_visit("E2", "2027-03-05")], [], now)
-  expect stand_ins(planned) == ["E2 R1"] and not planned[0].is_late(now.today)
+  planned = plan(fleet, [oil_visit("E2", "2027-03-05")], [], monday)
+  expect stand_ins(planned) == ["E2 R1"] and not planned[0].is_late(monday.today)
 }
 
 fn stand_ins(planned: [Visit]) -> List<Text> {
@@ -280,25 +265,26 @@ test "each visit in a reserve's way gets a reserve that suits it, and keeps the 
   fleet.vehicles["E2"].duties = ["ladder"]
   fleet.vehicles["R1"].duties = ["pump", "ladder"]
   engines = [long_visit("E1", "2027-03-02", 2), long_visit("E2", "2027-03-04", 2)]
-  earlier = plan(fleet, engines, [], now)
+  earlier = plan(fleet, engines, [], monday)
   expect stand_ins(earlier) == ["E1 R1", "E2 R1"]
 
   fleet.vehicles["R2"] = Vehicle { size: standard, duties: ["pump"] }
   fleet.vehicles["R3"] = Vehicle { size: standard, duties: ["ladder"] }
   wanted = engines[..] + [long_visit("R1", "2027-03-05", 5)]
-  planned = plan(fleet, wanted, earlier, now)
-  expect stand_ins(planned) == ["E1 R2", "E2 R3"] and not planned.any(it => it.is_late(now.today))
+  planned = plan(fleet, wanted, earlier, monday)
+  expect stand_ins(planned) == ["E1 R2", "E2 R3"]
+    and not planned.any(it => it.is_late(monday.today))
   for i, was in earlier {
     expect planned[i].booking?.away == was.booking?.away
     expect planned[i].booking?.bay == was.booking?.bay
     expect planned[i].booking?.mechanic == was.booking?.mechanic
   }
 
-  expect plan(fleet, wanted, planned, now).all(it => planned.has(it))
+  expect plan(fleet, wanted, planned, monday).all(it => planned.has(it))
 
   // If one of them has no other reserve, the rest aren't handed over for nothing.
   _ = fleet.vehicles.swap_remove("R3")
-  expect stand_ins(plan(fleet, wanted, earlier, now)) == ["E1 R1", "E2 R1"]
+  expect stand_ins(plan(fleet, wanted, earlier, monday)) == ["E1 R1", "E2 R1"]
 }
 
 test "a reserve isn't handed a visit unless it's free for both changeovers too" {
@@ -314,9 +300,9 @@ test "a reserve isn't handed a visit unless it's free for both changeovers too" 
     long_visit("R1", "2027-03-03", 3),
   ]
 
-  planned = plan(fleet, wanted, [], now)
+  planned = plan(fleet, wanted, [], monday)
   expect stand_ins(planned) == ["E1 R1"]
-  expect planned.filter(it => it.is_late(now.today)).map(it => it.vehicle) == ["R1"]
+  expect planned.filter(it => it.is_late(monday.today)).map(it => it.vehicle) == ["R1"]
 }
 
 test "a visit that's still late moves up into the time that a handover frees" {
@@ -324,7 +310,7 @@ test "a visit that's still late moves up into the time that a handover frees" {
   fleet.vehicles["R2"] = Vehicle { ..samples.reserve(), size: tall }
   fleet.vehicles["E3"] = samples.engine("south")
   wanted = ["E1", "E2", "E3"].map(id => long_visit(id, "2027-03-03", 3))
-  planned = plan(fleet, wanted, [], now)
+  planned = plan(fleet, wanted, [], monday)
   expect stand_ins(planned) == ["E1 R2", "E2 R1", "E3 R1"]
   expect planned[2].booking?.away.start == now_at("2027-03-04T08:00").hour
 }
@@ -341,13 +327,14 @@ test "a handover that frees a reserve makes way for another handover" {
   // E2 has R2 from Monday to Thursday, and E1 has R1 for the last two of those days.
   (e1, e2) = (long_visit("E1", "2027-03-04", 2), long_visit("E2", "2027-03-04", 4))
   earlier = plan(fleet, [e1], [], now_at("2027-03-03T08:00"))
-  standing = plan(fleet, [e1, e2], earlier, now)
+  standing = plan(fleet, [e1, e2], earlier, monday)
   expect stand_ins(standing) == ["E1 R1", "E2 R2"]
 
   fleet.vehicles["R3"] = Vehicle { size: standard, duties: ["ladder"] }
   wanted = [e1, e2, long_visit("R1", "2027-03-04", 3), long_visit("R2", "2027-03-04", 2)]
-  planned = plan(fleet, wanted, standing, now)
-  expect stand_ins(planned) == ["E1 R2", "E2 R3"] and not planned.any(it => it.is_late(now.today))
+  planned = plan(fleet, wanted, standing, monday)
+  expect stand_ins(planned) == ["E1 R2", "E2 R3"]
+    and not planned.any(it => it.is_late(monday.today))
 }
 
 // The start of a shop hour, or some minutes into it.
@@ -373,9 +360,9 @@ test "a shop that keeps to the calendar can do every visit just as it's booked" 
   set_time_limit(120s)
   var rng = random.new(seed)
   var fleet = drawn_fleet(edit rng)
-  planned = plan(fleet, drawn_visits(edit rng, fleet), [], now)
-  last_end = planned.filter_map(it => it.booking?.away.end).max() else now.hour
-  for hour in now.hour..last_end {
+  planned = plan(fleet, drawn_visits(edit rng, fleet), [], monday)
+  last_end = planned.filter_map(it => it.booking?.away.end).max() else monday.hour
+  for hour in monday.hour..last_end {
     for visit in planned {
       booking = visit.booking else continue
       if booking.away.start != hour { continue }
@@ -403,10 +390,10 @@ fn with_repairs(edit rng: Rng) -> Fleet {
 fn expect_a_fair_calendar_among_repairs(seed: u32) {
   var rng = random.new(seed)
   fleet = with_repairs(edit rng)
-  planned = plan(fleet, drawn_visits(edit rng, fleet), [], now)
+  planned = plan(fleet, drawn_visits(edit rng, fleet), [], monday)
   expect safety.is_safe(fleet, planned) and backlog.books_all_it_can(fleet, planned)
-  expect not jumps_the_queue(fleet, planned, now)
-  expect needlessly_late(fleet, planned, now) is none
+  expect not jumps_the_queue(fleet, planned, monday)
+  expect needlessly_late(fleet, planned, monday) is none
 }
 
 test "no visit is needlessly late among repairs, or counts on what they'll hold" (seed: u32) {
@@ -414,14 +401,14 @@ test "no visit is needlessly late among repairs, or counts on what they'll hold"
   expect_a_fair_calendar_among_repairs(seed)
 }
 
-test "nor when two reserves come back in the hour after the first station's repair" {
+test "no visit is needlessly late when two reserves come back just after a station's repair" {
   expect_a_fair_calendar_among_repairs(2_264_619_951)
 }
 
 fn expect_all_start_in_their_hours(take fleet: Fleet, edit rng: Rng) {
-  planned = plan(fleet, drawn_visits(edit rng, fleet), [], now)
-  last_end = planned.filter_map(it => it.booking?.away.end).max() else now.hour
-  for hour in now.hour..last_end {
+  planned = plan(fleet, drawn_visits(edit rng, fleet), [], monday)
+  last_end = planned.filter_map(it => it.booking?.away.end).max() else monday.hour
+  for hour in monday.hour..last_end {
     for id, outage in copy fleet.outages {
       if outage.repair()?.booked()?.work.start == hour {
         repairs.start(edit fleet, id, during(hour, 0))
@@ -473,9 +460,9 @@ test "however jobs are regrouped, none is booked afresh while its booking would 
   var jobs = samples.catalog().services.keys().map(service => samples.job(service, "2027-05-20"))
   for _ in 0..40 {
     jobs[rng.below(jobs.size)].due = days_from_now(21 + rng.below(70))
-    wanted = visits.fold(samples.catalog(), "E1", jobs.sorted_by(it => it.due), now.today)
+    wanted = visits.fold(samples.catalog(), "E1", jobs.sorted_by(it => it.due), monday.today)
     earlier = copy planned
-    planned = plan(small_fleet(), wanted, earlier, now)
+    planned = plan(small_fleet(), wanted, earlier, monday)
     for was in earlier {
       booking = was.booking else panic("there's room")
       afresh = planned.filter(visit => not earlier.any(it => it.booking == visit.booking))
@@ -518,7 +505,7 @@ fn expect_latest_day(fleet: Fleet, visit: Visit, others: [Visit]) {
   length = booking.work.end - booking.away.start
   if next_morning + length > shop_time.hours_on(aim).end { return }
 
-  until = lent_until(fleet, now)
+  until = lent_until(fleet, monday)
   for hour in next_morning..shop_time.hours_on(due).end - length + 1 {
     expect booked_at(hour, visit, fleet, others, until) is none
   }
@@ -533,10 +520,10 @@ test "a visit that goes early takes the latest day, and never the one it was las
   for id in ["E1", "R1", "E2", "R2", "E3"] {
     wanted.push(recent_visit(edit rng, id))
     earlier = copy planned
-    planned = plan(fleet, wanted, earlier, now)
+    planned = plan(fleet, wanted, earlier, monday)
     expect safety.is_safe(fleet, planned)
-    expect needlessly_late(fleet, planned, now) is none
-    expect needlessly_waiting(fleet, planned, now) is none
+    expect needlessly_late(fleet, planned, monday) is none
+    expect needlessly_waiting(fleet, planned, monday) is none
 
     // If others moved, they may have left room since.
     others = planned.filter(it => it.vehicle != id)
@@ -556,25 +543,25 @@ test "a service that's done again is planned as if it had never had a booking" (
     visit.jobs = visit.jobs + [samples.job("brakes", "2027-08-01")]
   }
 
-  earlier = plan(fleet, [visit], [], now)
+  earlier = plan(fleet, [visit], [], monday)
 
   renewed = recent_visit(edit rng, "E1").jobs[0]
   visit.jobs[0] = renewed
-  expect plan(fleet, [visit], earlier, now) == plan(fleet, [visit], [], now)
+  expect plan(fleet, [visit], earlier, monday) == plan(fleet, [visit], [], monday)
 }
 
-test "but the other jobs of its visit keep that booking" {
+test "when a service is done again, the other jobs of its visit keep their booking" {
   pump = samples.job("pump", "2027-03-26")
   both = Visit { ..oil_visit("E1", "2027-03-24"), jobs: [samples.job("oil", "2027-03-24"), pump] }
   renewed = Job { ..samples.job("oil", "2027-04-02"), last_done: samples.date("2026-03-10") }
-  earlier = plan(small_fleet(), [both], [], now)
-  expect times(plan(small_fleet(), [Visit { ..both, jobs: [pump, renewed] }], earlier, now))
+  earlier = plan(small_fleet(), [both], [], monday)
+  expect times(plan(small_fleet(), [Visit { ..both, jobs: [pump, renewed] }], earlier, monday))
     == ["E1 03-17T08:00"]
 }
 
 // A calendar is replaced only by one that's less late.
 fn expect_it_stands(fleet: Fleet, wanted: [Visit], planned: [Visit]) {
-  again = plan(fleet, wanted, planned, now)
+  again = plan(fleet, wanted, planned, monday)
   is_less_late = total_hours_late(again) < total_hours_late(planned)
   expect is_less_late or again.all(visit => planned.has(visit))
 }
@@ -583,7 +570,7 @@ test "an overloaded shop's bookings aren't moved when nothing has changed" {
   var rng = random.new(370_431_785)
   fleet = drawn_fleet(edit rng)
   wanted = drawn_visits(edit rng, fleet)
-  expect_it_stands(fleet, wanted, plan(fleet, wanted, plan(fleet, wanted[..5], [], now), now))
+  expect_it_stands(fleet, wanted, plan(fleet, wanted, plan(fleet, wanted[..5], [], monday), monday))
 }
 
 fn expect_each_calendar_stands(seed: u32) {
@@ -596,7 +583,7 @@ fn expect_each_calendar_stands(seed: u32) {
   }
 
   for count in 1..=wanted.size {
-    planned = plan(fleet, wanted[..count], planned, now)
+    planned = plan(fleet, wanted[..count], planned, monday)
     expect_it_stands(fleet, wanted[..count], planned)
   }
 }
@@ -606,6 +593,6 @@ test "however work comes due, planning again moves nothing unless that's less la
   expect_each_calendar_stands(seed)
 }
 
-test "nor do two late visits that are due on the same day trade places" {
+test "planning again doesn't make two late visits that are due on one day trade places" {
   expect_each_calendar_stands(3_287_573_006)
 }

@@ -1,13 +1,11 @@
 import random { Rng }
 import ./fleet { Bay, Leave, Mechanic }
-import ./outages { Breakdown }
-import ./samples { catalog, engine, now_at, oil_visit, reserve, small_fleet, standard, tall }
+import ./samples {
+  breaks, catalog, days_from_now, engine, monday, reserve, small_fleet, standard, start_oil, tall,
+}
 import ./turns { expect_repairs_are_in_turn }
-import ./visits { Booking }
 
-const now = now_at("2027-03-01T08:00")
-
-fn days_from_now(days: Int) -> Date { now.today.plus_days(days) else panic("that's a date") }
+fn after_minutes(minutes: Int) -> Now { Now { ..monday, at: monday.at + 1m * minutes } }
 
 // The small fleet with only bay B1 and Ada, where these vehicles broke down a minute apart.
 fn with_breakdowns(vehicles: [Str]) -> Fleet {
@@ -15,26 +13,21 @@ fn with_breakdowns(vehicles: [Str]) -> Fleet {
   _ = fleet.bays.swap_remove("B2")
   _ = fleet.mechanics.swap_remove("bo")
   fleet.vehicles["R2"] = reserve()
-  for i, vehicle in vehicles { breaks(edit fleet, vehicle, i) }
+  for i, vehicle in vehicles { breaks(edit fleet, vehicle, at: after_minutes(i)) }
   fleet
 }
 
-fn breaks(edit fleet: Fleet, vehicle: Str, minute: Int) {
-  breakdown = Breakdown { problem: "no start", expected_back: none }
-  outages.break_down(edit fleet, vehicle, breakdown, Now { ..now, at: now.at + 1m * minute })
-}
-
 fn start_of(fleet: Fleet, vehicle: Str) -> Int? {
-  (try fleet.outages[vehicle].repair()?.slot()).work.start - now.hour
+  (try fleet.outages[vehicle].repair()?.slot()).work.start - monday.hour
 }
 
 test "the oldest breakdown is repaired first, whichever was ordered first" {
   var fleet = with_breakdowns(["E2", "E1"])
   for vehicle in ["E1", "E2"] {
-    place_order(edit fleet, catalog(), vehicle, Order { work_hours: 10 }, now)
+    place_order(edit fleet, catalog(), vehicle, Order { work_hours: 10 }, monday)
   }
 
-  book(edit fleet, catalog(), now)
+  book(edit fleet, catalog(), monday)
   expect start_of(fleet, "E2") == 0 and start_of(fleet, "E1") == 10
 }
 
@@ -45,21 +38,21 @@ test "a repair uses the time before another's parts arrive, if all of it fits" {
     catalog(),
     "E1",
     Order { work_hours: 10, not_before: days_from_now(1) },
-    now,
+    monday,
   )
   (work_hours, start) = each((8, 0), (9, 18))
-  place_order(edit fleet, catalog(), "E2", Order { work_hours }, now)
-  book(edit fleet, catalog(), now)
+  place_order(edit fleet, catalog(), "E2", Order { work_hours }, monday)
+  book(edit fleet, catalog(), monday)
   expect start_of(fleet, "E1") == 8 and start_of(fleet, "E2") == start
 }
 
 test "a repair that can't be booked says what's missing, and has no estimate" {
   var fleet = with_breakdowns(["E1"])
-  place_order(edit fleet, catalog(), "E1", Order { work_hours: 10 }, now)
-  book(edit fleet, catalog(), now)
+  place_order(edit fleet, catalog(), "E1", Order { work_hours: 10 }, monday)
+  book(edit fleet, catalog(), monday)
   shortage: Shortage = each(:bay, :mechanic)
   if shortage is :bay { fleet.bays.clear() } else { fleet.mechanics.clear() }
-  book(edit fleet, catalog(), now)
+  book(edit fleet, catalog(), monday)
   expect fleet.outages["E1"].repair()?.stage == some(:waiting(shortage))
   expect fleet.outages["E1"].breakdown()?.expected_back is none
   expect fleet.outages["E1"].free_from == no_end
@@ -74,12 +67,7 @@ fn drawn_fleet(edit rng: Rng) -> Fleet {
     if rng.below(2) == 0 { fleet.vehicles["E{i}"].size = tall }
   }
 
-  if rng.below(2) == 0 {
-    sometime = Span { start: 0, end: 1 }
-    booking = Booking { bay: "B2", mechanic: "bo", stand_in: "R1", work: sometime, away: sometime }
-    outages.start_visit(edit fleet, oil_visit("E1", "2027-03-31"), booking, now)
-  }
-
+  if rng.below(2) == 0 { start_oil(edit fleet, "E1", "B2", "bo", "R1") }
   if rng.below(4) == 0 { fleet.bays["B1"] = Bay { max_size: standard } }
   for _, edit mechanic in fleet.mechanics {
     days_off = List.filled_by(rng.below(4), _ => days_from_now(rng.below(14)))
@@ -94,16 +82,16 @@ test "each repair has the first hours that are free in its turn" (seed: u32) {
   rng.shuffle(edit vehicles)
   for vehicle in vehicles {
     if fleet.outages.has(vehicle) { continue }
-    breaks(edit fleet, vehicle, rng.below(5))
+    breaks(edit fleet, vehicle, at: after_minutes(rng.below(5)))
     not_before = if rng.below(2) == 0 { none } else { some(days_from_now(rng.below(9))) }
     place_order(
       edit fleet,
       catalog(),
       vehicle,
       Order { work_hours: 1 + rng.below(20), not_before },
-      now,
+      monday,
     )
-    book(edit fleet, catalog(), now)
-    expect_repairs_are_in_turn(fleet, now)
+    book(edit fleet, catalog(), monday)
+    expect_repairs_are_in_turn(fleet, monday)
   }
 }

@@ -1,9 +1,11 @@
 import ./fleet { Leave, Mechanic }
-import ./samples { date, now_at, oil_visit, reserve, small_fleet, tall }
+import ./samples {
+  date, edit_repair, monday, oil_visit, reserve, small_fleet, tall, with_e1_in_shop,
+}
 
 // A booking for three hours' work, `after` shop hours from Monday's opening.
 fn booking(after: Int) -> Booking {
-  start = now_at("2027-03-01T08:00").hour + after
+  start = monday.hour + after
   work = Span { start, end: start + 3 }
   Booking { bay: "B1", mechanic: "ada", stand_in: "R1", work, away: work.widened(2) }
 }
@@ -87,13 +89,6 @@ test "the bay has to be large enough, and the mechanic at work" {
   expect not is_safe(fleet, [visit("E1", Booking { ..booking(2), bay: "B2" })])
 }
 
-// E1 is in bay B1 with Ada until 13:00 on Monday, and has R1 until 15:00.
-fn with_e1_in_shop() -> Fleet {
-  var fleet = small_fleet()
-  outages.start_visit(edit fleet, visit("E1", booking(2)), booking(2), now_at("2027-03-01T08:00"))
-  fleet
-}
-
 test "a visit waits for what a visit that's under way is using" {
   var fleet = with_e1_in_shop()
   expect is_safe(fleet, [visit("E2", booking(9))])
@@ -157,23 +152,16 @@ test "a visit keeps clear of a repair's bay and mechanic, and waits for its stan
   expect not is_safe(fleet, [visit("E2", shares_one)])
 }
 
-fn edit_repair(edit fleet: Fleet, vehicle: Str, make_edit: fn(edit Repair)) {
-  if edit fleet.outages[vehicle].cause is :breakdown(it) and edit it.repair is some(repair) {
-    make_edit(edit repair)
-  }
-}
-
 test "a repair has its hours and its parts, and the breakdown lasts until it's over" {
   var fleet = with_e1_on_order()
   expect is_safe(fleet, [])
-  monday = date("2027-03-01")
   match each(0..8) {
     0 => fleet.bays["B2"].max_size.height_cm = 1
-    1 => fleet.mechanics["ada"].leave = [Leave { first: monday, last: monday }]
+    1 => fleet.mechanics["ada"].leave = [Leave { first: monday.today, last: monday.today }]
     2 => fleet.mechanics.clear()
-    3 => edit_repair(edit fleet, "E1", it => it.work_hours = 6)
-    4 => edit_repair(edit fleet, "E1", it => it.order.not_before = date("2027-03-02"))
-    5 => edit_repair(edit fleet, "E1", it => it.stage = :waiting(:bay))
+    3 => edit_repair(edit fleet.outages["E1"], it => it.work_hours = 6)
+    4 => edit_repair(edit fleet.outages["E1"], it => it.order.not_before = date("2027-03-02"))
+    5 => edit_repair(edit fleet.outages["E1"], it => it.stage = :waiting(:bay))
     6 => fleet.outages["E1"].free_from -= 1
     else => if edit fleet.outages["E1"].cause is :breakdown(it) { it.expected_back = none }
   }
@@ -183,14 +171,14 @@ test "a repair has its hours and its parts, and the breakdown lasts until it's o
 
 test "a repair under way has a bay and a mechanic, and no other work has them" {
   var fleet = with_e1_on_order()
-  repairs.start(edit fleet, "E1", now_at("2027-03-01T08:00"))
+  repairs.start(edit fleet, "E1", monday)
   samples.order_repair(edit fleet, "E2", 5)
-  repairs.start(edit fleet, "E2", now_at("2027-03-01T08:00"))
+  repairs.start(edit fleet, "E2", monday)
   expect is_safe(fleet, []) and can_support_outages(fleet)
   match each(0..3) {
     0 => fleet.bays.clear()
     1 => fleet.mechanics.clear()
-    else => edit_repair(edit fleet, "E2", repair => {
+    else => edit_repair(edit fleet.outages["E2"], repair => {
       if edit repair.stage is :started(slot) {
         if each(true, false) { slot.mechanic = "ada" } else { slot.bay = "B2" }
       }
@@ -204,7 +192,7 @@ test "a repair shares no bay or mechanic with another, or with a visit under way
   var fleet = each(with_e1_on_order(), with_e1_in_shop())
   samples.order_repair(edit fleet, "E2", 5)
   expect is_safe(fleet, [])
-  edit_repair(edit fleet, "E2", repair => {
+  edit_repair(edit fleet.outages["E2"], repair => {
     if edit repair.stage is :booked(slot) {
       if each(true, false) {
         slot.mechanic = "ada"

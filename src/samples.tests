@@ -2,12 +2,13 @@
 import time { Date }
 import zone { Zone }
 import ./fleet { Bay, Dimensions, Fleet, Mechanic, Name, Posting, Station, Vehicle }
-import ./logbook { Reading }
-import ./outages { Breakdown }
-import ./repairs { Order }
+import ./logbook { Logbook, Reading }
+import ./outages { Breakdown, Outage }
+import ./repairs { Order, Repair }
 import ./services { Catalog, Miles, PumpHours, Service }
-import ./shop_time { Now }
-import ./visits { Visit }
+import ./shop_time { Now, Span }
+import ./state { State }
+import ./visits { Booking, Visit }
 import ./wear { Job }
 
 pub fn date(text: Str) -> Date { Date.read(text) else panic("that isn't a date") }
@@ -16,6 +17,15 @@ pub fn date(text: Str) -> Date { Date.read(text) else panic("that isn't a date")
 pub fn now_at(text: Str) -> Now {
   Now(time.parse("{text}:00Z") else panic("that isn't a time"), Zone.new_utc())
 }
+
+// Most tests begin as the shop opens on this day.
+pub const monday = now_at("2027-03-01T08:00")
+
+pub fn days_after(now: Now, days: Int) -> Date {
+  now.today.plus_days(days) else panic("that's a date")
+}
+
+pub fn days_from_now(days: Int) -> Date { days_after(monday, days) }
 
 pub fn reading(day: Str, miles: Miles, pump_hours: PumpHours) -> Reading {
   Reading { date: date(day), miles, pump_hours }
@@ -66,16 +76,64 @@ pub fn catalog() -> Catalog {
   }
 }
 
-// The vehicle breaks down at 08:00 on Monday, and its repair is ordered and booked.
+// The fleet as the store would hold it, with an empty logbook for each vehicle.
+pub fn state_of(fleet: Fleet) -> State {
+  var state = State {}
+  for id, station in fleet.stations { state.stations.put(id, station) }
+  for id, bay in fleet.bays { state.bays.put(id, bay) }
+  for id, mechanic in fleet.mechanics { state.mechanics.put(id, mechanic) }
+  for id, vehicle in fleet.vehicles {
+    state.vehicles.put(id, vehicle)
+    state.logbooks.put(id, Logbook {})
+  }
+
+  state.set_outages(fleet.outages)
+  state
+}
+
+// Starts an oil service on Monday morning. When it was booked for doesn't matter.
+pub fn start_oil(
+  edit fleet: Fleet,
+  vehicle: Str,
+  bay: Str,
+  mechanic: Str,
+  stand_in: Text?,
+  work_hours: Int = 3,
+) {
+  sometime = Span { start: 0, end: 1 }
+  booking = Booking { bay, mechanic, stand_in, work: sometime, away: sometime }
+  visit = Visit { ..oil_visit(vehicle, "2027-03-31"), work_hours }
+  outages.start_visit(edit fleet, visit, booking, monday)
+}
+
+// E1 is in bay B1 with Ada until 13:00 on Monday, and has R1 until 15:00.
+pub fn with_e1_in_shop() -> Fleet {
+  var fleet = small_fleet()
+  start_oil(edit fleet, "E1", "B1", "ada", "R1") catch _ { panic("it's all free") }
+  fleet
+}
+
+pub fn breaks(edit fleet: Fleet, vehicle: Str, expected_back: Date? = none, at: Now = monday) {
+  outages.break_down(edit fleet, vehicle, Breakdown { problem: "no start", expected_back }, at)
+}
+
+// The vehicle breaks down on Monday morning, and its repair is ordered and booked.
 pub fn order_repair(edit fleet: Fleet, vehicle: Str, work_hours: Int) {
-  now = now_at("2027-03-01T08:00")
-  breakdown = Breakdown { problem: "gearbox", expected_back: none }
   {
-    outages.break_down(edit fleet, vehicle, breakdown, now)
-    repairs.place_order(edit fleet, catalog(), vehicle, Order { work_hours }, now)
+    breaks(edit fleet, vehicle)
+    repairs.place_order(edit fleet, catalog(), vehicle, Order { work_hours }, monday)
   } catch _ {
     panic("it was in service")
   }
 
-  repairs.book(edit fleet, catalog(), now)
+  repairs.book(edit fleet, catalog(), monday)
+}
+
+// For a test that spoils a repair on purpose.
+pub fn edit_repair(edit outage: Outage, make_edit: fn(edit Repair)) {
+  if edit outage.cause is :breakdown(it) and edit it.repair is some(repair) {
+    make_edit(edit repair)
+  } else {
+    panic("it has a repair")
+  }
 }

@@ -1,29 +1,19 @@
 // These tests break the rules in `State.rules` on purpose. The routes never do, so nothing else
 // would notice if one were weakened.
-import ./outages { Breakdown }
 import ./planner
 import ./repairs
-import ./samples { now_at, oil_visit, reading, small_fleet }
+import ./samples {
+  breaks, edit_repair, monday, now_at, oil_visit, reading, small_fleet, start_oil, state_of,
+}
 import ./shop_time { Span }
 import ./visits { Booking }
 
 // The small fleet, where Ann is on the north station's crew.
 fn department() -> State {
-  var state = State {}
-  sample = small_fleet()
-  for id, station in sample.stations { state.stations.put(id, station) }
-  for id, bay in sample.bays { state.bays.put(id, bay) }
-  for id, mechanic in sample.mechanics { state.mechanics.put(id, mechanic) }
-  for id, vehicle in sample.vehicles {
-    state.vehicles.put(id, vehicle)
-    state.logbooks.put(id, Logbook {})
-  }
-
+  var state = state_of(small_fleet())
   state.crews.put("ann", Crew { name: "ann", station: "north" })
   state
 }
-
-const monday = now_at("2027-03-01T08:00")
 
 // The name of the rule that stops this edit, or "" if none does.
 fn rule_against(take tx: Tx, before: State, make_edit: fn(edit State)) -> Text {
@@ -126,12 +116,7 @@ test "a visit that leaves its station uncovered isn't saved" {
 // E1 goes in on Monday morning, for three hours' work between two changeovers of two.
 fn start_e1(edit state: State, stand_in: Text?) {
   var fleet = state.fleet()
-  sometime = Span { start: 0, end: 1 }
-  booking = Booking { bay: "B1", mechanic: "ada", stand_in, work: sometime, away: sometime }
-  outages.start_visit(edit fleet, oil_visit("E1", "2027-03-31"), booking, monday) catch _ {
-    panic("it's all free")
-  }
-
+  start_oil(edit fleet, "E1", "B1", "ada", stand_in) catch _ { panic("it's all free") }
   state.set_outages(fleet.outages)
 }
 
@@ -168,7 +153,7 @@ test "no edit changes what a visit under way will reset" {
   expect rule_against(chief(), state, it => it.services.remove("wax")) == ""
 }
 
-test "nor what a repair will, though an order may be replaced until it starts" {
+test "no edit changes what a repair will reset, though an order may be replaced until it starts" {
   var state = with_oil_due(), fleet = state.fleet()
   order = repairs.Order { work_hours: 5, perform: ["oil"] }
   samples.order_repair(edit fleet, "E1", 5)
@@ -181,12 +166,7 @@ test "nor what a repair will, though an order may be replaced until it starts" {
     .contains("will reset")
 
   var replaced = copy state
-  edit_e1(edit replaced, outage => {
-    if edit outage.cause is :breakdown(it) and edit it.repair is some(repair) {
-      repair.order.perform = []
-    }
-  })
-
+  edit_e1(edit replaced, outage => edit_repair(edit outage, it => it.order.perform = []))
   expect replaced.keeps_work_under_way(state) == not is_started
 }
 
@@ -212,26 +192,24 @@ test "a stand-in stays for the whole of the changeover back" {
 }
 
 test "only the chief starts and completes visits" {
-  now = now_at("2027-03-01T08:00")
   outage = Outage {
-    cause: :returning(now.at),
-    since: now,
+    cause: :returning(monday.at),
+    since: monday,
     station: "north",
     stand_in: "R1",
-    free_from: now.hour,
+    free_from: monday.hour,
   }
 
   expect broken_rule(state => state.outages.put("E1", outage)).contains("only the chief takes")
 }
 
 fn break_down(edit state: State, vehicle: Str, tells_chief: Bool) {
-  now = now_at("2027-03-01T08:00")
-  before = state.calendar(now.today)
-  breakdown = Breakdown { problem: "no start", expected_back: none }
+  before = state.calendar(monday.today)
   var fleet = state.fleet()
-  outages.break_down(edit fleet, vehicle, breakdown, now) catch _ { panic("it's in service") }
+  breaks(edit fleet, vehicle) catch _ { panic("it's in service") }
   state.set_outages(fleet.outages)
-  if tells_chief and calendar.revise(before, state.calendar(now.today), now.at) is some(revision) {
+  if tells_chief
+      and calendar.revise(before, state.calendar(monday.today), monday.at) is some(revision) {
     state.add_revision(revision)
   }
 }
@@ -305,7 +283,7 @@ test "a breakdown isn't saved without a revised calendar" {
   expect broken_rule(state => break_down(edit state, "E1", false)).contains("revised calendar")
 }
 
-test "nor is a reserve that replaces a broken stand-in" {
+test "a reserve that replaces a broken stand-in isn't saved without a revised calendar" {
   var state = department()
   start_e1(edit state, "R1")
   break_down(edit state, "R1", true)
@@ -325,13 +303,12 @@ test "a service keeps its parts while another includes it" {
 
 test "the latest 100 revisions are kept" {
   var state = State {}
-  now = now_at("2027-03-01T08:00")
   for _ in 0..102 {
     state.add_revision(Revision {
-      at: now.at,
+      at: monday.at,
       because_of: [],
       moves: [],
-      calendar: state.calendar(now.today),
+      calendar: state.calendar(monday.today),
     })
   }
 

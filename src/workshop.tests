@@ -1,13 +1,11 @@
 // Runs a small, busy department through generated days, and checks the whole calendar at each step.
 import random
-import time
 import server/saved_state
 import ./fleet { ChangeoverHours, Leave, Mechanic, Name, Posting, Vehicle }
 import ./lateness { jumps_the_queue, needlessly_late, needlessly_waiting }
 import ./logbook { Logbook, Reading }
-import ./outages { Breakdown }
 import ./repairs { Order }
-import ./samples { engine, now_at, small_fleet, tall }
+import ./samples { breaks, days_after, engine, monday, now_at, small_fleet, state_of, tall }
 import ./services { Service }
 import ./shop_time { Span }
 import ./state { chief_role }
@@ -39,19 +37,13 @@ type Step =
   | wait_hours(Days)
   | wait_days(Days)
 
-fn days_after(now: Now, days: Int) -> time.Date {
-  now.today.plus_days(days) else panic("that's a date")
-}
-
 // Two engines and a ladder share two reserves, of which only the tall one has a ladder. The
 // services were last done so long ago that most are due within weeks.
 fn department(now: Now, stagger: Days) -> State {
-  var state = State {}, sample = small_fleet()
+  var sample = small_fleet()
   sample.vehicles["L1"] = Vehicle { ..engine("north"), size: tall, duties: ["ladder"] }
   sample.vehicles["Q1"] = Vehicle { size: tall, duties: ["pump", "ladder"] }
-  for id, station in sample.stations { state.stations.put(id, station) }
-  for id, bay in sample.bays { state.bays.put(id, bay) }
-  for id, mechanic in sample.mechanics { state.mechanics.put(id, mechanic) }
+  var state = state_of(sample)
   for id, service in samples.catalog().services { state.services.put(id, service) }
   for i, unit in Unit.all {
     var book = Logbook {}
@@ -63,7 +55,6 @@ fn department(now: Now, stagger: Days) -> State {
       }
     }
 
-    state.vehicles.put(unit.id, sample.vehicles[unit.id])
     state.logbooks.put(unit.id, book)
   }
 
@@ -96,26 +87,11 @@ fn take_step(edit state: State, step: Step, edit now: Now) {
       book.complete(state.catalog(), in_shop.perform, next_reading(book, 0, now))
       state.logbooks.put(unit.id, book)
     }
-    :break_down(unit, days) => {
-      breakdown = Breakdown {
-        problem: "no start",
-        expected_back: days.map(it => days_after(now, it)),
-      }
-
-      outages.break_down(edit fleet, unit.id, breakdown, now)
-    }
+    :break_down(unit, days) => breaks(edit fleet, unit.id, days.map(it => days_after(now, it)), now)
     :repair(unit) => outages.repair(edit fleet, unit.id, now)
     :order(unit, hours, parts_in, kind) => {
       // Few vehicles would be broken down by chance.
-      if not fleet.outages.has(unit.id) {
-        outages.break_down(
-          edit fleet,
-          unit.id,
-          Breakdown { problem: "leak", expected_back: none },
-          now,
-        )
-      }
-
+      if not fleet.outages.has(unit.id) { breaks(edit fleet, unit.id, at: now) }
       perform: List<Text> = if kind is some(it) { [it.id] } else { [] }
       not_before = parts_in.map(it => days_after(now, it))
       order = Order { work_hours: 1 + hours, not_before, perform }
@@ -240,7 +216,7 @@ fn expect_rules_accept(before: State, after: State, now: Now) {
 
 test "whatever happens, the calendar is safe and complete" (stagger: Days, steps: List<Step>) {
   set_time_limit(120s)
-  var now = now_at("2027-03-01T08:00"), state = department(now, stagger), stints = List<Stint>()
+  var now = monday, state = department(now, stagger), stints = List<Stint>()
   replan(edit state, Calendar { today: now.today, outages: Map(), planned: [] }, now, utc)
   for step in steps {
     was = copy state
@@ -299,7 +275,7 @@ fn make_edit(edit state: State, change: Edit, edit now: Now) {
 }
 
 fn expect_edits_are_accepted(edits: [Edit]) {
-  var now = now_at("2027-03-01T08:00"), state = department(now, 0)
+  var now = monday, state = department(now, 0)
   replan(edit state, state.calendar(now.today), now, utc)
   for change in edits {
     var after = copy state
@@ -317,7 +293,7 @@ test "the store's rules accept every edit that a route does" (in_shop: Unit, edi
   expect_edits_are_accepted([Edit.define(:pump, :oil), :step(:start(in_shop))][..] + edits)
 }
 
-test "and every edit while a repair is on order or under way" (
+test "the store's rules accept every edit while a repair is on order or under way" (
   unit: Unit,
   kind: Kind,
   is_started: Bool,
@@ -329,7 +305,7 @@ test "and every edit while a repair is on order or under way" (
 }
 
 test "a job that an earlier release let drop from the work under way is planned again" {
-  var now = now_at("2027-03-01T08:00"), state = department(now, 0)
+  var now = monday, state = department(now, 0)
   for change in [Edit.define(:pump, :oil), :step(:start(:north_engine))] {
     make_edit(edit state, change, edit now)
     replan(edit state, state.calendar(now.today), now, utc)
@@ -355,8 +331,7 @@ test "however its mechanic's leave changes, a visit under way gets all of its ho
   edits: LeaveEdits,
 ) {
   set_time_limit(120s)
-  began = now_at("2027-03-01T08:00")
-  var now = began, state = department(now, 0)
+  var now = monday, state = department(now, 0)
   state.services.put("oil", Service { every_days: 180, work_hours: 1 + 3 * work_hours })
   replan(edit state, Calendar { today: now.today, outages: Map(), planned: [] }, now, utc)
   var fleet = state.fleet()
@@ -372,8 +347,8 @@ test "however its mechanic's leave changes, a visit under way gets all of its ho
 
     state.mechanics.put(booking.mechanic, Mechanic {
       leave: leave.map(((first, days)) => Leave {
-        first: days_after(began, first - 3),
-        last: days_after(began, first - 3 + days / 3),
+        first: days_after(monday, first - 3),
+        last: days_after(monday, first - 3 + days / 3),
       }),
     })
 
@@ -390,7 +365,7 @@ test "however often work changes hands, each of its hours is one in which its me
 ) {
   set_time_limit(120s)
   var rng = random.new(seed), stints = List<Stint>()
-  var now = now_at("2027-03-01T08:00"), state = department(now, 0)
+  var now = monday, state = department(now, 0)
   state.services.put("oil", Service { every_days: 180, work_hours: 30 })
   if is_repair {
     take_step(edit state, :order(unit, rng.below(13), none, :oil), edit now)
@@ -432,11 +407,10 @@ test "however often work changes hands, each of its hours is one in which its me
 }
 
 test "a visit that the first release saved gets its hours, even if it had run over" {
-  began = now_at("2027-03-01T08:00")
-  var state = department(began, 0), fleet = state.fleet()
-  work = Span { start: began.hour + 2, end: began.hour + 5 }
+  var state = department(monday, 0), fleet = state.fleet()
+  work = Span { start: monday.hour + 2, end: monday.hour + 5 }
   booking = Booking { bay: "B1", mechanic: "ada", stand_in: "R1", work, away: work.widened(2) }
-  outages.start_visit(edit fleet, samples.oil_visit("E1", "2027-03-03"), booking, began)
+  outages.start_visit(edit fleet, samples.oil_visit("E1", "2027-03-03"), booking, monday)
 
   // Before it runs over, the catalog isn't needed, so it may have changed.
   (time, listed_hours) = each(("2027-03-01T09:00", 1), ("2027-03-02T11:00", 3))
@@ -446,7 +420,7 @@ test "a visit that the first release saved gets its hours, even if it had run ov
   state.set_outages(fleet.outages)
   state.services.put("oil", Service { every_days: 180, work_hours: listed_hours })
 
-  leave = Leave { first: began.today, last: days_after(began, 1) }
+  leave = Leave { first: monday.today, last: days_after(monday, 1) }
   state.mechanics.put("ada", Mechanic { leave: [leave] })
   replan(edit state, state.calendar(now.today), now, utc)
   expect state.outages.get("E1")?.in_shop()?.work.end == now_at("2027-03-03T11:00").hour
