@@ -46,9 +46,9 @@ test "a visit has its jobs' present due dates, soonest first, and the work to re
 
 test "a job that's under way isn't planned too" {
   right = right_visit()
-  in_shop = Work { jobs: right.jobs, perform: right.perform }
-  expect matches_logbook(catalog(), book(), in_shop, [], horizon)
-  expect not matches_logbook(catalog(), book(), in_shop, [right], horizon)
+  under_way = Work { jobs: right.jobs, perform: right.perform }
+  expect matches_logbook(catalog(), book(), under_way, [], horizon)
+  expect not matches_logbook(catalog(), book(), under_way, [right], horizon)
 }
 
 fn may_wait(fleet: Fleet, vehicle: Str, shortage: Shortage?) -> Bool {

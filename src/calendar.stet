@@ -20,7 +20,7 @@ fn Calendar.taken_by(self, vehicle: Text) -> (Text?, Date?, Order?)? {
 fn gets_another_stand_in(before: Calendar, after: Calendar, vehicle: Text) -> Bool {
   was = before.outages.get(vehicle) else return false
   now = after.outages.get(vehicle) else return false
-  starts_visit = now.in_shop() is not none and was.in_shop() is none
+  starts_visit = now.under_way() is not none and was.under_way() is none
   now.stand_in is not none and now.stand_in != was.stand_in and not starts_visit
 }
 

@@ -32,10 +32,10 @@ pub fn Diary.of_work_under_way(fleet: Fleet) -> Diary {
     held = Span { start: 0, end: outage.free_from }
     diary.vehicles[id].block(held)
     if outage.stand_in is some(lent) { diary.vehicles[lent].block(held) }
-    if outage.in_shop() is some(in_shop) {
-      in_use = Span { start: 0, end: in_shop.work.end }
-      diary.bays[in_shop.bay].block(in_use)
-      diary.mechanics[in_shop.mechanic].visits.block(in_use)
+    if outage.under_way() is some(under_way) {
+      in_use = Span { start: 0, end: under_way.work.end }
+      diary.bays[under_way.bay].block(in_use)
+      diary.mechanics[under_way.mechanic].visits.block(in_use)
     }
   }
 

@@ -8,10 +8,10 @@ import ./shop_time { Now, ShopHour, Span, no_end }
 import ./visits { Booking, Shortage, Visit }
 import ./wear { Job }
 
-// A visit that has started. `work` is longer than its `work_hours` if its mechanic has leave, or if
-// it runs over. The first release didn't save `work_hours`, so its visits have none until they're
-// next planned around. `jobs` is empty if all of the services that it will reset become undated.
-pub data InShop {
+// A visit or a repair that has started. `work` is longer than its `work_hours` if its mechanic has
+// leave, or if it runs over. The first release didn't save `work_hours`, so its visits have none
+// until they're next planned around. `jobs` is empty if it resets no service that has a due date.
+pub data UnderWay {
   jobs: List<Job>,
   perform: List<Text>,
   bay: Text,
@@ -54,9 +54,9 @@ fn Takeover.hours_worked(self, mechanics: Map<Text, Mechanic>) -> Int {
 
 // The first release stretched `work` only when it ran over, and only to the end of that hour. If it
 // may have, the catalog is all that's left to say how long the work was.
-pub fn InShop.recover_work_hours(edit self, catalog: Catalog, now: Now) {
+pub fn UnderWay.recover_work_hours(edit self, catalog: Catalog, now: Now) {
   claim @work_hours is not none
-  claim self == InShop { ..old self, work_hours: (old self).work_hours else @work_hours }
+  claim self == UnderWay { ..old self, work_hours: (old self).work_hours else @work_hours }
 
   if @work_hours is not none { return }
   booked = @work.end - @work.start
@@ -99,7 +99,7 @@ pub spec fn is_done_at(
 pub data Breakdown { problem: Text, expected_back: Date?, repair: Repair? = none }
 
 // A vehicle is `returning` while its equipment is moved back, which the crew does at any hour.
-pub type Cause = service(InShop) | breakdown(Breakdown) | returning(until: Moment)
+pub type Cause = service(UnderWay) | breakdown(Breakdown) | returning(until: Moment)
 
 // The vehicle and its stand-in are expected to be free again at `free_from`. `station` is the one
 // that the vehicle is missing from, which is none for a reserve.
@@ -123,7 +123,10 @@ pub fn Outage.work(self) -> Work? {
     :returning(_) => none
   }
 
-  if @cause is :service(in_shop) { return Work { perform: in_shop.perform, jobs: in_shop.jobs } }
+  if @cause is :service(under_way) {
+    return Work { perform: under_way.perform, jobs: under_way.jobs }
+  }
+
   repair = try @repair()
   Work { perform: repair.order.perform, jobs: repair.jobs }
 }
@@ -149,7 +152,7 @@ pub fn Outage.take_on(edit self, catalog: Catalog, edit jobs: List<Job>) {
   taken = jobs.filter(job => catalog.resets(perform, job.service))
   jobs.retain(job => not catalog.resets(perform, job.service))
   match edit @cause {
-    :service(in_shop) => in_shop.jobs = taken
+    :service(under_way) => under_way.jobs = taken
     :breakdown(breakdown) => if edit breakdown.repair is some(repair) { repair.jobs = taken }
     :returning(_) => {}
   }
@@ -157,7 +160,7 @@ pub fn Outage.take_on(edit self, catalog: Catalog, edit jobs: List<Job>) {
 
 pub spec fn Outage.differs_only_in_jobs(self, was: Outage) -> Bool {
   self == Outage { ..was, cause: @cause } and match (@cause, was.cause) {
-    (:service(now), :service(before)) => now == InShop { ..before, jobs: now.jobs }
+    (:service(now), :service(before)) => now == UnderWay { ..before, jobs: now.jobs }
     (:breakdown(now), :breakdown(before)) => now == Breakdown { ..before, repair: now.repair }
       and match (now.repair, before.repair) {
         (some(repair), some(earlier)) => repair == Repair { ..earlier, jobs: repair.jobs }
@@ -168,15 +171,15 @@ pub spec fn Outage.differs_only_in_jobs(self, was: Outage) -> Bool {
 }
 
 // The work that's under way, which is a visit or a repair that has started.
-pub fn Outage.in_shop(self) -> InShop? {
+pub fn Outage.under_way(self) -> UnderWay? {
   claim match @cause {
-    :service(in_shop) => result == some(in_shop)
+    :service(under_way) => result == some(under_way)
     :breakdown(it) => if it.repair is some(repair) and repair.stage is :started(slot) {
-      result is some(in_shop)
-        and in_shop.perform == repair.order.perform
-        and in_shop.work_hours == some(repair.work_hours)
-        and in_shop.takeover == repair.takeover
-        and slot == Slot { bay: in_shop.bay, mechanic: in_shop.mechanic, work: in_shop.work }
+      result is some(under_way)
+        and under_way.perform == repair.order.perform
+        and under_way.work_hours == some(repair.work_hours)
+        and under_way.takeover == repair.takeover
+        and slot == Slot { bay: under_way.bay, mechanic: under_way.mechanic, work: under_way.work }
     } else {
       result is none
     }
@@ -187,7 +190,7 @@ pub fn Outage.in_shop(self) -> InShop? {
   repair = try @repair()
   :started(Slot { bay, mechanic, work }) = repair.stage else return none
   Repair { order, work_hours, jobs, takeover, .. } = repair
-  InShop { jobs, perform: order.perform, bay, mechanic, work, work_hours, takeover }
+  UnderWay { jobs, perform: order.perform, bay, mechanic, work, work_hours, takeover }
 }
 
 pub fn Outage.breakdown(self) -> Breakdown? {
@@ -202,9 +205,9 @@ pub fn Outage.leaves_station_uncovered(self) -> Bool { @station is not none and 
 
 // The booking of the repair, or of the visit that's under way, as it now stands.
 pub fn Outage.booking(self) -> Booking? {
-  claim if @cause is :service(in_shop) {
+  claim if @cause is :service(under_way) {
     result is some(booking)
-      and booking.work == in_shop.work
+      and booking.work == under_way.work
       and booking.away.start == @since.hour
       and booking.away.end == @free_from
       and booking.stand_in == @stand_in
@@ -222,7 +225,7 @@ pub fn Outage.booking(self) -> Booking? {
     return Booking { bay, mechanic, stand_in: @stand_in, work, away }
   }
 
-  InShop { bay, mechanic, work, .. } = try @in_shop()
+  UnderWay { bay, mechanic, work, .. } = try @under_way()
   away = Span { start: @since.hour, end: @free_from }
   Booking { bay, mechanic, stand_in: @stand_in, work, away }
 }
@@ -238,7 +241,7 @@ pub fn Outage.visit(self, vehicle: Str) -> Visit? {
 
   Work { perform, jobs } = try @work()
   if jobs.is_empty() { return none }
-  work_hours = try (@in_shop().map(it => it.work.end - it.work.start) else @repair()?.work_hours)
+  work_hours = try (@under_way().map(it => it.work.end - it.work.start) else @repair()?.work_hours)
   Visit { vehicle, jobs, perform, work_hours, booking: @booking(), waiting_for: @waiting_for() }
 }
 
@@ -291,11 +294,11 @@ pub fn end_changeovers(edit outages: Map<Text, Outage>, now: Now) {
 
 // A visit or a repair that's under way ends when the leave of those who have had it lets it.
 pub spec fn Outage.follows_leave(self, mechanics: Map<Text, Mechanic>, now: Now) -> Bool {
-  if @in_shop() is some(in_shop) and in_shop.work_hours is some(hours) and hours > 0 {
-    from = in_shop.takeover?.hour else in_shop.work.start
-    hours_left = hours - hours_before(in_shop.takeover, mechanics)
-    mechanics.get(in_shop.mechanic) is some(mechanic)
-      and is_done_at(in_shop.work.end, from, hours_left, mechanic, now)
+  if @under_way() is some(under_way) and under_way.work_hours is some(hours) and hours > 0 {
+    from = under_way.takeover?.hour else under_way.work.start
+    hours_left = hours - hours_before(under_way.takeover, mechanics)
+    mechanics.get(under_way.mechanic) is some(mechanic)
+      and is_done_at(under_way.work.end, from, hours_left, mechanic, now)
   } else {
     true
   }
@@ -311,16 +314,16 @@ pub spec fn Outage.continues(self, was: Outage) -> Bool {
   @since == was.since
     and @station == was.station
     and (was.stand_in is none or @stand_in == was.stand_in)
-    and @in_shop()?.mechanic == was.in_shop()?.mechanic
-    and @in_shop()?.takeover == was.in_shop()?.takeover
+    and @under_way()?.mechanic == was.under_way()?.mechanic
+    and @under_way()?.takeover == was.under_way()?.takeover
     and match was.cause {
       :service(before) => @cause is :service(after)
         and after.work.start == before.work.start
         and after.work_hours == before.work_hours
         and @free_from - after.work.end == was.free_from - before.work.end
       :breakdown(_) => @cause is :breakdown(_)
-        and @in_shop()?.work.start == was.in_shop()?.work.start
-        and @in_shop()?.work_hours == was.in_shop()?.work_hours
+        and @under_way()?.work.start == was.under_way()?.work.start
+        and @under_way()?.work_hours == was.under_way()?.work_hours
       :returning(_) => @cause == was.cause and @free_from == was.free_from
     }
 }
@@ -328,12 +331,12 @@ pub spec fn Outage.continues(self, was: Outage) -> Bool {
 fn Outage.catch_up(edit self, mechanics: Map<Text, Mechanic>, now: Now) {
   claim @follows_leave(mechanics, now) and @continues(old self)
 
-  if edit @cause is :service(in_shop) and in_shop.work_hours is some(hours) {
-    since = in_shop.takeover else Takeover.at_start(in_shop.work)
+  if edit @cause is :service(under_way) and under_way.work_hours is some(hours) {
+    since = under_way.takeover else Takeover.at_start(under_way.work)
     hours_left = hours - since.hours_worked(mechanics)
-    end = expected_end(since.hour, hours_left, mechanics[in_shop.mechanic], now)
-    @free_from += end - in_shop.work.end  // The changeover back follows the work.
-    in_shop.work.end = end
+    end = expected_end(since.hour, hours_left, mechanics[under_way.mechanic], now)
+    @free_from += end - under_way.work.end  // The changeover back follows the work.
+    under_way.work.end = end
   }
 
   // `repairs.book` moves the breakdown's estimate to match.
@@ -396,14 +399,14 @@ pub fn start_visit(edit fleet: Fleet, visit: Visit, booked: Booking, now: Now) {
   claim if succeeds {
     changeover = fleet.vehicles.get(visit.vehicle)?.posting?.changeover_hours else 0
     fleet.outages.get(visit.vehicle) is some(outage)
-      and outage.cause is :service(in_shop)
-      and in_shop.perform == visit.perform
-      and in_shop.work_hours == visit.work_hours
+      and outage.cause is :service(under_way)
+      and under_way.perform == visit.perform
+      and under_way.work_hours == visit.work_hours
       and outage.stand_in == booked.stand_in
       and outage.since == now
-      and in_shop.work.start == now.hour + changeover
-      and in_shop.work.end == in_shop.work.start + visit.work_hours
-      and outage.free_from == in_shop.work.end + changeover
+      and under_way.work.start == now.hour + changeover
+      and under_way.work.end == under_way.work.start + visit.work_hours
+      and outage.free_from == under_way.work.end + changeover
   }
 
   // No other station has it.
@@ -420,7 +423,7 @@ pub fn start_visit(edit fleet: Fleet, visit: Visit, booked: Booking, now: Now) {
   work = Span { start: now.hour + changeover, end: now.hour + changeover + visit.work_hours }
   check_free(fleet, booked.bay, booked.mechanic, work)
 
-  in_shop = InShop {
+  under_way = UnderWay {
     jobs: visit.jobs,
     perform: visit.perform,
     bay: booked.bay,
@@ -430,7 +433,7 @@ pub fn start_visit(edit fleet: Fleet, visit: Visit, booked: Booking, now: Now) {
   }
 
   fleet.outages[visit.vehicle] = Outage {
-    cause: :service(in_shop),
+    cause: :service(under_way),
     since: now,
     station: fleet.vehicles[visit.vehicle].posting?.station,
     stand_in: booked.stand_in,
@@ -440,7 +443,7 @@ pub fn start_visit(edit fleet: Fleet, visit: Visit, booked: Booking, now: Now) {
 
 // Fails if work under way has the bay or the mechanic, or the mechanic has leave during `work`.
 pub fn check_free(fleet: Fleet, bay: Text, mechanic: Text, work: Span) {
-  others = fleet.outages.filter_map((_, outage) => outage.in_shop())
+  others = fleet.outages.filter_map((_, outage) => outage.under_way())
   if others.any(other => other.bay == bay) { fail Refusal.bay_busy }
   if others.any(other => other.mechanic == mechanic)
       or fleet.mechanics[mechanic].is_on_leave(work) {
@@ -451,10 +454,10 @@ pub fn check_free(fleet: Fleet, bay: Text, mechanic: Text, work: Span) {
 // Gives a visit under way or a started repair to another mechanic. `settle` then moves its end.
 pub fn reassign(edit fleet: Fleet, vehicle: Str, mechanic: Text, now: Now) {
   claim succeeds
-    == ((old fleet).outages.get(vehicle)?.in_shop() is some(was)
+    == ((old fleet).outages.get(vehicle)?.under_way() is some(was)
       and (was.mechanic == mechanic or is_available(old fleet, mechanic, now.today)))
 
-  claim if fails or (old fleet).outages.get(vehicle)?.in_shop()?.mechanic == some(mechanic) {
+  claim if fails or (old fleet).outages.get(vehicle)?.under_way()?.mechanic == some(mechanic) {
     identical(fleet, old fleet)
   }
 
@@ -463,9 +466,9 @@ pub fn reassign(edit fleet: Fleet, vehicle: Str, mechanic: Text, now: Now) {
     (old fleet).outages.get(vehicle) is some(before)
       and fleet.outages.get(vehicle) is some(after)
       and after == Outage { ..before, cause: after.cause }
-      and before.in_shop() is some(was)
-      and after.in_shop() is some(in_shop)
-      and in_shop == InShop { ..was, mechanic, takeover: in_shop.takeover }
+      and before.under_way() is some(was)
+      and after.under_way() is some(under_way)
+      and under_way == UnderWay { ..was, mechanic, takeover: under_way.takeover }
   }
 
   claim every id: Text {
@@ -476,30 +479,32 @@ pub fn reassign(edit fleet: Fleet, vehicle: Str, mechanic: Text, now: Now) {
   // their leave counts as done.
   claim every mechanics: Map<Text, Mechanic> {
     if succeeds
-        and (old fleet).outages.get(vehicle)?.in_shop() is some(was)
+        and (old fleet).outages.get(vehicle)?.under_way() is some(was)
         and was.mechanic != mechanic
         and mechanics.get(was.mechanic) is some(predecessor) {
       from = was.takeover?.hour else was.work.start
-      fleet.outages.get(vehicle)?.in_shop()?.takeover is some(takeover)
+      fleet.outages.get(vehicle)?.under_way()?.takeover is some(takeover)
         and takeover.hour == max(now.hour, from)
         and hours_before(takeover, mechanics)
           == hours_before(was.takeover, mechanics) + predecessor.hours_at_work(from, takeover.hour)
     }
   }
 
-  in_shop = fleet.outages.get(vehicle)?.in_shop() else fail Refusal.not_in_shop
-  if in_shop.mechanic == mechanic { return }
+  under_way = fleet.outages.get(vehicle)?.under_way() else fail Refusal.not_in_shop
+  if under_way.mechanic == mechanic { return }
   successor = fleet.mechanics.get(mechanic) else fail Refusal.unknown_mechanic
   if successor.has_leave_on(now.today)
-      or fleet.outages.any((_, other) => other.in_shop() is some(it) and it.mechanic == mechanic) {
+      or fleet.outages.any(
+        (_, other) => other.under_way() is some(it) and it.mechanic == mechanic
+      ) {
     fail Refusal.mechanic_busy
   }
 
   // Hours that have gone by were the old mechanic's. None have until the changeover is over.
-  var takeover = in_shop.takeover else Takeover.at_start(in_shop.work)
+  var takeover = under_way.takeover else Takeover.at_start(under_way.work)
   if now.hour > takeover.hour {
     span = Span { start: takeover.hour, end: now.hour }
-    takeover.stints.push(Stint { mechanic: in_shop.mechanic, span })
+    takeover.stints.push(Stint { mechanic: under_way.mechanic, span })
     takeover.hour = now.hour
   }
 
@@ -509,13 +514,13 @@ pub fn reassign(edit fleet: Fleet, vehicle: Str, mechanic: Text, now: Now) {
 spec fn is_available(fleet: Fleet, id: Text, today: Date) -> Bool {
   fleet.mechanics.get(id) is some(mechanic)
     and (every leave in mechanic.leave { today < leave.first or leave.last < today })
-    and every _, outage in fleet.outages { outage.in_shop()?.mechanic != some(id) }
+    and every _, outage in fleet.outages { outage.under_way()?.mechanic != some(id) }
 }
 
 fn Outage.give_to(edit self, mechanic: Text, takeover: Takeover) {
-  if edit @cause is :service(in_shop) {
-    in_shop.mechanic = mechanic
-    in_shop.takeover = takeover
+  if edit @cause is :service(under_way) {
+    under_way.mechanic = mechanic
+    under_way.takeover = takeover
   }
 
   if edit @cause is :breakdown(breakdown)
@@ -528,8 +533,8 @@ fn Outage.give_to(edit self, mechanic: Text, takeover: Takeover) {
 
 // Counts a mechanic's hours on this work for the last time, so that they can be deleted.
 pub fn Outage.close_stints(edit self, mechanic: Str, mechanics: Map<Text, Mechanic>) {
-  in_shop = @in_shop() else return
-  @give_to(in_shop.mechanic, (in_shop.takeover else return).without(mechanic, mechanics))
+  under_way = @under_way() else return
+  @give_to(under_way.mechanic, (under_way.takeover else return).without(mechanic, mechanics))
 }
 
 fn Takeover.without(self, mechanic: Str, mechanics: Map<Text, Mechanic>) -> Takeover {
@@ -552,17 +557,17 @@ fn Takeover.without(self, mechanic: Str, mechanics: Map<Text, Mechanic>) -> Take
 }
 
 // Frees the bay and the mechanic, and returns what was being done. A repair's breakdown ends too.
-pub fn finish_visit(edit fleet: Fleet, vehicle: Str, now: Now) -> InShop {
-  claim match (old fleet).outages.get(vehicle)?.in_shop() {
-    some(in_shop) => succeeds and result == in_shop
+pub fn finish_work(edit fleet: Fleet, vehicle: Str, now: Now) -> UnderWay {
+  claim match (old fleet).outages.get(vehicle)?.under_way() {
+    some(under_way) => succeeds and result == under_way
     none => fails
   }
 
   claim if succeeds { waits_for_changeover(old fleet, fleet, vehicle, now) }
 
-  in_shop = fleet.outages.get(vehicle)?.in_shop() else fail Refusal.not_in_shop
+  under_way = fleet.outages.get(vehicle)?.under_way() else fail Refusal.not_in_shop
   hand_back(edit fleet, vehicle, now)
-  in_shop
+  under_way
 }
 
 // Takes a vehicle out of service. Its station gets a suitable reserve, if one is idle.
@@ -601,7 +606,7 @@ pub fn expect_back(edit fleet: Fleet, vehicle: Str, date: Date?, now: Now) {
 }
 
 // The chief's word that it's repaired, which drops an order that hasn't started.
-pub fn repair(edit fleet: Fleet, vehicle: Str, now: Now) {
+pub fn mark_repaired(edit fleet: Fleet, vehicle: Str, now: Now) {
   claim succeeds
     == ((old fleet).outages.get(vehicle)?.cause is some(:breakdown(it))
       and it.repair?.stage is not some(:started(_)))
@@ -609,7 +614,7 @@ pub fn repair(edit fleet: Fleet, vehicle: Str, now: Now) {
   claim if succeeds { waits_for_changeover(old fleet, fleet, vehicle, now) }
 
   if fleet.outages.get(vehicle)?.breakdown() is none { fail Refusal.not_broken_down }
-  if fleet.outages[vehicle].in_shop() is not none { fail Refusal.being_repaired }
+  if fleet.outages[vehicle].under_way() is not none { fail Refusal.being_repaired }
   hand_back(edit fleet, vehicle, now)
 }
 

@@ -31,14 +31,14 @@ test "work that runs over keeps its stand-in for longer" {
   expect fleet.outages["E1"].free_from == monday.hour + 7
 
   settle(edit fleet, now_at("2027-03-02T09:30"))
-  expect fleet.outages["E1"].in_shop()?.work.end == monday.hour + 10
+  expect fleet.outages["E1"].under_way()?.work.end == monday.hour + 10
   expect fleet.outages["E1"].free_from == monday.hour + 12
 }
 
 test "the stand-in stays until the equipment is back, even after closing time" {
   var fleet = with_e1_in_shop()
-  expect finish_visit(edit fleet, "E1", now_at("2027-03-01T15:30")).perform == ["oil"]
-  expect finish_visit(edit fleet, "E1", now_at("2027-03-01T15:31")) fails :not_in_shop
+  expect finish_work(edit fleet, "E1", now_at("2027-03-01T15:30")).perform == ["oil"]
+  expect finish_work(edit fleet, "E1", now_at("2027-03-01T15:31")) fails :not_in_shop
 
   settle(edit fleet, now_at("2027-03-01T17:29"))
   expect fleet.borrower_of("R1") == "E1"
@@ -50,7 +50,7 @@ test "a reserve is free as soon as its own service is done" {
   var fleet = small_fleet()
   start_oil(edit fleet, "R1", "B1", "ada", none)
   expect not fleet.is_idle("R1")
-  _ = finish_visit(edit fleet, "R1", now_at("2027-03-01T10:30"))
+  _ = finish_work(edit fleet, "R1", now_at("2027-03-01T10:30"))
   expect fleet.is_idle("R1")
 }
 
@@ -59,7 +59,7 @@ test "a breakdown doesn't take a reserve from another station, but gets it next"
   breaks(edit fleet, "E2", at: now_at("2027-03-01T09:00"))
   expect fleet.borrower_of("R1") == "E1" and uncovered(fleet) == ["E2"]
 
-  _ = finish_visit(edit fleet, "E1", now_at("2027-03-01T13:00"))
+  _ = finish_work(edit fleet, "E1", now_at("2027-03-01T13:00"))
   expect fleet.borrower_of("R1") == "E1"
   settle(edit fleet, now_at("2027-03-01T15:00"))
   expect fleet.borrower_of("R1") == "E2"
@@ -80,7 +80,7 @@ test "the station that has waited longest gets the next reserve" {
   breaks(edit fleet, "R1", at: now_at("2027-03-01T09:00"))
   breaks(edit fleet, "E2", at: now_at("2027-03-01T10:00"))
   breaks(edit fleet, "E1", at: now_at("2027-03-01T11:00"))
-  repair(edit fleet, "R1", now_at("2027-03-06T12:00"))
+  mark_repaired(edit fleet, "R1", now_at("2027-03-06T12:00"))
   expect fleet.borrower_of("R1") == "E2"
 }
 
@@ -88,7 +88,7 @@ test "an engine that breaks down on its way back keeps its stand-in" {
   var fleet = with_e1_in_shop()
   expect breaks(edit fleet, "E1", at: now_at("2027-03-01T09:00")) fails :already_out
   breaks(edit fleet, "E2", at: now_at("2027-03-01T09:00"))
-  _ = finish_visit(edit fleet, "E1", now_at("2027-03-01T13:00"))
+  _ = finish_work(edit fleet, "E1", now_at("2027-03-01T13:00"))
   breaks(edit fleet, "E1", at: now_at("2027-03-01T14:00"))
   expect fleet.borrower_of("R1") == "E1"
 }
@@ -115,8 +115,8 @@ test "whatever breaks down, no station gets a reserve while another has waited l
     vehicle = fleet.vehicles.keys()[rng.below(5)]
     was = copy fleet
     match fleet.outages.get(vehicle)?.cause {
-      some(:service(_)) => _ = finish_visit(edit fleet, vehicle, now)
-      some(:breakdown(_)) => repair(edit fleet, vehicle, now)
+      some(:service(_)) => _ = finish_work(edit fleet, vehicle, now)
+      some(:breakdown(_)) => mark_repaired(edit fleet, vehicle, now)
       else => breaks(edit fleet, vehicle, at: now)
     }
 
@@ -160,7 +160,7 @@ test "whatever breaks down, a station is lent the idle reserve that suits the fe
     if fleet.outages.get(vehicle)?.breakdown() is none {
       breaks(edit fleet, vehicle, at: now)
     } else {
-      repair(edit fleet, vehicle, now)
+      mark_repaired(edit fleet, vehicle, now)
     }
 
     for id, outage in fleet.outages {
@@ -205,9 +205,9 @@ fn give(edit fleet: Fleet, mechanic: Text, time: Str) -> Text {
   now = now_at("2027-{time}")
   reassign(edit fleet, "E1", mechanic, now)
   settle(edit fleet, now)
-  in_shop = fleet.outages["E1"].in_shop() else panic("it's under way")
-  expect in_shop.mechanic == mechanic and in_shop.work.start == monday.hour + 2
-  "{shop_time.ends_at(in_shop.work.end)}"[5..16]
+  under_way = fleet.outages["E1"].under_way() else panic("it's under way")
+  expect under_way.mechanic == mechanic and under_way.work.start == monday.hour + 2
+  "{shop_time.ends_at(under_way.work.end)}"[5..16]
 }
 
 test "the new mechanic has the hours that the old one's leave left undone" {

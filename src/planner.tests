@@ -347,11 +347,11 @@ fn finish_on_time(edit fleet: Fleet, last_minute: Now) {
   for id, outage in copy fleet.outages {
     repair_ends = outage.breakdown()?.expected_back.map(date => shop_time.hours_on(date).end)
     if outage.repair() is none and repair_ends == last_minute.hour + 1 {
-      outages.repair(edit fleet, id, last_minute)
+      outages.mark_repaired(edit fleet, id, last_minute)
     }
 
-    if outage.in_shop()?.work.end == last_minute.hour + 1 {
-      _ = outages.finish_visit(edit fleet, id, last_minute)
+    if outage.under_way()?.work.end == last_minute.hour + 1 {
+      _ = outages.finish_work(edit fleet, id, last_minute)
     }
   }
 }

@@ -58,7 +58,7 @@ pub fn place_order(edit fleet: Fleet, catalog: Catalog, vehicle: Str, given: Ord
       }
   }
 
-  claim if (old fleet).outages.get(vehicle)?.in_shop() is not none { fails }
+  claim if (old fleet).outages.get(vehicle)?.under_way() is not none { fails }
 
   edit outage = fleet.outages.get(vehicle) else fail Refusal.not_broken_down
   if edit outage.cause is :breakdown(breakdown) {
@@ -132,7 +132,7 @@ spec fn is_rebooked(after: Outage?, before: Outage?) -> Bool {
   (some(outage), some(was)) = (after, before) else return after == before
   order = was.repair()?.order else return outage == was
   outage.repair()?.order == some(order)
-    and outage.in_shop() == was.in_shop()
+    and outage.under_way() == was.under_way()
     and outage.stand_in == was.stand_in
 }
 

@@ -42,7 +42,7 @@ fn clash(a: Visit, b: Visit) -> Bool {
 
 // Whether work under way or a booked repair has that bay or that mechanic during `span`.
 fn has_either(outage: Outage, bay: Text, mechanic: Text, span: Span) -> Bool {
-  if outage.in_shop() is some(other) {
+  if outage.under_way() is some(other) {
     return span.start < other.work.end and (bay == other.bay or mechanic == other.mechanic)
   }
 
@@ -69,7 +69,7 @@ pub fn can_support_outages(fleet: Fleet) -> Bool {
       if not fleet.can_stand_in(reserve, vehicle) or fleet.outages.has(stand_in) { return false }
     }
 
-    if outage.in_shop() is some(work) {
+    if outage.under_way() is some(work) {
       bay = fleet.bays.get(work.bay) else return false
       if not vehicle.size.fits_in(bay.max_size) or not fleet.mechanics.has(work.mechanic) {
         return false
@@ -87,17 +87,17 @@ pub fn can_support_outages(fleet: Fleet) -> Bool {
 
 fn share(a: Outage, b: Outage) -> Bool {
   if a.stand_in is not none and a.stand_in == b.stand_in { return true }
-  a.in_shop() is some(one)
-    and b.in_shop() is some(other)
+  a.under_way() is some(one)
+    and b.under_way() is some(other)
     and (one.bay == other.bay or one.mechanic == other.mechanic)
 }
 
 // Whether an outage is charged to its vehicle's station, and a visit's includes both changeovers.
 fn is_in_order(vehicle: Vehicle, outage: Outage) -> Bool {
   if outage.station != vehicle.posting?.station { return false }
-  :service(in_shop) = outage.cause else return true
+  :service(started) = outage.cause else return true
   Span { start: outage.since.hour, end: outage.free_from }
-    == in_shop.work.widened(vehicle.changeover_hours())
+    == started.work.widened(vehicle.changeover_hours())
 }
 
 // Whether a breakdown is expected to last for its repair, and for any changeover back.
@@ -252,9 +252,9 @@ spec fn is_covered_now(fleet: Fleet, vehicle: Text, outage: Outage) -> Bool {
       or (fleet.vehicles.get(id) is some(reserve)
         and suits(fleet, reserve, engine, posting.station)
         and not fleet.outages.has(id)))
-    and if outage.cause is :service(in_shop) {
-      outage.since.hour <= in_shop.work.start - posting.changeover_hours
-        and in_shop.work.end + posting.changeover_hours <= outage.free_from
+    and if outage.cause is :service(started) {
+      outage.since.hour <= started.work.start - posting.changeover_hours
+        and started.work.end + posting.changeover_hours <= outage.free_from
     }
 }
 

@@ -272,7 +272,7 @@ fn State.keeps_work_under_way(self, before: State) -> Bool {
     work_now = @outages.get(vehicle)?.work()?.perform else return true
 
     // Until a repair starts, another order may replace it.
-    if outage.in_shop() is none and work_now != work { return true }
+    if outage.under_way() is none and work_now != work { return true }
     (needed, needed_now) = (before.logbook(vehicle).last_done, @logbook(vehicle).last_done)
     work_now == work
       and work.all(id => @services.get(id)?.includes == catalog.services.get(id)?.includes)
@@ -321,7 +321,7 @@ pub State is saved_state.Stored {
       }
 
       // Once a visit has started, only its stand-in's breakdown gets it another.
-      starts_visit = was is none or (now?.in_shop() is not none and was?.in_shop() is none)
+      starts_visit = was is none or (now?.under_way() is not none and was?.under_way() is none)
       starts_visit or now?.stand_in is none or was?.stand_in == now?.stand_in
     })
 
@@ -363,8 +363,8 @@ pub State is saved_state.Stored {
     )
 
     keeps_mechanics = outages.all_changes(before.outages, (_, was, now) => {
-      was?.in_shop()?.mechanic == now?.in_shop()?.mechanic
-        and was?.in_shop()?.takeover == now?.in_shop()?.takeover
+      was?.under_way()?.mechanic == now?.under_way()?.mechanic
+        and was?.under_way()?.takeover == now?.under_way()?.takeover
     })
 
     tx.guard_rule("only the chief gives work to another mechanic", is_chief or keeps_mechanics)
@@ -426,7 +426,7 @@ pub State is saved_state.Stored {
     )
 
     keeps_bay = outages.all_changes(before.outages, (_, was, now) => {
-      (some(earlier), some(later)) = (was?.in_shop(), now?.in_shop()) else return true
+      (some(earlier), some(later)) = (was?.under_way(), now?.under_way()) else return true
       later.bay == earlier.bay and later.work.start == earlier.work.start
     })
 

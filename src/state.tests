@@ -145,7 +145,7 @@ test "no edit changes what a visit under way will reset" {
     0 => it.services.put("oil", Service { every_days: 395, work_hours: 3, includes: ["wax"] })
     1 => it.logbooks.put("E1", Logbook {})
     else => edit_e1(edit it, outage => {
-      if edit outage.cause is :service(in_shop) { in_shop.perform.push("wax") }
+      if edit outage.cause is :service(under_way) { under_way.perform.push("wax") }
     })
   })
 
@@ -268,7 +268,7 @@ test "only the chief gives work to another mechanic" {
 test "work under way doesn't move to another bay" {
   state = with_work_under_way(each(false, true))
   rule = rule_against(chief(), state, it => edit_e1(edit it, outage => {
-    if edit outage.cause is :service(in_shop) { in_shop.bay = "B2" }
+    if edit outage.cause is :service(under_way) { under_way.bay = "B2" }
     if edit outage.cause is :breakdown(breakdown)
         and edit breakdown.repair is some(repair)
         and edit repair.stage is :started(slot) {

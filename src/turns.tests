@@ -46,7 +46,7 @@ fn first_slots(fleet: Fleet, vehicle: Str, repair: Repair, taken: [Slot], now: N
 
 pub fn expect_repairs_are_in_turn(fleet: Fleet, now: Now) {
   var taken = fleet.outages.filter_map((_, outage) => {
-    it = try outage.in_shop()
+    it = try outage.under_way()
     Slot { bay: it.bay, mechanic: it.mechanic, work: Span { start: 0, end: it.work.end } }
   })
 

@@ -193,13 +193,13 @@ pub fn calendar_view(calendar: Calendar) -> CalendarView {
   }
 
   claim every vehicle, outage in calendar.outages {
-    if outage.cause is :service(in_shop) and outage.booking() is some(booking) {
+    if outage.cause is :service(under_way) and outage.booking() is some(booking) {
       any shown in result.in_shop {
         shown.vehicle == vehicle
-          and shown.jobs == in_shop.jobs
+          and shown.jobs == under_way.jobs
           and shown.booking is some(times)
           and times.shows(booking)
-          and (not in_shop.jobs.is_empty() or (shown.due is none and not shown.late))
+          and (not under_way.jobs.is_empty() or (shown.due is none and not shown.late))
       }
     }
   }

@@ -172,14 +172,14 @@ spec fn is_brought_up_to_date(
   mechanics: Map<Text, Mechanic>,
   now: Now,
 ) -> Bool {
-  was = before?.in_shop() else return after?.in_shop() is none
+  was = before?.under_way() else return after?.under_way() is none
   after is some(outage)
-    and outage.in_shop() is some(in_shop)
+    and outage.under_way() is some(under_way)
     and (outage.cause is :service(_)) == (before?.cause is some(:service(_)))
-    and in_shop.work.start == was.work.start
-    and in_shop.mechanic == was.mechanic
-    and in_shop.takeover == was.takeover
-    and in_shop.work_hours is some(hours)
+    and under_way.work.start == was.work.start
+    and under_way.mechanic == was.mechanic
+    and under_way.takeover == was.takeover
+    and under_way.work_hours is some(hours)
     and hours == (was.work_hours else hours)
     and outage.follows_leave(mechanics, now)
 }
@@ -195,7 +195,7 @@ fn bring_up_to_date(edit fleet: Fleet, catalog: Catalog, now: Now) {
   }
 
   for _, edit outage in fleet.outages {
-    if edit outage.cause is :service(in_shop) { in_shop.recover_work_hours(catalog, now) }
+    if edit outage.cause is :service(under_way) { under_way.recover_work_hours(catalog, now) }
   }
 
   outages.settle(edit fleet, now)

@@ -82,13 +82,13 @@ fn take_step(edit state: State, step: Step, edit now: Now) {
       outages.start_visit(edit fleet, visit, visit.booking else return, now)
     }
     :complete(unit) => {
-      in_shop = outages.finish_visit(edit fleet, unit.id, now)
+      under_way = outages.finish_work(edit fleet, unit.id, now)
       var book = state.logbook(unit.id)
-      book.complete(state.catalog(), in_shop.perform, next_reading(book, 0, now))
+      book.complete(state.catalog(), under_way.perform, next_reading(book, 0, now))
       state.logbooks.put(unit.id, book)
     }
     :break_down(unit, days) => breaks(edit fleet, unit.id, days.map(it => days_after(now, it)), now)
-    :repair(unit) => outages.repair(edit fleet, unit.id, now)
+    :repair(unit) => outages.mark_repaired(edit fleet, unit.id, now)
     :order(unit, hours, parts_in, kind) => {
       // Few vehicles would be broken down by chance.
       if not fleet.outages.has(unit.id) { breaks(edit fleet, unit.id, at: now) }
@@ -143,8 +143,8 @@ data Stint { vehicle: Text, until: Int, mechanic: Text, deleted: Mechanic? = non
 // Watches for work that has changed hands and for deleted mechanics, and forgets work that's over.
 fn note_stints(edit stints: List<Stint>, before: Fleet, after: Fleet, now: Now) {
   for vehicle, outage in before.outages {
-    had_it = outage.in_shop()?.mechanic else continue
-    match after.outages.get(vehicle)?.in_shop()?.mechanic {
+    had_it = outage.under_way()?.mechanic else continue
+    match after.outages.get(vehicle)?.under_way()?.mechanic {
       some(has_it) => if has_it != had_it {
         stints.push(Stint { vehicle, until: now.hour, mechanic: had_it })
       }
@@ -311,7 +311,7 @@ test "a job that an earlier release let drop from the work under way is planned 
     replan(edit state, state.calendar(now.today), now, utc)
   }
 
-  expect state.outages.get("E1")?.in_shop()?.perform == some(["pump"])
+  expect state.outages.get("E1")?.under_way()?.perform == some(["pump"])
   expect state.logbooks.update("E1", book => book.last_done.retain((id, _) => id != "pump"))
   expect state.services.update("pump", pump => pump.includes = [])
   saved = copy state
@@ -396,7 +396,7 @@ test "however often work changes hands, each of its hours is one in which its me
     if rng.below(4) > 0 { continue }
 
     staffed = copy state
-    has_it = state.outages.get(unit.id)?.in_shop()?.mechanic
+    has_it = state.outages.get(unit.id)?.under_way()?.mechanic
     state.remove_mechanic(if has_it == some("ada") { "bo" } else { "ada" })
     replan(edit state, staffed.calendar(now.today), now, utc)
     note_stints(edit stints, staffed.fleet(), state.fleet(), now)
@@ -416,14 +416,14 @@ test "a visit that the first release saved gets its hours, even if it had run ov
   (time, listed_hours) = each(("2027-03-01T09:00", 1), ("2027-03-02T11:00", 3))
   now = now_at(time)
   outages.settle(edit fleet, now)
-  if edit fleet.outages["E1"].cause is :service(in_shop) { in_shop.work_hours = none }
+  if edit fleet.outages["E1"].cause is :service(under_way) { under_way.work_hours = none }
   state.set_outages(fleet.outages)
   state.services.put("oil", Service { every_days: 180, work_hours: listed_hours })
 
   leave = Leave { first: monday.today, last: days_after(monday, 1) }
   state.mechanics.put("ada", Mechanic { leave: [leave] })
   replan(edit state, state.calendar(now.today), now, utc)
-  expect state.outages.get("E1")?.in_shop()?.work.end == now_at("2027-03-03T11:00").hour
+  expect state.outages.get("E1")?.under_way()?.work.end == now_at("2027-03-03T11:00").hour
 }
 
 // When each booked job's vehicle leaves its station.

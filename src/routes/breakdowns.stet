@@ -57,7 +57,7 @@ fn change_estimate(chief: Staff<Text>, request: Request, id: Name, sent: Estimat
 
 fn mark_repaired(chief: Staff<Text>, request: Request, id: Name) -> Response {
   workshop.write(request, chief, (state, _, now) => {
-    edit_outages(edit state, id, fleet => outages.repair(edit fleet, id, now))
+    edit_outages(edit state, id, fleet => outages.mark_repaired(edit fleet, id, now))
     http.empty(204)
   })
 }

@@ -6,7 +6,7 @@ import server/http { Request, Response, SignedIn, Staff }
 import server/verbs { Verbs }
 import /src/fleet { Name }
 import /src/logbook { Reading }
-import /src/outages { InShop, Refusal }
+import /src/outages { UnderWay, Refusal }
 import /src/repairs
 import /src/services { Miles, PumpHours }
 import /src/shop_time { Now }
@@ -102,15 +102,15 @@ fn complete(chief: Staff<Text>, request: Request, id: Name, completion: Completi
 }
 
 // The chief said that this service was performed, or else said nothing and it was the one planned.
-spec fn was_performed(service: Text, completion: Completion, in_shop: InShop) -> Bool {
-  names = completion.performed else return in_shop.perform.has(service)
+spec fn was_performed(service: Text, completion: Completion, under_way: UnderWay) -> Bool {
+  names = completion.performed else return under_way.perform.has(service)
   any name in names { name == service }
 }
 
 // One of those that were performed is this service, or lists it as a part.
-spec fn was_done(service: Text, state: State, completion: Completion, in_shop: InShop) -> Bool {
+spec fn was_done(service: Text, state: State, completion: Completion, under_way: UnderWay) -> Bool {
   any major: Text {
-    was_performed(major, completion, in_shop)
+    was_performed(major, completion, under_way)
       and (major == service
         or (state.services.row(major) is some(its)
           and any minor in its.includes { minor == service }))
@@ -120,11 +120,12 @@ spec fn was_done(service: Text, state: State, completion: Completion, in_shop: I
 fn record_visit(edit state: State, id: Str, completion: Completion, now: Now) -> Completed {
   // Exactly the services that were done start again from today's meters, and the reply lists them.
   claim if succeeds {
-    (old state).outages.row(id)?.in_shop() is some(in_shop)
+    (old state).outages.row(id)?.under_way() is some(under_way)
       and (old state).logbooks.row(id) is some(was)
       and state.logbooks.row(id) is some(book)
       and every service: Text {
-        is_reset = was.last_done.has(service) and was_done(service, old state, completion, in_shop)
+        is_reset =
+          was.last_done.has(service) and was_done(service, old state, completion, under_way)
         result.reset.has(service) == is_reset
           and book.last_done.get(service)
             == if is_reset { some(result.reading) } else { was.last_done.get(service) }
@@ -135,7 +136,7 @@ fn record_visit(edit state: State, id: Str, completion: Completion, now: Now) ->
     result.reading.date == now.today
       and result.reading.miles == completion.miles
       and result.reading.pump_hours == completion.pump_hours
-      and (old state).outages.row(id)?.in_shop()?.mechanic == some(result.mechanic)
+      and (old state).outages.row(id)?.under_way()?.mechanic == some(result.mechanic)
       and result.repair == (old state).outages.row(id)?.breakdown()?.problem
       and state.history.row((id, (old state).history.count_under(id))) == some(result)
       and state.logbooks.differs_only_at((old state).logbooks, id)
@@ -155,13 +156,13 @@ fn record_visit(edit state: State, id: Str, completion: Completion, now: Now) ->
   // Work under way can be completed, with services that exist and meters that haven't run
   // backward.
   claim every reading: Reading {
-    if (old state).outages.row(id)?.in_shop() is some(in_shop)
+    if (old state).outages.row(id)?.under_way() is some(under_way)
         and (old state).logbooks.row(id) is some(was)
         and (reading.date, reading.miles, reading.pump_hours)
           == (now.today, completion.miles, completion.pump_hours)
         and was.allows(reading)
         and (every service: Text {
-          if was_performed(service, completion, in_shop) {
+          if was_performed(service, completion, under_way) {
             (old state).services.row(service) is not none
           }
         }) {
@@ -171,9 +172,9 @@ fn record_visit(edit state: State, id: Str, completion: Completion, now: Now) ->
 
   var book = error.found(state.logbooks.get(id)), fleet = state.fleet()
   problem = state.outages.get(id)?.breakdown()?.problem
-  in_shop = outages.finish_visit(edit fleet, id, now) catch refusal { fail explain(refusal) }
+  under_way = outages.finish_work(edit fleet, id, now) catch refusal { fail explain(refusal) }
   performed: List<Text> =
-    completion.performed.map(names => names.map(name => Text(name))) else in_shop.perform
+    completion.performed.map(names => names.map(name => Text(name))) else under_way.perform
   catalog = state.catalog()
   if not performed.all(service => catalog.services.has(service)) { fail explain(:unknown_service) }
 
@@ -191,8 +192,8 @@ fn record_visit(edit state: State, id: Str, completion: Completion, now: Now) ->
     performed,
     reset,
     late,
-    bay: in_shop.bay,
-    mechanic: in_shop.mechanic,
+    bay: under_way.bay,
+    mechanic: under_way.mechanic,
     repair: problem,
   }
 
