@@ -44,7 +44,7 @@ pub fn matches_logbook(
 // Whether a repair that hasn't started has its own hours and those of its services.
 pub fn has_hours_for_services(catalog: Catalog, repair: Repair) -> Bool {
   listed = repair.order.perform.sum(id => catalog.services.get(id)?.work_hours else 0)
-  repair.is_started() or repair.work_hours == repair.order.work_hours + listed
+  repair.stage is not :queued(it) or it.work_hours == repair.order.work_hours + listed
 }
 
 // Whether each visit and repair is booked, or else really lacks what it says that it's waiting for.
@@ -61,9 +61,9 @@ pub fn books_all_it_can(fleet: Fleet, planned: [Visit]) -> Bool {
   if is_booked_solid(fleet, planned) { return true }
 
   holds = Holds(fleet)
-  books_repairs = fleet.outages.all((id, outage) => match outage.repair()?.stage {
+  books_repairs = fleet.outages.all((id, outage) => match outage.repair()?.queued()?.turn {
     some(:waiting(shortage)) => shortage is :bay | :mechanic and lacks(fleet, id, shortage, holds)
-    stage => stage != some(:ordered)
+    turn => turn != some(:ordered)
   })
 
   books_repairs and planned.all(visit => match visit.waiting_for {

@@ -1,6 +1,6 @@
 import ./planner
 import ./samples {
-  breaks, catalog, date, edit_repair, engine, monday, oil_visit, reading, reserve, small_fleet,
+  breaks, catalog, date, edit_queued, engine, monday, oil_visit, reading, reserve, small_fleet,
   tall,
 }
 
@@ -107,8 +107,8 @@ test "a repair waits only for a bay or a mechanic, and only if there's none" {
 
   fleet = Fleet { ..small_fleet(), outages: fleet.outages }
   expect not books_all_it_can(fleet, [])
-  edit_repair(edit fleet.outages["E1"], repair => {
-    repair.stage = each(:ordered, :waiting(:repair), :waiting(:reserve))
+  edit_queued(edit fleet.outages["E1"], queued => {
+    queued.turn = each(:ordered, :waiting(:repair), :waiting(:reserve))
   })
 
   expect not books_all_it_can(fleet, [])
@@ -123,6 +123,7 @@ test "a shop may run out of room for repairs too" {
 
 test "a repair has the catalog's hours for its services, until it starts" {
   order = repairs.Order { work_hours: 10, perform: ["major"] }
-  expect has_hours_for_services(catalog(), Repair { order, work_hours: 22 })
-  expect not has_hours_for_services(catalog(), Repair { order, work_hours: each(10, 23) })
+  work_hours = each(10, 22, 23)
+  repair = Repair { order, stage: :queued(repairs.Queued { work_hours }) }
+  expect has_hours_for_services(catalog(), repair) == (work_hours == 22)
 }

@@ -2,7 +2,7 @@
 import time { Date }
 import zone { Zone }
 import ./fleet { Fleet, Mechanic, Vehicle }
-import ./repairs { Repair, Slot }
+import ./repairs { Queued, Repair, Slot }
 import ./services { Catalog }
 import ./shop_time { Now, ShopHour, Span, no_end }
 import ./visits { Booking, Shortage, Visit }
@@ -21,6 +21,8 @@ pub data UnderWay {
   takeover: Takeover? = none,  // The latest, if it has been given to another mechanic.
 }
 
+pub fn UnderWay.slot(self) -> Slot { Slot { bay: @bay, mechanic: @mechanic, work: @work } }
+
 // A mechanic had the work for `span`, and worked those of its hours that aren't in their leave.
 pub data Stint { mechanic: Text, span: Span }
 
@@ -30,7 +32,9 @@ pub data Stint { mechanic: Text, span: Span }
 pub data Takeover { hour: ShopHour, hours_done: Int, stints: List<Stint> = [] }
 
 // The first mechanic has the work from its start.
-fn Takeover.at_start(work: Span) -> Takeover { Takeover { hour: work.start, hours_done: 0 } }
+fn UnderWay.latest_takeover(self) -> Takeover {
+  @takeover else Takeover { hour: @work.start, hours_done: 0 }
+}
 
 spec fn Stint.hours_at_work(self, mechanics: Map<Text, Mechanic>) -> Int {
   mechanic = mechanics.get(@mechanic) else return 0
@@ -62,6 +66,14 @@ pub fn UnderWay.recover_work_hours(edit self, catalog: Catalog, now: Now) {
   booked = @work.end - @work.start
   listed = @perform.sum(id => catalog.services.get(id)?.work_hours else booked)
   @work_hours = if @work.end > now.hour + 1 { booked } else { min(booked, listed) }
+}
+
+// Brings the end of the work up to date, and returns the hours by which that put it off.
+fn UnderWay.move_end(edit self, mechanics: Map<Text, Mechanic>, now: Now) -> Int {
+  hours = @work_hours else return 0
+  since = @latest_takeover()
+  end = expected_end(since.hour, hours - since.hours_worked(mechanics), mechanics[@mechanic], now)
+  end - replace(edit @work.end, end)
 }
 
 // The work ends when its mechanic has had the rest of its hours, by the leave as it now stands.
@@ -118,17 +130,19 @@ pub data Work { perform: List<Text>, jobs: List<Job> }
 pub fn Outage.work(self) -> Work? {
   claim result == match @cause {
     :service(it) => some(Work { perform: it.perform, jobs: it.jobs })
-    :breakdown(it) =>
-      it.repair.map(repair => Work { perform: repair.order.perform, jobs: repair.jobs })
+    :breakdown(breakdown) => breakdown.repair.map(repair => match repair.stage {
+      :queued(it) => Work { perform: repair.order.perform, jobs: it.jobs }
+      :started(it) => Work { perform: it.perform, jobs: it.jobs }
+    })
     :returning(_) => none
   }
 
-  if @cause is :service(under_way) {
-    return Work { perform: under_way.perform, jobs: under_way.jobs }
-  }
+  jobs = try @jobs()
+  Work { perform: try (@under_way()?.perform else @repair()?.order.perform), jobs }
+}
 
-  repair = try @repair()
-  Work { perform: repair.order.perform, jobs: repair.jobs }
+fn Outage.jobs(self) -> edit List<Job>? {
+  if edit @under_way() is some(it) { it.jobs } else { (try (try @repair()).queued()).jobs }
 }
 
 // Takes the jobs that its work will reset out of `jobs`, with their due dates as they now stand.
@@ -149,56 +163,50 @@ pub fn Outage.take_on(edit self, catalog: Catalog, edit jobs: List<Job>) {
   claim @differs_only_in_jobs(old self)
 
   perform = @work()?.perform else return
+  edit taken = @jobs() else panic("work has a list of jobs")
   taken = jobs.filter(job => catalog.resets(perform, job.service))
   jobs.retain(job => not catalog.resets(perform, job.service))
-  match edit @cause {
-    :service(under_way) => under_way.jobs = taken
-    :breakdown(breakdown) => if edit breakdown.repair is some(repair) { repair.jobs = taken }
-    :returning(_) => {}
-  }
 }
 
 pub spec fn Outage.differs_only_in_jobs(self, was: Outage) -> Bool {
   self == Outage { ..was, cause: @cause } and match (@cause, was.cause) {
     (:service(now), :service(before)) => now == UnderWay { ..before, jobs: now.jobs }
     (:breakdown(now), :breakdown(before)) => now == Breakdown { ..before, repair: now.repair }
-      and match (now.repair, before.repair) {
-        (some(repair), some(earlier)) => repair == Repair { ..earlier, jobs: repair.jobs }
-        (repair, earlier) => repair == earlier
+      and now.repair?.order == before.repair?.order
+      and match (now.repair?.stage, before.repair?.stage) {
+        (some(:queued(it)), some(:queued(earlier))) => it == Queued { ..earlier, jobs: it.jobs }
+        (some(:started(it)), some(:started(earlier))) => it == UnderWay { ..earlier, jobs: it.jobs }
+        (stage, earlier) => stage == earlier
       }
     else => @cause == was.cause
   }
 }
 
-// The work that's under way, which is a visit or a repair that has started.
-pub fn Outage.under_way(self) -> UnderWay? {
-  claim match @cause {
-    :service(under_way) => result == some(under_way)
-    :breakdown(it) => if it.repair is some(repair) and repair.stage is :started(slot) {
-      result is some(under_way)
-        and under_way.perform == repair.order.perform
-        and under_way.work_hours == some(repair.work_hours)
-        and under_way.takeover == repair.takeover
-        and slot == Slot { bay: under_way.bay, mechanic: under_way.mechanic, work: under_way.work }
+// The visit or the repair, once it has started.
+pub fn Outage.under_way(self) -> edit UnderWay? {
+  if edit @cause is :service(it) { return it }
+  if edit @repair() is some(repair) and edit repair.stage is :started(it) { it } else { none }
+}
+
+// Many claims go by `under_way`, which can't have one of its own since it returns a place.
+pub proof fn finds_what_has_started(outage: Outage) {
+  claim outage.under_way() == match outage.cause {
+    :service(it) => some(it)
+    :breakdown(breakdown) => if breakdown.repair?.stage is some(:started(it)) {
+      some(it)
     } else {
-      result is none
+      none
     }
-    :returning(_) => result is none
+    :returning(_) => none
   }
-
-  if @cause is :service(work) { return work }
-  repair = try @repair()
-  :started(Slot { bay, mechanic, work }) = repair.stage else return none
-  Repair { order, work_hours, jobs, takeover, .. } = repair
-  UnderWay { jobs, perform: order.perform, bay, mechanic, work, work_hours, takeover }
 }
 
-pub fn Outage.breakdown(self) -> Breakdown? {
-  if @cause is :breakdown(it) { it } else { none }
+pub fn Outage.breakdown(self) -> edit Breakdown? {
+  if edit @cause is :breakdown(it) { it } else { none }
 }
 
-pub fn Outage.repair(self) -> read Repair? {
-  if @cause is :breakdown(it) and it.repair is some(ordered) { ordered } else { none }
+pub fn Outage.repair(self) -> edit Repair? {
+  if edit @cause is :breakdown(it) and edit it.repair is some(ordered) { ordered } else { none }
 }
 
 pub fn Outage.leaves_station_uncovered(self) -> Bool { @station is not none and @stand_in is none }
@@ -213,21 +221,18 @@ pub fn Outage.booking(self) -> Booking? {
       and booking.stand_in == @stand_in
   }
 
-  claim if @cause is :breakdown(it) and it.repair?.stage is some(:booked(slot) | :started(slot)) {
+  claim if @cause is :breakdown(it) and it.repair?.slot() is some(slot) {
     result is some(booking)
       and slot == Slot { bay: booking.bay, mechanic: booking.mechanic, work: booking.work }
       and booking.away == Span { start: slot.work.start, end: @free_from }
       and booking.stand_in == @stand_in
   }
 
-  if @repair()?.slot() is some(Slot { bay, mechanic, work }) {
-    away = Span { start: work.start, end: @free_from }  // Its equipment is off already.
-    return Booking { bay, mechanic, stand_in: @stand_in, work, away }
-  }
+  Slot { bay, mechanic, work } = try (@repair()?.slot() else @under_way()?.slot())
 
-  UnderWay { bay, mechanic, work, .. } = try @under_way()
-  away = Span { start: @since.hour, end: @free_from }
-  Booking { bay, mechanic, stand_in: @stand_in, work, away }
+  // A repair has no first changeover, since its vehicle's equipment is off already.
+  start = if @cause is :service(_) { @since.hour } else { work.start }
+  Booking { bay, mechanic, stand_in: @stand_in, work, away: Span { start, end: @free_from } }
 }
 
 // The repair or the visit that's under way, as it now stands, unless it has no job with a due date.
@@ -241,12 +246,13 @@ pub fn Outage.visit(self, vehicle: Str) -> Visit? {
 
   Work { perform, jobs } = try @work()
   if jobs.is_empty() { return none }
-  work_hours = try (@under_way().map(it => it.work.end - it.work.start) else @repair()?.work_hours)
+  work_hours =
+    try (@under_way().map(it => it.work.end - it.work.start) else @repair()?.queued()?.work_hours)
   Visit { vehicle, jobs, perform, work_hours, booking: @booking(), waiting_for: @waiting_for() }
 }
 
 pub fn Outage.waiting_for(self) -> Shortage? {
-  if @repair()?.stage is some(:waiting(shortage)) { shortage } else { none }
+  if @repair()?.queued()?.turn is some(:waiting(shortage)) { shortage } else { none }
 }
 
 pub type Refusal =
@@ -331,21 +337,11 @@ pub spec fn Outage.continues(self, was: Outage) -> Bool {
 fn Outage.catch_up(edit self, mechanics: Map<Text, Mechanic>, now: Now) {
   claim @follows_leave(mechanics, now) and @continues(old self)
 
-  if edit @cause is :service(under_way) and under_way.work_hours is some(hours) {
-    since = under_way.takeover else Takeover.at_start(under_way.work)
-    hours_left = hours - since.hours_worked(mechanics)
-    end = expected_end(since.hour, hours_left, mechanics[under_way.mechanic], now)
-    @free_from += end - under_way.work.end  // The changeover back follows the work.
-    under_way.work.end = end
-  }
+  if edit @under_way() is some(under_way) {
+    moved_by = under_way.move_end(mechanics, now)
 
-  // `repairs.book` moves the breakdown's estimate to match.
-  if edit @cause is :breakdown(breakdown)
-      and edit breakdown.repair is some(repair)
-      and edit repair.stage is :started(slot) {
-    since = repair.takeover else Takeover.at_start(slot.work)
-    hours_left = repair.work_hours - since.hours_worked(mechanics)
-    slot.work.end = expected_end(since.hour, hours_left, mechanics[slot.mechanic], now)
+    // A visit's changeover back follows its work. `repairs.book` times a breakdown's end.
+    if @cause is :service(_) { @free_from += moved_by }
   }
 
   // Once an estimate has passed, nothing says when the stand-in will be free.
@@ -490,8 +486,8 @@ pub fn reassign(edit fleet: Fleet, vehicle: Str, mechanic: Text, now: Now) {
     }
   }
 
-  under_way = fleet.outages.get(vehicle)?.under_way() else fail Refusal.not_in_shop
-  if under_way.mechanic == mechanic { return }
+  has_it = fleet.outages.get(vehicle)?.under_way()?.mechanic else fail Refusal.not_in_shop
+  if has_it == mechanic { return }
   successor = fleet.mechanics.get(mechanic) else fail Refusal.unknown_mechanic
   if successor.has_leave_on(now.today)
       or fleet.outages.any(
@@ -500,15 +496,8 @@ pub fn reassign(edit fleet: Fleet, vehicle: Str, mechanic: Text, now: Now) {
     fail Refusal.mechanic_busy
   }
 
-  // Hours that have gone by were the old mechanic's. None have until the changeover is over.
-  var takeover = under_way.takeover else Takeover.at_start(under_way.work)
-  if now.hour > takeover.hour {
-    span = Span { start: takeover.hour, end: now.hour }
-    takeover.stints.push(Stint { mechanic: under_way.mechanic, span })
-    takeover.hour = now.hour
-  }
-
-  fleet.outages[vehicle].give_to(mechanic, takeover)
+  edit under_way = fleet.outages[vehicle].under_way() else panic("it's under way")
+  under_way.give_to(mechanic, now)
 }
 
 spec fn is_available(fleet: Fleet, id: Text, today: Date) -> Bool {
@@ -517,24 +506,22 @@ spec fn is_available(fleet: Fleet, id: Text, today: Date) -> Bool {
     and every _, outage in fleet.outages { outage.under_way()?.mechanic != some(id) }
 }
 
-fn Outage.give_to(edit self, mechanic: Text, takeover: Takeover) {
-  if edit @cause is :service(under_way) {
-    under_way.mechanic = mechanic
-    under_way.takeover = takeover
+// Hours that have gone by were the old mechanic's. None have until the changeover is over.
+fn UnderWay.give_to(edit self, mechanic: Text, now: Now) {
+  var takeover = @latest_takeover()
+  if now.hour > takeover.hour {
+    span = Span { start: takeover.hour, end: now.hour }
+    takeover.stints.push(Stint { mechanic: @mechanic, span })
+    takeover.hour = now.hour
   }
 
-  if edit @cause is :breakdown(breakdown)
-      and edit breakdown.repair is some(repair)
-      and edit repair.stage is :started(slot) {
-    slot.mechanic = mechanic
-    repair.takeover = takeover
-  }
+  @mechanic = mechanic
+  @takeover = takeover
 }
 
 // Counts a mechanic's hours on this work for the last time, so that they can be deleted.
-pub fn Outage.close_stints(edit self, mechanic: Str, mechanics: Map<Text, Mechanic>) {
-  under_way = @under_way() else return
-  @give_to(under_way.mechanic, (under_way.takeover else return).without(mechanic, mechanics))
+pub fn UnderWay.close_stints(edit self, mechanic: Str, mechanics: Map<Text, Mechanic>) {
+  @takeover = @takeover?.without(mechanic, mechanics)
 }
 
 fn Takeover.without(self, mechanic: Str, mechanics: Map<Text, Mechanic>) -> Takeover {

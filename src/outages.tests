@@ -229,7 +229,11 @@ test "the new mechanic has the hours that the old one's leave left undone" {
 
 test "hours that an earlier release counted stay, and later ones follow the leave" {
   var fleet = with_three_days_of_work(each(false, true))
-  fleet.outages["E1"].give_to("bo", Takeover { hour: monday.hour + 8, hours_done: 6 })
+  samples.edit_under_way(edit fleet.outages["E1"], it => {
+    it.mechanic = "bo"
+    it.takeover = Takeover { hour: monday.hour + 8, hours_done: 6 }
+  })
+
   expect give(edit fleet, "ada", "03-03T08:00") == "03-04T10:00"
   fleet.mechanics["ada"] = leave("03-01", "03-01")
   fleet.mechanics["bo"] = leave("03-02", "03-02")

@@ -1,10 +1,11 @@
 // The repairs that the chief orders for broken-down vehicles, and their turns in the shop.
 import time { Date }
+import server/store
 import ./diary { Diary }
 import ./fleet { Fleet }
-import ./outages { Breakdown, Outage, Refusal, Takeover }
+import ./outages { Breakdown, Outage, Refusal, Takeover, UnderWay }
 import ./services { Catalog }
-import ./shop_time { Now, Span, no_end }
+import ./shop_time { Now, ShopHour, Span, no_end }
 import ./visits { Shortage }
 import ./wear { Job }
 
@@ -16,31 +17,76 @@ fn Order.hours_in_all(self, catalog: Catalog) -> Int {
   @work_hours + @perform.sum(id => catalog.service(id).work_hours)
 }
 
+fn Order.earliest_start(self, now: Now) -> ShopHour {
+  parts_arrive = @not_before else return now.hour
+  max(shop_time.hours_on(parts_arrive).start, now.hour)
+}
+
 pub data Slot { bay: Text, mechanic: Text, work: Span }
 
-// A repair is `ordered` only until the calendar is planned, which is in the same change. Once it's
-// started, its slot grows if its mechanic has leave, or if it runs over.
-pub type Stage = ordered | waiting(Shortage) | booked(Slot) | started(Slot)
+// A repair is `ordered` only until the calendar is planned, which is in the same change.
+pub type Turn = ordered | waiting(Shortage) | booked(Slot)
 
-// `work_hours` include those of its services, and `jobs` are the dated ones that it will reset.
-pub data Repair {
+// A repair that hasn't started. `work_hours` include those of its services, and `jobs` are the
+// dated ones that it will reset.
+pub data Queued { work_hours: Int, jobs: List<Job> = [], turn: Turn = :ordered }
+
+pub type Stage = queued(Queued) | started(UnderWay)
+
+pub data Repair { order: Order, stage: Stage }
+
+pub Repair is store.Row {
+  version = 2
+  fn upgrade(take old: RepairV1) -> Repair {
+    RepairV1 { order, work_hours, jobs, stage, takeover } = take old
+    turn: Turn = match stage {
+      :ordered => :ordered
+      :waiting(shortage) => :waiting(shortage)
+      :booked(slot) => :booked(slot)
+      :started(Slot { bay, mechanic, work }) => {
+        started = UnderWay {
+          jobs,
+          perform: order.perform,
+          bay,
+          mechanic,
+          work,
+          work_hours,
+          takeover,
+        }
+
+        return Repair { order, stage: :started(started) }
+      }
+    }
+
+    Repair { order, stage: :queued(Queued { work_hours, jobs, turn }) }
+  }
+}
+
+// A repair as earlier releases saved it. Only one that had started had a `takeover`.
+data RepairV1 {
   order: Order,
   work_hours: Int,
   jobs: List<Job> = [],
-  stage: Stage = :ordered,
-  takeover: Takeover? = none,  // The latest, if it has been given to another mechanic.
+  stage: StageV1 = :ordered,
+  takeover: Takeover? = none,
 }
 
-pub fn Repair.slot(self) -> read Slot? {
-  match @stage {
-    :booked(slot) | :started(slot) => slot
-    :ordered | :waiting(_) => none
-  }
+type StageV1 = ordered | waiting(Shortage) | booked(Slot) | started(Slot)
+
+pub RepairV1 is store.Row
+
+pub fn Repair.queued(self) -> edit Queued? {
+  if edit @stage is :queued(it) { it } else { none }
+}
+
+// Where and when it's being done, or is booked to be.
+pub fn Repair.slot(self) -> Slot? {
+  if @stage is :started(it) { it.slot() } else { @booked() }
 }
 
 // What's booked for a repair that hasn't started.
 pub fn Repair.booked(self) -> read Slot? {
-  if @stage is :booked(slot) { slot } else { none }
+  if @stage is :queued(it) and it.turn is :booked(slot) { slot } else { none }
 }
 
 pub fn Repair.is_started(self) -> Bool { @stage is :started(_) }
@@ -61,15 +107,13 @@ pub fn place_order(edit fleet: Fleet, catalog: Catalog, vehicle: Str, given: Ord
   claim if (old fleet).outages.get(vehicle)?.under_way() is not none { fails }
 
   edit outage = fleet.outages.get(vehicle) else fail Refusal.not_broken_down
-  if edit outage.cause is :breakdown(breakdown) {
-    if breakdown.repair?.is_started() == true { fail Refusal.being_repaired }
-    if given.not_before is some(date) and date < now.today { fail Refusal.in_the_past }
-    if not given.perform.all(id => catalog.services.has(id)) { fail Refusal.unknown_service }
-    order = Order { ..given, perform: catalog.largest_of(Set.of(given.perform).keys()) }
-    breakdown.repair = Repair { order, work_hours: order.hours_in_all(catalog) }
-  } else {
-    fail Refusal.not_broken_down
-  }
+  edit breakdown = outage.breakdown() else fail Refusal.not_broken_down
+  if breakdown.repair?.is_started() == true { fail Refusal.being_repaired }
+  if given.not_before is some(date) and date < now.today { fail Refusal.in_the_past }
+  if not given.perform.all(id => catalog.services.has(id)) { fail Refusal.unknown_service }
+  order = Order { ..given, perform: catalog.largest_of(Set.of(given.perform).keys()) }
+  queued = Queued { work_hours: order.hours_in_all(catalog) }
+  breakdown.repair = Repair { order, stage: :queued(queued) }
 }
 
 // The vehicle stays broken down, with no estimate.
@@ -84,18 +128,24 @@ pub fn withdraw(edit fleet: Fleet, vehicle: Str) {
 
 // Starts a repair now, whenever it was booked for, if its bay and its mechanic are really free.
 pub fn start(edit fleet: Fleet, vehicle: Str, now: Now) {
-  outages.settle(edit fleet, now)
-  repair = copy fleet.outages.get(vehicle)?.repair() else fail Refusal.not_on_order
-  if repair.is_started() { fail Refusal.already_out }
-  booked = repair.booked() else fail Refusal.not_booked
-  slot = Slot { ..booked, work: Span { start: now.hour, end: now.hour + repair.work_hours } }
-  outages.check_free(fleet, slot.bay, slot.mechanic, slot.work)
-
-  edit outage = fleet.outages[vehicle]
-  if edit outage.cause is :breakdown(breakdown) {
-    breakdown.repair = Repair { ..repair, stage: :started(slot) }
+  // The work that's then under way performs the order's services.
+  claim if succeeds {
+    fleet.outages.get(vehicle)?.repair() is some(repair)
+      and repair.stage is :started(under_way)
+      and under_way.perform == repair.order.perform
   }
 
+  outages.settle(edit fleet, now)
+  Repair { order, stage } = copy fleet.outages.get(vehicle)?.repair() else fail Refusal.not_on_order
+  :queued(Queued { work_hours, jobs, turn }) = stage else fail Refusal.already_out
+  :booked(Slot { bay, mechanic, .. }) = turn else fail Refusal.not_booked
+  work = Span { start: now.hour, end: now.hour + work_hours }
+  outages.check_free(fleet, bay, mechanic, work)
+
+  edit outage = fleet.outages[vehicle]
+  edit repair = outage.repair() else panic("it's on order")
+  repair.stage =
+    :started(UnderWay { jobs, perform: order.perform, bay, mechanic, work, work_hours })
   follow_repair(edit outage, fleet.vehicles[vehicle].changeover_hours())
 }
 
@@ -117,11 +167,8 @@ pub fn book(edit fleet: Fleet, catalog: Catalog, now: Now) {
   for vehicle in queue {
     bays = fleet.bays_for(fleet.vehicles[vehicle])
     edit outage = fleet.outages[vehicle]
-    if edit outage.cause is :breakdown(breakdown) and edit breakdown.repair is some(repair) {
-      if not repair.is_started() {
-        repair.work_hours = repair.order.hours_in_all(catalog)
-        repair.find_slot(edit diary, bays, mechanics, now)
-      }
+    if edit outage.repair() is some(repair) and not repair.is_started() {
+      repair.take_turn(edit diary, catalog, bays, mechanics, now)
     }
 
     follow_repair(edit outage, fleet.vehicles[vehicle].changeover_hours())
@@ -148,20 +195,24 @@ fn in_turn(fleet: Fleet) -> List<Text> {
   turns.sorted().map(((_, _, vehicle)) => vehicle)
 }
 
-fn Repair.find_slot(edit self, edit diary: Diary, bays: [Text], mechanics: [Text], now: Now) {
-  parts_arrive = @order.not_before.map(date => shop_time.hours_on(date).start) else now.hour
-  slot = diary.first_slot(
-    @work_hours,
-    bays,
-    mechanics,
-    max(parts_arrive, now.hour),
-  ) catch shortage {
-    @stage = :waiting(shortage)
+fn Repair.take_turn(
+  edit self,
+  edit diary: Diary,
+  catalog: Catalog,
+  bays: [Text],
+  mechanics: [Text],
+  now: Now,
+) {
+  (work_hours, from) = (@order.hours_in_all(catalog), @order.earliest_start(now))
+  edit queued = @queued() else panic("it hasn't started")
+  queued.work_hours = work_hours
+  slot = diary.first_slot(work_hours, bays, mechanics, from) catch shortage {
+    queued.turn = :waiting(shortage)
     return
   }
 
   diary.book_slot(slot)
-  @stage = :booked(slot)
+  queued.turn = :booked(slot)
 }
 
 // A breakdown's estimate is its repair's end. Equipment is moved back only if there's a stand-in.

@@ -1,5 +1,8 @@
+import bytes
+import codec
 import random { Rng }
 import ./fleet { Bay, Leave, Mechanic }
+import ./outages { Stint }
 import ./samples {
   breaks, catalog, days_from_now, engine, monday, reserve, small_fleet, standard, start_oil, tall,
 }
@@ -53,7 +56,7 @@ test "a repair that can't be booked says what's missing, and has no estimate" {
   shortage: Shortage = each(:bay, :mechanic)
   if shortage is :bay { fleet.bays.clear() } else { fleet.mechanics.clear() }
   book(edit fleet, catalog(), monday)
-  expect fleet.outages["E1"].repair()?.stage == some(:waiting(shortage))
+  expect fleet.outages["E1"].repair()?.queued()?.turn == some(:waiting(shortage))
   expect fleet.outages["E1"].breakdown()?.expected_back is none
   expect fleet.outages["E1"].free_from == no_end
 }
@@ -94,4 +97,36 @@ test "each repair has the first hours that are free in its turn" (seed: u32) {
     book(edit fleet, catalog(), monday)
     expect_repairs_are_in_turn(fleet, monday)
   }
+}
+
+// The same repair as the release before version 2 saved it: waiting, booked, and started.
+const saved_waiting = "hXcS3i27Y/d0evTBcujAWAPgg/d0IJmnvgphQ29pbOANoQT5HkJHu4gE+xkhUMDYxkNvaWwZrFE="
+const saved_booked = "hXcS3i27Y/d0evTBL9qDWAP4iffEQkIxgiQf9GEXCkJib+CD93Qgmae+CmFDb2ls4A2hBPkeQke7iAT7GSFQwNjGQ29pbBmsUQ=="
+const saved_started = "hXcS3i27Y/d0evTBx9uDWAP4iffEQkIxgiQf9GEXCkJib4NYaQya1dShAsCr98SCJB/0YQ4LQ2FkYQ4Bg/d0IJmnvgphQ29pbOANoQT5HkJHu4gE+xkhUMDYxkNvaWwZrFE="
+
+fn opened(saved: Str) -> Repair? { bytes.read_row<Repair>(try codec.from_base64(saved)) }
+
+test "a repair that an earlier release saved opens with all that it had" {
+  order = Order { work_hours: 10, perform: ["oil"] }
+  jobs: List<Job> = [samples.job("oil", "2027-03-31")]
+  work = Span { start: 10, end: 23 }
+  (saved, turn) = each(
+    (saved_waiting, Turn.waiting(:bay)),
+    (saved_booked, Turn.booked(Slot { bay: "B1", mechanic: "bo", work })),
+  )
+  expect opened(saved) == Repair { order, stage: :queued(Queued { work_hours: 13, jobs, turn }) }
+
+  stint = Stint { mechanic: "ada", span: Span { start: 11, end: 14 } }
+  takeover = Takeover { hour: 14, hours_done: 1, stints: [stint] }
+  started = UnderWay {
+    jobs,
+    perform: ["oil"],
+    bay: "B1",
+    mechanic: "bo",
+    work,
+    work_hours: 13,
+    takeover,
+  }
+
+  expect opened(saved_started) == Repair { order, stage: :started(started) }
 }

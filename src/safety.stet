@@ -1,8 +1,8 @@
 // Decides whether a calendar may be saved. The planner only proposes one, so it needs no proof.
 import time
 import ./fleet { Fleet, Vehicle }
-import ./outages { Outage }
-import ./repairs { Repair, Slot }
+import ./outages { Outage, UnderWay }
+import ./repairs { Queued, Repair, Slot }
 import ./shop_time { ShopHour, Span, no_end }
 import ./visits { Booking, Visit }
 
@@ -118,7 +118,7 @@ fn is_possible(fleet: Fleet, id: Text, repair: Repair, slot: Slot) -> Bool {
   }
 
   fleet.vehicles[id].size.fits_in(bay.max_size)
-    and slot.work.end - slot.work.start == repair.work_hours
+    and repair.queued()?.work_hours == some(slot.work.end - slot.work.start)
     and not mechanic.is_on_leave(slot.work)
     and fleet.outages.all((other_id, other) => {
       other_id == id or not has_either(other, slot.bay, slot.mechanic, slot.work)
@@ -258,13 +258,10 @@ spec fn is_covered_now(fleet: Fleet, vehicle: Text, outage: Outage) -> Bool {
     }
 }
 
-spec fn under_way(outage: Outage) -> Slot? {
-  if outage.cause is :service(it) {
-    return Slot { bay: it.bay, mechanic: it.mechanic, work: it.work }
-  }
-
+spec fn under_way(outage: Outage) -> UnderWay? {
+  if outage.cause is :service(it) { return it }
   :breakdown(breakdown) = outage.cause else return none
-  if breakdown.repair?.stage is some(:started(slot)) { slot } else { none }
+  if breakdown.repair?.stage is some(:started(it)) { it } else { none }
 }
 
 spec fn outages_share_nothing(fleet: Fleet) -> Bool {
@@ -335,7 +332,8 @@ spec fn takes_either(outage: Outage, bay: Text, mechanic: Text, hour: Int) -> Bo
     :service(it) => hour < it.work.end and (it.bay == bay or it.mechanic == mechanic)
     :breakdown(breakdown) => match breakdown.repair?.stage {
       some(:started(it)) => hour < it.work.end and (it.bay == bay or it.mechanic == mechanic)
-      some(:booked(it)) => it.work.has(hour) and (it.bay == bay or it.mechanic == mechanic)
+      some(:queued(Queued { turn: :booked(it), .. })) =>
+        it.work.has(hour) and (it.bay == bay or it.mechanic == mechanic)
       else => false
     }
     :returning(_) => false
@@ -352,12 +350,19 @@ spec fn keeps_clear_of_repairs(fleet: Fleet, visit: Visit) -> Bool {
   }
 }
 
+spec fn slot_of(repair: Repair) -> Slot? {
+  match repair.stage {
+    :started(it) => Slot { bay: it.bay, mechanic: it.mechanic, work: it.work }
+    :queued(it) => if it.turn is :booked(slot) { slot } else { none }
+  }
+}
+
 // A repair has a bay and a mechanic to itself, and holds any stand-in through the changeover back.
 // Until it starts, it's booked for all of its hours, with none in leave or before its parts arrive.
 spec fn has_room_for_repair(fleet: Fleet, id: Text, outage: Outage) -> Bool {
   :breakdown(breakdown) = outage.cause else return true
   repair = breakdown.repair else return true
-  (:booked(slot) | :started(slot)) = repair.stage else return breakdown.expected_back is none
+  slot = slot_of(repair) else return breakdown.expected_back is none
   changeover = fleet.vehicles.get(id)?.posting?.changeover_hours else 0
   outage.free_from == slot.work.end + (if outage.stand_in is none { 0 } else { changeover })
     and breakdown.expected_back is some(day)
@@ -369,8 +374,8 @@ spec fn has_room_for_repair(fleet: Fleet, id: Text, outage: Outage) -> Bool {
         other_id == id or not takes_either(other, slot.bay, slot.mechanic, hour)
       }
     })
-    and if repair.stage is :booked(_) {
-      slot.work.end - slot.work.start == repair.work_hours
+    and if repair.stage is :queued(queued) {
+      slot.work.end - slot.work.start == queued.work_hours
         and (every hour in slot.work.start..slot.work.end { mechanic.is_at_work(hour) })
         and (repair.order.not_before is not some(date)
           or time.epoch_day(date) <= shop_time.day_of(slot.work.start))

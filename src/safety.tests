@@ -1,6 +1,6 @@
 import ./fleet { Leave, Mechanic }
 import ./samples {
-  date, edit_repair, monday, oil_visit, reserve, small_fleet, tall, with_e1_in_shop,
+  date, edit_queued, edit_under_way, monday, oil_visit, reserve, small_fleet, tall, with_e1_in_shop,
 }
 
 // A booking for three hours' work, `after` shop hours from Monday's opening.
@@ -159,9 +159,11 @@ test "a repair has its hours and its parts, and the breakdown lasts until it's o
     0 => fleet.bays["B2"].max_size.height_cm = 1
     1 => fleet.mechanics["ada"].leave = [Leave { first: monday.today, last: monday.today }]
     2 => fleet.mechanics.clear()
-    3 => edit_repair(edit fleet.outages["E1"], it => it.work_hours = 6)
-    4 => edit_repair(edit fleet.outages["E1"], it => it.order.not_before = date("2027-03-02"))
-    5 => edit_repair(edit fleet.outages["E1"], it => it.stage = :waiting(:bay))
+    3 => edit_queued(edit fleet.outages["E1"], it => it.work_hours = 6)
+    4 => if edit fleet.outages["E1"].repair() is some(it) {
+      it.order.not_before = date("2027-03-02")
+    }
+    5 => edit_queued(edit fleet.outages["E1"], it => it.turn = :waiting(:bay))
     6 => fleet.outages["E1"].free_from -= 1
     else => if edit fleet.outages["E1"].cause is :breakdown(it) { it.expected_back = none }
   }
@@ -178,10 +180,8 @@ test "a repair under way has a bay and a mechanic, and no other work has them" {
   match each(0..3) {
     0 => fleet.bays.clear()
     1 => fleet.mechanics.clear()
-    else => edit_repair(edit fleet.outages["E2"], repair => {
-      if edit repair.stage is :started(slot) {
-        if each(true, false) { slot.mechanic = "ada" } else { slot.bay = "B2" }
-      }
+    else => edit_under_way(edit fleet.outages["E2"], it => {
+      if each(true, false) { it.mechanic = "ada" } else { it.bay = "B2" }
     })
   }
 
@@ -192,8 +192,8 @@ test "a repair shares no bay or mechanic with another, or with a visit under way
   var fleet = each(with_e1_on_order(), with_e1_in_shop())
   samples.order_repair(edit fleet, "E2", 5)
   expect is_safe(fleet, [])
-  edit_repair(edit fleet.outages["E2"], repair => {
-    if edit repair.stage is :booked(slot) {
+  edit_queued(edit fleet.outages["E2"], queued => {
+    if edit queued.turn is :booked(slot) {
       if each(true, false) {
         slot.mechanic = "ada"
       } else {

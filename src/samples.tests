@@ -3,8 +3,8 @@ import time { Date }
 import zone { Zone }
 import ./fleet { Bay, Dimensions, Fleet, Mechanic, Name, Posting, Station, Vehicle }
 import ./logbook { Logbook, Reading }
-import ./outages { Breakdown, Outage }
-import ./repairs { Order, Repair }
+import ./outages { Breakdown, Outage, UnderWay }
+import ./repairs { Order, Queued }
 import ./services { Catalog, Miles, PumpHours, Service }
 import ./shop_time { Now, Span }
 import ./state { State }
@@ -129,11 +129,14 @@ pub fn order_repair(edit fleet: Fleet, vehicle: Str, work_hours: Int) {
   repairs.book(edit fleet, catalog(), monday)
 }
 
-// For a test that spoils a repair on purpose.
-pub fn edit_repair(edit outage: Outage, make_edit: fn(edit Repair)) {
-  if edit outage.cause is :breakdown(it) and edit it.repair is some(repair) {
-    make_edit(edit repair)
-  } else {
-    panic("it has a repair")
-  }
+// These two are for a test that spoils an outage on purpose.
+pub fn edit_queued(edit outage: Outage, make_edit: fn(edit Queued)) {
+  edit repair = outage.repair() else panic("it's on order")
+  edit queued = repair.queued() else panic("it hasn't started")
+  make_edit(edit queued)
+}
+
+pub fn edit_under_way(edit outage: Outage, make_edit: fn(edit UnderWay)) {
+  edit under_way = outage.under_way() else panic("it has started")
+  make_edit(edit under_way)
 }

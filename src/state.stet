@@ -144,7 +144,10 @@ pub fn State.unschedule(edit self, vehicle: Str, service: Str) {
 // The hours that they did on work that's still under way stay as they now stand.
 pub fn State.remove_mechanic(edit self, id: Str) {
   var fleet = @fleet()
-  for _, edit outage in fleet.outages { outage.close_stints(id, fleet.mechanics) }
+  for _, edit outage in fleet.outages {
+    if edit outage.under_way() is some(under_way) { under_way.close_stints(id, fleet.mechanics) }
+  }
+
   @set_outages(fleet.outages)
   @mechanics.remove(id)
 }

@@ -3,7 +3,7 @@
 import ./planner
 import ./repairs
 import ./samples {
-  breaks, edit_repair, monday, now_at, oil_visit, reading, small_fleet, start_oil, state_of,
+  breaks, edit_under_way, monday, now_at, oil_visit, reading, small_fleet, start_oil, state_of,
 }
 import ./shop_time { Span }
 import ./visits { Booking }
@@ -166,7 +166,11 @@ test "no edit changes what a repair will reset, though an order may be replaced 
     .contains("will reset")
 
   var replaced = copy state
-  edit_e1(edit replaced, outage => edit_repair(edit outage, it => it.order.perform = []))
+  edit_e1(edit replaced, outage => {
+    if edit outage.repair() is some(repair) { repair.order.perform = [] }
+    if edit outage.under_way() is some(under_way) { under_way.perform = [] }
+  })
+
   expect replaced.keeps_work_under_way(state) == not is_started
 }
 
@@ -268,12 +272,7 @@ test "only the chief gives work to another mechanic" {
 test "work under way doesn't move to another bay" {
   state = with_work_under_way(each(false, true))
   rule = rule_against(chief(), state, it => edit_e1(edit it, outage => {
-    if edit outage.cause is :service(under_way) { under_way.bay = "B2" }
-    if edit outage.cause is :breakdown(breakdown)
-        and edit breakdown.repair is some(repair)
-        and edit repair.stage is :started(slot) {
-      slot.bay = "B2"
-    }
+    edit_under_way(edit outage, under_way => under_way.bay = "B2")
   }))
 
   expect rule.contains("keeps its bay")

@@ -30,10 +30,11 @@ fn first_slots(fleet: Fleet, vehicle: Str, repair: Repair, taken: [Slot], now: N
   bays =
     fleet.bays.keys().filter(id => fleet.vehicles[vehicle].size.fits_in(fleet.bays[id].max_size))
   var found = List<Slot>(), start = now.hour
+  hours = repair.queued()?.work_hours else panic("it hasn't started")
   while found.is_empty() and not bays.is_empty() and not fleet.mechanics.is_empty() {
     for bay in bays {
       for id, mechanic in fleet.mechanics {
-        slot = Slot { bay, mechanic: id, work: Span { start, end: start + repair.work_hours } }
+        slot = Slot { bay, mechanic: id, work: Span { start, end: start + hours } }
         if is_free(slot, mechanic, repair, taken) { found.push(slot) }
       }
     }
@@ -55,7 +56,7 @@ pub fn expect_repairs_are_in_turn(fleet: Fleet, now: Now) {
   for vehicle in queue {
     outage = fleet.outages[vehicle]
     repair = outage.repair() else continue
-    if repair.stage is :booked(slot) {
+    if repair.queued()?.turn is some(:booked(slot)) {
       expect first_slots(fleet, vehicle, repair, taken, now).has(slot)
       taken.push(slot)
     } else if not repair.is_started() {

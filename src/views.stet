@@ -112,7 +112,10 @@ pub fn repair_view(vehicle: Str, outage: Outage, today: Date) -> RepairView? {
     result is some(view)
       and view.started == (repair.stage is :started(_))
       and view.visit.value.vehicle == vehicle
-      and view.visit.value.jobs == repair.jobs
+      and view.visit.value.jobs == match repair.stage {
+        :queued(queued) => queued.jobs
+        :started(under_way) => under_way.jobs
+      }
       and match outage.booking() {
         some(booking) => view.visit.value.booking is some(times) and times.shows(booking)
         none => view.visit.value.booking is none

@@ -195,7 +195,7 @@ fn bring_up_to_date(edit fleet: Fleet, catalog: Catalog, now: Now) {
   }
 
   for _, edit outage in fleet.outages {
-    if edit outage.cause is :service(under_way) { under_way.recover_work_hours(catalog, now) }
+    if edit outage.under_way() is some(under_way) { under_way.recover_work_hours(catalog, now) }
   }
 
   outages.settle(edit fleet, now)
