@@ -1,7 +1,6 @@
 import random
 import zone { Zone }
-import ./fleet { Leave, Mechanic, Name }
-import ./repairs
+import ./fleet { Leave, Name }
 import ./samples {
   breaks, date, engine, monday, now_at, reserve, small_fleet, standard, start_oil, tall,
   with_e1_in_shop,
@@ -23,16 +22,6 @@ test "a visit can't start early in its mechanic's leave" {
   var fleet = small_fleet()
   fleet.mechanics["ada"] = Mechanic { leave: [Leave { first: monday.today, last: monday.today }] }
   expect start_oil(edit fleet, "E1", "B1", "ada", "R1") fails :mechanic_busy
-}
-
-test "work that runs over keeps its stand-in for longer" {
-  var fleet = with_e1_in_shop()
-  settle(edit fleet, now_at("2027-03-01T12:59"))
-  expect fleet.outages["E1"].free_from == monday.hour + 7
-
-  settle(edit fleet, now_at("2027-03-02T09:30"))
-  expect fleet.outages["E1"].under_way()?.work.end == monday.hour + 10
-  expect fleet.outages["E1"].free_from == monday.hour + 12
 }
 
 test "the stand-in stays until the equipment is back, even after closing time" {
@@ -181,108 +170,4 @@ test "whatever breaks down, a station is lent the idle reserve that suits the fe
       expect offers.min()?.2 == some(lent)
     }
   }
-}
-
-fn leave(first: Str, last: Str) -> Mechanic {
-  Mechanic { leave: [Leave { first: date("2027-{first}"), last: date("2027-{last}") }] }
-}
-
-// Ada has 24 hours of work on E1 in B2 from 10:00 on Monday, which is a visit or else a repair.
-fn with_three_days_of_work(is_repair: Bool) -> Fleet {
-  var fleet = small_fleet()
-  if is_repair {
-    samples.order_repair(edit fleet, "E1", 24)
-    repairs.start(edit fleet, "E1", now_at("2027-03-01T10:00"))
-  } else {
-    start_oil(edit fleet, "E1", "B2", "ada", "R1", work_hours: 24)
-  }
-
-  fleet
-}
-
-// Gives E1 to that mechanic at that time, and returns when its work then ends.
-fn give(edit fleet: Fleet, mechanic: Text, time: Str) -> Text {
-  now = now_at("2027-{time}")
-  reassign(edit fleet, "E1", mechanic, now)
-  settle(edit fleet, now)
-  under_way = fleet.outages["E1"].under_way() else panic("it's under way")
-  expect under_way.mechanic == mechanic and under_way.work.start == monday.hour + 2
-  "{shop_time.ends_at(under_way.work.end)}"[5..16]
-}
-
-test "the new mechanic has the hours that the old one's leave left undone" {
-  var fleet = with_three_days_of_work(each(false, true))
-  fleet.mechanics["ada"] = leave("03-02", "03-12")
-  expect give(edit fleet, "bo", "03-04T08:30") == "03-08T10:00"  // She did 6 hours on Monday.
-
-  // From that hour on, her leave no longer matters, and his does.
-  fleet.mechanics["ada"] = leave("03-02", each("03-03", "03-31"))
-  fleet.mechanics["bo"] = leave("03-05", "03-05")
-  expect give(edit fleet, "bo", "03-04T09:00") == "03-09T10:00"
-
-  // Before it, hers still does.
-  fleet.mechanics["ada"] = leave("03-01", "03-12")
-  expect give(edit fleet, "bo", "03-04T09:00") == "03-09T16:00"
-  fleet.mechanics["ada"] = Mechanic {}
-  expect give(edit fleet, "bo", "03-04T09:00") == "03-04T10:00"
-}
-
-test "hours that an earlier release counted stay, and later ones follow the leave" {
-  var fleet = with_three_days_of_work(each(false, true))
-  samples.edit_under_way(edit fleet.outages["E1"], it => {
-    it.mechanic = "bo"
-    it.takeover = Takeover { hour: monday.hour + 8, hours_done: 6 }
-  })
-
-  expect give(edit fleet, "ada", "03-03T08:00") == "03-04T10:00"
-  fleet.mechanics["ada"] = leave("03-01", "03-01")
-  fleet.mechanics["bo"] = leave("03-02", "03-02")
-  expect give(edit fleet, "ada", "03-03T08:00") == "03-05T10:00"
-}
-
-test "leave that the new mechanic has already had undoes no work" {
-  var fleet = with_three_days_of_work(each(false, true))
-  fleet.mechanics["bo"] = leave("02-22", "03-02")
-  expect give(edit fleet, "bo", "03-03T08:00") == "03-04T10:00"
-}
-
-test "the hours that each mechanic did add up, however often the work changes hands" {
-  var fleet = with_three_days_of_work(each(false, true))
-  fleet.mechanics["ada"] = leave("03-02", "03-02")
-  fleet.mechanics["bo"] = leave("03-03", "03-03")
-  expect give(edit fleet, "bo", "03-02T12:00") == "03-05T14:00"   // 6 are done.
-  expect give(edit fleet, "ada", "03-03T15:10") == "03-05T13:00"  // 10 are.
-  expect give(edit fleet, "bo", "03-04T18:00") == "03-05T13:00"   // 19 are.
-  expect give(edit fleet, "ada", "03-08T09:59") == "03-08T10:00"  // It has run over.
-}
-
-test "naming the mechanic who has the work changes nothing, even during their leave" {
-  var fleet = with_three_days_of_work(each(false, true))
-  fleet.mechanics["ada"] = leave("03-02", "03-03")
-  was = copy fleet
-  reassign(edit fleet, "E1", "ada", now_at("2027-03-03T09:00"))
-  expect fleet == was
-}
-
-test "work isn't given to a mechanic who's on leave that day, even if the shop is closed" {
-  var fleet = with_three_days_of_work(each(false, true))
-  day = each("03-02", "03-06")
-  fleet.mechanics["bo"] = leave(day, day)
-  expect give(edit fleet, "bo", "{day}T{each("00:00", "12:00", "23:59")}") fails :mechanic_busy
-  expect give(edit fleet, "bo", "03-07T00:00") == "03-08T09:00"
-}
-
-test "work isn't given to a mechanic with other work under way, but a booking is no obstacle" {
-  var fleet = with_three_days_of_work(each(false, true))
-  if each(false, true) {
-    samples.order_repair(edit fleet, "E2", 5)
-    expect fleet.outages["E2"].booking()?.mechanic == some("bo")
-    reassign(edit fleet, "E1", "bo", monday)
-    reassign(edit fleet, "E1", "ada", monday)
-    repairs.start(edit fleet, "E2", monday)
-  } else {
-    start_oil(edit fleet, "E2", "B1", "bo", none)
-  }
-
-  expect give(edit fleet, "bo", "03-09T09:00") fails :mechanic_busy
 }

@@ -1,12 +1,12 @@
 import random { Rng }
 import time
 import zone { Zone }
-import ./samples { breaks, days_from_now, monday, now_at, oil_visit, small_fleet, standard, tall }
 import ./backlog
 import ./fleet { Bay, Leave, Mechanic, Posting, Vehicle }
 import ./lateness { booked_at, jumps_the_queue, lent_until, needlessly_late, needlessly_waiting }
 import ./outages
 import ./repairs
+import ./samples { breaks, days_from_now, monday, now_at, oil_visit, small_fleet, standard, tall }
 import ./wear { Job }
 
 // Each visit's vehicle and when it leaves its station.

@@ -3,9 +3,10 @@ import time { Date }
 import server/store
 import ./diary { Diary }
 import ./fleet { Fleet }
-import ./outages { Breakdown, Outage, Refusal, Takeover, UnderWay }
+import ./outages { Breakdown, Outage, Refusal }
 import ./services { Catalog }
 import ./shop_time { Now, ShopHour, Span, no_end }
+import ./under_way { Takeover, UnderWay }
 import ./visits { Shortage }
 import ./wear { Job }
 

@@ -2,11 +2,11 @@ import bytes
 import codec
 import random { Rng }
 import ./fleet { Bay, Leave, Mechanic }
-import ./outages { Stint }
 import ./samples {
   breaks, catalog, days_from_now, engine, monday, reserve, small_fleet, standard, start_oil, tall,
 }
 import ./turns { expect_repairs_are_in_turn }
+import ./under_way { Stint }
 
 fn after_minutes(minutes: Int) -> Now { Now { ..monday, at: monday.at + 1m * minutes } }
 

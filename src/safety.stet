@@ -1,9 +1,10 @@
 // Decides whether a calendar may be saved. The planner only proposes one, so it needs no proof.
 import time
 import ./fleet { Fleet, Vehicle }
-import ./outages { Outage, UnderWay }
+import ./outages { Outage }
 import ./repairs { Queued, Repair, Slot }
 import ./shop_time { ShopHour, Span, no_end }
+import ./under_way { UnderWay }
 import ./visits { Booking, Visit }
 
 // Whether a booking would do if nothing else were booked.

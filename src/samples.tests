@@ -3,11 +3,12 @@ import time { Date }
 import zone { Zone }
 import ./fleet { Bay, Dimensions, Fleet, Mechanic, Name, Posting, Station, Vehicle }
 import ./logbook { Logbook, Reading }
-import ./outages { Breakdown, Outage, UnderWay }
+import ./outages { Breakdown, Outage }
 import ./repairs { Order, Queued }
 import ./services { Catalog, Miles, PumpHours, Service }
 import ./shop_time { Now, Span }
 import ./state { State }
+import ./under_way { UnderWay }
 import ./visits { Booking, Visit }
 import ./wear { Job }
 

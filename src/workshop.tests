@@ -1,9 +1,9 @@
 // Runs a small, busy department through generated days, and checks the whole calendar at each step.
 import random
 import server/saved_state
-import ./fleet { ChangeoverHours, Leave, Mechanic, Name, Posting, Vehicle }
+import ./fleet { ChangeoverHours, Leave, Name, Posting, Vehicle }
 import ./lateness { jumps_the_queue, needlessly_late, needlessly_waiting }
-import ./logbook { Logbook, Reading }
+import ./logbook { Reading }
 import ./repairs { Order }
 import ./samples { breaks, days_after, engine, monday, now_at, small_fleet, state_of, tall }
 import ./services { Service }

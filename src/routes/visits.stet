@@ -6,11 +6,12 @@ import server/http { Request, Response, SignedIn, Staff }
 import server/verbs { Verbs }
 import /src/fleet { Name }
 import /src/logbook { Reading }
-import /src/outages { UnderWay, Refusal }
+import /src/outages { Refusal }
 import /src/repairs
 import /src/services { Miles, PumpHours }
 import /src/shop_time { Now }
 import /src/state { Completed, State, database }
+import /src/under_way { UnderWay }
 import /src/views
 import /src/wear
 import /src/workshop
