@@ -1,7 +1,7 @@
 // What's busy when, while a calendar is being planned, and the search for a time that suits
 // everyone.
 import ./fleet { Fleet }
-import ./outages
+import ./lending
 import ./repairs { Slot }
 import ./shop_time { ShopHour, Span, no_end }
 import ./timeline { Timeline }
@@ -49,7 +49,7 @@ pub fn Diary.new(fleet: Fleet) -> Diary {
     if outage.repair()?.booked() is some(slot) { diary.book_slot(slot) }
   }
 
-  waiting = outages.uncovered(fleet)
+  waiting = lending.uncovered(fleet)
   if waiting.is_empty() { return diary }
 
   // A station that's waiting for a stand-in will take the first suitable one to come free.

@@ -2,6 +2,7 @@
 // planner: they try every hour, bay, mechanic and reserve, and ask the proved check whether the
 // calendar would be safe.
 import ./fleet { Fleet }
+import ./lending
 import ./outages
 import ./safety
 import ./shop_time { Now, ShopHour, Span, no_end }
@@ -24,7 +25,7 @@ pub fn lent_until(take fleet: Fleet, now: Now) -> Map<Text, ShopHour> {
   loop {
     // A reserve that came after the repair's end goes on to the next station. So the loans that
     // were made along with that one are made again.
-    too_late = outages.uncovered(before_lending).first_where(id => {
+    too_late = lending.uncovered(before_lending).first_where(id => {
       fleet.outages[id].stand_in is not none and repair_ends.get(id) is some(end) and end < hour
     })
 

@@ -1,7 +1,8 @@
 // Vehicles that are out of service right now. Planned visits can move, but these are facts.
 import time { Date }
-import zone { Zone }
+import ./changeovers { waits_for_changeover }
 import ./fleet { Fleet, Mechanic, Vehicle }
+import ./lending
 import ./repairs { Queued, Repair, Slot }
 import ./services { Catalog }
 import ./shop_time { Now, ShopHour, Span, no_end }
@@ -190,14 +191,9 @@ pub fn settle(edit fleet: Fleet, now: Now) {
   claim every id, _ in fleet.outages { (old fleet).outages.has(id) }
   claim identical(fleet, Fleet { ..old fleet, outages: fleet.outages })
 
-  end_changeovers(edit fleet.outages, now)
+  changeovers.end_changeovers(edit fleet.outages, now)
   for _, edit outage in fleet.outages { outage.catch_up(fleet.mechanics, now) }
-  lend_reserves(edit fleet)
-}
-
-// Puts the vehicles whose equipment is back into service, which frees their stand-ins.
-pub fn end_changeovers(edit outages: Map<Text, Outage>, now: Now) {
-  outages.retain((_, outage) => outage.cause is not :returning(until) or now.at < until)
+  lending.lend_reserves(edit fleet)
 }
 
 // A visit or a repair that's under way ends when the leave of those who have had it lets it.
@@ -253,42 +249,6 @@ fn Outage.catch_up(edit self, mechanics: Map<Text, Mechanic>, now: Now) {
     breakdown.expected_back = none
     @free_from = no_end
   }
-}
-
-// A station that has nothing comes before any planned visit.
-fn lend_reserves(edit fleet: Fleet) {
-  claim identical(fleet, Fleet { ..old fleet, outages: fleet.outages })
-  claim every id: Text {
-    match (old fleet).outages.get(id) {
-      some(was) => fleet.outages.get(id) is some(outage)
-        and outage == Outage { ..was, stand_in: was.stand_in else outage.stand_in }
-      none => not fleet.outages.has(id)
-    }
-  }
-
-  waiting = uncovered(fleet)
-  if waiting.is_empty() { return }
-
-  var idle = fleet.in_lending_order(fleet.reserves().filter(id => fleet.is_idle(id)))
-  for vehicle in waiting {
-    at = idle.find_where(id => fleet.can_stand_in(fleet.vehicles[id], fleet.vehicles[vehicle]))
-      else continue
-    fleet.outages[vehicle].stand_in = idle.remove(at)
-  }
-}
-
-// The vehicles whose stations have no stand-in for them, with the longest wait first.
-pub fn uncovered(fleet: Fleet) -> List<Text> {
-  claim every id in result {
-    fleet.outages.get(id) is some(outage) and outage.stand_in is none
-  }
-
-  waiting = fleet.outages.filter_map((vehicle, outage) => {
-    since = outage.lost_stand_in_at else outage.since.at
-    if outage.leaves_station_uncovered() { some((since, vehicle)) } else { none }
-  })
-
-  waiting.sorted().map(((_, vehicle)) => vehicle)
 }
 
 // Starts a visit now, whenever it was booked for, if all that was booked for it is really free.
@@ -418,7 +378,7 @@ pub fn finish_work(edit fleet: Fleet, vehicle: Str, now: Now) -> UnderWay {
   claim if succeeds { waits_for_changeover(old fleet, fleet, vehicle, now) }
 
   under_way = fleet.outages.get(vehicle)?.under_way() else fail Refusal.not_in_shop
-  hand_back(edit fleet, vehicle, now)
+  changeovers.hand_back(edit fleet, vehicle, now)
   under_way
 }
 
@@ -467,46 +427,5 @@ pub fn mark_repaired(edit fleet: Fleet, vehicle: Str, now: Now) {
 
   if fleet.outages.get(vehicle)?.breakdown() is none { fail Refusal.not_broken_down }
   if fleet.outages[vehicle].under_way() is not none { fail Refusal.being_repaired }
-  hand_back(edit fleet, vehicle, now)
-}
-
-// The stand-in stays at the station until the equipment is back on the vehicle.
-pub spec fn waits_for_changeover(before: Fleet, after: Fleet, vehicle: Str, now: Now) -> Bool {
-  reserve = before.outages.get(vehicle)?.stand_in else return true
-  hours = before.vehicles.get(vehicle)?.posting?.changeover_hours else return true
-  if now.at + 1h == now.at { return true }  // A Moment goes no later than this, in the year 20237.
-  after.outages.get(vehicle) is some(outage)
-    and outage.stand_in == some(reserve)
-    and outage.cause == :returning(now.at + 1h * hours)
-}
-
-fn hand_back(edit fleet: Fleet, vehicle: Str, now: Now) {
-  changeover = fleet.vehicles[vehicle].changeover_hours()
-  edit outage = fleet.outages[vehicle]
-  hours = if outage.stand_in is none { 0 } else { changeover }
-  outage.cause = :returning(now.at + 1h * hours)  // `time_changeovers` then sets `free_from`.
-  settle(edit fleet, now)
-}
-
-// A changeover back that has begun goes by the clock, and not by the shop's hours.
-pub fn time_changeovers(edit outages: Map<Text, Outage>, local: Zone) {
-  claim every id: Text {
-    match (old outages).get(id) {
-      some(was) => outages.get(id) is some(outage)
-        and outage == Outage { ..was, free_from: outage.free_from }
-        and outage.free_from
-          == if was.cause is :returning(until) {
-            shop_time.first_hour_from(until, local)
-          } else {
-            was.free_from
-          }
-      none => not outages.has(id)
-    }
-  }
-
-  for _, edit outage in outages {
-    if outage.cause is :returning(until) {
-      outage.free_from = shop_time.first_hour_from(until, local)
-    }
-  }
+  changeovers.hand_back(edit fleet, vehicle, now)
 }

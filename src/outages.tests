@@ -1,10 +1,5 @@
-import random
-import zone { Zone }
-import ./fleet { Leave, Name }
-import ./samples {
-  breaks, date, engine, monday, now_at, reserve, small_fleet, standard, start_oil, tall,
-  with_e1_in_shop,
-}
+import ./fleet { Leave }
+import ./samples { breaks, date, monday, now_at, reserve, small_fleet, start_oil, with_e1_in_shop }
 
 test "a visit can't start with anything that another is using" {
   var fleet = with_e1_in_shop()
@@ -24,64 +19,6 @@ test "a visit can't start early in its mechanic's leave" {
   expect start_oil(edit fleet, "E1", "B1", "ada", "R1") fails :mechanic_busy
 }
 
-test "the stand-in stays until the equipment is back, even after closing time" {
-  var fleet = with_e1_in_shop()
-  expect finish_work(edit fleet, "E1", now_at("2027-03-01T15:30")).perform == ["oil"]
-  expect finish_work(edit fleet, "E1", now_at("2027-03-01T15:31")) fails :not_in_shop
-
-  settle(edit fleet, now_at("2027-03-01T17:29"))
-  expect fleet.borrower_of("R1") == "E1"
-  settle(edit fleet, now_at("2027-03-01T17:30"))
-  expect fleet.is_idle("R1") and fleet.is_idle("E1")
-}
-
-test "a reserve is free as soon as its own service is done" {
-  var fleet = small_fleet()
-  start_oil(edit fleet, "R1", "B1", "ada", none)
-  expect not fleet.is_idle("R1")
-  _ = finish_work(edit fleet, "R1", now_at("2027-03-01T10:30"))
-  expect fleet.is_idle("R1")
-}
-
-test "a breakdown doesn't take a reserve from another station, but gets it next" {
-  var fleet = with_e1_in_shop()
-  breaks(edit fleet, "E2", at: now_at("2027-03-01T09:00"))
-  expect fleet.borrower_of("R1") == "E1" and uncovered(fleet) == ["E2"]
-
-  _ = finish_work(edit fleet, "E1", now_at("2027-03-01T13:00"))
-  expect fleet.borrower_of("R1") == "E1"
-  settle(edit fleet, now_at("2027-03-01T15:00"))
-  expect fleet.borrower_of("R1") == "E2"
-}
-
-test "when a stand-in breaks down, its station gets another if there's one" {
-  var fleet = with_e1_in_shop()
-  fleet.vehicles["R2"] = reserve()
-  breaks(edit fleet, "R1", at: now_at("2027-03-01T09:00"))
-  expect fleet.borrower_of("R2") == "E1" and fleet.borrower_of("R1") is none
-
-  breaks(edit fleet, "R2", at: now_at("2027-03-01T10:00"))
-  expect uncovered(fleet) == ["E1"]
-}
-
-test "the station that has waited longest gets the next reserve" {
-  var fleet = small_fleet()
-  breaks(edit fleet, "R1", at: now_at("2027-03-01T09:00"))
-  breaks(edit fleet, "E2", at: now_at("2027-03-01T10:00"))
-  breaks(edit fleet, "E1", at: now_at("2027-03-01T11:00"))
-  mark_repaired(edit fleet, "R1", now_at("2027-03-06T12:00"))
-  expect fleet.borrower_of("R1") == "E2"
-}
-
-test "an engine that breaks down on its way back keeps its stand-in" {
-  var fleet = with_e1_in_shop()
-  expect breaks(edit fleet, "E1", at: now_at("2027-03-01T09:00")) fails :already_out
-  breaks(edit fleet, "E2", at: now_at("2027-03-01T09:00"))
-  _ = finish_work(edit fleet, "E1", now_at("2027-03-01T13:00"))
-  breaks(edit fleet, "E1", at: now_at("2027-03-01T14:00"))
-  expect fleet.borrower_of("R1") == "E1"
-}
-
 test "an estimate frees the stand-in for planning, until it passes" {
   var fleet = small_fleet()
   breaks(edit fleet, "E1", at: now_at("2027-03-01T09:00"))
@@ -92,82 +29,4 @@ test "an estimate frees the stand-in for planning, until it passes" {
 
   settle(edit fleet, now_at("2027-03-03T00:00"))
   expect fleet.outages["E1"].free_from == no_end
-}
-
-// The waits are timed here, by watching which stations are shown as uncovered.
-test "whatever breaks down, no station gets a reserve while another has waited longer" (seed: u32) {
-  var rng = random.new(seed), fleet = with_e1_in_shop(), waiting_since = Map<Text, Int>()
-  fleet.vehicles["E3"] = engine("north")
-  fleet.vehicles["R2"] = reserve()
-  for step in 1..=60 {
-    now = Now(monday.at + 20m * step, Zone.new_utc())
-    vehicle = fleet.vehicles.keys()[rng.below(5)]
-    was = copy fleet
-    match fleet.outages.get(vehicle)?.cause {
-      some(:service(_)) => _ = finish_work(edit fleet, vehicle, now)
-      some(:breakdown(_)) => mark_repaired(edit fleet, vehicle, now)
-      else => breaks(edit fleet, vehicle, at: now)
-    }
-
-    waiting_since.retain((id, _) => fleet.outages.has(id))
-    for id, outage in fleet.outages {
-      if outage.leaves_station_uncovered() { _ = waiting_since.get_or_insert(id, step) }
-    }
-
-    served = fleet.outages.filter_map((id, outage) => {
-      is_new = outage.stand_in is not none and outage.stand_in != was.outages.get(id)?.stand_in
-      if is_new { some(waiting_since.get(id) else step) } else { none }
-    })
-
-    waiting_since.retain((id, _) => fleet.outages[id].leaves_station_uncovered())
-    expect served.all(since => waiting_since.all((_, other) => since <= other))
-  }
-}
-
-// Only north takes a tall vehicle, and every vehicle is otherwise the same size.
-fn would_suit(spare: Vehicle, posted: Vehicle) -> Bool {
-  spare.posting is none
-    and posted.posting is some(posting)
-    and (posting.station == "north" or spare.size == standard)
-    and posted.duties.all(duty => spare.duties.has(duty))
-}
-
-test "whatever breaks down, a station is lent the idle reserve that suits the fewest" (seed: u32) {
-  var rng = random.new(seed), fleet = small_fleet()
-  kinds: List<List<Name>> = [["pump"], ["ladder"], ["pump", "ladder"], ["pump", "foam"]]
-  for i in 1..=5 {
-    station: Name = if rng.below(2) == 0 { "north" } else { "south" }
-    size = if rng.below(2) == 0 { tall } else { standard }
-    fleet.vehicles["E{i}"] = Vehicle { ..engine(station), duties: kinds[rng.below(3)] }
-    fleet.vehicles["R{i}"] = Vehicle { size, duties: kinds[rng.below(4)] }
-  }
-
-  for step in 1..=40 {
-    now = Now(monday.at + 50m * step, Zone.new_utc())
-    vehicle = fleet.vehicles.keys()[rng.below(10)]
-    was = copy fleet
-    if fleet.outages.get(vehicle)?.breakdown() is none {
-      breaks(edit fleet, vehicle, at: now)
-    } else {
-      mark_repaired(edit fleet, vehicle, now)
-    }
-
-    for id, outage in fleet.outages {
-      lent = outage.stand_in else continue
-
-      // A stand-in is never swapped, unless it's the one that broke down.
-      if was.outages.get(id)?.stand_in is some(earlier) and earlier != vehicle {
-        expect lent == earlier
-        continue
-      }
-
-      offers = fleet.vehicles.filter_map((other, spare) => {
-        is_offered = other == lent or fleet.is_idle(other)
-        if not is_offered or not would_suit(spare, fleet.vehicles[id]) { return none }
-        (fleet.vehicles.count((_, it) => would_suit(spare, it)), spare.duties.size, other)
-      })
-
-      expect offers.min()?.2 == some(lent)
-    }
-  }
 }

@@ -9,6 +9,7 @@ import server/rules
 import server/saved_state { Author, Tx }
 import server/store
 import ./calendar { Calendar }
+import ./changeovers
 import ./fleet { Fleet, Mechanic }
 import ./joins
 import ./logbook { Logbook }
@@ -47,7 +48,7 @@ pub fn write_then<T>(
     now = local(tx.now)
     before = state.calendar(now.today)
     var out = copy before.outages
-    outages.end_changeovers(edit out, now)
+    changeovers.end_changeovers(edit out, now)
     state.set_outages(out)
 
     made = apply_edit(edit state, tx, now, make_edit)
@@ -155,7 +156,7 @@ fn replan(edit state: State, before: Calendar, now: Now, in_zone: Zone, is_edite
   var fleet = state.fleet()
   catalog = state.catalog()
   bring_up_to_date(edit fleet, catalog, now)
-  outages.time_changeovers(edit fleet.outages, in_zone)
+  changeovers.time_changeovers(edit fleet.outages, in_zone)
   planned = plan_and_join(edit fleet, catalog, state.logbooks, before.planned, is_edited, now)
   state.set_outages(fleet.outages)
   state.set_planned(planned)
