@@ -1,9 +1,11 @@
 import random
 import zone { Zone }
+import ./breakdowns
 import ./fleet { Name, Vehicle }
 import ./samples {
   breaks, engine, monday, now_at, reserve, small_fleet, standard, tall, with_e1_in_shop,
 }
+import ./shop_floor
 import ./shop_time { Now }
 
 test "a breakdown doesn't take a reserve from another station, but gets it next" {
@@ -11,7 +13,7 @@ test "a breakdown doesn't take a reserve from another station, but gets it next"
   breaks(edit fleet, "E2", at: now_at("2027-03-01T09:00"))
   expect fleet.borrower_of("R1") == "E1" and uncovered(fleet) == ["E2"]
 
-  _ = outages.finish_work(edit fleet, "E1", now_at("2027-03-01T13:00"))
+  _ = shop_floor.finish_work(edit fleet, "E1", now_at("2027-03-01T13:00"))
   expect fleet.borrower_of("R1") == "E1"
   outages.settle(edit fleet, now_at("2027-03-01T15:00"))
   expect fleet.borrower_of("R1") == "E2"
@@ -32,7 +34,7 @@ test "the station that has waited longest gets the next reserve" {
   breaks(edit fleet, "R1", at: now_at("2027-03-01T09:00"))
   breaks(edit fleet, "E2", at: now_at("2027-03-01T10:00"))
   breaks(edit fleet, "E1", at: now_at("2027-03-01T11:00"))
-  outages.mark_repaired(edit fleet, "R1", now_at("2027-03-06T12:00"))
+  breakdowns.mark_repaired(edit fleet, "R1", now_at("2027-03-06T12:00"))
   expect fleet.borrower_of("R1") == "E2"
 }
 
@@ -46,8 +48,8 @@ test "whatever breaks down, no station gets a reserve while another has waited l
     vehicle = fleet.vehicles.keys()[rng.below(5)]
     was = copy fleet
     match fleet.outages.get(vehicle)?.cause {
-      some(:service(_)) => _ = outages.finish_work(edit fleet, vehicle, now)
-      some(:breakdown(_)) => outages.mark_repaired(edit fleet, vehicle, now)
+      some(:service(_)) => _ = shop_floor.finish_work(edit fleet, vehicle, now)
+      some(:breakdown(_)) => breakdowns.mark_repaired(edit fleet, vehicle, now)
       else => breaks(edit fleet, vehicle, at: now)
     }
 
@@ -91,7 +93,7 @@ test "whatever breaks down, a station is lent the idle reserve that suits the fe
     if fleet.outages.get(vehicle)?.breakdown() is none {
       breaks(edit fleet, vehicle, at: now)
     } else {
-      outages.mark_repaired(edit fleet, vehicle, now)
+      breakdowns.mark_repaired(edit fleet, vehicle, now)
     }
 
     for id, outage in fleet.outages {

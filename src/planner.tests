@@ -2,11 +2,13 @@ import random { Rng }
 import time
 import zone { Zone }
 import ./backlog
+import ./breakdowns
 import ./fleet { Bay, Leave, Mechanic, Posting, Vehicle }
 import ./lateness { booked_at, jumps_the_queue, lent_until, needlessly_late, needlessly_waiting }
 import ./outages
 import ./repairs
 import ./samples { breaks, days_from_now, monday, now_at, oil_visit, small_fleet, standard, tall }
+import ./shop_floor
 import ./wear { Job }
 
 // Each visit's vehicle and when it leaves its station.
@@ -89,7 +91,7 @@ test "work that runs over pushes back the next visit that needs its reserve" {
     [],
     monday,
   ) else panic("there are two visits")
-  outages.start_visit(edit fleet, first, first.booking else panic("it's booked"), monday)
+  shop_floor.start_visit(edit fleet, first, first.booking else panic("it's booked"), monday)
 
   later = now_at("2027-03-02T11:00")
   outages.settle(edit fleet, later)
@@ -241,7 +243,7 @@ test "a stranded station takes one reserve, and the search knows that the other 
   _ = fleet.vehicles.swap_remove("R2")
   _ = fleet.outages.swap_remove("R2")
   expect needlessly_late(fleet, [wanted], monday) is none
-  outages.expect_back(edit fleet, "E1", days_from_now(2), monday)
+  breakdowns.expect_back(edit fleet, "E1", days_from_now(2), monday)
   expect needlessly_late(fleet, [wanted], monday)?.booking?.stand_in == "R1"
 }
 
@@ -347,11 +349,11 @@ fn finish_on_time(edit fleet: Fleet, last_minute: Now) {
   for id, outage in copy fleet.outages {
     repair_ends = outage.breakdown()?.expected_back.map(date => shop_time.hours_on(date).end)
     if outage.repair() is none and repair_ends == last_minute.hour + 1 {
-      outages.mark_repaired(edit fleet, id, last_minute)
+      breakdowns.mark_repaired(edit fleet, id, last_minute)
     }
 
     if outage.under_way()?.work.end == last_minute.hour + 1 {
-      _ = outages.finish_work(edit fleet, id, last_minute)
+      _ = shop_floor.finish_work(edit fleet, id, last_minute)
     }
   }
 }
@@ -366,7 +368,7 @@ test "a shop that keeps to the calendar can do every visit just as it's booked" 
     for visit in planned {
       booking = visit.booking else continue
       if booking.away.start != hour { continue }
-      outages.start_visit(edit fleet, visit, booking, during(hour, 0))
+      shop_floor.start_visit(edit fleet, visit, booking, during(hour, 0))
       expect fleet.outages[visit.vehicle].visit(visit.vehicle) == visit
     }
 
@@ -418,7 +420,7 @@ fn expect_all_start_in_their_hours(take fleet: Fleet, edit rng: Rng) {
     for visit in planned {
       booking = visit.booking else continue
       if booking.away.start == hour {
-        outages.start_visit(edit fleet, visit, booking, during(hour, 0))
+        shop_floor.start_visit(edit fleet, visit, booking, during(hour, 0))
       }
     }
 

@@ -5,6 +5,7 @@ import ./diary { Diary }
 import ./fleet { Fleet }
 import ./outages { Breakdown, Outage, Refusal }
 import ./services { Catalog }
+import ./shop_floor
 import ./shop_time { Now, ShopHour, Span, no_end }
 import ./under_way { Takeover, UnderWay }
 import ./visits { Shortage }
@@ -141,7 +142,7 @@ pub fn start(edit fleet: Fleet, vehicle: Str, now: Now) {
   :queued(Queued { work_hours, jobs, turn }) = stage else fail Refusal.already_out
   :booked(Slot { bay, mechanic, .. }) = turn else fail Refusal.not_booked
   work = Span { start: now.hour, end: now.hour + work_hours }
-  outages.check_free(fleet, bay, mechanic, work)
+  shop_floor.check_free(fleet, bay, mechanic, work)
 
   edit outage = fleet.outages[vehicle]
   edit repair = outage.repair() else panic("it's on order")

@@ -1,11 +1,13 @@
 // Values that the tests of several modules share.
 import time { Date }
 import zone { Zone }
+import ./breakdowns
 import ./fleet { Bay, Dimensions, Fleet, Mechanic, Name, Posting, Station, Vehicle }
 import ./logbook { Logbook, Reading }
 import ./outages { Breakdown, Outage }
 import ./repairs { Order, Queued }
 import ./services { Catalog, Miles, PumpHours, Service }
+import ./shop_floor
 import ./shop_time { Now, Span }
 import ./state { State }
 import ./under_way { UnderWay }
@@ -104,7 +106,7 @@ pub fn start_oil(
   sometime = Span { start: 0, end: 1 }
   booking = Booking { bay, mechanic, stand_in, work: sometime, away: sometime }
   visit = Visit { ..oil_visit(vehicle, "2027-03-31"), work_hours }
-  outages.start_visit(edit fleet, visit, booking, monday)
+  shop_floor.start_visit(edit fleet, visit, booking, monday)
 }
 
 // E1 is in bay B1 with Ada until 13:00 on Monday, and has R1 until 15:00.
@@ -115,7 +117,7 @@ pub fn with_e1_in_shop() -> Fleet {
 }
 
 pub fn breaks(edit fleet: Fleet, vehicle: Str, expected_back: Date? = none, at: Now = monday) {
-  outages.break_down(edit fleet, vehicle, Breakdown { problem: "no start", expected_back }, at)
+  breakdowns.break_down(edit fleet, vehicle, Breakdown { problem: "no start", expected_back }, at)
 }
 
 // The vehicle breaks down on Monday morning, and its repair is ordered and booked.

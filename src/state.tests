@@ -5,6 +5,7 @@ import ./repairs
 import ./samples {
   breaks, edit_under_way, monday, now_at, oil_visit, reading, small_fleet, start_oil, state_of,
 }
+import ./shop_floor
 import ./shop_time { Span }
 import ./visits { Booking }
 
@@ -263,7 +264,7 @@ fn with_work_under_way(is_repair: Bool) -> State {
 test "only the chief gives work to another mechanic" {
   state = with_work_under_way(each(false, true))
   var fleet = state.fleet()
-  outages.reassign(edit fleet, "E1", "bo", monday)
+  shop_floor.reassign(edit fleet, "E1", "bo", monday)
   crew = saved_state.fake_tx("ann", monday.at)
   expect rule_against(crew, state, it => it.set_outages(fleet.outages)).contains("another mechanic")
   expect rule_against(chief(), state, it => it.set_outages(fleet.outages)) == ""

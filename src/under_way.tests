@@ -1,6 +1,7 @@
 import ./fleet { Fleet, Leave }
 import ./outages
 import ./samples { date, monday, now_at, small_fleet, start_oil, with_e1_in_shop }
+import ./shop_floor
 
 test "work that runs over keeps its stand-in for longer" {
   var fleet = with_e1_in_shop()
@@ -32,7 +33,7 @@ fn with_three_days_of_work(is_repair: Bool) -> Fleet {
 // Gives E1 to that mechanic at that time, and returns when its work then ends.
 fn give(edit fleet: Fleet, mechanic: Text, time: Str) -> Text {
   now = now_at("2027-{time}")
-  outages.reassign(edit fleet, "E1", mechanic, now)
+  shop_floor.reassign(edit fleet, "E1", mechanic, now)
   outages.settle(edit fleet, now)
   under_way = fleet.outages["E1"].under_way() else panic("it's under way")
   expect under_way.mechanic == mechanic and under_way.work.start == monday.hour + 2
@@ -89,7 +90,7 @@ test "naming the mechanic who has the work changes nothing, even during their le
   var fleet = with_three_days_of_work(each(false, true))
   fleet.mechanics["ada"] = leave("03-02", "03-03")
   was = copy fleet
-  outages.reassign(edit fleet, "E1", "ada", now_at("2027-03-03T09:00"))
+  shop_floor.reassign(edit fleet, "E1", "ada", now_at("2027-03-03T09:00"))
   expect fleet == was
 }
 
@@ -106,8 +107,8 @@ test "work isn't given to a mechanic with other work under way, but a booking is
   if each(false, true) {
     samples.order_repair(edit fleet, "E2", 5)
     expect fleet.outages["E2"].booking()?.mechanic == some("bo")
-    outages.reassign(edit fleet, "E1", "bo", monday)
-    outages.reassign(edit fleet, "E1", "ada", monday)
+    shop_floor.reassign(edit fleet, "E1", "bo", monday)
+    shop_floor.reassign(edit fleet, "E1", "ada", monday)
     repairs.start(edit fleet, "E2", monday)
   } else {
     start_oil(edit fleet, "E2", "B1", "bo", none)

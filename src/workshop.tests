@@ -1,12 +1,14 @@
 // Runs a small, busy department through generated days, and checks the whole calendar at each step.
 import random
 import server/saved_state
+import ./breakdowns
 import ./fleet { ChangeoverHours, Leave, Name, Posting, Vehicle }
 import ./lateness { jumps_the_queue, needlessly_late, needlessly_waiting }
 import ./logbook { Reading }
 import ./repairs { Order }
 import ./samples { breaks, days_after, engine, monday, now_at, small_fleet, state_of, tall }
 import ./services { Service }
+import ./shop_floor
 import ./shop_time { Span }
 import ./state { chief_role }
 import ./turns { expect_repairs_are_in_turn }
@@ -79,16 +81,16 @@ fn take_step(edit state: State, step: Step, edit now: Now) {
       repairs.start(edit fleet, unit.id, now)
     :start(unit) => {
       visit = state.next_visit(unit.id) else return
-      outages.start_visit(edit fleet, visit, visit.booking else return, now)
+      shop_floor.start_visit(edit fleet, visit, visit.booking else return, now)
     }
     :complete(unit) => {
-      under_way = outages.finish_work(edit fleet, unit.id, now)
+      under_way = shop_floor.finish_work(edit fleet, unit.id, now)
       var book = state.logbook(unit.id)
       book.complete(state.catalog(), under_way.perform, next_reading(book, 0, now))
       state.logbooks.put(unit.id, book)
     }
     :break_down(unit, days) => breaks(edit fleet, unit.id, days.map(it => days_after(now, it)), now)
-    :repair(unit) => outages.mark_repaired(edit fleet, unit.id, now)
+    :repair(unit) => breakdowns.mark_repaired(edit fleet, unit.id, now)
     :order(unit, hours, parts_in, kind) => {
       // Few vehicles would be broken down by chance.
       if not fleet.outages.has(unit.id) { breaks(edit fleet, unit.id, at: now) }
@@ -99,7 +101,7 @@ fn take_step(edit state: State, step: Step, edit now: Now) {
     }
     :withdraw(unit) => repairs.withdraw(edit fleet, unit.id)
     :give(unit, to_ada) =>
-      outages.reassign(edit fleet, unit.id, if to_ada { "ada" } else { "bo" }, now)
+      shop_floor.reassign(edit fleet, unit.id, if to_ada { "ada" } else { "bo" }, now)
     :take_leave(after, days) => state.mechanics.put("ada", Mechanic {
       leave: [Leave { first: days_after(now, after), last: days_after(now, after + days) }],
     })
@@ -337,7 +339,7 @@ test "however its mechanic's leave changes, a visit under way gets all of its ho
   var fleet = state.fleet()
   visit = state.next_visit(unit.id) else panic("its oil is due")
   booking = visit.booking else panic("nothing is broken down")
-  outages.start_visit(edit fleet, visit, booking, now)
+  shop_floor.start_visit(edit fleet, visit, booking, now)
   state.set_outages(fleet.outages)
 
   for LeaveEdit { after_hours, leave } in edits {
@@ -410,7 +412,7 @@ test "a visit that the first release saved gets its hours, even if it had run ov
   var state = department(monday, 0), fleet = state.fleet()
   work = Span { start: monday.hour + 2, end: monday.hour + 5 }
   booking = Booking { bay: "B1", mechanic: "ada", stand_in: "R1", work, away: work.widened(2) }
-  outages.start_visit(edit fleet, samples.oil_visit("E1", "2027-03-03"), booking, monday)
+  shop_floor.start_visit(edit fleet, samples.oil_visit("E1", "2027-03-03"), booking, monday)
 
   // Before it runs over, the catalog isn't needed, so it may have changed.
   (time, listed_hours) = each(("2027-03-01T09:00", 1), ("2027-03-02T11:00", 3))

@@ -3,6 +3,7 @@ import error
 import json { Json }
 import server/http { Created, Reply, Request, Response, SignedIn, Staff }
 import server/verbs { Verbs }
+import /src/breakdowns
 import /src/fleet { Day, Fleet, Name }
 import /src/outages { Breakdown, Refusal }
 import /src/state { State }
@@ -39,7 +40,7 @@ fn report(caller: SignedIn<Text>, request: Request, id: Name, sent: Report) -> R
   workshop.write(request, caller, (state, tx, now) => {
     logbooks.check_reporter(state, tx, id)
     breakdown = Breakdown { problem: sent.problem, expected_back: sent.expected_back }
-    edit_outages(edit state, id, fleet => outages.break_down(edit fleet, id, breakdown, now))
+    edit_outages(edit state, id, fleet => breakdowns.break_down(edit fleet, id, breakdown, now))
     Created(view(state, id)).respond()
   })
 }
@@ -50,14 +51,14 @@ data Estimate is Json { expected_back: Day?? }
 fn change_estimate(chief: Staff<Text>, request: Request, id: Name, sent: Estimate) -> Response {
   date = error.check_field("expected_back", sent.expected_back, "is needed")
   workshop.write(request, chief, (state, _, now) => {
-    edit_outages(edit state, id, fleet => outages.expect_back(edit fleet, id, date, now))
+    edit_outages(edit state, id, fleet => breakdowns.expect_back(edit fleet, id, date, now))
     http.json_of(200, view(state, id))
   })
 }
 
 fn mark_repaired(chief: Staff<Text>, request: Request, id: Name) -> Response {
   workshop.write(request, chief, (state, _, now) => {
-    edit_outages(edit state, id, fleet => outages.mark_repaired(edit fleet, id, now))
+    edit_outages(edit state, id, fleet => breakdowns.mark_repaired(edit fleet, id, now))
     http.empty(204)
   })
 }

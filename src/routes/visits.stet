@@ -9,13 +9,14 @@ import /src/logbook { Reading }
 import /src/outages { Refusal }
 import /src/repairs
 import /src/services { Miles, PumpHours }
+import /src/shop_floor
 import /src/shop_time { Now }
 import /src/state { Completed, State, database }
 import /src/under_way { UnderWay }
 import /src/views
 import /src/wear
 import /src/workshop
-import ./breakdowns
+import ./breakdowns { edit_outages }
 import ./logbooks
 import ./repairs as repair_routes
 
@@ -55,7 +56,7 @@ fn start(chief: Staff<Text>, request: Request, id: Name) -> Response {
     booking = visit.booking else fail explain(:not_booked)
 
     var fleet = state.fleet()
-    outages.start_visit(edit fleet, visit, booking, now) catch refusal { fail explain(refusal) }
+    shop_floor.start_visit(edit fleet, visit, booking, now) catch refusal { fail explain(refusal) }
     state.set_outages(fleet.outages)
     started = fleet.outages[id].visit(id) else panic("the visit has just started")
     http.json_of(200, views.visit_view(started, now.today))
@@ -63,7 +64,7 @@ fn start(chief: Staff<Text>, request: Request, id: Name) -> Response {
 }
 
 fn start_repair(edit state: State, id: Str, now: Now) -> Response {
-  breakdowns.edit_outages(edit state, id, fleet => repairs.start(edit fleet, id, now))
+  edit_outages(edit state, id, fleet => repairs.start(edit fleet, id, now))
   repair_routes.show(state, id, now)
 }
 
@@ -74,11 +75,7 @@ fn reassign(chief: Staff<Text>, request: Request, id: Name, sent: Assignment) ->
     request,
     chief,
     (state, _, now) => {
-      breakdowns.edit_outages(
-        edit state,
-        id,
-        fleet => outages.reassign(edit fleet, id, sent.mechanic, now),
-      )
+      edit_outages(edit state, id, fleet => shop_floor.reassign(edit fleet, id, sent.mechanic, now))
     },
     (_, state, now) => show_work(state, id, now),
   )
@@ -173,7 +170,7 @@ fn record_visit(edit state: State, id: Str, completion: Completion, now: Now) ->
 
   var book = error.found(state.logbooks.get(id)), fleet = state.fleet()
   problem = state.outages.get(id)?.breakdown()?.problem
-  under_way = outages.finish_work(edit fleet, id, now) catch refusal { fail explain(refusal) }
+  under_way = shop_floor.finish_work(edit fleet, id, now) catch refusal { fail explain(refusal) }
   performed: List<Text> =
     completion.performed.map(names => names.map(name => Text(name))) else under_way.perform
   catalog = state.catalog()
