@@ -164,6 +164,7 @@ pub type Refusal =
   | stand_in_busy
   | bay_busy
   | mechanic_busy
+  | not_planned
   | not_booked
   | not_in_shop
   | not_broken_down

@@ -3,9 +3,22 @@ import time { Date }
 import ./changeovers { waits_for_changeover }
 import ./fleet { Fleet, Mechanic }
 import ./outages { Outage, Refusal }
+import ./repairs
 import ./shop_time { Now, Span }
 import ./under_way { UnderWay, hours_before }
 import ./visits { Booking, Visit }
+
+// Starts the vehicle's repair, or else its next visit, beginning with its changeover.
+pub fn start(edit fleet: Fleet, vehicle: Str, next_visit: Visit?, now: Now) {
+  if fleet.outages.get(vehicle)?.repair() is not none {
+    return repairs.start(edit fleet, vehicle, now)
+  }
+
+  if fleet.outages.has(vehicle) { fail Refusal.already_out }
+  visit = next_visit else fail Refusal.not_planned
+  booked = visit.booking else fail Refusal.not_booked
+  start_visit(edit fleet, visit, booked, now)
+}
 
 // Starts a visit now, whenever it was booked for, if all that was booked for it is really free.
 pub fn start_visit(edit fleet: Fleet, visit: Visit, booked: Booking, now: Now) {

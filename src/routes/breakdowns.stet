@@ -4,29 +4,18 @@ import json { Json }
 import server/http { Created, Reply, Request, Response, SignedIn, Staff }
 import server/verbs { Verbs }
 import /src/breakdowns
-import /src/fleet { Day, Fleet, Name }
-import /src/outages { Breakdown, Refusal }
+import /src/fleet { Day, Name }
+import /src/outages { Breakdown }
 import /src/state { State }
 import /src/views
 import /src/workshop
 import ./logbooks
-import ./visits
+import ./outage_edits { edit_outages }
 
 pub fn add_routes(edit router: http.Router<Text>) {
   router.write("POST /vehicles/:id/breakdown", report)
   router.write("PATCH /vehicles/:id/breakdown", change_estimate)
   router.write("DELETE /vehicles/:id/breakdown", mark_repaired)
-}
-
-pub fn edit_outages(edit state: State, vehicle: Str, make_edit: fn(edit Fleet) fails Refusal) {
-  // So ordering, starting, withdrawing or dropping a repair resets nothing, and leaves no history.
-  // Nor does giving work to another mechanic.
-  claim identical(state, State { ..old state, outages: state.outages })
-
-  if not state.vehicles.has(vehicle) { fail error.not_found() }
-  var fleet = state.fleet()
-  make_edit(edit fleet) catch refusal { fail visits.explain(refusal) }
-  state.set_outages(fleet.outages)
 }
 
 fn view(state: State, vehicle: Str) -> views.OutageView {

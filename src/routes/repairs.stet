@@ -5,20 +5,12 @@ import server/verbs { Verbs }
 import /src/fleet { Day, Name }
 import /src/repairs { Order }
 import /src/services { WorkHours }
-import /src/shop_time { Now }
-import /src/state { State }
-import /src/views
 import /src/workshop
-import ./breakdowns { edit_outages }
+import ./outage_edits { edit_outages, show_work }
 
 pub fn add_routes(edit router: http.Router<Text>) {
   router.write("PUT /vehicles/:id/repair", place_order)
   router.write("DELETE /vehicles/:id/repair", withdraw)
-}
-
-pub fn show(state: State, vehicle: Str, now: Now) -> Response {
-  outage = state.outages.get(vehicle) else panic("it's broken down")
-  http.json_of(200, views.repair_view(vehicle, outage, now.today) else panic("it's on order"))
 }
 
 data NewOrder is Json {
@@ -41,7 +33,7 @@ fn place_order(chief: Staff<Text>, request: Request, id: Name, sent: NewOrder) -
         fleet => repairs.place_order(edit fleet, catalog, id, order, now),
       )
     },
-    (_, state, now) => show(state, id, now),
+    (_, state, now) => show_work(state, id, now),
   )
 }
 

@@ -6,19 +6,15 @@ import server/http { Request, Response, SignedIn, Staff }
 import server/verbs { Verbs }
 import /src/fleet { Name }
 import /src/logbook { Reading }
-import /src/outages { Refusal }
-import /src/repairs
 import /src/services { Miles, PumpHours }
 import /src/shop_floor
 import /src/shop_time { Now }
 import /src/state { Completed, State, database }
 import /src/under_way { UnderWay }
-import /src/views
 import /src/wear
 import /src/workshop
-import ./breakdowns { edit_outages }
 import ./logbooks
-import ./repairs as repair_routes
+import ./outage_edits { edit_outages, explain, show_work }
 
 pub fn add_routes(edit router: http.Router<Text>) {
   router.write("POST /vehicles/:id/start", start)
@@ -27,45 +23,12 @@ pub fn add_routes(edit router: http.Router<Text>) {
   router.read("GET /vehicles/:id/history", show_history)
 }
 
-pub fn explain(refusal: Refusal) -> error.Error {
-  match refusal {
-    :already_out => error.conflict("That vehicle is out of service already.", "already_out")
-    :lent_out => error.conflict("That reserve is standing in at a station.", "lent_out")
-    :stand_in_busy => error.conflict("The stand-in isn't free yet.", "stand_in_busy")
-    :bay_busy => error.conflict("The bay isn't free yet.", "bay_busy")
-    :mechanic_busy => error.conflict("The mechanic is busy or on leave.", "mechanic_busy")
-    :not_booked => error.conflict("The visit couldn't be booked.", "not_booked")
-    :not_in_shop => error.conflict("That vehicle isn't in the shop.", "not_in_shop")
-    :not_broken_down => error.conflict("That vehicle isn't broken down.", "not_broken_down")
-    :on_order => error.conflict("Its repair's booking gives that date.", "in_use")
-    :not_on_order => error.not_found()
-    :being_repaired => error.conflict("Its repair has started. Complete or withdraw it.", "in_use")
-    :unknown_service => error.conflict("One of those services doesn't exist.", "unknown_service")
-    :unknown_mechanic => error.conflict("That mechanic doesn't exist.", "unknown_mechanic")
-    :in_the_past => error.bad_request("That date has passed.", "in_the_past")
-  }
-}
-
-// Starts the vehicle's repair, or else its next visit, beginning with its changeover.
 fn start(chief: Staff<Text>, request: Request, id: Name) -> Response {
   workshop.write(request, chief, (state, _, now) => {
-    if not state.vehicles.has(id) { fail error.not_found() }
-    if state.outages.get(id)?.repair() is not none { return start_repair(edit state, id, now) }
-    if state.outages.has(id) { fail explain(:already_out) }
-    visit = state.next_visit(id) else fail error.conflict("No visit is planned.", "not_planned")
-    booking = visit.booking else fail explain(:not_booked)
-
-    var fleet = state.fleet()
-    shop_floor.start_visit(edit fleet, visit, booking, now) catch refusal { fail explain(refusal) }
-    state.set_outages(fleet.outages)
-    started = fleet.outages[id].visit(id) else panic("the visit has just started")
-    http.json_of(200, views.visit_view(started, now.today))
+    next_visit = state.next_visit(id)
+    edit_outages(edit state, id, fleet => shop_floor.start(edit fleet, id, next_visit, now))
+    show_work(state, id, now)
   })
-}
-
-fn start_repair(edit state: State, id: Str, now: Now) -> Response {
-  edit_outages(edit state, id, fleet => repairs.start(edit fleet, id, now))
-  repair_routes.show(state, id, now)
 }
 
 data Assignment is Json { mechanic: Name }
@@ -79,12 +42,6 @@ fn reassign(chief: Staff<Text>, request: Request, id: Name, sent: Assignment) ->
     },
     (_, state, now) => show_work(state, id, now),
   )
-}
-
-fn show_work(state: State, id: Str, now: Now) -> Response {
-  outage = state.outages.get(id) else panic("its work is under way")
-  visit = views.in_shop_view(id, outage, now.today) else return repair_routes.show(state, id, now)
-  http.json_of(200, visit)
 }
 
 // The meters as the vehicle leaves the bay. `performed` is for when the work wasn't what was
