@@ -46,8 +46,8 @@ test "a crew only adds readings, for its own vehicles" {
   expect broken_rule(state => state.logbooks.put("E1", with_service)).contains("only adds readings")
 }
 
-test "only the chief changes the history, and only by lowering a meter" {
-  done = Completed {
+fn oil_changed() -> Completed {
+  Completed {
     reading: reading("2027-03-01", 15_000, 10),
     performed: ["oil"],
     reset: ["oil"],
@@ -55,7 +55,10 @@ test "only the chief changes the history, and only by lowering a meter" {
     bay: "B1",
     mechanic: "ada",
   }
+}
 
+test "only the chief changes the history, and only by lowering a meter" {
+  done = oil_changed()
   var state = department()
   state.history.put(("E1", 0), done)
   lowered = Completed { ..done, reading: reading("2027-03-01", 1_500, 10) }
@@ -299,6 +302,49 @@ test "a service keeps its parts while another includes it" {
   expect rule_against(chief(), state, it => it.services.put("major", with_pump)) == ""
   expect rule_against(chief(), state, it => it.services.put("oil", with_pump)).contains("its parts")
   expect rule_against(chief(), state, it => it.services.remove("oil")).contains("its parts")
+}
+
+type Breach =
+  | uncovered_visit
+  | false_history
+  | too_many_services
+  | lost_vehicle
+  | lost_crew
+  | too_many_bays
+  | missing_job
+  | changed_parts
+
+// Each breaks a rule that comes later than the one before it does.
+fn commit(edit state: State, breach: Breach) {
+  match breach {
+    :uncovered_visit => start_e1(edit state, none)
+    :false_history => state.history.remove(("E2", 0))
+    :too_many_services => state.logbooks.put("R1", Logbook {
+      last_done: Map.of(List.filled_by(33, i => "S{i}"), id => (id, reading("2027-03-01", 0, 0))),
+    })
+    :lost_vehicle => state.vehicles.put("E9", samples.engine("west"))
+    :lost_crew => state.crews.put("sam", Crew { name: "sam", station: "west" })
+    :too_many_bays => for i in 0..50 { state.bays.put("bay-{i}", Bay { max_size: samples.tall }) }
+    :missing_job => state.logbooks.put("E2", Logbook {
+      last_done: Map.of_pairs([("pump", reading("2026-03-10", 0, 0))]),
+    })
+    :changed_parts => state.services.remove("brakes")
+  }
+}
+
+// Some rules answer 409 with a message of their own, and the rest 500, so the order shows.
+test "a change that breaks two rules is refused for the first" {
+  var state = department()
+  for id, service in samples.catalog().services { state.services.put(id, service) }
+  state.history.put(("E2", 0), oil_changed())
+  (first, second) = (each(Breach.all), each(Breach.all))
+  if Int(first) >= Int(second) { return }
+
+  both =
+    rule_against(chief(), state, it => for breach in [first, second] { commit(edit it, breach) })
+  expect both == rule_against(chief(), state, it => commit(edit it, first))
+  expect rule_against(chief(), state, it => commit(edit it, second)) != both
+  expect rule_against(chief(), state, it => commit(edit it, second)) != ""
 }
 
 test "the latest 100 revisions are kept" {
