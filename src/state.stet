@@ -1,15 +1,14 @@
-// The stored data, and the rules that every change to it has to pass.
+// The stored data. state_rules.stet has the rules that every change to it has to pass.
 import json { Json }
 import time { Date }
 import server/saved_state { Tx }
 import server/store
-import ./backlog
 import ./calendar { Calendar, Revision }
 import ./fleet { Bay, Fleet, Mechanic, Station, Vehicle }
 import ./logbook { Logbook, Reading }
 import ./outages { Outage }
-import ./safety
 import ./services { Catalog, Service }
+import ./state_rules
 import ./visits { Visit }
 
 // The shop chief's role. Station crews have role 0.
@@ -235,217 +234,20 @@ pub fn State.may_report(self, tx: Tx, vehicle: Str) -> Bool {
   @vehicles.get(serving)?.posting?.station == some(crew.station)
 }
 
-fn is_unchanged<V: Copy + Owned + Equal>(
-  after: store.Table<Text, V>,
-  before: store.Table<Text, V>,
-) -> Bool {
-  after.all_changes(before, (_, was, now) => was == now)
-}
-
-fn State.matches_logbook(self, vehicle: Str, catalog: Catalog, horizon: Date) -> Bool {
-  book = @logbooks.get(vehicle) else return not @plans.has(vehicle)
-  plan = @plans.get(vehicle) else []
-  outage = @outages.get(vehicle)
-  plan.all(visit => visit.vehicle == vehicle)
-    and backlog.matches_logbook(catalog, book, outage?.work(), plan, horizon)
-    and (outage?.repair() is not some(repair) or backlog.has_hours_for_services(catalog, repair))
-}
-
-// This looks at just the vehicles that the change touched. Adding a crew doesn't plan the calendar
-// again, so another's job may have come into view since it was.
-fn State.follows_logbooks(self, before: State, at: Moment) -> Bool {
-  // A rule can't ask for the shop's time zone, where the date may be a day behind.
-  horizon = time.date(at + 24h * (visits.horizon_days - 1))
-  catalog = @catalog()
-  if not is_unchanged(@services, before.services) {
-    return @logbooks.all().keys().all(id => @matches_logbook(id, catalog, horizon))
-  }
-
-  @logbooks.all_changes(before.logbooks, (id, _, _) => @matches_logbook(id, catalog, horizon))
-    and @plans.all_changes(before.plans, (id, _, _) => @matches_logbook(id, catalog, horizon))
-    and @outages.all_changes(before.outages, (id, _, _) => @matches_logbook(id, catalog, horizon))
-}
-
-// Whether each repair, and each visit that's still under way, is for the same work as before this
-// change, and would still reset each service that it would have then.
-fn State.keeps_work_under_way(self, before: State) -> Bool {
-  catalog = before.catalog()
-  before.outages.all().to_map().all((vehicle, outage) => {
-    work = outage.work()?.perform else return true
-    work_now = @outages.get(vehicle)?.work()?.perform else return true
-
-    // Until a repair starts, another order may replace it.
-    if outage.under_way() is none and work_now != work { return true }
-    (needed, needed_now) = (before.logbook(vehicle).last_done, @logbook(vehicle).last_done)
-    work_now == work
-      and work.all(id => @services.get(id)?.includes == catalog.services.get(id)?.includes)
-      and needed.all((id, _) => needed_now.has(id) or not catalog.resets(work, id))
-  })
-}
-
 pub State is saved_state.Stored {
   keeps_members = true
   keeps_jobs = true
 
+  // A change that breaks several rules is refused for the first. Only some have a message for the
+  // client, so the order decides what it's told.
   fn rules(before: State, after: State, edit tx: Tx) {
-    // A new table won't compile until it's listed here.
-    State {
-      stations,
-      vehicles,
-      bays,
-      mechanics,
-      services,
-      crews,
-      logbooks,
-      plans: _,
-      outages,
-      history,
-      revisions: _,
-    } = after
-
-    fleet = after.fleet()
-    planned = after.planned()
-    tx.guard_rule(
-      "no visit leaves a station uncovered, and nothing is booked twice",
-      safety.is_safe(fleet, planned),
-    )
-
-    tx.guard_rule(
-      "a visit starts with a stand-in, which stays until the equipment is back or it breaks down",
-      outages.all_changes(
-        before.outages,
-        (id, was, _) => safety.keeps_cover(fleet, id, was, tx.now),
-      ),
-    )
-
-    no_reserve_taken = outages.all_changes(before.outages, (_, was, now) => {
-      if now?.breakdown() is not none {
-        return was?.breakdown() is not none and was?.stand_in == now?.stand_in
-      }
-
-      // Once a visit has started, only its stand-in's breakdown gets it another.
-      starts_visit = was is none or (now?.under_way() is not none and was?.under_way() is none)
-      starts_visit or now?.stand_in is none or was?.stand_in == now?.stand_in
-    })
-
-    tx.guard_rule(
-      "the chief gets a revised calendar when a breakdown takes a reserve",
-      no_reserve_taken or after.last_revision() > before.last_revision(),
-    )
-
-    is_chief = tx.role >= chief_role
-    same_registers = is_unchanged(stations, before.stations)
-      and is_unchanged(vehicles, before.vehicles)
-      and is_unchanged(bays, before.bays)
-      and is_unchanged(mechanics, before.mechanics)
-      and is_unchanged(services, before.services)
-      and is_unchanged(crews, before.crews)
-    tx.guard_rule("only the chief edits the registers", is_chief or same_registers)
-
-    only_own_readings = logbooks.all_changes(before.logbooks, (id, was, now) => {
-      before.may_report(tx, id) and was?.last_done == now?.last_done
-    })
-
-    tx.guard_rule("a crew only adds readings, for its own vehicles", is_chief or only_own_readings)
-
-    // Any change may find that time has moved an outage on, or has ended a changeover.
-    only_own_breakdowns = outages.all_changes(
-      before.outages,
-      (id, was, now) => match (was?.cause, now?.cause) {
-        (some(:service(_)), some(:service(_))) => true
-        (some(:breakdown(one)), some(:breakdown(other))) => one.repair?.order == other.repair?.order
-          and one.repair?.is_started() == other.repair?.is_started()
-        (some(:returning(_)), none | some(:returning(_))) => true
-        (none | some(:returning(_)), some(:breakdown(_))) => before.may_report(tx, id)
-        else => false
-      },
-    )
-    tx.guard_rule(
-      "only the chief takes vehicles in and out of service, apart from a crew's own breakdowns",
-      is_chief or (only_own_breakdowns and history.all_changes(before.history, (_, _, _) => false)),
-    )
-
-    keeps_mechanics = outages.all_changes(before.outages, (_, was, now) => {
-      was?.under_way()?.mechanic == now?.under_way()?.mechanic
-        and was?.under_way()?.takeover == now?.under_way()?.takeover
-    })
-
-    tx.guard_rule("only the chief gives work to another mechanic", is_chief or keeps_mechanics)
-
-    only_lowered = history.all_changes(before.history, ((vehicle, _), was, now) => {
-      earlier = was else return true
-      later = now else return not vehicles.has(vehicle)
-      later == Completed { ..earlier, reading: later.reading }
-        and later.reading.date == earlier.reading.date
-        and later.reading.miles <= earlier.reading.miles
-        and later.reading.pump_hours <= earlier.reading.pump_hours
-    })
-
-    tx.guard_rule("a visit stays in the history as it was, or with lower meters", only_lowered)
-
-    tx.guard_rule(
-      "a vehicle needs at most 32 services",
-      logbooks.all_new_values(before.logbooks, book => book.last_done.size, count => count <= 32),
-      message: "A vehicle can be on the schedules of 32 services at most.",
-    )
-
-    tx.guard_rule(
-      "a vehicle's station exists",
-      vehicles.all()
-        .values()
-        .all(it => it.posting is not some(posting) or stations.has(posting.station)),
-      message: "A vehicle would be left at a station that isn't registered.",
-    )
-
-    tx.guard_rule(
-      "a crew's station exists",
-      crews.all().values().all(crew => stations.has(crew.station)),
-      message: "A crew would be left at a station that isn't registered.",
-    )
-
-    tx.guard_rule(
-      "the registers stay within their quotas",
-      stations.size() <= 500
-        and vehicles.size() <= 500
-        and bays.size() <= 50
-        and mechanics.size() <= 100
-        and services.size() <= 100
-        and crews.size() <= 5_000,
-      message: "That register is full.",
-    )
-
-    tx.guard_rule(
-      "the calendar has the jobs of the logbooks",
-      after.follows_logbooks(before, tx.now),
-    )
-    tx.guard_rule(
-      "a visit or a repair is booked unless it lacks something",
-      backlog.books_all_it_can(fleet, planned),
-    )
-
-    tx.guard_rule(
-      "no edit changes what a repair or a visit under way will reset",
-      after.keeps_work_under_way(before),
-    )
-
-    keeps_bay = outages.all_changes(before.outages, (_, was, now) => {
-      (some(earlier), some(later)) = (was?.under_way(), now?.under_way()) else return true
-      later.bay == earlier.bay and later.work.start == earlier.work.start
-    })
-
-    tx.guard_rule("work under way keeps its bay and its start", keeps_bay)
-
-    // With the next, this keeps each list just what was given and all that those include.
-    parts_are_fixed = services.all_changes(before.services, (id, was, now) => {
-      was?.includes == now?.includes or not before.catalog().is_included(id)
-    })
-
-    kept_parts =
-      tx.keeps_rule("a service keeps its parts while another includes it", parts_are_fixed)
-    proved require kept_parts
-
-    if not tx.skips_proof {
-      proved require if is_complete(before.services) { is_complete(services) }
-    }
+    (fleet, planned) = (after.fleet(), after.planned())
+    state_rules.guard_cover(before, after, fleet, planned, edit tx)
+    state_rules.guard_access(before, after, edit tx)
+    state_rules.guard_history(before, after, edit tx)
+    state_rules.guard_registers(before, after, edit tx)
+    state_rules.guard_backlog(before, after, fleet, planned, edit tx)
+    state_rules.guard_work_under_way(before, after, edit tx)
+    state_rules.guard_catalog(before, after, edit tx)
   }
 }
