@@ -42,43 +42,22 @@ pub fn Diary.of_work_under_way(fleet: Fleet) -> Diary {
   diary
 }
 
-// What a visit has to be booked around.
-pub fn Diary.new(fleet: Fleet) -> Diary {
+// What a visit has to be booked around: work under way, booked repairs, and the reserves that
+// uncovered stations are expected to be lent.
+pub fn Diary.for_visits(fleet: Fleet) -> Diary {
   var diary = Diary.of_work_under_way(fleet)
   for _, outage in fleet.outages {
     if outage.repair()?.booked() is some(slot) { diary.book_slot(slot) }
   }
 
-  waiting = lending.uncovered(fleet)
-  if waiting.is_empty() { return diary }
-
-  // A station that's waiting for a stand-in will take the first suitable one to come free.
-  reserves = fleet.in_lending_order(fleet.reserves())
-  var in_case = List<(Text, Span)>()
-  for vehicle in waiting {
-    offers = reserves.filter_map(id => {
-      if not fleet.can_stand_in(fleet.vehicles[id], fleet.vehicles[vehicle]) { return none }
-      (id, try wait_for(diary.vehicles[id], Span { start: 0, end: 1 }))
-    })
-
-    (reserve, free_from) = offers.min_by(((_, hour)) => hour) else continue
-    outage = fleet.outages[vehicle]
-    var held = Span { start: 0, end: outage.free_from }
-
-    // Its repair will have a changeover back if the reserve comes first. One that's due just after
-    // the repair still may, since a changeover goes on overnight, but the next station counts on
-    // it.
-    if outage.repair() is not none {
-      held.end += fleet.vehicles[vehicle].changeover_hours()
-      in_case.extend([(vehicle, held), (reserve, held)])
-      if free_from > outage.free_from { continue }
-    }
-
-    diary.hold(reserve, held)
-  }
-
-  for (id, held) in in_case { diary.hold(id, held) }
+  lending.hold_expected_loans(edit diary, fleet)
   diary
+}
+
+// The hour from which nothing holds the vehicle, or none if it's held for good. It's for a diary
+// that has no visits yet.
+pub fn Diary.free_from(self, vehicle: Str) -> ShopHour? {
+  wait_for(@vehicles[vehicle], Span { start: 0, end: 1 })
 }
 
 pub fn Diary.has_room_for(self, vehicle: Str, booking: Booking) -> Bool {

@@ -7,7 +7,7 @@ fn first_for(diary: Diary, fleet: Fleet, vehicle: Str) -> Booking {
 
 test "the work waits for the changeover, and the next engine for the reserve" {
   fleet = small_fleet()
-  var diary = Diary(fleet)
+  var diary = Diary.for_visits(fleet)
   first = first_for(diary, fleet, "E1")
   expect first.work == Span { start: monday.hour + 2, end: monday.hour + 5 }
     and first.stand_in == "R1"
@@ -18,24 +18,24 @@ test "the work waits for the changeover, and the next engine for the reserve" {
 }
 
 test "a standard engine leaves the tall bay free" {
-  expect first_for(Diary(small_fleet()), small_fleet(), "E1").bay == "B2"
+  expect first_for(Diary.for_visits(small_fleet()), small_fleet(), "E1").bay == "B2"
 }
 
 test "work isn't booked in a mechanic's leave" {
   var fleet = small_fleet()
   leave = Leave { first: date("2027-03-01"), last: date("2027-03-02") }
   fleet.mechanics = Map.of_pairs([("ada", Mechanic { leave: [leave] })])
-  expect first_for(Diary(fleet), fleet, "E1").work.start == monday.hour + 16
+  expect first_for(Diary.for_visits(fleet), fleet, "E1").work.start == monday.hour + 16
 }
 
 test "a visit that can't be booked says what's missing" {
   no_bays = Fleet { ..small_fleet(), bays: Map() }
-  expect first_for(Diary(no_bays), no_bays, "E1") fails :bay
+  expect first_for(Diary.for_visits(no_bays), no_bays, "E1") fails :bay
 
   no_mechanics = Fleet { ..small_fleet(), mechanics: Map() }
-  expect first_for(Diary(no_mechanics), no_mechanics, "E1") fails :mechanic
+  expect first_for(Diary.for_visits(no_mechanics), no_mechanics, "E1") fails :mechanic
 
   var no_ladder = small_fleet()
   no_ladder.vehicles["E1"].duties = ["ladder"]
-  expect first_for(Diary(no_ladder), no_ladder, "E1") fails :reserve
+  expect first_for(Diary.for_visits(no_ladder), no_ladder, "E1") fails :reserve
 }

@@ -98,7 +98,7 @@ pub fn propose(
   var plans = planned.sorted_by(it => it.first_job().due).group_by(it => it.vehicle)
   if plans.all((_, plan) => latecomers(plan, now.today).is_empty()) { return none }
 
-  var diary = Diary(fleet), has_joined = false
+  var diary = Diary.for_visits(fleet), has_joined = false
   diary.book_visits(planned)
   for vehicle, edit plan in plans {
     waiting = latecomers(plan, now.today)

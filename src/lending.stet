@@ -1,6 +1,8 @@
 // Lends reserves to the stations that are left with no vehicle in the place of their own.
+import ./diary { Diary }
 import ./fleet { Fleet }
 import ./outages { Outage }
+import ./shop_time { ShopHour, Span }
 
 // The vehicles whose stations have no stand-in for them, with the longest wait first.
 pub fn uncovered(fleet: Fleet) -> List<Text> {
@@ -36,4 +38,50 @@ pub fn lend_reserves(edit fleet: Fleet) {
       else continue
     fleet.outages[vehicle].stand_in = idle.remove(at)
   }
+}
+
+// Forecasts what `lend_reserves` will do as reserves come free, so that no visit counts on one that
+// an uncovered station will have.
+pub fn hold_expected_loans(edit diary: Diary, fleet: Fleet) {
+  waiting = uncovered(fleet)
+  if waiting.is_empty() { return }
+
+  reserves = fleet.in_lending_order(fleet.reserves())
+  var unlikely_loans = List<(Text, Span)>()
+  for vehicle in waiting {
+    (reserve, arrives) = first_to_come_free(reserves, vehicle, diary, fleet) else continue
+    outage = fleet.outages[vehicle]
+    var loan = Span { start: 0, end: outage.free_from }
+    if outage.repair() is not none {
+      // With a stand-in, its repair will be followed by a changeover back.
+      loan.end += fleet.vehicles[vehicle].changeover_hours()
+      diary.hold(vehicle, loan)
+
+      // This reserve is due after the repair ends, so the next station may count on it.
+      if arrives > outage.free_from {
+        unlikely_loans.push((reserve, loan))
+        continue
+      }
+    }
+
+    diary.hold(reserve, loan)
+  }
+
+  // A changeover goes on overnight, so such a reserve can still come in time. No visit may have it.
+  for (reserve, loan) in unlikely_loans { diary.hold(reserve, loan) }
+}
+
+// Which of `reserves` will first be free to stand in for the vehicle, and from when.
+fn first_to_come_free(
+  reserves: [Text],
+  vehicle: Str,
+  diary: Diary,
+  fleet: Fleet,
+) -> (Text, ShopHour)? {
+  offers = reserves.filter_map(id => {
+    if not fleet.can_stand_in(fleet.vehicles[id], fleet.vehicles[vehicle]) { return none }
+    (id, try diary.free_from(id))
+  })
+
+  offers.min_by(((_, hour)) => hour)
 }

@@ -284,7 +284,7 @@ pub fn plan(fleet: Fleet, wanted: [Visit], earlier: [Visit], now: Now) -> List<V
 
   var standing = requests_for(fleet, wanted, earlier, now)
   var requests = standing.map(it => it.without_late_booking())
-  diary = Diary(fleet)
+  diary = Diary.for_visits(fleet)
   requests.sort_by(it => (it.kept is none, it.visit.first_job().due))
   var best = book_all(diary, requests, now)
   if total_hours_late(best) == 0 { return best }
