@@ -19,6 +19,10 @@ fn hours_late(visit: Visit, booking: Booking) -> Int {
   max(booking.work.end - days_before_due(visit, 0), 0)
 }
 
+fn total_hours_late(visits: [Visit]) -> Int {
+  visits.sum(visit => if visit.booking is some(booking) { hours_late(visit, booking) } else { 0 })
+}
+
 // No visit is booked for the day on which its first job was last done, even if it's then late.
 fn earliest_start(visit: Visit, now: Now) -> ShopHour {
   max(now.hour, shop_time.hours_on(visit.first_job().last_done).end)
@@ -122,9 +126,13 @@ spec fn answers(booked: [Visit], requests: [Request]) -> Bool {
   booked.size == requests.size and every i, visit in booked { visit.has_work_of(requests[i].visit) }
 }
 
+// One try at the calendar. Each of `booked` is the visit of the request at the same position.
+type Attempt { requests: List<Request>, booked: List<Visit> }
+  claim answers(@booked, @requests)
+
 // Books the visits one after another, so the earlier ones have first choice.
-fn book_in_order(take diary: Diary, requests: [Request], now: Now) -> List<Visit> {
-  claim answers(result, requests)
+fn book_in_order(take diary: Diary, take requests: List<Request>, now: Now) -> Attempt {
+  claim identical(result.requests, old requests)
 
   var booked = List<Visit>()
   for Request { visit, choices, kept } in requests {
@@ -141,11 +149,59 @@ fn book_in_order(take diary: Diary, requests: [Request], now: Now) -> List<Visit
     booked.push(Visit { ..visit, booking })
   }
 
-  booked
+  Attempt { requests, booked }
+}
+
+fn Attempt.hours_late(self) -> Int { total_hours_late(@booked) }
+
+// Keeps the rule that no visit is late if handing others to free reserves would put it on time.
+// Each that's put on time can open the way for another, so it goes on until none is.
+fn Attempt.leave_none_late_for_a_reserve(edit self, diary: Diary, now: Now) {
+  claim identical(@requests, old @requests)
+
+  while @hours_late() > 0 {
+    if not @try_handovers(diary, now) { break }
+  }
+}
+
+// Books the late visits again, the most urgent first, around those that are on time, which keep
+// their times. Returns whether any has stopped being late.
+fn Attempt.try_handovers(edit self, diary: Diary, now: Now) -> Bool {
+  claim identical(@requests, old @requests)
+
+  var draft = Draft(diary), has_gained = false
+  for i, visit in @booked {
+    if visit.booking is some(booking) and hours_late(visit, booking) == 0 {
+      draft.book(i, visit.vehicle, booking, @requests[i].choices)
+    }
+  }
+
+  for i in by_urgency(@booked) {
+    Request { visit, choices, .. } = @requests[i]
+    var booking = @booked[i].booking else continue
+    if hours_late(visit, booking) == 0 { continue }
+    {
+      if on_time_by_handovers(edit draft, visit, choices, now) is some(on_time) {
+        booking = on_time
+        has_gained = true
+      } else if has_gained {
+        // Its time may have been taken, or a sooner one freed.
+        booking = draft.diary.first_booking(visit, choices, earliest_start(visit, now))
+      }
+    } catch shortage {
+      @booked[i] = Visit { ..visit, waiting_for: shortage }
+      continue
+    }
+
+    draft.book(i, visit.vehicle, booking, choices)
+  }
+
+  for i, booking in draft.bookings { @booked[i].booking = booking }
+  has_gained
 }
 
 // A booking that isn't late. If it takes handovers to free a reserve for one, this makes them.
-fn make_room(edit draft: Draft, visit: Visit, choices: Choices, now: Now) -> Booking? {
+fn on_time_by_handovers(edit draft: Draft, visit: Visit, choices: Choices, now: Now) -> Booking? {
   // In a shop that's overloaded, this one search rules out most visits.
   due = days_before_due(visit, 0)
   first = try draft.hopeful.first_booking_by(due, visit, choices, earliest_start(visit, now))
@@ -162,83 +218,32 @@ fn make_room(edit draft: Draft, visit: Visit, choices: Choices, now: Now) -> Boo
 }
 
 // The visits' positions, in an order that doesn't depend on the one that they were booked in. So a
-// calendar that `rebook_late` couldn't improve stays as it is when it's next planned.
+// calendar that `try_handovers` couldn't improve stays as it is when it's next planned.
 fn by_urgency(visits: [Visit]) -> List<Int> {
   List.filled_by(visits.size, i => i).sorted_by(i => {
     (visits[i].first_job().due, visits[i].vehicle[..], visits[i].first_job().service[..])
   })
 }
 
-// Books the late visits again, the most urgent first, around those that are on time, which keep
-// their times. Returns whether any has stopped being late.
-fn rebook_late(diary: Diary, requests: [Request], edit booked: List<Visit>, now: Now) -> Bool {
-  proved require answers(booked, requests)
-  claim answers(booked, requests)
+// Keeps the rule that no late visit waits while there's an earlier time for it. Each move frees a
+// time, which another late visit may then have, perhaps after a handover.
+fn Attempt.leave_none_late_and_waiting(edit self, diary: Diary, now: Now) {
+  claim identical(@requests, old @requests)
 
-  var draft = Draft(diary), has_gained = false
-  for i, visit in booked {
-    if visit.booking is some(booking) and hours_late(visit, booking) == 0 {
-      draft.book(i, visit.vehicle, booking, requests[i].choices)
-    }
+  while @hours_late() > 0 {
+    if not @try_earlier_times(diary, now) { break }
+    @leave_none_late_for_a_reserve(diary, now)
   }
-
-  for i in by_urgency(booked) {
-    Request { visit, choices, .. } = requests[i]
-    var booking = booked[i].booking else continue
-    if hours_late(visit, booking) == 0 { continue }
-    {
-      if make_room(edit draft, visit, choices, now) is some(on_time) {
-        booking = on_time
-        has_gained = true
-      } else if has_gained {
-        // Its time may have been taken, or a sooner one freed.
-        booking = draft.diary.first_booking(visit, choices, earliest_start(visit, now))
-      }
-    } catch shortage {
-      booked[i] = Visit { ..visit, waiting_for: shortage }
-      continue
-    }
-
-    draft.book(i, visit.vehicle, booking, choices)
-  }
-
-  for i, booking in draft.bookings { booked[i].booking = booking }
-  has_gained
-}
-
-// Leaves no visit late that handovers would put on time. Each that's put on time can open the way
-// for another, so it goes on until none is.
-fn put_on_time(diary: Diary, requests: [Request], edit booked: List<Visit>, now: Now) {
-  proved require answers(booked, requests)
-  claim answers(booked, requests)
-
-  while total_hours_late(booked) > 0 {
-    if not rebook_late(diary, requests, edit booked, now) { break }
-  }
-}
-
-fn book_all(diary: Diary, requests: [Request], now: Now) -> List<Visit> {
-  claim answers(result, requests)
-
-  var booked = book_in_order(diary, requests, now)
-  put_on_time(diary, requests, edit booked, now)
-  booked
 }
 
 // Moves up each late visit that has an earlier time with no other moving. It goes in order of time,
 // so that a queue closes up behind its first visit. Returns whether any has moved.
-fn move_up_late(
-  take diary: Diary,
-  requests: [Request],
-  edit booked: List<Visit>,
-  now: Now,
-) -> Bool {
-  proved require answers(booked, requests)
-  claim answers(booked, requests)
+fn Attempt.try_earlier_times(edit self, take diary: Diary, now: Now) -> Bool {
+  claim identical(@requests, old @requests)
 
-  diary.book_visits(booked)
+  diary.book_visits(@booked)
   var queue = List<(Int, Booking)>(), has_moved = false
-  for i, visit in booked {
+  for i, visit in @booked {
     if visit.booking is some(booking) and hours_late(visit, booking) > 0 {
       queue.push((i, booking))
     }
@@ -246,12 +251,12 @@ fn move_up_late(
 
   queue.sort_by(((_, booking)) => booking.away.start)
   for (i, booking) in queue {
-    Request { visit, choices, .. } = requests[i]
+    Request { visit, choices, .. } = @requests[i]
     diary.cancel(visit.vehicle, booking)
     found = find_booking(diary, visit, choices, now) catch _ { panic("its own time is free") }
     if found.work.end < booking.work.end {
       diary.book(visit.vehicle, found)
-      booked[i].booking = found
+      @booked[i].booking = found
       has_moved = true
     } else {
       diary.book(visit.vehicle, booking)
@@ -261,8 +266,29 @@ fn move_up_late(
   has_moved
 }
 
-fn total_hours_late(visits: [Visit]) -> Int {
-  visits.sum(visit => if visit.booking is some(booking) { hours_late(visit, booking) } else { 0 })
+// Those with a booking to keep have first choice, and then those that are due soonest.
+fn kept_first(take requests: List<Request>) -> List<Request> {
+  requests.sort_by(it => (it.kept is none, it.visit.first_job().due))
+  requests
+}
+
+// Books the visits in up to three orders, and returns the attempt that's least late.
+fn best_attempt(diary: Diary, take requests: List<Request>, now: Now) -> Attempt {
+  // Bookings that are on time stay, and the late visits are booked afresh.
+  var steady = book_in_order(diary, kept_first(requests.map(it => it.without_late_booking())), now)
+  steady.leave_none_late_for_a_reserve(diary, now)
+  if steady.hours_late() == 0 { return steady }
+
+  // Bookings that are on time give way to more urgent visits, if that's less late.
+  var urgent = book_in_order(diary, steady.requests.sorted_by(it => it.visit.first_job().due), now)
+  urgent.leave_none_late_for_a_reserve(diary, now)
+  afresh = if urgent.hours_late() < steady.hours_late() { urgent } else { steady }
+
+  // Even the late bookings stay, unless one of those two is less late.
+  var unmoved = book_in_order(diary, kept_first(requests), now)
+  if afresh.hours_late() < unmoved.hours_late() { return afresh }
+  unmoved.leave_none_late_for_a_reserve(diary, now)
+  unmoved
 }
 
 // No visit is dropped or made up, and none brings its jobs from an earlier calendar.
@@ -282,35 +308,9 @@ pub spec fn has_same_work(planned: [Visit], wanted: [Visit]) -> Bool {
 pub fn plan(fleet: Fleet, wanted: [Visit], earlier: [Visit], now: Now) -> List<Visit> {
   claim has_same_work(result, wanted)
 
-  var standing = requests_for(fleet, wanted, earlier, now)
-  var requests = standing.map(it => it.without_late_booking())
+  requests = requests_for(fleet, wanted, earlier, now)
   diary = Diary.for_visits(fleet)
-  requests.sort_by(it => (it.kept is none, it.visit.first_job().due))
-  var best = book_all(diary, requests, now)
-  if total_hours_late(best) == 0 { return best }
-
-  by_due = requests.sorted_by(it => it.visit.first_job().due)
-  prove asks_for(by_due, wanted)
-  urgent_first = book_all(diary, by_due, now)
-  if total_hours_late(urgent_first) < total_hours_late(best) {
-    requests = by_due
-    best = urgent_first
-  }
-
-  // Booking the late visits afresh can turn out no better than leaving them in their order.
-  standing.sort_by(it => (it.kept is none, it.visit.first_job().due))
-  unmoved = book_in_order(diary, standing, now)
-  if total_hours_late(unmoved) <= total_hours_late(best) {
-    requests = standing
-    best = unmoved
-    put_on_time(diary, requests, edit best, now)
-  }
-
-  // Each move frees a time, which another late visit may then have.
-  prove asks_for(requests, wanted)
-  while move_up_late(diary, requests, edit best, now) {
-    put_on_time(diary, requests, edit best, now)
-  }
-
-  best
+  var best = best_attempt(diary, requests, now)
+  best.leave_none_late_and_waiting(diary, now)
+  best.booked
 }
