@@ -6,6 +6,7 @@ import ./fleet { ChangeoverHours, Leave, Name, Posting, Vehicle }
 import ./lateness { jumps_the_queue, needlessly_late, needlessly_waiting }
 import ./logbook { Reading }
 import ./repairs { Order }
+import ./safety
 import ./samples { breaks, days_after, engine, monday, now_at, small_fleet, state_of, tall }
 import ./services { Service }
 import ./shop_floor
