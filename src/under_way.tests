@@ -1,7 +1,16 @@
+import random
+import ./department { Days, Unit, department, expect_rules_accept, plan_again, take_step, utc }
 import ./fleet { Fleet, Leave }
+import ./hours {
+  Spell, expect_no_work_is_done_on_leave, expect_repairs_have_their_hours, note_spells,
+}
 import ./outages
-import ./samples { date, monday, now_at, small_fleet, start_oil, with_e1_in_shop }
+import ./replanning
+import ./safety
+import ./samples { date, days_after, monday, now_at, small_fleet, start_oil, with_e1_in_shop }
+import ./services { Service }
 import ./shop_floor
+import ./visits { Booking }
 
 test "work that runs over keeps its stand-in for longer" {
   var fleet = with_e1_in_shop()
@@ -115,4 +124,111 @@ test "work isn't given to a mechanic with other work under way, but a booking is
   }
 
   expect give(edit fleet, "bo", "03-09T09:00") fails :mechanic_busy
+}
+
+// Some hours pass, and then the leave is replaced. Each is a first day, counted from the Friday
+// before the visit starts, and a length. They may overlap, be out of order or lie in the past.
+data LeaveEdit { after_hours: u8, leave: List<(Days, Days)> } where leave.size <= 3
+
+type LeaveEdits = List<LeaveEdit> where it.size <= 6
+
+test "however its mechanic's leave changes, a visit under way gets all of its hours" (
+  unit: Unit,
+  work_hours: Days,
+  edits: LeaveEdits,
+) {
+  set_time_limit(120s)
+  var now = monday, state = department(now, 0)
+  state.services.put("oil", Service { every_days: 180, work_hours: 1 + 3 * work_hours })
+  plan_again(edit state, now)
+  var fleet = state.fleet()
+  visit = state.next_visit(unit.id) else panic("its oil is due")
+  booking = visit.booking else panic("nothing is broken down")
+  shop_floor.start_visit(edit fleet, visit, booking, now)
+  state.set_outages(fleet.outages)
+
+  for LeaveEdit { after_hours, leave } in edits {
+    now = Now(now.at + 20m * after_hours, utc)
+    plan_again(edit state, now)
+    expect_no_work_is_done_on_leave(state, [], now)
+
+    state.mechanics.put(booking.mechanic, Mechanic {
+      leave: leave.map(((first, days)) => Leave {
+        first: days_after(monday, first - 3),
+        last: days_after(monday, first - 3 + days / 3),
+      }),
+    })
+
+    plan_again(edit state, now)
+    expect_no_work_is_done_on_leave(state, [], now)
+    expect safety.is_safe(state.fleet(), state.planned())
+  }
+}
+
+test "however often work changes hands, each of its hours is one in which its mechanic is there" (
+  unit: Unit,
+  is_repair: Bool,
+  seed: u32,
+) {
+  set_time_limit(120s)
+  var rng = random.new(seed), spells = List<Spell>()
+  var now = monday, state = department(now, 0)
+  state.services.put("oil", Service { every_days: 180, work_hours: 30 })
+  if is_repair {
+    take_step(edit state, :order(unit, rng.below(13), none, :oil), edit now)
+  }
+
+  plan_again(edit state, now)
+  take_step(edit state, :start(unit), edit now)
+  plan_again(edit state, now)
+
+  for _ in 0..8 {
+    now = Now(now.at + 20m * rng.below(120), utc)
+
+    // The leave may lie in the past, and a mechanic who was deleted is replaced by a namesake.
+    for id in ["ada", "bo"] {
+      first = rng.below(9) - 4
+      leave = Leave { first: days_after(now, first), last: days_after(now, first + rng.below(3)) }
+      state.mechanics.put(id, Mechanic { leave: [leave] })
+    }
+
+    plan_again(edit state, now)
+    was = copy state
+    take_step(edit state, :give(unit, rng.below(2) == 0), edit now) catch :mechanic_busy {}
+    replanning.replan(edit state, was.calendar(now.today), now, utc)
+    note_spells(edit spells, was.fleet(), state.fleet(), now)
+    expect_rules_accept(was, state, now)
+    expect_no_work_is_done_on_leave(state, spells, now)
+    expect_repairs_have_their_hours(state, spells, now)
+    if rng.below(4) > 0 { continue }
+
+    staffed = copy state
+    has_it = state.outages.get(unit.id)?.under_way()?.mechanic
+    state.remove_mechanic(if has_it == some("ada") { "bo" } else { "ada" })
+    replanning.replan(edit state, staffed.calendar(now.today), now, utc)
+    note_spells(edit spells, staffed.fleet(), state.fleet(), now)
+    expect_rules_accept(staffed, state, now)
+    expect_no_work_is_done_on_leave(state, spells, now)
+    expect_repairs_have_their_hours(state, spells, now)
+  }
+}
+
+test "a visit that the first release saved gets its hours, even if it had run over" {
+  var state = department(monday, 0), fleet = state.fleet()
+  work = Span { start: monday.hour + 2, end: monday.hour + 5 }
+  booking = Booking { bay: "B1", mechanic: "ada", stand_in: "R1", work, away: work.widened(2) }
+  shop_floor.start_visit(edit fleet, samples.oil_visit("E1", "2027-03-03"), booking, monday)
+
+  // Before it runs over, the catalog isn't needed, so it may have changed.
+  (time, listed_hours) = each(("2027-03-01T09:00", 1), ("2027-03-02T11:00", 3))
+  now = now_at(time)
+  outages.settle(edit fleet, now)
+  if edit fleet.outages["E1"].cause is :service(under_way) { under_way.work_hours = none }
+  state.set_outages(fleet.outages)
+  state.services.put("oil", Service { every_days: 180, work_hours: listed_hours })
+
+  leave = Leave { first: monday.today, last: days_after(monday, 1) }
+  state.mechanics.put("ada", Mechanic { leave: [leave] })
+  plan_again(edit state, now)
+  expect state.outages.get("E1")?.under_way()?.work.end == now_at("2027-03-03T11:00").hour
 }
