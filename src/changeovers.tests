@@ -56,11 +56,11 @@ test "a changeover back holds its vehicles until the first shop hour that begins
     [:start(:north_engine), :complete(:north_engine)]
   }
 
-  replanning.replan(edit state, state.calendar(now.today), now, local)
+  replanning.replan(edit state, state.calendar(now.today), now, local, :edited)
   for step in steps {
     was = copy state
     take_step(edit state, step, edit now)
-    replanning.replan(edit state, was.calendar(now.today), now, local)
+    replanning.replan(edit state, was.calendar(now.today), now, local, :edited)
     expect_rules_accept(was, state, now)
   }
 

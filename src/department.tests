@@ -119,7 +119,7 @@ pub fn take_step(edit state: State, step: Step, edit now: Now) {
 
 // Plans after an edit that left the calendar as it was.
 pub fn plan_again(edit state: State, now: Now) {
-  replanning.replan(edit state, state.calendar(now.today), now, utc)
+  replanning.replan(edit state, state.calendar(now.today), now, utc, :edited)
 }
 
 pub fn expect_no_job_is_missing(state: State, now: Now) {

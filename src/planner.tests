@@ -462,7 +462,8 @@ test "however jobs are regrouped, none is booked afresh while its booking would 
   var jobs = samples.catalog().services.keys().map(service => samples.job(service, "2027-05-20"))
   for _ in 0..40 {
     jobs[rng.below(jobs.size)].due = days_from_now(21 + rng.below(70))
-    wanted = visits.fold(samples.catalog(), "E1", jobs.sorted_by(it => it.due), monday.today)
+    by_due = jobs.sorted_by(it => it.due)
+    wanted = visits.fold(samples.catalog(), "E1", by_due, monday.today, (_, _) => false)
     earlier = copy planned
     planned = plan(small_fleet(), wanted, earlier, monday)
     for was in earlier {

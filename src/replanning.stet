@@ -5,25 +5,18 @@ import server/store
 import ./calendar { Calendar }
 import ./changeovers
 import ./fleet { Fleet, Mechanic }
-import ./joins
 import ./logbook { Logbook }
+import ./midnight { Occasion, OpenJobs }
 import ./outages { Outage }
-import ./planner
 import ./repairs
 import ./services { Catalog }
 import ./shop_time { Now }
 import ./state { State }
-import ./visits { Precedent, Visit }
+import ./visits { Visit }
 import ./wear { Job }
 
 // `before` is the calendar as it was when this change began.
-pub fn replan(
-  edit state: State,
-  before: Calendar,
-  now: Now,
-  in_zone: Zone,
-  is_edited: Bool = true,
-) {
+pub fn replan(edit state: State, before: Calendar, now: Now, in_zone: Zone, occasion: Occasion) {
   // The calendar that's saved is the one that the saved logbooks call for.
   claim every vehicle: Text {
     if state.logbooks.row(vehicle) is some(book) {
@@ -84,7 +77,8 @@ pub fn replan(
   catalog = state.catalog()
   bring_up_to_date(edit fleet, catalog, now)
   changeovers.time_changeovers(edit fleet.outages, in_zone)
-  planned = plan_and_join(edit fleet, catalog, state.logbooks, before.planned, is_edited, now)
+  open = share_out_jobs(edit fleet.outages, catalog, state.logbooks)
+  planned = midnight.plan_visits(fleet, catalog, open, before.planned, occasion, now)
   state.set_outages(fleet.outages)
   state.set_planned(planned)
   if calendar.revise(before, state.calendar(now.today), now.at) is some(revision) {
@@ -161,109 +155,48 @@ spec fn differs_only_in_jobs(after: Outage?, before: Outage?) -> Bool {
   outage.differs_only_in_jobs(was)
 }
 
-// `planned` and the outages have the jobs of the logbooks, and the outages are otherwise as they
-// were.
-spec fn has_all_jobs(
-  planned: [Visit],
-  out: Map<Text, Outage>,
-  was_out: Map<Text, Outage>,
-  catalog: Catalog,
-  logbooks: store.Table<Text, Logbook>,
-  today: Date,
-) -> Bool {
-  (every vehicle: Text {
-    if logbooks.row(vehicle) is some(book) {
-      has_jobs(catalog, vehicle, wear.project(catalog, book), out.get(vehicle), planned, today)
-    }
-  })
-    and (every visit in planned { logbooks.row(visit.vehicle) is not none })
-    and every vehicle: Text { differs_only_in_jobs(out.get(vehicle), was_out.get(vehicle)) }
+// Each of `jobs` is either in the outage's work, which will reset it, or in `left`.
+spec fn is_shared_out(jobs: [Job], outage: Outage?, left: [Job], catalog: Catalog) -> Bool {
+  (every job in jobs {
+    left.has(job) or (outage?.work() is some(work) and does(catalog, work.perform, work.jobs, job))
+  }) and every job in left { jobs.has(job) }
 }
 
-// Jobs that have come near an overdue visit as days passed are kept apart from it at first. They
-// join it if the calendar that's planned with them there puts nothing off.
-fn plan_and_join(
-  edit fleet: Fleet,
-  catalog: Catalog,
-  logbooks: store.Table<Text, Logbook>,
-  earlier: [Visit],
-  is_edited: Bool,
-  now: Now,
-) -> List<Visit> {
-  claim has_all_jobs(result, fleet.outages, (old fleet).outages, catalog, logbooks, now.today)
-
-  apart = plan_visits(edit fleet, catalog, logbooks, earlier, is_edited, now)
-  proposal = joins.propose(fleet, catalog, apart, now, vehicle => {
-    wear.project(catalog, logbooks.get(vehicle) else panic("a vehicle with a visit has a logbook"))
-  }) else return apart
-
-  var trial = copy fleet
-  joined = plan_visits(edit trial, catalog, logbooks, proposal, false, now)
-  if joins.puts_off(apart, joined) { return apart }
-  fleet = trial
-  joined
-}
-
-fn plan_visits(
-  edit fleet: Fleet,
-  catalog: Catalog,
-  logbooks: store.Table<Text, Logbook>,
-  earlier: [Visit],
-  is_edited: Bool,
-  now: Now,
-) -> List<Visit> {
-  claim has_all_jobs(result, fleet.outages, (old fleet).outages, catalog, logbooks, now.today)
-
-  wanted = all_visits_needed(edit fleet.outages, catalog, logbooks, earlier, is_edited, now.today)
-  planner.plan(fleet, wanted, earlier, now)
-}
-
-fn all_visits_needed(
+// Projects each vehicle's jobs. Its repair or its visit under way takes on those that it will
+// reset, and the rest are returned.
+fn share_out_jobs(
   edit out: Map<Text, Outage>,
   catalog: Catalog,
   logbooks: store.Table<Text, Logbook>,
-  earlier: [Visit],
-  is_edited: Bool,
-  today: Date,
-) -> List<Visit> {
-  claim has_all_jobs(result, out, old out, catalog, logbooks, today)
-
-  earlier_by_vehicle = earlier.group_by(it => it.vehicle)
-  var wanted = List<Visit>()
-  for row in logbooks.all() {
-    invariant every visit in wanted {
-      logbooks.row(visit.vehicle) is not none and not _rest.rows_left().has(visit.vehicle)
+) -> OpenJobs {
+  claim every vehicle: Text {
+    match logbooks.row(vehicle) {
+      some(book) => result.get(vehicle) is some(left)
+        and is_shared_out(wear.project(catalog, book), out.get(vehicle), left, catalog)
+      none => not result.has(vehicle)
     }
+  }
 
+  claim every vehicle: Text {
+    differs_only_in_jobs(out.get(vehicle), (old out).get(vehicle))
+  }
+
+  var open = Map<Text, List<Job>>()
+  for row in logbooks.all() {
     invariant every id: Text {
       if logbooks.row(id) is some(book) and not _rest.rows_left().has(id) {
-        has_jobs(catalog, id, wear.project(catalog, book), out.get(id), wanted, today)
+        open.get(id) is some(left)
+          and is_shared_out(wear.project(catalog, book), out.get(id), left, catalog)
+      } else {
+        not open.has(id)
       }
     }
 
     vehicle = row.key()
-    jobs = wear.project(catalog, row.value())
-    precedent = Precedent { visits: earlier_by_vehicle.get(vehicle) else [], is_edited }
-    wanted.append(visits_needed(edit out, catalog, vehicle, jobs, precedent, today))
+    var jobs = wear.project(catalog, row.value())
+    if edit out.get(vehicle) is some(outage) { outage.take_on(catalog, edit jobs) }
+    open[vehicle] = jobs
   }
 
-  wanted
-}
-
-// The visits for those of `jobs` that a repair or the visit under way won't take care of.
-fn visits_needed(
-  edit out: Map<Text, Outage>,
-  catalog: Catalog,
-  vehicle: Text,
-  take jobs: List<Job>,
-  precedent: Precedent,
-  today: Date,
-) -> List<Visit> {
-  claim has_jobs(catalog, vehicle, old jobs, out.get(vehicle), result, today)
-  claim every visit in result { visit.vehicle == vehicle }
-  claim every other: Text { other == vehicle or out.get(other) == (old out).get(other) }
-  claim differs_only_in_jobs(out.get(vehicle), (old out).get(vehicle))
-
-  if edit out.get(vehicle) is some(outage) { outage.take_on(catalog, edit jobs) }
-  visits.fold(catalog, vehicle, jobs, today, precedent)
+  open
 }

@@ -38,7 +38,7 @@ test "whatever happens, the calendar is safe and complete" (stagger: Days, steps
     was = copy state
     before = state.calendar(now.today)
     take_step(edit state, step, edit now) catch _ { continue }
-    replan(edit state, before, now, utc)
+    replan(edit state, before, now, utc, :edited)
     note_spells(edit spells, was.fleet(), state.fleet(), now)
     expect_rules_accept(was, state, now)
     expect safety.is_safe(state.fleet(), state.planned())
@@ -90,7 +90,7 @@ fn expect_edits_are_accepted(edits: [Edit]) {
     var after = copy state
     make_edit(edit after, change, edit now) catch _ { continue }
     if not safety.can_support_outages(after.fleet()) { continue }
-    replan(edit after, state.calendar(now.today), now, utc)
+    replan(edit after, state.calendar(now.today), now, utc, :edited)
     expect_rules_accept(state, after, now)
     expect_repairs_are_in_turn(after.fleet(), now)
     state = after

@@ -195,7 +195,7 @@ test "however often work changes hands, each of its hours is one in which its me
     plan_again(edit state, now)
     was = copy state
     take_step(edit state, :give(unit, rng.below(2) == 0), edit now) catch :mechanic_busy {}
-    replanning.replan(edit state, was.calendar(now.today), now, utc)
+    replanning.replan(edit state, was.calendar(now.today), now, utc, :edited)
     note_spells(edit spells, was.fleet(), state.fleet(), now)
     expect_rules_accept(was, state, now)
     expect_no_work_is_done_on_leave(state, spells, now)
@@ -205,7 +205,7 @@ test "however often work changes hands, each of its hours is one in which its me
     staffed = copy state
     has_it = state.outages.get(unit.id)?.under_way()?.mechanic
     state.remove_mechanic(if has_it == some("ada") { "bo" } else { "ada" })
-    replanning.replan(edit state, staffed.calendar(now.today), now, utc)
+    replanning.replan(edit state, staffed.calendar(now.today), now, utc, :edited)
     note_spells(edit spells, staffed.fleet(), state.fleet(), now)
     expect_rules_accept(staffed, state, now)
     expect_no_work_is_done_on_leave(state, spells, now)

@@ -52,7 +52,7 @@ pub fn Visit.job_for(self, service: Str) -> read Job? {
 }
 
 // Whether `job` is the one that `was` is on an earlier calendar, and not its next occurrence.
-fn is_same_job(job: Job, was: Job) -> Bool {
+pub fn is_same_job(job: Job, was: Job) -> Bool {
   job.service == was.service and job.last_done <= was.last_done
 }
 
@@ -75,30 +75,15 @@ pub fn is_near(job: Job, day: Date) -> Bool {
   time.days_between(day, job.due) <= days_early_allowed(job)
 }
 
-// A vehicle's visits on the last calendar, and whether anything but time may have changed since.
-pub data Precedent { visits: [Visit], is_edited: Bool }
-
-// Whether the overdue job `first` had a visit without `job`, and only days have brought that near.
-fn Precedent.keeps_apart(self, first: Job, job: Job, today: Date) -> Bool {
-  overdue = @visits.first_where(it => it.jobs.any(was => is_same_job(first, was))) else return false
-  if overdue.job_for(job.service) is not none { return false }
-  for visit in @visits {
-    if visit.job_for(job.service) is some(was) {
-      return is_near(was, today) and was.last_done <= job.last_done
-    }
-  }
-
-  not @is_edited  // It can come from out of view while the server is down.
-}
-
 // Groups a vehicle's jobs, which are in order of their due dates, into visits that aren't booked
-// yet. A job that has come near an overdue visit only as days passed is left for joins.stet.
+// yet. A job that's near today joins an overdue visit too, unless `keeps_apart` says otherwise of
+// that visit's first job and this one.
 pub fn fold(
   catalog: Catalog,
   vehicle: Str,
   jobs: [Job],
   today: Date,
-  precedent: Precedent = Precedent { visits: [], is_edited: true },
+  keeps_apart: fn(Job, Job) -> Bool,
 ) -> List<Visit> {
   // No job that's coming due is left out, and no visit lists a job that its work won't reset.
   claim every job in jobs {
@@ -126,8 +111,7 @@ pub fn fold(
     invariant every job in left { jobs.has(job) }
 
     nearby = left.filter(job => {
-      is_near(job, first.due)
-        or (is_near(job, today) and not precedent.keeps_apart(first, job, today))
+      is_near(job, first.due) or (is_near(job, today) and not keeps_apart(first, job))
     })
 
     perform = catalog.largest_of(nearby.map(job => job.service))

@@ -4,7 +4,7 @@ const today = date("2027-03-01")
 
 // Each visit as "what's performed: the jobs that it takes care of, hours".
 fn folded(jobs: [Job]) -> List<Text> {
-  fold(catalog(), "E1", jobs, today).map(visit => {
+  fold(catalog(), "E1", jobs, today, (_, _) => false).map(visit => {
     "{visit.perform.join("+")}: {visit.jobs.map(it => it.service).join(" ")}, {visit.work_hours}h"
   })
 }
@@ -47,7 +47,7 @@ test "every job that's coming due is in one visit, which resets it" (days: [i8; 
     jobs.push(job(service, "{today.plus_days(days[i]) else panic("that's a date")}"))
   }
 
-  visits = fold(catalog(), "E1", jobs.sorted_by(it => it.due), today)
+  visits = fold(catalog(), "E1", jobs.sorted_by(it => it.due), today, (_, _) => false)
   for wanted in jobs {
     holders = visits.filter(visit => visit.jobs.has(wanted))
     expect holders.size == 1 or (holders.is_empty() and wanted.due > date("2027-05-30"))

@@ -41,7 +41,7 @@ pub fn write_then<T>(
     state.set_outages(out)
 
     made = apply_edit(edit state, tx, now, make_edit)
-    replanning.replan(edit state, before, now, shop_zone())
+    replanning.replan(edit state, before, now, shop_zone(), :edited)
     reply(made, state, now)
   })
 }
@@ -81,5 +81,5 @@ pub fn replan_at_start() {
 fn replan_at(edit state: State, moment: Moment) {
   now = local(moment)
   before = state.calendar(now.today)
-  replanning.replan(edit state, before, now, shop_zone(), is_edited: false)
+  replanning.replan(edit state, before, now, shop_zone(), :time_passed)
 }

@@ -52,7 +52,7 @@ fn with_overdue_visits(edit rng: random.Rng, now: Now) -> State {
 fn replan_until_steady(edit state: State, now: Now) {
   loop {
     was = copy state
-    replanning.replan(edit state, was.calendar(now.today), now, utc)
+    replanning.replan(edit state, was.calendar(now.today), now, utc, :edited)
     expect_rules_accept(was, state, now)
     if state.calendar(now.today) == was.calendar(now.today) { return }
   }
@@ -67,13 +67,8 @@ test "a change of date alone puts off no visit" (seed: u32) {
     replan_until_steady(edit state, evening)
     promised = starts_by_job(state)
     morning = Now(evening.at + 15m, utc)
-    replanning.replan(
-      edit state,
-      state.calendar(morning.today),
-      morning,
-      utc,
-      is_edited: rng.below(2) == 0,
-    )
+    occasion: Occasion = if rng.below(2) == 0 { :edited } else { :time_passed }
+    replanning.replan(edit state, state.calendar(morning.today), morning, utc, occasion)
     plan_again(edit state, morning)
     starts = starts_by_job(state)
     expect promised.all((job, hour) => starts[job] <= hour)

@@ -1,12 +1,102 @@
-// Joins a job to an overdue visit that it has come near as days passed, if no visit is put off.
+// The midnight rule: a change of date alone puts off no visit. A job that comes near an overdue
+// visit only as days pass is kept apart from it at first, and joins it if that puts nothing off.
 import time { Date }
 import ./diary { Choices, Diary }
 import ./fleet { Fleet }
 import ./planner
 import ./services { Catalog }
 import ./shop_time { Now, ShopHour, Span, no_end }
-import ./visits { Booking, Precedent, Visit, is_near }
+import ./visits { Booking, Visit, is_near, is_same_job }
 import ./wear { Job }
+
+// Why the calendar is being planned again.
+pub type Occasion = edited | time_passed
+
+// Each vehicle's jobs that need a planned visit, in order of their due dates.
+pub type OpenJobs = Map<Text, List<Job>>
+
+// Each job that's due within 90 days is in a visit that will reset it, and no visit has any other.
+pub spec fn has_visits_for(
+  open: OpenJobs,
+  planned: [Visit],
+  catalog: Catalog,
+  today: Date,
+) -> Bool {
+  (every vehicle, jobs in open {
+    every job in jobs {
+      time.days_between(today, job.due) > 90 or is_planned(job, vehicle, planned, catalog)
+    }
+  })
+    and every visit in planned {
+      open.get(visit.vehicle) is some(jobs) and every job in visit.jobs { jobs.has(job) }
+    }
+}
+
+spec fn is_planned(job: Job, vehicle: Text, planned: [Visit], catalog: Catalog) -> Bool {
+  any visit in planned {
+    visit.vehicle == vehicle and visit.jobs.has(job) and catalog.covers(visit.perform, job.service)
+  }
+}
+
+// The visits for those jobs, with their bookings. `earlier` are those of the last calendar.
+pub fn plan_visits(
+  fleet: Fleet,
+  catalog: Catalog,
+  open: OpenJobs,
+  earlier: [Visit],
+  occasion: Occasion,
+  now: Now,
+) -> List<Visit> {
+  claim has_visits_for(open, result, catalog, now.today)
+
+  apart = planner.plan(fleet, fold_all(catalog, open, earlier, occasion, now.today), earlier, now)
+  proposal = propose_joins(fleet, catalog, open, apart, now) else return apart
+
+  // The proposal stands in for the last calendar, and nothing has been edited since it was made.
+  wanted = fold_all(catalog, open, proposal, :time_passed, now.today)
+  joined = planner.plan(fleet, wanted, proposal, now)
+  if puts_off(apart, joined) { apart } else { joined }
+}
+
+fn fold_all(
+  catalog: Catalog,
+  open: OpenJobs,
+  earlier: [Visit],
+  occasion: Occasion,
+  today: Date,
+) -> List<Visit> {
+  claim has_visits_for(open, result, catalog, today)
+
+  earlier_by_vehicle = earlier.group_by(it => it.vehicle)
+  var wanted = List<Visit>()
+  for vehicle, jobs in open {
+    precedent = Precedent { visits: earlier_by_vehicle.get(vehicle) else [], occasion }
+    wanted.append(precedent.fold(catalog, vehicle, jobs, today))
+  }
+
+  wanted
+}
+
+// One vehicle's visits on the last calendar, and what has happened since.
+data Precedent { visits: [Visit], occasion: Occasion }
+
+fn Precedent.fold(self, catalog: Catalog, vehicle: Str, jobs: [Job], today: Date) -> List<Visit> {
+  visits.fold(catalog, vehicle, jobs, today, (first, job) => @keeps_apart(first, job, today))
+}
+
+// Whether the overdue job `first` had a visit without `job`, and only days have brought that near.
+fn Precedent.keeps_apart(self, first: Job, job: Job, today: Date) -> Bool {
+  overdue = @visits.first_where(it => it.jobs.any(was => is_same_job(first, was))) else return false
+  if overdue.job_for(job.service) is not none { return false }
+  for visit in @visits {
+    if visit.job_for(job.service) is some(was) {
+      return is_near(was, today) and was.last_done <= job.last_done
+    }
+  }
+
+  // It had no visit. With no edit, it came from out of view while the server was down.
+  @occasion is :time_passed
+}
 
 // `job` is near the overdue visit whose first job is `first`, but has a later visit.
 data Latecomer { first: Job, job: Job }
@@ -66,7 +156,7 @@ fn Room.join(
   latecomer: Latecomer,
   plan: [Visit],
   catalog: Catalog,
-  jobs: fn() -> List<Job>,
+  jobs: [Job],
 ) -> List<Visit>? {
   at = try plan.find_where(it => it.first_job() == latecomer.first)
   if plan[at].jobs.has(latecomer.job) { return none }
@@ -82,18 +172,18 @@ fn Room.join(
 
   var joined = copy plan
   joined[at] = longer
-  precedent = Precedent { visits: joined, is_edited: false }
-  @refit(visits.fold(catalog, plan[at].vehicle, jobs(), @now.today, precedent), plan)
+  precedent = Precedent { visits: joined, occasion: :time_passed }
+  @refit(precedent.fold(catalog, plan[at].vehicle, jobs, @now.today), plan)
 }
 
 // `planned` with each latecomer joined that has room where its overdue visit stands, or none if
-// none has. It's only a proposal, for the planner to start from. `jobs_of` gives a vehicle's jobs.
-pub fn propose(
+// none has. It's only a proposal, for the planner to start from.
+fn propose_joins(
   fleet: Fleet,
   catalog: Catalog,
+  open: OpenJobs,
   planned: [Visit],
   now: Now,
-  jobs_of: fn(Text) -> List<Job>,
 ) -> List<Visit>? {
   var plans = planned.sorted_by(it => it.first_job().due).group_by(it => it.vehicle)
   if plans.all((_, plan) => latecomers(plan, now.today).is_empty()) { return none }
@@ -107,13 +197,9 @@ pub fn propose(
       if visit.booking is some(booking) { diary.cancel(vehicle, booking) }
     }
 
-    under_way = fleet.outages.get(vehicle)?.work()?.jobs else []
     room = Room { fleet, diary, choices: Choices(fleet, vehicle), now }
     for latecomer in waiting {
-      plan = room.join(latecomer, plan, catalog, () => {
-        jobs_of(vehicle).filter(job => not under_way.has(job))
-      }) else continue
-
+      plan = room.join(latecomer, plan, catalog, open[vehicle]) else continue
       has_joined = true
     }
 
@@ -126,7 +212,7 @@ pub fn propose(
 fn start_of(visit: Visit) -> ShopHour { visit.booking?.away.start else no_end }
 
 // Whether a job's visit starts later in `after` than in `before`.
-pub fn puts_off(before: [Visit], after: [Visit]) -> Bool {
+fn puts_off(before: [Visit], after: [Visit]) -> Bool {
   plans = before.group_by(it => it.vehicle)
   after.any(visit => {
     plan = plans.get(visit.vehicle) else []
