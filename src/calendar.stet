@@ -56,11 +56,19 @@ pub fn revise(before: Calendar, after: Calendar, at: Moment) -> Revision? {
   Revision { at, because_of, moves: moves_between(before.planned, after.planned), calendar: after }
 }
 
+// Whether a revision shows `now` as what has become of the same vehicle's visit `was`. It follows
+// the first job's service, which just one visit has, even to that service's next occurrence.
+// `Visit.may_keep_booking_of` differs, since any job can pass a booking on but no next occurrence
+// inherits one.
+fn is_reported_as(was: Visit, now: Visit) -> Bool {
+  now.job_for(was.first_job().service) is not none
+}
+
 fn moves_between(before: [Visit], after: [Visit]) -> List<Move> {
   var positions = Map<Text, List<Size>>()
   for index, visit in after { positions.get_or_insert(visit.vehicle, []).push(index) }
   before.filter_map(was => {
-    index = try (try positions.get(was.vehicle)).first_where(it => after[it].is_same_as(was))
+    index = try (try positions.get(was.vehicle)).first_where(it => is_reported_as(was, after[it]))
     if after[index].booking == was.booking { return none }
     Move { index, was_booked: was.booking, was_waiting_for: was.waiting_for }
   })

@@ -133,7 +133,7 @@ data Room { fleet: read Fleet, diary: read Diary, choices: Choices, now: Now }
 fn Room.refit(self, wanted: [Visit], plan: [Visit]) -> List<Visit>? {
   var fitted = List<Visit>()
   for visit in wanted {
-    bookings = plan.filter_map(it => if visit.inherits_from(it) { it.booking } else { none })
+    bookings = plan.filter_map(it => if visit.may_keep_booking_of(it) { it.booking } else { none })
     was = bookings.min_by(it => it.away.start) else {
       fitted.push(visit)
       continue
@@ -216,6 +216,6 @@ fn puts_off(before: [Visit], after: [Visit]) -> Bool {
   plans = before.group_by(it => it.vehicle)
   after.any(visit => {
     plan = plans.get(visit.vehicle) else []
-    plan.any(was => start_of(was) < start_of(visit) and visit.inherits_from(was))
+    plan.any(was => start_of(was) < start_of(visit) and visit.may_keep_booking_of(was))
   })
 }

@@ -71,7 +71,7 @@ pub fn would_still_suit(fleet: Fleet, visit: Visit, booking: Booking, now: Now) 
 // The least late of the bookings that the visit's jobs had on the last calendar, and could keep.
 fn earlier_booking(fleet: Fleet, visit: Visit, earlier: [Visit], now: Now) -> Booking? {
   possible = earlier.filter_map(other => {
-    if not visit.inherits_from(other) { return none }
+    if not visit.may_keep_booking_of(other) { return none }
     booking = try other.booking
     if would_still_suit(fleet, visit, booking, now) { booking } else { none }
   })

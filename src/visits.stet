@@ -42,11 +42,6 @@ pub spec fn Visit.has_work_of(self, other: Visit) -> Bool {
     and @work_hours == other.work_hours
 }
 
-// Whether this visit, from one calendar, is the one that `other` is on another.
-pub fn Visit.is_same_as(self, other: Visit) -> Bool {
-  @vehicle == other.vehicle and @jobs.any(job => job.service == other.first_job().service)
-}
-
 pub fn Visit.job_for(self, service: Str) -> read Job? {
   @jobs.first_where(job => job.service == service)
 }
@@ -57,8 +52,10 @@ pub fn is_same_job(job: Job, was: Job) -> Bool {
 }
 
 // Whether this visit may keep the booking that `earlier` had on the last calendar. It may for a job
-// that they share, unless it's there first of all for the next occurrence of another.
-pub fn Visit.inherits_from(self, earlier: Visit) -> Bool {
+// that they share, unless it's there first of all for the next occurrence of another. So when jobs
+// are regrouped, several visits may have a claim on one booking. A revision needs a single match
+// for each visit, and has `calendar.is_reported_as` for that.
+pub fn Visit.may_keep_booking_of(self, earlier: Visit) -> Bool {
   @vehicle == earlier.vehicle
     and @jobs.any(job => earlier.jobs.any(was => is_same_job(job, was)))
     and (earlier.job_for(@first_job().service) is not some(was) or is_same_job(@first_job(), was))
