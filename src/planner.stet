@@ -274,6 +274,8 @@ fn kept_first(take requests: List<Request>) -> List<Request> {
 
 // Books the visits in up to three orders, and returns the attempt that's least late.
 fn best_attempt(diary: Diary, take requests: List<Request>, now: Now) -> Attempt {
+  claim asks_for(result.requests, (old requests).map(it => it.visit))
+
   // Bookings that are on time stay, and the late visits are booked afresh.
   var steady = book_in_order(diary, kept_first(requests.map(it => it.without_late_booking())), now)
   steady.leave_none_late_for_a_reserve(diary, now)

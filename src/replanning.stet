@@ -12,6 +12,7 @@ import ./repairs
 import ./services { Catalog }
 import ./shop_time { Now }
 import ./state { State }
+import ./under_way { UnderWay }
 import ./visits { Visit }
 import ./wear { Job }
 
@@ -79,6 +80,21 @@ pub fn replan(edit state: State, before: Calendar, now: Now, in_zone: Zone, occa
   changeovers.time_changeovers(edit fleet.outages, in_zone)
   open = share_out_jobs(edit fleet.outages, catalog, state.logbooks)
   planned = midnight.plan_visits(fleet, catalog, open, before.planned, occasion, now)
+
+  // So each job is with its vehicle's outage, or else in one of the visits.
+  prove every vehicle: Text {
+    if state.logbooks.row(vehicle) is some(book) {
+      has_jobs(
+        catalog,
+        vehicle,
+        wear.project(catalog, book),
+        fleet.outages.get(vehicle),
+        planned,
+        now.today,
+      )
+    }
+  }
+
   state.set_outages(fleet.outages)
   state.set_planned(planned)
   if calendar.revise(before, state.calendar(now.today), now.at) is some(revision) {
@@ -116,12 +132,22 @@ fn bring_up_to_date(edit fleet: Fleet, catalog: Catalog, now: Now) {
     )
   }
 
-  for _, edit outage in fleet.outages {
-    if edit outage.under_way() is some(under_way) { under_way.recover_work_hours(catalog, now) }
-  }
-
+  for _, edit outage in fleet.outages { recover_work_hours(edit outage, catalog, now) }
   outages.settle(edit fleet, now)
   repairs.book(edit fleet, catalog, now)
+}
+
+// Only a visit that the first release saved lacks its hours.
+fn recover_work_hours(edit outage: Outage, catalog: Catalog, now: Now) {
+  claim match (old outage).under_way() {
+    some(was) => outage.under_way() is some(it)
+      and it.work_hours is some(hours)
+      and it == UnderWay { ..was, work_hours: was.work_hours else hours }
+      and (outage.cause is :service(_)) == ((old outage).cause is :service(_))
+    none => outage == old outage
+  }
+
+  if edit outage.under_way() is some(under_way) { under_way.recover_work_hours(catalog, now) }
 }
 
 // Each of a vehicle's jobs that's due within 90 days is in a repair or a visit that will reset it,

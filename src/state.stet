@@ -248,6 +248,17 @@ pub State is saved_state.Stored {
     state_rules.guard_registers(before, after, edit tx)
     state_rules.guard_backlog(before, after, fleet, planned, edit tx)
     state_rules.guard_work_under_way(before, after, edit tx)
-    state_rules.guard_catalog(before, after, edit tx)
+
+    // These two keep each service's parts just what was given and all that those include. They're
+    // proved of every route, which needs them to be written here.
+    kept_parts = tx.keeps_rule(
+      "a service keeps its parts while another includes it",
+      state_rules.keeps_included_parts(before, after),
+    )
+
+    proved require kept_parts
+    if not tx.skips_proof {
+      proved require if is_complete(before.services) { is_complete(after.services) }
+    }
   }
 }

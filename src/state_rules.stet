@@ -7,7 +7,7 @@ import ./fleet { Fleet }
 import ./outages { Outage }
 import ./safety
 import ./services { Catalog }
-import ./state { Completed, State, chief_role, is_complete }
+import ./state { Completed, State, chief_role }
 import ./visits { Visit }
 
 // No station loses its cover, and the chief hears when a breakdown takes a reserve. `fleet` and
@@ -257,21 +257,8 @@ fn keeps_bays_and_starts(before: State, after: State) -> Bool {
   })
 }
 
-// Together, these two keep each service's parts just what was given and all that those include.
-// They're proved of every route, and being inline leaves that proof to each.
-pub inline fn guard_catalog(before: State, after: State, edit tx: Tx) {
-  kept_parts = tx.keeps_rule(
-    "a service keeps its parts while another includes it",
-    keeps_included_parts(before, after),
-  )
-
-  proved require kept_parts
-  if not tx.skips_proof {
-    proved require if is_complete(before.services) { is_complete(after.services) }
-  }
-}
-
-fn keeps_included_parts(before: State, after: State) -> Bool {
+// Whether each service that another includes has the same parts as before.
+pub fn keeps_included_parts(before: State, after: State) -> Bool {
   after.services.all_changes(before.services, (id, was, now) => {
     was?.includes == now?.includes or not before.catalog().is_included(id)
   })
