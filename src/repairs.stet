@@ -83,7 +83,16 @@ pub fn Repair.queued(self) -> edit Queued? {
 
 // Where and when it's being done, or is booked to be.
 pub fn Repair.slot(self) -> Slot? {
+  claim result == slot_of(self)
+
   if @stage is :started(it) { it.slot() } else { @booked() }
+}
+
+pub spec fn slot_of(repair: Repair) -> Slot? {
+  match repair.stage {
+    :started(it) => Slot { bay: it.bay, mechanic: it.mechanic, work: it.work }
+    :queued(it) => if it.turn is :booked(slot) { slot } else { none }
+  }
 }
 
 // What's booked for a repair that hasn't started.

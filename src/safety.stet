@@ -2,7 +2,7 @@
 import time
 import ./fleet { Fleet, Vehicle }
 import ./outages { Outage }
-import ./repairs { Queued, Repair, Slot }
+import ./repairs { Queued, Repair, Slot, slot_of }
 import ./shop_time { ShopHour, Span, no_end }
 import ./under_way { UnderWay }
 import ./visits { Booking, Visit }
@@ -348,13 +348,6 @@ spec fn keeps_clear_of_repairs(fleet: Fleet, visit: Visit) -> Bool {
       not (needs_bay_and_mechanic(booking, hour)
         and takes_either(outage, booking.bay, booking.mechanic, hour))
     }
-  }
-}
-
-spec fn slot_of(repair: Repair) -> Slot? {
-  match repair.stage {
-    :started(it) => Slot { bay: it.bay, mechanic: it.mechanic, work: it.work }
-    :queued(it) => if it.turn is :booked(slot) { slot } else { none }
   }
 }
 
