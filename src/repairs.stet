@@ -37,46 +37,6 @@ pub type Stage = queued(Queued) | started(UnderWay)
 
 pub data Repair { order: Order, stage: Stage }
 
-pub Repair is store.Row {
-  version = 2
-  fn upgrade(take old: RepairV1) -> Repair {
-    RepairV1 { order, work_hours, jobs, stage, takeover } = take old
-    turn: Turn = match stage {
-      :ordered => :ordered
-      :waiting(shortage) => :waiting(shortage)
-      :booked(slot) => :booked(slot)
-      :started(Slot { bay, mechanic, work }) => {
-        started = UnderWay {
-          jobs,
-          perform: order.perform,
-          bay,
-          mechanic,
-          work,
-          work_hours,
-          takeover,
-        }
-
-        return Repair { order, stage: :started(started) }
-      }
-    }
-
-    Repair { order, stage: :queued(Queued { work_hours, jobs, turn }) }
-  }
-}
-
-// A repair as earlier releases saved it. Only one that had started had a `takeover`.
-data RepairV1 {
-  order: Order,
-  work_hours: Int,
-  jobs: List<Job> = [],
-  stage: StageV1 = :ordered,
-  takeover: Takeover? = none,
-}
-
-type StageV1 = ordered | waiting(Shortage) | booked(Slot) | started(Slot)
-
-pub RepairV1 is store.Row
-
 pub fn Repair.queued(self) -> edit Queued? {
   if edit @stage is :queued(it) { it } else { none }
 }
@@ -235,3 +195,44 @@ fn follow_repair(edit outage: Outage, changeover_hours: Int) {
     breakdown.expected_back = end.map(hour => shop_time.ends_at(hour).date)
   }
 }
+
+// Version 1 kept a started repair in other fields than a started visit's.
+pub Repair is store.Row {
+  version = 2
+  fn upgrade(take old: RepairV1) -> Repair {
+    RepairV1 { order, work_hours, jobs, stage, takeover } = take old
+    turn: Turn = match stage {
+      :ordered => :ordered
+      :waiting(shortage) => :waiting(shortage)
+      :booked(slot) => :booked(slot)
+      :started(Slot { bay, mechanic, work }) => {
+        started = UnderWay {
+          jobs,
+          perform: order.perform,
+          bay,
+          mechanic,
+          work,
+          work_hours,
+          takeover,
+        }
+
+        return Repair { order, stage: :started(started) }
+      }
+    }
+
+    Repair { order, stage: :queued(Queued { work_hours, jobs, turn }) }
+  }
+}
+
+// A repair as earlier releases saved it. Only one that had started had a `takeover`.
+data RepairV1 {
+  order: Order,
+  work_hours: Int,
+  jobs: List<Job> = [],
+  stage: StageV1 = :ordered,
+  takeover: Takeover? = none,
+}
+
+type StageV1 = ordered | waiting(Shortage) | booked(Slot) | started(Slot)
+
+pub RepairV1 is store.Row
